@@ -1,0 +1,14 @@
+# Notes
+
+## Open questions about the spec
+- **Does "each pair in both orders" mean back to back?** By default it's taken to, because a cleaner that runs between a polluter and its victim would hide the problem. That costs about one run of the suite for each test, so an option asks only for the looser meaning.
+- **Is an order "identical" if only the later tests differ?** It's taken to be, since the spec only blames earlier tests. So a test that's changed by one which is merely loaded, and runs later, is called flaky.
+- **Can a flaky test be blamed?** It blames nobody, but it's still named if it reliably changes another test's result.
+
+## Rules that must always hold
+1. Nobody is blamed without evidence. Each dependency comes with two runs that I really reported, in which the affected test had different results, and which differ only by the tests that are blamed.
+2. A test that I saw pass and fail in an identical order is called flaky, and blames nobody. No other test is called flaky.
+3. I'm never asked to run a test twice in one order, or to run a test that isn't mine.
+4. Each pair of my tests runs in both orders before anything is narrowed.
+5. No difference is dropped. The search ends, and each test that both passed and failed is then either flaky or has a dependency.
+6. An order that's called safe has all my tests, and I saw it work.
