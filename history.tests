@@ -1,0 +1,33 @@
+fn history_of(runs: [Run]) -> History {
+  var history = History.new()
+  for run in runs { history.add(run) }
+  history
+}
+
+test "a test that varies after the same tests is flaky, however the orders go on" {
+  history = history_of([
+    Run { order: [0, 1, 2], outcomes: [:passed, :failed, :passed] },
+    Run { order: [0, 1, 3], outcomes: [:passed, :passed, :failed] },
+  ])
+
+  expect history.flakes == Map.of_pairs([(1, Flake { passing_run: 1, failing_run: 0 })])
+}
+
+test "a test that varies after different tests isn't flaky" {
+  history = history_of([
+    Run { order: [0, 1, 2], outcomes: [:passed, :passed, :passed] },
+    Run { order: [1, 0, 2], outcomes: [:failed, :failed, :failed] },
+  ])
+
+  expect history.flakes.is_empty()
+  expect history.outcome_alone(0) == :passed and history.outcome_alone(1) == :failed
+}
+
+test "runs are looked up by their whole order" {
+  long = Run { order: [0, 1], outcomes: [:passed, :failed] }
+  short = Run { order: [0], outcomes: [:passed] }
+  history = history_of([long, short, short])
+  expect history.find([0]) == 1 and history.times_run([0]) == 2
+  expect history.find([1]) is none and history.times_run([1]) == 0
+  expect history.has_passed(0) and not history.has_passed(1)
+}
