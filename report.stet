@@ -1,0 +1,22 @@
+// What a search tells its caller, with the tests under their own names.
+import ./history { Outcome }
+
+// A run that the caller reported. Runs are numbered from 1, in the order that they were recorded.
+pub data Run { number: Int, order: List<Text>, outcomes: List<Outcome> }
+  where outcomes.size == order.size
+
+// Returns none if the test wasn't in this run.
+pub fn Run.outcome_of(self, test: Str) -> Outcome? {
+  @outcomes[try @order.find_where(name => name == test)]
+}
+
+// A test that passed in one run and failed in another, though the same tests had run before it, in
+// the same order.
+pub data Flaky { test: Text, passing: Run, failing: Run }
+
+pub data Report {
+  flaky: List<Flaky>,
+  // The tests that failed in every order that was tried.
+  never_passed: List<Text>,
+  run_count: Int,
+}

@@ -1,0 +1,92 @@
+// Pretend test suites, and a driver that checks the package's rules on every search that it makes.
+import random
+import spoilers { Options, Outcome, Report, Run, Search }
+
+// What a pretend test does to the shared flags, which are all clear when a run starts.
+pub type Step = sets(Int) | clears(Int) | needs_set(Int) | needs_clear(Int) | fails_one_time_in(Int)
+
+pub data Test { name: Text, steps: List<Step> }
+
+pub fn named(name: Str, steps: [Step] = []) -> Test { Test { name, steps: steps.list() } }
+
+pub fn bystanders(prefix: Str, count: Size) -> List<Test> {
+  List.filled_by(count, number => named("{prefix}{number}"))
+}
+
+pub fn run_suite(suite: [Test], order: [Text], edit rng: random.Rng) -> List<Outcome> {
+  var flags = Set<Int>(), outcomes = List<Outcome>()
+  for name in order {
+    pretend = suite.first_where(other => other.name == name) else panic("no test is named {name}")
+    var has_failed = false
+    for step in pretend.steps {
+      match step {
+        :sets(flag) => flags.add(flag)
+        :clears(flag) => _ = flags.swap_remove(flag)
+        :needs_set(flag) => if not flags.has(flag) { has_failed = true }
+        :needs_clear(flag) => if flags.has(flag) { has_failed = true }
+        :fails_one_time_in(odds) => if rng.below(odds) == 0 { has_failed = true }
+      }
+    }
+
+    outcomes.push(if has_failed { :failed } else { :passed })
+  }
+
+  outcomes
+}
+
+pub fn search_suite(suite: [Test], options: Options = Options {}, seed: u64 = 1) -> Report {
+  var rng = random.new(seed)
+  checked_search(
+    suite.map(pretend => pretend.name),
+    options,
+    order => run_suite(suite, order, edit rng),
+  )
+}
+
+// Runs a whole search, and holds its report against a record of its own.
+pub fn checked_search(names: [Text], options: Options, run: fn([Text]) -> List<Outcome>) -> Report {
+  var search = Search.new(names, options), runs = List<Run>()
+  while search.next_order() is some(order) {
+    expect Set.of(order).size == order.size and Set.of(names).has_all(Set.of(order))
+    expect search.report() is none
+    outcomes = run(order)
+    search.record(order, outcomes)
+    runs.push(Run { number: runs.size + 1, order, outcomes })
+  }
+
+  report = search.report() else panic("a finished search has a report")
+  expect report.run_count == runs.size
+  check_flaky(report, runs)
+  expect report.never_passed == names.filter(name => not was_seen(runs, name, :passed))
+  report
+}
+
+fn was_seen(runs: [Run], name: Str, outcome: Outcome) -> Bool {
+  runs.any(run => run.outcome_of(name) == outcome)
+}
+
+fn up_to(run: Run, name: Str) -> [Text] {
+  run.order[..(run.order.find_where(other => other == name) else panic("{name} didn't run"))]
+}
+
+fn check_evidence(runs: [Run], name: Str, passing: Run, failing: Run) {
+  expect runs[passing.number - 1] == passing and passing.outcome_of(name) == :passed
+  expect runs[failing.number - 1] == failing and failing.outcome_of(name) == :failed
+}
+
+fn check_flaky(report: Report, runs: [Run]) {
+  var first_seen = Map<Text, Outcome>(), varied = Set<Text>()
+  for run in runs {
+    var so_far = ""
+    for at, name in run.order {
+      so_far.add("{name}\n")
+      if first_seen.get_or_insert(so_far, run.outcomes[at]) != run.outcomes[at] { varied.add(name) }
+    }
+  }
+
+  expect Set.of(report.flaky.map(flaky => flaky.test)) == varied
+  for flaky in report.flaky {
+    check_evidence(runs, flaky.test, flaky.passing, flaky.failing)
+    expect up_to(flaky.passing, flaky.test) == up_to(flaky.failing, flaky.test)
+  }
+}
