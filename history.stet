@@ -50,3 +50,8 @@ pub fn History.outcome_alone(self, test: Int) -> Outcome {
 pub fn History.find(self, order: [Int]) -> Size? { @runs.find_where(run => run.order == order) }
 
 pub fn History.times_run(self, order: [Int]) -> Int { @runs.count(run => run.order == order) }
+
+// How the last test of the run at this place did.
+pub fn History.last_outcome(self, place: Size) -> Outcome {
+  @runs[place].outcomes.last() else panic("no order is empty")
+}

@@ -1,0 +1,61 @@
+// Narrows a difference between two runs to the earlier tests that are responsible for it.
+import ./history { History, Outcome }
+
+// An experiment on a test: does it matter whether the suspects run? Either way, the tests that are
+// ahead of and behind them do.
+pub data Trial { ahead: List<Int> = [], suspects: List<Int>, behind: List<Int> = [], test: Int }
+
+pub fn Trial.order_with(self) -> List<Int> { @ahead + @suspects + @behind + [@test] }
+
+pub fn Trial.order_without(self) -> List<Int> { @ahead + @behind + [@test] }
+
+// A trial whose suspects did matter, with the places in the history of the two runs that show it.
+// `outcome` is how the test did with the suspects.
+pub data Finding { trial: Trial, outcome: Outcome, run_with: Size, run_without: Size }
+
+// It goes through the suspects in passes, and drops each chunk of them that the difference survives
+// without. Each pass halves the chunks, so one culprit among n takes about 1.5 log2(n) runs.
+pub type Narrowing {
+  pub readonly finding: Finding,
+  chunk_size: Size,
+  at: Size = 0,
+  has_dropped_any: Bool = false,
+}
+
+pub fn Narrowing.new(take finding: Finding) -> Narrowing {
+  Narrowing { chunk_size: finding.trial.suspects.size.ceil_div(2), finding }
+}
+
+// Goes as far as the history allows, and returns the order that it needs next. Returns none when no
+// suspect can be dropped, and both sides of the finding have been run `repeats` times.
+pub fn Narrowing.advance(edit self, history: History, repeats: Int) -> List<Int>? {
+  while @at < @finding.trial.suspects.size or @start_pass() {
+    suspects = @finding.trial.suspects
+    end = min(@at + @chunk_size, suspects.size)
+    smaller = Trial { ..@finding.trial, suspects: suspects[..@at] + suspects[end..] }
+    order = smaller.order_with()
+    run_with = history.find(order) else return order
+    if history.last_outcome(run_with) == @finding.outcome {
+      @finding = Finding { ..@finding, trial: smaller, run_with }
+      @has_dropped_any = true
+    } else {
+      @at = end
+    }
+  }
+
+  for order in [@finding.trial.order_with(), @finding.trial.order_without()] {
+    if history.times_run(order) < repeats { return order }
+  }
+
+  none
+}
+
+// Returns false if there's no need for another pass. Dropping a suspect can make an earlier one
+// needless, so the last pass has to be one that tries each suspect by itself and drops none.
+fn Narrowing.start_pass(edit self) -> Bool {
+  if @chunk_size <= 1 and not @has_dropped_any { return false }
+  @chunk_size = min(@chunk_size, @finding.trial.suspects.size).ceil_div(2)
+  @at = 0
+  @has_dropped_any = false
+  true
+}
