@@ -14,7 +14,18 @@ pub fn Run.outcome_of(self, test: Str) -> Outcome? {
 // the same order.
 pub data Flaky { test: Text, passing: Run, failing: Run }
 
+// What a dependency's culprits do to the affected test.
+pub type Role =
+  | polluter  // It passes alone, and fails after them.
+  | setup     // It fails alone, and passes after them.
+
+// The test had one result when the culprits ran before it, and the other when they didn't. The two
+// runs are otherwise the same. There are several culprits only if it takes all of them.
+pub data Dependency { test: Text, role: Role, culprits: List<Text>, passing: Run, failing: Run }
+
 pub data Report {
+  // In the order of the affected tests.
+  dependencies: List<Dependency>,
   flaky: List<Flaky>,
   // The tests that failed in every order that was tried.
   never_passed: List<Text>,

@@ -7,6 +7,8 @@
 pub module
 
 import ./history { History }
+import ./investigation { Investigation }
+import ./narrowing { Finding }
 import ./pairs
 import ./report
 
@@ -15,8 +17,17 @@ pub type Pairing = pairs.Pairing
 pub type Report = report.Report
 pub type Run = report.Run
 pub type Flaky = report.Flaky
+pub type Dependency = report.Dependency
+pub type Role = report.Role
 
-pub data Options { pairing: Pairing = :back_to_back }
+// It takes at least two runs of an order to tell whether a test is flaky.
+pub type Repeats = Int where it >= 2
+
+pub data Options {
+  pairing: Pairing = :back_to_back,
+  // How many times each of a dependency's two orders has to give the same result.
+  repeats: Repeats = 5,
+}
 
 // Two tests were given the same name, so their results couldn't be told apart.
 pub data DuplicateTest { name: Text }
@@ -45,6 +56,7 @@ pub type Search {
   names: List<Text>,
   options: Options,
   history: History,
+  investigation: Investigation,
   // The order that the caller is to run next. It's none once the search has finished.
   proposal: List<Int>?,
 }
@@ -57,7 +69,14 @@ pub fn Search.new(tests: [Text], options: Options = Options {}) -> Search fails 
     seen.add(name)
   }
 
-  var search = Search { names: tests.list(), options, history: History.new(), proposal: none }
+  var search = Search {
+    names: tests.list(),
+    options,
+    history: History.new(),
+    investigation: Investigation.new(tests.size),
+    proposal: none,
+  }
+
   search.propose()
   search
 }
@@ -80,7 +99,7 @@ fn Search.propose(edit self) {
   @proposal = if done < pairs.order_count(@options.pairing, @names.size) {
     pairs.order(@options.pairing, @names.size, done)
   } else {
-    none
+    @investigation.advance(@history, @options.repeats)
   }
 }
 
@@ -89,10 +108,29 @@ fn Search.propose(edit self) {
 pub fn Search.report(self) -> Report? {
   if @proposal is not none { return none }
   tests = List.filled_by(@names.size, test => test)
+  steady = tests.filter(test => not @history.is_flaky(test))
   Report {
+    dependencies: steady.flat_map(
+      test => @investigation.findings[test].map(finding => @dependency(finding))
+    ),
     flaky: tests.filter_map(test => @flaky(test)),
     never_passed: names_of(@names, tests.filter(test => not @history.has_passed(test))),
     run_count: @history.runs.size,
+  }
+}
+
+fn Search.dependency(self, finding: Finding) -> Dependency {
+  (passing, failing) = match finding.outcome {
+    :passed => (finding.run_with, finding.run_without)
+    :failed => (finding.run_without, finding.run_with)
+  }
+
+  Dependency {
+    test: @names[finding.trial.test],
+    role: if finding.outcome == :failed { :polluter } else { :setup },
+    culprits: names_of(@names, finding.trial.suspects),
+    passing: @run(passing),
+    failing: @run(failing),
   }
 }
 

@@ -1,6 +1,6 @@
 // Pretend test suites, and a driver that checks the package's rules on every search that it makes.
 import random
-import spoilers { Options, Outcome, Report, Run, Search }
+import spoilers { Options, Outcome, Report, Role, Run, Search }
 
 // What a pretend test does to the shared flags, which are all clear when a run starts.
 pub type Step = sets(Int) | clears(Int) | needs_set(Int) | needs_clear(Int) | fails_one_time_in(Int)
@@ -57,8 +57,16 @@ pub fn checked_search(names: [Text], options: Options, run: fn([Text]) -> List<O
   report = search.report() else panic("a finished search has a report")
   expect report.run_count == runs.size
   check_flaky(report, runs)
+  check_dependencies(report, runs, options)
+  check_nothing_dropped(report, runs, names)
   expect report.never_passed == names.filter(name => not was_seen(runs, name, :passed))
   report
+}
+
+// The groups of tests that the report names for a test in one role, sorted, as in ["a", "b+c"].
+pub fn culprits(report: Report, name: Str, role: Role) -> List<Text> {
+  matching = report.dependencies.filter(found => found.test == name and found.role == role)
+  matching.map(found => found.culprits.join("+")).sorted()
 }
 
 fn was_seen(runs: [Run], name: Str, outcome: Outcome) -> Bool {
@@ -88,5 +96,31 @@ fn check_flaky(report: Report, runs: [Run]) {
   for flaky in report.flaky {
     check_evidence(runs, flaky.test, flaky.passing, flaky.failing)
     expect up_to(flaky.passing, flaky.test) == up_to(flaky.failing, flaky.test)
+  }
+}
+
+fn check_dependencies(report: Report, runs: [Run], options: Options) {
+  for found in report.dependencies {
+    check_evidence(runs, found.test, found.passing, found.failing)
+    expect not report.flaky.any(flaky => flaky.test == found.test)
+    (present, absent) = match found.role {
+      :polluter => (found.failing.order, found.passing.order)
+      :setup => (found.passing.order, found.failing.order)
+    }
+
+    expect not found.culprits.is_empty()
+    expect present.filter(name => found.culprits.has(name)) == found.culprits
+    expect present.filter(name => not found.culprits.has(name)) == absent
+    expect present.last() == found.test and absent == [found.test]
+    expect runs.count(run => run.order == present) >= options.repeats
+    expect runs.count(run => run.order == absent) >= options.repeats
+  }
+}
+
+fn check_nothing_dropped(report: Report, runs: [Run], names: [Text]) {
+  for name in names {
+    is_reported = report.flaky.any(flaky => flaky.test == name)
+      or report.dependencies.any(found => found.test == name)
+    expect is_reported == (was_seen(runs, name, :passed) and was_seen(runs, name, :failed))
   }
 }

@@ -1,0 +1,82 @@
+// Looks through the history for results that nothing explains yet, and finds their causes, for one
+// test at a time.
+import ./history { History, Run }
+import ./narrowing { Finding, Narrowing, Trial }
+
+pub type Investigation {
+  // For each test, what has been found to change its result.
+  pub readonly findings: List<List<Finding>>,
+  // The runs before this place have no results left to explain.
+  next_run: Size = 0,
+  stage: Stage = :looking,
+}
+
+type Stage = looking | trying(Trial) | narrowing(Narrowing)
+
+pub fn Investigation.new(test_count: Size) -> Investigation {
+  Investigation { findings: List.filled_by(test_count, _ => List<Finding>()) }
+}
+
+// Goes as far as the history allows, and returns the order that it needs next. Returns none when
+// every result so far is explained.
+pub fn Investigation.advance(edit self, history: History, repeats: Int) -> List<Int>? {
+  loop {
+    if @current_test() is some(test) and history.is_flaky(test) { @stage = :looking }
+    match edit @stage {
+      :looking => {
+        run = try history.runs.get(@next_run)
+        if @unexplained(history, run) is some(trial) {
+          @stage = :trying(trial)
+        } else {
+          @next_run += 1
+        }
+      }
+      :trying(trial) => {
+        run_with = history.find(trial.order_with()) else return trial.order_with()
+        run_without = history.find(trial.order_without()) else return trial.order_without()
+        outcome = history.last_outcome(run_with)
+        if outcome == history.last_outcome(run_without) {
+          @stage = :looking
+          continue
+        }
+
+        // Narrowing a fluke would try each suspect in vain, so the difference has to show twice.
+        if history.times_run(trial.order_with()) < 2 { return trial.order_with() }
+        @stage = :narrowing(Narrowing.new(Finding { trial, outcome, run_with, run_without }))
+      }
+      :narrowing(narrowing) => {
+        if narrowing.advance(history, repeats) is some(order) { return order }
+        finding = narrowing.finding
+        @findings[finding.trial.test].push(finding)
+        @stage = :looking
+      }
+    }
+  }
+}
+
+fn Investigation.current_test(self) -> Int? {
+  match @stage {
+    :looking => none
+    :trying(trial) => trial.test
+    :narrowing(narrowing) => narrowing.finding.trial.test
+  }
+}
+
+// Finds a test that didn't do in this run as it does alone, though none of its known causes had
+// run. So each trial that's returned ends with a new cause, or shows that the test is flaky.
+fn Investigation.unexplained(self, history: History, run: Run) -> Trial? {
+  var has_run = List.filled(@findings.size, false)
+  for at, test in run.order {
+    if run.outcomes[at] != history.outcome_alone(test)
+        and not history.is_flaky(test)
+        and not @findings[test].any(
+          finding => finding.trial.suspects.any(other => has_run[other])
+        ) {
+      return Trial { suspects: run.order[..at].list(), test }
+    }
+
+    has_run[test] = true
+  }
+
+  none
+}
