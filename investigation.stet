@@ -11,7 +11,10 @@ pub type Investigation {
   stage: Stage = :looking,
 }
 
-type Stage = looking | trying(Trial) | narrowing(Narrowing)
+type Stage =
+  | looking
+  | trying(Trial, Size)  // With the number of the follow-up to go on to if this shows nothing.
+  | narrowing(Narrowing)
 
 pub fn Investigation.new(test_count: Size) -> Investigation {
   Investigation { findings: List.filled_by(test_count, _ => List<Finding>()) }
@@ -26,17 +29,17 @@ pub fn Investigation.advance(edit self, history: History, repeats: Int) -> List<
       :looking => {
         run = try history.runs.get(@next_run)
         if @unexplained(history, run) is some(trial) {
-          @stage = :trying(trial)
+          @stage = :trying(trial, 0)
         } else {
           @next_run += 1
         }
       }
-      :trying(trial) => {
+      :trying(trial, next) => {
         run_with = history.find(trial.order_with()) else return trial.order_with()
         run_without = history.find(trial.order_without()) else return trial.order_without()
         outcome = history.last_outcome(run_with)
         if outcome == history.last_outcome(run_without) {
-          @stage = :looking
+          @stage = @follow_up_stage(trial.test, next)
           continue
         }
 
@@ -48,16 +51,44 @@ pub fn Investigation.advance(edit self, history: History, repeats: Int) -> List<
         if narrowing.advance(history, repeats) is some(order) { return order }
         finding = narrowing.finding
         @findings[finding.trial.test].push(finding)
-        @stage = :looking
+        @stage = @follow_up_stage(finding.trial.test, 0)
       }
     }
+  }
+}
+
+fn Investigation.follow_up_stage(self, test: Int, number: Size) -> Stage {
+  trial = @follow_up(test, number) else return :looking
+  :trying(trial, number + 1)
+}
+
+// Once a test has a cause, all the tests that haven't been named for it are tried together: by
+// themselves, for another cause, and then on each side of each cause, for one that cancels it.
+// These trials start over after each finding, since the test that's now left out may have hidden
+// another.
+fn Investigation.follow_up(self, test: Int, number: Size) -> Trial? {
+  var is_named = List.filled(@findings.size, false)
+  is_named[test] = true
+  for finding in @findings[test] {
+    for other in finding.trial.suspects { is_named[other] = true }
+  }
+
+  suspects = List.filled_by(@findings.size, other => other).filter(other => not is_named[other])
+  if number == 0 { return Trial { suspects, test } }
+  if number == 1 { return Trial { suspects: suspects.reversed(), test } }
+  causes = @findings[test].filter(finding => finding.is_cause())
+  cause = (try causes.get(number / 2 - 1)).trial.suspects
+  if number % 2 == 0 {
+    Trial { ahead: cause, suspects, test }
+  } else {
+    Trial { suspects, behind: cause, test }
   }
 }
 
 fn Investigation.current_test(self) -> Int? {
   match @stage {
     :looking => none
-    :trying(trial) => trial.test
+    :trying(trial, _) => trial.test
     :narrowing(narrowing) => narrowing.finding.trial.test
   }
 }
@@ -70,7 +101,7 @@ fn Investigation.unexplained(self, history: History, run: Run) -> Trial? {
     if run.outcomes[at] != history.outcome_alone(test)
         and not history.is_flaky(test)
         and not @findings[test].any(
-          finding => finding.trial.suspects.any(other => has_run[other])
+          finding => finding.is_cause() and finding.trial.suspects.any(other => has_run[other])
         ) {
       return Trial { suspects: run.order[..at].list(), test }
     }

@@ -13,6 +13,10 @@ pub fn Trial.order_without(self) -> List<Int> { @ahead + @behind + [@test] }
 // `outcome` is how the test did with the suspects.
 pub data Finding { trial: Trial, outcome: Outcome, run_with: Size, run_without: Size }
 
+// A cause changes the test's result by itself. Any other finding cancels the cause that ran with
+// it.
+pub fn Finding.is_cause(self) -> Bool { @trial.ahead.is_empty() and @trial.behind.is_empty() }
+
 // It goes through the suspects in passes, and drops each chunk of them that the difference survives
 // without. Each pass halves the chunks, so one culprit among n takes about 1.5 log2(n) runs.
 pub type Narrowing {

@@ -16,12 +16,30 @@ pub data Flaky { test: Text, passing: Run, failing: Run }
 
 // What a dependency's culprits do to the affected test.
 pub type Role =
-  | polluter  // It passes alone, and fails after them.
-  | setup     // It fails alone, and passes after them.
+  | polluter       // It passes alone, and fails after them.
+  | setup          // It fails alone, and passes after them.
+  | cleaner        // A polluter would make it fail, but they hide that.
+  | setup_spoiler  // Its setup would make it pass, but they spoil that.
 
 // The test had one result when the culprits ran before it, and the other when they didn't. The two
 // runs are otherwise the same. There are several culprits only if it takes all of them.
-pub data Dependency { test: Text, role: Role, culprits: List<Text>, passing: Run, failing: Run }
+pub data Dependency {
+  test: Text,
+  role: Role,
+  culprits: List<Text>,
+  // The polluter or setup that the culprits cancel, which is in both runs. It's empty for those two
+  // roles themselves.
+  cancels: List<Text>,
+  passing: Run,
+  failing: Run,
+}
+
+pub table role_of(is_cause: Bool, outcome_with_culprits: Outcome) -> Role {
+  true  | :failed => :polluter
+  true  | :passed => :setup
+  false | :passed => :cleaner
+  false | :failed => :setup_spoiler
+}
 
 pub data Report {
   // In the order of the affected tests.

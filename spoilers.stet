@@ -127,8 +127,9 @@ fn Search.dependency(self, finding: Finding) -> Dependency {
 
   Dependency {
     test: @names[finding.trial.test],
-    role: if finding.outcome == :failed { :polluter } else { :setup },
+    role: report.role_of(finding.is_cause(), finding.outcome),
     culprits: names_of(@names, finding.trial.suspects),
+    cancels: names_of(@names, finding.trial.ahead + finding.trial.behind),
     passing: @run(passing),
     failing: @run(failing),
   }

@@ -49,3 +49,73 @@ test "a test that turns out to be flaky takes back the blame that it gave" {
   expect report.flaky.map(flaky => flaky.test) == ["first"]
   expect report.dependencies.map(found => found.test) == ["second"]
 }
+
+test "a cleaner is named, and so is the polluter that it hides in both directions" {
+  suite = [
+    named("victim", [:needs_clear(0)]),
+    named("tidy", [:clears(0)]),
+    named("dirty", [:sets(0)]),
+    named("neat", [:clears(0)]),
+  ]
+
+  report = search_suite(suite)
+  expect culprits(report, "victim", :polluter) == ["dirty"]
+  expect culprits(report, "victim", :cleaner) == ["neat", "tidy"]
+  expect report.dependencies.all(found => found.role == :polluter or found.cancels == ["dirty"])
+}
+
+test "the cheaper pairing misses a polluter that always has a cleaner behind it" {
+  suite = [
+    named("victim", [:needs_clear(0)]),
+    named("tidy", [:clears(0)]),
+    named("dirty", [:sets(0)]),
+  ]
+  expect search_suite(suite, Options { pairing: :any_distance }).dependencies.is_empty()
+}
+
+test "a test that hides pollution by getting in first is a cleaner" {
+  suite = [
+    named("good_config", [:sets(1)]),
+    named("bad_config", [:sets_unless(0, 1)]),
+    named("victim", [:needs_clear(0)]),
+  ]
+
+  [_, cleaner] = search_suite(suite).dependencies else panic("expected two dependencies")
+  expect cleaner.role == :cleaner
+    and cleaner.passing.order == ["good_config", "bad_config", "victim"]
+}
+
+test "a polluter that only acts after another test is named along with it" {
+  suite = [named("victim", [:needs_clear(1)]), named("b", [:copies(0, 1)]), named("a", [:sets(0)])]
+  expect culprits(search_suite(suite), "victim", :polluter) == ["a+b"]
+}
+
+type Effect = nothing | sets | clears
+type Effects = List<Effect> where it.size <= 12
+
+test "with one piece of shared state, each test that touches it is named" (
+  effects: Effects,
+  at: u8,
+  needs_setup: Bool,
+) {
+  var suite = List.filled_by(effects.size, number => match effects[number] {
+    :nothing => named("t{number}")
+    :sets => named("t{number}", [:sets(0)])
+    :clears => named("t{number}", [:clears(0)])
+  })
+
+  setters = suite.filter(other => other.steps == [:sets(0)]).map(other => other.name).sorted()
+  clearers = suite.filter(other => other.steps == [:clears(0)]).map(other => other.name).sorted()
+  affected = named("affected", [if needs_setup { :needs_set(0) } else { :needs_clear(0) }])
+  suite.insert(Int(at) % (suite.size + 1), affected)
+
+  report = search_suite(suite)
+  expect culprits(report, "affected", if needs_setup { :setup } else { :polluter }) == setters
+  if setters.is_empty() {
+    expect report.dependencies.is_empty()
+  } else {
+    expect culprits(report, "affected", if needs_setup { :setup_spoiler } else { :cleaner })
+      == clearers
+    expect report.dependencies.size == setters.size + clearers.size
+  }
+}

@@ -3,7 +3,14 @@ import random
 import spoilers { Options, Outcome, Report, Role, Run, Search }
 
 // What a pretend test does to the shared flags, which are all clear when a run starts.
-pub type Step = sets(Int) | clears(Int) | needs_set(Int) | needs_clear(Int) | fails_one_time_in(Int)
+pub type Step =
+  | sets(Int)
+  | clears(Int)
+  | copies(Int, Int)       // Sets the second flag if the first is set.
+  | sets_unless(Int, Int)  // Sets the first flag if the second is clear.
+  | needs_set(Int)
+  | needs_clear(Int)
+  | fails_one_time_in(Int)
 
 pub data Test { name: Text, steps: List<Step> }
 
@@ -22,6 +29,8 @@ pub fn run_suite(suite: [Test], order: [Text], edit rng: random.Rng) -> List<Out
       match step {
         :sets(flag) => flags.add(flag)
         :clears(flag) => _ = flags.swap_remove(flag)
+        :copies(source, flag) => if flags.has(source) { flags.add(flag) }
+        :sets_unless(flag, guard) => if not flags.has(guard) { flags.add(flag) }
         :needs_set(flag) => if not flags.has(flag) { has_failed = true }
         :needs_clear(flag) => if flags.has(flag) { has_failed = true }
         :fails_one_time_in(odds) => if rng.below(odds) == 0 { has_failed = true }
@@ -104,14 +113,15 @@ fn check_dependencies(report: Report, runs: [Run], options: Options) {
     check_evidence(runs, found.test, found.passing, found.failing)
     expect not report.flaky.any(flaky => flaky.test == found.test)
     (present, absent) = match found.role {
-      :polluter => (found.failing.order, found.passing.order)
-      :setup => (found.passing.order, found.failing.order)
+      :polluter | :setup_spoiler => (found.failing.order, found.passing.order)
+      :setup | :cleaner => (found.passing.order, found.failing.order)
     }
 
     expect not found.culprits.is_empty()
     expect present.filter(name => found.culprits.has(name)) == found.culprits
     expect present.filter(name => not found.culprits.has(name)) == absent
-    expect present.last() == found.test and absent == [found.test]
+    expect present.last() == found.test and absent == found.cancels + [found.test]
+    expect found.cancels.is_empty() == (found.role is :polluter | :setup)
     expect runs.count(run => run.order == present) >= options.repeats
     expect runs.count(run => run.order == absent) >= options.repeats
   }
