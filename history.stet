@@ -55,3 +55,15 @@ pub fn History.times_run(self, order: [Int]) -> Int { @runs.count(run => run.ord
 pub fn History.last_outcome(self, place: Size) -> Outcome {
   @runs[place].outcomes.last() else panic("no order is empty")
 }
+
+// The tests that failed in a run, though they aren't flaky and have passed in another.
+pub fn History.avoidable_failures(self, run: Run) -> List<Int> {
+  var failures = List<Int>()
+  for at, test in run.order {
+    if run.outcomes[at] == :failed and @has_passed(test) and not @is_flaky(test) {
+      failures.push(test)
+    }
+  }
+
+  failures
+}

@@ -41,11 +41,19 @@ pub table role_of(is_cause: Bool, outcome_with_culprits: Outcome) -> Role {
   false | :failed => :setup_spoiler
 }
 
+// The order to run the whole suite in, which has been tried. Neither case counts the failures of
+// flaky tests, or of those that never passed.
+pub type Suggestion =
+  | safe(List<Text>)
+  // Each order that was tried failed some test. This one failed fewest, and they're listed second.
+  | best_found(List<Text>, List<Text>)
+
 pub data Report {
   // In the order of the affected tests.
   dependencies: List<Dependency>,
   flaky: List<Flaky>,
   // The tests that failed in every order that was tried.
   never_passed: List<Text>,
+  suggestion: Suggestion,
   run_count: Int,
 }

@@ -10,6 +10,7 @@ import ./history { History }
 import ./investigation { Investigation }
 import ./narrowing { Finding }
 import ./pairs
+import ./planner
 import ./report
 
 pub type Outcome = history.Outcome
@@ -19,6 +20,7 @@ pub type Run = report.Run
 pub type Flaky = report.Flaky
 pub type Dependency = report.Dependency
 pub type Role = report.Role
+pub type Suggestion = report.Suggestion
 
 // It takes at least two runs of an order to tell whether a test is flaky.
 pub type Repeats = Int where it >= 2
@@ -99,8 +101,22 @@ fn Search.propose(edit self) {
   @proposal = if done < pairs.order_count(@options.pairing, @names.size) {
     pairs.order(@options.pairing, @names.size, done)
   } else {
-    @investigation.advance(@history, @options.repeats)
+    @investigation.advance(@history, @options.repeats) else @order_to_verify()
   }
+}
+
+// Returns a planned order that's still to be tried, unless the caller's own order is safe. If that
+// run shows a new dependency, there will be another plan.
+fn Search.order_to_verify(self) -> List<Int>? {
+  given = try @history.runs.first()
+  if @history.avoidable_failures(given).is_empty() { return none }
+  order = planner.plan(List.filled_by(@names.size, test => @steady_findings(test).list()))
+  if @history.find(order) is none { order } else { none }
+}
+
+// A flaky test blames nobody, even if it had findings before it was seen to vary.
+fn Search.steady_findings(self, test: Int) -> [Finding] {
+  if @history.is_flaky(test) { [] } else { @investigation.findings[test] }
 }
 
 // Returns none until the search has finished, since a later run could still show that a test is
@@ -108,15 +124,29 @@ fn Search.propose(edit self) {
 pub fn Search.report(self) -> Report? {
   if @proposal is not none { return none }
   tests = List.filled_by(@names.size, test => test)
-  steady = tests.filter(test => not @history.is_flaky(test))
   Report {
-    dependencies: steady.flat_map(
-      test => @investigation.findings[test].map(finding => @dependency(finding))
+    dependencies: tests.flat_map(
+      test => @steady_findings(test).map(finding => @dependency(finding))
     ),
     flaky: tests.filter_map(test => @flaky(test)),
     never_passed: names_of(@names, tests.filter(test => not @history.has_passed(test))),
+    suggestion: @suggestion(),
     run_count: @history.runs.size,
   }
+}
+
+// Chooses among the runs of the whole suite. A tie goes to the caller's own order, and then to the
+// latest, which is normally the planned one.
+fn Search.suggestion(self) -> Suggestion {
+  if @names.is_empty() { return :safe([]) }
+  places = List.filled_by(@history.runs.size, place => place)
+  whole = places.filter(place => @history.runs[place].order.size == @names.size)
+  best = whole.min_by(
+    place => (@history.avoidable_failures(@history.runs[place]).size, place != 0, -place)
+  ) else panic("the first run has every test")
+  order = names_of(@names, @history.runs[best].order)
+  failures = @history.avoidable_failures(@history.runs[best])
+  if failures.is_empty() { :safe(order) } else { :best_found(order, names_of(@names, failures)) }
 }
 
 fn Search.dependency(self, finding: Finding) -> Dependency {

@@ -68,6 +68,7 @@ pub fn checked_search(names: [Text], options: Options, run: fn([Text]) -> List<O
   check_flaky(report, runs)
   check_dependencies(report, runs, options)
   check_nothing_dropped(report, runs, names)
+  check_suggestion(report, runs, names)
   expect report.never_passed == names.filter(name => not was_seen(runs, name, :passed))
   report
 }
@@ -132,5 +133,28 @@ fn check_nothing_dropped(report: Report, runs: [Run], names: [Text]) {
     is_reported = report.flaky.any(flaky => flaky.test == name)
       or report.dependencies.any(found => found.test == name)
     expect is_reported == (was_seen(runs, name, :passed) and was_seen(runs, name, :failed))
+  }
+}
+
+fn check_suggestion(report: Report, runs: [Run], names: [Text]) {
+  (order, still_failing) = match report.suggestion {
+    :safe(order) => (order, List<Text>())
+    :best_found(order, failing) => (order, failing)
+  }
+
+  expect order.sorted() == names.sorted()
+  expect still_failing.is_empty() == (report.suggestion is :safe(_))
+  expect names.is_empty() or runs.any(run => run.order == order)
+  for run in runs {
+    if run.order.size < names.size { continue }
+    failing = run.order.filter(name => {
+      run.outcome_of(name) == :failed and report.dependencies.any(found => found.test == name)
+    })
+
+    expect if run.order == order {
+      failing == still_failing
+    } else {
+      failing.size >= still_failing.size
+    }
   }
 }
