@@ -57,3 +57,48 @@ pub data Report {
   suggestion: Suggestion,
   run_count: Int,
 }
+
+Report is Shown {
+  fn text(self) -> Text {
+    var lines = List<Text>()
+    for dependency in @dependencies {
+      lines.push(headline(dependency))
+      lines.push(
+        "  passed in run {dependency.passing.number}: {dependency.passing.order.join(", ")}"
+      )
+      lines.push(
+        "  failed in run {dependency.failing.number}: {dependency.failing.order.join(", ")}"
+      )
+    }
+
+    if @dependencies.is_empty() { lines.push("No dependencies were found.") }
+    for flaky in @flaky {
+      lines.push(
+        "Flaky: {flaky.test} passed in run {flaky.passing.number} and failed in run {flaky.failing.number}, after the same tests"
+      )
+    }
+
+    if not @never_passed.is_empty() { lines.push("Never passed: {@never_passed.join(", ")}") }
+    match @suggestion {
+      :safe(order) => lines.push("Safe order: {order.join(", ")}")
+      :best_found(order, failing) => {
+        lines.push("No safe order was found. The best was: {order.join(", ")}")
+        lines.push("  It still fails: {failing.join(", ")}")
+      }
+    }
+
+    lines.join("\n")
+  }
+}
+
+fn headline(dependency: Dependency) -> Text {
+  test = dependency.test
+  culprits = dependency.culprits.join(" + ")
+  canceled = dependency.cancels.join(" + ")
+  match dependency.role {
+    :polluter => "Polluter: {culprits} makes {test} fail"
+    :setup => "Missing setup: {test} fails alone, and passes after {culprits}"
+    :cleaner => "Cleaner: {culprits} hides what {canceled} does to {test}"
+    :setup_spoiler => "Spoiled setup: {culprits} undoes what {canceled} does for {test}"
+  }
+}

@@ -1,0 +1,30 @@
+import ./suites { named, search_suite }
+
+expect "{search_suite([named("a"), named("b")])}" == "No dependencies were found.\nSafe order: a, b"
+
+test "the text says what can't be put right" {
+  suite = [
+    named("login", [:sets(0)]),
+    named("logout", [:needs_set(0), :clears(0)]),
+    named("expire", [:needs_set(0), :clears(0)]),
+    named("broken", [:needs_set(1)]),
+  ]
+
+  expect "{search_suite(suite)}" == """
+    Missing setup: logout fails alone, and passes after login
+      passed in run 5: login, logout
+      failed in run 6: logout
+    Spoiled setup: expire undoes what login does for logout
+      passed in run 5: login, logout
+      failed in run 20: login, expire, logout
+    Missing setup: expire fails alone, and passes after login
+      passed in run 29: login, expire
+      failed in run 27: expire
+    Spoiled setup: logout undoes what login does for expire
+      passed in run 29: login, expire
+      failed in run 43: login, logout, expire
+    Never passed: broken
+    No safe order was found. The best was: login, logout, expire, broken
+      It still fails: expire
+    """
+}
