@@ -1,0 +1,27 @@
+// Each run costs the caller a process, so these tests keep the number of them in check.
+import spoilers { Options }
+import ./suites { bystanders, checked_search, culprits, named, search_suite }
+
+test "a polluter and its cleaner among a hundred tests take few runs beyond the opening ones" {
+  var suite = bystanders("t", 97)
+  suite.insert(10, named("dirty", [:sets(0)]))
+  suite.insert(40, named("victim", [:needs_clear(0)]))
+  suite.insert(70, named("tidy", [:clears(0)]))
+  report = search_suite(suite)
+  expect report.dependencies.size == 2 and report.run_count <= 100 + 50
+}
+
+test "a leak that any ten tests can cause is reported in groups, and not as every combination" {
+  names = bystanders("t", 35).map(other => other.name) + ["victim"]
+  report = checked_search(names, Options {}, order => {
+    List.filled_by(order.size, at => if order[at] == "victim" and at >= 10 {
+      :failed
+    } else {
+      :passed
+    })
+  })
+
+  expect culprits(report, "victim", :polluter).size == 3
+  expect report.dependencies.all(found => found.culprits.size == 10)
+  expect report.suggestion is :safe(_) and report.run_count <= 200
+}
