@@ -2,11 +2,17 @@
 
 pub type Outcome = passed | failed
 
+// Whether an order has only tests of the suite, and none of them twice.
+pub spec fn is_order(order: [Int], test_count: Int) -> Bool {
+  order.all_distinct(test => test) and every test in order { 0 <= test < test_count }
+}
+
 // The tests that ran, by number, and how each one did.
 pub data Run { order: List<Int>, outcomes: List<Outcome> } where outcomes.size == order.size
 
-// Two runs, by their places in the history, that were the same up to a test and disagreed on it.
-pub data Flake { passing_run: Size, failing_run: Size }
+// Two runs, by their places in the history, that were the same up to the test at `at`, and
+// disagreed on it.
+pub data Flake { passing_run: Size, failing_run: Size, at: Size }
 
 pub type History {
   pub readonly runs: List<Run> = [],
@@ -15,27 +21,83 @@ pub type History {
   alone: Map<Int, Outcome> = Map(),
   ever_passed: Set<Int> = Set(),
 }
-
-pub fn History.new() -> History { History {} }
-
-pub fn History.add(edit self, take run: Run) {
-  for number, earlier in @runs {
-    // A test is only blamed on what ran before it, so it doesn't matter how two orders go on.
-    for at in 0..earlier.order.common_prefix(run.order).size {
-      if earlier.outcomes[at] == run.outcomes[at] or @flakes.has(run.order[at]) { continue }
-      @flakes[run.order[at]] = match run.outcomes[at] {
-        :passed => Flake { passing_run: @runs.size, failing_run: number }
-        :failed => Flake { passing_run: number, failing_run: @runs.size }
-      }
-    }
+  // A test is called flaky if two runs show that it is, and only then.
+  claim every test, flake in @flakes { shows_flake(@runs, test, flake) }
+  claim every later in 0..@runs.size {
+    every earlier in 0..later { has_flakes_of(@flakes, @runs[earlier], @runs[later]) }
+  }
+  claim every run in @runs {
+    every at, test in run.order { run.outcomes[at] == :failed or @ever_passed.has(test) }
   }
 
+pub spec fn same_up_to(a: Run, b: Run, at: Int) -> Bool {
+  0 <= at < min(a.order.size, b.order.size) and every i in 0..at + 1 { a.order[i] == b.order[i] }
+}
+
+pub spec fn shows_flake(runs: [Run], test: Int, flake: Flake) -> Bool {
+  passing = runs.get(flake.passing_run) else return false
+  failing = runs.get(flake.failing_run) else return false
+  same_up_to(passing, failing, flake.at)
+    and passing.order[flake.at] == test
+    and passing.outcomes[flake.at] == :passed
+    and failing.outcomes[flake.at] == :failed
+}
+
+pub spec fn has_flakes_of(flakes: Map<Int, Flake>, a: Run, b: Run) -> Bool {
+  every at, test in b.order {
+    if same_up_to(a, b, at) and a.outcomes[at] != b.outcomes[at] { flakes.has(test) }
+  }
+}
+
+pub fn History.new() -> History {
+  claim result.runs.is_empty()
+
+  History {}
+}
+
+pub fn History.add(edit self, take run: Run) {
+  claim @runs == old @runs + [old run]
+
   for at, test in run.order {
+    invariant every other in old @ever_passed { @ever_passed.has(other) }
+    invariant every i in 0..at { run.outcomes[i] == :failed or @ever_passed.has(run.order[i]) }
+
     if at == 0 { @alone[test] = run.outcomes[at] }
     if run.outcomes[at] == :passed { @ever_passed.add(test) }
   }
 
   @runs.push(run)
+  for earlier in 0..@runs.size - 1 {
+    invariant every test, flake in @flakes { shows_flake(@runs, test, flake) }
+    invariant every test, _ in old @flakes { @flakes.has(test) }
+    invariant every done in 0..earlier {
+      has_flakes_of(@flakes, @runs[done], @runs[@runs.size - 1])
+    }
+
+    note_flakes(edit @flakes, @runs, earlier, @runs.size - 1)
+  }
+}
+
+fn note_flakes(edit flakes: Map<Int, Flake>, runs: [Run], earlier: Size, later: Size) {
+  require earlier < later < runs.size
+  proved require every test, flake in flakes { shows_flake(runs, test, flake) }
+  claim every test, flake in flakes { shows_flake(runs, test, flake) }
+  claim every test, _ in old flakes { flakes.has(test) }
+  claim has_flakes_of(flakes, runs[earlier], runs[later])
+
+  // A test is only blamed on what ran before it, so it doesn't matter how the two orders go on.
+  run = runs[later]
+  for at in 0..runs[earlier].order.common_prefix(run.order).size {
+    invariant every i in 0..at {
+      runs[earlier].outcomes[i] == run.outcomes[i] or flakes.has(run.order[i])
+    }
+
+    if runs[earlier].outcomes[at] == run.outcomes[at] or flakes.has(run.order[at]) { continue }
+    flakes[run.order[at]] = match run.outcomes[at] {
+      :passed => Flake { passing_run: later, failing_run: earlier, at }
+      :failed => Flake { passing_run: earlier, failing_run: later, at }
+    }
+  }
 }
 
 pub fn History.is_flaky(self, test: Int) -> Bool { @flakes.has(test) }

@@ -10,7 +10,7 @@ test "a test that varies after the same tests is flaky, however the orders go on
     Run { order: [0, 1, 3], outcomes: [:passed, :passed, :failed] },
   ])
 
-  expect history.flakes == Map.of_pairs([(1, Flake { passing_run: 1, failing_run: 0 })])
+  expect history.flakes == Map.of_pairs([(1, Flake { passing_run: 1, failing_run: 0, at: 1 })])
 }
 
 test "a test that varies after different tests isn't flaky" {

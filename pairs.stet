@@ -1,6 +1,8 @@
 // The opening orders of a search, which run each pair of tests both ways round. Tests are numbered
 // from 0, in the order that the caller gave them.
 
+import ./history { is_order }
+
 // How closely each pair of tests is put together.
 pub type Pairing =
   // Each test runs directly after each other one, so that no cleaner can come between them. That
@@ -21,6 +23,11 @@ pub fn order_count(pairing: Pairing, test_count: Size) -> Int {
 // one of them, which shows how it does alone.
 pub fn order(pairing: Pairing, test_count: Size, number: Size) -> List<Int> {
   require number < order_count(pairing, test_count)
+  claim is_order(result, test_count)
+  claim if number == 0 { result == range_list(0, test_count) }
+  claim if pairing == :any_distance and number == 1 {
+    result == range_list(0, test_count).reversed()
+  }
 
   match pairing {
     :back_to_back => square_row(test_count, number)
@@ -63,4 +70,35 @@ fn seat_of(size: Int, test: Int) -> Int {
 
 fn test_in_seat(size: Int, seat: Int) -> Int {
   if seat == 0 { 0 } else if 2 * seat <= size { 2 * seat - 1 } else { 2 * (size - seat) }
+}
+
+pub proof fn each_test_directly_follows_each_other(test_count: Size, first: Size, second: Size) {
+  require first < test_count, second < test_count, first != second
+  claim any number in 0..order_count(:back_to_back, test_count) {
+    if order(:back_to_back, test_count, number) returns tests { are_adjacent(tests, first, second) }
+  }
+
+  // Find the step of the zigzag that's as long as the gap between their seats.
+  size = square_size(test_count)
+  difference = seat_of(size, second) - seat_of(size, first)
+  gap = if difference > 0 { difference } else { difference + size }
+  at = if gap % 2 == 1 { gap - 1 } else { size - gap - 1 }
+  turn = seat_of(size, first) - seat_of(size, at)
+  row = if turn >= 0 { turn } else { turn + size }
+  prove 0 <= at < size - 1 and 0 <= row < size
+  prove test_in_row(size, row, at) == first
+  prove test_in_row(size, row, at + 1) == second
+  place = if size > test_count and position_in_row(size, row, test_count) < at {
+    at - 1
+  } else {
+    at
+  }
+
+  prove order(:back_to_back, test_count, row)[place] == first
+  prove order(:back_to_back, test_count, row)[place + 1] == second
+  prove are_adjacent(order(:back_to_back, test_count, row), first, second)
+}
+
+spec fn are_adjacent(tests: [Int], first: Int, second: Int) -> Bool {
+  any at in 0..tests.size - 1 { tests[at] == first and tests[at + 1] == second }
 }
