@@ -109,7 +109,11 @@ pub fn History.outcome_alone(self, test: Int) -> Outcome {
 }
 
 // Returns the place of the first run in just this order.
-pub fn History.find(self, order: [Int]) -> Size? { @runs.find_where(run => run.order == order) }
+pub fn History.find(self, order: [Int]) -> Size? {
+  claim if result is some(place) { place < @runs.size and @runs[place].order == order }
+
+  @runs.find_where(run => run.order == order)
+}
 
 pub fn History.times_run(self, order: [Int]) -> Int { @runs.count(run => run.order == order) }
 

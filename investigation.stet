@@ -1,7 +1,7 @@
 // Looks through the history for results that nothing explains yet, and finds their causes, for one
 // test at a time.
-import ./history { History, Run }
-import ./narrowing { Finding, Narrowing, Trial }
+import ./history { History, Run, is_order }
+import ./narrowing { Finding, Narrowing, Trial, both_orders_fit }
 
 pub type Investigation {
   // For each test, what has been found to change its result.
@@ -17,13 +17,22 @@ type Stage =
   | narrowing(Narrowing)
 
 pub fn Investigation.new(test_count: Size) -> Investigation {
+  claim result.findings.size == test_count and result.is_sound([])
+
   Investigation { findings: List.filled_by(test_count, _ => List<Finding>()) }
 }
 
 // Goes as far as the history allows, and returns the order that it needs next. Returns none when
 // every result so far is explained.
 pub fn Investigation.advance(edit self, history: History, repeats: Int) -> List<Int>? {
+  proved require @is_sound(history.runs)
+  proved require every run in history.runs { is_order(run.order, @findings.size) }
+  claim @findings.size == old @findings.size and @is_sound(history.runs)
+  claim if result is some(order) { is_order(order, @findings.size) }
+
   loop {
+    invariant @findings.size == old @findings.size and @is_sound(history.runs)
+
     if @current_test() is some(test) and history.is_flaky(test) { @stage = :looking }
     match edit @stage {
       :looking => {
@@ -35,6 +44,7 @@ pub fn Investigation.advance(edit self, history: History, repeats: Int) -> List<
         }
       }
       :trying(trial, next) => {
+        proof both_orders_fit(trial)
         run_with = history.find(trial.order_with()) else return trial.order_with()
         run_without = history.find(trial.order_without()) else return trial.order_without()
         outcome = history.last_outcome(run_with)
@@ -57,7 +67,25 @@ pub fn Investigation.advance(edit self, history: History, repeats: Int) -> List<
   }
 }
 
+// The findings for each test. A flaky test has none, even if it had some before it was seen to
+// vary.
+pub fn Investigation.steady_findings(self, history: History) -> List<List<Finding>> {
+  claim result.size == @findings.size
+  claim every test, found in result {
+    found == if history.is_flaky(test) { [] } else { @findings[test] }
+  }
+
+  List.filled_by(@findings.size, test => if history.is_flaky(test) { [] } else { @findings[test] })
+}
+
 fn Investigation.follow_up_stage(self, test: Int, number: Size) -> Stage {
+  proved require 0 <= test < @findings.size
+  proved require every finding in @findings[test] {
+    finding.trial.test == test and finding.trial.fits(@findings.size)
+  }
+
+  claim result is :looking or (result is :trying(trial, _) and trial.fits(@findings.size))
+
   trial = @follow_up(test, number) else return :looking
   :trying(trial, number + 1)
 }
@@ -67,13 +95,14 @@ fn Investigation.follow_up_stage(self, test: Int, number: Size) -> Stage {
 // These trials start over after each finding, since the test that's now left out may have hidden
 // another.
 fn Investigation.follow_up(self, test: Int, number: Size) -> Trial? {
-  var is_named = List.filled(@findings.size, false)
-  is_named[test] = true
-  for finding in @findings[test] {
-    for other in finding.trial.suspects { is_named[other] = true }
+  proved require 0 <= test < @findings.size
+  proved require every finding in @findings[test] {
+    finding.trial.test == test and finding.trial.fits(@findings.size)
   }
 
-  suspects = List.filled_by(@findings.size, other => other).filter(other => not is_named[other])
+  claim if result is some(trial) { trial.fits(@findings.size) }
+
+  suspects = unnamed(@findings[test], test, @findings.size)
   if number == 0 { return Trial { suspects, test } }
   if number == 1 { return Trial { suspects: suspects.reversed(), test } }
   causes = @findings[test].filter(finding => finding.is_cause())
@@ -83,6 +112,17 @@ fn Investigation.follow_up(self, test: Int, number: Size) -> Trial? {
   } else {
     Trial { suspects, behind: cause, test }
   }
+}
+
+// The other tests of the suite that aren't culprits in any of a test's findings.
+fn unnamed(findings: [Finding], test: Int, test_count: Size) -> List<Int> {
+  claim is_order(result, test_count) and not result.has(test)
+  claim every finding in findings {
+    every culprit in finding.trial.suspects { not result.has(culprit) }
+  }
+
+  named = Set.of(findings.flat_map(finding => finding.trial.suspects))
+  List.filled_by(test_count, other => other).filter(other => other != test and not named.has(other))
 }
 
 fn Investigation.current_test(self) -> Int? {
@@ -96,6 +136,9 @@ fn Investigation.current_test(self) -> Int? {
 // Finds a test that didn't do in this run as it does alone, though none of its known causes had
 // run. So each trial that's returned ends with a new cause, or shows that the test is flaky.
 fn Investigation.unexplained(self, history: History, run: Run) -> Trial? {
+  proved require is_order(run.order, @findings.size)
+  claim if result is some(trial) { trial.fits(@findings.size) }
+
   var has_run = List.filled(@findings.size, false)
   for at, test in run.order {
     if run.outcomes[at] != history.outcome_alone(test)
@@ -110,4 +153,21 @@ fn Investigation.unexplained(self, history: History, run: Run) -> Trial? {
   }
 
   none
+}
+
+// Whether the runs bear out each finding, and each trial can be run in this suite.
+pub spec fn Investigation.is_sound(self, runs: [Run]) -> Bool {
+  (every test, found in @findings {
+    every finding in found {
+      finding.trial.test == test
+        and finding.trial.fits(@findings.size)
+        and finding.is_shown_by(runs)
+    }
+  })
+    and match @stage {
+      :looking => true
+      :trying(trial, _) => trial.fits(@findings.size)
+      :narrowing(narrowing) =>
+        narrowing.finding.trial.fits(@findings.size) and narrowing.finding.is_shown_by(runs)
+    }
 }

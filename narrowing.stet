@@ -1,13 +1,21 @@
 // Narrows a difference between two runs to the earlier tests that are responsible for it.
-import ./history { History, Outcome }
+import ./history { History, Outcome, Run, is_order }
 
 // An experiment on a test: does it matter whether the suspects run? Either way, the tests that are
 // ahead of and behind them do.
 pub data Trial { ahead: List<Int> = [], suspects: List<Int>, behind: List<Int> = [], test: Int }
 
-pub fn Trial.order_with(self) -> List<Int> { @ahead + @suspects + @behind + [@test] }
+pub fn Trial.order_with(self) -> List<Int> {
+  claim result == @tests_with()
 
-pub fn Trial.order_without(self) -> List<Int> { @ahead + @behind + [@test] }
+  @ahead + @suspects + @behind + [@test]
+}
+
+pub fn Trial.order_without(self) -> List<Int> {
+  claim result == @tests_without()
+
+  @ahead + @behind + [@test]
+}
 
 // A trial whose suspects did matter, with the places in the history of the two runs that show it.
 // `outcome` is how the test did with the suspects.
@@ -27,16 +35,31 @@ pub type Narrowing {
 }
 
 pub fn Narrowing.new(take finding: Finding) -> Narrowing {
+  claim result.finding == old finding
+
   Narrowing { chunk_size: finding.trial.suspects.size.ceil_div(2), finding }
 }
 
 // Goes as far as the history allows, and returns the order that it needs next. Returns none when no
 // suspect can be dropped, and both sides of the finding have been run `repeats` times.
 pub fn Narrowing.advance(edit self, history: History, repeats: Int) -> List<Int>? {
+  claim if (old @finding).is_shown_by(history.runs) { @finding.is_shown_by(history.runs) }
+  claim every test_count: Size {
+    if (old @finding).trial.fits(test_count) {
+      @finding.trial.fits(test_count) and if result is some(order) { is_order(order, test_count) }
+    }
+  }
+
   while @at < @finding.trial.suspects.size or @start_pass() {
+    invariant if (old @finding).is_shown_by(history.runs) { @finding.is_shown_by(history.runs) }
+    invariant every test_count: Size {
+      if (old @finding).trial.fits(test_count) { @finding.trial.fits(test_count) }
+    }
+
     suspects = @finding.trial.suspects
     end = min(@at + @chunk_size, suspects.size)
     smaller = Trial { ..@finding.trial, suspects: suspects[..@at] + suspects[end..] }
+    proof dropping_suspects_fits(@finding.trial, smaller, @at, end)
     order = smaller.order_with()
     run_with = history.find(order) else return order
     if history.last_outcome(run_with) == @finding.outcome {
@@ -47,6 +70,7 @@ pub fn Narrowing.advance(edit self, history: History, repeats: Int) -> List<Int>
     }
   }
 
+  proof both_orders_fit(@finding.trial)
   for order in [@finding.trial.order_with(), @finding.trial.order_without()] {
     if history.times_run(order) < repeats { return order }
   }
@@ -62,4 +86,40 @@ fn Narrowing.start_pass(edit self) -> Bool {
   @at = 0
   @has_dropped_any = false
   true
+}
+
+// The rest of this file is only for proofs.
+
+pub spec fn Trial.tests_with(self) -> [Int] { @ahead + @suspects + @behind + [@test] }
+
+pub spec fn Trial.tests_without(self) -> [Int] { @ahead + @behind + [@test] }
+
+// Whether a trial can be run in a suite of this size. It has other tests on at most one side.
+pub spec fn Trial.fits(self, test_count: Int) -> Bool {
+  is_order(@tests_with(), test_count) and (@ahead.is_empty() or @behind.is_empty())
+}
+
+// Whether the finding's two runs are of its trial, and the test's results in them differ.
+pub spec fn Finding.is_shown_by(self, runs: [Run]) -> Bool {
+  present = runs.get(@run_with) else return false
+  absent = runs.get(@run_without) else return false
+  present.order == @trial.tests_with()
+    and absent.order == @trial.tests_without()
+    and present.outcomes[present.outcomes.size - 1] == @outcome
+    and absent.outcomes[absent.outcomes.size - 1] != @outcome
+}
+
+proof fn dropping_suspects_fits(trial: Trial, smaller: Trial, start: Int, end: Int) {
+  require 0 <= start <= end <= trial.suspects.size
+  require smaller.suspects == trial.suspects[..start] + trial.suspects[end..]
+  require smaller.ahead == trial.ahead, smaller.behind == trial.behind, smaller.test == trial.test
+  claim every test_count: Size {
+    if trial.fits(test_count) { smaller.fits(test_count) }
+  }
+}
+
+pub proof fn both_orders_fit(trial: Trial) {
+  claim every test_count: Size {
+    if trial.fits(test_count) { is_order(trial.tests_without(), test_count) }
+  }
 }

@@ -6,7 +6,7 @@
 
 pub module
 
-import ./history { History }
+import ./history { History, is_order }
 import ./investigation { Investigation }
 import ./narrowing { Finding }
 import ./pairs
@@ -62,61 +62,94 @@ pub type Search {
   // The order that the caller is to run next. It's none once the search has finished.
   proposal: List<Int>?,
 }
+  claim @names.all_distinct(name => name)
+  claim if @proposal is some(order) { is_order(order, @names.size) }
+  claim every run in @history.runs { is_order(run.order, @names.size) }
+  claim @investigation.findings.size == @names.size and @investigation.is_sound(@history.runs)
+  // Nothing is proposed ahead of the opening orders.
+  claim if @history.runs.size < pairs.order_count(@options.pairing, @names.size) {
+    @proposal == pairs.order(@options.pairing, @names.size, @history.runs.size)
+  }
 
 // Starts a search. Give the tests in the order that they usually run in.
 pub fn Search.new(tests: [Text], options: Options = Options {}) -> Search fails DuplicateTest {
+  claim succeeds == tests.all_distinct(name => name)
+  claim if succeeds {
+    result.names == tests and result.options == options and result.history.runs.is_empty()
+  }
+
   var seen = Set<Text>()
-  for name in tests {
+  for at, name in tests {
+    invariant tests[..at].all_distinct(other => other)
+    invariant every other: Text { seen.has(other) == tests[..at].has(other) }
+
     if seen.has(name) { fail DuplicateTest { name } }
     seen.add(name)
   }
 
-  var search = Search {
-    names: tests.list(),
-    options,
-    history: History.new(),
-    investigation: Investigation.new(tests.size),
-    proposal: none,
-  }
-
-  search.propose()
-  search
+  runs = History.new()
+  var investigation = Investigation.new(tests.size)
+  proposal = propose(options, runs, edit investigation)
+  Search { names: tests.list(), options, history: runs, investigation, proposal }
 }
 
 // Returns the tests to run next, in order, or none once the search has finished. It returns the
 // same order until that's recorded.
-pub fn Search.next_order(self) -> List<Text>? { names_of(@names, try @proposal) }
+pub fn Search.next_order(self) -> List<Text>? {
+  claim (result is none) == (@proposal is none)
+  claim if result is some(order) {
+    order.all_distinct(name => name) and every name in order { @names.has(name) }
+  }
+
+  names_of(@names, try @proposal)
+}
 
 // Records a run of the proposed order, with one outcome for each test. A refusal changes nothing.
 pub fn Search.record(edit self, order: [Text], outcomes: [Outcome]) fails RecordError {
+  claim succeeds
+    == ((old self).next_order() is some(proposed)
+      and order == proposed
+      and outcomes.size == order.size)
+  claim if fails { identical(self, old self) }
+  claim @names == old @names and @options == old @options
+  claim if succeeds {
+    @history.runs.size == old @history.runs.size + 1
+      and (old @history.runs).is_prefix_of(@history.runs)
+      and @history.runs.last() is some(run)
+      and are_named(@names, run.order, order)
+      and run.outcomes == outcomes
+  }
+
   proposal = @proposal else fail :already_finished
   if order != names_of(@names, proposal) { fail :not_the_proposed_order }
   if outcomes.size != order.size { fail :wrong_outcome_count(order.size, outcomes.size) }
   @history.add(history.Run { order: proposal, outcomes: outcomes.list() })
-  @propose()
+  @proposal = propose(@options, @history, edit @investigation)
 }
 
-fn Search.propose(edit self) {
-  done = @history.runs.size
-  @proposal = if done < pairs.order_count(@options.pairing, @names.size) {
-    pairs.order(@options.pairing, @names.size, done)
-  } else {
-    @investigation.advance(@history, @options.repeats) else @order_to_verify()
+// The opening orders come first, then those that explain a difference, and then the planned order.
+// If that shows a new difference, it's explained too, and there's another plan.
+fn propose(options: Options, past: History, edit investigation: Investigation) -> List<Int>? {
+  proved require investigation.is_sound(past.runs)
+  proved require every run in past.runs { is_order(run.order, investigation.findings.size) }
+  claim investigation.is_sound(past.runs)
+  claim investigation.findings.size == old investigation.findings.size
+  claim if result is some(order) { is_order(order, investigation.findings.size) }
+  claim if past.runs.size < pairs.order_count(options.pairing, investigation.findings.size) {
+    result == pairs.order(options.pairing, investigation.findings.size, past.runs.size)
   }
-}
 
-// Returns a planned order that's still to be tried, unless the caller's own order is safe. If that
-// run shows a new dependency, there will be another plan.
-fn Search.order_to_verify(self) -> List<Int>? {
-  given = try @history.runs.first()
-  if @history.avoidable_failures(given).is_empty() { return none }
-  order = planner.plan(List.filled_by(@names.size, test => @steady_findings(test).list()))
-  if @history.find(order) is none { order } else { none }
-}
+  test_count = investigation.findings.size
+  if past.runs.size < pairs.order_count(options.pairing, test_count) {
+    return pairs.order(options.pairing, test_count, past.runs.size)
+  }
 
-// A flaky test blames nobody, even if it had findings before it was seen to vary.
-fn Search.steady_findings(self, test: Int) -> [Finding] {
-  if @history.is_flaky(test) { [] } else { @investigation.findings[test] }
+  if investigation.advance(past, options.repeats) is some(order) { return order }
+
+  // There's no need for a plan if the caller's own order is safe.
+  if past.avoidable_failures(try past.runs.first()).is_empty() { return none }
+  planned = planner.plan(investigation.steady_findings(past))
+  if past.find(planned) is none { planned } else { none }
 }
 
 // Returns none until the search has finished, since a later run could still show that a test is
@@ -125,9 +158,9 @@ pub fn Search.report(self) -> Report? {
   if @proposal is not none { return none }
   tests = List.filled_by(@names.size, test => test)
   Report {
-    dependencies: tests.flat_map(
-      test => @steady_findings(test).map(finding => @dependency(finding))
-    ),
+    dependencies: @investigation.steady_findings(@history)
+      .flatten()
+      .map(finding => @dependency(finding)),
     flaky: tests.filter_map(test => @flaky(test)),
     never_passed: names_of(@names, tests.filter(test => not @history.has_passed(test))),
     suggestion: @suggestion(),
@@ -175,4 +208,15 @@ fn Search.run(self, place: Size) -> Run {
   Run { number: place + 1, order: names_of(@names, run.order), outcomes: run.outcomes }
 }
 
-fn names_of(names: [Text], tests: [Int]) -> List<Text> { tests.map(test => names[test]) }
+fn names_of(names: [Text], tests: [Int]) -> List<Text> {
+  claim are_named(names, tests, result)
+
+  tests.map(test => names[test])
+}
+
+// The rest of this file is only for proofs.
+
+spec fn are_named(names: [Text], tests: [Int], given: [Text]) -> Bool {
+  given.size == tests.size
+    and every at, test in tests { 0 <= test < names.size and given[at] == names[test] }
+}
