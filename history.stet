@@ -124,12 +124,39 @@ pub fn History.last_outcome(self, place: Size) -> Outcome {
 
 // The tests that failed in a run, though they aren't flaky and have passed in another.
 pub fn History.avoidable_failures(self, run: Run) -> List<Int> {
+  claim if result.is_empty() { @is_safe(run) }
+
   var failures = List<Int>()
   for at, test in run.order {
+    invariant if failures.is_empty() {
+      every i in 0..at {
+        run.outcomes[i] == :passed or not @has_passed(run.order[i]) or @is_flaky(run.order[i])
+      }
+    }
+
     if run.outcomes[at] == :failed and @has_passed(test) and not @is_flaky(test) {
       failures.push(test)
     }
   }
 
   failures
+}
+
+// Whether each test that failed in a run is flaky, or failed in every run that it was in.
+pub spec fn History.is_safe(self, run: Run) -> Bool {
+  every at, test in run.order {
+    run.outcomes[at] == :passed or @flakes.has(test) or every other in @runs {
+      every i, same in other.order { same != test or other.outcomes[i] == :failed }
+    }
+  }
+}
+
+// If a test of an order had different results in two runs of it, that test is flaky.
+pub proof fn differing_runs_are_flaky(history: History, a: Size, b: Size) {
+  require a < history.runs.size, b < history.runs.size
+  claim if history.runs[a].order == history.runs[b].order {
+    every at, test in history.runs[a].order {
+      history.runs[a].outcomes[at] == history.runs[b].outcomes[at] or history.flakes.has(test)
+    }
+  }
 }

@@ -97,6 +97,7 @@ pub fn Search.new(tests: [Text], options: Options = Options {}) -> Search fails 
 // same order until that's recorded.
 pub fn Search.next_order(self) -> List<Text>? {
   claim (result is none) == (@proposal is none)
+  claim if result is some(order) and @proposal is some(tests) { are_named(@names, tests, order) }
   claim if result is some(order) {
     order.all_distinct(name => name) and every name in order { @names.has(name) }
   }
@@ -155,6 +156,27 @@ fn propose(options: Options, past: History, edit investigation: Investigation) -
 // Returns none until the search has finished, since a later run could still show that a test is
 // flaky.
 pub fn Search.report(self) -> Report? {
+  claim (result is none) == (@proposal is not none)
+  claim if result is some(found) {
+    every dependency in found.dependencies {
+      @has_evidence(dependency) and not @is_flaky(dependency.test)
+    }
+  }
+
+  claim if result is some(found) {
+    every flaky in found.flaky { @has_varied(flaky) }
+  }
+
+  claim if result is some(found) {
+    every test in 0..@names.size {
+      if @history.flakes.has(test) {
+        any flaky in found.flaky { flaky.test == @names[test] }
+      }
+    }
+  }
+
+  claim if result is some(found) and found.suggestion is :safe(order) { @was_seen_to_work(order) }
+
   if @proposal is not none { return none }
   tests = List.filled_by(@names.size, test => test)
   Report {
@@ -171,6 +193,8 @@ pub fn Search.report(self) -> Report? {
 // Chooses among the runs of the whole suite. A tie goes to the caller's own order, and then to the
 // latest, which is normally the planned one.
 fn Search.suggestion(self) -> Suggestion {
+  claim if result is :safe(order) { @was_seen_to_work(order) }
+
   if @names.is_empty() { return :safe([]) }
   places = List.filled_by(@history.runs.size, place => place)
   whole = places.filter(place => @history.runs[place].order.size == @names.size)
@@ -183,6 +207,15 @@ fn Search.suggestion(self) -> Suggestion {
 }
 
 fn Search.dependency(self, finding: Finding) -> Dependency {
+  proved require finding.is_shown_by(@history.runs) and finding.trial.fits(@names.size)
+  proved require not @history.is_flaky(finding.trial.test)
+  claim @has_evidence(result) and result.test == @names[finding.trial.test]
+
+  // With no culprits, the two orders would be the same, and the test would be flaky.
+  prove not finding.trial.suspects.is_empty() by {
+    history.differing_runs_are_flaky(@history, finding.run_with, finding.run_without)
+  }
+
   (passing, failing) = match finding.outcome {
     :passed => (finding.run_with, finding.run_without)
     :failed => (finding.run_without, finding.run_with)
@@ -199,11 +232,16 @@ fn Search.dependency(self, finding: Finding) -> Dependency {
 }
 
 fn Search.flaky(self, test: Int) -> Flaky? {
+  claim (result is not none) == @history.is_flaky(test)
+  claim if result is some(flaky) { flaky.test == @names[test] and @has_varied(flaky) }
+
   flake = try @history.flakes.get(test)
   Flaky { test: @names[test], passing: @run(flake.passing_run), failing: @run(flake.failing_run) }
 }
 
 fn Search.run(self, place: Size) -> Run {
+  claim result.number == place + 1 and @has_recorded(result)
+
   run = @history.runs[place]
   Run { number: place + 1, order: names_of(@names, run.order), outcomes: run.outcomes }
 }
@@ -219,4 +257,52 @@ fn names_of(names: [Text], tests: [Int]) -> List<Text> {
 spec fn are_named(names: [Text], tests: [Int], given: [Text]) -> Bool {
   given.size == tests.size
     and every at, test in tests { 0 <= test < names.size and given[at] == names[test] }
+}
+
+spec fn Search.has_recorded(self, run: Run) -> Bool {
+  recorded = @history.runs.get(run.number - 1) else return false
+  are_named(@names, recorded.order, run.order) and recorded.outcomes == run.outcomes
+}
+
+spec fn Search.is_flaky(self, name: Text) -> Bool {
+  any test in 0..@names.size { @names[test] == name and @history.flakes.has(test) }
+}
+
+// Whether the test passed in one recorded run and failed in another, and those differ only by the
+// culprits.
+spec fn Search.has_evidence(self, dependency: Dependency) -> Bool {
+  Dependency { test, role, culprits, cancels, passing, failing } = dependency
+  is_harmful = role is :polluter | :setup_spoiler
+  present = if is_harmful { failing.order } else { passing.order }
+  absent = if is_harmful { passing.order } else { failing.order }
+  @has_recorded(passing)
+    and @has_recorded(failing)
+    and passing.outcomes.last() == :passed
+    and failing.outcomes.last() == :failed
+    and absent == cancels + [test]
+    and (present == cancels + culprits + [test] or present == culprits + cancels + [test])
+    and not culprits.is_empty()
+    and cancels.is_empty() == (role is :polluter | :setup)
+}
+
+spec fn Search.has_varied(self, flaky: Flaky) -> Bool {
+  Flaky { test, passing, failing } = flaky
+  @has_recorded(passing)
+    and @has_recorded(failing)
+    and any at in 0..min(passing.order.size, failing.order.size) {
+      (every i in 0..at + 1 { passing.order[i] == failing.order[i] })
+        and passing.order[at] == test
+        and passing.outcomes[at] == :passed
+        and failing.outcomes[at] == :failed
+    }
+}
+
+// Whether an order has as many tests as the suite, none of them twice, and a recorded run of it was
+// safe.
+spec fn Search.was_seen_to_work(self, order: [Text]) -> Bool {
+  order.size == @names.size
+    and order.all_distinct(name => name)
+    and (order.is_empty() or any run in @history.runs {
+      are_named(@names, run.order, order) and @history.is_safe(run)
+    })
 }
