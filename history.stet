@@ -59,7 +59,6 @@ pub fn History.add(edit self, take run: Run) {
   claim @runs == old @runs + [old run]
 
   for at, test in run.order {
-    invariant every other in old @ever_passed { @ever_passed.has(other) }
     invariant every i in 0..at { run.outcomes[i] == :failed or @ever_passed.has(run.order[i]) }
 
     if at == 0 { @alone[test] = run.outcomes[at] }
@@ -68,7 +67,6 @@ pub fn History.add(edit self, take run: Run) {
 
   @runs.push(run)
   for earlier in 0..@runs.size - 1 {
-    invariant every test, flake in @flakes { shows_flake(@runs, test, flake) }
     invariant every test, _ in old @flakes { @flakes.has(test) }
     invariant every done in 0..earlier {
       has_flakes_of(@flakes, @runs[done], @runs[@runs.size - 1])
@@ -88,10 +86,6 @@ fn note_flakes(edit flakes: Map<Int, Flake>, runs: [Run], earlier: Size, later: 
   // A test is only blamed on what ran before it, so it doesn't matter how the two orders go on.
   run = runs[later]
   for at in 0..runs[earlier].order.common_prefix(run.order).size {
-    invariant every i in 0..at {
-      runs[earlier].outcomes[i] == run.outcomes[i] or flakes.has(run.order[i])
-    }
-
     if runs[earlier].outcomes[at] == run.outcomes[at] or flakes.has(run.order[at]) { continue }
     flakes[run.order[at]] = match run.outcomes[at] {
       :passed => Flake { passing_run: later, failing_run: earlier, at }
@@ -128,12 +122,6 @@ pub fn History.avoidable_failures(self, run: Run) -> List<Int> {
 
   var failures = List<Int>()
   for at, test in run.order {
-    invariant if failures.is_empty() {
-      every i in 0..at {
-        run.outcomes[i] == :passed or not @has_passed(run.order[i]) or @is_flaky(run.order[i])
-      }
-    }
-
     if run.outcomes[at] == :failed and @has_passed(test) and not @is_flaky(test) {
       failures.push(test)
     }
@@ -147,16 +135,6 @@ pub spec fn History.is_safe(self, run: Run) -> Bool {
   every at, test in run.order {
     run.outcomes[at] == :passed or @flakes.has(test) or every other in @runs {
       every i, same in other.order { same != test or other.outcomes[i] == :failed }
-    }
-  }
-}
-
-// If a test of an order had different results in two runs of it, that test is flaky.
-pub proof fn differing_runs_are_flaky(history: History, a: Size, b: Size) {
-  require a < history.runs.size, b < history.runs.size
-  claim if history.runs[a].order == history.runs[b].order {
-    every at, test in history.runs[a].order {
-      history.runs[a].outcomes[at] == history.runs[b].outcomes[at] or history.flakes.has(test)
     }
   }
 }

@@ -1,7 +1,7 @@
 // Looks through the history for results that nothing explains yet, and finds their causes, for one
 // test at a time.
 import ./history { History, Run, is_order }
-import ./narrowing { Finding, Narrowing, Trial, both_orders_fit }
+import ./narrowing { Finding, Narrowing, Trial }
 
 pub type Investigation {
   // For each test, what has been found to change its result.
@@ -44,7 +44,6 @@ pub fn Investigation.advance(edit self, history: History, repeats: Int) -> List<
         }
       }
       :trying(trial, next) => {
-        proof both_orders_fit(trial)
         run_with = history.find(trial.order_with()) else return trial.order_with()
         run_without = history.find(trial.order_without()) else return trial.order_without()
         outcome = history.last_outcome(run_with)

@@ -51,7 +51,6 @@ pub fn Narrowing.advance(edit self, history: History, repeats: Int) -> List<Int>
   }
 
   while @at < @finding.trial.suspects.size or @start_pass() {
-    invariant if (old @finding).is_shown_by(history.runs) { @finding.is_shown_by(history.runs) }
     invariant every test_count: Size {
       if (old @finding).trial.fits(test_count) { @finding.trial.fits(test_count) }
     }
@@ -118,7 +117,7 @@ proof fn dropping_suspects_fits(trial: Trial, smaller: Trial, start: Int, end: I
   }
 }
 
-pub proof fn both_orders_fit(trial: Trial) {
+proof fn both_orders_fit(trial: Trial) {
   claim every test_count: Size {
     if trial.fits(test_count) { is_order(trial.tests_without(), test_count) }
   }

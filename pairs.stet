@@ -94,9 +94,9 @@ pub proof fn each_test_directly_follows_each_other(test_count: Size, first: Size
     at
   }
 
+  // They're still neighbors once the spare test has been skipped.
   prove order(:back_to_back, test_count, row)[place] == first
-  prove order(:back_to_back, test_count, row)[place + 1] == second
-  prove are_adjacent(order(:back_to_back, test_count, row), first, second)
+    and order(:back_to_back, test_count, row)[place + 1] == second
 }
 
 spec fn are_adjacent(tests: [Int], first: Int, second: Int) -> Bool {

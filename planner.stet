@@ -9,11 +9,7 @@ pub fn plan(findings: [List<Finding>]) -> List<Int> {
   claim is_order(result, findings.size)
 
   var order = sort_by_rules(findings)
-  while improved(findings, order) is some(better) {
-    invariant is_order(order, findings.size)
-
-    order = better
-  }
+  while improved(findings, order) is some(better) { order = better }
 
   order
 }

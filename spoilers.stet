@@ -80,7 +80,6 @@ pub fn Search.new(tests: [Text], options: Options = Options {}) -> Search fails 
 
   var seen = Set<Text>()
   for at, name in tests {
-    invariant tests[..at].all_distinct(other => other)
     invariant every other: Text { seen.has(other) == tests[..at].has(other) }
 
     if seen.has(name) { fail DuplicateTest { name } }
@@ -212,9 +211,7 @@ fn Search.dependency(self, finding: Finding) -> Dependency {
   claim @has_evidence(result) and result.test == @names[finding.trial.test]
 
   // With no culprits, the two orders would be the same, and the test would be flaky.
-  prove not finding.trial.suspects.is_empty() by {
-    history.differing_runs_are_flaky(@history, finding.run_with, finding.run_without)
-  }
+  prove not finding.trial.suspects.is_empty()
 
   (passing, failing) = match finding.outcome {
     :passed => (finding.run_with, finding.run_without)
