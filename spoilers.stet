@@ -206,12 +206,15 @@ fn Search.suggestion(self) -> Suggestion {
 }
 
 fn Search.dependency(self, finding: Finding) -> Dependency {
-  proved require finding.is_shown_by(@history.runs) and finding.trial.fits(@names.size)
-  proved require not @history.is_flaky(finding.trial.test)
-  claim @has_evidence(result) and result.test == @names[finding.trial.test]
+  spec is_sound = finding.is_shown_by(@history.runs)
+    and finding.trial.fits(@names.size)
+    and not @history.is_flaky(finding.trial.test)
+  claim if is_sound {
+    @has_evidence(result) and result.test == @names[finding.trial.test]
+  }
 
   // With no culprits, the two orders would be the same, and the test would be flaky.
-  prove not finding.trial.suspects.is_empty()
+  prove if is_sound { not finding.trial.suspects.is_empty() }
 
   (passing, failing) = match finding.outcome {
     :passed => (finding.run_with, finding.run_without)
