@@ -12,3 +12,12 @@
 4. Each pair of my tests runs in both orders before anything is narrowed.
 5. No difference is dropped. The search ends, and each test that both passed and failed is then either flaky or has a dependency.
 6. An order that's called safe has all my tests, and I saw it work.
+
+## Other rules that a user would notice
+- A test's result when it's first in a run counts as its result alone.
+- Only a test that has shown two results is rerun, so a flaky test that never happened to vary isn't reported.
+- A cleaner or a setup spoiler is named once for each affected test, with the first cause that it was seen to cancel.
+- Where tests only have an effect together, the groups that are named for one test don't overlap. So a leak that any ten tests can cause is reported as a few groups of ten.
+- A planned order puts victims before their polluters, and only relies on a cleaner where that can't be done.
+- Of equally good orders, the caller's own is suggested, and otherwise the one that was run last.
+- An empty suite needs no runs, and its safe order is empty.
