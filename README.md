@@ -68,7 +68,7 @@ bench/main.stet searches a pretend suite. These are for 1,000 tests, of which 20
 | `:back_to_back` | 1,988 | 1,228 times | 40 of 40 |
 | `:any_distance` | 1,669 | 154 times | 26 of 40 |
 
-The search keeps every run, at about 10 bytes for each result. For 5,000 tests back to back, it took 4 seconds of its own and 270 MB.
+The search keeps every run, at about 12 bytes for each result. For 5,000 tests back to back, it took under 4 seconds of its own and about 310 MB.
 
 - A problem that takes several tests together is only found if some order happens to show it.
 - Where a test depends on several pieces of state, one culprit can hide another. Search again after you fix the first.
