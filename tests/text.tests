@@ -1,3 +1,4 @@
+import spoilers { DuplicateTest, RecordError }
 import ./suites { named, search_suite }
 
 expect "{search_suite([named("a"), named("b")])}" == "No dependencies were found.\nSafe order: a, b"
@@ -27,4 +28,13 @@ test "the text says what can't be put right" {
     No safe order was found. The best was: login, logout, expire, broken
       It still fails: expire
     """
+}
+
+test "each refusal says what was wrong" {
+  duplicate = DuplicateTest { name: "a" }
+  expect "{duplicate}" == "two tests are named a"
+  expect "{RecordError.already_finished}" == "the search has finished, and needs no more runs"
+  expect "{RecordError.not_the_proposed_order}"
+    == "the tests weren't run in the order that was proposed"
+  expect "{RecordError.wrong_outcome_count(2, 1)}" == "got 1 outcome for 2 tests"
 }
