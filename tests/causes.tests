@@ -90,6 +90,40 @@ test "a polluter that only acts after another test is named along with it" {
   expect culprits(search_suite(suite), "victim", :polluter) == ["a+b"]
 }
 
+type Places = List<u8> where it.size <= 20
+
+// Two tests cause it, and it takes two others to cancel that. The caller's own order shows the
+// cause, since no other order is sure to.
+test "a cleaner or a setup spoiler that takes two tests is named with no bystander" (
+  places: Places,
+  needs_setup: Bool,
+  is_from_ahead: Bool,
+) {
+  var names: List<Text> = ["cause_a", "cause_b", "affected", "cancel_a", "cancel_b"]
+  for number, place in places { names.insert(Int(place) % (names.size + 1), "t{number}") }
+  report = checked_search(names, Options {}, order => {
+    List.filled_by(order.size, at => {
+      if order[at] != "affected" { return :passed }
+      parts = order[..at].filter(name => not name.starts_with("t")).map(name => name.cut('_').0)
+      is_canceled = parts
+        == if is_from_ahead {
+          ["cancel", "cancel", "cause", "cause"]
+        } else {
+          ["cause", "cause", "cancel", "cancel"]
+        }
+
+      is_caused = parts.count(part => part == "cause") == 2
+      if (is_caused and not is_canceled) == needs_setup { :passed } else { :failed }
+    })
+  })
+
+  [cause, cancel] = report.dependencies else panic("expected two dependencies")
+  expect cause.role == if needs_setup { :setup } else { :polluter }
+  expect cause.culprits == ["cause_a", "cause_b"]
+  expect cancel.role == if needs_setup { :setup_spoiler } else { :cleaner }
+  expect cancel.culprits == ["cancel_a", "cancel_b"] and cancel.cancels == cause.culprits
+}
+
 type Effect = nothing | sets | clears
 type Effects = List<Effect> where it.size <= 12
 

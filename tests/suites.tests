@@ -1,6 +1,6 @@
 // Pretend test suites, and a driver that checks the package's rules on every search that it makes.
 import random
-import spoilers { Options, Outcome, Report, Role, Run, Search }
+import spoilers { Dependency, Options, Outcome, Report, Role, Run, Search }
 
 // What a pretend test does to the shared flags, which are all clear when a run starts.
 pub type Step =
@@ -67,6 +67,7 @@ pub fn checked_search(names: [Text], options: Options, run: fn([Text]) -> List<O
   expect report.run_count == runs.size
   check_flaky(report, runs)
   check_dependencies(report, runs, options)
+  check_each_culprit_is_needed(report, runs)
   check_nothing_dropped(report, runs, names)
   check_suggestion(report, runs, names)
   expect report.never_passed == names.filter(name => not was_seen(runs, name, :passed))
@@ -109,15 +110,19 @@ fn check_flaky(report: Report, runs: [Run]) {
   }
 }
 
+fn run_with_culprits(found: Dependency) -> Run {
+  match found.role {
+    :polluter | :setup_spoiler => found.failing
+    :setup | :cleaner => found.passing
+  }
+}
+
 fn check_dependencies(report: Report, runs: [Run], options: Options) {
   for found in report.dependencies {
     check_evidence(runs, found.test, found.passing, found.failing)
     expect not report.flaky.any(flaky => flaky.test == found.test)
-    (present, absent) = match found.role {
-      :polluter | :setup_spoiler => (found.failing.order, found.passing.order)
-      :setup | :cleaner => (found.passing.order, found.failing.order)
-    }
-
+    present = run_with_culprits(found).order
+    absent = if present == found.passing.order { found.failing.order } else { found.passing.order }
     expect not found.culprits.is_empty()
     expect present.filter(name => found.culprits.has(name)) == found.culprits
     expect present.filter(name => not found.culprits.has(name)) == absent
@@ -125,6 +130,19 @@ fn check_dependencies(report: Report, runs: [Run], options: Options) {
     expect found.cancels.is_empty() == (found.role is :polluter | :setup)
     expect runs.count(run => run.order == present) >= options.repeats
     expect runs.count(run => run.order == absent) >= options.repeats
+  }
+}
+
+// With any one culprit left out, the test was run, and never did as it does with them all.
+fn check_each_culprit_is_needed(report: Report, runs: [Run]) {
+  for found in report.dependencies {
+    present = run_with_culprits(found)
+    for culprit in found.culprits {
+      shorter = present.order.filter(name => name != culprit)
+      tries = runs.filter(run => run.order == shorter)
+      expect not tries.is_empty()
+      expect tries.all(run => run.outcome_of(found.test) != present.outcome_of(found.test))
+    }
   }
 }
 
