@@ -65,9 +65,11 @@ pub fn checked_search(names: [Text], options: Options, run: fn([Text]) -> List<O
 
   report = search.report() else panic("a finished search has a report")
   expect report.run_count == runs.size
+  check_pairs_come_first(runs, names, options)
   check_flaky(report, runs)
   check_dependencies(report, runs, options)
   check_each_culprit_is_needed(report, runs)
+  check_groups(report, runs)
   check_nothing_dropped(report, runs, names)
   check_suggestion(report, runs, names)
   expect report.never_passed == names.filter(name => not was_seen(runs, name, :passed))
@@ -93,6 +95,20 @@ fn check_evidence(runs: [Run], name: Str, passing: Run, failing: Run) {
   expect runs[failing.number - 1] == failing and failing.outcome_of(name) == :failed
 }
 
+// Narrowing runs a part of the suite, so the pairs have to be covered before the first such run.
+fn check_pairs_come_first(runs: [Run], names: [Text], options: Options) {
+  var pairs = Set<(Text, Text)>()
+  for run in runs {
+    if run.order.size < names.size { break }
+    for at, later in run.order {
+      start = if options.pairing == :back_to_back { max(at - 1, 0) } else { 0 }
+      for earlier in run.order[start..at] { pairs.add((earlier, later)) }
+    }
+  }
+
+  expect pairs.size == names.size * (names.size - 1)
+}
+
 fn check_flaky(report: Report, runs: [Run]) {
   var first_seen = Map<Text, Outcome>(), varied = Set<Text>()
   for run in runs {
@@ -103,7 +119,7 @@ fn check_flaky(report: Report, runs: [Run]) {
     }
   }
 
-  expect Set.of(report.flaky.map(flaky => flaky.test)) == varied
+  expect report.flaky.map(flaky => flaky.test).sorted() == varied.keys().sorted()
   for flaky in report.flaky {
     check_evidence(runs, flaky.test, flaky.passing, flaky.failing)
     expect up_to(flaky.passing, flaky.test) == up_to(flaky.failing, flaky.test)
@@ -146,11 +162,44 @@ fn check_each_culprit_is_needed(report: Report, runs: [Run]) {
   }
 }
 
+fn is_cause(found: Dependency) -> Bool { found.role is :polluter | :setup }
+
+// A cleaner cancels a polluter that's in the report too, and a spoiler cancels a setup. Nobody is
+// named twice as a cause for the same test, or twice as canceling one.
+fn check_groups(report: Report, runs: [Run]) {
+  var blamed = Set<(Text, Role, Text)>()
+  for found in report.dependencies {
+    for culprit in found.culprits {
+      expect not blamed.has((found.test, found.role, culprit))
+      blamed.add((found.test, found.role, culprit))
+    }
+
+    passes_alone = found.role is :polluter | :cleaner
+    expect runs.all(
+      run => run.order[0] != found.test or (run.outcomes[0] == :passed) == passes_alone
+    )
+    expect is_cause(found)
+      or report.dependencies.any(
+        cause => is_cause(cause) and cause.test == found.test and cause.culprits == found.cancels
+      )
+  }
+}
+
 fn check_nothing_dropped(report: Report, runs: [Run], names: [Text]) {
   for name in names {
     is_reported = report.flaky.any(flaky => flaky.test == name)
       or report.dependencies.any(found => found.test == name)
     expect is_reported == (was_seen(runs, name, :passed) and was_seen(runs, name, :failed))
+  }
+
+  // Nor is a second cause: each result that isn't the test's own came after a named culprit.
+  for name in Set.of(report.dependencies.map(found => found.test)) {
+    causes = report.dependencies.filter(found => found.test == name and is_cause(found))
+    changed: Outcome = if causes[0].role == :polluter { :failed } else { :passed }
+    blamed = Set.of(causes.flat_map(cause => cause.culprits))
+    for run in runs {
+      if run.outcome_of(name) == changed { expect up_to(run, name).any(other => blamed.has(other)) }
+    }
   }
 }
 
