@@ -1,35 +1,131 @@
 // checked_search tests the package's rules on each of these searches, whatever it finds.
 import random
-import spoilers { Options, Outcome, Pairing, Search }
-import ./suites { Step, bystanders, checked_search, named, run_suite, search_suite }
+import spoilers { Options, Outcome, Pairing, Role, Search }
+import ./suites { Step, Test, bystanders, checked_search, culprits, named, run_suite, search_suite }
 
 type TestCount = Int where 0 <= it <= 7
+type LargerCount = Int where 8 <= it <= 40
+type FlagCount = Int where 2 <= it <= 12
+type Repeats = Int where 2 <= it <= 4
 
-fn random_step(edit rng: random.Rng) -> Step {
-  flag = rng.below(3)
+fn random_step(edit rng: random.Rng, flag_count: Size = 3) -> Step {
+  flag = rng.below(flag_count)
   match rng.below(13) {
     0..=2 => :sets(flag)
     3..=4 => :clears(flag)
-    5 => :copies(rng.below(3), flag)
-    6 => :sets_unless(flag, rng.below(3))
+    5 => :copies(rng.below(flag_count), flag)
+    6 => :sets_unless(flag, rng.below(flag_count))
     7..=8 => :needs_set(flag)
     9..=11 => :needs_clear(flag)
     else => :fails_one_time_in(2 + rng.below(30))
   }
 }
 
-test "the rules hold for tangled suites" (seed: u64, size: TestCount, pairing: Pairing) {
+fn search_tangled_suite(seed: u64, size: Size, flag_count: Size, options: Options) {
   var rng = random.new(seed)
   suite = List.filled_by(size, number => {
-    named("t{number}", List.filled_by(rng.below(4), _ => random_step(edit rng)))
+    named("t{number}", List.filled_by(rng.below(4), _ => random_step(edit rng, flag_count)))
   })
 
-  report = search_suite(suite, Options { pairing, repeats: 2 }, seed)
+  report = search_suite(suite, options, seed)
   for flaky in report.flaky {
     expect suite.any(
       other => other.name == flaky.test and other.steps.any(step => step is :fails_one_time_in(_))
     )
   }
+}
+
+test "the rules hold for tangled suites" (seed: u64, size: TestCount, pairing: Pairing) {
+  search_tangled_suite(seed, size, 3, Options { pairing, repeats: 2 })
+}
+
+test "the rules hold for larger tangled suites" (
+  seed: u64,
+  size: LargerCount,
+  flag_count: FlagCount,
+  pairing: Pairing,
+  repeats: Repeats,
+) {
+  set_time_limit(120s)
+  search_tangled_suite(seed, size, flag_count, Options { pairing, repeats })
+}
+
+// The others that take this step, sorted.
+fn others_that(suite: [Test], name: Str, step: Step) -> List<Text> {
+  suite
+    .filter(other => other.name != name and other.steps.has(step))
+    .map(other => other.name)
+    .sorted()
+}
+
+test "where each test reads one of several pieces of state, just those that touch it are named" (
+  seed: u64,
+  size: LargerCount,
+  flag_count: FlagCount,
+) {
+  set_time_limit(120s)
+  var rng = random.new(seed)
+  suite = List.filled_by(size, number => {
+    var steps = List<Step>()
+    match rng.below(6) {
+      0 => steps.push(:needs_set(rng.below(flag_count)))
+      1 => steps.push(:needs_clear(rng.below(flag_count)))
+      else => {}
+    }
+
+    for flag in 0..flag_count {
+      match rng.below(2 * flag_count) {
+        0 => steps.push(:sets(flag))
+        1 => steps.push(:clears(flag))
+        else => {}
+      }
+    }
+
+    named("t{number}", steps)
+  })
+
+  report = search_suite(suite, Options { repeats: 2 })
+  var dependency_count = 0
+  for pretend in suite {
+    (flag, cause, canceler) = match pretend.steps.first() {
+      some(:needs_set(flag)) => (flag, Role.setup, Role.setup_spoiler)
+      some(:needs_clear(flag)) => (flag, Role.polluter, Role.cleaner)
+      else => continue
+    }
+
+    setters = others_that(suite, pretend.name, :sets(flag))
+    if setters.is_empty() { continue }
+    clearers = others_that(suite, pretend.name, :clears(flag))
+    expect culprits(report, pretend.name, cause) == setters
+    expect culprits(report, pretend.name, canceler) == clearers
+    dependency_count += setters.size + clearers.size
+  }
+
+  expect report.dependencies.size == dependency_count
+}
+
+// Each test sets a flag of its own. It needs the flag of one earlier test, or is spoiled by some
+// later ones, so the suite works until it's shuffled.
+test "a shuffled suite is put back in an order that works" (seed: u64, size: LargerCount) {
+  set_time_limit(120s)
+  var rng = random.new(seed)
+  var suite = List.filled_by(size, number => {
+    var steps: List<Step> = [:sets(number)]
+    if number > 0 and rng.below(4) == 0 {
+      steps.push(:needs_set(rng.below(number)))
+    } else {
+      for later in number + 1..size {
+        if rng.below(size) == 0 { steps.push(:needs_clear(later)) }
+      }
+    }
+
+    named("t{number}", steps)
+  })
+
+  rng.shuffle(edit suite)
+  report = search_suite(suite, Options { repeats: 2 })
+  :safe(order) = report.suggestion else panic("no safe order was found")
+  expect run_suite(suite, order, edit rng).all(outcome => outcome == :passed)
 }
 
 test "the rules hold when each result is an arbitrary function of the earlier tests" (
