@@ -1,6 +1,7 @@
 # Notes
 
 ## Open questions about the spec
+- **Should a test that never passed be tried after each other test alone?** It isn't, since that would cost a run for each test in the suite, for each test that's simply broken. So one that needs setup and also has a polluter can be listed as never passing, with no dependency, beside a safe order in which it fails. README.md has an example.
 - **Does "each pair in both orders" mean back to back?** By default it's taken to, because a cleaner that runs between a polluter and its victim would hide the problem. That costs about one run of the suite for each test, so an option asks only for the looser meaning.
 - **Is an order "identical" if only the later tests differ?** It's taken to be, since the spec only blames earlier tests. So a test that's changed by one which is merely loaded, and runs later, is called flaky.
 - **Can a flaky test be blamed?** It blames nobody, but it's still named if it reliably changes another test's result.

@@ -49,8 +49,8 @@ The same results always lead to the same proposals. To resume a long search, sav
 It prints as text, and has these fields:
 - `dependencies`: each has the affected `test`, its `culprits`, their `role`, and a `passing` and a `failing` run that differ only by the culprits.
 - `flaky`: tests that passed and failed after the very same tests, with those two runs. They blame nobody.
-- `never_passed`: tests that failed in every order that was tried.
-- `suggestion`: `:safe(order)`, or `:best_found(order, still_failing)` if no order that was tried worked. Neither counts flaky tests or those that never passed. If your own order works, it's kept.
+- `never_passed`: tests that failed in every order that was tried. They aren't looked into, and may pass in some other order (see below).
+- `suggestion`: `:safe(order)`, or `:best_found(order, still_failing)` if no order that was tried worked. Neither counts flaky tests or those that never passed, so those can still fail in a safe order. If your own order works, it's kept.
 - `run_count`: how many runs the search took.
 
 | Role | What the culprits do |
@@ -70,6 +70,13 @@ bench/main.stet searches a pretend suite. These are for 1,000 tests, of which 20
 
 The search keeps every run, at about 12 bytes for each result. For 5,000 tests back to back, it took under 4 seconds of its own and about 310 MB.
 
+- **A test that never passed isn't always broken.** Only a test that has shown both results is looked into, and pairs are run inside the whole suite, not by themselves. Take `login, dirty, profile, a`, where `profile` needs `login` and is spoiled by `dirty`. No opening order runs `profile` after `login` and before `dirty`, so although it passes after `login` alone, the report is:
+  ```
+  No dependencies were found.
+  Never passed: profile
+  Safe order: login, dirty, profile, a
+  ```
+  So read `never_passed` before you trust a safe order. To look further, search just that test and the ones that might set it up. If you know an order in which it passes, give that as your own.
 - A problem that takes several tests together is only found if some order happens to show it.
 - Where a test depends on several pieces of state, one culprit can hide another. Search again after you fix the first.
 - A flaky test can pass for a dependent one by luck. One that fails half the time did so in 1 of 2,000 small searches, and more `repeats` make that rarer.
