@@ -1,7 +1,7 @@
 // The opening orders of a search, which run each pair of tests both ways round. Tests are numbered
 // from 0, in the order that the caller gave them.
 
-import ./history { is_order }
+import ./history { Run, is_order }
 
 // How closely each pair of tests is put together.
 pub type Pairing =
@@ -24,6 +24,7 @@ pub fn order_count(pairing: Pairing, test_count: Size) -> Int {
 pub fn order(pairing: Pairing, test_count: Size, number: Size) -> List<Int> {
   require number < order_count(pairing, test_count)
   claim is_order(result, test_count)
+  claim is_opening_order(result, pairing, test_count, number)
   claim if number == 0 { result == range_list(0, test_count) }
   claim if pairing == :any_distance and number == 1 {
     result == range_list(0, test_count).reversed()
@@ -72,11 +73,74 @@ fn test_in_seat(size: Int, seat: Int) -> Int {
   if seat == 0 { 0 } else if 2 * seat <= size { 2 * seat - 1 } else { 2 * (size - seat) }
 }
 
-pub proof fn each_test_directly_follows_each_other(test_count: Size, first: Size, second: Size) {
-  require first < test_count, second < test_count, first != second
-  claim any number in 0..order_count(:back_to_back, test_count) {
-    if order(:back_to_back, test_count, number) returns tests { are_adjacent(tests, first, second) }
+// The rest of this file is only for proofs.
+
+// Whether the first runs are of the opening orders, as far as they go.
+pub spec fn are_opening(runs: [Run], pairing: Pairing, test_count: Size) -> Bool {
+  every number, run in runs {
+    if number < order_count(pairing, test_count) {
+      is_opening_order(run.order, pairing, test_count, number)
+    }
   }
+}
+
+pub spec fn is_opening_order(
+  tests: [Int],
+  pairing: Pairing,
+  test_count: Size,
+  number: Int,
+) -> Bool {
+  if not (0 <= number < order_count(pairing, test_count)) { return false }
+  if pairing == :any_distance and number >= 2 { return tests == [number - 2] }
+  size = square_size(test_count)
+  spare_at = if size == test_count { size } else { position_in_row(size, number, test_count) }
+  tests.size == test_count and every at, test in tests {
+    test == match pairing {
+      :back_to_back => test_in_row(size, number, if at < spare_at { at } else { at + 1 })
+      :any_distance => if number == 0 { at } else { test_count - 1 - at }
+    }
+  }
+}
+
+pub spec fn are_paired(pairing: Pairing, tests: [Int], first: Int, second: Int) -> Bool {
+  match pairing {
+    :back_to_back => are_adjacent(tests, first, second)
+    :any_distance => any later, test in tests { test == second and tests[..later].has(first) }
+  }
+}
+
+pub proof fn each_pair_has_run(
+  runs: [Run],
+  pairing: Pairing,
+  test_count: Size,
+  first: Size,
+  second: Size,
+) {
+  require first < test_count, second < test_count, first != second
+  require runs.size >= order_count(pairing, test_count), are_opening(runs, pairing, test_count)
+  claim any run in runs { are_paired(pairing, run.order, first, second) }
+
+  if pairing == :back_to_back {
+    each_test_directly_follows_each_other(runs, test_count, first, second)
+  } else if first < second {
+    prove runs[0].order[first] == first and runs[0].order[second] == second
+    prove are_paired(pairing, runs[0].order, first, second)
+  } else {
+    prove runs[1].order[test_count - 1 - first] == first
+      and runs[1].order[test_count - 1 - second] == second
+    prove are_paired(pairing, runs[1].order, first, second)
+  }
+}
+
+proof fn each_test_directly_follows_each_other(
+  runs: [Run],
+  test_count: Size,
+  first: Size,
+  second: Size,
+) {
+  require first < test_count, second < test_count, first != second
+  require runs.size >= square_size(test_count), are_opening(runs, :back_to_back, test_count)
+  claim any run in runs { are_adjacent(run.order, first, second) }
 
   // Find the step of the zigzag that's as long as the gap between their seats.
   size = square_size(test_count)
@@ -95,8 +159,7 @@ pub proof fn each_test_directly_follows_each_other(test_count: Size, first: Size
   }
 
   // They're still neighbors once the spare test has been skipped.
-  prove order(:back_to_back, test_count, row)[place] == first
-    and order(:back_to_back, test_count, row)[place + 1] == second
+  prove runs[row].order[place] == first and runs[row].order[place + 1] == second
 }
 
 spec fn are_adjacent(tests: [Int], first: Int, second: Int) -> Bool {

@@ -68,8 +68,10 @@ pub type Search {
   claim @investigation.findings.size == @names.size and @investigation.is_sound(@history.runs)
   // Nothing is proposed ahead of the opening orders.
   claim if @history.runs.size < pairs.order_count(@options.pairing, @names.size) {
-    @proposal == pairs.order(@options.pairing, @names.size, @history.runs.size)
+    @proposal is some(order)
+      and pairs.is_opening_order(order, @options.pairing, @names.size, @history.runs.size)
   }
+  claim pairs.are_opening(@history.runs, @options.pairing, @names.size)
 
 // Starts a search. Give the tests in the order that they usually run in.
 pub fn Search.new(tests: [Text], options: Options = Options {}) -> Search fails DuplicateTest {
@@ -136,7 +138,10 @@ fn propose(options: Options, past: History, edit investigation: Investigation) -
   claim investigation.findings.size == old investigation.findings.size
   claim if result is some(order) { is_order(order, investigation.findings.size) }
   claim if past.runs.size < pairs.order_count(options.pairing, investigation.findings.size) {
-    result == pairs.order(options.pairing, investigation.findings.size, past.runs.size)
+    result is some(order)
+      and pairs.is_opening_order(
+        order, options.pairing, investigation.findings.size, past.runs.size,
+      )
   }
 
   test_count = investigation.findings.size
@@ -253,6 +258,21 @@ fn names_of(names: [Text], tests: [Int]) -> List<Text> {
 }
 
 // The rest of this file is only for proofs.
+
+// By the time that a search proposes anything but an opening order, or finishes, any test has been
+// recorded before any other. Back to back, it was directly before.
+pub proof fn each_pair_runs_in_both_orders(search: Search, first: Size, second: Size) {
+  require first < search.names.size, second < search.names.size, first != second
+  require search.proposal is none
+    or search.history.runs.size >= pairs.order_count(search.options.pairing, search.names.size)
+  claim any run in search.history.runs {
+    pairs.are_paired(search.options.pairing, run.order, first, second)
+  }
+
+  pairs.each_pair_has_run(
+    search.history.runs, search.options.pairing, search.names.size, first, second,
+  )
+}
 
 spec fn are_named(names: [Text], tests: [Int], given: [Text]) -> Bool {
   given.size == tests.size
