@@ -26,9 +26,17 @@ pub type History {
   claim every later in 0..@runs.size {
     every earlier in 0..later { has_flakes_of(@flakes, @runs[earlier], @runs[later]) }
   }
+  // A test counts as having passed if a run shows that, and only then.
   claim every run in @runs {
     every at, test in run.order { run.outcomes[at] == :failed or @ever_passed.has(test) }
   }
+  claim every test in @ever_passed { was_seen(@runs, test, :passed) }
+
+pub spec fn was_seen(runs: [Run], test: Int, outcome: Outcome) -> Bool {
+  any run in runs {
+    any at, same in run.order { same == test and run.outcomes[at] == outcome }
+  }
+}
 
 pub spec fn same_up_to(a: Run, b: Run, at: Int) -> Bool {
   0 <= at < min(a.order.size, b.order.size) and every i in 0..at + 1 { a.order[i] == b.order[i] }
@@ -60,6 +68,7 @@ pub fn History.add(edit self, take run: Run) {
 
   for at, test in run.order {
     invariant every i in 0..at { run.outcomes[i] == :failed or @ever_passed.has(run.order[i]) }
+    invariant every other in @ever_passed { was_seen(@runs + [run], other, :passed) }
 
     if at == 0 { @alone[test] = run.outcomes[at] }
     if run.outcomes[at] == :passed { @ever_passed.add(test) }
@@ -96,7 +105,11 @@ fn note_flakes(edit flakes: Map<Int, Flake>, runs: [Run], earlier: Size, later: 
 
 pub fn History.is_flaky(self, test: Int) -> Bool { @flakes.has(test) }
 
-pub fn History.has_passed(self, test: Int) -> Bool { @ever_passed.has(test) }
+pub fn History.has_passed(self, test: Int) -> Bool {
+  claim result == was_seen(@runs, test, :passed)
+
+  @ever_passed.has(test)
+}
 
 pub fn History.outcome_alone(self, test: Int) -> Outcome {
   @alone.get(test) else panic("each test leads one of the opening orders")
@@ -118,16 +131,50 @@ pub fn History.last_outcome(self, place: Size) -> Outcome {
 
 // The tests that failed in a run, though they aren't flaky and have passed in another.
 pub fn History.avoidable_failures(self, run: Run) -> List<Int> {
-  claim if result.is_empty() { @is_safe(run) }
+  claim result == @spoiled_tests(run)
 
   var failures = List<Int>()
   for at, test in run.order {
+    invariant failures == range_list(0, at).filter(i => @is_spoiled(run, i)).map(i => run.order[i])
+
     if run.outcomes[at] == :failed and @has_passed(test) and not @is_flaky(test) {
       failures.push(test)
     }
   }
 
   failures
+}
+
+// Chooses among the runs of the whole suite, and returns the place of one with the fewest avoidable
+// failures. A tie goes to the caller's own order, and then to the latest, which is normally the
+// planned one.
+pub fn History.best_run(self, test_count: Size) -> Size {
+  claim result < @runs.size and @runs[result].order.size == test_count
+  claim every run in @runs {
+    if run.order.size == test_count {
+      @spoiled_tests(@runs[result]).size <= @spoiled_tests(run).size
+    }
+  }
+
+  claim if @runs[0].order.size == test_count and @spoiled_tests(@runs[0]).is_empty() { result == 0 }
+
+  places = List.filled_by(@runs.size, place => place)
+  whole = places.filter(place => @runs[place].order.size == test_count)
+  ranks = whole.map(place => (@avoidable_failures(@runs[place]).size, place != 0, -place))
+  whole[ranks.find_min_by(rank => rank) else panic("the first run has every test")]
+}
+
+spec fn History.is_spoiled(self, run: Run, at: Int) -> Bool {
+  0 <= at < run.order.size
+    and run.outcomes[at] == :failed
+    and not @flakes.has(run.order[at])
+    and was_seen(@runs, run.order[at], :passed)
+}
+
+pub spec fn History.spoiled_tests(self, run: Run) -> [Int] {
+  claim result.is_empty() == @is_safe(run)
+
+  range_list(0, run.order.size).filter(i => @is_spoiled(run, i)).map(i => run.order[i])
 }
 
 // Whether each test that failed in a run is flaky, or failed in every run that it was in.

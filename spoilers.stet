@@ -6,7 +6,7 @@
 
 pub module
 
-import ./history { History, is_order }
+import ./history { History, is_order, was_seen }
 import ./investigation { Investigation }
 import ./narrowing { Finding }
 import ./pairs
@@ -161,50 +161,66 @@ fn propose(options: Options, past: History, edit investigation: Investigation) -
 // flaky.
 pub fn Search.report(self) -> Report? {
   claim (result is none) == (@proposal is not none)
-  claim if result is some(found) {
-    every dependency in found.dependencies {
-      @has_evidence(dependency) and not @is_flaky(dependency.test)
-    }
+  claim if result is some(found) { @are_borne_out(found.dependencies) }
+  claim if result is some(found) { @lists_flaky(found.flaky) }
+  claim if result is some(found) { @lists_never_passed(found.never_passed) }
+  claim if result is some(found) { @is_best(found.suggestion) }
+
+  // The caller's own order is kept if it works.
+  claim if result is some(found) and @history.runs.first() is some(own) and @history.is_safe(own) {
+    found.suggestion is :safe(order) and order == @names
   }
 
-  claim if result is some(found) {
-    every flaky in found.flaky { @has_varied(flaky) }
-  }
-
-  claim if result is some(found) {
-    every test in 0..@names.size {
-      if @history.flakes.has(test) {
-        any flaky in found.flaky { flaky.test == @names[test] }
-      }
-    }
-  }
-
-  claim if result is some(found) and found.suggestion is :safe(order) { @was_seen_to_work(order) }
+  claim if result is some(found) { found.run_count == @history.runs.size }
 
   if @proposal is not none { return none }
-  tests = List.filled_by(@names.size, test => test)
   Report {
-    dependencies: @investigation.steady_findings(@history)
-      .flatten()
-      .map(finding => @dependency(finding)),
-    flaky: tests.filter_map(test => @flaky(test)),
-    never_passed: names_of(@names, tests.filter(test => not @history.has_passed(test))),
+    dependencies: @dependencies(),
+    flaky: @flaky_tests(),
+    never_passed: @never_passed(),
     suggestion: @suggestion(),
     run_count: @history.runs.size,
   }
 }
 
-// Chooses among the runs of the whole suite. A tie goes to the caller's own order, and then to the
-// latest, which is normally the planned one.
+fn Search.dependencies(self) -> List<Dependency> {
+  claim @are_borne_out(result)
+
+  findings = @investigation.steady_findings(@history).flatten()
+  prove every finding in findings {
+    finding.is_shown_by(@history.runs)
+      and finding.trial.fits(@names.size)
+      and not @history.is_flaky(finding.trial.test)
+  }
+
+  findings.map(finding => @dependency(finding))
+}
+
+fn Search.flaky_tests(self) -> List<Flaky> {
+  claim @lists_flaky(result)
+
+  List.filled_by(@names.size, test => test).filter_map(test => @flaky(test))
+}
+
+fn Search.never_passed(self) -> List<Text> {
+  claim @lists_never_passed(result)
+
+  tests = List.filled_by(@names.size, test => test)
+  prove tests == range_list(0, @names.size)
+  unseen = tests.filter(test => not @history.has_passed(test))
+  prove unseen
+    == range_list(0, @names.size).filter(test => not was_seen(@history.runs, test, :passed))
+  names_of(@names, unseen)
+}
+
 fn Search.suggestion(self) -> Suggestion {
-  claim if result is :safe(order) { @was_seen_to_work(order) }
+  claim @is_best(result)
+  claim if @history.runs.first() is some(own) and @history.is_safe(own) {
+    result is :safe(order) and order == @names
+  }
 
   if @names.is_empty() { return :safe([]) }
-  places = List.filled_by(@history.runs.size, place => place)
-  whole = places.filter(place => @history.runs[place].order.size == @names.size)
-  best = whole.min_by(
-    place => (@history.avoidable_failures(@history.runs[place]).size, place != 0, -place)
-  ) else panic("the first run has every test")
+  best = @history.best_run(@names.size)
   order = names_of(@names, @history.runs[best].order)
   failures = @history.avoidable_failures(@history.runs[best])
   if failures.is_empty() { :safe(order) } else { :best_found(order, names_of(@names, failures)) }
@@ -288,6 +304,10 @@ spec fn Search.is_flaky(self, name: Text) -> Bool {
   any test in 0..@names.size { @names[test] == name and @history.flakes.has(test) }
 }
 
+spec fn Search.are_borne_out(self, dependencies: [Dependency]) -> Bool {
+  every dependency in dependencies { @has_evidence(dependency) and not @is_flaky(dependency.test) }
+}
+
 // Whether the test passed in one recorded run and failed in another, and those differ only by the
 // culprits.
 spec fn Search.has_evidence(self, dependency: Dependency) -> Bool {
@@ -305,6 +325,15 @@ spec fn Search.has_evidence(self, dependency: Dependency) -> Bool {
     and cancels.is_empty() == (role is :polluter | :setup)
 }
 
+// Whether these are just the tests that varied, each with two runs that show it.
+spec fn Search.lists_flaky(self, listed: [Flaky]) -> Bool {
+  (every flaky in listed { @has_varied(flaky) }) and every test in 0..@names.size {
+    if @history.flakes.has(test) {
+      any flaky in listed { flaky.test == @names[test] }
+    }
+  }
+}
+
 spec fn Search.has_varied(self, flaky: Flaky) -> Bool {
   Flaky { test, passing, failing } = flaky
   @has_recorded(passing)
@@ -314,6 +343,35 @@ spec fn Search.has_varied(self, flaky: Flaky) -> Bool {
         and passing.order[at] == test
         and passing.outcomes[at] == :passed
         and failing.outcomes[at] == :failed
+    }
+}
+
+// Whether these are just the tests that passed in no run, in the caller's order.
+spec fn Search.lists_never_passed(self, listed: [Text]) -> Bool {
+  tests = range_list(0, @names.size).filter(test => not was_seen(@history.runs, test, :passed))
+  are_named(@names, tests, listed)
+}
+
+spec fn Search.is_best(self, suggestion: Suggestion) -> Bool {
+  match suggestion {
+    :safe(order) => @was_seen_to_work(order)
+    :best_found(order, failing) => @fails_fewest(order, failing)
+  }
+}
+
+// Whether a recorded run of the whole suite in this order spoiled just these tests, and no run of
+// the whole suite spoiled fewer, or was safe.
+spec fn Search.fails_fewest(self, order: [Text], failing: [Text]) -> Bool {
+  order.size == @names.size
+    and order.all_distinct(name => name)
+    and (any run in @history.runs {
+      are_named(@names, run.order, order)
+        and are_named(@names, @history.spoiled_tests(run), failing)
+    })
+    and every run in @history.runs {
+      if run.order.size == @names.size {
+        @history.spoiled_tests(run).size >= failing.size and not @history.is_safe(run)
+      }
     }
 }
 
