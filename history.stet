@@ -31,6 +31,14 @@ pub type History {
     every at, test in run.order { run.outcomes[at] == :failed or @ever_passed.has(test) }
   }
   claim every test in @ever_passed { was_seen(@runs, test, :passed) }
+  claim every test, outcome in @alone { did_alone(@runs, test, outcome) }
+
+// Whether some run began with this test, which had this outcome.
+pub spec fn did_alone(runs: [Run], test: Int, outcome: Outcome) -> Bool {
+  any run in runs {
+    not run.order.is_empty() and run.order[0] == test and run.outcomes[0] == outcome
+  }
+}
 
 pub spec fn was_seen(runs: [Run], test: Int, outcome: Outcome) -> Bool {
   any run in runs {
@@ -65,10 +73,12 @@ pub fn History.new() -> History {
 
 pub fn History.add(edit self, take run: Run) {
   claim @runs == old @runs + [old run]
+  claim every test, _ in old @flakes { @flakes.has(test) }
 
   for at, test in run.order {
     invariant every i in 0..at { run.outcomes[i] == :failed or @ever_passed.has(run.order[i]) }
     invariant every other in @ever_passed { was_seen(@runs + [run], other, :passed) }
+    invariant every other, outcome in @alone { did_alone(@runs + [run], other, outcome) }
 
     if at == 0 { @alone[test] = run.outcomes[at] }
     if run.outcomes[at] == :passed { @ever_passed.add(test) }
@@ -112,6 +122,8 @@ pub fn History.has_passed(self, test: Int) -> Bool {
 }
 
 pub fn History.outcome_alone(self, test: Int) -> Outcome {
+  claim did_alone(@runs, test, result)
+
   @alone.get(test) else panic("each test leads one of the opening orders")
 }
 
@@ -182,6 +194,32 @@ pub spec fn History.is_safe(self, run: Run) -> Bool {
   every at, test in run.order {
     run.outcomes[at] == :passed or @flakes.has(test) or every other in @runs {
       every i, same in other.order { same != test or other.outcomes[i] == :failed }
+    }
+  }
+}
+
+// A test that isn't flaky has had only one result after the same tests.
+pub proof fn History.is_steady(self, a: Run, b: Run, at: Int) {
+  require @runs.has(a), @runs.has(b), same_up_to(a, b, at), not @flakes.has(a.order[at])
+  claim a.outcomes[at] == b.outcomes[at]
+
+  i = @runs.find(a) else return
+  j = @runs.find(b) else return
+  prove same_up_to(b, a, at)
+  if i < j {
+    prove has_flakes_of(@flakes, a, b)
+  } else if j < i {
+    prove has_flakes_of(@flakes, b, a)
+  }
+}
+
+pub proof fn History.is_steady_alone(self, test: Int) {
+  require not @flakes.has(test)
+  claim not (did_alone(@runs, test, :passed) and did_alone(@runs, test, :failed))
+
+  prove every a in @runs {
+    every b in @runs {
+      if same_up_to(a, b, 0) and a.order[0] == test { a.outcomes[0] == b.outcomes[0] }
     }
   }
 }

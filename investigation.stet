@@ -1,13 +1,13 @@
 // Looks through the history for results that nothing explains yet, and finds their causes, for one
 // test at a time.
-import ./history { History, Run, is_order }
+import ./history { History, Run, did_alone, is_order }
 import ./narrowing { Finding, Narrowing, Trial }
 
 pub type Investigation {
   // For each test, what has been found to change its result.
   pub readonly findings: List<List<Finding>>,
   // The runs before this place have no results left to explain.
-  next_run: Size = 0,
+  pub readonly next_run: Size = 0,
   stage: Stage = :looking,
 }
 
@@ -17,7 +17,7 @@ type Stage =
   | narrowing(Narrowing)
 
 pub fn Investigation.new(test_count: Size) -> Investigation {
-  claim result.findings.size == test_count and result.is_sound([])
+  claim result.findings.size == test_count and result.is_sound([]) and result.next_run == 0
 
   Investigation { findings: List.filled_by(test_count, _ => List<Finding>()) }
 }
@@ -27,11 +27,14 @@ pub fn Investigation.new(test_count: Size) -> Investigation {
 pub fn Investigation.advance(edit self, history: History, repeats: Int) -> List<Int>? {
   proved require @is_sound(history.runs)
   proved require every run in history.runs { is_order(run.order, @findings.size) }
+  proved require @has_kept_up(history)
   claim @findings.size == old @findings.size and @is_sound(history.runs)
   claim if result is some(order) { is_order(order, @findings.size) }
+  claim @has_kept_up(history) and (result is not none or @next_run == history.runs.size)
 
   loop {
     invariant @findings.size == old @findings.size and @is_sound(history.runs)
+    invariant @has_kept_up(history)
 
     if @current_test() is some(test) and history.is_flaky(test) { @stage = :looking }
     match edit @stage {
@@ -137,9 +140,14 @@ fn Investigation.current_test(self) -> Int? {
 fn Investigation.unexplained(self, history: History, run: Run) -> Trial? {
   proved require is_order(run.order, @findings.size)
   claim if result is some(trial) { trial.fits(@findings.size) }
+  claim if result is none { explain_run(@findings, history, run) }
 
   var has_run = List.filled(@findings.size, false)
   for at, test in run.order {
+    invariant has_run.size == @findings.size
+    invariant every other, is_done in has_run { is_done == run.order[..at].has(other) }
+    invariant every i in 0..at { explain_result(@findings, history, run, i) }
+
     if run.outcomes[at] != history.outcome_alone(test)
         and not history.is_flaky(test)
         and not @findings[test].any(
@@ -152,6 +160,30 @@ fn Investigation.unexplained(self, history: History, run: Run) -> Trial? {
   }
 
   none
+}
+
+// The rest of this file is only for proofs.
+
+// Whether no run that has been passed over has a result left to explain.
+pub spec fn Investigation.has_kept_up(self, history: History) -> Bool {
+  @next_run <= history.runs.size
+    and every place in 0..@next_run { explain_run(@findings, history, history.runs[place]) }
+}
+
+pub spec fn explain_run(findings: [List<Finding>], history: History, run: Run) -> Bool {
+  every at in 0..run.order.size { explain_result(findings, history, run, at) }
+}
+
+// Whether the test at `at` is flaky, did as it does alone, or ran after a culprit of one of its
+// causes.
+pub spec fn explain_result(findings: [List<Finding>], history: History, run: Run, at: Int) -> Bool {
+  test = run.order.get(at) else return false
+  found = findings.get(test) else return false
+  history.flakes.has(test)
+    or did_alone(history.runs, test, run.outcomes[at])
+    or any finding in found {
+      finding.is_cause() and any culprit in finding.trial.suspects { run.order[..at].has(culprit) }
+    }
 }
 
 // Whether the runs bear out each finding, and each trial can be run in this suite.

@@ -6,7 +6,7 @@
 
 pub module
 
-import ./history { History, is_order, was_seen }
+import ./history { History, did_alone, is_order, was_seen }
 import ./investigation { Investigation }
 import ./narrowing { Finding }
 import ./pairs
@@ -66,6 +66,9 @@ pub type Search {
   claim if @proposal is some(order) { is_order(order, @names.size) }
   claim every run in @history.runs { is_order(run.order, @names.size) }
   claim @investigation.findings.size == @names.size and @investigation.is_sound(@history.runs)
+  // The search doesn't finish while a run has a result left to explain.
+  claim @investigation.has_kept_up(@history)
+  claim @proposal is not none or @investigation.next_run == @history.runs.size
   // Nothing is proposed ahead of the opening orders.
   claim if @history.runs.size < pairs.order_count(@options.pairing, @names.size) {
     @proposal is some(order)
@@ -134,7 +137,10 @@ pub fn Search.record(edit self, order: [Text], outcomes: [Outcome]) fails Record
 fn propose(options: Options, past: History, edit investigation: Investigation) -> List<Int>? {
   proved require investigation.is_sound(past.runs)
   proved require every run in past.runs { is_order(run.order, investigation.findings.size) }
+  proved require investigation.has_kept_up(past)
   claim investigation.is_sound(past.runs)
+  claim investigation.has_kept_up(past)
+    and (result is not none or investigation.next_run == past.runs.size)
   claim investigation.findings.size == old investigation.findings.size
   claim if result is some(order) { is_order(order, investigation.findings.size) }
   claim if past.runs.size < pairs.order_count(options.pairing, investigation.findings.size) {
@@ -162,6 +168,8 @@ fn propose(options: Options, past: History, edit investigation: Investigation) -
 pub fn Search.report(self) -> Report? {
   claim (result is none) == (@proposal is not none)
   claim if result is some(found) { @are_borne_out(found.dependencies) }
+  claim if result is some(found) { @drop_nothing(found.dependencies) }
+  claim if result is some(found) { @explain_each_result(found.dependencies) }
   claim if result is some(found) { @lists_flaky(found.flaky) }
   claim if result is some(found) { @lists_never_passed(found.never_passed) }
   claim if result is some(found) { @is_best(found.suggestion) }
@@ -185,6 +193,7 @@ pub fn Search.report(self) -> Report? {
 
 fn Search.dependencies(self) -> List<Dependency> {
   claim @are_borne_out(result)
+  claim if @proposal is none { @explain_each_result(result) and @drop_nothing(result) }
 
   findings = @investigation.steady_findings(@history).flatten()
   prove every finding in findings {
@@ -193,7 +202,19 @@ fn Search.dependencies(self) -> List<Dependency> {
       and not @history.is_flaky(finding.trial.test)
   }
 
-  findings.map(finding => @dependency(finding))
+  dependencies = findings.map(finding => @dependency(finding))
+  prove every test, found in @investigation.findings {
+    every finding in found {
+      @history.is_flaky(test) or any dependency in dependencies { @describes(dependency, finding) }
+    }
+  }
+
+  prove if @proposal is none { @explain_each_result(dependencies) } by {
+    findings_explain_each_result(self, dependencies)
+  }
+
+  proof nothing_is_dropped(self, dependencies)
+  dependencies
 }
 
 fn Search.flaky_tests(self) -> List<Flaky> {
@@ -230,9 +251,7 @@ fn Search.dependency(self, finding: Finding) -> Dependency {
   spec is_sound = finding.is_shown_by(@history.runs)
     and finding.trial.fits(@names.size)
     and not @history.is_flaky(finding.trial.test)
-  claim if is_sound {
-    @has_evidence(result) and result.test == @names[finding.trial.test]
-  }
+  claim if is_sound { @has_evidence(result) and @describes(result, finding) }
 
   // With no culprits, the two orders would be the same, and the test would be flaky.
   prove if is_sound { not finding.trial.suspects.is_empty() }
@@ -306,6 +325,65 @@ spec fn Search.is_flaky(self, name: Text) -> Bool {
 
 spec fn Search.are_borne_out(self, dependencies: [Dependency]) -> Bool {
   every dependency in dependencies { @has_evidence(dependency) and not @is_flaky(dependency.test) }
+}
+
+// Whether each test that both passed and failed is flaky, or has a dependency.
+spec fn Search.drop_nothing(self, dependencies: [Dependency]) -> Bool {
+  every test, name in @names {
+    if was_seen(@history.runs, test, :passed) and was_seen(@history.runs, test, :failed) {
+      @history.flakes.has(test) or any dependency in dependencies { dependency.test == name }
+    }
+  }
+}
+
+// Whether each recorded result is a flaky test's, or is what that test does alone, or came after a
+// test that's named as its polluter or its setup.
+spec fn Search.explain_each_result(self, dependencies: [Dependency]) -> Bool {
+  every run in @history.runs {
+    every at, test in run.order {
+      @history.flakes.has(test)
+        or did_alone(@history.runs, test, run.outcomes[at])
+        or any dependency in dependencies { @blames_one_of(dependency, test, run.order[..at]) }
+    }
+  }
+}
+
+spec fn Search.blames_one_of(self, dependency: Dependency, test: Int, earlier: [Int]) -> Bool {
+  @names.get(test) == dependency.test
+    and dependency.role is :polluter | :setup
+    and any other in earlier {
+      @names.get(other) is some(name) and dependency.culprits.has(name)
+    }
+}
+
+spec fn Search.describes(self, dependency: Dependency, finding: Finding) -> Bool {
+  @names.get(finding.trial.test) == dependency.test
+    and are_named(@names, finding.trial.suspects, dependency.culprits)
+    and (dependency.role is :polluter | :setup) == finding.is_cause()
+}
+
+proof fn findings_explain_each_result(search: Search, dependencies: [Dependency]) {
+  require search.proposal is none
+  require every test, found in search.investigation.findings {
+    every finding in found {
+      search.history.is_flaky(test)
+        or any dependency in dependencies { search.describes(dependency, finding) }
+    }
+  }
+
+  claim search.explain_each_result(dependencies)
+}
+
+proof fn nothing_is_dropped(search: Search, dependencies: [Dependency]) {
+  claim if search.explain_each_result(dependencies) { search.drop_nothing(dependencies) }
+
+  prove every test in 0..search.names.size {
+    search.history.flakes.has(test)
+      or not (did_alone(search.history.runs, test, :passed)
+        and did_alone(search.history.runs, test, :failed))
+  } by {
+    if not search.history.flakes.has(test) { search.history.is_steady_alone(test) }
+  }
 }
 
 // Whether the test passed in one recorded run and failed in another, and those differ only by the
