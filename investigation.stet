@@ -18,6 +18,7 @@ type Stage =
 
 pub fn Investigation.new(test_count: Size) -> Investigation {
   claim result.findings.size == test_count and result.is_sound([]) and result.next_run == 0
+  claim every repeats: Int { result.is_settled([], repeats) }
 
   Investigation { findings: List.filled_by(test_count, _ => List<Finding>()) }
 }
@@ -27,14 +28,16 @@ pub fn Investigation.new(test_count: Size) -> Investigation {
 pub fn Investigation.advance(edit self, history: History, repeats: Int) -> List<Int>? {
   proved require @is_sound(history.runs)
   proved require every run in history.runs { is_order(run.order, @findings.size) }
-  proved require @has_kept_up(history)
+  proved require @has_kept_up(history) and @is_settled(history.runs, repeats)
   claim @findings.size == old @findings.size and @is_sound(history.runs)
   claim if result is some(order) { is_order(order, @findings.size) }
   claim @has_kept_up(history) and (result is not none or @next_run == history.runs.size)
+  claim @is_settled(history.runs, repeats)
 
   loop {
     invariant @findings.size == old @findings.size and @is_sound(history.runs)
     invariant @has_kept_up(history)
+    invariant @is_settled(history.runs, repeats)
 
     if @current_test() is some(test) and history.is_flaky(test) { @stage = :looking }
     match edit @stage {
@@ -184,6 +187,13 @@ pub spec fn explain_result(findings: [List<Finding>], history: History, run: Run
     or any finding in found {
       finding.is_cause() and any culprit in finding.trial.suspects { run.order[..at].has(culprit) }
     }
+}
+
+// Whether each finding has been narrowed all the way, and confirmed.
+pub spec fn Investigation.is_settled(self, runs: [Run], repeats: Int) -> Bool {
+  (every found in @findings {
+    every finding in found { finding.is_settled(runs, repeats) }
+  }) and if @stage is :narrowing(narrowing) { narrowing.is_on_track(runs) }
 }
 
 // Whether the runs bear out each finding, and each trial can be run in this suite.

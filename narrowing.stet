@@ -35,7 +35,7 @@ pub type Narrowing {
 }
 
 pub fn Narrowing.new(take finding: Finding) -> Narrowing {
-  claim result.finding == old finding
+  claim result.finding == old finding and result.is_on_track([])
 
   Narrowing { chunk_size: finding.trial.suspects.size.ceil_div(2), finding }
 }
@@ -50,10 +50,17 @@ pub fn Narrowing.advance(edit self, history: History, repeats: Int) -> List<Int>
     }
   }
 
+  claim if (old self).is_on_track(history.runs) {
+    @is_on_track(history.runs)
+      and (result is not none or @finding.is_settled(history.runs, repeats))
+  }
+
   while @at < @finding.trial.suspects.size or @start_pass() {
     invariant every test_count: Size {
       if (old @finding).trial.fits(test_count) { @finding.trial.fits(test_count) }
     }
+
+    invariant if (old self).is_on_track(history.runs) { @is_on_track(history.runs) }
 
     suspects = @finding.trial.suspects
     end = min(@at + @chunk_size, suspects.size)
@@ -106,6 +113,29 @@ pub spec fn Finding.is_shown_by(self, runs: [Run]) -> Bool {
     and absent.order == @trial.tests_without()
     and present.outcomes[present.outcomes.size - 1] == @outcome
     and absent.outcomes[absent.outcomes.size - 1] != @outcome
+}
+
+// Whether each suspect is needed, and both orders have been run often enough.
+pub spec fn Finding.is_settled(self, runs: [Run], repeats: Int) -> Bool {
+  (every at in 0..@trial.suspects.size { @needs_suspect(runs, at) })
+    and runs.count(run => run.order == @trial.tests_with()) >= repeats
+    and runs.count(run => run.order == @trial.tests_without()) >= repeats
+}
+
+// Whether a run without just this suspect gave the test its other result.
+pub spec fn Finding.needs_suspect(self, runs: [Run], at: Int) -> Bool {
+  0 <= at < @trial.suspects.size and any run in runs {
+    run.order == @trial.ahead + @trial.suspects.without(at) + @trial.behind + [@trial.test]
+      and run.outcomes.last() != @outcome
+  }
+}
+
+// In a pass that may turn out to be the last, each suspect that has been tried is needed.
+pub spec fn Narrowing.is_on_track(self, runs: [Run]) -> Bool {
+  (@chunk_size >= 1 or @finding.trial.suspects.is_empty())
+    and if @chunk_size <= 1 and not @has_dropped_any {
+      every at in 0..@at { @finding.needs_suspect(runs, at) }
+    }
 }
 
 proof fn dropping_suspects_fits(trial: Trial, smaller: Trial, start: Int, end: Int) {

@@ -66,6 +66,7 @@ pub type Search {
   claim if @proposal is some(order) { is_order(order, @names.size) }
   claim every run in @history.runs { is_order(run.order, @names.size) }
   claim @investigation.findings.size == @names.size and @investigation.is_sound(@history.runs)
+  claim @investigation.is_settled(@history.runs, @options.repeats)
   // The search doesn't finish while a run has a result left to explain.
   claim @investigation.has_kept_up(@history)
   claim @proposal is not none or @investigation.next_run == @history.runs.size
@@ -138,7 +139,8 @@ fn propose(options: Options, past: History, edit investigation: Investigation) -
   proved require investigation.is_sound(past.runs)
   proved require every run in past.runs { is_order(run.order, investigation.findings.size) }
   proved require investigation.has_kept_up(past)
-  claim investigation.is_sound(past.runs)
+  proved require investigation.is_settled(past.runs, options.repeats)
+  claim investigation.is_sound(past.runs) and investigation.is_settled(past.runs, options.repeats)
   claim investigation.has_kept_up(past)
     and (result is not none or investigation.next_run == past.runs.size)
   claim investigation.findings.size == old investigation.findings.size
@@ -200,6 +202,7 @@ fn Search.dependencies(self) -> List<Dependency> {
     finding.is_shown_by(@history.runs)
       and finding.trial.fits(@names.size)
       and not @history.is_flaky(finding.trial.test)
+      and finding.is_settled(@history.runs, @options.repeats)
   }
 
   dependencies = findings.map(finding => @dependency(finding))
@@ -253,6 +256,10 @@ fn Search.dependency(self, finding: Finding) -> Dependency {
     and not @history.is_flaky(finding.trial.test)
   claim if is_sound { @has_evidence(result) and @describes(result, finding) }
 
+  claim if is_sound and finding.is_settled(@history.runs, @options.repeats) {
+    @needs_each_culprit(result) and @was_repeated(result.passing) and @was_repeated(result.failing)
+  }
+
   // With no culprits, the two orders would be the same, and the test would be flaky.
   prove if is_sound { not finding.trial.suspects.is_empty() }
 
@@ -261,7 +268,7 @@ fn Search.dependency(self, finding: Finding) -> Dependency {
     :failed => (finding.run_without, finding.run_with)
   }
 
-  Dependency {
+  dependency = Dependency {
     test: @names[finding.trial.test],
     role: report.role_of(finding.is_cause(), finding.outcome),
     culprits: names_of(@names, finding.trial.suspects),
@@ -269,6 +276,14 @@ fn Search.dependency(self, finding: Finding) -> Dependency {
     passing: @run(passing),
     failing: @run(failing),
   }
+
+  prove if is_sound and finding.is_settled(@history.runs, @options.repeats) {
+    @needs_each_culprit(dependency)
+  } by {
+    needed_suspects_are_needed_culprits(self, finding, dependency)
+  }
+
+  dependency
 }
 
 fn Search.flaky(self, test: Int) -> Flaky? {
@@ -324,7 +339,41 @@ spec fn Search.is_flaky(self, name: Text) -> Bool {
 }
 
 spec fn Search.are_borne_out(self, dependencies: [Dependency]) -> Bool {
-  every dependency in dependencies { @has_evidence(dependency) and not @is_flaky(dependency.test) }
+  every dependency in dependencies {
+    @has_evidence(dependency)
+      and not @is_flaky(dependency.test)
+      and @needs_each_culprit(dependency)
+      and @was_repeated(dependency.passing)
+      and @was_repeated(dependency.failing)
+  }
+}
+
+spec fn Search.was_repeated(self, run: Run) -> Bool {
+  recorded = @history.runs.get(run.number - 1) else return false
+  @history.runs.count(other => other.order == recorded.order) >= @options.repeats
+}
+
+// Whether, for each culprit, a recorded run that left out just that one lost their effect.
+spec fn Search.needs_each_culprit(self, dependency: Dependency) -> Bool {
+  Dependency { test, role, culprits, cancels, passing, failing } = dependency
+  present = if role is :polluter | :setup_spoiler { failing } else { passing }
+  @needs_each(present, cancels, culprits, [test])
+    or @needs_each(present, [], culprits, cancels + [test])
+}
+
+spec fn Search.needs_each(
+  self,
+  present: Run,
+  before: [Text],
+  culprits: [Text],
+  after: [Text],
+) -> Bool {
+  present.order == before + culprits + after and every at in 0..culprits.size {
+    any run in @history.runs {
+      are_named(@names, run.order, before + culprits.without(at) + after)
+        and run.outcomes.last() != present.outcomes.last()
+    }
+  }
 }
 
 // Whether each test that both passed and failed is flaky, or has a dependency.
@@ -360,6 +409,43 @@ spec fn Search.describes(self, dependency: Dependency, finding: Finding) -> Bool
   @names.get(finding.trial.test) == dependency.test
     and are_named(@names, finding.trial.suspects, dependency.culprits)
     and (dependency.role is :polluter | :setup) == finding.is_cause()
+}
+
+proof fn needed_suspects_are_needed_culprits(
+  search: Search,
+  finding: Finding,
+  dependency: Dependency,
+) {
+  spec trial = finding.trial
+  spec present = if dependency.role is :polluter | :setup_spoiler {
+    dependency.failing
+  } else {
+    dependency.passing
+  }
+
+  require trial.fits(search.names.size), search.describes(dependency, finding)
+  require are_named(search.names, trial.ahead + trial.behind, dependency.cancels)
+  require are_named(search.names, trial.tests_with(), present.order),
+    present.outcomes.last() == finding.outcome
+  require every at in 0..trial.suspects.size { finding.needs_suspect(search.history.runs, at) }
+
+  claim search.needs_each_culprit(dependency)
+
+  Dependency { test, culprits, cancels, .. } = dependency
+  before = if trial.behind.is_empty() { cancels[..] } else { cancels[..0] }
+  after = if trial.behind.is_empty() { [test] } else { cancels + [test] }
+  prove are_named(search.names, trial.ahead, before)
+  prove are_named(search.names, trial.behind + [trial.test], after)
+  prove present.order == before + culprits + after
+  prove every at in 0..culprits.size {
+    are_named(
+      search.names,
+      trial.ahead + trial.suspects.without(at) + trial.behind + [trial.test],
+      before + culprits.without(at) + after,
+    )
+  }
+
+  prove search.needs_each(present, before, culprits, after)
 }
 
 proof fn findings_explain_each_result(search: Search, dependencies: [Dependency]) {
