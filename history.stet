@@ -33,6 +33,8 @@ pub type History {
   claim every test in @ever_passed { was_seen(@runs, test, :passed) }
   claim every test, outcome in @alone { did_alone(@runs, test, outcome) }
 
+pub spec fn times_in(runs: [Run], order: [Int]) -> Int { runs.count(run => run.order == order) }
+
 // Whether some run began with this test, which had this outcome.
 pub spec fn did_alone(runs: [Run], test: Int, outcome: Outcome) -> Bool {
   any run in runs {
@@ -130,11 +132,16 @@ pub fn History.outcome_alone(self, test: Int) -> Outcome {
 // Returns the place of the first run in just this order.
 pub fn History.find(self, order: [Int]) -> Size? {
   claim if result is some(place) { place < @runs.size and @runs[place].order == order }
+  claim (result is none) == (times_in(@runs, order) == 0)
 
   @runs.find_where(run => run.order == order)
 }
 
-pub fn History.times_run(self, order: [Int]) -> Int { @runs.count(run => run.order == order) }
+pub fn History.times_run(self, order: [Int]) -> Int {
+  claim result == times_in(@runs, order)
+
+  @runs.count(run => run.order == order)
+}
 
 // How the last test of the run at this place did.
 pub fn History.last_outcome(self, place: Size) -> Outcome {

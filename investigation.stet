@@ -1,6 +1,6 @@
 // Looks through the history for results that nothing explains yet, and finds their causes, for one
 // test at a time.
-import ./history { History, Run, did_alone, is_order }
+import ./history { History, Run, did_alone, is_order, times_in }
 import ./narrowing { Finding, Narrowing, Trial }
 
 pub type Investigation {
@@ -33,6 +33,7 @@ pub fn Investigation.advance(edit self, history: History, repeats: Int) -> List<
   claim if result is some(order) { is_order(order, @findings.size) }
   claim @has_kept_up(history) and (result is not none or @next_run == history.runs.size)
   claim @is_settled(history.runs, repeats)
+  claim if result is some(order) { times_in(history.runs, order) < max(repeats, 2) }
 
   loop {
     invariant @findings.size == old @findings.size and @is_sound(history.runs)

@@ -1,5 +1,5 @@
 // Narrows a difference between two runs to the earlier tests that are responsible for it.
-import ./history { History, Outcome, Run, is_order }
+import ./history { History, Outcome, Run, is_order, times_in }
 
 // An experiment on a test: does it matter whether the suspects run? Either way, the tests that are
 // ahead of and behind them do.
@@ -50,6 +50,7 @@ pub fn Narrowing.advance(edit self, history: History, repeats: Int) -> List<Int>
     }
   }
 
+  claim if result is some(order) { times_in(history.runs, order) < max(repeats, 1) }
   claim if (old self).is_on_track(history.runs) {
     @is_on_track(history.runs)
       and (result is not none or @finding.is_settled(history.runs, repeats))
@@ -118,8 +119,8 @@ pub spec fn Finding.is_shown_by(self, runs: [Run]) -> Bool {
 // Whether each suspect is needed, and both orders have been run often enough.
 pub spec fn Finding.is_settled(self, runs: [Run], repeats: Int) -> Bool {
   (every at in 0..@trial.suspects.size { @needs_suspect(runs, at) })
-    and runs.count(run => run.order == @trial.tests_with()) >= repeats
-    and runs.count(run => run.order == @trial.tests_without()) >= repeats
+    and times_in(runs, @trial.tests_with()) >= repeats
+    and times_in(runs, @trial.tests_without()) >= repeats
 }
 
 // Whether a run without just this suspect gave the test its other result.

@@ -6,7 +6,8 @@
 
 pub module
 
-import ./history { History, did_alone, is_order, was_seen }
+import ./ending
+import ./history { History, did_alone, is_order, times_in, was_seen }
 import ./investigation { Investigation }
 import ./narrowing { Finding }
 import ./pairs
@@ -76,6 +77,16 @@ pub type Search {
       and pairs.is_opening_order(order, @options.pairing, @names.size, @history.runs.size)
   }
   claim pairs.are_opening(@history.runs, @options.pairing, @names.size)
+  // After those, no order is proposed once it has been run `repeats` times.
+  claim if @proposal is some(order)
+      and @history.runs.size >= pairs.order_count(@options.pairing, @names.size) {
+        times_in(@history.runs, order) < @options.repeats
+      }
+  claim ending.repeat_little(
+    @history.runs,
+    pairs.order_count(@options.pairing, @names.size),
+    @options.repeats,
+  )
 
 // Starts a search. Give the tests in the order that they usually run in.
 pub fn Search.new(tests: [Text], options: Options = Options {}) -> Search fails DuplicateTest {
@@ -150,6 +161,11 @@ fn propose(options: Options, past: History, edit investigation: Investigation) -
       and pairs.is_opening_order(
         order, options.pairing, investigation.findings.size, past.runs.size,
       )
+  }
+
+  claim if result is some(order)
+      and past.runs.size >= pairs.order_count(options.pairing, investigation.findings.size) {
+    times_in(past.runs, order) < options.repeats
   }
 
   test_count = investigation.findings.size
@@ -324,6 +340,17 @@ pub proof fn each_pair_runs_in_both_orders(search: Search, first: Size, second: 
   )
 }
 
+// Each accepted `record` adds a run, and a search can only hold so many, so it ends. The limit only
+// counts the orders that there are. What a search really costs is in tests/cost.tests.
+pub proof fn the_search_ends(search: Search) {
+  spec test_count = search.names.size
+  spec opening_count = pairs.order_count(search.options.pairing, test_count)
+  claim search.history.runs.size
+    <= opening_count + search.options.repeats * (test_count + 1).power(test_count)
+
+  ending.runs_are_limited(search.history.runs, test_count, opening_count, search.options.repeats)
+}
+
 spec fn are_named(names: [Text], tests: [Int], given: [Text]) -> Bool {
   given.size == tests.size
     and every at, test in tests { 0 <= test < names.size and given[at] == names[test] }
@@ -350,7 +377,7 @@ spec fn Search.are_borne_out(self, dependencies: [Dependency]) -> Bool {
 
 spec fn Search.was_repeated(self, run: Run) -> Bool {
   recorded = @history.runs.get(run.number - 1) else return false
-  @history.runs.count(other => other.order == recorded.order) >= @options.repeats
+  times_in(@history.runs, recorded.order) >= @options.repeats
 }
 
 // Whether, for each culprit, a recorded run that left out just that one lost their effect.
