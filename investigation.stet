@@ -1,7 +1,7 @@
 // Looks through the history for results that nothing explains yet, and finds their causes, for one
 // test at a time.
-import ./history { History, Run, did_alone, is_order, times_in }
-import ./narrowing { Finding, Narrowing, Trial }
+import ./history { History, Outcome, Run, did_alone, is_order, times_in }
+import ./narrowing { Finding, Narrowing, Trial, has_suspects }
 
 pub type Investigation {
   // For each test, what has been found to change its result.
@@ -17,7 +17,10 @@ type Stage =
   | narrowing(Narrowing)
 
 pub fn Investigation.new(test_count: Size) -> Investigation {
-  claim result.findings.size == test_count and result.is_sound([]) and result.next_run == 0
+  claim result.findings.size == test_count
+    and result.is_sound([])
+    and result.next_run == 0
+    and result.names_each_once()
   claim every repeats: Int { result.is_settled([], repeats) }
 
   Investigation { findings: List.filled_by(test_count, _ => List<Finding>()) }
@@ -29,6 +32,9 @@ pub fn Investigation.advance(edit self, history: History, repeats: Int) -> List<
   proved require @is_sound(history.runs)
   proved require every run in history.runs { is_order(run.order, @findings.size) }
   proved require @has_kept_up(history) and @is_settled(history.runs, repeats)
+  proved require @names_each_once()
+  claim terminates
+  claim @names_each_once()
   claim @findings.size == old @findings.size and @is_sound(history.runs)
   claim if result is some(order) { is_order(order, @findings.size) }
   claim @has_kept_up(history) and (result is not none or @next_run == history.runs.size)
@@ -39,6 +45,8 @@ pub fn Investigation.advance(edit self, history: History, repeats: Int) -> List<
     invariant @findings.size == old @findings.size and @is_sound(history.runs)
     invariant @has_kept_up(history)
     invariant @is_settled(history.runs, repeats)
+    invariant @names_each_once()
+    decreases (room_for(@findings), history.runs.size - @next_run, @steps_before_finding(history))
 
     if @current_test() is some(test) and history.is_flaky(test) { @stage = :looking }
     match edit @stage {
@@ -66,6 +74,8 @@ pub fn Investigation.advance(edit self, history: History, repeats: Int) -> List<
       :narrowing(narrowing) => {
         if narrowing.advance(history, repeats) is some(order) { return order }
         finding = narrowing.finding
+        proof has_suspects(finding, history)
+        proof findings_are_limited(@findings[finding.trial.test] + [finding], @findings.size)
         @findings[finding.trial.test].push(finding)
         @stage = @follow_up_stage(finding.trial.test, 0)
       }
@@ -91,6 +101,12 @@ fn Investigation.follow_up_stage(self, test: Int, number: Size) -> Stage {
   }
 
   claim result is :looking or (result is :trying(trial, _) and trial.fits(@findings.size))
+  claim if result is :trying(trial, next) {
+    trial.test == test
+      and is_new(trial, @findings[test])
+      and next == number + 1
+      and number < 2 * @findings[test].size + 2
+  }
 
   trial = @follow_up(test, number) else return :looking
   :trying(trial, number + 1)
@@ -107,6 +123,9 @@ fn Investigation.follow_up(self, test: Int, number: Size) -> Trial? {
   }
 
   claim if result is some(trial) { trial.fits(@findings.size) }
+  claim if result is some(trial) {
+    trial.test == test and is_new(trial, @findings[test]) and number < 2 * @findings[test].size + 2
+  }
 
   suspects = unnamed(@findings[test], test, @findings.size)
   if number == 0 { return Trial { suspects, test } }
@@ -144,6 +163,13 @@ fn Investigation.current_test(self) -> Int? {
 fn Investigation.unexplained(self, history: History, run: Run) -> Trial? {
   proved require is_order(run.order, @findings.size)
   claim if result is some(trial) { trial.fits(@findings.size) }
+  proved require history.runs.has(run)
+  claim if result is some(trial) {
+    is_new(trial, @findings[trial.test])
+      and not history.is_flaky(trial.test)
+      and will_differ(trial, history.runs)
+  }
+
   claim if result is none { explain_run(@findings, history, run) }
 
   var has_run = List.filled(@findings.size, false)
@@ -157,7 +183,9 @@ fn Investigation.unexplained(self, history: History, run: Run) -> Trial? {
         and not @findings[test].any(
           finding => finding.is_cause() and finding.trial.suspects.any(other => has_run[other])
         ) {
-      return Trial { suspects: run.order[..at].list(), test }
+      trial = Trial { suspects: run.order[..at].list(), test }
+      proof difference_shows_again(history, run, at, trial)
+      return trial
     }
 
     has_run[test] = true
@@ -212,4 +240,92 @@ pub spec fn Investigation.is_sound(self, runs: [Run]) -> Bool {
       :narrowing(narrowing) =>
         narrowing.finding.trial.fits(@findings.size) and narrowing.finding.is_shown_by(runs)
     }
+}
+
+// Whether no test is named twice as a cause for the same test, or twice as canceling one, and the
+// trial that's under way can't change that.
+pub spec fn Investigation.names_each_once(self) -> Bool {
+  (every found in @findings { are_apart(found) and found.size <= 2 * @findings.size })
+    and match @stage {
+      :looking => true
+      :trying(trial, _) => @findings.get(trial.test) is some(found) and is_new(trial, found)
+      :narrowing(narrowing) => @findings.get(narrowing.finding.trial.test) is some(found)
+        and is_new(narrowing.finding.trial, found)
+    }
+}
+
+spec fn are_apart(found: [Finding]) -> Bool {
+  every at, finding in found {
+    not finding.trial.suspects.is_empty() and is_new(finding.trial, found[..at])
+  }
+}
+
+spec fn is_new(trial: Trial, found: [Finding]) -> Bool {
+  every finding in found {
+    finding.is_cause() != trial.is_for_cause()
+      or every suspect in trial.suspects { not finding.trial.suspects.has(suspect) }
+  }
+}
+
+// How many more findings there could be.
+spec fn room_for(findings: [List<Finding>]) -> Int {
+  findings.sum(found => max(2 * findings.size - found.size, 0))
+}
+
+// A number that falls with each step of `advance` that neither makes a finding nor passes a run.
+spec fn Investigation.steps_before_finding(self, history: History) -> Int {
+  if @current_test() is some(test) and history.is_flaky(test) { return 2 }
+  match @stage {
+    :narrowing(_) => 0
+    :trying(trial, _) if will_differ(trial, history.runs) => 1
+    :looking => 2
+    :trying(_, next) => 3 + max(4 * @findings.size + 2 - next, 0)
+  }
+}
+
+// Whether any two runs of a trial's orders give its test different results.
+spec fn will_differ(trial: Trial, runs: [Run]) -> Bool {
+  every present in runs {
+    every absent in runs {
+      if present.order == trial.tests_with() and absent.order == trial.tests_without() {
+        present.outcomes.last() != absent.outcomes.last()
+      }
+    }
+  }
+}
+
+proof fn difference_shows_again(history: History, run: Run, at: Int, trial: Trial) {
+  require history.runs.has(run), 0 <= at < run.order.size
+  require trial.is_for_cause(), trial.suspects == run.order[..at], trial.test == run.order[at]
+
+  spec alone = if run.outcomes[at] == :passed { Outcome.failed } else { :passed }
+
+  require not history.is_flaky(trial.test), did_alone(history.runs, trial.test, alone)
+
+  claim will_differ(trial, history.runs)
+
+  history.is_steady_alone(trial.test)
+  prove every present in history.runs {
+    if present.order == trial.tests_with() { present.outcomes.last() == run.outcomes[at] }
+  } by {
+    history.is_steady(run, present, at)
+  }
+
+  prove every absent in history.runs {
+    if absent.order == trial.tests_without() { absent.outcomes.last() == alone }
+  }
+}
+
+proof fn findings_are_limited(found: [Finding], test_count: Int) {
+  require test_count >= 0,
+    are_apart(found),
+    every finding in found { finding.trial.fits(test_count) }
+  claim found.size <= 2 * test_count
+
+  pigeonhole_in_range(
+    found,
+    finding => 2 * (finding.trial.suspects.first() else 0) + if finding.is_cause() { 1 } else { 0 },
+    0,
+    2 * test_count,
+  )
 }

@@ -17,13 +17,15 @@ pub fn Trial.order_without(self) -> List<Int> {
   @ahead + @behind + [@test]
 }
 
+pub fn Trial.is_for_cause(self) -> Bool { @ahead.is_empty() and @behind.is_empty() }
+
 // A trial whose suspects did matter, with the places in the history of the two runs that show it.
 // `outcome` is how the test did with the suspects.
 pub data Finding { trial: Trial, outcome: Outcome, run_with: Size, run_without: Size }
 
 // A cause changes the test's result by itself. Any other finding cancels the cause that ran with
 // it.
-pub fn Finding.is_cause(self) -> Bool { @trial.ahead.is_empty() and @trial.behind.is_empty() }
+pub fn Finding.is_cause(self) -> Bool { @trial.is_for_cause() }
 
 // It goes through the suspects in passes, and drops each chunk of them that the difference survives
 // without. Each pass halves the chunks, so one culprit among n takes about 1.5 log2(n) runs.
@@ -43,7 +45,10 @@ pub fn Narrowing.new(take finding: Finding) -> Narrowing {
 // Goes as far as the history allows, and returns the order that it needs next. Returns none when no
 // suspect can be dropped, and both sides of the finding have been run `repeats` times.
 pub fn Narrowing.advance(edit self, history: History, repeats: Int) -> List<Int>? {
-  claim if (old @finding).is_shown_by(history.runs) { @finding.is_shown_by(history.runs) }
+  proved require @finding.is_shown_by(history.runs) and @is_on_track(history.runs)
+  proved require not history.is_flaky(@finding.trial.test)
+  claim terminates
+  claim @finding.is_shown_by(history.runs) and @finding.trial.is_part_of(old @finding.trial)
   claim every test_count: Size {
     if (old @finding).trial.fits(test_count) {
       @finding.trial.fits(test_count) and if result is some(order) { is_order(order, test_count) }
@@ -51,18 +56,24 @@ pub fn Narrowing.advance(edit self, history: History, repeats: Int) -> List<Int>
   }
 
   claim if result is some(order) { times_in(history.runs, order) < max(repeats, 1) }
-  claim if (old self).is_on_track(history.runs) {
-    @is_on_track(history.runs)
-      and (result is not none or @finding.is_settled(history.runs, repeats))
-  }
+  claim @is_on_track(history.runs)
+  claim result is not none or @finding.is_settled(history.runs, repeats)
 
   while @at < @finding.trial.suspects.size or @start_pass() {
     invariant every test_count: Size {
       if (old @finding).trial.fits(test_count) { @finding.trial.fits(test_count) }
     }
 
-    invariant if (old self).is_on_track(history.runs) { @is_on_track(history.runs) }
+    invariant @is_on_track(history.runs)
+    invariant @finding.is_shown_by(history.runs) and @finding.trial.is_part_of(old @finding.trial)
+    decreases (
+      @finding.trial.suspects.size,
+      @chunk_size,
+      if @has_dropped_any { 1 } else { 0 },
+      max(@finding.trial.suspects.size - @at, 0),
+    )
 
+    proof has_suspects(@finding, history)
     suspects = @finding.trial.suspects
     end = min(@at + @chunk_size, suspects.size)
     smaller = Trial { ..@finding.trial, suspects: suspects[..@at] + suspects[end..] }
@@ -106,6 +117,14 @@ pub spec fn Trial.fits(self, test_count: Int) -> Bool {
   is_order(@tests_with(), test_count) and (@ahead.is_empty() or @behind.is_empty())
 }
 
+// Whether this is the same trial, perhaps with fewer suspects.
+pub spec fn Trial.is_part_of(self, whole: Trial) -> Bool {
+  @test == whole.test
+    and @ahead == whole.ahead
+    and @behind == whole.behind
+    and every suspect in @suspects { whole.suspects.has(suspect) }
+}
+
 // Whether the finding's two runs are of its trial, and the test's results in them differ.
 pub spec fn Finding.is_shown_by(self, runs: [Run]) -> Bool {
   present = runs.get(@run_with) else return false
@@ -137,6 +156,17 @@ pub spec fn Narrowing.is_on_track(self, runs: [Run]) -> Bool {
     and if @chunk_size <= 1 and not @has_dropped_any {
       every at in 0..@at { @finding.needs_suspect(runs, at) }
     }
+}
+
+// With no suspects, the two orders would be the same, and the test would be flaky.
+pub proof fn has_suspects(finding: Finding, history: History) {
+  require finding.is_shown_by(history.runs), not history.is_flaky(finding.trial.test)
+  claim not finding.trial.suspects.is_empty()
+
+  if finding.trial.suspects.is_empty() {
+    present = history.runs[finding.run_with]
+    history.is_steady(present, history.runs[finding.run_without], present.order.size - 1)
+  }
 }
 
 proof fn dropping_suspects_fits(trial: Trial, smaller: Trial, start: Int, end: Int) {

@@ -9,7 +9,11 @@ pub fn plan(findings: [List<Finding>]) -> List<Int> {
   claim is_order(result, findings.size)
 
   var order = sort_by_rules(findings)
-  while improved(findings, order) is some(better) { order = better }
+  while improved(findings, order) is some(better) {
+    decreases forecast.failures(findings, order).size
+
+    order = better
+  }
 
   order
 }
@@ -60,6 +64,9 @@ fn improved(findings: [List<Finding>], order: [Int]) -> List<Int>? {
   proved require is_order(order, findings.size)
   proved require are_runnable(findings)
   claim if result is some(better) { is_order(better, findings.size) }
+  claim if result is some(better) {
+    forecast.failures(findings, better).size < forecast.failures(findings, order).size
+  }
 
   failing = forecast.failures(findings, order)
   for test in failing {

@@ -68,6 +68,7 @@ pub type Search {
   claim every run in @history.runs { is_order(run.order, @names.size) }
   claim @investigation.findings.size == @names.size and @investigation.is_sound(@history.runs)
   claim @investigation.is_settled(@history.runs, @options.repeats)
+    and @investigation.names_each_once()
   // The search doesn't finish while a run has a result left to explain.
   claim @investigation.has_kept_up(@history)
   claim @proposal is not none or @investigation.next_run == @history.runs.size
@@ -90,6 +91,7 @@ pub type Search {
 
 // Starts a search. Give the tests in the order that they usually run in.
 pub fn Search.new(tests: [Text], options: Options = Options {}) -> Search fails DuplicateTest {
+  claim terminates
   claim succeeds == tests.all_distinct(name => name)
   claim if succeeds {
     result.names == tests and result.options == options and result.history.runs.is_empty()
@@ -112,6 +114,7 @@ pub fn Search.new(tests: [Text], options: Options = Options {}) -> Search fails 
 // Returns the tests to run next, in order, or none once the search has finished. It returns the
 // same order until that's recorded.
 pub fn Search.next_order(self) -> List<Text>? {
+  claim terminates
   claim (result is none) == (@proposal is none)
   claim if result is some(order) and @proposal is some(tests) { are_named(@names, tests, order) }
   claim if result is some(order) {
@@ -123,6 +126,7 @@ pub fn Search.next_order(self) -> List<Text>? {
 
 // Records a run of the proposed order, with one outcome for each test. A refusal changes nothing.
 pub fn Search.record(edit self, order: [Text], outcomes: [Outcome]) fails RecordError {
+  claim terminates
   claim succeeds
     == ((old self).next_order() is some(proposed)
       and order == proposed
@@ -151,6 +155,8 @@ fn propose(options: Options, past: History, edit investigation: Investigation) -
   proved require every run in past.runs { is_order(run.order, investigation.findings.size) }
   proved require investigation.has_kept_up(past)
   proved require investigation.is_settled(past.runs, options.repeats)
+  proved require investigation.names_each_once()
+  claim investigation.names_each_once()
   claim investigation.is_sound(past.runs) and investigation.is_settled(past.runs, options.repeats)
   claim investigation.has_kept_up(past)
     and (result is not none or investigation.next_run == past.runs.size)
@@ -184,6 +190,7 @@ fn propose(options: Options, past: History, edit investigation: Investigation) -
 // Returns none until the search has finished, since a later run could still show that a test is
 // flaky.
 pub fn Search.report(self) -> Report? {
+  claim terminates
   claim (result is none) == (@proposal is not none)
   claim if result is some(found) { @are_borne_out(found.dependencies) }
   claim if result is some(found) { @drop_nothing(found.dependencies) }
@@ -276,8 +283,9 @@ fn Search.dependency(self, finding: Finding) -> Dependency {
     @needs_each_culprit(result) and @was_repeated(result.passing) and @was_repeated(result.failing)
   }
 
-  // With no culprits, the two orders would be the same, and the test would be flaky.
-  prove if is_sound { not finding.trial.suspects.is_empty() }
+  prove if is_sound { not finding.trial.suspects.is_empty() } by {
+    narrowing.has_suspects(finding, @history)
+  }
 
   (passing, failing) = match finding.outcome {
     :passed => (finding.run_with, finding.run_without)
