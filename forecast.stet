@@ -1,8 +1,14 @@
 // Guesses from the findings which tests an order would fail, so that planning needs no runs.
-import ./narrowing { Finding }
+import ./history { is_order }
+import ./narrowing { Finding, are_runnable }
 
 // Returns the tests that have findings and are expected to fail. The order has to hold every test.
 pub fn failures(findings: [List<Finding>], order: [Int]) -> List<Int> {
+  proved require are_runnable(findings)
+  proved require is_order(order, findings.size) and order.size == findings.size
+  claim never panics
+  claim every test in result { 0 <= test < findings.size }
+
   var positions = List.filled(order.size, 0)
   for at, test in order { positions[test] = at }
   order.filter(test => is_expected_to_fail(findings[test], positions))

@@ -32,8 +32,13 @@ pub type History {
   }
   claim every test in @ever_passed { was_seen(@runs, test, :passed) }
   claim every test, outcome in @alone { did_alone(@runs, test, outcome) }
+  claim every run in @runs { run.order.is_empty() or @alone.has(run.order[0]) }
 
 pub spec fn times_in(runs: [Run], order: [Int]) -> Int { runs.count(run => run.order == order) }
+
+pub spec fn has_led(runs: [Run], test: Int) -> Bool {
+  any run in runs { not run.order.is_empty() and run.order[0] == test }
+}
 
 // Whether some run began with this test, which had this outcome.
 pub spec fn did_alone(runs: [Run], test: Int, outcome: Outcome) -> Bool {
@@ -81,6 +86,8 @@ pub fn History.add(edit self, take run: Run) {
     invariant every i in 0..at { run.outcomes[i] == :failed or @ever_passed.has(run.order[i]) }
     invariant every other in @ever_passed { was_seen(@runs + [run], other, :passed) }
     invariant every other, outcome in @alone { did_alone(@runs + [run], other, outcome) }
+    invariant at == 0 or @alone.has(run.order[0])
+    invariant every other, _ in old @alone { @alone.has(other) }
 
     if at == 0 { @alone[test] = run.outcomes[at] }
     if run.outcomes[at] == :passed { @ever_passed.add(test) }
@@ -124,6 +131,8 @@ pub fn History.has_passed(self, test: Int) -> Bool {
 }
 
 pub fn History.outcome_alone(self, test: Int) -> Outcome {
+  proved require has_led(@runs, test)
+  claim never panics
   claim did_alone(@runs, test, result)
 
   @alone.get(test) else panic("each test leads one of the opening orders")
@@ -168,6 +177,8 @@ pub fn History.avoidable_failures(self, run: Run) -> List<Int> {
 // failures. A tie goes to the caller's own order, and then to the latest, which is normally the
 // planned one.
 pub fn History.best_run(self, test_count: Size) -> Size {
+  proved require not @runs.is_empty() and @runs[0].order.size == test_count
+  claim never panics
   claim result < @runs.size and @runs[result].order.size == test_count
   claim every run in @runs {
     if run.order.size == test_count {
@@ -175,7 +186,7 @@ pub fn History.best_run(self, test_count: Size) -> Size {
     }
   }
 
-  claim if @runs[0].order.size == test_count and @spoiled_tests(@runs[0]).is_empty() { result == 0 }
+  claim if @spoiled_tests(@runs[0]).is_empty() { result == 0 }
 
   places = List.filled_by(@runs.size, place => place)
   whole = places.filter(place => @runs[place].order.size == test_count)

@@ -1,6 +1,6 @@
 // Looks through the history for results that nothing explains yet, and finds their causes, for one
 // test at a time.
-import ./history { History, Outcome, Run, did_alone, is_order, times_in }
+import ./history { History, Outcome, Run, did_alone, has_led, is_order, times_in }
 import ./narrowing { Finding, Narrowing, Trial, has_suspects }
 
 pub type Investigation {
@@ -33,7 +33,9 @@ pub fn Investigation.advance(edit self, history: History, repeats: Int) -> List<
   proved require every run in history.runs { is_order(run.order, @findings.size) }
   proved require @has_kept_up(history) and @is_settled(history.runs, repeats)
   proved require @names_each_once()
+  proved require every test in 0..@findings.size { has_led(history.runs, test) }
   claim terminates
+  claim never panics
   claim @names_each_once()
   claim @findings.size == old @findings.size and @is_sound(history.runs)
   claim if result is some(order) { is_order(order, @findings.size) }
@@ -161,9 +163,11 @@ fn Investigation.current_test(self) -> Int? {
 // Finds a test that didn't do in this run as it does alone, though none of its known causes had
 // run. So each trial that's returned ends with a new cause, or shows that the test is flaky.
 fn Investigation.unexplained(self, history: History, run: Run) -> Trial? {
-  proved require is_order(run.order, @findings.size)
+  proved require history.runs.has(run) and is_order(run.order, @findings.size)
+  proved require @is_sound(history.runs)
+  proved require every test in 0..@findings.size { has_led(history.runs, test) }
+  claim never panics
   claim if result is some(trial) { trial.fits(@findings.size) }
-  proved require history.runs.has(run)
   claim if result is some(trial) {
     is_new(trial, @findings[trial.test])
       and not history.is_flaky(trial.test)

@@ -48,6 +48,7 @@ pub fn Narrowing.advance(edit self, history: History, repeats: Int) -> List<Int>
   proved require @finding.is_shown_by(history.runs) and @is_on_track(history.runs)
   proved require not history.is_flaky(@finding.trial.test)
   claim terminates
+  claim never panics
   claim @finding.is_shown_by(history.runs) and @finding.trial.is_part_of(old @finding.trial)
   claim every test_count: Size {
     if (old @finding).trial.fits(test_count) {
@@ -115,6 +116,17 @@ pub spec fn Trial.tests_without(self) -> [Int] { @ahead + @behind + [@test] }
 // Whether a trial can be run in a suite of this size. It has other tests on at most one side.
 pub spec fn Trial.fits(self, test_count: Int) -> Bool {
   is_order(@tests_with(), test_count) and (@ahead.is_empty() or @behind.is_empty())
+}
+
+// Whether each test's findings are its own, name someone, and can be run in this suite.
+pub spec fn are_runnable(findings: [List<Finding>]) -> Bool {
+  every test, found in findings {
+    every finding in found {
+      finding.trial.test == test
+        and finding.trial.fits(findings.size)
+        and not finding.trial.suspects.is_empty()
+    }
+  }
 }
 
 // Whether this is the same trial, perhaps with fewer suspects.

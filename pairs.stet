@@ -1,7 +1,7 @@
 // The opening orders of a search, which run each pair of tests both ways round. Tests are numbered
 // from 0, in the order that the caller gave them.
 
-import ./history { Run, is_order }
+import ./history { Run, has_led, is_order }
 
 // How closely each pair of tests is put together.
 pub type Pairing =
@@ -106,6 +106,23 @@ pub spec fn are_paired(pairing: Pairing, tests: [Int], first: Int, second: Int) 
   match pairing {
     :back_to_back => are_adjacent(tests, first, second)
     :any_distance => any later, test in tests { test == second and tests[..later].has(first) }
+  }
+}
+
+pub proof fn each_test_has_led(runs: [Run], pairing: Pairing, test_count: Size) {
+  require runs.size >= order_count(pairing, test_count), are_opening(runs, pairing, test_count)
+  claim every test in 0..test_count { has_led(runs, test) }
+
+  prove every test in 0..test_count { has_led(runs, test) } by {
+    number = if test_count == 1 {
+      0
+    } else if pairing == :any_distance {
+      test + 2
+    } else {
+      seat_of(square_size(test_count), test)
+    }
+
+    prove runs[number].order[0] == test
   }
 }
 

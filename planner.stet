@@ -1,35 +1,53 @@
 // Arranges the whole suite so that, going by the findings, as few tests as possible fail.
 import ./forecast
 import ./history { is_order }
-import ./narrowing { Finding }
+import ./narrowing { Finding, are_runnable }
 
 // `findings` has an entry for each test. The result stays close to the caller's own order.
 pub fn plan(findings: [List<Finding>]) -> List<Int> {
   proved require are_runnable(findings)
-  claim is_order(result, findings.size)
+  claim never panics
+  claim is_order(result, findings.size) and result.size == findings.size
 
-  var order = sort_by_rules(findings)
-  while improved(findings, order) is some(better) {
-    decreases forecast.failures(findings, order).size
+  sorted = sort_by_rules(findings)
+  var draft = Draft { failing: forecast.failures(findings, sorted), order: sorted }
+  while improved(findings, draft) is some(better) {
+    invariant draft.fits(findings.size)
+    decreases draft.failing.size
 
-    order = better
+    draft = better
   }
 
-  order
+  draft.order
 }
+
+// An order of the whole suite, and the tests that are expected to fail in it.
+data Draft { order: List<Int>, failing: List<Int> }
 
 // For each test, the tests that should wait for it. A victim goes before its polluters. A test that
 // needs setup goes after one provider of that, and before whatever would spoil it. This leans on no
 // cleaner, so it only falls short where the rules go round in a circle.
 fn followers(findings: [List<Finding>]) -> List<List<Int>> {
+  proved require are_runnable(findings)
+  claim never panics
+  claim are_tests(result, findings.size)
+
   var waiting = List.filled_by(findings.size, _ => List<Int>())
   for test, found in findings {
+    invariant are_tests(waiting, findings.size)
+
     for number, finding in found {
+      invariant are_tests(waiting, findings.size)
+
       if finding.outcome == :failed {
         waiting[test].extend(finding.trial.suspects)
       } else if number == 0 {
         chain = finding.trial.order_with()
-        for at in 1..chain.size { waiting[chain[at - 1]].push(chain[at]) }
+        for at in 1..chain.size {
+          invariant are_tests(waiting, findings.size)
+
+          waiting[chain[at - 1]].push(chain[at])
+        }
       }
     }
   }
@@ -39,20 +57,43 @@ fn followers(findings: [List<Finding>]) -> List<List<Int>> {
 
 // Takes the first test that waits for nothing, or in a circle, the one that waits for least.
 fn sort_by_rules(findings: [List<Finding>]) -> List<Int> {
-  claim is_order(result, findings.size)
+  proved require are_runnable(findings)
+  claim never panics
+  claim is_order(result, findings.size) and result.size == findings.size
 
   waiting = followers(findings)
   var wait_counts = List.filled(findings.size, 0)
-  for test in waiting.flatten() { wait_counts[test] += 1 }
+  waits = waiting.flatten()
+  for at, test in waits {
+    invariant every count in wait_counts { 0 <= count <= at }
+
+    wait_counts[test] += 1
+  }
 
   var left = List.filled_by(findings.size, test => test), order = List<Int>()
+  prove left.map(test => waiting[test].size) == waiting.map(tests => tests.size)
+  prove waits.size == waiting.sum(tests => tests.size)
   while left.find_min_by(test => wait_counts[test]) is some(at) {
     invariant is_order(order, findings.size) and is_order(left, findings.size)
     invariant every placed in order { not left.has(placed) }
+    invariant order.size + left.size == findings.size
+
+    // The counts can't overflow, since each wait is only taken off once.
+    invariant every count in wait_counts {
+      count >= left.sum(other => waiting[other].size) - waits.size
+    }
 
     test = left.remove(at)
     order.push(test)
-    for follower in waiting[test] { wait_counts[follower] -= 1 }
+    spec waits_left = left.sum(other => waiting[other].size)
+    prove waits_left >= 0
+    for done, follower in waiting[test] {
+      invariant every count in wait_counts {
+        count >= waits_left + waiting[test].size - done - waits.size
+      }
+
+      wait_counts[follower] -= 1
+    }
   }
 
   order
@@ -60,21 +101,20 @@ fn sort_by_rules(findings: [List<Finding>]) -> List<Int> {
 
 // Looks for one move that leaves fewer tests failing. A move puts a failing test directly behind
 // tests that help it, and puts that block at the start or where one of its members was.
-fn improved(findings: [List<Finding>], order: [Int]) -> List<Int>? {
-  proved require is_order(order, findings.size)
-  proved require are_runnable(findings)
-  claim if result is some(better) { is_order(better, findings.size) }
+fn improved(findings: [List<Finding>], draft: Draft) -> Draft? {
+  proved require draft.fits(findings.size) and are_runnable(findings)
+  claim never panics
   claim if result is some(better) {
-    forecast.failures(findings, better).size < forecast.failures(findings, order).size
+    better.fits(findings.size) and better.failing.size < draft.failing.size
   }
 
-  failing = forecast.failures(findings, order)
-  for test in failing {
+  for test in draft.failing {
     for block in passing_blocks(findings, test) {
-      for at, other in order {
+      for at, other in draft.order {
         if at > 0 and not block.has(other) { continue }
-        candidate = with_block_at(order, block, at)
-        if forecast.failures(findings, candidate).size < failing.size { return candidate }
+        order = with_block_at(draft.order, block, at)
+        failing = forecast.failures(findings, order)
+        if failing.size < draft.failing.size { return Draft { order, failing } }
       }
     }
   }
@@ -102,15 +142,34 @@ fn with_block_at(order: [Int], block: [Int], at: Size) -> List<Int> {
     if is_order(order, test_count) and is_order(block, test_count) { is_order(result, test_count) }
   }
 
-  order[..at].filter(test => not block.has(test))
+  claim if is_order(order, order.size) and is_order(block, order.size) { result.size == order.size }
+
+  moved = order[..at].filter(test => not block.has(test))
     + block
     + order[at..].filter(test => not block.has(test))
+  prove if is_order(order, order.size) and is_order(block, order.size) {
+    moved.size == order.size
+  } by {
+    prove is_order(moved, order.size)
+    pigeonhole_in_range(moved, test => test, 0, order.size)
+    prove every test in order { moved.has(test) }
+    pigeonhole(order, test => test, moved)
+  }
+
+  moved
 }
 
-pub spec fn are_runnable(findings: [List<Finding>]) -> Bool {
-  every test, found in findings {
-    every finding in found {
-      finding.trial.test == test and finding.trial.fits(findings.size)
-    }
+// The rest of this file is only for proofs.
+
+spec fn Draft.fits(self, test_count: Int) -> Bool {
+  is_order(@order, test_count)
+    and @order.size == test_count
+    and every test in @failing { 0 <= test < test_count }
+}
+
+// Whether there's a list for each test, which holds only tests.
+spec fn are_tests(lists: [List<Int>], test_count: Int) -> Bool {
+  lists.size == test_count and every tests in lists {
+    every test in tests { 0 <= test < test_count }
   }
 }

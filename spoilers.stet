@@ -92,6 +92,7 @@ pub type Search {
 // Starts a search. Give the tests in the order that they usually run in.
 pub fn Search.new(tests: [Text], options: Options = Options {}) -> Search fails DuplicateTest {
   claim terminates
+  claim never panics
   claim succeeds == tests.all_distinct(name => name)
   claim if succeeds {
     result.names == tests and result.options == options and result.history.runs.is_empty()
@@ -115,6 +116,7 @@ pub fn Search.new(tests: [Text], options: Options = Options {}) -> Search fails 
 // same order until that's recorded.
 pub fn Search.next_order(self) -> List<Text>? {
   claim terminates
+  claim never panics
   claim (result is none) == (@proposal is none)
   claim if result is some(order) and @proposal is some(tests) { are_named(@names, tests, order) }
   claim if result is some(order) {
@@ -127,6 +129,7 @@ pub fn Search.next_order(self) -> List<Text>? {
 // Records a run of the proposed order, with one outcome for each test. A refusal changes nothing.
 pub fn Search.record(edit self, order: [Text], outcomes: [Outcome]) fails RecordError {
   claim terminates
+  claim never panics
   claim succeeds
     == ((old self).next_order() is some(proposed)
       and order == proposed
@@ -156,6 +159,8 @@ fn propose(options: Options, past: History, edit investigation: Investigation) -
   proved require investigation.has_kept_up(past)
   proved require investigation.is_settled(past.runs, options.repeats)
   proved require investigation.names_each_once()
+  proved require pairs.are_opening(past.runs, options.pairing, investigation.findings.size)
+  claim never panics
   claim investigation.names_each_once()
   claim investigation.is_sound(past.runs) and investigation.is_settled(past.runs, options.repeats)
   claim investigation.has_kept_up(past)
@@ -179,6 +184,7 @@ fn propose(options: Options, past: History, edit investigation: Investigation) -
     return pairs.order(options.pairing, test_count, past.runs.size)
   }
 
+  proof pairs.each_test_has_led(past.runs, options.pairing, test_count)
   if investigation.advance(past, options.repeats) is some(order) { return order }
 
   // There's no need for a plan if the caller's own order is safe.
@@ -191,6 +197,7 @@ fn propose(options: Options, past: History, edit investigation: Investigation) -
 // flaky.
 pub fn Search.report(self) -> Report? {
   claim terminates
+  claim never panics
   claim (result is none) == (@proposal is not none)
   claim if result is some(found) { @are_borne_out(found.dependencies) }
   claim if result is some(found) { @drop_nothing(found.dependencies) }
@@ -261,6 +268,8 @@ fn Search.never_passed(self) -> List<Text> {
 }
 
 fn Search.suggestion(self) -> Suggestion {
+  proved require @proposal is none
+  claim never panics
   claim @is_best(result)
   claim if @history.runs.first() is some(own) and @history.is_safe(own) {
     result is :safe(order) and order == @names
