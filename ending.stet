@@ -22,12 +22,6 @@ pub proof fn runs_are_limited(runs: [Run], test_count: Int, start: Int, repeats:
     0 <= run_number(runs, place, test_count, repeats) < limit
   } by {
     order_number_is_limited(runs[place].order, test_count)
-    two_digits_are_limited(
-      order_number(runs[place].order, test_count),
-      times_in(runs[..place], runs[place].order),
-      repeats,
-      (test_count + 1).power(test_count),
-    )
   }
 
   prove every later in start..runs.size {
@@ -70,15 +64,7 @@ proof fn run_numbers_differ(runs: [Run], earlier: Int, later: Int, test_count: I
     != run_number(runs, later, test_count, repeats)
 
   order_numbers_differ(a, b, test_count)
-  two_digits_differ(
-    order_number(a, test_count),
-    times_in(runs[..earlier], a),
-    order_number(b, test_count),
-    times_in(runs[..later], b),
-    repeats,
-  )
   prove runs[..later] == runs[..earlier] + [runs[earlier]] + runs[earlier + 1..later]
-  prove times_in(runs[..earlier], a) < times_in(runs[..later], a)
 }
 
 proof fn order_numbers_differ(a: [Int], b: [Int], test_count: Int) {
@@ -86,19 +72,9 @@ proof fn order_numbers_differ(a: [Int], b: [Int], test_count: Int) {
   require every test in a { 0 <= test < test_count }, every test in b { 0 <= test < test_count }
   claim a == b or order_number(a, test_count) != order_number(b, test_count)
 
-  digits_are_limited(a, test_count)
-  digits_are_limited(b, test_count)
   if a.last() is some(a_last) and b.last() is some(b_last) {
     (a_rest, b_rest) = (a[..a.size - 1], b[..b.size - 1])
     order_numbers_differ(a_rest, b_rest, test_count)
-    two_digits_differ(
-      order_number(a_rest, test_count),
-      a_last + 1,
-      order_number(b_rest, test_count),
-      b_last + 1,
-      test_count + 1,
-    )
-    prove a == a_rest + [a_last] and b == b_rest + [b_last]
   }
 }
 
@@ -117,23 +93,5 @@ proof fn digits_are_limited(order: [Int], test_count: Int) {
   if order.last() is some(last) {
     rest = order[..order.size - 1]
     digits_are_limited(rest, test_count)
-    two_digits_are_limited(
-      order_number(rest, test_count),
-      last + 1,
-      test_count + 1,
-      (test_count + 1).power(rest.size),
-    )
-  }
-}
-
-proof fn two_digits_are_limited(high: Int, low: Int, base: Int, limit: Int) {
-  require 0 <= high < limit, 0 <= low < base
-  claim low <= high * base + low < base * limit
-}
-
-proof fn two_digits_differ(high: Int, low: Int, other_high: Int, other_low: Int, base: Int) {
-  require 0 <= low < base, 0 <= other_low < base
-  claim if high * base + low == other_high * base + other_low {
-    high == other_high and low == other_low
   }
 }

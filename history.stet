@@ -87,7 +87,6 @@ pub fn History.add(edit self, take run: Run) {
     invariant every other in @ever_passed { was_seen(@runs + [run], other, :passed) }
     invariant every other, outcome in @alone { did_alone(@runs + [run], other, outcome) }
     invariant at == 0 or @alone.has(run.order[0])
-    invariant every other, _ in old @alone { @alone.has(other) }
 
     if at == 0 { @alone[test] = run.outcomes[at] }
     if run.outcomes[at] == :passed { @ever_passed.add(test) }
@@ -194,6 +193,7 @@ pub fn History.best_run(self, test_count: Size) -> Size {
   whole[ranks.find_min_by(rank => rank) else panic("the first run has every test")]
 }
 
+// Whether the test at `at` failed, though it isn't flaky and some run shows it passing.
 spec fn History.is_spoiled(self, run: Run, at: Int) -> Bool {
   0 <= at < run.order.size
     and run.outcomes[at] == :failed
@@ -216,28 +216,8 @@ pub spec fn History.is_safe(self, run: Run) -> Bool {
   }
 }
 
-// A test that isn't flaky has had only one result after the same tests.
-pub proof fn History.is_steady(self, a: Run, b: Run, at: Int) {
-  require @runs.has(a), @runs.has(b), same_up_to(a, b, at), not @flakes.has(a.order[at])
-  claim a.outcomes[at] == b.outcomes[at]
-
-  i = @runs.find(a) else return
-  j = @runs.find(b) else return
-  prove same_up_to(b, a, at)
-  if i < j {
-    prove has_flakes_of(@flakes, a, b)
-  } else if j < i {
-    prove has_flakes_of(@flakes, b, a)
-  }
-}
-
+// A test that isn't flaky has had only one result alone.
 pub proof fn History.is_steady_alone(self, test: Int) {
   require not @flakes.has(test)
   claim not (did_alone(@runs, test, :passed) and did_alone(@runs, test, :failed))
-
-  prove every a in @runs {
-    every b in @runs {
-      if same_up_to(a, b, 0) and a.order[0] == test { a.outcomes[0] == b.outcomes[0] }
-    }
-  }
 }

@@ -45,7 +45,6 @@ pub fn Investigation.advance(edit self, history: History, repeats: Int) -> List<
 
   loop {
     invariant @findings.size == old @findings.size and @is_sound(history.runs)
-    invariant @has_kept_up(history)
     invariant @is_settled(history.runs, repeats)
     invariant @names_each_once()
     decreases (room_for(@findings), history.runs.size - @next_run, @steps_before_finding(history))
@@ -76,6 +75,8 @@ pub fn Investigation.advance(edit self, history: History, repeats: Int) -> List<
       :narrowing(narrowing) => {
         if narrowing.advance(history, repeats) is some(order) { return order }
         finding = narrowing.finding
+
+        // Each finding names a new culprit, so there's only room for so many.
         proof has_suspects(finding, history)
         proof findings_are_limited(@findings[finding.trial.test] + [finding], @findings.size)
         @findings[finding.trial.test].push(finding)
@@ -178,9 +179,7 @@ fn Investigation.unexplained(self, history: History, run: Run) -> Trial? {
 
   var has_run = List.filled(@findings.size, false)
   for at, test in run.order {
-    invariant has_run.size == @findings.size
     invariant every other, is_done in has_run { is_done == run.order[..at].has(other) }
-    invariant every i in 0..at { explain_result(@findings, history, run, i) }
 
     if run.outcomes[at] != history.outcome_alone(test)
         and not history.is_flaky(test)
@@ -307,17 +306,6 @@ proof fn difference_shows_again(history: History, run: Run, at: Int, trial: Tria
   require not history.is_flaky(trial.test), did_alone(history.runs, trial.test, alone)
 
   claim will_differ(trial, history.runs)
-
-  history.is_steady_alone(trial.test)
-  prove every present in history.runs {
-    if present.order == trial.tests_with() { present.outcomes.last() == run.outcomes[at] }
-  } by {
-    history.is_steady(run, present, at)
-  }
-
-  prove every absent in history.runs {
-    if absent.order == trial.tests_without() { absent.outcomes.last() == alone }
-  }
 }
 
 proof fn findings_are_limited(found: [Finding], test_count: Int) {

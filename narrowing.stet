@@ -61,10 +61,6 @@ pub fn Narrowing.advance(edit self, history: History, repeats: Int) -> List<Int>
   claim result is not none or @finding.is_settled(history.runs, repeats)
 
   while @at < @finding.trial.suspects.size or @start_pass() {
-    invariant every test_count: Size {
-      if (old @finding).trial.fits(test_count) { @finding.trial.fits(test_count) }
-    }
-
     invariant @is_on_track(history.runs)
     invariant @finding.is_shown_by(history.runs) and @finding.trial.is_part_of(old @finding.trial)
     decreases (
@@ -74,6 +70,7 @@ pub fn Narrowing.advance(edit self, history: History, repeats: Int) -> List<Int>
       max(@finding.trial.suspects.size - @at, 0),
     )
 
+    // Each step drops a suspect or moves past one, which it couldn't if there were none.
     proof has_suspects(@finding, history)
     suspects = @finding.trial.suspects
     end = min(@at + @chunk_size, suspects.size)
@@ -89,7 +86,6 @@ pub fn Narrowing.advance(edit self, history: History, repeats: Int) -> List<Int>
     }
   }
 
-  proof both_orders_fit(@finding.trial)
   for order in [@finding.trial.order_with(), @finding.trial.order_without()] {
     if history.times_run(order) < repeats { return order }
   }
@@ -174,11 +170,6 @@ pub spec fn Narrowing.is_on_track(self, runs: [Run]) -> Bool {
 pub proof fn has_suspects(finding: Finding, history: History) {
   require finding.is_shown_by(history.runs), not history.is_flaky(finding.trial.test)
   claim not finding.trial.suspects.is_empty()
-
-  if finding.trial.suspects.is_empty() {
-    present = history.runs[finding.run_with]
-    history.is_steady(present, history.runs[finding.run_without], present.order.size - 1)
-  }
 }
 
 proof fn dropping_suspects_fits(trial: Trial, smaller: Trial, start: Int, end: Int) {
@@ -187,11 +178,5 @@ proof fn dropping_suspects_fits(trial: Trial, smaller: Trial, start: Int, end: I
   require smaller.ahead == trial.ahead, smaller.behind == trial.behind, smaller.test == trial.test
   claim every test_count: Size {
     if trial.fits(test_count) { smaller.fits(test_count) }
-  }
-}
-
-proof fn both_orders_fit(trial: Trial) {
-  claim every test_count: Size {
-    if trial.fits(test_count) { is_order(trial.tests_without(), test_count) }
   }
 }

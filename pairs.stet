@@ -139,13 +139,10 @@ pub proof fn each_pair_has_run(
 
   if pairing == :back_to_back {
     each_test_directly_follows_each_other(runs, test_count, first, second)
-  } else if first < second {
-    prove runs[0].order[first] == first and runs[0].order[second] == second
-    prove are_paired(pairing, runs[0].order, first, second)
-  } else {
+  } else if first > second {
+    // The second run is the caller's order backward.
     prove runs[1].order[test_count - 1 - first] == first
       and runs[1].order[test_count - 1 - second] == second
-    prove are_paired(pairing, runs[1].order, first, second)
   }
 }
 

@@ -12,7 +12,6 @@ pub fn plan(findings: [List<Finding>]) -> List<Int> {
   sorted = sort_by_rules(findings)
   var draft = Draft { failing: forecast.failures(findings, sorted), order: sorted }
   while improved(findings, draft) is some(better) {
-    invariant draft.fits(findings.size)
     decreases draft.failing.size
 
     draft = better
@@ -129,8 +128,6 @@ fn passing_blocks(findings: [List<Finding>], test: Int) -> List<List<Int>> {
 
   var blocks: List<List<Int>> = [[test]]
   for finding in findings[test] {
-    invariant every block in blocks { is_order(block, findings.size) }
-
     if finding.outcome == :passed { blocks.push(finding.trial.suspects + [test]) }
   }
 

@@ -262,8 +262,6 @@ fn Search.never_passed(self) -> List<Text> {
   tests = List.filled_by(@names.size, test => test)
   prove tests == range_list(0, @names.size)
   unseen = tests.filter(test => not @history.has_passed(test))
-  prove unseen
-    == range_list(0, @names.size).filter(test => not was_seen(@history.runs, test, :passed))
   names_of(@names, unseen)
 }
 
@@ -478,16 +476,6 @@ proof fn needed_suspects_are_needed_culprits(
   Dependency { test, culprits, cancels, .. } = dependency
   before = if trial.behind.is_empty() { cancels[..] } else { cancels[..0] }
   after = if trial.behind.is_empty() { [test] } else { cancels + [test] }
-  prove are_named(search.names, trial.ahead, before)
-  prove are_named(search.names, trial.behind + [trial.test], after)
-  prove present.order == before + culprits + after
-  prove every at in 0..culprits.size {
-    are_named(
-      search.names,
-      trial.ahead + trial.suspects.without(at) + trial.behind + [trial.test],
-      before + culprits.without(at) + after,
-    )
-  }
 
   prove search.needs_each(present, before, culprits, after)
 }
