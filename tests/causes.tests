@@ -64,6 +64,20 @@ test "a cleaner is named, and so is the polluter that it hides in both direction
   expect report.dependencies.all(found => found.role == :polluter or found.cancels == ["dirty"])
 }
 
+test "each of a test's polluters has its own cleaner named" {
+  suite = [
+    named("victim", [:needs_clear(0), :needs_clear(1)]),
+    named("dirty", [:sets(0)]),
+    named("messy", [:sets(1)]),
+    named("tidy", [:clears(0)]),
+    named("neat", [:clears(1)]),
+  ]
+
+  cleaners = search_suite(suite).dependencies.filter(found => found.role == :cleaner)
+  expect cleaners.map(found => "{found.culprits.join("+")} {found.cancels.join("+")}").sorted()
+    == ["neat messy", "tidy dirty"]
+}
+
 test "the cheaper pairing misses a polluter that always has a cleaner behind it" {
   suite = [
     named("victim", [:needs_clear(0)]),

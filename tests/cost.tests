@@ -1,6 +1,7 @@
 // Each run costs the caller a process, so these tests keep the number of them in check.
+import random
 import spoilers { Options }
-import ./suites { bystanders, checked_search, culprits, named, search_suite }
+import ./suites { bystanders, checked_search, culprits, named, run_suite, search_suite }
 
 test "a polluter and its cleaner among a hundred tests take few runs beyond the opening ones" {
   var suite = bystanders("t", 97)
@@ -9,6 +10,22 @@ test "a polluter and its cleaner among a hundred tests take few runs beyond the 
   suite.insert(70, named("tidy", [:clears(0)]))
   report = search_suite(suite)
   expect report.dependencies.size == 2 and report.run_count <= 100 + 50
+}
+
+test "no run is spent on a plan if the caller's own order works" {
+  suite = [
+    named("dirty", [:sets(0)]),
+    named("tidy", [:clears(0)]),
+    named("victim", [:needs_clear(0)]),
+  ] + bystanders("t", 5)
+  var rng = random.new(1), whole_runs = 0
+  _ = checked_search(suite.map(other => other.name), Options {}, order => {
+    // A trial ends with the affected test, and a plan would put that ahead of its polluter.
+    if order.size == suite.size and order.last() != "victim" { whole_runs += 1 }
+    run_suite(suite, order, edit rng)
+  })
+
+  expect whole_runs == 7  // One of the eight opening orders ends with it too.
 }
 
 test "a leak that any ten tests can cause is reported in groups, and not as every combination" {

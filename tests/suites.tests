@@ -66,7 +66,7 @@ pub fn checked_search(names: [Text], options: Options, run: fn([Text]) -> List<O
   report = search.report() else panic("a finished search has a report")
   expect report.run_count == runs.size
   check_pairs_come_first(runs, names, options)
-  check_flaky(report, runs)
+  check_flaky(report, runs, names)
   check_dependencies(report, runs, options)
   check_each_culprit_is_needed(report, runs)
   check_groups(report, runs)
@@ -109,7 +109,7 @@ fn check_pairs_come_first(runs: [Run], names: [Text], options: Options) {
   expect pairs.size == names.size * (names.size - 1)
 }
 
-fn check_flaky(report: Report, runs: [Run]) {
+fn check_flaky(report: Report, runs: [Run], names: [Text]) {
   var first_seen = Map<Text, Outcome>(), varied = Set<Text>()
   for run in runs {
     var so_far = ""
@@ -119,7 +119,7 @@ fn check_flaky(report: Report, runs: [Run]) {
     }
   }
 
-  expect report.flaky.map(flaky => flaky.test).sorted() == varied.keys().sorted()
+  expect report.flaky.map(flaky => flaky.test) == names.filter(name => varied.has(name))
   for flaky in report.flaky {
     check_evidence(runs, flaky.test, flaky.passing, flaky.failing)
     expect up_to(flaky.passing, flaky.test) == up_to(flaky.failing, flaky.test)

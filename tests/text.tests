@@ -30,6 +30,22 @@ test "the text says what can't be put right" {
     """
 }
 
+test "the text names each test of a group" {
+  suite = [
+    named("a", [:sets(0)]),
+    named("b", [:copies(0, 1)]),
+    named("victim", [:needs_clear(1)]),
+    named("tidy", [:clears(1)]),
+  ]
+
+  text = "{search_suite(suite)}"
+  expect text.lines().filter(line => not line.starts_with(" ")).join("\n") == """
+    Polluter: a + b makes victim fail
+    Cleaner: tidy hides what a + b does to victim
+    Safe order: victim, a, b, tidy
+    """
+}
+
 test "each refusal says what was wrong" {
   duplicate = DuplicateTest { name: "a" }
   expect "{duplicate}" == "two tests are named a"
