@@ -1,0 +1,19 @@
+#!/bin/sh
+# Runs the built benchmark at the sizes that README.md gives, and checks its figures.
+set -eu
+
+folder=$(mktemp -d)
+trap 'rm -rf "$folder"' EXIT
+stet build bench/main.stet -o "$folder/bench"
+
+# Takes the number of tests and the pairing, and then the dependencies, runs and suites to expect.
+check() {
+  printf 'dependencies: %s\nsafe order: true\nruns: %s, as long as %s whole suites\n' \
+    "$3" "$4" "$5" > "$folder/expected"
+  "$folder/bench" "$1" 20 "$2" > "$folder/printed"
+  diff "$folder/expected" "$folder/printed"
+}
+
+check 1000 back_to_back 40 1988 1228
+check 1000 any_distance 26 1669 154
+check 5000 back_to_back 40 6109 5220
