@@ -7,18 +7,18 @@
 - **Can a flaky test be blamed?** It blames nobody, but it's still named if it reliably changes another test's result.
 
 ## Rules that must always hold
-1. Nobody is blamed without evidence. Each dependency comes with two runs that I really reported, in which the affected test had different results, and which differ only by the tests that are blamed.
+1. Nobody is blamed without evidence. Each dependency comes with two runs that I really reported, in which the affected test had different results, and which differ only by the tests that are blamed. No one of those can be left out.
 2. A test that I saw pass and fail in an identical order is called flaky, and blames nobody. No other test is called flaky.
 3. I'm never asked to run a test twice in one order, or to run a test that isn't mine.
 4. Each pair of my tests runs in both orders before anything is narrowed.
 5. No difference is dropped. The search ends, and each test that both passed and failed is then either flaky or has a dependency.
-6. An order that's called safe has all my tests, and I saw it work.
+6. An order that's called safe has all my tests, and I saw it work. Only flaky tests, and those that I never saw pass, may have failed in it, and the report lists them all.
 
 ## Other rules that a user would notice
 - A test's result when it's first in a run counts as its result alone.
 - Only a test that has shown two results is rerun, so a flaky test that never happened to vary isn't reported.
 - A cleaner or a setup spoiler is named once for each affected test, with the first cause that it was seen to cancel.
-- Where tests only have an effect together, the groups that are named for one test don't overlap. So a leak that any ten tests can cause is reported as a few groups of ten.
+- Where tests only have an effect together, the groups that are named for one test in one role don't overlap. So a leak that any ten tests can cause is reported as a few groups of ten. A test can be named in two roles, though, as a cleaner and as a polluter of the same test.
 - A planned order puts victims before their polluters, and only relies on a cleaner where that can't be done.
 - Of equally good orders, the caller's own is suggested, and otherwise the one that was run last.
 - An empty suite needs no runs, and its safe order is empty.

@@ -85,14 +85,22 @@ The search keeps every run, at about 12 bytes for each result. For 5,000 tests b
 ## What's proved
 These hold for any suite, and whatever results you record:
 - No proposed order has a test twice, or a test that you didn't give.
-- The opening orders come before any other. Back to back, they put each test directly after each other one. At any distance, they include your order and its reverse.
-- Each dependency has two runs that you recorded. The affected test passed in one and failed in the other, and their orders differ only by the culprits, in the way that the role says.
+- Before anything but an opening order is proposed, each pair of tests has been recorded in both orders. Back to back, each has run directly after each other one.
+- The search ends. Each of the four calls comes to an end without a panic, unless memory runs out, and after the opening orders, no order is proposed once it has been run `repeats` times. The limit that this puts on the runs is huge, so what a search really costs is only tested.
+- No difference is dropped. Each test that both passed and failed is flaky or has a dependency. Wherever a test that isn't flaky didn't do as it does alone, a test that's named as its polluter or setup had run before it.
+- Each dependency has two runs that you recorded, and each of their orders was run at least `repeats` times. The affected test passed in one and failed in the other, and the orders differ only by the culprits, in the way that the role says.
+- No single culprit of a dependency can be left out: for each one, you recorded a run without it in which the effect was gone. That doesn't make the group the smallest, since leaving out several at once might keep the effect.
 - A test is reported as flaky exactly when two recorded runs gave it different results after the same tests, and then it has no dependencies.
-- An order that's called safe has each test once, and you recorded a run of it in which only flaky tests, and those that never passed, failed.
+- `never_passed` has exactly the tests that passed in no recorded run, in your order.
+- An order that's called safe has each test once, and you recorded a run of it in which only flaky tests, and those that never passed, failed. If any recorded run of the whole suite was like that, you get `:safe`, and if the first one was, you get your own order.
+- Otherwise `:best_found` has the order of a recorded run of the whole suite, and exactly the other tests that failed in it. No such run had fewer of those.
 - `record` accepts exactly the proposed order with one outcome for each test, and a refusal changes nothing.
 
-The rest is only tested, on pretend suites and on arbitrary results:
-- The search ends without a panic, and each test that both passed and failed is then flaky or has a dependency.
-- No culprit of a dependency can be left out, and its two orders were each run `repeats` times.
-- With one piece of shared state and back-to-back pairing, each test that sets or clears it is named.
-- A safe order is found in the usual cases, and `:best_found`, `never_passed` and the printed text are right.
+The proofs are about the runs that you recorded. They don't say that those runs show every problem that your suite has, and nothing checks that your runner followed the order from a clean start.
+
+The rest is only tested, on pretend suites of up to 40 tests that are drawn at random, on arbitrary results for up to 7, and on examples of up to 5,000:
+- With back-to-back pairing, if each affected test reads one piece of shared state, each test that sets or clears it is named, and no other. That includes the cleaners and setup spoilers, which no proof says are found.
+- What a cleaner or a setup spoiler `cancels` is in the report too, as that test's polluter or setup. Nobody is named twice in one role for the same test.
+- A safe order is found in the usual cases.
+- The number of runs, the same proposals from the same results, the order of `dependencies` and `flaky`, and the printed text.
+- The miss that's described above for `login, dirty, profile, a`, in tests/limits.tests.

@@ -22,7 +22,7 @@ pub type Role =
   | setup_spoiler  // Its setup would make it pass, but they spoil that.
 
 // The test had one result when the culprits ran before it, and the other when they didn't. The two
-// runs are otherwise the same. There are several culprits only if it takes all of them.
+// runs are otherwise the same. There are several culprits only if no one of them can be left out.
 pub data Dependency {
   test: Text,
   role: Role,
