@@ -103,4 +103,5 @@ The rest is only tested, on pretend suites of up to 40 tests that are drawn at r
 - What a cleaner or a setup spoiler `cancels` is in the report too, as that test's polluter or setup. Nobody is named twice in one role for the same test.
 - A safe order is found in the usual cases.
 - The number of runs, the same proposals from the same results, the order of `dependencies` and `flaky`, and the printed text.
+- In a project that imports this package, the example at the top prints what's shown, and passes `stet prove`.
 - The miss that's described above for `login, dirty, profile, a`, in tests/limits.tests.
