@@ -104,6 +104,43 @@ test "a polluter that only acts after another test is named along with it" {
   expect culprits(search_suite(suite), "victim", :polluter) == ["a+b"]
 }
 
+test "a test that spoils setup in the caller's own order is named, though a later one tidies up" {
+  suite = [
+    named("login", [:sets(0)]),
+    named("dirty", [:sets(1)]),
+    named("profile", [:needs_set(0), :needs_clear(1)]),
+    named("tidy", [:clears(1)]),
+  ]
+
+  report = search_suite(suite + bystanders("t", each(0..=2)))
+  expect culprits(report, "profile", :setup) == ["login"]
+  expect culprits(report, "profile", :setup_spoiler) == ["dirty"]
+}
+
+test "a cleaner in the caller's own order is named, though a later test brings the harm back" {
+  suite = [
+    named("dirty", [:sets(0), :sets(1)]),
+    named("tidy", [:clears(1)]),
+    named("victim", [:needs_clear(1)]),
+    named("reload", [:copies(0, 1)]),
+  ]
+
+  expect culprits(search_suite(suite), "victim", :cleaner) == ["tidy"]
+}
+
+test "a cleaner that only works between two polluters is named" {
+  suite = [
+    named("a", [:sets(0)]),
+    named("tidy", [:clears(0)]),
+    named("b", [:copies(0, 1)]),
+    named("t0"),
+    named("victim", [:needs_clear(1)]),
+  ]
+
+  [_, cleaner] = search_suite(suite).dependencies else panic("expected two dependencies")
+  expect cleaner.role == :cleaner and cleaner.passing.order == ["a", "tidy", "b", "victim"]
+}
+
 type Places = List<u8> where it.size <= 20
 
 // Two tests cause it, and it takes two others to cancel that. The caller's own order shows the
