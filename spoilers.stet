@@ -202,6 +202,7 @@ pub fn Search.report(self) -> Report? {
   claim if result is some(found) { @are_borne_out(found.dependencies) }
   claim if result is some(found) { @drop_nothing(found.dependencies) }
   claim if result is some(found) { @explain_each_result(found.dependencies) }
+  claim if result is some(found) { @explain_each_lost_effect(found.dependencies) }
   claim if result is some(found) { @lists_flaky(found.flaky) }
   claim if result is some(found) { @lists_never_passed(found.never_passed) }
   claim if result is some(found) { @is_best(found.suggestion) }
@@ -434,17 +435,42 @@ spec fn Search.explain_each_result(self, dependencies: [Dependency]) -> Bool {
     every at, test in run.order {
       @history.flakes.has(test)
         or did_alone(@history.runs, test, run.outcomes[at])
-        or any dependency in dependencies { @blames_one_of(dependency, test, run.order[..at]) }
+        or any dependency in dependencies {
+          dependency.role is :polluter | :setup
+            and @blames_one_of(dependency, test, run.order[..at])
+        }
     }
   }
 }
 
-spec fn Search.blames_one_of(self, dependency: Dependency, test: Int, earlier: [Int]) -> Bool {
-  @names.get(test) == dependency.test
-    and dependency.role is :polluter | :setup
-    and any other in earlier {
-      @names.get(other) is some(name) and dependency.culprits.has(name)
+// Whether, wherever a test did as it does alone although its polluter or setup had run, a test
+// that's named as its cleaner or setup spoiler had run too.
+spec fn Search.explain_each_lost_effect(self, dependencies: [Dependency]) -> Bool {
+  every run in @history.runs {
+    every at, test in run.order {
+      if did_alone(@history.runs, test, run.outcomes[at])
+          and (any cause in dependencies { @has_run_whole(cause, test, run.order[..at]) }) {
+        any dependency in dependencies {
+          dependency.role is :cleaner | :setup_spoiler
+            and @blames_one_of(dependency, test, run.order[..at])
+        }
+      }
     }
+  }
+}
+
+// Whether this is a polluter or a setup of the test, and all its culprits had run, in their order.
+spec fn Search.has_run_whole(self, cause: Dependency, test: Int, earlier: [Int]) -> Bool {
+  names = earlier.map(other => @names.get(other) else "")
+  @names.get(test) == cause.test
+    and cause.role is :polluter | :setup
+    and names.filter(name => cause.culprits.has(name)) == cause.culprits
+}
+
+spec fn Search.blames_one_of(self, dependency: Dependency, test: Int, earlier: [Int]) -> Bool {
+  @names.get(test) == dependency.test and any other in earlier {
+    @names.get(other) is some(name) and dependency.culprits.has(name)
+  }
 }
 
 spec fn Search.describes(self, dependency: Dependency, finding: Finding) -> Bool {

@@ -128,6 +128,29 @@ test "a shuffled suite is put back in an order that works" (seed: u64, size: Lar
   expect run_suite(suite, order, edit rng).all(outcome => outcome == :passed)
 }
 
+// Here a test can both need an earlier one and be spoiled by later ones, and some tests clear the
+// flags of later ones, which hides those spoilers.
+test "a shuffled suite with spoiled setup and cleaners gets a safe order" (
+  seed: u64,
+  size: LargerCount,
+) {
+  set_time_limit(120s)
+  var rng = random.new(seed)
+  var suite = List.filled_by(size, number => {
+    var steps: List<Step> = [:sets(number)]
+    if number > 0 and rng.below(3) == 0 { steps.push(:needs_set(rng.below(number))) }
+    for later in number + 1..size {
+      if rng.below(size) == 0 { steps.push(:needs_clear(later)) }
+      if rng.below(size) < 2 { steps.push(:clears(later)) }
+    }
+
+    named("t{number}", steps)
+  })
+
+  rng.shuffle(edit suite)
+  expect search_suite(suite, Options { repeats: 2 }).suggestion is :safe(_)
+}
+
 test "the rules hold when each result is an arbitrary function of the earlier tests" (
   seed: u64,
   size: TestCount,

@@ -71,6 +71,7 @@ pub fn checked_search(names: [Text], options: Options, run: fn([Text]) -> List<O
   check_each_culprit_is_needed(report, runs)
   check_groups(report, runs)
   check_nothing_dropped(report, runs, names)
+  check_cancelers_are_named(report, runs)
   check_suggestion(report, runs, names)
   expect report.never_passed == names.filter(name => not was_seen(runs, name, :passed))
   report
@@ -199,6 +200,24 @@ fn check_nothing_dropped(report: Report, runs: [Run], names: [Text]) {
     blamed = Set.of(causes.flat_map(cause => cause.culprits))
     for run in runs {
       if run.outcome_of(name) == changed { expect up_to(run, name).any(other => blamed.has(other)) }
+    }
+  }
+}
+
+// Wherever a polluter or a setup ran and had no effect, a test that's named as canceling one ran
+// too.
+fn check_cancelers_are_named(report: Report, runs: [Run]) {
+  for cause in report.dependencies.filter(is_cause) {
+    cancelers =
+      report.dependencies.filter(found => found.test == cause.test and not is_cause(found))
+    blamed = Set.of(cancelers.flat_map(found => found.culprits))
+    alone: Outcome = if cause.role == :polluter { :passed } else { :failed }
+    for run in runs {
+      if run.outcome_of(cause.test) != alone { continue }
+      earlier = up_to(run, cause.test)
+      if earlier.filter(name => cause.culprits.has(name)) == cause.culprits {
+        expect earlier.any(name => blamed.has(name))
+      }
     }
   }
 }
