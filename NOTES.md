@@ -11,7 +11,7 @@
 2. A test that I saw pass and fail in an identical order is called flaky, and blames nobody. No other test is called flaky.
 3. I'm never asked to run a test twice in one order, or to run a test that isn't mine.
 4. Each pair of my tests runs in both orders before anything is narrowed.
-5. No difference is dropped. The search ends, and each test that both passed and failed is then either flaky or has a dependency.
+5. No difference is dropped. The search ends, and each test that both passed and failed is then either flaky or has a dependency. If I saw its polluter or setup run to no effect, it has a cleaner or a setup spoiler too.
 6. An order that's called safe has all my tests, and I saw it work. Only flaky tests, and those that I never saw pass, may have failed in it, and the report lists them all.
 
 ## Other rules that a user would notice

@@ -57,7 +57,7 @@ It prints as text, and has these fields:
 |-|-|
 | `:polluter` | The test passes alone, and fails after them. |
 | `:setup` | The test fails alone, and passes after them. |
-| `:cleaner` | They hide the harm of the polluter in `cancels`, by running after it or by getting in first. |
+| `:cleaner` | They hide the harm of the polluter in `cancels`, by running after it, by getting in first, or by coming between its tests. |
 | `:setup_spoiler` | They undo the setup in `cancels`. |
 
 ## What it costs, and what it can miss
@@ -80,14 +80,14 @@ The search keeps every run, at about 12 bytes for each result. For 5,000 tests b
 - A problem that takes several tests together is only found if some order happens to show it.
 - Where a test depends on several pieces of state, one culprit can hide another. Search again after you fix the first.
 - A flaky test can pass for a dependent one by luck. One that fails half the time did so in 1 of 2,000 small searches, and more `repeats` make that rarer.
-- A safe order can exist and not be found, if tests spoil each other in a circle or need setup from several.
+- A safe order can exist and not be found. A plan puts each test after its setup, and before its polluters and setup spoilers. Where those rules go round in a circle, as they do if a spoiler has to run before the setup, it only tries moving one test at a time, with its setup or a cleaner.
 
 ## What's proved
 These hold for any suite, and whatever results you record:
 - No proposed order has a test twice, or a test that you didn't give.
 - Before anything but an opening order is proposed, each pair of tests has been recorded in both orders. Back to back, each has run directly after each other one.
 - The search ends. Each of the four calls comes to an end without a panic, unless memory runs out, and after the opening orders, no order is proposed once it has been run `repeats` times. The limit that this puts on the runs is huge, so what a search really costs is only tested.
-- No difference is dropped. Each test that both passed and failed is flaky or has a dependency. Wherever a test that isn't flaky didn't do as it does alone, a test that's named as its polluter or setup had run before it.
+- No difference is dropped. Each test that both passed and failed is flaky or has a dependency. Wherever a test that isn't flaky didn't do as it does alone, a test that's named as its polluter or setup had run before it. Wherever it did as it does alone although all the culprits of one of those had run, in their order, a test that's named as its cleaner or setup spoiler had run before it too.
 - Each dependency has two runs that you recorded, and each of their orders was run at least `repeats` times. The affected test passed in one and failed in the other, and the orders differ only by the culprits, in the way that the role says.
 - No single culprit of a dependency can be left out: for each one, you recorded a run without it in which the effect was gone. That doesn't make the group the smallest, since leaving out several at once might keep the effect.
 - A test is reported as flaky exactly when two recorded runs gave it different results after the same tests, and then it has no dependencies.
@@ -99,9 +99,9 @@ These hold for any suite, and whatever results you record:
 The proofs are about the runs that you recorded. They don't say that those runs show every problem that your suite has, and nothing checks that your runner followed the order from a clean start.
 
 The rest is only tested, on pretend suites of up to 40 tests that are drawn at random, on arbitrary results for up to 7, and on examples of up to 5,000:
-- With back-to-back pairing, if each affected test reads one piece of shared state, each test that sets or clears it is named, and no other. That includes the cleaners and setup spoilers, which no proof says are found.
+- With back-to-back pairing, if each affected test reads one piece of shared state, each test that sets or clears it is named, and no other. That includes the cleaners and setup spoilers, even those that no opening order shows.
 - What a cleaner or a setup spoiler `cancels` is in the report too, as that test's polluter or setup. Nobody is named twice in one role for the same test.
-- A safe order is found in the usual cases.
+- A safe order is found where the rules of a plan have no circle, and in a few cases where they do.
 - The number of runs, the same proposals from the same results, the order of `dependencies` and `flaky`, and the printed text.
 - In a project that imports this package, the example at the top prints what's shown, and passes `stet prove`.
 - The miss that's described above for `login, dirty, profile, a`, in tests/limits.tests.

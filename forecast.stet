@@ -19,14 +19,14 @@ fn is_expected_to_fail(findings: [Finding], positions: [Int]) -> Bool {
   first = findings.first() else return false
 
   // Each canceler was only tried with one cause. It's taken to work on the others too, from the
-  // same side.
+  // same side. One that's mixed in with its cause has no side, and is left out of the guess.
   var canceled_before = 0, canceled_after = positions.size
   for finding in findings {
     if finding.is_cause() { continue }
     span = span_of(finding, positions) else continue
-    if finding.trial.behind.is_empty() {
+    if finding.trial.earlier.starts_with(finding.trial.cause) {
       canceled_before = max(canceled_before, span.first)
-    } else {
+    } else if finding.trial.earlier.ends_with(finding.trial.cause) {
       canceled_after = min(canceled_after, span.last)
     }
   }

@@ -1,9 +1,9 @@
 import ./narrowing { Trial }
 
 // The tests of these cases: 0 is the affected one, 1 and 2 are its cause, and 3 and 4 cancel that.
-const cause = Trial { suspects: [1, 2], test: 0 }
-const from_behind = Trial { ahead: [1, 2], suspects: [3, 4], test: 0 }
-const from_ahead = Trial { suspects: [3, 4], behind: [1, 2], test: 0 }
+const cause = Trial.new([1, 2], 0)
+const from_behind = Trial.new([1, 2, 3, 4], 0, cause: [1, 2])
+const from_ahead = Trial.new([3, 4, 1, 2], 0, cause: [1, 2])
 
 // Whether the cause is expected to have its effect, both as a polluter and as a setup.
 fn has_effect(canceler: Trial, order: [Int]) -> Bool {
@@ -47,4 +47,9 @@ test "a canceler that was tried before the cause has to run wholly before it" {
   expect not has_effect(from_ahead, [3, 4, 1, 2, 0])
   expect has_effect(from_ahead, [3, 1, 4, 2, 0])
   expect has_effect(from_ahead, [1, 2, 3, 4, 0])
+}
+
+test "a canceler that was mixed in with the cause isn't relied on from either side" {
+  mixed = Trial.new([1, 3, 4, 2], 0, cause: [1, 2])
+  expect has_effect(mixed, [1, 2, 3, 4, 0]) and has_effect(mixed, [3, 4, 1, 2, 0])
 }

@@ -1,13 +1,18 @@
 // Looks through the history for results that nothing explains yet, and finds their causes, for one
 // test at a time.
 import ./history { History, Outcome, Run, did_alone, has_led, is_order, times_in }
-import ./narrowing { Finding, Narrowing, Trial, has_suspects }
+import ./narrowing {
+  Finding, Narrowing, Trial, has_in_order, has_suspects, sides_come_apart, suspects_fit,
+}
 
 pub type Investigation {
   // For each test, what has been found to change its result.
   pub readonly findings: List<List<Finding>>,
-  // The runs before this place have no results left to explain.
-  pub readonly next_run: Size = 0,
+  // How far the current pass over the runs has come.
+  next_run: Size = 0,
+  // A new cause may have had no effect in a run that was already passed over, so the last pass has
+  // to be one that finds nothing.
+  has_found_any: Bool = false,
   stage: Stage = :looking,
 }
 
@@ -17,10 +22,8 @@ type Stage =
   | narrowing(Narrowing)
 
 pub fn Investigation.new(test_count: Size) -> Investigation {
-  claim result.findings.size == test_count
-    and result.is_sound([])
-    and result.next_run == 0
-    and result.names_each_once()
+  claim result.findings.size == test_count and result.is_sound([]) and result.names_each_once()
+  claim every history: History { result.has_kept_up(history) }
   claim every repeats: Int { result.is_settled([], repeats) }
 
   Investigation { findings: List.filled_by(test_count, _ => List<Finding>()) }
@@ -39,7 +42,7 @@ pub fn Investigation.advance(edit self, history: History, repeats: Int) -> List<
   claim @names_each_once()
   claim @findings.size == old @findings.size and @is_sound(history.runs)
   claim if result is some(order) { is_order(order, @findings.size) }
-  claim @has_kept_up(history) and (result is not none or @next_run == history.runs.size)
+  claim @has_kept_up(history) and (result is not none or @is_done(history))
   claim @is_settled(history.runs, repeats)
   claim if result is some(order) { times_in(history.runs, order) < max(repeats, 2) }
 
@@ -47,10 +50,19 @@ pub fn Investigation.advance(edit self, history: History, repeats: Int) -> List<
     invariant @findings.size == old @findings.size and @is_sound(history.runs)
     invariant @is_settled(history.runs, repeats)
     invariant @names_each_once()
-    decreases (room_for(@findings), history.runs.size - @next_run, @steps_before_finding(history))
+    decreases (
+      room_for(@findings),
+      if @has_found_any { 1 } else { 0 },
+      history.runs.size - @next_run,
+      @steps_before_finding(history),
+    )
 
     if @current_test() is some(test) and history.is_flaky(test) { @stage = :looking }
     match edit @stage {
+      :looking if @next_run == history.runs.size and @has_found_any => {
+        @next_run = 0
+        @has_found_any = false
+      }
       :looking => {
         run = try history.runs.get(@next_run)
         if @unexplained(history, run) is some(trial) {
@@ -80,6 +92,7 @@ pub fn Investigation.advance(edit self, history: History, repeats: Int) -> List<
         proof has_suspects(finding, history)
         proof findings_are_limited(@findings[finding.trial.test] + [finding], @findings.size)
         @findings[finding.trial.test].push(finding)
+        @has_found_any = true
         @stage = @follow_up_stage(finding.trial.test, 0)
       }
     }
@@ -131,15 +144,15 @@ fn Investigation.follow_up(self, test: Int, number: Size) -> Trial? {
   }
 
   suspects = unnamed(@findings[test], test, @findings.size)
-  if number == 0 { return Trial { suspects, test } }
-  if number == 1 { return Trial { suspects: suspects.reversed(), test } }
+  if number == 0 { return Trial.new(suspects, test) }
+  if number == 1 { return Trial.new(suspects.reversed(), test) }
   causes = @findings[test].filter(finding => finding.is_cause())
   cause = (try causes.get(number / 2 - 1)).trial.suspects
-  if number % 2 == 0 {
-    Trial { ahead: cause, suspects, test }
-  } else {
-    Trial { suspects, behind: cause, test }
-  }
+  proof sides_come_apart(cause, suspects)
+  proof suspects_fit(causes[number / 2 - 1].trial, @findings.size)
+  earlier = if number % 2 == 0 { cause + suspects } else { suspects + cause }
+  prove is_order(earlier + [test], @findings.size)
+  Trial.new(earlier, test, cause)
 }
 
 // The other tests of the suite that aren't culprits in any of a test's findings.
@@ -161,8 +174,8 @@ fn Investigation.current_test(self) -> Int? {
   }
 }
 
-// Finds a test that didn't do in this run as it does alone, though none of its known causes had
-// run. So each trial that's returned ends with a new cause, or shows that the test is flaky.
+// Finds a result in this run that the test's findings don't account for. Each trial that's returned
+// ends with a new finding, or shows that the test is flaky.
 fn Investigation.unexplained(self, history: History, run: Run) -> Trial? {
   proved require history.runs.has(run) and is_order(run.order, @findings.size)
   proved require @is_sound(history.runs)
@@ -177,36 +190,160 @@ fn Investigation.unexplained(self, history: History, run: Run) -> Trial? {
 
   claim if result is none { explain_run(@findings, history, run) }
 
-  var has_run = List.filled(@findings.size, false)
+  var ran_at: List<Int?> = List.filled(@findings.size, none)
   for at, test in run.order {
-    invariant every other, is_done in has_run { is_done == run.order[..at].has(other) }
+    invariant are_positions(ran_at, run.order[..at]) and ran_at.size == @findings.size
 
-    if run.outcomes[at] != history.outcome_alone(test)
-        and not history.is_flaky(test)
-        and not @findings[test].any(
-          finding => finding.is_cause() and finding.trial.suspects.any(other => has_run[other])
-        ) {
-      trial = Trial { suspects: run.order[..at].list(), test }
-      proof difference_shows_again(history, run, at, trial)
-      return trial
+    if not history.is_flaky(test) {
+      trial = if run.outcomes[at] == history.outcome_alone(test) {
+        trial_for_canceler(@findings[test], run.order[..at], ran_at, test)
+      } else {
+        trial_for_cause(@findings[test], run.order[..at], ran_at, test)
+      }
+
+      if trial is some(found) {
+        prove every cause in @findings[test] {
+          if cause.is_cause() {
+            did_after(history.runs, cause.trial.suspects, test, cause.outcome)
+              and not did_alone(history.runs, test, cause.outcome)
+          }
+        } by {
+          if cause.is_cause() { cause_changes_result(history, cause) }
+        }
+
+        proof difference_shows_again(history, run, at, found)
+        return found
+      }
     }
 
-    has_run[test] = true
+    ran_at[test] = at
   }
 
   none
 }
 
+// A test didn't do as it does alone. That needs a trial if no culprit of its causes had run.
+fn trial_for_cause(found: [Finding], earlier: [Int], ran_at: [Int?], test: Int) -> Trial? {
+  proved require every finding in found { finding.trial.fits(ran_at.size) }
+
+  if found.any(finding => finding.is_cause() and has_any_run(finding, ran_at)) { return none }
+  Trial.new(earlier, test)
+}
+
+// A test did as it does alone. That needs a trial if one of its causes had run, and no test that's
+// known to cancel one.
+fn trial_for_canceler(found: [Finding], earlier: [Int], ran_at: [Int?], test: Int) -> Trial? {
+  proved require are_positions(ran_at, earlier)
+  proved require every finding in found {
+    finding.trial.fits(ran_at.size) and not finding.trial.suspects.is_empty()
+  }
+
+  claim (result is not none) == lacks_canceler(found, earlier)
+  claim if result is some(trial) {
+    trial.earlier == earlier
+      and trial.test == test
+      and trial.is_whole()
+      and is_new(trial, found)
+      and any finding in found { finding.is_cause() and finding.trial.suspects == trial.cause }
+  }
+
+  if found.any(finding => not finding.is_cause() and has_any_run(finding, ran_at)) { return none }
+  prove every finding in found {
+    rise(ran_at, finding.trial.suspects) == has_in_order(earlier, finding.trial.suspects)
+  } by {
+    rising_is_in_order(ran_at, earlier, finding.trial.suspects, earlier.size)
+  }
+
+  cause = try found.first_where(finding => finding.is_cause() and have_all_run(finding, ran_at))
+  Trial.new(earlier, test, cause.trial.suspects)
+}
+
+// `ran_at` has the position of each test that has run so far.
+fn has_any_run(finding: Finding, ran_at: [Int?]) -> Bool {
+  proved require finding.trial.fits(ran_at.size)
+  claim never panics
+
+  proof suspects_fit(finding.trial, ran_at.size)
+  finding.trial.suspects.any(culprit => ran_at[culprit] is not none)
+}
+
+// The culprits only count if they ran in the order that's known to have an effect.
+fn have_all_run(finding: Finding, ran_at: [Int?]) -> Bool {
+  claim result == rise(ran_at, finding.trial.suspects)
+
+  culprits = finding.trial.suspects
+  var last = -1
+  for done, culprit in culprits {
+    invariant rise(ran_at, culprits[..done])
+    invariant last == if done == 0 { -1 } else { position_of(ran_at, culprits[done - 1]) }
+
+    at = ran_at[culprit] else return false
+    if at <= last { return false }
+    last = at
+  }
+
+  true
+}
+
 // The rest of this file is only for proofs.
 
-// Whether no run that has been passed over has a result left to explain.
+spec fn are_positions(ran_at: [Int?], earlier: [Int]) -> Bool {
+  (every at, test in earlier { 0 <= test < ran_at.size and ran_at[test] == at })
+    and every test, position in ran_at {
+      if position is some(at) { earlier.get(at) == test }
+    }
+}
+
+spec fn position_of(ran_at: [Int?], test: Int) -> Int {
+  if 0 <= test < ran_at.size and ran_at[test] is some(at) { at } else { -1 }
+}
+
+// Whether each of a group has a position, which is later than those of the ones before it.
+spec fn rise(ran_at: [Int?], group: [Int]) -> Bool {
+  every at, test in group {
+    position_of(ran_at, test) >= 0
+      and every i in 0..at { position_of(ran_at, group[i]) < position_of(ran_at, test) }
+  }
+}
+
+proof fn rising_is_in_order(ran_at: [Int?], earlier: [Int], group: [Int], end: Int) {
+  require are_positions(ran_at, earlier), 0 <= end <= earlier.size
+  claim has_in_order(earlier[..end], group)
+    == (rise(ran_at, group) and every test in group { position_of(ran_at, test) < end })
+
+  if end == 0 or group.is_empty() { return }
+  (rest, last) = (earlier[..end - 1], earlier[end - 1])
+  shorter = group[..group.size - 1]
+  prove earlier[..end] == rest + [last]
+  filter_join(rest, [last], test => group.has(test))
+  if not group.has(last) {
+    rising_is_in_order(ran_at, earlier, group, end - 1)
+  } else if not shorter.has(last) {
+    prove group == shorter + [last]
+    rising_is_in_order(ran_at, earlier, shorter, end - 1)
+    filter_same(rest, test => group.has(test), test => shorter.has(test))
+  } else {
+    // The last test to run isn't the last of the group, so neither side holds.
+    prove not has_in_order(earlier[..end], group)
+    prove not rise(ran_at, group) or position_of(ran_at, group[group.size - 1]) >= end
+  }
+}
+
+pub spec fn Investigation.is_done(self, history: History) -> Bool {
+  @next_run == history.runs.size and not @has_found_any
+}
+
+// In a pass that may turn out to be the last, no run so far has a result left to explain.
 pub spec fn Investigation.has_kept_up(self, history: History) -> Bool {
   @next_run <= history.runs.size
-    and every place in 0..@next_run { explain_run(@findings, history, history.runs[place]) }
+    and (@has_found_any
+      or every place in 0..@next_run { explain_run(@findings, history, history.runs[place]) })
 }
 
 pub spec fn explain_run(findings: [List<Finding>], history: History, run: Run) -> Bool {
-  every at in 0..run.order.size { explain_result(findings, history, run, at) }
+  every at in 0..run.order.size {
+    explain_result(findings, history, run, at) and explain_lost_effect(findings, history, run, at)
+  }
 }
 
 // Whether the test at `at` is flaky, did as it does alone, or ran after a culprit of one of its
@@ -218,6 +355,33 @@ pub spec fn explain_result(findings: [List<Finding>], history: History, run: Run
     or did_alone(history.runs, test, run.outcomes[at])
     or any finding in found {
       finding.is_cause() and any culprit in finding.trial.suspects { run.order[..at].has(culprit) }
+    }
+}
+
+// Whether, if the test at `at` did as it does alone although a cause had run, so had a canceler.
+pub spec fn explain_lost_effect(
+  findings: [List<Finding>],
+  history: History,
+  run: Run,
+  at: Int,
+) -> Bool {
+  test = run.order.get(at) else return false
+  found = findings.get(test) else return false
+  history.flakes.has(test)
+    or did_alone(history.runs, test, opposite(run.outcomes[at]))
+    or not lacks_canceler(found, run.order[..at])
+}
+
+spec fn opposite(outcome: Outcome) -> Outcome {
+  if outcome == :passed { :failed } else { :passed }
+}
+
+pub spec fn lacks_canceler(found: [Finding], earlier: [Int]) -> Bool {
+  (any finding in found {
+    finding.is_cause() and has_in_order(earlier, finding.trial.suspects)
+  })
+    and every finding in found {
+      finding.is_cause() or every culprit in finding.trial.suspects { not earlier.has(culprit) }
     }
 }
 
@@ -297,13 +461,27 @@ spec fn will_differ(trial: Trial, runs: [Run]) -> Bool {
   }
 }
 
+// Whether some run began with these tests and then this one, which had this outcome.
+spec fn did_after(runs: [Run], earlier: [Int], test: Int, outcome: Outcome) -> Bool {
+  any run in runs {
+    (earlier + [test]).is_prefix_of(run.order) and run.outcomes[earlier.size] == outcome
+  }
+}
+
+proof fn cause_changes_result(history: History, cause: Finding) {
+  require cause.is_cause(), cause.trial.is_whole(), cause.is_shown_by(history.runs)
+  require not history.is_flaky(cause.trial.test)
+  claim did_after(history.runs, cause.trial.suspects, cause.trial.test, cause.outcome)
+  claim not did_alone(history.runs, cause.trial.test, cause.outcome)
+
+  history.is_steady_alone(cause.trial.test)
+}
+
 proof fn difference_shows_again(history: History, run: Run, at: Int, trial: Trial) {
   require history.runs.has(run), 0 <= at < run.order.size
-  require trial.is_for_cause(), trial.suspects == run.order[..at], trial.test == run.order[at]
-
-  spec alone = if run.outcomes[at] == :passed { Outcome.failed } else { :passed }
-
-  require not history.is_flaky(trial.test), did_alone(history.runs, trial.test, alone)
+  require trial.earlier == run.order[..at], trial.test == run.order[at]
+  require not history.is_flaky(trial.test)
+  require did_after(history.runs, trial.cause, trial.test, opposite(run.outcomes[at]))
 
   claim will_differ(trial, history.runs)
 }

@@ -1,23 +1,38 @@
 // Narrows a difference between two runs to the earlier tests that are responsible for it.
 import ./history { History, Outcome, Run, is_order, times_in }
 
-// An experiment on a test: does it matter whether the suspects run? Either way, the tests that are
-// ahead of and behind them do.
-pub data Trial { ahead: List<Int> = [], suspects: List<Int>, behind: List<Int> = [], test: Int }
+// An experiment on a test: does it matter whether the suspects run? Either way, the cause does, if
+// there is one. `earlier` has the tests of both, in the order that they run in.
+pub data Trial { earlier: List<Int>, suspects: List<Int>, cause: List<Int>, test: Int }
+
+// The suspects are the earlier tests that aren't part of the cause.
+pub fn Trial.new(earlier: [Int], test: Int, cause: [Int] = []) -> Trial {
+  claim result.earlier == earlier and result.cause == cause and result.test == test
+  claim result.suspects == all_but(earlier, cause)
+
+  Trial { earlier: earlier.list(), suspects: leave_out(earlier, cause), cause: cause.list(), test }
+}
 
 pub fn Trial.order_with(self) -> List<Int> {
   claim result == @tests_with()
 
-  @ahead + @suspects + @behind + [@test]
+  @earlier + [@test]
 }
 
 pub fn Trial.order_without(self) -> List<Int> {
   claim result == @tests_without()
 
-  @ahead + @behind + [@test]
+  @cause + [@test]
 }
 
-pub fn Trial.is_for_cause(self) -> Bool { @ahead.is_empty() and @behind.is_empty() }
+pub fn Trial.is_for_cause(self) -> Bool { @cause.is_empty() }
+
+fn leave_out(tests: [Int], unwanted: [Int]) -> List<Int> {
+  claim result == all_but(tests, unwanted)
+
+  lookup = Set.of(unwanted)
+  tests.filter(test => not lookup.has(test))
+}
 
 // A trial whose suspects did matter, with the places in the history of the two runs that show it.
 // `outcome` is how the test did with the suspects.
@@ -64,7 +79,7 @@ pub fn Narrowing.advance(edit self, history: History, repeats: Int) -> List<Int>
     invariant @is_on_track(history.runs)
     invariant @finding.is_shown_by(history.runs) and @finding.trial.is_part_of(old @finding.trial)
     decreases (
-      @finding.trial.suspects.size,
+      @finding.trial.earlier.size,
       @chunk_size,
       if @has_dropped_any { 1 } else { 0 },
       max(@finding.trial.suspects.size - @at, 0),
@@ -72,9 +87,9 @@ pub fn Narrowing.advance(edit self, history: History, repeats: Int) -> List<Int>
 
     // Each step drops a suspect or moves past one, which it couldn't if there were none.
     proof has_suspects(@finding, history)
-    suspects = @finding.trial.suspects
+    Trial { earlier, suspects, cause, test } = @finding.trial
     end = min(@at + @chunk_size, suspects.size)
-    smaller = Trial { ..@finding.trial, suspects: suspects[..@at] + suspects[end..] }
+    smaller = Trial.new(leave_out(earlier, suspects[@at..end]), test, cause)
     proof dropping_suspects_fits(@finding.trial, smaller, @at, end)
     order = smaller.order_with()
     run_with = history.find(order) else return order
@@ -105,13 +120,27 @@ fn Narrowing.start_pass(edit self) -> Bool {
 
 // The rest of this file is only for proofs.
 
-pub spec fn Trial.tests_with(self) -> [Int] { @ahead + @suspects + @behind + [@test] }
+pub spec fn Trial.tests_with(self) -> [Int] { @earlier + [@test] }
 
-pub spec fn Trial.tests_without(self) -> [Int] { @ahead + @behind + [@test] }
+pub spec fn Trial.tests_without(self) -> [Int] { @cause + [@test] }
 
-// Whether a trial can be run in a suite of this size. It has other tests on at most one side.
+pub spec fn all_but(tests: [Int], unwanted: [Int]) -> [Int] {
+  tests.filter(test => not unwanted.has(test))
+}
+
+// Whether all of a group are among these tests, in the group's order.
+pub spec fn has_in_order(tests: [Int], group: [Int]) -> Bool {
+  tests.filter(test => group.has(test)) == group
+}
+
+// Whether a trial can be run in a suite of this size.
 pub spec fn Trial.fits(self, test_count: Int) -> Bool {
-  is_order(@tests_with(), test_count) and (@ahead.is_empty() or @behind.is_empty())
+  is_order(@tests_with(), test_count) and @is_whole()
+}
+
+// Whether the earlier tests are just the cause and the suspects, each in its own order.
+pub spec fn Trial.is_whole(self) -> Bool {
+  @suspects == all_but(@earlier, @cause) and has_in_order(@earlier, @cause)
 }
 
 // Whether each test's findings are its own, name someone, and can be run in this suite.
@@ -128,8 +157,7 @@ pub spec fn are_runnable(findings: [List<Finding>]) -> Bool {
 // Whether this is the same trial, perhaps with fewer suspects.
 pub spec fn Trial.is_part_of(self, whole: Trial) -> Bool {
   @test == whole.test
-    and @ahead == whole.ahead
-    and @behind == whole.behind
+    and @cause == whole.cause
     and every suspect in @suspects { whole.suspects.has(suspect) }
 }
 
@@ -137,7 +165,8 @@ pub spec fn Trial.is_part_of(self, whole: Trial) -> Bool {
 pub spec fn Finding.is_shown_by(self, runs: [Run]) -> Bool {
   present = runs.get(@run_with) else return false
   absent = runs.get(@run_without) else return false
-  present.order == @trial.tests_with()
+  @trial.is_whole()
+    and present.order == @trial.tests_with()
     and absent.order == @trial.tests_without()
     and present.outcomes[present.outcomes.size - 1] == @outcome
     and absent.outcomes[absent.outcomes.size - 1] != @outcome
@@ -153,7 +182,7 @@ pub spec fn Finding.is_settled(self, runs: [Run], repeats: Int) -> Bool {
 // Whether a run without just this suspect gave the test its other result.
 pub spec fn Finding.needs_suspect(self, runs: [Run], at: Int) -> Bool {
   0 <= at < @trial.suspects.size and any run in runs {
-    run.order == @trial.ahead + @trial.suspects.without(at) + @trial.behind + [@trial.test]
+    run.order == all_but(@trial.earlier, [@trial.suspects[at]]) + [@trial.test]
       and run.outcomes.last() != @outcome
   }
 }
@@ -170,13 +199,53 @@ pub spec fn Narrowing.is_on_track(self, runs: [Run]) -> Bool {
 pub proof fn has_suspects(finding: Finding, history: History) {
   require finding.is_shown_by(history.runs), not history.is_flaky(finding.trial.test)
   claim not finding.trial.suspects.is_empty()
+
+  if finding.trial.suspects.is_empty() {
+    filter_all(finding.trial.earlier, test => finding.trial.cause.has(test))
+  }
+}
+
+pub proof fn suspects_fit(trial: Trial, test_count: Int) {
+  require trial.fits(test_count)
+  claim is_order(trial.suspects + [trial.test], test_count)
+}
+
+// Tests that are put on either side of a cause are just the suspects.
+pub proof fn sides_come_apart(cause: [Int], suspects: [Int]) {
+  require every test in suspects { not cause.has(test) }
+  claim has_in_order(cause + suspects, cause) and all_but(cause + suspects, cause) == suspects
+  claim has_in_order(suspects + cause, cause) and all_but(suspects + cause, cause) == suspects
+
+  // An importer proves this again, and without these steps its search gives up.
+  filter_all(cause, test => cause.has(test))
+  filter_none(suspects, test => cause.has(test))
+  filter_none(cause, test => not cause.has(test))
+  filter_all(suspects, test => not cause.has(test))
 }
 
 proof fn dropping_suspects_fits(trial: Trial, smaller: Trial, start: Int, end: Int) {
-  require 0 <= start <= end <= trial.suspects.size
-  require smaller.suspects == trial.suspects[..start] + trial.suspects[end..]
-  require smaller.ahead == trial.ahead, smaller.behind == trial.behind, smaller.test == trial.test
+  require trial.is_whole(), 0 <= start < end <= trial.suspects.size
+  require smaller.earlier == all_but(trial.earlier, trial.suspects[start..end])
+  require smaller.suspects == all_but(smaller.earlier, trial.cause)
+  require smaller.cause == trial.cause, smaller.test == trial.test
   claim every test_count: Size {
     if trial.fits(test_count) { smaller.fits(test_count) }
+  }
+
+  claim smaller.is_whole() and smaller.is_part_of(trial)
+  claim smaller.earlier.size < trial.earlier.size
+
+  prove trial.earlier.has(trial.suspects[start])
+
+  others_keep_their_order(trial.earlier, trial.suspects[start..end], trial.cause)
+}
+
+proof fn others_keep_their_order(tests: [Int], unwanted: [Int], group: [Int]) {
+  require every test in unwanted { not group.has(test) }
+  claim all_but(tests, unwanted).filter(test => group.has(test))
+    == tests.filter(test => group.has(test))
+
+  if not tests.is_empty() {
+    others_keep_their_order(tests[..tests.size - 1], unwanted, group)
   }
 }

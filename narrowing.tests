@@ -4,7 +4,7 @@ const victim = 5000
 
 // Narrows the tests 0..suspect_count, and returns the culprits and the number of new runs.
 fn narrow(suspect_count: Size, is_spoiled: fn([Int]) -> Bool) -> (List<Int>, Int) {
-  trial = Trial { suspects: List.filled_by(suspect_count, test => test), test: victim }
+  trial = Trial.new(List.filled_by(suspect_count, test => test), victim)
   var history = History.new()
   history.add(run_of(trial.order_without(), is_spoiled))
   history.add(run_of(trial.order_with(), is_spoiled))

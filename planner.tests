@@ -5,14 +5,12 @@ fn found(trial: Trial, outcome: Outcome) -> Finding {
   Finding { trial, outcome, run_with: 0, run_without: 0 }
 }
 
-fn polluter(culprit: Int, test: Int) -> Finding {
-  found(Trial { suspects: [culprit], test }, :failed)
-}
+fn polluter(culprit: Int, test: Int) -> Finding { found(Trial.new([culprit], test), :failed) }
 
-fn setup(culprit: Int, test: Int) -> Finding { found(Trial { suspects: [culprit], test }, :passed) }
+fn setup(culprit: Int, test: Int) -> Finding { found(Trial.new([culprit], test), :passed) }
 
 test "of two tests that spoil each other, the one that has no cleaner is moved to the start" {
-  cleaner = found(Trial { ahead: [1], suspects: [2], test: 0 }, :passed)
+  cleaner = found(Trial.new([1, 2], 0, cause: [1]), :passed)
   expect plan([[polluter(1, 0), cleaner], [polluter(0, 1)], []]) == [1, 2, 0]
 }
 

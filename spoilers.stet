@@ -9,7 +9,7 @@ pub module
 import ./ending
 import ./history { History, did_alone, is_order, times_in, was_seen }
 import ./investigation { Investigation }
-import ./narrowing { Finding }
+import ./narrowing { Finding, Trial, all_but, has_in_order }
 import ./pairs
 import ./planner
 import ./report
@@ -71,7 +71,7 @@ pub type Search {
     and @investigation.names_each_once()
   // The search doesn't finish while a run has a result left to explain.
   claim @investigation.has_kept_up(@history)
-  claim @proposal is not none or @investigation.next_run == @history.runs.size
+  claim @proposal is not none or @investigation.is_done(@history)
   // Nothing is proposed ahead of the opening orders.
   claim if @history.runs.size < pairs.order_count(@options.pairing, @names.size) {
     @proposal is some(order)
@@ -163,8 +163,7 @@ fn propose(options: Options, past: History, edit investigation: Investigation) -
   claim never panics
   claim investigation.names_each_once()
   claim investigation.is_sound(past.runs) and investigation.is_settled(past.runs, options.repeats)
-  claim investigation.has_kept_up(past)
-    and (result is not none or investigation.next_run == past.runs.size)
+  claim investigation.has_kept_up(past) and (result is not none or investigation.is_done(past))
   claim investigation.findings.size == old investigation.findings.size
   claim if result is some(order) { is_order(order, investigation.findings.size) }
   claim if past.runs.size < pairs.order_count(options.pairing, investigation.findings.size) {
@@ -227,6 +226,7 @@ pub fn Search.report(self) -> Report? {
 fn Search.dependencies(self) -> List<Dependency> {
   claim @are_borne_out(result)
   claim if @proposal is none { @explain_each_result(result) and @drop_nothing(result) }
+  claim if @proposal is none { @explain_each_lost_effect(result) }
 
   findings = @investigation.steady_findings(@history).flatten()
   prove every finding in findings {
@@ -245,6 +245,11 @@ fn Search.dependencies(self) -> List<Dependency> {
 
   prove if @proposal is none { @explain_each_result(dependencies) } by {
     findings_explain_each_result(self, dependencies)
+  }
+
+  prove every dependency in dependencies { @has_finding(dependency) }
+  prove if @proposal is none { @explain_each_lost_effect(dependencies) } by {
+    findings_explain_each_lost_effect(self, dependencies)
   }
 
   proof nothing_is_dropped(self, dependencies)
@@ -304,9 +309,17 @@ fn Search.dependency(self, finding: Finding) -> Dependency {
     test: @names[finding.trial.test],
     role: report.role_of(finding.is_cause(), finding.outcome),
     culprits: names_of(@names, finding.trial.suspects),
-    cancels: names_of(@names, finding.trial.ahead + finding.trial.behind),
+    cancels: names_of(@names, finding.trial.cause),
     passing: @run(passing),
     failing: @run(failing),
+  }
+
+  spec present = if finding.outcome == :passed { dependency.passing } else { dependency.failing }
+  spec absent = if finding.outcome == :passed { dependency.failing } else { dependency.passing }
+  prove if is_sound { differ_by(present.order, absent.order, dependency.culprits) } by {
+    orders_differ_by_culprits(
+      @names, finding.trial, present.order, absent.order, dependency.culprits,
+    )
   }
 
   prove if is_sound and finding.is_settled(@history.runs, @options.repeats) {
@@ -398,22 +411,11 @@ spec fn Search.was_repeated(self, run: Run) -> Bool {
 
 // Whether, for each culprit, a recorded run that left out just that one lost their effect.
 spec fn Search.needs_each_culprit(self, dependency: Dependency) -> Bool {
-  Dependency { test, role, culprits, cancels, passing, failing } = dependency
+  Dependency { role, culprits, passing, failing, .. } = dependency
   present = if role is :polluter | :setup_spoiler { failing } else { passing }
-  @needs_each(present, cancels, culprits, [test])
-    or @needs_each(present, [], culprits, cancels + [test])
-}
-
-spec fn Search.needs_each(
-  self,
-  present: Run,
-  before: [Text],
-  culprits: [Text],
-  after: [Text],
-) -> Bool {
-  present.order == before + culprits + after and every at in 0..culprits.size {
+  every culprit in culprits {
     any run in @history.runs {
-      are_named(@names, run.order, before + culprits.without(at) + after)
+      are_named(@names, run.order, present.order.filter(name => name != culprit))
         and run.outcomes.last() != present.outcomes.last()
     }
   }
@@ -492,18 +494,46 @@ proof fn needed_suspects_are_needed_culprits(
   }
 
   require trial.fits(search.names.size), search.describes(dependency, finding)
-  require are_named(search.names, trial.ahead + trial.behind, dependency.cancels)
+  require are_named(search.names, trial.cause, dependency.cancels)
   require are_named(search.names, trial.tests_with(), present.order),
     present.outcomes.last() == finding.outcome
   require every at in 0..trial.suspects.size { finding.needs_suspect(search.history.runs, at) }
 
   claim search.needs_each_culprit(dependency)
 
-  Dependency { test, culprits, cancels, .. } = dependency
-  before = if trial.behind.is_empty() { cancels[..] } else { cancels[..0] }
-  after = if trial.behind.is_empty() { [test] } else { cancels + [test] }
+  prove every at, culprit in dependency.culprits {
+    are_named(
+      search.names,
+      all_but(trial.earlier, [trial.suspects[at]]) + [trial.test],
+      present.order.filter(name => name != culprit),
+    )
+  } by {
+    suspect = trial.suspects[at]
+    names_split_alike(search.names, trial.tests_with(), present.order, [suspect], [culprit])
+    filter_same(present.order, name => name != culprit, name => not [culprit].has(name))
+    prove all_but(trial.tests_with(), [suspect]) == all_but(trial.earlier, [suspect]) + [trial.test]
+  }
+}
 
-  prove search.needs_each(present, before, culprits, after)
+proof fn orders_differ_by_culprits(
+  names: [Text],
+  trial: Trial,
+  present: [Text],
+  absent: [Text],
+  culprits: [Text],
+) {
+  require names.all_distinct(name => name), trial.fits(names.size)
+  require are_named(names, trial.tests_with(), present),
+    are_named(names, trial.tests_without(), absent)
+  require are_named(names, trial.suspects, culprits)
+  claim differ_by(present, absent, culprits)
+
+  names_split_alike(names, trial.tests_with(), present, trial.suspects, culprits)
+  filter_same(trial.earlier, test => trial.suspects.has(test), test => not trial.cause.has(test))
+  filter_same(trial.earlier, test => not trial.suspects.has(test), test => trial.cause.has(test))
+  prove not trial.suspects.has(trial.test)
+  prove trial.tests_with().filter(test => trial.suspects.has(test)) == trial.suspects
+  prove all_but(trial.tests_with(), trial.suspects) == trial.tests_without()
 }
 
 proof fn findings_explain_each_result(search: Search, dependencies: [Dependency]) {
@@ -516,6 +546,89 @@ proof fn findings_explain_each_result(search: Search, dependencies: [Dependency]
   }
 
   claim search.explain_each_result(dependencies)
+}
+
+spec fn Search.has_finding(self, dependency: Dependency) -> Bool {
+  any test, found in @investigation.findings {
+    not @history.flakes.has(test) and any finding in found { @describes(dependency, finding) }
+  }
+}
+
+proof fn findings_explain_each_lost_effect(search: Search, dependencies: [Dependency]) {
+  require search.proposal is none
+  require every dependency in dependencies { search.has_finding(dependency) }
+  require every test, found in search.investigation.findings {
+    every finding in found {
+      search.history.is_flaky(test)
+        or any dependency in dependencies { search.describes(dependency, finding) }
+    }
+  }
+
+  claim search.explain_each_lost_effect(dependencies)
+
+  prove every run in search.history.runs {
+    every at, test in run.order {
+      every cause in dependencies {
+        if did_alone(search.history.runs, test, run.outcomes[at])
+            and search.has_run_whole(cause, test, run.order[..at]) {
+          any dependency in dependencies {
+            dependency.role is :cleaner | :setup_spoiler
+              and search.blames_one_of(dependency, test, run.order[..at])
+          }
+        }
+      }
+    }
+  } by {
+    if search.has_run_whole(cause, test, run.order[..at]) {
+      cause_was_found(search, cause, test, run.order[..at])
+      search.history.is_steady_alone(test)
+      prove investigation.explain_lost_effect(
+        search.investigation.findings, search.history, run, at,
+      )
+    }
+  }
+}
+
+proof fn cause_was_found(search: Search, cause: Dependency, test: Int, earlier: [Int]) {
+  require search.has_finding(cause), search.has_run_whole(cause, test, earlier)
+  require is_order(earlier, search.names.size)
+  claim not search.history.flakes.has(test)
+  claim any finding in search.investigation.findings[test] {
+    finding.is_cause() and has_in_order(earlier, finding.trial.suspects)
+  }
+
+  prove every finding in search.investigation.findings[test] {
+    if search.describes(cause, finding) { has_in_order(earlier, finding.trial.suspects) }
+  } by {
+    if search.describes(cause, finding) {
+      names = earlier.map(other => search.names.get(other) else "")
+      names_split_alike(search.names, earlier, names, finding.trial.suspects, cause.culprits)
+    }
+  }
+}
+
+// Since no two tests have the same name, a group can be picked out of an order by name.
+proof fn names_split_alike(
+  names: [Text],
+  tests: [Int],
+  given: [Text],
+  group: [Int],
+  named: [Text],
+) {
+  require names.all_distinct(name => name),
+    are_named(names, tests, given),
+    are_named(names, group, named)
+  claim are_named(
+    names,
+    tests.filter(test => group.has(test)),
+    given.filter(name => named.has(name)),
+  )
+  claim are_named(names, all_but(tests, group), given.filter(name => not named.has(name)))
+
+  if tests.is_empty() { return }
+  last = tests.size - 1
+  prove group.has(tests[last]) == named.has(given[last])
+  names_split_alike(names, tests[..last], given[..last], group, named)
 }
 
 proof fn nothing_is_dropped(search: Search, dependencies: [Dependency]) {
@@ -542,9 +655,15 @@ spec fn Search.has_evidence(self, dependency: Dependency) -> Bool {
     and passing.outcomes.last() == :passed
     and failing.outcomes.last() == :failed
     and absent == cancels + [test]
-    and (present == cancels + culprits + [test] or present == culprits + cancels + [test])
+    and present.last() == test
+    and differ_by(present, absent, culprits)
     and not culprits.is_empty()
     and cancels.is_empty() == (role is :polluter | :setup)
+}
+
+spec fn differ_by(present: [Text], absent: [Text], culprits: [Text]) -> Bool {
+  present.filter(name => culprits.has(name)) == culprits
+    and present.filter(name => not culprits.has(name)) == absent
 }
 
 // Whether these are just the tests that varied, each with two runs that show it.

@@ -1,6 +1,6 @@
 // checked_search tests the package's rules on each of these searches, whatever it finds.
 import random
-import spoilers { Options, Outcome, Pairing, Role, Search }
+import spoilers { Dependency, Options, Outcome, Pairing, Role, Search }
 import ./suites { Step, Test, bystanders, checked_search, culprits, named, run_suite, search_suite }
 
 type TestCount = Int where 0 <= it <= 7
@@ -130,7 +130,7 @@ test "a shuffled suite is put back in an order that works" (seed: u64, size: Lar
 
 // Here a test can both need an earlier one and be spoiled by later ones, and some tests clear the
 // flags of later ones, which hides those spoilers.
-test "a shuffled suite with spoiled setup and cleaners gets a safe order" (
+test "a shuffled suite with spoiled setup and cleaners gets a safe order, or has a circle" (
   seed: u64,
   size: LargerCount,
 ) {
@@ -148,7 +148,28 @@ test "a shuffled suite with spoiled setup and cleaners gets a safe order" (
   })
 
   rng.shuffle(edit suite)
-  expect search_suite(suite, Options { repeats: 2 }).suggestion is :safe(_)
+  report = search_suite(suite, Options { repeats: 2 })
+  expect report.suggestion is :safe(_) or has_circle(report.dependencies)
+}
+
+// Whether no order can have each test after its setup, and before all that pollute or spoil it.
+fn has_circle(dependencies: [Dependency]) -> Bool {
+  var rules = List<(Text, Text)>()
+  for found in dependencies {
+    for culprit in found.culprits {
+      match found.role {
+        :setup => rules.push((culprit, found.test))
+        :polluter | :setup_spoiler => rules.push((found.test, culprit))
+        :cleaner => {}
+      }
+    }
+  }
+
+  loop {
+    waiting = Set.of(rules.map(((_, later)) => later))
+    if rules.all(((earlier, _)) => waiting.has(earlier)) { return not rules.is_empty() }
+    rules.retain(((earlier, _)) => waiting.has(earlier))
+  }
 }
 
 test "the rules hold when each result is an arbitrary function of the earlier tests" (

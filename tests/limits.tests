@@ -36,3 +36,20 @@ test "once one order lets that test pass, its setup and what spoils it are both 
   expect culprits(report, "profile", :setup_spoiler) == ["dirty"]
   expect report.suggestion == :safe(["login", "profile", "dirty", "a"])
 }
+
+// `profile` has to follow `login`, which has to follow the two tests that would undo it.
+test "a safe order can be missed where a setup spoiler has to run before the setup" {
+  suite = [
+    named("guest", [:needs_clear(0), :clears(0)]),
+    named("dirty", [:sets(1)]),
+    named("login", [:needs_clear(2), :sets(0)]),
+    named("profile", [:needs_set(0), :needs_clear(1), :clears(2)]),
+    named("lock", [:sets(2)]),
+    named("signup", [:needs_clear(0), :clears(0)]),
+  ]
+
+  expect search_suite(suite).suggestion
+    == :best_found(["signup", "guest", "dirty", "login", "profile", "lock"], ["profile"])
+  working = [0, 5, 2, 3, 1, 4].map(at => suite[at])
+  expect search_suite(working).suggestion == :safe(working.map(other => other.name))
+}
