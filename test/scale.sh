@@ -1,0 +1,20 @@
+#!/bin/sh
+# Runs searches that take very many runs. Each needs a few seconds at most, but takes minutes if the
+# work for one run grows with the number of runs before it.
+set -eu
+
+folder=$(mktemp -d)
+trap 'rm -rf "$folder"' EXIT
+stet build bench/crowded.stet -o "$folder/crowded"
+
+# Takes the last line to expect, and then a command. The limit is on processor time, so that a busy
+# machine doesn't reach it.
+check() {
+  expected=$1
+  shift
+  (ulimit -t 60; "$@") > "$folder/printed"
+  echo "$expected" > "$folder/expected"
+  tail -n 1 "$folder/printed" | diff "$folder/expected" -
+}
+
+check 'dependencies: 10050, runs: 146875' "$folder/crowded" 50 200
