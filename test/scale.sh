@@ -5,6 +5,7 @@ set -eu
 
 folder=$(mktemp -d)
 trap 'rm -rf "$folder"' EXIT
+stet build bench/main.stet -o "$folder/bench"
 stet build bench/crowded.stet -o "$folder/crowded"
 
 # Takes the last line to expect, and then a command. The limit is on processor time, so that a busy
@@ -17,4 +18,7 @@ check() {
   tail -n 1 "$folder/printed" | diff "$folder/expected" -
 }
 
+# Runs come from many culprits for each test, from many affected tests, or from the opening orders.
 check 'dependencies: 10050, runs: 146875' "$folder/crowded" 50 200
+check 'dependencies: 2000, runs: 71906' "$folder/crowded" 2000 0
+check 'runs: 1000002, as long as 3 whole suites' "$folder/bench" 1000000 0 any_distance
