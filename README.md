@@ -70,6 +70,8 @@ bench/main.stet searches a pretend suite. These are for 1,000 tests, of which 20
 
 The search keeps every run, at about 12 bytes for each result. For 5,000 tests back to back, it took under 4 seconds of its own and about 310 MB.
 
+Each dependency takes about 15 to 30 runs, and each affected test has its own. So a suite of 251 tests in which one pollutes 50, and the other 200 all clean up, has 10,050 dependencies and takes 146,875 runs (bench/crowded.stet).
+
 - **A test that never passed isn't always broken.** Only a test that has shown both results is looked into, and pairs are run inside the whole suite, not by themselves. Take `login, dirty, profile, a`, where `profile` needs `login` and is spoiled by `dirty`. No opening order runs `profile` after `login` and before `dirty`, so although it passes after `login` alone, the report is:
   ```
   No dependencies were found.

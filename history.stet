@@ -1,4 +1,5 @@
 // Every run that the caller has reported, and what can be read straight from those runs.
+import ./catalog
 
 pub type Outcome = passed | failed
 
@@ -20,7 +21,9 @@ pub type History {
   // How each test did when nothing had run before it.
   alone: Map<Int, Outcome> = Map(),
   ever_passed: Set<Int> = Set(),
+  orders: List<catalog.Entry> = [],
 }
+  claim catalog.is_catalog(@orders, @runs)
   // A test is called flaky if two runs show that it is, and only then.
   claim every test, flake in @flakes { shows_flake(@runs, test, flake) }
   claim every later in 0..@runs.size {
@@ -92,15 +95,20 @@ pub fn History.add(edit self, take run: Run) {
     if run.outcomes[at] == :passed { @ever_passed.add(test) }
   }
 
+  // If it disagrees with any other run, then it or that run disagrees with one of the closest.
+  closest = catalog.closest(@orders, @runs, run)
+  catalog.add(edit @orders, @runs, run)
   @runs.push(run)
-  for earlier in 0..@runs.size - 1 {
+  for done, earlier in closest {
     invariant every test, _ in old @flakes { @flakes.has(test) }
-    invariant every done in 0..earlier {
-      has_flakes_of(@flakes, @runs[done], @runs[@runs.size - 1])
+    invariant every place in closest[..done] {
+      has_flakes_of(@flakes, @runs[place], @runs[@runs.size - 1])
     }
 
     note_flakes(edit @flakes, @runs, earlier, @runs.size - 1)
   }
+
+  proof closest_are_enough(@flakes, old @runs, closest, old run)
 }
 
 fn note_flakes(edit flakes: Map<Int, Flake>, runs: [Run], earlier: Size, later: Size) {
@@ -142,17 +150,20 @@ pub fn History.find(self, order: [Int]) -> Size? {
   claim if result is some(place) { place < @runs.size and @runs[place].order == order }
   claim (result is none) == (times_in(@runs, order) == 0)
 
-  @runs.find_where(run => run.order == order)
+  catalog.find(@orders, @runs, order)?.first_run
 }
 
 pub fn History.times_run(self, order: [Int]) -> Int {
   claim result == times_in(@runs, order)
 
-  @runs.count(run => run.order == order)
+  catalog.find(@orders, @runs, order)?.count else 0
 }
 
 // How the last test of the run at this place did.
 pub fn History.last_outcome(self, place: Size) -> Outcome {
+  proved require place < @runs.size and not @runs[place].order.is_empty()
+  claim never panics
+
   @runs[place].outcomes.last() else panic("no order is empty")
 }
 
@@ -220,4 +231,14 @@ pub spec fn History.is_safe(self, run: Run) -> Bool {
 pub proof fn History.is_steady_alone(self, test: Int) {
   require not @flakes.has(test)
   claim not (did_alone(@runs, test, :passed) and did_alone(@runs, test, :failed))
+}
+
+proof fn closest_are_enough(flakes: Map<Int, Flake>, runs: [Run], closest: [Size], run: Run) {
+  require catalog.are_closest(closest, runs, run)
+  require every later in 0..runs.size {
+    every earlier in 0..later { has_flakes_of(flakes, runs[earlier], runs[later]) }
+  }
+
+  require every place in closest { has_flakes_of(flakes, runs[place], run) }
+  claim every other in runs { has_flakes_of(flakes, other, run) }
 }

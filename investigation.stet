@@ -190,41 +190,84 @@ fn Investigation.unexplained(self, history: History, run: Run) -> Trial? {
 
   claim if result is none { explain_run(@findings, history, run) }
 
+  // Each test may have been run by itself, which mustn't cost a list as long as the suite.
+  if run.order is [only] {
+    prove every finding in @findings[only] {
+      history.is_flaky(only) or not finding.trial.suspects.is_empty()
+    } by {
+      if not history.is_flaky(only) { has_suspects(finding, history) }
+    }
+
+    return none
+  }
+
   var ran_at: List<Int?> = List.filled(@findings.size, none)
   for at, test in run.order {
     invariant are_positions(ran_at, run.order[..at]) and ran_at.size == @findings.size
-
-    if not history.is_flaky(test) {
-      trial = if run.outcomes[at] == history.outcome_alone(test) {
-        trial_for_canceler(@findings[test], run.order[..at], ran_at, test)
-      } else {
-        trial_for_cause(@findings[test], run.order[..at], ran_at, test)
-      }
-
-      if trial is some(found) {
-        prove every cause in @findings[test] {
-          if cause.is_cause() {
-            did_after(history.runs, cause.trial.suspects, test, cause.outcome)
-              and not did_alone(history.runs, test, cause.outcome)
-          }
-        } by {
-          if cause.is_cause() { cause_changes_result(history, cause) }
-        }
-
-        proof difference_shows_again(history, run, at, found)
-        return found
-      }
+    invariant every done in 0..at {
+      explain_result(@findings, history, run, done)
+        and explain_lost_effect(@findings, history, run, done)
     }
 
+    if @trial_for_result(history, run, at, ran_at) is some(trial) { return trial }
     ran_at[test] = at
   }
 
   none
 }
 
+// `ran_at` has the position of each test that ran before the one at `at`.
+fn Investigation.trial_for_result(
+  self,
+  history: History,
+  run: Run,
+  at: Size,
+  ran_at: [Int?],
+) -> Trial? {
+  proved require history.runs.has(run) and is_order(run.order, @findings.size)
+  proved require at < run.order.size and has_led(history.runs, run.order[at])
+  proved require are_positions(ran_at, run.order[..at]) and ran_at.size == @findings.size
+  proved require @is_sound(history.runs)
+  claim never panics
+  claim if result is some(trial) { trial.fits(@findings.size) }
+  claim if result is some(trial) {
+    is_new(trial, @findings[trial.test])
+      and not history.is_flaky(trial.test)
+      and will_differ(trial, history.runs)
+  }
+
+  claim if result is none { explain_result(@findings, history, run, at) }
+  claim if result is none { explain_lost_effect(@findings, history, run, at) }
+
+  test = run.order[at]
+  if history.is_flaky(test) { return none }
+  prove every finding in @findings[test] { not finding.trial.suspects.is_empty() } by {
+    has_suspects(finding, history)
+  }
+
+  trial = try if run.outcomes[at] == history.outcome_alone(test) {
+    trial_for_canceler(@findings[test], run.order[..at], ran_at, test)
+  } else {
+    trial_for_cause(@findings[test], run.order[..at], ran_at, test)
+  }
+
+  prove every cause in @findings[test] {
+    if cause.is_cause() {
+      did_after(history.runs, cause.trial.suspects, test, cause.outcome)
+        and not did_alone(history.runs, test, cause.outcome)
+    }
+  } by {
+    if cause.is_cause() { cause_changes_result(history, cause) }
+  }
+
+  proof difference_shows_again(history, run, at, trial)
+  trial
+}
+
 // A test didn't do as it does alone. That needs a trial if no culprit of its causes had run.
 fn trial_for_cause(found: [Finding], earlier: [Int], ran_at: [Int?], test: Int) -> Trial? {
   proved require every finding in found { finding.trial.fits(ran_at.size) }
+  claim if result is some(trial) { trial.is_whole() }
 
   if found.any(finding => finding.is_cause() and has_any_run(finding, ran_at)) { return none }
   Trial.new(earlier, test)
@@ -258,7 +301,6 @@ fn trial_for_canceler(found: [Finding], earlier: [Int], ran_at: [Int?], test: In
   Trial.new(earlier, test, cause.trial.suspects)
 }
 
-// `ran_at` has the position of each test that has run so far.
 fn has_any_run(finding: Finding, ran_at: [Int?]) -> Bool {
   proved require finding.trial.fits(ran_at.size)
   claim never panics
