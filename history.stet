@@ -201,6 +201,9 @@ pub fn History.best_run(self, test_count: Size) -> Size {
   places = List.filled_by(@runs.size, place => place)
   whole = places.filter(place => @runs[place].order.size == test_count)
   ranks = whole.map(place => (@avoidable_failures(@runs[place]).size, place != 0, -place))
+
+  // Without this step, only the longer search proves that the caller's own order wins a tie.
+  prove not whole.is_empty() and whole[0] == 0 and ranks[0].0 == @spoiled_tests(@runs[0]).size
   whole[ranks.find_min_by(rank => rank) else panic("the first run has every test")]
 }
 
