@@ -2,6 +2,9 @@
 
 ## Open questions about the spec
 - **Should a test that never passed be tried after each other test alone?** It isn't, since that would cost a run for each test in the suite, for each test that's simply broken. So one that needs setup and also has a polluter can be listed as never passing, with no dependency, beside a safe order in which it fails. README.md has an example.
+- **Does "narrows any difference" mean every run's?** It's taken not to: a result is passed over once a test that's named for it ran earlier, so a second group that shares a test with the first, or a culprit that only showed alongside another, can go unnamed. Narrowing those too could cost a narrowing for each opening order and affected test, and would report a leak that any ten tests can cause many times over.
+- **Is a test that repairs spoiled setup one that "repairs the damage"?** Only those that hide a polluter are named. The others would need a fifth role, or a cleaner whose `cancels` holds both a setup and its spoiler.
+- **How hard should it look for a safe order?** Where the rules of a plan form a circle, it only tries single moves, and says so if it found none. A full search can take exponential time, and would need more runs, to learn which spoilers are harmless before the setup.
 - **Does "each pair in both orders" mean back to back?** By default it's taken to, because a cleaner that runs between a polluter and its victim would hide the problem. That costs about one run of the suite for each test, so an option asks only for the looser meaning.
 - **Is an order "identical" if only the later tests differ?** It's taken to be, since the spec only blames earlier tests. So a test that's changed by one which is merely loaded, and runs later, is called flaky.
 - **Can a flaky test be blamed?** It blames nobody, but it's still named if it reliably changes another test's result.
@@ -11,7 +14,7 @@
 2. A test that I saw pass and fail in an identical order is called flaky, and blames nobody. No other test is called flaky.
 3. I'm never asked to run a test twice in one order, or to run a test that isn't mine.
 4. Each pair of my tests runs in both orders before anything is narrowed.
-5. No difference is dropped. The search ends, and each test that both passed and failed is then either flaky or has a dependency. If I saw its polluter or setup run to no effect, it has a cleaner or a setup spoiler too.
+5. No affected test is dropped. The search ends, and each test that both passed and failed is then either flaky or has a dependency. If I saw its polluter or setup run to no effect, it has a cleaner or a setup spoiler too.
 6. An order that's called safe has all my tests, and I saw it work. Only flaky tests, and those that I never saw pass, may have failed in it, and the report lists them all.
 
 ## Other rules that a user would notice

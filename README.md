@@ -70,7 +70,7 @@ bench/main.stet searches a pretend suite. These are for 1,000 tests, of which 20
 
 The search keeps every run, at about 12 bytes for each result. For 5,000 tests back to back, it took under 4 seconds of its own and about 310 MB.
 
-Each dependency takes about 15 to 30 runs, and each affected test has its own. So a suite of 251 tests in which one pollutes 50, and the other 200 all clean up, has 10,050 dependencies and takes 146,875 runs (bench/crowded.stet).
+In a large suite, each dependency takes about 15 to 35 runs, and each affected test has its own. So a suite of 251 tests in which one pollutes 50, and the other 200 all clean up, has 10,050 dependencies and takes 146,875 runs (bench/crowded.stet).
 
 - **A test that never passed isn't always broken.** Only a test that has shown both results is looked into, and pairs are run inside the whole suite, not by themselves. Take `login, dirty, profile, a`, where `profile` needs `login` and is spoiled by `dirty`. No opening order runs `profile` after `login` and before `dirty`, so although it passes after `login` alone, the report is:
   ```
@@ -80,7 +80,8 @@ Each dependency takes about 15 to 30 runs, and each affected test has its own. S
   ```
   So read `never_passed` before you trust a safe order. To look further, search just that test and the ones that might set it up. If you know an order in which it passes, give that as your own.
 - A problem that takes several tests together is only found if some order happens to show it.
-- Where a test depends on several pieces of state, one culprit can hide another. Search again after you fix the first.
+- Where a test depends on several pieces of state, one culprit can hide another. A result isn't looked into if a test that's already named for that result ran before it, even as one of a group. So of `cache_on + edit` and `cache_on + delete`, only one is named. Search again after you fix the first.
+- A test that repairs what a setup spoiler did isn't named, unless it's a setup by itself.
 - A flaky test can pass for a dependent one by luck. One that fails half the time did so in 1 of 2,000 small searches, and more `repeats` make that rarer.
 - A safe order can exist and not be found. A plan puts each test after its setup, and before its polluters and setup spoilers. Where those rules go round in a circle, as they do if a spoiler has to run before the setup, it only tries moving one test at a time, with its setup or a cleaner.
 
@@ -89,7 +90,7 @@ These hold for any suite, and whatever results you record:
 - No proposed order has a test twice, or a test that you didn't give.
 - Before anything but an opening order is proposed, each pair of tests has been recorded in both orders. Back to back, each has run directly after each other one.
 - The search ends. Each of the four calls comes to an end without a panic, unless memory runs out, and after the opening orders, no order is proposed once it has been run `repeats` times. The limit that this puts on the runs is huge, so what a search really costs is only tested.
-- No difference is dropped. Each test that both passed and failed is flaky or has a dependency. Wherever a test that isn't flaky didn't do as it does alone, a test that's named as its polluter or setup had run before it. Wherever it did as it does alone although all the culprits of one of those had run, in their order, a test that's named as its cleaner or setup spoiler had run before it too.
+- No affected test is dropped. Each test that both passed and failed is flaky or has a dependency. Wherever a test that isn't flaky didn't do as it does alone, a test that's named as its polluter or setup had run before it. Wherever it did as it does alone although all the culprits of one of those had run, in their order, a test that's named as its cleaner or setup spoiler had run before it too. That needn't be the test that made the difference in that run.
 - Each dependency has two runs that you recorded, and each of their orders was run at least `repeats` times. The affected test passed in one and failed in the other, and the orders differ only by the culprits, in the way that the role says.
 - No single culprit of a dependency can be left out: for each one, you recorded a run without it in which the effect was gone. That doesn't make the group the smallest, since leaving out several at once might keep the effect.
 - A test is reported as flaky exactly when two recorded runs gave it different results after the same tests, and then it has no dependencies.
@@ -106,4 +107,5 @@ The rest is only tested, on pretend suites of up to 40 tests that are drawn at r
 - A safe order is found where the rules of a plan have no circle, and in a few cases where they do.
 - The number of runs, the same proposals from the same results, the order of `dependencies` and `flaky`, and the printed text.
 - In a project that imports this package, the example at the top prints what's shown, and passes `stet prove`.
-- The miss that's described above for `login, dirty, profile, a`, in tests/limits.tests.
+- Examples of the misses that are described above, in tests/limits.tests.
+- Three searches, of up to a million runs, each take less than a minute of their own, in test/scale.sh.

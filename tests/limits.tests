@@ -53,3 +53,41 @@ test "a safe order can be missed where a setup spoiler has to run before the set
   working = [0, 5, 2, 3, 1, 4].map(at => suite[at])
   expect search_suite(working).suggestion == :safe(working.map(other => other.name))
 }
+
+test "of two groups of polluters that share a test, one is named only once the other is gone" {
+  var suite = [
+    named("cache_on", [:sets(0)]),
+    named("edit", [:copies(0, 1)]),
+    named("delete", [:copies(0, 1)]),
+    named("victim", [:needs_clear(1)]),
+  ]
+
+  expect culprits(search_suite(suite), "victim", :polluter) == ["cache_on+edit"]
+  suite[1] = named("edit")
+  expect culprits(search_suite(suite), "victim", :polluter) == ["cache_on+delete"]
+}
+
+test "a polluter with a cleaner on each side can be hidden by another polluter" {
+  var suite = [
+    named("dirty", [:sets(0)]),
+    named("tidy", [:clears(1)]),
+    named("messy", [:sets(1)]),
+    named("neat", [:clears(1)]),
+    named("victim", [:needs_clear(0), :needs_clear(1)]),
+  ]
+
+  expect culprits(search_suite(suite), "victim", :polluter) == ["dirty"]
+  suite[0] = named("dirty")
+  expect culprits(search_suite(suite), "victim", :polluter) == ["messy"]
+}
+
+test "a test that repairs spoiled setup isn't named" {
+  suite = [
+    named("login", [:sets(0)]),
+    named("dirty", [:sets(1)]),
+    named("profile", [:needs_set(0), :needs_clear(1)]),
+    named("tidy", [:clears(1)]),
+  ]
+
+  expect search_suite(suite).dependencies.flat_map(found => found.culprits) == ["login", "dirty"]
+}
