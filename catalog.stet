@@ -31,7 +31,6 @@ pub fn find(entries: [Entry], runs: [Run], order: [Int]) -> Entry? {
   }
 
   at = rank(entries, runs, order)
-  proof is_only_at_rank(entries, runs, order, at)
   entry = try entries.get(at)
   if runs[entry.first_run].order == order { entry } else { none }
 }
@@ -72,10 +71,10 @@ pub fn closest(entries: [Entry], runs: [Run], run: Run) -> List<Size> {
       }
     }
   } by {
+    // On either side, the neighbor is between this run and any other entry.
     if number < at {
       between_begins_alike(runs[entry.first_run], runs[entries[at - 1].first_run], run, end)
     } else {
-      precedes_is_total(run.order, order_of(entries[at], runs))
       between_begins_alike(run, runs[entries[at].first_run], runs[entry.first_run], end)
     }
   }
@@ -87,7 +86,6 @@ fn is_before(a: [Int], b: [Int]) -> Bool {
   claim result == precedes(a, b)
 
   at = a.common_prefix(b).size
-  prove parts_at(a, b, at) == precedes(a, b)
   at < b.size and (at == a.size or a[at] < b[at])
 }
 

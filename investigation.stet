@@ -203,11 +203,8 @@ fn Investigation.unexplained(self, history: History, run: Run) -> Trial? {
 
   var ran_at: List<Int?> = List.filled(@findings.size, none)
   for at, test in run.order {
+    // Just the tests so far have positions.
     invariant are_positions(ran_at, run.order[..at]) and ran_at.size == @findings.size
-    invariant every done in 0..at {
-      explain_result(@findings, history, run, done)
-        and explain_lost_effect(@findings, history, run, done)
-    }
 
     if @trial_for_result(history, run, at, ran_at) is some(trial) { return trial }
     ran_at[test] = at
@@ -305,7 +302,6 @@ fn has_any_run(finding: Finding, ran_at: [Int?]) -> Bool {
   proved require finding.trial.fits(ran_at.size)
   claim never panics
 
-  proof suspects_fit(finding.trial, ran_at.size)
   finding.trial.suspects.any(culprit => ran_at[culprit] is not none)
 }
 
@@ -316,7 +312,6 @@ fn have_all_run(finding: Finding, ran_at: [Int?]) -> Bool {
   culprits = finding.trial.suspects
   var last = -1
   for done, culprit in culprits {
-    invariant rise(ran_at, culprits[..done])
     invariant last == if done == 0 { -1 } else { position_of(ran_at, culprits[done - 1]) }
 
     at = ran_at[culprit] else return false
@@ -356,12 +351,9 @@ proof fn rising_is_in_order(ran_at: [Int?], earlier: [Int], group: [Int], end: I
   if end == 0 or group.is_empty() { return }
   (rest, last) = (earlier[..end - 1], earlier[end - 1])
   shorter = group[..group.size - 1]
-  prove earlier[..end] == rest + [last]
-  filter_join(rest, [last], test => group.has(test))
   if not group.has(last) {
     rising_is_in_order(ran_at, earlier, group, end - 1)
   } else if not shorter.has(last) {
-    prove group == shorter + [last]
     rising_is_in_order(ran_at, earlier, shorter, end - 1)
     filter_same(rest, test => group.has(test), test => shorter.has(test))
   } else {

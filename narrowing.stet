@@ -218,9 +218,7 @@ pub proof fn sides_come_apart(cause: [Int], suspects: [Int]) {
 
   // An importer proves this again, and without these steps its search gives up.
   filter_all(cause, test => cause.has(test))
-  filter_none(suspects, test => cause.has(test))
   filter_none(cause, test => not cause.has(test))
-  filter_all(suspects, test => not cause.has(test))
 }
 
 proof fn dropping_suspects_fits(trial: Trial, smaller: Trial, start: Int, end: Int) {

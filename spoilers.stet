@@ -532,8 +532,6 @@ proof fn orders_differ_by_culprits(
   filter_same(trial.earlier, test => trial.suspects.has(test), test => not trial.cause.has(test))
   filter_same(trial.earlier, test => not trial.suspects.has(test), test => trial.cause.has(test))
   prove not trial.suspects.has(trial.test)
-  prove trial.tests_with().filter(test => trial.suspects.has(test)) == trial.suspects
-  prove all_but(trial.tests_with(), trial.suspects) == trial.tests_without()
 }
 
 proof fn findings_explain_each_result(search: Search, dependencies: [Dependency]) {
@@ -627,7 +625,6 @@ proof fn names_split_alike(
 
   if tests.is_empty() { return }
   last = tests.size - 1
-  prove group.has(tests[last]) == named.has(given[last])
   names_split_alike(names, tests[..last], given[..last], group, named)
 }
 
