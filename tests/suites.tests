@@ -11,6 +11,7 @@ pub type Step =
   | needs_set(Int)
   | needs_clear(Int)
   | fails_one_time_in(Int)
+  | stops_if_failed        // Skips the steps that are left.
 
 pub data Test { name: Text, steps: List<Step> }
 
@@ -34,6 +35,7 @@ pub fn run_suite(suite: [Test], order: [Text], edit rng: random.Rng) -> List<Out
         :needs_set(flag) => if not flags.has(flag) { has_failed = true }
         :needs_clear(flag) => if flags.has(flag) { has_failed = true }
         :fails_one_time_in(odds) => if rng.below(odds) == 0 { has_failed = true }
+        :stops_if_failed => if has_failed { break }
       }
     }
 

@@ -1,0 +1,71 @@
+// Suites whose tests provide setup and need it.
+import random
+import spoilers { Options, Pairing, Report }
+import ./suites { Step, Test, bystanders, culprits, named, search_suite }
+
+// Whether a test that fails still provides its setup.
+type OnFailure = goes_on | stops
+
+fn link(name: Str, needs: [Int], provides: [Int], on_failure: OnFailure) -> Test {
+  var steps = needs.map(flag => Step.needs_set(flag))
+  if on_failure == :stops { steps.push(:stops_if_failed) }
+  named(name, steps + provides.map(flag => Step.sets(flag)))
+}
+
+// Each of these tests needs all the ones before it.
+fn chain(names: [Text], on_failure: OnFailure) -> List<Test> {
+  List.filled_by(names.size, at => {
+    link(names[at], List.filled_by(at, flag => flag), [at], on_failure)
+  })
+}
+
+// The chosen tests, as the safe order has them.
+fn in_safe_order(report: Report, chosen: [Text]) -> List<Text> {
+  :safe(order) = report.suggestion else panic("no safe order was found")
+  order.filter(name => chosen.has(name))
+}
+
+test "a chain of three is put in order" {
+  links = chain(["user", "order", "view"], each(OnFailure.all))
+  report = search_suite([links[0], links[2], links[1]], Options { pairing: each(Pairing.all) })
+  expect report.suggestion == :safe(["user", "order", "view"]) and report.never_passed.is_empty()
+  expect culprits(report, "order", :setup) == ["user"]
+  [group] = report.dependencies.filter(found => found.test == "view") else panic("expected one")
+  expect group.role == :setup and group.culprits.sorted() == ["order", "user"]
+}
+
+test "a chain of four is put in order, wherever it is among fifty tests" (seed: u64) {
+  set_time_limit(120s)
+  names: List<Text> = ["user", "order", "pay", "view"]
+  var suite = chain(names, each(OnFailure.all)) + bystanders("t", 46), rng = random.new(seed)
+  rng.shuffle(edit suite)
+  report = search_suite(suite, Options { pairing: each(Pairing.all) })
+  expect report.never_passed.is_empty() and in_safe_order(report, names) == names
+}
+
+// Returns one of the arrangements of a suite. Each number below their count gives another.
+fn arrangement(suite: [Test], number: Size) -> List<Test> {
+  var left = suite.list(), arranged = List<Test>(), digits = number
+  while not left.is_empty() {
+    at = digits % left.size
+    digits /= left.size
+    arranged.push(left.remove(at))
+  }
+
+  arranged
+}
+
+test "a polluter, its victim and a broken test don't get in the way of a chain" {
+  set_time_limit(120s)
+  names: List<Text> = ["user", "order", "view"]
+  suite = chain(names, each(OnFailure.all)) + [
+    named("sale", [:sets(3)]),
+    named("total", [:needs_clear(3)]),
+    named("broken", [:needs_set(4)]),
+  ]
+  for number in 0..720 {
+    report = search_suite(arrangement(suite, number))
+    expect report.never_passed == ["broken"] and in_safe_order(report, names) == names
+    expect in_safe_order(report, ["sale", "total"]) == ["total", "sale"]
+  }
+}
