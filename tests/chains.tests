@@ -1,7 +1,7 @@
 // Suites whose tests provide setup and need it.
 import random
 import spoilers { Options, Pairing, Report }
-import ./suites { Step, Test, bystanders, culprits, named, search_suite }
+import ./suites { Step, Test, bystanders, culprits, named, run_suite, search_suite }
 
 // Whether a test that fails still provides its setup.
 type OnFailure = goes_on | stops
@@ -68,4 +68,58 @@ test "a polluter, its victim and a broken test don't get in the way of a chain" 
     expect report.never_passed == ["broken"] and in_safe_order(report, names) == names
     expect in_safe_order(report, ["sale", "total"]) == ["total", "sale"]
   }
+}
+
+type SuiteSize = Int where 1 <= it <= 20
+
+// Every test passes in the order that's returned. Each needs some of what the earlier ones provide.
+// A later test may provide the same, even one that needs it.
+fn working_suite(size: Size, edit rng: random.Rng) -> List<Test> {
+  odds_of_need = 1 + rng.below(4)
+  share_that_stops = rng.below(3)
+  List.filled_by(size, number => {
+    needs = List.filled_by(number, flag => flag).filter(_ => rng.below(odds_of_need) == 0)
+    provides: List<Int> = if rng.below(3) == 0 { [number, rng.below(size)] } else { [number] }
+    link(
+      "t{number}",
+      needs,
+      provides,
+      if rng.below(2) < share_that_stops { :stops } else { :goes_on },
+    )
+  })
+}
+
+// Polluters, their victims and broken tests, none of which touches a flag from 0 up.
+fn unrelated_trouble(edit rng: random.Rng) -> List<Test> {
+  var tests = List.filled_by(rng.below(3), number => named("broken{number}", [:needs_set(-1)]))
+  for number in 0..rng.below(3) {
+    tests.push(named("polluter{number}", [:sets(-2 - number)]))
+    tests.push(named("victim{number}", [:needs_clear(-2 - number)]))
+  }
+
+  tests
+}
+
+// Shuffles a suite, and expects a safe order in which only the tests that are called broken fail.
+fn check_put_in_order(take suite: List<Test>, pairing: Pairing, edit rng: random.Rng) {
+  rng.shuffle(edit suite)
+  report = search_suite(suite, Options { pairing, repeats: 2 })
+  expect report.never_passed
+    == suite.map(other => other.name).filter(name => name.starts_with("broken"))
+  :safe(order) = report.suggestion else panic("no safe order was found")
+  for at, outcome in run_suite(suite, order, edit rng) {
+    expect (outcome == :failed) == order[at].starts_with("broken")
+  }
+}
+
+test "tests that only provide setup and need it get an order that passes them all" (
+  seed: u64,
+  size: SuiteSize,
+  pairing: Pairing,
+) {
+  set_time_limit(120s)
+  var rng = random.new(seed)
+  suite = working_suite(size, edit rng)
+  check_put_in_order(suite, pairing, edit rng)
+  check_put_in_order(suite + unrelated_trouble(edit rng), pairing, edit rng)
 }
