@@ -4,7 +4,6 @@
 - **Should a test that never passed be tried after each other test alone?** It isn't, since that would cost a run for each test in the suite, for each test that's simply broken. So one that needs setup and also has a polluter can be listed as never passing, with no dependency, beside a safe order in which it fails. README.md has an example.
 - **Does "narrows any difference" mean every run's?** It's taken not to: a result is passed over once a test that's named for it ran earlier, so a second group that shares a test with the first, or a culprit that only showed alongside another, can go unnamed. Narrowing those too could cost a narrowing for each opening order and affected test, and would report a leak that any ten tests can cause many times over.
 - **Is a test that repairs spoiled setup one that "repairs the damage"?** Only those that hide a polluter are named. The others would need a fifth role, or a cleaner whose `cancels` holds both a setup and its spoiler.
-- **How hard should it look for a safe order?** Where the rules of a plan form a circle, it only tries single moves, and says so if it found none. A full search can take exponential time, and would need more runs, to learn which spoilers are harmless before the setup.
 - **Does "each pair in both orders" mean back to back?** By default it's taken to, because a cleaner that runs between a polluter and its victim would hide the problem. That costs about one run of the suite for each test, so an option asks only for the looser meaning.
 - **Is an order "identical" if only the later tests differ?** It's taken to be, since the spec only blames earlier tests. So a test that's changed by one which is merely loaded, and runs later, is called flaky.
 - **Can a flaky test be blamed?** It blames nobody, but it's still named if it reliably changes another test's result.
@@ -16,6 +15,7 @@
 4. Each pair of my tests runs in both orders before anything is narrowed.
 5. No affected test is dropped. The search ends, and each test that both passed and failed is then either flaky or has a dependency. If I saw its polluter or setup run to no effect, it has a cleaner or a setup spoiler too.
 6. An order that's called safe has all my tests, and I saw it work. Only flaky tests, and those that I never saw pass, may have failed in it, and the report lists them all.
+7. Where my tests only provide setup and need it, and some order passes them all, I get such an order.
 
 ## Other rules that a user would notice
 - A test's result when it's first in a run counts as its result alone.
@@ -23,5 +23,6 @@
 - A cleaner or a setup spoiler is named once for each affected test, with the first cause that it was seen to cancel.
 - Where tests only have an effect together, the groups that are named for one test in one role don't overlap. So a leak that any ten tests can cause is reported as a few groups of ten. A test can be named in two roles, though, as a cleaner and as a polluter of the same test.
 - A planned order puts victims before their polluters, and only relies on a cleaner where that can't be done.
+- If a test has never passed, or a plan leaves one without its setup, the whole suite is run again with such tests at the end, for as long as that can help. So one broken test can cost a run or two of the suite.
 - Of equally good orders, the caller's own is suggested, and otherwise the one that was run last.
 - An empty suite needs no runs, and its safe order is empty.

@@ -60,17 +60,19 @@ It prints as text, and has these fields:
 | `:cleaner` | They hide the harm of the polluter in `cancels`, by running after it, by getting in first, or by coming between its tests. |
 | `:setup_spoiler` | They undo the setup in `cancels`. |
 
+Where your tests only provide setup and need it, and some order passes them all, you get such an order. That holds with either pairing, for a chain of any length, and whether or not a failing test still provides its setup. An unrelated polluter and its victim don't get in the way, and nor does a broken test that touches nothing.
+
 ## What it costs, and what it can miss
 bench/main.stet searches a pretend suite. These are for 1,000 tests, of which 20 are affected, each by two others:
 
 | Pairing | Runs | As long as running the suite | Dependencies found |
 |-|-|-|-|
 | `:back_to_back` | 1,988 | 1,228 times | 40 of 40 |
-| `:any_distance` | 1,669 | 154 times | 26 of 40 |
+| `:any_distance` | 1,782 | 185 times | 30 of 40 |
 
 The search keeps every run, at about 12 bytes for each result. For 5,000 tests back to back, it took under 4 seconds of its own and about 310 MB.
 
-In a large suite, each dependency takes about 15 to 35 runs, and each affected test has its own. So a suite of 251 tests in which one pollutes 50, and the other 200 all clean up, has 10,050 dependencies and takes 146,875 runs (bench/crowded.stet).
+In a large suite, each dependency takes about 15 to 35 runs, and each affected test has its own. So a suite of 251 tests in which one pollutes 50, and the other 200 all clean up, has 10,050 dependencies and takes 146,875 runs (bench/crowded.stet). A group takes about three more runs for each of its tests, so a chain of 200, in which each test needs all the ones before it, takes 57,000 to 84,000 (bench/chain.stet).
 
 - **A test that never passed isn't always broken.** Only a test that has shown both results is looked into, and pairs are run inside the whole suite, not by themselves. Take `login, dirty, profile, a`, where `profile` needs `login` and is spoiled by `dirty`. No opening order runs `profile` after `login` and before `dirty`, so although it passes after `login` alone, the report is:
   ```
@@ -83,7 +85,7 @@ In a large suite, each dependency takes about 15 to 35 runs, and each affected t
 - Where a test depends on several pieces of state, one culprit can hide another. A result isn't looked into if a test that's already named for that result ran before it, even as one of a group. So of `cache_on + edit` and `cache_on + delete`, only one is named. Search again after you fix the first.
 - A test that repairs what a setup spoiler did isn't named, unless it's a setup by itself.
 - A flaky test can pass for a dependent one by luck. One that fails half the time did so in 1 of 2,000 small searches, and more `repeats` make that rarer.
-- A safe order can exist and not be found. A plan puts each test after its setup, and before its polluters and setup spoilers. Where those rules go round in a circle, as they do if a spoiler has to run before the setup, it only tries moving one test at a time, with its setup or a cleaner.
+- Where setup is also undone, or tests pollute each other, a safe order can exist and not be found. A plan puts each test after its setup, and before its polluters and setup spoilers. Where those rules go round in a circle, as they do if a spoiler has to run before the setup, it only tries moving one test at a time, with its setup or a cleaner, and moving the tests that lacked setup to the end.
 
 ## What's proved
 These hold for any suite, and whatever results you record:
@@ -108,4 +110,4 @@ The rest is only tested, on pretend suites of up to 40 tests that are drawn at r
 - The number of runs, the same proposals from the same results, the order of `dependencies` and `flaky`, and the printed text.
 - In a project that imports this package, the example at the top prints what's shown, and passes `stet prove`.
 - Examples of the misses that are described above, in tests/limits.tests.
-- Three searches, of up to a million runs, each take less than a minute of their own, in test/scale.sh.
+- Five searches, of up to a million runs, each take less than a minute of their own, in test/scale.sh.

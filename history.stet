@@ -183,6 +183,18 @@ pub fn History.avoidable_failures(self, run: Run) -> List<Int> {
   failures
 }
 
+// The tests that failed in a run just as they do alone, and aren't flaky.
+pub fn History.lacking_setup(self, run: Run) -> Set<Int> {
+  var lacking = Set<Int>()
+  for at, test in run.order {
+    if run.outcomes[at] == :failed and @alone.get(test) == :failed and not @is_flaky(test) {
+      lacking.add(test)
+    }
+  }
+
+  lacking
+}
+
 // Chooses among the runs of the whole suite, and returns the place of one with the fewest avoidable
 // failures. A tie goes to the caller's own order, and then to the latest, which is normally the
 // planned one.

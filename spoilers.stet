@@ -12,6 +12,7 @@ import ./investigation { Investigation }
 import ./narrowing { Finding, Trial, all_but, has_in_order }
 import ./pairs
 import ./planner
+import ./reordering { Reordering }
 import ./report
 
 pub type Outcome = history.Outcome
@@ -60,6 +61,8 @@ pub type Search {
   options: Options,
   history: History,
   investigation: Investigation,
+  // It's none until the search first needs one.
+  reordering: Reordering?,
   // The order that the caller is to run next. It's none once the search has finished.
   proposal: List<Int>?,
 }
@@ -107,9 +110,9 @@ pub fn Search.new(tests: [Text], options: Options = Options {}) -> Search fails 
   }
 
   runs = History.new()
-  var investigation = Investigation.new(tests.size)
-  proposal = propose(options, runs, edit investigation)
-  Search { names: tests.list(), options, history: runs, investigation, proposal }
+  var investigation = Investigation.new(tests.size), reordering: Reordering? = none
+  proposal = propose(options, runs, edit investigation, edit reordering)
+  Search { names: tests.list(), options, history: runs, investigation, reordering, proposal }
 }
 
 // Returns the tests to run next, in order, or none once the search has finished. It returns the
@@ -148,12 +151,18 @@ pub fn Search.record(edit self, order: [Text], outcomes: [Outcome]) fails Record
   if order != names_of(@names, proposal) { fail :not_the_proposed_order }
   if outcomes.size != order.size { fail :wrong_outcome_count(order.size, outcomes.size) }
   @history.add(history.Run { order: proposal, outcomes: outcomes.list() })
-  @proposal = propose(@options, @history, edit @investigation)
+  @proposal = propose(@options, @history, edit @investigation, edit @reordering)
 }
 
-// The opening orders come first, then those that explain a difference, and then the planned order.
-// If that shows a new difference, it's explained too, and there's another plan.
-fn propose(options: Options, past: History, edit investigation: Investigation) -> List<Int>? {
+// The opening orders come first, then those that explain a difference, then those that may let a
+// test pass for the first time, and then the planned order. If any of them shows a new difference,
+// that's explained too, and there's another plan.
+fn propose(
+  options: Options,
+  past: History,
+  edit investigation: Investigation,
+  edit reordering: Reordering?,
+) -> List<Int>? {
   proved require investigation.is_sound(past.runs)
   proved require every run in past.runs { is_order(run.order, investigation.findings.size) }
   proved require investigation.has_kept_up(past)
@@ -184,12 +193,31 @@ fn propose(options: Options, past: History, edit investigation: Investigation) -
   }
 
   proof pairs.each_test_has_led(past.runs, options.pairing, test_count)
+
+  // A reordering isn't interrupted, since the investigation goes over every run again each time
+  // that it has found something.
+  if edit reordering is some(current) and current.advance(past) is some(order) { return order }
   if investigation.advance(past, options.repeats) is some(order) { return order }
+  own = try past.runs.first()
+  if reordering is none and own.order.any(test => not past.has_passed(test)) {
+    if reorder(own.order, past, edit reordering) is some(order) { return order }
+  }
 
   // There's no need for a plan if the caller's own order is safe.
-  if past.avoidable_failures(try past.runs.first()).is_empty() { return none }
+  if past.avoidable_failures(own).is_empty() { return none }
   planned = planner.plan(investigation.steady_findings(past))
+
+  // The plan itself comes after its reordering, because a tie goes to the later run.
+  if reorder(planned, past, edit reordering) is some(order) { return order }
   if past.find(planned) is none { planned } else { none }
+}
+
+// Starts a new reordering from this order, and returns the first order that it needs.
+fn reorder(start: [Int], past: History, edit reordering: Reordering?) -> List<Int>? {
+  var started = Reordering.new(start, past)
+  order = started.advance(past)
+  reordering = started
+  order
 }
 
 // Returns none until the search has finished, since a later run could still show that a test is

@@ -7,6 +7,7 @@ folder=$(mktemp -d)
 trap 'rm -rf "$folder"' EXIT
 stet build bench/main.stet -o "$folder/bench"
 stet build bench/crowded.stet -o "$folder/crowded"
+stet build bench/chain.stet -o "$folder/chain"
 
 # Takes the last line to expect, and then a command. The limit is on processor time, so that a busy
 # machine doesn't reach it.
@@ -22,3 +23,7 @@ check() {
 check 'dependencies: 10050, runs: 146875' "$folder/crowded" 50 200
 check 'dependencies: 2000, runs: 71906' "$folder/crowded" 2000 0
 check 'runs: 1000002, as long as 3 whole suites' "$folder/bench" 1000000 0 any_distance
+
+# A long chain of setup is put in order. Each test's setup is a group of all the ones before it.
+check 'in order: true, runs: 57416' "$folder/chain" 200 stops any_distance
+check 'in order: true, runs: 83845' "$folder/chain" 200 goes_on back_to_back

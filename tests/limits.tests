@@ -49,7 +49,7 @@ test "a safe order can be missed where a setup spoiler has to run before the set
   ]
 
   expect search_suite(suite).suggestion
-    == :best_found(["signup", "guest", "dirty", "login", "profile", "lock"], ["profile"])
+    == :best_found(["signup", "guest", "dirty", "login", "lock", "profile"], ["profile"])
   working = [0, 5, 2, 3, 1, 4].map(at => suite[at])
   expect search_suite(working).suggestion == :safe(working.map(other => other.name))
 }

@@ -11,7 +11,7 @@ pub type Step =
   | needs_set(Int)
   | needs_clear(Int)
   | fails_one_time_in(Int)
-  | stops_if_failed        // Skips the steps that are left.
+  | stops_if_failed  // Skips the steps that are left.
 
 pub data Test { name: Text, steps: List<Step> }
 
