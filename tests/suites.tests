@@ -75,7 +75,7 @@ pub fn checked_search(names: [Text], options: Options, run: fn([Text]) -> List<O
   check_nothing_dropped(report, runs, names)
   check_cancelers_are_named(report, runs)
   check_suggestion(report, runs, names)
-  expect report.never_passed == names.filter(name => not was_seen(runs, name, :passed))
+  check_never_passed(report, runs, names)
   report
 }
 
@@ -221,6 +221,15 @@ fn check_cancelers_are_named(report: Report, runs: [Run]) {
         expect earlier.any(name => blamed.has(name))
       }
     }
+  }
+}
+
+// No test is given up on until it has failed after each other test, in an order of just those two.
+fn check_never_passed(report: Report, runs: [Run], names: [Text]) {
+  expect report.never_passed == names.filter(name => not was_seen(runs, name, :passed))
+  pairs = Set.of(runs.filter(run => run.order.size == 2).map(run => run.order))
+  for name in report.never_passed {
+    expect names.all(other => other == name or pairs.has([other, name]))
   }
 }
 
