@@ -1,7 +1,6 @@
 # Notes
 
 ## Open questions about the spec
-- **Should a test that never passed be tried after each other test alone?** It isn't, since that would cost a run for each test in the suite, for each test that's simply broken. So one that needs setup and also has a polluter can be listed as never passing, with no dependency, beside a safe order in which it fails. README.md has an example.
 - **Does "narrows any difference" mean every run's?** It's taken not to: a result is passed over once a test that's named for it ran earlier, so a second group that shares a test with the first, or a culprit that only showed alongside another, can go unnamed. Narrowing those too could cost a narrowing for each opening order and affected test, and would report a leak that any ten tests can cause many times over.
 - **Is a test that repairs spoiled setup one that "repairs the damage"?** Only those that hide a polluter are named. The others would need a fifth role, or a cleaner whose `cancels` holds both a setup and its spoiler.
 - **Does "each pair in both orders" mean back to back?** By default it's taken to, because a cleaner that runs between a polluter and its victim would hide the problem. That costs about one run of the suite for each test, so an option asks only for the looser meaning.
@@ -16,6 +15,7 @@
 5. No affected test is dropped. The search ends, and each test that both passed and failed is then either flaky or has a dependency. If I saw its polluter or setup run to no effect, it has a cleaner or a setup spoiler too.
 6. An order that's called safe has all my tests, and I saw it work. Only flaky tests, and those that I never saw pass, may have failed in it, and the report lists them all.
 7. Where my tests only provide setup and need it, and some order passes them all, I get such an order.
+8. No test is listed as never passed until I've seen it fail after each other test alone, unless the report says that it wasn't tried.
 
 ## Other rules that a user would notice
 - A test's result when it's first in a run counts as its result alone.
@@ -24,5 +24,6 @@
 - Where tests only have an effect together, the groups that are named for one test in one role don't overlap. So a leak that any ten tests can cause is reported as a few groups of ten. A test can be named in two roles, though, as a cleaner and as a polluter of the same test.
 - A planned order puts victims before their polluters, and only relies on a cleaner where that can't be done.
 - If a test has never passed, or a plan leaves one without its setup, the whole suite is run again with such tests at the end, for as long as that can help. So one broken test can cost a run or two of the suite.
+- A test counts toward `try_limit` once its tries begin, even if one of them lets it pass. They begin after the suite has been reordered, so a plain chain of setup uses none of the limit.
 - Of equally good orders, the caller's own is suggested, and otherwise the one that was run last.
 - An empty suite needs no runs, and its safe order is empty.

@@ -44,12 +44,14 @@ The same results always lead to the same proposals. To resume a long search, sav
 |-|-|-|
 | `pairing` | `:back_to_back` | Each test runs directly after each other one, which takes about one run of the suite for each test. `:any_distance` only runs the suite forward and backward, and each test alone. That's far cheaper, but misses a problem that neither direction shows. |
 | `repeats` | 5 | How many times each of a dependency's two orders has to give the same result. It's at least 2. |
+| `try_limit` | 10 | Before a test is listed as never passed, it's tried after each other test, in an order of just those two, until it passes. This is how many tests get those tries, earliest in your order first. It's 0 for none, and can't be negative. |
 
 ## The report
 It prints as text, and has these fields:
 - `dependencies`: each has the affected `test`, its `culprits`, their `role`, and a `passing` and a `failing` run that differ only by the culprits.
 - `flaky`: tests that passed and failed after the very same tests, with those two runs. They blame nobody.
-- `never_passed`: tests that failed in every order that was tried. They aren't looked into, and may pass in some other order (see below).
+- `never_passed`: tests that failed in every order that was tried. They may pass in some other order (see below).
+- `not_tried`: the never-passed tests that `try_limit` left out, in your order. They print as `Not tried after each test: x, y`.
 - `suggestion`: `:safe(order)`, or `:best_found(order, still_failing)` if no order that was tried worked. Neither counts flaky tests or those that never passed, so those can still fail in a safe order. If your own order works, it's kept.
 - `run_count`: how many runs the search took.
 
@@ -68,19 +70,13 @@ bench/main.stet searches a pretend suite. These are for 1,000 tests, of which 20
 | Pairing | Runs | As long as running the suite | Dependencies found |
 |-|-|-|-|
 | `:back_to_back` | 1,988 | 1,228 times | 40 of 40 |
-| `:any_distance` | 1,782 | 185 times | 30 of 40 |
+| `:any_distance` | 1,960 | 193 times | 32 of 40 |
 
 The search keeps every run, at about 12 bytes for each result. For 5,000 tests back to back, it took under 4 seconds of its own and about 310 MB.
 
 In a large suite, each dependency takes about 15 to 35 runs, and each affected test has its own. So a suite of 251 tests in which one pollutes 50, and the other 200 all clean up, has 10,050 dependencies and takes 146,875 runs (bench/crowded.stet). A group takes about three more runs for each of its tests, so a chain of 200, in which each test needs all the ones before it, takes 57,000 to 84,000 (bench/chain.stet).
 
-- **A test that never passed isn't always broken.** Only a test that has shown both results is looked into, and pairs are run inside the whole suite, not by themselves. Take `login, dirty, profile, a`, where `profile` needs `login` and is spoiled by `dirty`. No opening order runs `profile` after `login` and before `dirty`, so although it passes after `login` alone, the report is:
-  ```
-  No dependencies were found.
-  Never passed: profile
-  Safe order: login, dirty, profile, a
-  ```
-  So read `never_passed` before you trust a safe order. To look further, search just that test and the ones that might set it up. If you know an order in which it passes, give that as your own.
+- **A test that never passed isn't always broken.** It has failed after each other test alone, unless it's in `not_tried`. But one that needs two tests together, and also has a spoiler, can pass in none of the orders that are tried. So read `never_passed` before you trust a safe order. If you know an order in which it passes, give that as your own.
 - A problem that takes several tests together is only found if some order happens to show it.
 - Where a test depends on several pieces of state, one culprit can hide another. A result isn't looked into if a test that's already named for that result ran before it, even as one of a group. So of `cache_on + edit` and `cache_on + delete`, only one is named. Search again after you fix the first.
 - A test that repairs what a setup spoiler did isn't named, unless it's a setup by itself.

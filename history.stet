@@ -137,6 +137,14 @@ pub fn History.has_passed(self, test: Int) -> Bool {
   @ever_passed.has(test)
 }
 
+pub fn History.never_passed(self, test_count: Size) -> List<Int> {
+  claim result == range_list(0, test_count).filter(test => not was_seen(@runs, test, :passed))
+
+  tests = List.filled_by(test_count, test => test)
+  prove tests == range_list(0, test_count)
+  tests.filter(test => not @has_passed(test))
+}
+
 pub fn History.outcome_alone(self, test: Int) -> Outcome {
   proved require has_led(@runs, test)
   claim never panics

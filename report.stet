@@ -54,6 +54,8 @@ pub data Report {
   flaky: List<Flaky>,
   // The tests that failed in every order that was tried.
   never_passed: List<Text>,
+  // Those of them that `try_limit` kept from being tried after each other test.
+  not_tried: List<Text>,
   suggestion: Suggestion,
   run_count: Int,
 }
@@ -79,6 +81,10 @@ Report is Shown {
     }
 
     if not @never_passed.is_empty() { lines.push("Never passed: {@never_passed.join(", ")}") }
+    if not @not_tried.is_empty() {
+      lines.push("Not tried after each test: {@not_tried.join(", ")}")
+    }
+
     match @suggestion {
       :safe(order) => lines.push("Safe order: {order.join(", ")}")
       :best_found(order, failing) => {

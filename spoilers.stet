@@ -14,6 +14,7 @@ import ./pairs
 import ./planner
 import ./reordering { Reordering }
 import ./report
+import ./tries { Tries }
 
 pub type Outcome = history.Outcome
 pub type Pairing = pairs.Pairing
@@ -27,10 +28,14 @@ pub type Suggestion = report.Suggestion
 // It takes at least two runs of an order to tell whether a test is flaky.
 pub type Repeats = Int where it >= 2
 
+pub type TryLimit = Int where it >= 0
+
 pub data Options {
   pairing: Pairing = :back_to_back,
   // How many times each of a dependency's two orders has to give the same result.
   repeats: Repeats = 5,
+  // How many of the tests that haven't passed are tried after each other test, earliest first.
+  try_limit: TryLimit = 10,
 }
 
 // Two tests were given the same name, so their results couldn't be told apart.
@@ -63,6 +68,7 @@ pub type Search {
   investigation: Investigation,
   // It's none until the search first needs one.
   reordering: Reordering?,
+  tries: Tries,
   // The order that the caller is to run next. It's none once the search has finished.
   proposal: List<Int>?,
 }
@@ -111,8 +117,9 @@ pub fn Search.new(tests: [Text], options: Options = Options {}) -> Search fails 
 
   runs = History.new()
   var investigation = Investigation.new(tests.size), reordering: Reordering? = none
-  proposal = propose(options, runs, edit investigation, edit reordering)
-  Search { names: tests.list(), options, history: runs, investigation, reordering, proposal }
+  var tries = Tries.new()
+  proposal = propose(options, runs, edit investigation, edit reordering, edit tries)
+  Search { names: tests.list(), options, history: runs, investigation, reordering, tries, proposal }
 }
 
 // Returns the tests to run next, in order, or none once the search has finished. It returns the
@@ -151,7 +158,7 @@ pub fn Search.record(edit self, order: [Text], outcomes: [Outcome]) fails Record
   if order != names_of(@names, proposal) { fail :not_the_proposed_order }
   if outcomes.size != order.size { fail :wrong_outcome_count(order.size, outcomes.size) }
   @history.add(history.Run { order: proposal, outcomes: outcomes.list() })
-  @proposal = propose(@options, @history, edit @investigation, edit @reordering)
+  @proposal = propose(@options, @history, edit @investigation, edit @reordering, edit @tries)
 }
 
 // The opening orders come first, then those that explain a difference, then those that may let a
@@ -162,6 +169,7 @@ fn propose(
   past: History,
   edit investigation: Investigation,
   edit reordering: Reordering?,
+  edit tries: Tries,
 ) -> List<Int>? {
   proved require investigation.is_sound(past.runs)
   proved require every run in past.runs { is_order(run.order, investigation.findings.size) }
@@ -199,9 +207,12 @@ fn propose(
   if edit reordering is some(current) and current.advance(past) is some(order) { return order }
   if investigation.advance(past, options.repeats) is some(order) { return order }
   own = try past.runs.first()
-  if reordering is none and own.order.any(test => not past.has_passed(test)) {
+  if reordering is none and not past.never_passed(test_count).is_empty() {
     if reorder(own.order, past, edit reordering) is some(order) { return order }
   }
+
+  // These come second, so that a test which only needs a reordering doesn't count toward the limit.
+  if tries.advance(past, test_count, options.try_limit) is some(order) { return order }
 
   // There's no need for a plan if the caller's own order is safe.
   if past.avoidable_failures(own).is_empty() { return none }
@@ -245,7 +256,8 @@ pub fn Search.report(self) -> Report? {
   Report {
     dependencies: @dependencies(),
     flaky: @flaky_tests(),
-    never_passed: @never_passed(),
+    never_passed: names_of(@names, @history.never_passed(@names.size)),
+    not_tried: names_of(@names, @tries.untried(@history, @names.size)),
     suggestion: @suggestion(),
     run_count: @history.runs.size,
   }
@@ -288,15 +300,6 @@ fn Search.flaky_tests(self) -> List<Flaky> {
   claim @lists_flaky(result)
 
   List.filled_by(@names.size, test => test).filter_map(test => @flaky(test))
-}
-
-fn Search.never_passed(self) -> List<Text> {
-  claim @lists_never_passed(result)
-
-  tests = List.filled_by(@names.size, test => test)
-  prove tests == range_list(0, @names.size)
-  unseen = tests.filter(test => not @history.has_passed(test))
-  names_of(@names, unseen)
 }
 
 fn Search.suggestion(self) -> Suggestion {

@@ -15,5 +15,5 @@ check() {
 }
 
 check 1000 back_to_back 40 1988 1228
-check 1000 any_distance 30 1782 185
+check 1000 any_distance 32 1960 193
 check 5000 back_to_back 40 6109 5220

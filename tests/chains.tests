@@ -43,6 +43,13 @@ test "a chain of four is put in order, wherever it is among fifty tests" (seed: 
   expect report.never_passed.is_empty() and in_safe_order(report, names) == names
 }
 
+test "a chain doesn't use up the tries that a broken test needs" {
+  suite = chain(bystanders("t", 6).map(other => other.name), :stops).reversed()
+    + [named("broken", [:needs_set(-1)])]
+  report = search_suite(suite, Options { pairing: each(Pairing.all), try_limit: 1 })
+  expect report.never_passed == ["broken"] and report.not_tried.is_empty()
+}
+
 // Returns one of the arrangements of a suite. Each number below their count gives another.
 fn arrangement(suite: [Test], number: Size) -> List<Test> {
   var left = suite.list(), arranged = List<Test>(), digits = number
@@ -101,9 +108,9 @@ fn unrelated_trouble(edit rng: random.Rng) -> List<Test> {
 }
 
 // Shuffles a suite, and expects a safe order in which only the tests that are called broken fail.
-fn check_put_in_order(take suite: List<Test>, pairing: Pairing, edit rng: random.Rng) {
+fn check_put_in_order(take suite: List<Test>, options: Options, edit rng: random.Rng) {
   rng.shuffle(edit suite)
-  report = search_suite(suite, Options { pairing, repeats: 2 })
+  report = search_suite(suite, options)
   expect report.never_passed
     == suite.map(other => other.name).filter(name => name.starts_with("broken"))
   :safe(order) = report.suggestion else panic("no safe order was found")
@@ -116,10 +123,12 @@ test "tests that only provide setup and need it get an order that passes them al
   seed: u64,
   size: SuiteSize,
   pairing: Pairing,
+  has_tries: Bool,
 ) {
   set_time_limit(120s)
   var rng = random.new(seed)
   suite = working_suite(size, edit rng)
-  check_put_in_order(suite, pairing, edit rng)
-  check_put_in_order(suite + unrelated_trouble(edit rng), pairing, edit rng)
+  options = Options { pairing, repeats: 2, try_limit: if has_tries { 10 } else { 0 } }
+  check_put_in_order(suite, options, edit rng)
+  check_put_in_order(suite + unrelated_trouble(edit rng), options, edit rng)
 }

@@ -7,6 +7,7 @@ type TestCount = Int where 0 <= it <= 7
 type LargerCount = Int where 8 <= it <= 40
 type FlagCount = Int where 2 <= it <= 12
 type Repeats = Int where 2 <= it <= 4
+type SmallLimit = Int where 0 <= it <= 10
 
 fn random_step(edit rng: random.Rng, flag_count: Size = 3) -> Step {
   flag = rng.below(flag_count)
@@ -45,9 +46,10 @@ test "the rules hold for larger tangled suites" (
   flag_count: FlagCount,
   pairing: Pairing,
   repeats: Repeats,
+  try_limit: SmallLimit,
 ) {
   set_time_limit(120s)
-  search_tangled_suite(seed, size, flag_count, Options { pairing, repeats })
+  search_tangled_suite(seed, size, flag_count, Options { pairing, repeats, try_limit })
 }
 
 // The others that take this step, sorted.

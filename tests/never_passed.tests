@@ -1,7 +1,7 @@
 // Tests that fail in all the opening orders, and are then tried after each other test.
 import random
-import spoilers { Options, Pairing }
-import ./suites { Test, bystanders, culprits, named, search_suite }
+import spoilers { Options, Pairing, Report, TryLimit }
+import ./suites { Test, bystanders, checked_search, culprits, named, run_suite, search_suite }
 
 // No opening order of these four runs `profile` after `login` and before `dirty`.
 fn suite_with_hidden_setup() -> List<Test> {
@@ -22,6 +22,22 @@ test "a test whose setup is spoiled in every opening order has both named" {
   expect order.filter(name => name != "a") == ["login", "profile", "dirty"]
 }
 
+test "a search of just such a test and its setup finds the dependency" {
+  suite =
+    suite_with_hidden_setup().filter(other => other.name == "login" or other.name == "profile")
+  report = search_suite(suite)
+  expect culprits(report, "profile", :setup) == ["login"] and report.never_passed.is_empty()
+}
+
+test "once one order lets that test pass, its setup and what spoils it are both named" {
+  var suite = suite_with_hidden_setup()
+  suite.swap(1, 2)
+  report = search_suite(suite, Options { pairing: each(Pairing.all) })
+  expect culprits(report, "profile", :setup) == ["login"]
+  expect culprits(report, "profile", :setup_spoiler) == ["dirty"]
+  expect report.suggestion == :safe(["login", "profile", "dirty", "a"])
+}
+
 type SpoilerCount = Int where 1 <= it <= 8
 
 test "however many spoilers it has among fifty tests, a test's setup is found" (
@@ -40,4 +56,65 @@ test "however many spoilers it has among fifty tests, a test's setup is found" (
   expect culprits(report, "profile", :setup) == ["login"]
   expect culprits(report, "profile", :setup_spoiler) == spoiling.map(other => other.name)
   expect report.never_passed.is_empty() and report.suggestion is :safe(_)
+}
+
+fn broken(name: Str) -> Test { named(name, [:needs_set(-1)]) }
+
+// Returns the report, and each order of two tests that was proposed, as in "a broken".
+fn search_with_pairs(suite: [Test], options: Options) -> (Report, List<Text>) {
+  var rng = random.new(1), pairs = List<Text>()
+  report = checked_search(suite.map(other => other.name), options, order => {
+    if order.size == 2 { pairs.push(order.join(" ")) }
+    run_suite(suite, order, edit rng)
+  })
+
+  (report, pairs)
+}
+
+test "a broken test is tried after each other one" {
+  (report, pairs) = search_with_pairs([named("a"), broken("broken"), named("b")], Options {
+    pairing: each(Pairing.all),
+  })
+
+  expect pairs == ["a broken", "b broken"]
+  expect "{report}" == """
+    No dependencies were found.
+    Never passed: broken
+    Safe order: a, broken, b
+    """
+}
+
+test "with a limit of 0 it isn't, and the report says so" {
+  (report, pairs) = search_with_pairs([named("a"), broken("broken"), named("b")], Options {
+    pairing: each(Pairing.all),
+    try_limit: 0,
+  })
+
+  expect pairs.is_empty()
+  expect "{report}" == """
+    No dependencies were found.
+    Never passed: broken
+    Not tried after each test: broken
+    Safe order: a, broken, b
+    """
+}
+
+expect TryLimit.of(-1) is none
+
+test "a suite that's broken throughout doesn't cost a run for every pair" {
+  set_time_limit(120s)
+  suite = List.filled_by(200, number => broken("t{number}"))
+  names = suite.map(other => other.name)
+  report = search_suite(suite, Options { pairing: each(Pairing.all) })
+  expect report.never_passed == names and report.not_tried == names[10..]
+  expect report.run_count <= 2500
+}
+
+test "the tries stop once a test passes, and it still counts toward the limit" {
+  suite = suite_with_hidden_setup() + [broken("x"), broken("y")]
+  (report, pairs) = search_with_pairs(suite, Options { pairing: :any_distance, try_limit: 1 })
+  expect pairs.all(pair => pair == "login profile")
+  expect report.never_passed == ["x", "y"]
+  expect "{report}".contains("\nNever passed: x, y\nNot tried after each test: x, y\n")
+  expect search_suite(suite, Options { pairing: :any_distance, try_limit: 2 }).not_tried == ["y"]
 }

@@ -75,7 +75,7 @@ pub fn checked_search(names: [Text], options: Options, run: fn([Text]) -> List<O
   check_nothing_dropped(report, runs, names)
   check_cancelers_are_named(report, runs)
   check_suggestion(report, runs, names)
-  check_never_passed(report, runs, names)
+  check_never_passed(report, runs, names, options)
   report
 }
 
@@ -225,11 +225,23 @@ fn check_cancelers_are_named(report: Report, runs: [Run]) {
 }
 
 // No test is given up on until it has failed after each other test, in an order of just those two.
-fn check_never_passed(report: Report, runs: [Run], names: [Text]) {
+// The limit only lets off the latest ones, and the report lists those.
+fn check_never_passed(report: Report, runs: [Run], names: [Text], options: Options) {
   expect report.never_passed == names.filter(name => not was_seen(runs, name, :passed))
   pairs = Set.of(runs.filter(run => run.order.size == 2).map(run => run.order))
-  for name in report.never_passed {
+  expect report.never_passed.ends_with(report.not_tried)
+  tried = report.never_passed[..report.never_passed.size - report.not_tried.size]
+  for name in tried {
     expect names.all(other => other == name or pairs.has([other, name]))
+  }
+
+  expect tried.size <= options.try_limit
+
+  // Only a test that fails alone can have used up the limit.
+  if report.not_tried.first() is some(first) {
+    earlier = names[..(names.find(first) else panic("no test is named {first}"))]
+    expect options.try_limit
+      <= earlier.count(name => runs.any(run => run.order[0] == name and run.outcomes[0] == :failed))
   }
 }
 
