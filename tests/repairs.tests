@@ -1,0 +1,36 @@
+// Tests that repair what a setup spoiler did.
+import spoilers { Options, Pairing }
+import ./suites { culprits, named, search_suite }
+
+const login = named("login", [:sets(0)])
+const relogin = named("relogin", [:sets(0)])
+const logout = named("logout", [:clears(0)])
+const dirty = named("dirty", [:sets(1)])
+const tidy = named("tidy", [:clears(1)])
+const profile = named("profile", [:needs_set(0), :needs_clear(1)])
+
+test "a test that keeps the caller's own order working is named as a cleaner" {
+  report = search_suite([login, dirty, tidy, profile])
+  expect "{report}".lines().filter(line => not line.starts_with(" ")).join("\n") == """
+    Missing setup: profile fails alone, and passes after login
+    Spoiled setup: dirty undoes what login does for profile
+    Cleaner: tidy hides what login + dirty does to profile
+    Safe order: login, dirty, tidy, profile
+    """
+  cleaner = report.dependencies[2]
+  expect cleaner.cancels == ["login", "dirty"]
+  expect cleaner.passing.order == ["login", "dirty", "tidy", "profile"]
+  expect cleaner.failing.order == ["login", "dirty", "profile"]
+}
+
+test "a repair is named even if no opening order shows it" {
+  report = search_suite([login, dirty, profile, tidy], Options { pairing: each(Pairing.all) })
+  expect culprits(report, "profile", :cleaner) == ["tidy"]
+}
+
+test "a test that's a setup by itself stays just that" {
+  report = search_suite([login, logout, relogin, profile])
+  expect culprits(report, "profile", :setup) == ["login", "relogin"]
+  expect culprits(report, "profile", :setup_spoiler) == ["logout"]
+  expect report.dependencies.size == 3
+}
