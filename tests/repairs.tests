@@ -1,6 +1,6 @@
 // Tests that repair what a setup spoiler did.
 import spoilers { Options, Pairing }
-import ./suites { culprits, named, search_suite }
+import ./suites { Test, culprits, named, search_suite }
 
 const login = named("login", [:sets(0)])
 const relogin = named("relogin", [:sets(0)])
@@ -33,4 +33,38 @@ test "a test that's a setup by itself stays just that" {
   expect culprits(report, "profile", :setup) == ["login", "relogin"]
   expect culprits(report, "profile", :setup_spoiler) == ["logout"]
   expect report.dependencies.size == 3
+}
+
+type Part = bystander | logs_in | logs_out | dirties | tidies
+type Parts = List<Part> where it.size <= 12
+
+fn playing(part: Part, name: Str) -> Test {
+  match part {
+    :bystander => named(name)
+    :logs_in => named(name, login.steps)
+    :logs_out => named(name, logout.steps)
+    :dirties => named(name, dirty.steps)
+    :tidies => named(name, tidy.steps)
+  }
+}
+
+fn names_playing(suite: [Test], model: Test) -> List<Text> {
+  suite.filter(other => other.steps == model.steps).map(other => other.name).sorted()
+}
+
+// `dirty` comes after every test that tidies, since otherwise it might not be seen at all.
+test "each test that sets up, spoils or repairs is named as that, and no other" (
+  parts: Parts,
+  login_at: u8,
+  profile_at: u8,
+  pairing: Pairing,
+) {
+  var suite = List.filled_by(parts.size, number => playing(parts[number], "t{number}")) + [dirty]
+  suite.insert(Int(login_at) % (suite.size + 1), login)
+  suite.insert(Int(profile_at) % (suite.size + 1), profile)
+  report = search_suite(suite, Options { pairing, repeats: 2 })
+  expect culprits(report, "profile", :setup) == names_playing(suite, login)
+  expect culprits(report, "profile", :setup_spoiler)
+    == (names_playing(suite, logout) + names_playing(suite, dirty)).sorted()
+  expect culprits(report, "profile", :cleaner) == names_playing(suite, tidy)
 }

@@ -74,6 +74,7 @@ pub fn checked_search(names: [Text], options: Options, run: fn([Text]) -> List<O
   check_groups(report, runs)
   check_nothing_dropped(report, runs, names)
   check_cancelers_are_named(report, runs)
+  check_repairs(report, runs)
   check_suggestion(report, runs, names)
   check_never_passed(report, runs, names, options)
   report
@@ -167,8 +168,17 @@ fn check_each_culprit_is_needed(report: Report, runs: [Run]) {
 
 fn is_cause(found: Dependency) -> Bool { found.role is :polluter | :setup }
 
-// A cleaner cancels a polluter that's in the report too, and a spoiler cancels a setup. Nobody is
-// named twice as a cause for the same test, or twice as canceling one.
+// The tests that ran ahead of the affected one, with the culprits among them.
+fn earlier_tests(found: Dependency) -> List<Text> {
+  up_to(run_with_culprits(found), found.test).list()
+}
+
+fn has_in_order(names: [Text], group: [Text]) -> Bool {
+  names.filter(name => group.has(name)) == group
+}
+
+// A cleaner cancels a polluter or a spoiled setup that's in the report too, and a spoiler cancels a
+// setup. Nobody is named twice in one role for the same test.
 fn check_groups(report: Report, runs: [Run]) {
   var blamed = Set<(Text, Role, Text)>()
   for found in report.dependencies {
@@ -177,14 +187,21 @@ fn check_groups(report: Report, runs: [Run]) {
       blamed.add((found.test, found.role, culprit))
     }
 
-    passes_alone = found.role is :polluter | :cleaner
-    expect runs.all(
-      run => run.order[0] != found.test or (run.outcomes[0] == :passed) == passes_alone
-    )
-    expect is_cause(found)
-      or report.dependencies.any(
-        cause => is_cause(cause) and cause.test == found.test and cause.culprits == found.cancels
-      )
+    passes_alone = runs.any(run => run.order[0] == found.test and run.outcomes[0] == :passed)
+    canceled_role: Role = match found.role {
+      :polluter | :setup => {
+        expect passes_alone == (found.role == :polluter)
+        continue
+      }
+      :cleaner => if passes_alone { :polluter } else { :setup_spoiler }
+      :setup_spoiler => :setup
+    }
+
+    expect report.dependencies.any(other => {
+      other.test == found.test
+        and other.role == canceled_role
+        and earlier_tests(other) == found.cancels
+    })
   }
 }
 
@@ -210,15 +227,38 @@ fn check_nothing_dropped(report: Report, runs: [Run], names: [Text]) {
 // too.
 fn check_cancelers_are_named(report: Report, runs: [Run]) {
   for cause in report.dependencies.filter(is_cause) {
-    cancelers =
-      report.dependencies.filter(found => found.test == cause.test and not is_cause(found))
+    role: Role = if cause.role == :polluter { :cleaner } else { :setup_spoiler }
+    cancelers = report.dependencies.filter(found => found.test == cause.test and found.role == role)
     blamed = Set.of(cancelers.flat_map(found => found.culprits))
     alone: Outcome = if cause.role == :polluter { :passed } else { :failed }
     for run in runs {
       if run.outcome_of(cause.test) != alone { continue }
       earlier = up_to(run, cause.test)
-      if earlier.filter(name => cause.culprits.has(name)) == cause.culprits {
-        expect earlier.any(name => blamed.has(name))
+      if has_in_order(earlier, cause.culprits) { expect earlier.any(name => blamed.has(name)) }
+    }
+  }
+}
+
+// Wherever a test passed although its setup had been spoiled, another test that's named as its
+// setup or cleaner had run too. No such cleaner is a setup by itself.
+fn check_repairs(report: Report, runs: [Run]) {
+  for spoiler in report.dependencies.filter(found => found.role == :setup_spoiler) {
+    helpers = report.dependencies.filter(
+      found => found.test == spoiler.test and found.role is :setup | :cleaner
+    )
+    spoiled = earlier_tests(spoiler)
+    others = Set.of(helpers.flat_map(found => found.culprits).filter(name => not spoiled.has(name)))
+    for run in runs {
+      if run.outcome_of(spoiler.test) != :passed { continue }
+      earlier = up_to(run, spoiler.test)
+      if has_in_order(earlier, spoiled) { expect earlier.any(name => others.has(name)) }
+    }
+
+    for cleaner in helpers.filter(found => found.role == :cleaner and found.cancels == spoiled) {
+      for group in [cleaner.culprits] + cleaner.culprits.map(name => List.filled(1, name)) {
+        expect runs.any(
+          run => run.order == group + [spoiler.test] and run.outcomes.last() == :failed
+        )
       }
     }
   }
