@@ -2,7 +2,6 @@
 
 ## Open questions about the spec
 - **Does "narrows any difference" mean every run's?** It's taken not to: a result is passed over once a test that's named for it ran earlier, so a second group that shares a test with the first, or a culprit that only showed alongside another, can go unnamed. Narrowing those too could cost a narrowing for each opening order and affected test, and would report a leak that any ten tests can cause many times over.
-- **Is a test that repairs spoiled setup one that "repairs the damage"?** Only those that hide a polluter are named. The others would need a fifth role, or a cleaner whose `cancels` holds both a setup and its spoiler.
 - **Does "each pair in both orders" mean back to back?** By default it's taken to, because a cleaner that runs between a polluter and its victim would hide the problem. That costs about one run of the suite for each test, so an option asks only for the looser meaning.
 - **Is an order "identical" if only the later tests differ?** It's taken to be, since the spec only blames earlier tests. So a test that's changed by one which is merely loaded, and runs later, is called flaky.
 - **Can a flaky test be blamed?** It blames nobody, but it's still named if it reliably changes another test's result.
@@ -16,13 +15,14 @@
 6. An order that's called safe has all my tests, and I saw it work. Only flaky tests, and those that I never saw pass, may have failed in it, and the report lists them all.
 7. Where my tests only provide setup and need it, and some order passes them all, I get such an order.
 8. No test is listed as never passed until I've seen it fail after each other test alone, unless the report says that it wasn't tried.
+9. A cleaner of spoiled setup comes with two runs that I really reported, which differ only by it, and in which the affected test had different results.
 
 ## Other rules that a user would notice
 - A test's result when it's first in a run counts as its result alone.
 - Only a test that has shown two results is rerun, so a flaky test that never happened to vary isn't reported.
-- A cleaner or a setup spoiler is named once for each affected test, with the first cause that it was seen to cancel.
+- A cleaner or a setup spoiler is named once for each affected test, with the first cause, or spoiled setup, that it was seen to cancel.
 - Where tests only have an effect together, the groups that are named for one test in one role don't overlap. So a leak that any ten tests can cause is reported as a few groups of ten. A test can be named in two roles, though, as a cleaner and as a polluter of the same test.
-- A planned order puts victims before their polluters, and only relies on a cleaner where that can't be done.
+- A planned order puts victims before their polluters, and only relies on a cleaner where that can't be done. It never relies on a cleaner of spoiled setup.
 - If a test has never passed, or a plan leaves one without its setup, the whole suite is run again with such tests at the end, for as long as that can help. So one broken test can cost a run or two of the suite.
 - A test counts toward `try_limit` once its tries begin, even if one of them lets it pass. They begin after the suite has been reordered, so a plain chain of setup uses none of the limit.
 - Of equally good orders, the caller's own is suggested, and otherwise the one that was run last.

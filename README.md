@@ -59,7 +59,7 @@ It prints as text, and has these fields:
 |-|-|
 | `:polluter` | The test passes alone, and fails after them. |
 | `:setup` | The test fails alone, and passes after them. |
-| `:cleaner` | They hide the harm of the polluter in `cancels`, by running after it, by getting in first, or by coming between its tests. |
+| `:cleaner` | They hide the harm of the polluter in `cancels`, by running after it, by getting in first, or by coming between its tests. Or they repair spoiled setup, and then `cancels` has both the setup and its spoiler, in the order that they ran. A test that's a setup by itself stays just that. |
 | `:setup_spoiler` | They undo the setup in `cancels`. |
 
 Where your tests only provide setup and need it, and some order passes them all, you get such an order. That holds with either pairing, for a chain of any length, and whether or not a failing test still provides its setup. An unrelated polluter and its victim don't get in the way, and nor does a broken test that touches nothing.
@@ -69,8 +69,8 @@ bench/main.stet searches a pretend suite. These are for 1,000 tests, of which 20
 
 | Pairing | Runs | As long as running the suite | Dependencies found |
 |-|-|-|-|
-| `:back_to_back` | 1,988 | 1,228 times | 40 of 40 |
-| `:any_distance` | 1,960 | 193 times | 32 of 40 |
+| `:back_to_back` | 2,028 | 1,268 times | 40 of 40 |
+| `:any_distance` | 2,000 | 233 times | 32 of 40 |
 
 The search keeps every run, at about 12 bytes for each result. For 5,000 tests back to back, it took under 4 seconds of its own and about 310 MB.
 
@@ -79,7 +79,7 @@ In a large suite, each dependency takes about 15 to 35 runs, and each affected t
 - **A test that never passed isn't always broken.** It has failed after each other test alone, unless it's in `not_tried`. But one that needs two tests together, and also has a spoiler, can pass in none of the orders that are tried. So read `never_passed` before you trust a safe order. If you know an order in which it passes, give that as your own.
 - A problem that takes several tests together is only found if some order happens to show it.
 - Where a test depends on several pieces of state, one culprit can hide another. A result isn't looked into if a test that's already named for that result ran before it, even as one of a group. So of `cache_on + edit` and `cache_on + delete`, only one is named. Search again after you fix the first.
-- A test that repairs what a setup spoiler did isn't named, unless it's a setup by itself.
+- A repair of spoiled setup is looked for among the tests that have no role yet for the affected test, all at once. So it can be missed if others undo it, or if it only works along with a second setup.
 - A flaky test can pass for a dependent one by luck. One that fails half the time did so in 1 of 2,000 small searches, and more `repeats` make that rarer.
 - Where setup is also undone, or tests pollute each other, a safe order can exist and not be found. A plan puts each test after its setup, and before its polluters and setup spoilers. Where those rules go round in a circle, as they do if a spoiler has to run before the setup, it only tries moving one test at a time, with its setup or a cleaner, and moving the tests that lacked setup to the end.
 

@@ -19,10 +19,11 @@ fn is_expected_to_fail(findings: [Finding], positions: [Int]) -> Bool {
   first = findings.first() else return false
 
   // Each canceler was only tried with one cause. It's taken to work on the others too, from the
-  // same side. One that's mixed in with its cause has no side, and is left out of the guess.
+  // same side. One that's mixed in with its cause has no side, and is left out of the guess. So is
+  // a repair.
   var canceled_before = 0, canceled_after = positions.size
   for finding in findings {
-    if finding.is_cause() { continue }
+    if not finding.is_canceler() { continue }
     span = span_of(finding, positions) else continue
     if finding.trial.earlier.starts_with(finding.trial.cause) {
       canceled_before = max(canceled_before, span.first)

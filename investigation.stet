@@ -88,6 +88,13 @@ pub fn Investigation.advance(edit self, history: History, repeats: Int) -> List<
         if narrowing.advance(history, repeats) is some(order) { return order }
         finding = narrowing.finding
 
+        // A test that's a setup by itself is named as that, and not as a repair.
+        if finding.is_repair() and possible_setup(finding.trial, history) is some(trial) {
+          if history.find(trial.order_with()) is none { return trial.order_with() }
+          @stage = :trying(trial, 0)
+          continue
+        }
+
         // Each finding names a new culprit, so there's only room for so many.
         proof has_suspects(finding, history)
         proof findings_are_limited(@findings[finding.trial.test] + [finding], @findings.size)
@@ -97,6 +104,18 @@ pub fn Investigation.advance(edit self, history: History, repeats: Int) -> List<
       }
     }
   }
+}
+
+// Returns a trial of one of a repair's suspects by itself, or of them all, unless each of those has
+// been seen to make no difference.
+fn possible_setup(repair: Trial, history: History) -> Trial? {
+  groups = repair.suspects.map(suspect => List.filled(1, suspect)) + [repair.suspects]
+  group = try groups.first_where(group => {
+    place = history.find(group + [repair.test]) else return true
+    history.last_outcome(place) != history.outcome_alone(repair.test)
+  })
+
+  Trial.new(group, repair.test)
 }
 
 // The findings for each test. A flaky test has none, even if it had some before it was seen to
@@ -129,9 +148,9 @@ fn Investigation.follow_up_stage(self, test: Int, number: Size) -> Stage {
 }
 
 // Once a test has a cause, all the tests that haven't been named for it are tried together: by
-// themselves, for another cause, and then on each side of each cause, for one that cancels it.
-// These trials start over after each finding, since the test that's now left out may have hidden
-// another.
+// themselves, for another cause, then on each side of each cause, for one that cancels it, and then
+// around each setup spoiler, for a repair. These trials start over after each finding, since the
+// test that's now left out may have hidden another.
 fn Investigation.follow_up(self, test: Int, number: Size) -> Trial? {
   proved require 0 <= test < @findings.size
   proved require every finding in @findings[test] {
@@ -147,12 +166,38 @@ fn Investigation.follow_up(self, test: Int, number: Size) -> Trial? {
   if number == 0 { return Trial.new(suspects, test) }
   if number == 1 { return Trial.new(suspects.reversed(), test) }
   causes = @findings[test].filter(finding => finding.is_cause())
-  cause = (try causes.get(number / 2 - 1)).trial.suspects
+  if number >= 2 + 2 * causes.size {
+    return follow_up_for_repair(@findings[test], suspects, number - 2 - 2 * causes.size)
+  }
+
+  cause = causes[number / 2 - 1].trial.suspects
   proof sides_come_apart(cause, suspects)
   proof suspects_fit(causes[number / 2 - 1].trial, @findings.size)
   earlier = if number % 2 == 0 { cause + suspects } else { suspects + cause }
   prove is_order(earlier + [test], @findings.size)
   Trial.new(earlier, test, cause)
+}
+
+// Where the suspects go among a setup and its spoiler. They're also tried backward, in case one of
+// them undoes another's repair.
+type Placing = after_spoiler | after_spoiler_backward | before_spoiler | first | last
+
+fn follow_up_for_repair(found: [Finding], suspects: [Int], number: Size) -> Trial? {
+  spoilers = found.filter(finding => finding.is_spoiler())
+  spoiler = (try spoilers.get(number / Placing.all.size)).trial
+  placing = Placing.all[number % Placing.all.size]
+  spoiled = spoiler.earlier
+  at = match placing {
+    :after_spoiler | :after_spoiler_backward => 1
+      + (spoiled.find_last_where(test => spoiler.suspects.has(test)) else panic("it has culprits"))
+    :before_spoiler =>
+      spoiled.find_where(test => spoiler.suspects.has(test)) else panic("it has culprits")
+    :first => 0
+    :last => spoiled.size
+  }
+
+  placed = if placing == :after_spoiler_backward { suspects.reversed() } else { suspects.list() }
+  Trial.new(spoiled[..at] + placed + spoiled[at..], spoiler.test, spoiled, is_spoiled: true)
 }
 
 // The other tests of the suite that aren't culprits in any of a test's findings.
@@ -246,6 +291,7 @@ fn Investigation.trial_for_result(
     trial_for_canceler(@findings[test], run.order[..at], ran_at, test)
   } else {
     trial_for_cause(@findings[test], run.order[..at], ran_at, test)
+      else trial_for_repair(@findings[test], run.order[..at], ran_at, test)
   }
 
   prove every cause in @findings[test] {
@@ -287,15 +333,33 @@ fn trial_for_canceler(found: [Finding], earlier: [Int], ran_at: [Int?], test: In
       and any finding in found { finding.is_cause() and finding.trial.suspects == trial.cause }
   }
 
-  if found.any(finding => not finding.is_cause() and has_any_run(finding, ran_at)) { return none }
+  if found.any(finding => finding.is_canceler() and has_any_run(finding, ran_at)) { return none }
   prove every finding in found {
     rise(ran_at, finding.trial.suspects) == has_in_order(earlier, finding.trial.suspects)
   } by {
     rising_is_in_order(ran_at, earlier, finding.trial.suspects, earlier.size)
   }
 
-  cause = try found.first_where(finding => finding.is_cause() and have_all_run(finding, ran_at))
+  cause = try found.first_where(
+    finding => finding.is_cause() and have_all_run(finding.trial.suspects, ran_at)
+  )
   Trial.new(earlier, test, cause.trial.suspects)
+}
+
+// A test didn't do as it does alone. That also needs a trial if one of its setups had been spoiled,
+// and no other test that's known as a setup or a repair had run.
+fn trial_for_repair(found: [Finding], earlier: [Int], ran_at: [Int?], test: Int) -> Trial? {
+  if not found.any(finding => finding.is_spoiler()) { return none }
+  helpers = found
+    .flat_map(finding => if finding.is_canceler() { List<Int>() } else { finding.trial.suspects })
+    .filter(helper => ran_at[helper] is not none)
+  spoiler = try found.first_where(finding => {
+    finding.is_spoiler()
+      and have_all_run(finding.trial.earlier, ran_at)
+      and helpers.all(helper => finding.trial.earlier.has(helper))
+  })
+
+  Trial.new(earlier, test, spoiler.trial.earlier, is_spoiled: true)
 }
 
 fn has_any_run(finding: Finding, ran_at: [Int?]) -> Bool {
@@ -306,10 +370,9 @@ fn has_any_run(finding: Finding, ran_at: [Int?]) -> Bool {
 }
 
 // The culprits only count if they ran in the order that's known to have an effect.
-fn have_all_run(finding: Finding, ran_at: [Int?]) -> Bool {
-  claim result == rise(ran_at, finding.trial.suspects)
+fn have_all_run(culprits: [Int], ran_at: [Int?]) -> Bool {
+  claim result == rise(ran_at, culprits)
 
-  culprits = finding.trial.suspects
   var last = -1
   for done, culprit in culprits {
     invariant last == if done == 0 { -1 } else { position_of(ran_at, culprits[done - 1]) }
@@ -415,7 +478,8 @@ pub spec fn lacks_canceler(found: [Finding], earlier: [Int]) -> Bool {
     finding.is_cause() and has_in_order(earlier, finding.trial.suspects)
   })
     and every finding in found {
-      finding.is_cause() or every culprit in finding.trial.suspects { not earlier.has(culprit) }
+      not finding.is_canceler()
+        or every culprit in finding.trial.suspects { not earlier.has(culprit) }
     }
 }
 
@@ -463,8 +527,9 @@ spec fn are_apart(found: [Finding]) -> Bool {
 
 spec fn is_new(trial: Trial, found: [Finding]) -> Bool {
   every finding in found {
-    finding.is_cause() != trial.is_for_cause()
-      or every suspect in trial.suspects { not finding.trial.suspects.has(suspect) }
+    if finding.trial.kind() == trial.kind() or (finding.is_cause() and trial.kind() == :repair) {
+      every suspect in trial.suspects { not finding.trial.suspects.has(suspect) }
+    }
   }
 }
 

@@ -3,14 +3,28 @@ import ./history { History, Outcome, Run, is_order, times_in }
 
 // An experiment on a test: does it matter whether the suspects run? Either way, the cause does, if
 // there is one. `earlier` has the tests of both, in the order that they run in.
-pub data Trial { earlier: List<Int>, suspects: List<Int>, cause: List<Int>, test: Int }
+pub data Trial {
+  earlier: List<Int>,
+  suspects: List<Int>,
+  cause: List<Int>,
+  test: Int,
+  // Whether `cause` is a setup along with its spoiler.
+  is_spoiled: Bool,
+}
+
+// What a trial's suspects do, if they matter.
+pub type Kind =
+  | cause     // They change the test's result by themselves.
+  | canceler  // They take away the effect of a cause.
+  | repair    // They bring back the effect of a setup that was spoiled.
 
 // The suspects are the earlier tests that aren't part of the cause.
-pub fn Trial.new(earlier: [Int], test: Int, cause: [Int] = []) -> Trial {
+pub fn Trial.new(earlier: [Int], test: Int, cause: [Int] = [], is_spoiled: Bool = false) -> Trial {
   claim result.earlier == earlier and result.cause == cause and result.test == test
-  claim result.suspects == all_but(earlier, cause)
+  claim result.suspects == all_but(earlier, cause) and result.is_spoiled == is_spoiled
 
-  Trial { earlier: earlier.list(), suspects: leave_out(earlier, cause), cause: cause.list(), test }
+  suspects = leave_out(earlier, cause)
+  Trial { earlier: earlier.list(), suspects, cause: cause.list(), test, is_spoiled }
 }
 
 pub fn Trial.order_with(self) -> List<Int> {
@@ -25,7 +39,9 @@ pub fn Trial.order_without(self) -> List<Int> {
   @cause + [@test]
 }
 
-pub fn Trial.is_for_cause(self) -> Bool { @cause.is_empty() }
+pub fn Trial.kind(self) -> Kind {
+  if @cause.is_empty() { :cause } else if @is_spoiled { :repair } else { :canceler }
+}
 
 fn leave_out(tests: [Int], unwanted: [Int]) -> List<Int> {
   claim result == all_but(tests, unwanted)
@@ -38,9 +54,13 @@ fn leave_out(tests: [Int], unwanted: [Int]) -> List<Int> {
 // `outcome` is how the test did with the suspects.
 pub data Finding { trial: Trial, outcome: Outcome, run_with: Size, run_without: Size }
 
-// A cause changes the test's result by itself. Any other finding cancels the cause that ran with
-// it.
-pub fn Finding.is_cause(self) -> Bool { @trial.is_for_cause() }
+pub fn Finding.is_cause(self) -> Bool { @trial.kind() == :cause }
+
+pub fn Finding.is_canceler(self) -> Bool { @trial.kind() == :canceler }
+
+pub fn Finding.is_repair(self) -> Bool { @trial.kind() == :repair }
+
+pub fn Finding.is_spoiler(self) -> Bool { @is_canceler() and @outcome == :failed }
 
 // It goes through the suspects in passes, and drops each chunk of them that the difference survives
 // without. Each pass halves the chunks, so one culprit among n takes about 1.5 log2(n) runs.
@@ -87,9 +107,9 @@ pub fn Narrowing.advance(edit self, history: History, repeats: Int) -> List<Int>
 
     // Each step drops a suspect or moves past one, which it couldn't if there were none.
     proof has_suspects(@finding, history)
-    Trial { earlier, suspects, cause, test } = @finding.trial
+    Trial { earlier, suspects, cause, test, is_spoiled } = @finding.trial
     end = min(@at + @chunk_size, suspects.size)
-    smaller = Trial.new(leave_out(earlier, suspects[@at..end]), test, cause)
+    smaller = Trial.new(leave_out(earlier, suspects[@at..end]), test, cause, is_spoiled)
     proof dropping_suspects_fits(@finding.trial, smaller, @at, end)
     order = smaller.order_with()
     run_with = history.find(order) else return order
@@ -158,6 +178,7 @@ pub spec fn are_runnable(findings: [List<Finding>]) -> Bool {
 pub spec fn Trial.is_part_of(self, whole: Trial) -> Bool {
   @test == whole.test
     and @cause == whole.cause
+    and @is_spoiled == whole.is_spoiled
     and every suspect in @suspects { whole.suspects.has(suspect) }
 }
 
@@ -226,6 +247,7 @@ proof fn dropping_suspects_fits(trial: Trial, smaller: Trial, start: Int, end: I
   require smaller.earlier == all_but(trial.earlier, trial.suspects[start..end])
   require smaller.suspects == all_but(smaller.earlier, trial.cause)
   require smaller.cause == trial.cause, smaller.test == trial.test
+  require smaller.is_spoiled == trial.is_spoiled
   claim every test_count: Size {
     if trial.fits(test_count) { smaller.fits(test_count) }
   }

@@ -128,7 +128,9 @@ fn passing_blocks(findings: [List<Finding>], test: Int) -> List<List<Int>> {
 
   var blocks: List<List<Int>> = [[test]]
   for finding in findings[test] {
-    if finding.outcome == :passed { blocks.push(finding.trial.suspects + [test]) }
+    if finding.outcome == :passed and not finding.is_repair() {
+      blocks.push(finding.trial.suspects + [test])
+    }
   }
 
   blocks

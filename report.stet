@@ -18,7 +18,7 @@ pub data Flaky { test: Text, passing: Run, failing: Run }
 pub type Role =
   | polluter       // It passes alone, and fails after them.
   | setup          // It fails alone, and passes after them.
-  | cleaner        // A polluter would make it fail, but they hide that.
+  | cleaner        // A polluter or a setup spoiler would make it fail, but they hide that.
   | setup_spoiler  // Its setup would make it pass, but they spoil that.
 
 // The test had one result when the culprits ran before it, and the other when they didn't. The two
@@ -27,8 +27,8 @@ pub data Dependency {
   test: Text,
   role: Role,
   culprits: List<Text>,
-  // The polluter or setup that the culprits cancel, which is in both runs. It's empty for those two
-  // roles themselves.
+  // What the culprits cancel, which is in both runs: a polluter, a setup, or a setup and its
+  // spoiler in the order that they ran. It's empty for a polluter or a setup itself.
   cancels: List<Text>,
   passing: Run,
   failing: Run,

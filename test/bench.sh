@@ -14,6 +14,6 @@ check() {
   diff "$folder/expected" "$folder/printed"
 }
 
-check 1000 back_to_back 40 1988 1228
-check 1000 any_distance 32 1960 193
-check 5000 back_to_back 40 6109 5220
+check 1000 back_to_back 40 2028 1268
+check 1000 any_distance 32 2000 233
+check 5000 back_to_back 40 6149 5260

@@ -62,13 +62,14 @@ test "a polluter with a cleaner on each side can be hidden by another polluter" 
   expect culprits(search_suite(suite), "victim", :polluter) == ["messy"]
 }
 
-test "a test that repairs spoiled setup isn't named" {
+test "a repair that only works along with a second setup isn't named" {
   suite = [
     named("login", [:sets(0)]),
-    named("dirty", [:sets(1)]),
-    named("profile", [:needs_set(0), :needs_clear(1)]),
+    named("wreck", [:clears(0), :sets(1)]),
+    named("relogin", [:sets(0)]),
     named("tidy", [:clears(1)]),
+    named("profile", [:needs_set(0), :needs_clear(1)]),
   ]
 
-  expect search_suite(suite).dependencies.flat_map(found => found.culprits) == ["login", "dirty"]
+  expect search_suite(suite).dependencies.all(found => found.role != :cleaner)
 }

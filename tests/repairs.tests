@@ -1,6 +1,6 @@
 // Tests that repair what a setup spoiler did.
 import spoilers { Options, Pairing }
-import ./suites { Test, culprits, named, search_suite }
+import ./suites { Step, Test, checked_search, culprits, named, search_suite }
 
 const login = named("login", [:sets(0)])
 const relogin = named("relogin", [:sets(0)])
@@ -33,6 +33,55 @@ test "a test that's a setup by itself stays just that" {
   expect culprits(report, "profile", :setup) == ["login", "relogin"]
   expect culprits(report, "profile", :setup_spoiler) == ["logout"]
   expect report.dependencies.size == 3
+}
+
+test "a repair is found between a spoiler and the setup that it would spoil" {
+  picky_login = named("login", [:sets_unless(0, 1)])
+  suite = [tidy, named("profile", [:needs_set(0)]), dirty, picky_login]
+  [_, _, cleaner] = search_suite(suite, Options { pairing: :any_distance }).dependencies
+    else panic("expected three dependencies")
+  expect cleaner.cancels == ["dirty", "login"]
+  expect cleaner.passing.order == ["dirty", "tidy", "login", "profile"]
+}
+
+// The cleaners that are named for `profile` by the pairing whose opening orders show least.
+fn cleaners(suite: [Test]) -> List<Text> {
+  culprits(search_suite(suite, Options { pairing: :any_distance }), "profile", :cleaner)
+}
+
+test "a test that protects setup is a cleaner, whether it has to run before or after that" {
+  guard = named("guard", [each(Step.sets_unless(2, 0), Step.copies(0, 2))])
+  expect cleaners([login, named("dirty", [:sets_unless(1, 2)]), profile, guard]) == ["guard"]
+}
+
+test "a repair is named though other tests undo it, and those have no role" {
+  lasting = named("dirty", [:sets(1), :sets(2)])
+  (reload, refresh) = (named("reload", [:copies(2, 1)]), named("refresh", [:copies(2, 1)]))
+  suite = each(
+    [login, lasting, profile, tidy, reload].list(),
+    [refresh, login, lasting, tidy, profile, reload].list(),
+  )
+  report = search_suite(suite, Options { pairing: :any_distance })
+  expect report.dependencies.flat_map(found => found.culprits) == ["login", "dirty", "tidy"]
+}
+
+test "a setup that's first seen as a repair is named as a setup" {
+  names: List<Text> = ["login", "logout", "profile", "a", "relogin"]
+  report = checked_search(names, Options { pairing: :any_distance }, order => {
+    List.filled_by(order.size, at => {
+      earlier = order[..at]
+      is_logged_in = if earlier.has("login") {
+        earlier.has("relogin") or not earlier.has("logout")
+      } else {
+        earlier == ["relogin"]
+      }
+
+      if order[at] != "profile" or is_logged_in { :passed } else { :failed }
+    })
+  })
+
+  expect culprits(report, "profile", :setup) == ["login", "relogin"]
+  expect culprits(report, "profile", :cleaner).is_empty()
 }
 
 type Part = bystander | logs_in | logs_out | dirties | tidies
