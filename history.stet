@@ -256,6 +256,13 @@ pub proof fn History.is_steady_alone(self, test: Int) {
   claim not (did_alone(@runs, test, :passed) and did_alone(@runs, test, :failed))
 }
 
+// Nor has it had two results at the end of the same order.
+pub proof fn History.is_steady_last(self, a: Run, b: Run) {
+  require @runs.has(a), @runs.has(b), a.order == b.order
+  require a.order.last() is some(test) and not @flakes.has(test)
+  claim a.outcomes.last() == b.outcomes.last()
+}
+
 proof fn closest_are_enough(flakes: Map<Int, Flake>, runs: [Run], closest: [Size], run: Run) {
   require catalog.are_closest(closest, runs, run)
   require every later in 0..runs.size {

@@ -2,7 +2,8 @@
 // test at a time.
 import ./history { History, Outcome, Run, did_alone, has_led, is_order, times_in }
 import ./narrowing {
-  Finding, Narrowing, Trial, has_in_order, has_suspects, sides_come_apart, suspects_fit,
+  Finding, Narrowing, Trial, has_in_order, has_suspects, middle_comes_apart, sides_come_apart,
+  suspects_fit,
 }
 
 pub type Investigation {
@@ -109,13 +110,51 @@ pub fn Investigation.advance(edit self, history: History, repeats: Int) -> List<
 // Returns a trial of one of a repair's suspects by itself, or of them all, unless each of those has
 // been seen to make no difference.
 fn possible_setup(repair: Trial, history: History) -> Trial? {
-  groups = repair.suspects.map(suspect => List.filled(1, suspect)) + [repair.suspects]
-  group = try groups.first_where(group => {
-    place = history.find(group + [repair.test]) else return true
-    history.last_outcome(place) != history.outcome_alone(repair.test)
-  })
+  proved require has_led(history.runs, repair.test) and not history.is_flaky(repair.test)
+  claim never panics
+  claim if result is some(trial) {
+    trial.kind() == :cause
+      and trial.test == repair.test
+      and (every suspect in trial.suspects { repair.suspects.has(suspect) })
+      and (times_in(history.runs, trial.tests_with()) == 0 or will_differ(trial, history.runs))
+  }
 
-  Trial.new(group, repair.test)
+  claim every test_count: Size {
+    if repair.fits(test_count) and result is some(trial) { trial.fits(test_count) }
+  }
+
+  prove every test_count: Size {
+    if repair.fits(test_count) { is_order(repair.suspects + [repair.test], test_count) }
+  } by {
+    if repair.fits(test_count) { suspects_fit(repair, test_count) }
+  }
+
+  for suspect in repair.suspects {
+    if possible_cause([suspect], repair.test, history) is some(trial) { return trial }
+  }
+
+  possible_cause(repair.suspects, repair.test, history)
+}
+
+fn possible_cause(suspects: [Int], test: Int, history: History) -> Trial? {
+  proved require has_led(history.runs, test) and not history.is_flaky(test)
+  claim never panics
+  claim if result is some(trial) {
+    trial.kind() == :cause
+      and trial.test == test
+      and trial.earlier == suspects
+      and trial.suspects == suspects
+      and trial.is_whole()
+      and (times_in(history.runs, trial.tests_with()) == 0 or will_differ(trial, history.runs))
+  }
+
+  trial = Trial.new(suspects, test)
+  place = history.find(trial.order_with()) else return trial
+  alone = history.outcome_alone(test)
+  if history.last_outcome(place) == alone { return none }
+  prove did_after(history.runs, [], test, alone)
+  proof difference_shows_again(history, history.runs[place], suspects.size, trial)
+  trial
 }
 
 // The findings for each test. A flaky test has none, even if it had some before it was seen to
@@ -131,16 +170,14 @@ pub fn Investigation.steady_findings(self, history: History) -> List<List<Findin
 
 fn Investigation.follow_up_stage(self, test: Int, number: Size) -> Stage {
   proved require 0 <= test < @findings.size
-  proved require every finding in @findings[test] {
-    finding.trial.test == test and finding.trial.fits(@findings.size)
-  }
+    and are_runnable_for(@findings[test], test, @findings.size)
 
   claim result is :looking or (result is :trying(trial, _) and trial.fits(@findings.size))
   claim if result is :trying(trial, next) {
     trial.test == test
-      and is_new(trial, @findings[test])
+      and can_add(trial, @findings[test])
       and next == number + 1
-      and number < 2 * @findings[test].size + 2
+      and number < 7 * @findings[test].size + 2
   }
 
   trial = @follow_up(test, number) else return :looking
@@ -153,13 +190,11 @@ fn Investigation.follow_up_stage(self, test: Int, number: Size) -> Stage {
 // test that's now left out may have hidden another.
 fn Investigation.follow_up(self, test: Int, number: Size) -> Trial? {
   proved require 0 <= test < @findings.size
-  proved require every finding in @findings[test] {
-    finding.trial.test == test and finding.trial.fits(@findings.size)
-  }
+    and are_runnable_for(@findings[test], test, @findings.size)
 
   claim if result is some(trial) { trial.fits(@findings.size) }
   claim if result is some(trial) {
-    trial.test == test and is_new(trial, @findings[test]) and number < 2 * @findings[test].size + 2
+    trial.test == test and can_add(trial, @findings[test]) and number < 7 * @findings[test].size + 2
   }
 
   suspects = unnamed(@findings[test], test, @findings.size)
@@ -167,7 +202,7 @@ fn Investigation.follow_up(self, test: Int, number: Size) -> Trial? {
   if number == 1 { return Trial.new(suspects.reversed(), test) }
   causes = @findings[test].filter(finding => finding.is_cause())
   if number >= 2 + 2 * causes.size {
-    return follow_up_for_repair(@findings[test], suspects, number - 2 - 2 * causes.size)
+    return @follow_up_for_repair(test, suspects, number - 2 - 2 * causes.size)
   }
 
   cause = causes[number / 2 - 1].trial.suspects
@@ -182,22 +217,51 @@ fn Investigation.follow_up(self, test: Int, number: Size) -> Trial? {
 // them undoes another's repair.
 type Placing = after_spoiler | after_spoiler_backward | before_spoiler | first | last
 
-fn follow_up_for_repair(found: [Finding], suspects: [Int], number: Size) -> Trial? {
-  spoilers = found.filter(finding => finding.is_spoiler())
-  spoiler = (try spoilers.get(number / Placing.all.size)).trial
-  placing = Placing.all[number % Placing.all.size]
-  spoiled = spoiler.earlier
-  at = match placing {
-    :after_spoiler | :after_spoiler_backward => 1
-      + (spoiled.find_last_where(test => spoiler.suspects.has(test)) else panic("it has culprits"))
-    :before_spoiler =>
-      spoiled.find_where(test => spoiler.suspects.has(test)) else panic("it has culprits")
-    :first => 0
-    :last => spoiled.size
+fn Investigation.follow_up_for_repair(self, test: Int, suspects: [Int], number: Size) -> Trial? {
+  proved require 0 <= test < @findings.size
+    and are_runnable_for(@findings[test], test, @findings.size)
+  proved require is_order(suspects + [test], @findings.size)
+  proved require every spoiler in @findings[test] {
+    if spoiler.is_spoiler() {
+      every other in spoiler.trial.earlier { not suspects.has(other) }
+    }
   }
 
+  claim never panics
+  claim if result is some(trial) {
+    trial.fits(@findings.size)
+      and trial.test == test
+      and is_grounded(trial, @findings[test])
+      and number < 5 * @findings[test].size
+      and every suspect in trial.suspects { suspects.has(suspect) }
+  }
+
+  spoilers = @findings[test].filter(finding => finding.is_spoiler())
+  spoiler = (try spoilers.get(number / Placing.all.size)).trial
+  placing = Placing.all[number % Placing.all.size]
+  at = position_for(placing, spoiler)
   placed = if placing == :after_spoiler_backward { suspects.reversed() } else { suspects.list() }
-  Trial.new(spoiled[..at] + placed + spoiled[at..], spoiler.test, spoiled, is_spoiled: true)
+  prove is_order(placed + [test], @findings.size)
+  proof middle_comes_apart(spoiler.earlier, at, placed, test, @findings.size)
+  earlier = spoiler.earlier[..at] + placed + spoiler.earlier[at..]
+  Trial.new(earlier, test, spoiler.earlier, is_spoiled: true)
+}
+
+fn position_for(placing: Placing, spoiler: Trial) -> Size {
+  proved require spoiler.is_whole() and not spoiler.suspects.is_empty()
+  claim never panics
+  claim result <= spoiler.earlier.size
+
+  Trial { earlier, suspects, .. } = spoiler
+  prove earlier.has(suspects[0]) and earlier.has(suspects[suspects.size - 1])
+  start = earlier.find(suspects[0]) else panic("each culprit is an earlier test")
+  end = earlier.find(suspects[suspects.size - 1]) else panic("each culprit is an earlier test")
+  match placing {
+    :after_spoiler | :after_spoiler_backward => end + 1
+    :before_spoiler => start
+    :first => 0
+    :last => earlier.size
+  }
 }
 
 // The other tests of the suite that aren't culprits in any of a test's findings.
@@ -223,12 +287,12 @@ fn Investigation.current_test(self) -> Int? {
 // ends with a new finding, or shows that the test is flaky.
 fn Investigation.unexplained(self, history: History, run: Run) -> Trial? {
   proved require history.runs.has(run) and is_order(run.order, @findings.size)
-  proved require @is_sound(history.runs)
+  proved require @is_sound(history.runs) and @names_each_once()
   proved require every test in 0..@findings.size { has_led(history.runs, test) }
   claim never panics
   claim if result is some(trial) { trial.fits(@findings.size) }
   claim if result is some(trial) {
-    is_new(trial, @findings[trial.test])
+    can_add(trial, @findings[trial.test])
       and not history.is_flaky(trial.test)
       and will_differ(trial, history.runs)
   }
@@ -269,11 +333,11 @@ fn Investigation.trial_for_result(
   proved require history.runs.has(run) and is_order(run.order, @findings.size)
   proved require at < run.order.size and has_led(history.runs, run.order[at])
   proved require are_positions(ran_at, run.order[..at]) and ran_at.size == @findings.size
-  proved require @is_sound(history.runs)
+  proved require @is_sound(history.runs) and @names_each_once()
   claim never panics
   claim if result is some(trial) { trial.fits(@findings.size) }
   claim if result is some(trial) {
-    is_new(trial, @findings[trial.test])
+    can_add(trial, @findings[trial.test])
       and not history.is_flaky(trial.test)
       and will_differ(trial, history.runs)
   }
@@ -294,15 +358,7 @@ fn Investigation.trial_for_result(
       else trial_for_repair(@findings[test], run.order[..at], ran_at, test)
   }
 
-  prove every cause in @findings[test] {
-    if cause.is_cause() {
-      did_after(history.runs, cause.trial.suspects, test, cause.outcome)
-        and not did_alone(history.runs, test, cause.outcome)
-    }
-  } by {
-    if cause.is_cause() { cause_changes_result(history, cause) }
-  }
-
+  proof @other_side_differs(history, trial, run.outcomes[at])
   proof difference_shows_again(history, run, at, trial)
   trial
 }
@@ -310,7 +366,15 @@ fn Investigation.trial_for_result(
 // A test didn't do as it does alone. That needs a trial if no culprit of its causes had run.
 fn trial_for_cause(found: [Finding], earlier: [Int], ran_at: [Int?], test: Int) -> Trial? {
   proved require every finding in found { finding.trial.fits(ran_at.size) }
-  claim if result is some(trial) { trial.is_whole() }
+  proved require are_positions(ran_at, earlier)
+  claim (result is none) == has_cause(found, earlier)
+  claim if result is some(trial) {
+    trial.earlier == earlier
+      and trial.test == test
+      and trial.is_whole()
+      and trial.kind() == :cause
+      and can_add(trial, found)
+  }
 
   if found.any(finding => finding.is_cause() and has_any_run(finding, ran_at)) { return none }
   Trial.new(earlier, test)
@@ -329,8 +393,8 @@ fn trial_for_canceler(found: [Finding], earlier: [Int], ran_at: [Int?], test: In
     trial.earlier == earlier
       and trial.test == test
       and trial.is_whole()
-      and is_new(trial, found)
-      and any finding in found { finding.is_cause() and finding.trial.suspects == trial.cause }
+      and can_add(trial, found)
+      and trial.kind() == :canceler
   }
 
   if found.any(finding => finding.is_canceler() and has_any_run(finding, ran_at)) { return none }
@@ -349,10 +413,29 @@ fn trial_for_canceler(found: [Finding], earlier: [Int], ran_at: [Int?], test: In
 // A test didn't do as it does alone. That also needs a trial if one of its setups had been spoiled,
 // and no other test that's known as a setup or a repair had run.
 fn trial_for_repair(found: [Finding], earlier: [Int], ran_at: [Int?], test: Int) -> Trial? {
+  proved require are_positions(ran_at, earlier)
+  proved require every finding in found {
+    finding.trial.fits(ran_at.size) and not finding.trial.suspects.is_empty()
+  }
+
+  claim never panics
+  claim (result is not none) == lacks_repair(found, earlier)
+  claim if result is some(trial) {
+    trial.earlier == earlier
+      and trial.test == test
+      and trial.is_whole()
+      and trial.kind() == :repair
+      and can_add(trial, found)
+  }
+
   if not found.any(finding => finding.is_spoiler()) { return none }
-  helpers = found
-    .flat_map(finding => if finding.is_canceler() { List<Int>() } else { finding.trial.suspects })
-    .filter(helper => ran_at[helper] is not none)
+  prove every finding in found {
+    rise(ran_at, finding.trial.earlier) == has_in_order(earlier, finding.trial.earlier)
+  } by {
+    rising_is_in_order(ran_at, earlier, finding.trial.earlier, earlier.size)
+  }
+
+  helpers = helpers_that_ran(found, ran_at)
   spoiler = try found.first_where(finding => {
     finding.is_spoiler()
       and have_all_run(finding.trial.earlier, ran_at)
@@ -360,6 +443,32 @@ fn trial_for_repair(found: [Finding], earlier: [Int], ran_at: [Int?], test: Int)
   })
 
   Trial.new(earlier, test, spoiler.trial.earlier, is_spoiled: true)
+}
+
+// The culprits of a test's causes and repairs, as far as they have run.
+fn helpers_that_ran(found: [Finding], ran_at: [Int?]) -> List<Int> {
+  proved require every finding in found { finding.trial.fits(ran_at.size) }
+  claim never panics
+  claim every helper in result { 0 <= helper < ran_at.size and ran_at[helper] is not none }
+  claim every helper in result {
+    any finding in found {
+      not finding.is_canceler() and finding.trial.suspects.has(helper)
+    }
+  }
+
+  claim every finding in found {
+    finding.is_canceler() or every culprit in finding.trial.suspects {
+      position_of(ran_at, culprit) < 0 or result.has(culprit)
+    }
+  }
+
+  var helpers = List<Int>()
+  for finding in found {
+    if finding.is_canceler() { continue }
+    helpers.extend(finding.trial.suspects.filter(culprit => ran_at[culprit] is not none))
+  }
+
+  helpers
 }
 
 fn has_any_run(finding: Finding, ran_at: [Int?]) -> Bool {
@@ -450,9 +559,13 @@ pub spec fn explain_result(findings: [List<Finding>], history: History, run: Run
   found = findings.get(test) else return false
   history.flakes.has(test)
     or did_alone(history.runs, test, run.outcomes[at])
-    or any finding in found {
-      finding.is_cause() and any culprit in finding.trial.suspects { run.order[..at].has(culprit) }
-    }
+    or has_cause(found, run.order[..at])
+}
+
+pub spec fn has_cause(found: [Finding], earlier: [Int]) -> Bool {
+  any finding in found {
+    finding.is_cause() and any culprit in finding.trial.suspects { earlier.has(culprit) }
+  }
 }
 
 // Whether, if the test at `at` did as it does alone although a cause had run, so had a canceler.
@@ -483,6 +596,19 @@ pub spec fn lacks_canceler(found: [Finding], earlier: [Int]) -> Bool {
     }
 }
 
+// Whether a setup and its spoiler had run, and no other test that's known as a setup or a repair.
+pub spec fn lacks_repair(found: [Finding], earlier: [Int]) -> Bool {
+  any spoiler in found {
+    spoiler.is_spoiler()
+      and has_in_order(earlier, spoiler.trial.earlier)
+      and every finding in found {
+        finding.is_canceler() or every culprit in finding.trial.suspects {
+          not earlier.has(culprit) or spoiler.trial.earlier.has(culprit)
+        }
+      }
+  }
+}
+
 // Whether each finding has been narrowed all the way, and confirmed.
 pub spec fn Investigation.is_settled(self, runs: [Run], repeats: Int) -> Bool {
   (every found in @findings {
@@ -507,24 +633,49 @@ pub spec fn Investigation.is_sound(self, runs: [Run]) -> Bool {
     }
 }
 
-// Whether no test is named twice as a cause for the same test, or twice as canceling one, and the
-// trial that's under way can't change that.
+// Whether no test is named twice in the same way for the same test, each finding builds on an
+// earlier one or is a cause, and the trial that's under way can't change that.
 pub spec fn Investigation.names_each_once(self) -> Bool {
-  (every found in @findings { are_apart(found) and found.size <= 2 * @findings.size })
+  (every found in @findings { are_well_formed(found) and found.size <= 3 * @findings.size })
     and match @stage {
       :looking => true
-      :trying(trial, _) => @findings.get(trial.test) is some(found) and is_new(trial, found)
+      :trying(trial, _) => @findings.get(trial.test) is some(found) and can_add(trial, found)
       :narrowing(narrowing) => @findings.get(narrowing.finding.trial.test) is some(found)
-        and is_new(narrowing.finding.trial, found)
+        and can_add(narrowing.finding.trial, found)
     }
 }
 
-spec fn are_apart(found: [Finding]) -> Bool {
-  every at, finding in found {
-    not finding.trial.suspects.is_empty() and is_new(finding.trial, found[..at])
+spec fn are_runnable_for(found: [Finding], test: Int, test_count: Int) -> Bool {
+  every finding in found {
+    finding.trial.test == test
+      and finding.trial.fits(test_count)
+      and not finding.trial.suspects.is_empty()
+      and is_grounded(finding.trial, found)
   }
 }
 
+spec fn are_well_formed(found: [Finding]) -> Bool {
+  every at, finding in found {
+    not finding.trial.suspects.is_empty() and can_add(finding.trial, found[..at])
+  }
+}
+
+spec fn can_add(trial: Trial, found: [Finding]) -> Bool {
+  is_new(trial, found) and is_grounded(trial, found)
+}
+
+// Whether what the suspects would cancel or repair has been found.
+pub spec fn is_grounded(trial: Trial, found: [Finding]) -> Bool {
+  match trial.kind() {
+    :cause => true
+    :canceler => any cause in found { cause.is_cause() and cause.trial.suspects == trial.cause }
+    :repair => any spoiler in found {
+      spoiler.is_spoiler() and spoiler.trial.earlier == trial.cause
+    }
+  }
+}
+
+// Whether no suspect has been named in the same way. A repair's aren't part of a cause either.
 spec fn is_new(trial: Trial, found: [Finding]) -> Bool {
   every finding in found {
     if finding.trial.kind() == trial.kind() or (finding.is_cause() and trial.kind() == :repair) {
@@ -535,17 +686,21 @@ spec fn is_new(trial: Trial, found: [Finding]) -> Bool {
 
 // How many more findings there could be.
 spec fn room_for(findings: [List<Finding>]) -> Int {
-  findings.sum(found => max(2 * findings.size - found.size, 0))
+  findings.sum(found => max(3 * findings.size - found.size, 0))
 }
 
 // A number that falls with each step of `advance` that neither makes a finding nor passes a run.
 spec fn Investigation.steps_before_finding(self, history: History) -> Int {
-  if @current_test() is some(test) and history.is_flaky(test) { return 2 }
+  if @current_test() is some(test) and history.is_flaky(test) { return 4 }
   match @stage {
-    :narrowing(_) => 0
-    :trying(trial, _) if will_differ(trial, history.runs) => 1
-    :looking => 2
-    :trying(_, next) => 3 + max(4 * @findings.size + 2 - next, 0)
+    :narrowing(narrowing) => if narrowing.finding.is_repair() { 2 } else { 0 }
+    :trying(trial, _) if will_differ(trial, history.runs) => if trial.kind() == :repair {
+      3
+    } else {
+      1
+    }
+    :looking => 4
+    :trying(_, next) => 5 + max(21 * @findings.size + 2 - next, 0)
   }
 }
 
@@ -567,13 +722,55 @@ spec fn did_after(runs: [Run], earlier: [Int], test: Int, outcome: Outcome) -> B
   }
 }
 
-proof fn cause_changes_result(history: History, cause: Finding) {
-  require cause.is_cause(), cause.trial.is_whole(), cause.is_shown_by(history.runs)
-  require not history.is_flaky(cause.trial.test)
-  claim did_after(history.runs, cause.trial.suspects, cause.trial.test, cause.outcome)
-  claim not did_alone(history.runs, cause.trial.test, cause.outcome)
+// After a canceler, a test does as it does alone. After a cause or a repair, it doesn't.
+pub proof fn Investigation.kinds_decide_outcomes(self, history: History, test: Int) {
+  require @is_sound(history.runs), @names_each_once()
+  require 0 <= test < @findings.size, not history.is_flaky(test)
+  claim every finding in @findings[test] {
+    did_after(history.runs, finding.trial.earlier, test, finding.outcome)
+      and did_alone(history.runs, test, finding.outcome) == finding.is_canceler()
+      and did_alone(history.runs, test, opposite(finding.outcome)) != finding.is_canceler()
+  }
 
-  history.is_steady_alone(cause.trial.test)
+  found = @findings[test]
+  history.is_steady_alone(test)
+  prove every finding in found { is_grounded(finding.trial, found) }
+  prove every finding in found {
+    if finding.is_cause() {
+      finding.trial.earlier == finding.trial.suspects
+        and did_alone(history.runs, test, opposite(finding.outcome))
+    }
+  }
+
+  prove every finding in found {
+    every base in found {
+      if finding.trial.cause == base.trial.earlier { finding.outcome != base.outcome }
+    }
+  } by {
+    if finding.trial.cause == base.trial.earlier {
+      history.is_steady_last(history.runs[finding.run_without], history.runs[base.run_with])
+    }
+  }
+}
+
+// A trial's test has been seen without the suspects, and then didn't do as the trial's kind
+// expects.
+proof fn Investigation.other_side_differs(self, history: History, trial: Trial, outcome: Outcome) {
+  require @is_sound(history.runs), @names_each_once()
+  require 0 <= trial.test < @findings.size, not history.is_flaky(trial.test)
+  require is_grounded(trial, @findings[trial.test])
+  require did_alone(
+    history.runs,
+    trial.test,
+    if trial.kind() == :canceler { outcome } else { opposite(outcome) },
+  )
+  claim did_after(history.runs, trial.cause, trial.test, opposite(outcome))
+
+  @kinds_decide_outcomes(history, trial.test)
+  history.is_steady_alone(trial.test)
+  prove every cause in @findings[trial.test] {
+    if cause.is_cause() { cause.trial.earlier == cause.trial.suspects }
+  }
 }
 
 proof fn difference_shows_again(history: History, run: Run, at: Int, trial: Trial) {
@@ -587,14 +784,14 @@ proof fn difference_shows_again(history: History, run: Run, at: Int, trial: Tria
 
 proof fn findings_are_limited(found: [Finding], test_count: Int) {
   require test_count >= 0,
-    are_apart(found),
+    are_well_formed(found),
     every finding in found { finding.trial.fits(test_count) }
-  claim found.size <= 2 * test_count
+  claim found.size <= 3 * test_count
 
   pigeonhole_in_range(
     found,
-    finding => 2 * (finding.trial.suspects.first() else 0) + if finding.is_cause() { 1 } else { 0 },
+    finding => 3 * (finding.trial.suspects.first() else 0) + Int(finding.trial.kind()),
     0,
-    2 * test_count,
+    3 * test_count,
   )
 }

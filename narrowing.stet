@@ -242,6 +242,31 @@ pub proof fn sides_come_apart(cause: [Int], suspects: [Int]) {
   filter_none(cause, test => not cause.has(test))
 }
 
+// So are tests that are put in the middle of one.
+pub proof fn middle_comes_apart(
+  cause: [Int],
+  at: Int,
+  suspects: [Int],
+  test: Int,
+  test_count: Int,
+) {
+  require 0 <= at <= cause.size, every other in cause { not suspects.has(other) }
+
+  spec earlier = cause[..at] + suspects + cause[at..]
+
+  require is_order(cause + [test], test_count), is_order(suspects + [test], test_count)
+
+  claim has_in_order(earlier, cause) and all_but(earlier, cause) == suspects
+  claim is_order(earlier + [test], test_count)
+
+  filter_all(cause[..at], other => cause.has(other))
+  filter_all(cause[at..], other => cause.has(other))
+  filter_none(suspects, other => cause.has(other))
+  filter_none(cause[..at], other => not cause.has(other))
+  filter_none(cause[at..], other => not cause.has(other))
+  filter_all(suspects, other => not cause.has(other))
+}
+
 proof fn dropping_suspects_fits(trial: Trial, smaller: Trial, start: Int, end: Int) {
   require trial.is_whole(), 0 <= start < end <= trial.suspects.size
   require smaller.earlier == all_but(trial.earlier, trial.suspects[start..end])

@@ -78,6 +78,8 @@ pub type Search {
   claim @investigation.findings.size == @names.size and @investigation.is_sound(@history.runs)
   claim @investigation.is_settled(@history.runs, @options.repeats)
     and @investigation.names_each_once()
+  claim if @reordering is some(current) { current.fits(@names.size) }
+  claim @tries.fits(@names.size)
   // The search doesn't finish while a run has a result left to explain.
   claim @investigation.has_kept_up(@history)
   claim @proposal is not none or @investigation.is_done(@history)
@@ -177,7 +179,11 @@ fn propose(
   proved require investigation.is_settled(past.runs, options.repeats)
   proved require investigation.names_each_once()
   proved require pairs.are_opening(past.runs, options.pairing, investigation.findings.size)
+  proved require if reordering is some(current) { current.fits(investigation.findings.size) }
+  proved require tries.fits(investigation.findings.size)
   claim never panics
+  claim if reordering is some(current) { current.fits(investigation.findings.size) }
+  claim tries.fits(investigation.findings.size)
   claim investigation.names_each_once()
   claim investigation.is_sound(past.runs) and investigation.is_settled(past.runs, options.repeats)
   claim investigation.has_kept_up(past) and (result is not none or investigation.is_done(past))
@@ -225,6 +231,14 @@ fn propose(
 
 // Starts a new reordering from this order, and returns the first order that it needs.
 fn reorder(start: [Int], past: History, edit reordering: Reordering?) -> List<Int>? {
+  proved require is_order(start, start.size)
+  claim terminates
+  claim never panics
+  claim reordering is some(current) and current.fits(start.size)
+  claim if result is some(order) {
+    is_order(order, start.size) and times_in(past.runs, order) == 0
+  }
+
   var started = Reordering.new(start, past)
   order = started.advance(past)
   reordering = started
@@ -476,20 +490,24 @@ spec fn Search.explain_each_result(self, dependencies: [Dependency]) -> Bool {
   }
 }
 
-// Whether, wherever a test did as it does alone although its polluter or setup had run, a test
-// that's named as its cleaner or setup spoiler had run too.
+// Whether, wherever a test did as it does alone although its polluter had run, a test that's named
+// as its cleaner had run too, and likewise a setup spoiler for its setup.
 spec fn Search.explain_each_lost_effect(self, dependencies: [Dependency]) -> Bool {
   every run in @history.runs {
     every at, test in run.order {
       if did_alone(@history.runs, test, run.outcomes[at])
           and (any cause in dependencies { @has_run_whole(cause, test, run.order[..at]) }) {
         any dependency in dependencies {
-          dependency.role is :cleaner | :setup_spoiler
+          dependency.role == canceling_role(run.outcomes[at])
             and @blames_one_of(dependency, test, run.order[..at])
         }
       }
     }
   }
+}
+
+spec fn canceling_role(outcome: Outcome) -> Role {
+  if outcome == :passed { :cleaner } else { :setup_spoiler }
 }
 
 // Whether this is a polluter or a setup of the test, and all its culprits had run, in their order.
@@ -510,6 +528,7 @@ spec fn Search.describes(self, dependency: Dependency, finding: Finding) -> Bool
   @names.get(finding.trial.test) == dependency.test
     and are_named(@names, finding.trial.suspects, dependency.culprits)
     and (dependency.role is :polluter | :setup) == finding.is_cause()
+    and (dependency.role is :setup | :cleaner) == (finding.outcome == :passed)
 }
 
 proof fn needed_suspects_are_needed_culprits(
@@ -601,7 +620,7 @@ proof fn findings_explain_each_lost_effect(search: Search, dependencies: [Depend
         if did_alone(search.history.runs, test, run.outcomes[at])
             and search.has_run_whole(cause, test, run.order[..at]) {
           any dependency in dependencies {
-            dependency.role is :cleaner | :setup_spoiler
+            dependency.role == canceling_role(run.outcomes[at])
               and search.blames_one_of(dependency, test, run.order[..at])
           }
         }
@@ -611,6 +630,7 @@ proof fn findings_explain_each_lost_effect(search: Search, dependencies: [Depend
     if search.has_run_whole(cause, test, run.order[..at]) {
       cause_was_found(search, cause, test, run.order[..at])
       search.history.is_steady_alone(test)
+      search.investigation.kinds_decide_outcomes(search.history, test)
       prove investigation.explain_lost_effect(
         search.investigation.findings, search.history, run, at,
       )
