@@ -92,7 +92,8 @@ These hold for any suite, and whatever results you record:
 - Each dependency has two runs that you recorded, and each of their orders was run at least `repeats` times. The affected test passed in one and failed in the other, and the orders differ only by the culprits, in the way that the role says.
 - No single culprit of a dependency can be left out: for each one, you recorded a run without it in which the effect was gone. That doesn't make the group the smallest, since leaving out several at once might keep the effect.
 - A test is reported as flaky exactly when two recorded runs gave it different results after the same tests, and then it has no dependencies.
-- `never_passed` has exactly the tests that passed in no recorded run, in your order.
+- `never_passed` has exactly the tests that passed in no recorded run, in your order. You recorded each of them failing after each other test, in an order of just those two, unless it's in `not_tried`.
+- At most `try_limit` tests get those tries. `not_tried` has just the never-passed tests that come after the last one that got them, and is empty unless the limit was reached.
 - An order that's called safe has each test once, and you recorded a run of it in which only flaky tests, and those that never passed, failed. If any recorded run of the whole suite was like that, you get `:safe`, and if the first one was, you get your own order. Only an empty suite is called safe without a run.
 - Otherwise `:best_found` has the order of a recorded run of the whole suite, and exactly the other tests that failed in it. No such run had fewer of those.
 - `record` accepts exactly the proposed order with one outcome for each test, and a refusal changes nothing.

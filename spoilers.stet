@@ -79,10 +79,13 @@ pub type Search {
   claim @investigation.is_settled(@history.runs, @options.repeats)
     and @investigation.names_each_once()
   claim if @reordering is some(current) { current.fits(@names.size) }
-  claim @tries.fits(@names.size)
+  claim @tries.fits(@names.size, @options.try_limit)
+    and @tries.are_borne_out(@history.runs, @names.size)
   // The search doesn't finish while a run has a result left to explain.
   claim @investigation.has_kept_up(@history)
   claim @proposal is not none or @investigation.is_done(@history)
+  // Nor while a test has a try left.
+  claim @proposal is not none or @tries.are_done(@history.runs, @names.size, @options.try_limit)
   // Nothing is proposed ahead of the opening orders.
   claim if @history.runs.size < pairs.order_count(@options.pairing, @names.size) {
     @proposal is some(order)
@@ -180,10 +183,14 @@ fn propose(
   proved require investigation.names_each_once()
   proved require pairs.are_opening(past.runs, options.pairing, investigation.findings.size)
   proved require if reordering is some(current) { current.fits(investigation.findings.size) }
-  proved require tries.fits(investigation.findings.size)
+  proved require tries.fits(investigation.findings.size, options.try_limit)
+    and tries.are_borne_out(past.runs, investigation.findings.size)
   claim never panics
   claim if reordering is some(current) { current.fits(investigation.findings.size) }
-  claim tries.fits(investigation.findings.size)
+  claim tries.fits(investigation.findings.size, options.try_limit)
+    and tries.are_borne_out(past.runs, investigation.findings.size)
+  claim result is not none
+    or tries.are_done(past.runs, investigation.findings.size, options.try_limit)
   claim investigation.names_each_once()
   claim investigation.is_sound(past.runs) and investigation.is_settled(past.runs, options.repeats)
   claim investigation.has_kept_up(past) and (result is not none or investigation.is_done(past))
@@ -257,6 +264,10 @@ pub fn Search.report(self) -> Report? {
   claim if result is some(found) { @explain_each_lost_effect(found.dependencies) }
   claim if result is some(found) { @lists_flaky(found.flaky) }
   claim if result is some(found) { @lists_never_passed(found.never_passed) }
+  claim if result is some(found) {
+    @tried_the_rest(found.not_tried) and @keeps_limit(found.not_tried)
+  }
+
   claim if result is some(found) { @is_best(found.suggestion) }
 
   // The caller's own order is kept if it works.
@@ -271,7 +282,7 @@ pub fn Search.report(self) -> Report? {
     dependencies: @dependencies(),
     flaky: @flaky_tests(),
     never_passed: names_of(@names, @history.never_passed(@names.size)),
-    not_tried: names_of(@names, @tries.untried(@history, @names.size)),
+    not_tried: @not_tried(),
     suggestion: @suggestion(),
     run_count: @history.runs.size,
   }
@@ -314,6 +325,13 @@ fn Search.flaky_tests(self) -> List<Flaky> {
   claim @lists_flaky(result)
 
   List.filled_by(@names.size, test => test).filter_map(test => @flaky(test))
+}
+
+fn Search.not_tried(self) -> List<Text> {
+  proved require @proposal is none
+  claim @tried_the_rest(result) and @keeps_limit(result)
+
+  names_of(@names, @tries.untried(@history, @names.size))
 }
 
 fn Search.suggestion(self) -> Suggestion {
@@ -739,6 +757,24 @@ spec fn Search.has_varied(self, flaky: Flaky) -> Bool {
 spec fn Search.lists_never_passed(self, listed: [Text]) -> Bool {
   tests = range_list(0, @names.size).filter(test => not was_seen(@history.runs, test, :passed))
   are_named(@names, tests, listed)
+}
+
+// Whether each test has passed, is listed as not tried, or has failed after each other test alone.
+spec fn Search.tried_the_rest(self, not_tried: [Text]) -> Bool {
+  every test, name in @names {
+    was_seen(@history.runs, test, :passed) or not_tried.has(name) or every other in 0..@names.size {
+      other == test
+        or any run in @history.runs { run.order == [other, test] and run.outcomes[1] == :failed }
+    }
+  }
+}
+
+// Whether these are just the never-passed tests after the last one that was given tries, and there
+// are none unless the limit was reached.
+spec fn Search.keeps_limit(self, not_tried: [Text]) -> Bool {
+  are_named(@names, @tries.left_out(@history.runs, @names.size), not_tried)
+    and @tries.tests.size <= @options.try_limit
+    and (not_tried.is_empty() or @tries.tests.size == @options.try_limit)
 }
 
 spec fn Search.is_best(self, suggestion: Suggestion) -> Bool {

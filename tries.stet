@@ -1,6 +1,6 @@
 // Tries a test that has never passed after each other test, in an order of just those two. That
 // shows a setup which something spoils in every longer order.
-import ./history { History, is_order, times_in }
+import ./history { History, Run, is_order, times_in, was_seen }
 
 pub type Tries {
   // The tests that have been given tries, in the caller's order. Only the last can have any left.
@@ -18,16 +18,17 @@ pub fn Tries.new() -> Tries {
 // Goes as far as the history allows, and returns the order that it needs next. Returns none when
 // each test has passed or had its tries, or else `limit` tests have had them.
 pub fn Tries.advance(edit self, history: History, test_count: Size, limit: Int) -> List<Int>? {
-  proved require @fits(test_count)
+  proved require @fits(test_count, limit) and @are_borne_out(history.runs, test_count)
   claim terminates
   claim never panics
-  claim @fits(test_count)
+  claim @fits(test_count, limit) and @are_borne_out(history.runs, test_count)
+  claim result is not none or @are_done(history.runs, test_count, limit)
   claim if result is some(order) {
     is_order(order, test_count) and times_in(history.runs, order) == 0
   }
 
   loop {
-    invariant @fits(test_count)
+    invariant @fits(test_count, limit) and @are_borne_out(history.runs, test_count)
     decreases (test_count - (@tests.last() else -1), max(test_count - @next_other, 0))
 
     if @tests.last() is some(test) and not history.has_passed(test) and @next_other < test_count {
@@ -44,12 +45,45 @@ pub fn Tries.advance(edit self, history: History, test_count: Size, limit: Int) 
 
 // The tests that have never passed, and haven't been given tries.
 pub fn Tries.untried(self, history: History, test_count: Size) -> List<Int> {
+  claim result == @left_out(history.runs, test_count)
+
   last = @tests.last() else -1
   history.never_passed(test_count).filter(test => test > last)
 }
 
 // The rest of this file is only for proofs.
 
-pub spec fn Tries.fits(self, test_count: Int) -> Bool {
-  every at, test in @tests { at <= test < test_count }
+pub spec fn Tries.fits(self, test_count: Int, limit: Int) -> Bool {
+  @tests.size <= limit and every at, test in @tests {
+    at <= test < test_count and (at == 0 or @tests[at - 1] < test)
+  }
+}
+
+// Whether each test up to the last one has passed, or been tried as far as the tries have come.
+pub spec fn Tries.are_borne_out(self, runs: [Run], test_count: Int) -> Bool {
+  last = @tests.last() else return true
+  every test in 0..last + 1 {
+    was_seen(runs, test, :passed)
+      or (@tests.has(test)
+        and was_tried(runs, test, if test == last { @next_other } else { test_count }))
+  }
+}
+
+// Whether a test has been run after each other one below `end`, with nothing else.
+pub spec fn was_tried(runs: [Run], test: Int, end: Int) -> Bool {
+  every other in 0..end {
+    other == test or any run in runs { run.order == [other, test] }
+  }
+}
+
+pub spec fn Tries.are_done(self, runs: [Run], test_count: Int, limit: Int) -> Bool {
+  (if @tests.last() is some(last) { was_seen(runs, last, :passed) or @next_other >= test_count })
+    and (@tests.size == limit or @left_out(runs, test_count).is_empty())
+}
+
+pub spec fn Tries.left_out(self, runs: [Run], test_count: Int) -> [Int] {
+  last = @tests.last() else -1
+  range_list(0, test_count)
+    .filter(test => not was_seen(runs, test, :passed))
+    .filter(test => test > last)
 }
