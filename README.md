@@ -96,6 +96,7 @@ These hold for any suite, and whatever results you record:
 - At most `try_limit` tests get those tries. `not_tried` has just the never-passed tests that come after the last one that got them, and is empty unless the limit was reached.
 - An order that's called safe has each test once, and you recorded a run of it in which only flaky tests, and those that never passed, failed. If any recorded run of the whole suite was like that, you get `:safe`, and if the first one was, you get your own order. Only an empty suite is called safe without a run.
 - Otherwise `:best_found` has the order of a recorded run of the whole suite, and exactly the other tests that failed in it. No such run had fewer of those.
+- Tests that only provide setup and need it all pass in one recorded run of the whole suite, so none is listed as never passed. If the suite's other tests, if any, never passed, you get a safe order in which they all do. This takes for granted that they have a working order, and that your results fit it: none was flaky, and none failed if it passes alone, or once those ahead of it in that order had passed.
 - `record` accepts exactly the proposed order with one outcome for each test, and a refusal changes nothing.
 
 The proofs are about the runs that you recorded. They don't say that those runs show every problem that your suite has, and nothing checks that your runner followed the order from a clean start.
@@ -103,6 +104,7 @@ The proofs are about the runs that you recorded. They don't say that those runs 
 The rest is only tested, on pretend suites of up to 40 tests that are drawn at random, on arbitrary results for up to 7, and on examples of up to 5,000:
 - With back-to-back pairing, if each affected test reads one piece of shared state, each test that sets or clears it is named, and no other. That includes the cleaners and setup spoilers, even those that no opening order shows.
 - What a cleaner or a setup spoiler `cancels` is in the report too, as that test's polluter or setup. Nobody is named twice in one role for the same test.
+- A chain of setup gets a safe order beside unrelated polluters and their victims.
 - A safe order is found where the rules of a plan have no circle, and in a few cases where they do.
 - The number of runs, the same proposals from the same results, the order of `dependencies` and `flaky`, and the printed text.
 - In a project that imports this package, the example at the top prints what's shown, and passes `stet prove`.

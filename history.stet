@@ -56,6 +56,10 @@ pub spec fn was_seen(runs: [Run], test: Int, outcome: Outcome) -> Bool {
   }
 }
 
+pub spec fn failed_in(run: Run, test: Int) -> Bool {
+  any at, same in run.order { same == test and run.outcomes[at] == :failed }
+}
+
 pub spec fn same_up_to(a: Run, b: Run, at: Int) -> Bool {
   0 <= at < min(a.order.size, b.order.size) and every i in 0..at + 1 { a.order[i] == b.order[i] }
 }
@@ -193,9 +197,18 @@ pub fn History.avoidable_failures(self, run: Run) -> List<Int> {
 
 // The tests that failed in a run just as they do alone, and aren't flaky.
 pub fn History.lacking_setup(self, run: Run) -> Set<Int> {
+  proved require every test in run.order { has_led(@runs, test) }
+  claim every test in result { failed_in(run, test) }
+  claim every at, test in run.order {
+    result.has(test)
+      or run.outcomes[at] == :passed
+      or did_alone(@runs, test, :passed)
+      or @flakes.has(test)
+  }
+
   var lacking = Set<Int>()
   for at, test in run.order {
-    if run.outcomes[at] == :failed and @alone.get(test) == :failed and not @is_flaky(test) {
+    if run.outcomes[at] == :failed and @outcome_alone(test) == :failed and not @is_flaky(test) {
       lacking.add(test)
     }
   }
@@ -256,11 +269,10 @@ pub proof fn History.is_steady_alone(self, test: Int) {
   claim not (did_alone(@runs, test, :passed) and did_alone(@runs, test, :failed))
 }
 
-// Nor has it had two results at the end of the same order.
-pub proof fn History.is_steady_last(self, a: Run, b: Run) {
-  require @runs.has(a), @runs.has(b), a.order == b.order
-  require a.order.last() is some(test) and not @flakes.has(test)
-  claim a.outcomes.last() == b.outcomes.last()
+// Nor has it had two results after the same tests.
+pub proof fn History.is_steady_at(self, a: Run, b: Run, at: Int) {
+  require @runs.has(a), @runs.has(b), same_up_to(a, b, at), not @flakes.has(a.order[at])
+  claim a.outcomes[at] == b.outcomes[at]
 }
 
 proof fn closest_are_enough(flakes: Map<Int, Flake>, runs: [Run], closest: [Size], run: Run) {

@@ -748,7 +748,11 @@ pub proof fn Investigation.kinds_decide_outcomes(self, history: History, test: I
     }
   } by {
     if finding.trial.cause == base.trial.earlier {
-      history.is_steady_last(history.runs[finding.run_without], history.runs[base.run_with])
+      history.is_steady_at(
+        history.runs[finding.run_without],
+        history.runs[base.run_with],
+        base.trial.earlier.size,
+      )
     }
   }
 }

@@ -7,12 +7,12 @@
 pub module
 
 import ./ending
-import ./history { History, did_alone, is_order, times_in, was_seen }
+import ./history { History, did_alone, has_led, is_order, times_in, was_seen }
 import ./investigation { Investigation }
 import ./narrowing { Finding, Trial, all_but, has_in_order }
 import ./pairs
 import ./planner
-import ./reordering { Reordering }
+import ./reordering { Reordering, only_need_setup, passes_all, safe_run_passes_all }
 import ./report
 import ./tries { Tries }
 
@@ -78,13 +78,16 @@ pub type Search {
   claim @investigation.findings.size == @names.size and @investigation.is_sound(@history.runs)
   claim @investigation.is_settled(@history.runs, @options.repeats)
     and @investigation.names_each_once()
-  claim if @reordering is some(current) { current.fits(@names.size) }
+  claim if @reordering is some(current) {
+    current.fits(@names.size) and current.is_borne_out(@history)
+  }
   claim @tries.fits(@names.size, @options.try_limit)
     and @tries.are_borne_out(@history.runs, @names.size)
   // The search doesn't finish while a run has a result left to explain.
   claim @investigation.has_kept_up(@history)
   claim @proposal is not none or @investigation.is_done(@history)
-  // Nor while a test has a try left.
+  // Nor while a reordering could still help, or a test has a try left.
+  claim @proposal is not none or is_reordered(@reordering, @history, @names.size)
   claim @proposal is not none or @tries.are_done(@history.runs, @names.size, @options.try_limit)
   // Nothing is proposed ahead of the opening orders.
   claim if @history.runs.size < pairs.order_count(@options.pairing, @names.size) {
@@ -182,11 +185,18 @@ fn propose(
   proved require investigation.is_settled(past.runs, options.repeats)
   proved require investigation.names_each_once()
   proved require pairs.are_opening(past.runs, options.pairing, investigation.findings.size)
-  proved require if reordering is some(current) { current.fits(investigation.findings.size) }
+  proved require if reordering is some(current) {
+    current.fits(investigation.findings.size) and current.is_borne_out(past)
+  }
+
   proved require tries.fits(investigation.findings.size, options.try_limit)
     and tries.are_borne_out(past.runs, investigation.findings.size)
   claim never panics
-  claim if reordering is some(current) { current.fits(investigation.findings.size) }
+  claim if reordering is some(current) {
+    current.fits(investigation.findings.size) and current.is_borne_out(past)
+  }
+
+  claim result is not none or is_reordered(reordering, past, investigation.findings.size)
   claim tries.fits(investigation.findings.size, options.try_limit)
     and tries.are_borne_out(past.runs, investigation.findings.size)
   claim result is not none
@@ -239,9 +249,13 @@ fn propose(
 // Starts a new reordering from this order, and returns the first order that it needs.
 fn reorder(start: [Int], past: History, edit reordering: Reordering?) -> List<Int>? {
   proved require is_order(start, start.size)
+    and every test in 0..start.size { has_led(past.runs, test) }
   claim terminates
   claim never panics
-  claim reordering is some(current) and current.fits(start.size)
+  claim reordering is some(current)
+    and current.fits(start.size)
+    and current.is_borne_out(past)
+    and (result is not none or current.is_done())
   claim if result is some(order) {
     is_order(order, start.size) and times_in(past.runs, order) == 0
   }
@@ -441,6 +455,68 @@ pub proof fn the_search_ends(search: Search) {
     <= opening_count + search.options.repeats * (test_count + 1).power(test_count)
 
   ending.runs_are_limited(search.history.runs, test_count, opening_count, search.options.repeats)
+}
+
+// Where some tests only provide setup and need it, and would all pass in the order `working`, they
+// all passed in one run of the whole suite. If the other tests are broken, they do in the safe
+// order.
+pub proof fn setup_is_put_in_order(search: Search, working: [Int]) {
+  spec runs = search.history.runs
+
+  require search.proposal is none, not working.is_empty(), is_order(working, search.names.size)
+  require only_need_setup(working, search.history)
+
+  claim any run in runs {
+    run.order.size == search.names.size and passes_all(run, working)
+  }
+
+  claim if search.report() is some(found) {
+    every test in working { not found.never_passed.has(search.names[test]) }
+  }
+
+  claim if search.report() is some(found)
+      and (every test in 0..search.names.size {
+        working.has(test) or not was_seen(runs, test, :passed)
+      }) {
+    found.suggestion is :safe(order) and any run in runs {
+      are_named(search.names, run.order, order) and passes_all(run, working)
+    }
+  }
+
+  if search.reordering is some(done) {
+    done.places_all(search.history, working, search.names.size)
+  } else {
+    safe_run_passes_all(search.history, runs[0], working)
+  }
+
+  prove every test in working {
+    was_seen(runs, test, :passed) and not search.history.flakes.has(test)
+  }
+
+  prove every run in runs {
+    if run.order.size == search.names.size and search.history.is_safe(run) {
+      passes_all(run, working)
+    }
+  } by {
+    if run.order.size == search.names.size and search.history.is_safe(run) {
+      safe_run_passes_all(search.history, run, working)
+    }
+  }
+
+  prove if (every test in 0..search.names.size {
+    working.has(test) or not was_seen(runs, test, :passed)
+  }) {
+    every run in runs {
+      if passes_all(run, working) { search.history.is_safe(run) }
+    }
+  }
+}
+
+// Whether the last reordering has ended, or else the caller's own order leaves nothing to gain.
+spec fn is_reordered(reordering: Reordering?, past: History, test_count: Int) -> Bool {
+  if reordering is some(last) { return last.is_done() }
+  own = past.runs.first() else return test_count == 0
+  past.is_safe(own) and every test in 0..test_count { was_seen(past.runs, test, :passed) }
 }
 
 spec fn are_named(names: [Text], tests: [Int], given: [Text]) -> Bool {
