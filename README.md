@@ -88,8 +88,9 @@ These hold for any suite, and whatever results you record:
 - No proposed order has a test twice, or a test that you didn't give.
 - Before anything but an opening order is proposed, each pair of tests has been recorded in both orders. Back to back, each has run directly after each other one.
 - The search ends. Each of the four calls comes to an end without a panic, unless memory runs out, and after the opening orders, no order is proposed once it has been run `repeats` times. The limit that this puts on the runs is huge, so what a search really costs is only tested.
-- No affected test is dropped. Each test that both passed and failed is flaky or has a dependency. Wherever a test that isn't flaky didn't do as it does alone, a test that's named as its polluter or setup had run before it. Wherever it did as it does alone although all the culprits of one of those had run, in their order, a test that's named as its cleaner or setup spoiler had run before it too. That needn't be the test that made the difference in that run.
+- No affected test is dropped. Each test that both passed and failed is flaky or has a dependency. Wherever a test that isn't flaky didn't do as it does alone, a test that's named as its polluter or setup had run before it. Wherever it did as it does alone although all the culprits of one of those had run, in their order, a test that's named as its cleaner (for a polluter) or setup spoiler (for a setup) had run before it too. Wherever it passed although a setup and its spoiler had all run, in their order, so had another test that's named as its setup or cleaner. In each case, that needn't be the test that made the difference in that run.
 - Each dependency has two runs that you recorded, and each of their orders was run at least `repeats` times. The affected test passed in one and failed in the other, and the orders differ only by the culprits, in the way that the role says.
+- What a cleaner or a setup spoiler `cancels` is in the report too, for the same test. For a cleaner, it's a polluter, or a setup along with its spoiler, and for a setup spoiler, it's a setup.
 - No single culprit of a dependency can be left out: for each one, you recorded a run without it in which the effect was gone. That doesn't make the group the smallest, since leaving out several at once might keep the effect.
 - A test is reported as flaky exactly when two recorded runs gave it different results after the same tests, and then it has no dependencies.
 - `never_passed` has exactly the tests that passed in no recorded run, in your order. You recorded each of them failing after each other test, in an order of just those two, unless it's in `not_tried`.
@@ -103,7 +104,8 @@ The proofs are about the runs that you recorded. They don't say that those runs 
 
 The rest is only tested, on pretend suites of up to 40 tests that are drawn at random, on arbitrary results for up to 7, and on examples of up to 5,000:
 - With back-to-back pairing, if each affected test reads one piece of shared state, each test that sets or clears it is named, and no other. That includes the cleaners and setup spoilers, even those that no opening order shows.
-- What a cleaner or a setup spoiler `cancels` is in the report too, as that test's polluter or setup. Nobody is named twice in one role for the same test.
+- Nobody is named twice in one role for the same test.
+- A repair of spoiled setup is found even if no opening order shows it, and a test that's a setup by itself isn't named as one.
 - A chain of setup gets a safe order beside unrelated polluters and their victims.
 - A safe order is found where the rules of a plan have no circle, and in a few cases where they do.
 - The number of runs, the same proposals from the same results, the order of `dependencies` and `flaky`, and the printed text.

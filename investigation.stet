@@ -344,6 +344,7 @@ fn Investigation.trial_for_result(
 
   claim if result is none { explain_result(@findings, history, run, at) }
   claim if result is none { explain_lost_effect(@findings, history, run, at) }
+  claim if result is none { explain_repair(@findings, history, run, at) }
 
   test = run.order[at]
   if history.is_flaky(test) { return none }
@@ -548,7 +549,9 @@ pub spec fn Investigation.has_kept_up(self, history: History) -> Bool {
 
 pub spec fn explain_run(findings: [List<Finding>], history: History, run: Run) -> Bool {
   every at in 0..run.order.size {
-    explain_result(findings, history, run, at) and explain_lost_effect(findings, history, run, at)
+    explain_result(findings, history, run, at)
+      and explain_lost_effect(findings, history, run, at)
+      and explain_repair(findings, history, run, at)
   }
 }
 
@@ -580,6 +583,16 @@ pub spec fn explain_lost_effect(
   history.flakes.has(test)
     or did_alone(history.runs, test, opposite(run.outcomes[at]))
     or not lacks_canceler(found, run.order[..at])
+}
+
+// Whether, if the test at `at` didn't do as it does alone although a setup had been spoiled,
+// another setup or a repair had run.
+pub spec fn explain_repair(findings: [List<Finding>], history: History, run: Run, at: Int) -> Bool {
+  test = run.order.get(at) else return false
+  found = findings.get(test) else return false
+  history.flakes.has(test)
+    or did_alone(history.runs, test, run.outcomes[at])
+    or not lacks_repair(found, run.order[..at])
 }
 
 spec fn opposite(outcome: Outcome) -> Outcome {
@@ -754,6 +767,26 @@ pub proof fn Investigation.kinds_decide_outcomes(self, history: History, test: I
         base.trial.earlier.size,
       )
     }
+  }
+}
+
+// Whether `base` is what the finding cancels or repairs.
+pub spec fn builds_on(finding: Finding, base: Finding) -> Bool {
+  finding.trial.test == base.trial.test
+    and finding.trial.cause == base.trial.earlier
+    and finding.outcome != base.outcome
+    and (base.is_cause() or base.outcome == :failed)
+}
+
+pub proof fn Investigation.base_was_found(self, history: History, test: Int, finding: Finding) {
+  require @is_sound(history.runs), @names_each_once()
+  require 0 <= test < @findings.size, not history.is_flaky(test), @findings[test].has(finding)
+  claim finding.is_cause() or any base in @findings[test] { builds_on(finding, base) }
+
+  @kinds_decide_outcomes(history, test)
+  prove is_grounded(finding.trial, @findings[test])
+  prove every cause in @findings[test] {
+    if cause.is_cause() { cause.trial.earlier == cause.trial.suspects }
   }
 }
 

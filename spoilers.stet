@@ -276,6 +276,8 @@ pub fn Search.report(self) -> Report? {
   claim if result is some(found) { @drop_nothing(found.dependencies) }
   claim if result is some(found) { @explain_each_result(found.dependencies) }
   claim if result is some(found) { @explain_each_lost_effect(found.dependencies) }
+  claim if result is some(found) { @explain_each_repair(found.dependencies) }
+  claim if result is some(found) { cancel_what_is_named(found.dependencies) }
   claim if result is some(found) { @lists_flaky(found.flaky) }
   claim if result is some(found) { @lists_never_passed(found.never_passed) }
   claim if result is some(found) {
@@ -305,7 +307,11 @@ pub fn Search.report(self) -> Report? {
 fn Search.dependencies(self) -> List<Dependency> {
   claim @are_borne_out(result)
   claim if @proposal is none { @explain_each_result(result) and @drop_nothing(result) }
-  claim if @proposal is none { @explain_each_lost_effect(result) }
+  claim if @proposal is none {
+    @explain_each_lost_effect(result) and @explain_each_repair(result)
+  }
+
+  claim cancel_what_is_named(result)
 
   findings = @investigation.steady_findings(@history).flatten()
   prove every finding in findings {
@@ -331,6 +337,11 @@ fn Search.dependencies(self) -> List<Dependency> {
     findings_explain_each_lost_effect(self, dependencies)
   }
 
+  prove if @proposal is none { @explain_each_repair(dependencies) } by {
+    findings_explain_each_repair(self, dependencies)
+  }
+
+  proof findings_cancel_what_is_named(self, dependencies)
   proof nothing_is_dropped(self, dependencies)
   dependencies
 }
@@ -600,6 +611,62 @@ spec fn Search.explain_each_lost_effect(self, dependencies: [Dependency]) -> Boo
   }
 }
 
+// Whether, wherever a test passed although its setup and a spoiler of that had run, another test
+// that's named as its setup or cleaner had run too.
+spec fn Search.explain_each_repair(self, dependencies: [Dependency]) -> Bool {
+  every run in @history.runs {
+    every at, test in run.order {
+      every spoiler in dependencies {
+        if run.outcomes[at] == :passed and @has_spoiled(spoiler, test, run.order[..at]) {
+          any helper in dependencies { @gets_past(helper, spoiler, run.order[..at]) }
+        }
+      }
+    }
+  }
+}
+
+// Whether this is a setup spoiler of the test, and it and the setup had all run, in their order.
+spec fn Search.has_spoiled(self, spoiler: Dependency, test: Int, earlier: [Int]) -> Bool {
+  names = earlier.map(other => @names.get(other) else "")
+  @names.get(test) == spoiler.test
+    and spoiler.role == :setup_spoiler
+    and names.filter(name => earlier_tests(spoiler).has(name)) == earlier_tests(spoiler)
+}
+
+spec fn Search.gets_past(self, helper: Dependency, spoiler: Dependency, earlier: [Int]) -> Bool {
+  helper.test == spoiler.test and helper.role is :setup | :cleaner and any other in earlier {
+    @names.get(other) is some(name)
+      and helper.culprits.has(name)
+      and not earlier_tests(spoiler).has(name)
+  }
+}
+
+// Whether each cleaner cancels a polluter, or a setup with its spoiler, that's named for the same
+// test, and each setup spoiler cancels such a setup.
+spec fn cancel_what_is_named(dependencies: [Dependency]) -> Bool {
+  every dependency in dependencies {
+    dependency.role is :polluter | :setup
+      or any other in dependencies { cancels(dependency, other) }
+  }
+}
+
+spec fn cancels(dependency: Dependency, other: Dependency) -> Bool {
+  other.test == dependency.test
+    and dependency.cancels == earlier_tests(other)
+    and if dependency.role == :cleaner {
+      other.role is :polluter | :setup_spoiler
+    } else {
+      other.role == :setup
+    }
+}
+
+// What ran ahead of the affected test, in the run that has the culprits.
+spec fn earlier_tests(dependency: Dependency) -> [Text] {
+  Dependency { role, passing, failing, .. } = dependency
+  order = if role is :polluter | :setup_spoiler { failing.order } else { passing.order }
+  order[..max(order.size - 1, 0)]
+}
+
 spec fn canceling_role(outcome: Outcome) -> Role {
   if outcome == :passed { :cleaner } else { :setup_spoiler }
 }
@@ -623,6 +690,8 @@ spec fn Search.describes(self, dependency: Dependency, finding: Finding) -> Bool
     and are_named(@names, finding.trial.suspects, dependency.culprits)
     and (dependency.role is :polluter | :setup) == finding.is_cause()
     and (dependency.role is :setup | :cleaner) == (finding.outcome == :passed)
+    and are_named(@names, finding.trial.cause, dependency.cancels)
+    and are_named(@names, finding.trial.earlier, earlier_tests(dependency))
 }
 
 proof fn needed_suspects_are_needed_culprits(
@@ -698,14 +767,7 @@ spec fn Search.has_finding(self, dependency: Dependency) -> Bool {
 
 proof fn findings_explain_each_lost_effect(search: Search, dependencies: [Dependency]) {
   require search.proposal is none
-  require every dependency in dependencies { search.has_finding(dependency) }
-  require every test, found in search.investigation.findings {
-    every finding in found {
-      search.history.is_flaky(test)
-        or any dependency in dependencies { search.describes(dependency, finding) }
-    }
-  }
-
+  require search.mirrors_findings(dependencies)
   claim search.explain_each_lost_effect(dependencies)
 
   prove every run in search.history.runs {
@@ -728,6 +790,152 @@ proof fn findings_explain_each_lost_effect(search: Search, dependencies: [Depend
       prove investigation.explain_lost_effect(
         search.investigation.findings, search.history, run, at,
       )
+    }
+  }
+}
+
+// Whether the dependencies describe just the findings of the tests that aren't flaky.
+spec fn Search.mirrors_findings(self, dependencies: [Dependency]) -> Bool {
+  (every dependency in dependencies { @has_finding(dependency) })
+    and every test, found in @investigation.findings {
+      every finding in found {
+        @history.is_flaky(test)
+          or any dependency in dependencies { @describes(dependency, finding) }
+      }
+    }
+}
+
+proof fn findings_explain_each_repair(search: Search, dependencies: [Dependency]) {
+  require search.proposal is none, search.mirrors_findings(dependencies)
+  claim search.explain_each_repair(dependencies)
+
+  prove every run in search.history.runs {
+    every at, test in run.order {
+      every spoiler in dependencies {
+        if run.outcomes[at] == :passed and search.has_spoiled(spoiler, test, run.order[..at]) {
+          any helper in dependencies { search.gets_past(helper, spoiler, run.order[..at]) }
+        }
+      }
+    }
+  } by {
+    if run.outcomes[at] == :passed and search.has_spoiled(spoiler, test, run.order[..at]) {
+      prove investigation.explain_repair(search.investigation.findings, search.history, run, at)
+      helper_was_found(search, dependencies, spoiler, test, run.order[..at])
+    }
+  }
+}
+
+proof fn helper_was_found(
+  search: Search,
+  dependencies: [Dependency],
+  spoiler: Dependency,
+  test: Int,
+  earlier: [Int],
+) {
+  require search.mirrors_findings(dependencies), search.has_finding(spoiler)
+  require search.has_spoiled(spoiler, test, earlier), is_order(earlier, search.names.size)
+  require search.history.flakes.has(test)
+    or did_alone(search.history.runs, test, :passed)
+    or not investigation.lacks_repair(search.investigation.findings[test], earlier)
+  claim any helper in dependencies { search.gets_past(helper, spoiler, earlier) }
+
+  found = search.investigation.findings[test]
+  prove not search.history.flakes.has(test)
+  prove any finding in found { search.describes(spoiler, finding) }
+  search.investigation.kinds_decide_outcomes(search.history, test)
+  search.history.is_steady_alone(test)
+  if found.first_where(finding => search.describes(spoiler, finding)) is some(spoiled) {
+    prove spoiled.is_spoiler() and not did_alone(search.history.runs, test, :passed)
+    names = earlier.map(other => search.names.get(other) else "")
+    names_split_alike(search.names, earlier, names, spoiled.trial.earlier, earlier_tests(spoiler))
+    prove has_in_order(earlier, spoiled.trial.earlier)
+    prove every finding in found { finding.is_canceler() or finding.outcome == :passed }
+    prove every finding in found {
+      every helper in dependencies {
+        every culprit in finding.trial.suspects {
+          if search.describes(helper, finding)
+              and finding.outcome == :passed
+              and earlier.has(culprit)
+              and not spoiled.trial.earlier.has(culprit) {
+            search.gets_past(helper, spoiler, earlier)
+          }
+        }
+      }
+    } by {
+      if search.describes(helper, finding)
+          and finding.outcome == :passed
+          and earlier.has(culprit)
+          and not spoiled.trial.earlier.has(culprit) {
+        culprit_gets_past(search, helper, finding, spoiler, spoiled, earlier, culprit)
+      }
+    }
+  }
+}
+
+proof fn culprit_gets_past(
+  search: Search,
+  helper: Dependency,
+  finding: Finding,
+  spoiler: Dependency,
+  spoiled: Finding,
+  earlier: [Int],
+  culprit: Int,
+) {
+  require search.describes(helper, finding), search.describes(spoiler, spoiled)
+  require finding.trial.test == spoiled.trial.test, finding.outcome == :passed
+  require finding.trial.suspects.has(culprit),
+    earlier.has(culprit),
+    not spoiled.trial.earlier.has(culprit)
+  claim search.gets_past(helper, spoiler, earlier)
+
+  prove helper.culprits.has(search.names[culprit])
+  prove not earlier_tests(spoiler).has(search.names[culprit])
+}
+
+proof fn findings_cancel_what_is_named(search: Search, dependencies: [Dependency]) {
+  require search.mirrors_findings(dependencies)
+  claim cancel_what_is_named(dependencies)
+
+  prove every test, found in search.investigation.findings {
+    every finding in found {
+      every dependency in dependencies {
+        if not search.history.flakes.has(test)
+            and not finding.is_cause()
+            and search.describes(dependency, finding) {
+          any other in dependencies { cancels(dependency, other) }
+        }
+      }
+    }
+  } by {
+    if not search.history.flakes.has(test)
+        and not finding.is_cause()
+        and search.describes(dependency, finding) {
+      search.investigation.base_was_found(search.history, test, finding)
+      base_is_named(search, dependencies, found, dependency, finding)
+    }
+  }
+}
+
+proof fn base_is_named(
+  search: Search,
+  dependencies: [Dependency],
+  found: [Finding],
+  dependency: Dependency,
+  finding: Finding,
+) {
+  require search.describes(dependency, finding), not finding.is_cause()
+  require any base in found { investigation.builds_on(finding, base) }
+  require every base in found {
+    any other in dependencies { search.describes(other, base) }
+  }
+
+  claim any other in dependencies { cancels(dependency, other) }
+
+  prove every base in found {
+    every other in dependencies {
+      if investigation.builds_on(finding, base) and search.describes(other, base) {
+        cancels(dependency, other)
+      }
     }
   }
 }
