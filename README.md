@@ -77,7 +77,7 @@ The search keeps every run, at about 12 bytes for each result. For 5,000 tests b
 In a large suite, each dependency takes about 15 to 35 runs, and each affected test has its own. So a suite of 251 tests in which one pollutes 50, and the other 200 all clean up, has 10,050 dependencies and takes 146,875 runs (bench/crowded.stet). A group takes about three more runs for each of its tests, so a chain of 200, in which each test needs all the ones before it, takes 57,000 to 84,000 (bench/chain.stet).
 
 - **A test that never passed isn't always broken.** It has failed after each other test alone, unless it's in `not_tried`. But one that needs two tests together, and also has a spoiler, can pass in none of the orders that are tried. So read `never_passed` before you trust a safe order. If you know an order in which it passes, give that as your own.
-- A problem that takes several tests together is only found if some order happens to show it.
+- A problem that takes several tests together is only found if some order happens to show it. That includes a chain of setup in which a test that runs too early provides nothing, and passes all the same.
 - Where a test depends on several pieces of state, one culprit can hide another. A result isn't looked into if a test that's already named for that result ran before it, even as one of a group. So of `cache_on + edit` and `cache_on + delete`, only one is named. Search again after you fix the first.
 - A repair of spoiled setup is looked for among the tests that have no role yet for the affected test, all at once. So it can be missed if others undo it, or if it only works along with a second setup.
 - A flaky test can pass for a dependent one by luck. One that fails half the time did so in 1 of 2,000 small searches, and more `repeats` make that rarer.

@@ -18,6 +18,18 @@ test "a test that needs two others and has a spoiler can be reported as never pa
     """
 }
 
+// `view` passes in the order `user, order, pay, view`, but no result says how close an order came.
+test "a chain can be missed if its tests pass without their setup, and then provide nothing" {
+  suite = [
+    named("pay", [:copies(1, 2)]),
+    named("user", [:sets(0)]),
+    named("order", [:copies(0, 1)]),
+    named("view", [:needs_set(2)]),
+  ]
+
+  expect search_suite(suite, Options { pairing: each(Pairing.all) }).never_passed == ["view"]
+}
+
 // `profile` has to follow `login`, which has to follow the two tests that would undo it.
 test "a safe order can be missed where a setup spoiler has to run before the setup" {
   suite = [
