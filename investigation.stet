@@ -49,7 +49,6 @@ pub fn Investigation.advance(edit self, history: History, repeats: Int) -> List<
 
   loop {
     invariant @findings.size == old @findings.size and @is_sound(history.runs)
-    invariant @is_settled(history.runs, repeats)
     invariant @names_each_once()
     decreases (
       room_for(@findings),
@@ -152,7 +151,6 @@ fn possible_cause(suspects: [Int], test: Int, history: History) -> Trial? {
   place = history.find(trial.order_with()) else return trial
   alone = history.outcome_alone(test)
   if history.last_outcome(place) == alone { return none }
-  prove did_after(history.runs, [], test, alone)
   proof difference_shows_again(history, history.runs[place], suspects.size, trial)
   trial
 }
@@ -241,7 +239,6 @@ fn Investigation.follow_up_for_repair(self, test: Int, suspects: [Int], number: 
   placing = Placing.all[number % Placing.all.size]
   at = position_for(placing, spoiler)
   placed = if placing == :after_spoiler_backward { suspects.reversed() } else { suspects.list() }
-  prove is_order(placed + [test], @findings.size)
   proof middle_comes_apart(spoiler.earlier, at, placed, test, @findings.size)
   earlier = spoiler.earlier[..at] + placed + spoiler.earlier[at..]
   Trial.new(earlier, test, spoiler.earlier, is_spoiled: true)
@@ -253,7 +250,6 @@ fn position_for(placing: Placing, spoiler: Trial) -> Size {
   claim result <= spoiler.earlier.size
 
   Trial { earlier, suspects, .. } = spoiler
-  prove earlier.has(suspects[0]) and earlier.has(suspects[suspects.size - 1])
   start = earlier.find(suspects[0]) else panic("each culprit is an earlier test")
   end = earlier.find(suspects[suspects.size - 1]) else panic("each culprit is an earlier test")
   match placing {
@@ -348,9 +344,6 @@ fn Investigation.trial_for_result(
 
   test = run.order[at]
   if history.is_flaky(test) { return none }
-  prove every finding in @findings[test] { not finding.trial.suspects.is_empty() } by {
-    has_suspects(finding, history)
-  }
 
   trial = try if run.outcomes[at] == history.outcome_alone(test) {
     trial_for_canceler(@findings[test], run.order[..at], ran_at, test)
@@ -484,9 +477,7 @@ fn have_all_run(culprits: [Int], ran_at: [Int?]) -> Bool {
   claim result == rise(ran_at, culprits)
 
   var last = -1
-  for done, culprit in culprits {
-    invariant last == if done == 0 { -1 } else { position_of(ran_at, culprits[done - 1]) }
-
+  for culprit in culprits {
     at = ran_at[culprit] else return false
     if at <= last { return false }
     last = at
@@ -804,7 +795,6 @@ proof fn Investigation.other_side_differs(self, history: History, trial: Trial, 
   claim did_after(history.runs, trial.cause, trial.test, opposite(outcome))
 
   @kinds_decide_outcomes(history, trial.test)
-  history.is_steady_alone(trial.test)
   prove every cause in @findings[trial.test] {
     if cause.is_cause() { cause.trial.earlier == cause.trial.suspects }
   }

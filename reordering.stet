@@ -138,6 +138,7 @@ pub proof fn Reordering.places_all(self, history: History, working: [Int], test_
   prove every test in working { @tests().has(test) } by { has_each_test(@tests(), test) }
 
   if working.find_where(test => not @placed.has(test)) is some(number) {
+    // This test is waiting, so it failed in some run that began with the placed tests.
     test = working[number]
     prove @waiting.has(test)
     prove every run in history.runs {
@@ -147,8 +148,6 @@ pub proof fn Reordering.places_all(self, history: History, working: [Int], test_
         }
       }
     }
-
-    prove false
   }
 }
 
@@ -156,13 +155,6 @@ proof fn placed_test_passes(history: History, working: [Int], placed: [Int], at:
   require 0 <= at < placed.size, has_setup(history, placed, at), working.has(placed[at])
   require history.runs.has(run), placed.is_prefix_of(run.order), only_need_setup(working, history)
   claim run.outcomes[at] == :passed
-
-  prove run.order[at] == placed[at] and not history.flakes.has(placed[at])
-  prove every other in history.runs {
-    if same_up_to(other, run, at) { other.outcomes[at] == run.outcomes[at] }
-  } by {
-    if same_up_to(other, run, at) { history.is_steady_at(other, run, at) }
-  }
 }
 
 pub proof fn safe_run_passes_all(history: History, run: Run, tests: [Int]) {

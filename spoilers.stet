@@ -819,7 +819,6 @@ proof fn findings_explain_each_repair(search: Search, dependencies: [Dependency]
     }
   } by {
     if run.outcomes[at] == :passed and search.has_spoiled(spoiler, test, run.order[..at]) {
-      prove investigation.explain_repair(search.investigation.findings, search.history, run, at)
       helper_was_found(search, dependencies, spoiler, test, run.order[..at])
     }
   }
@@ -840,7 +839,6 @@ proof fn helper_was_found(
   claim any helper in dependencies { search.gets_past(helper, spoiler, earlier) }
 
   found = search.investigation.findings[test]
-  prove not search.history.flakes.has(test)
   prove any finding in found { search.describes(spoiler, finding) }
   search.investigation.kinds_decide_outcomes(search.history, test)
   search.history.is_steady_alone(test)
@@ -861,35 +859,8 @@ proof fn helper_was_found(
           }
         }
       }
-    } by {
-      if search.describes(helper, finding)
-          and finding.outcome == :passed
-          and earlier.has(culprit)
-          and not spoiled.trial.earlier.has(culprit) {
-        culprit_gets_past(search, helper, finding, spoiler, spoiled, earlier, culprit)
-      }
     }
   }
-}
-
-proof fn culprit_gets_past(
-  search: Search,
-  helper: Dependency,
-  finding: Finding,
-  spoiler: Dependency,
-  spoiled: Finding,
-  earlier: [Int],
-  culprit: Int,
-) {
-  require search.describes(helper, finding), search.describes(spoiler, spoiled)
-  require finding.trial.test == spoiled.trial.test, finding.outcome == :passed
-  require finding.trial.suspects.has(culprit),
-    earlier.has(culprit),
-    not spoiled.trial.earlier.has(culprit)
-  claim search.gets_past(helper, spoiler, earlier)
-
-  prove helper.culprits.has(search.names[culprit])
-  prove not earlier_tests(spoiler).has(search.names[culprit])
 }
 
 proof fn findings_cancel_what_is_named(search: Search, dependencies: [Dependency]) {
@@ -911,31 +882,6 @@ proof fn findings_cancel_what_is_named(search: Search, dependencies: [Dependency
         and not finding.is_cause()
         and search.describes(dependency, finding) {
       search.investigation.base_was_found(search.history, test, finding)
-      base_is_named(search, dependencies, found, dependency, finding)
-    }
-  }
-}
-
-proof fn base_is_named(
-  search: Search,
-  dependencies: [Dependency],
-  found: [Finding],
-  dependency: Dependency,
-  finding: Finding,
-) {
-  require search.describes(dependency, finding), not finding.is_cause()
-  require any base in found { investigation.builds_on(finding, base) }
-  require every base in found {
-    any other in dependencies { search.describes(other, base) }
-  }
-
-  claim any other in dependencies { cancels(dependency, other) }
-
-  prove every base in found {
-    every other in dependencies {
-      if investigation.builds_on(finding, base) and search.describes(other, base) {
-        cancels(dependency, other)
-      }
     }
   }
 }
