@@ -748,15 +748,31 @@ proof fn orders_differ_by_culprits(
 }
 
 proof fn findings_explain_each_result(search: Search, dependencies: [Dependency]) {
-  require search.proposal is none
-  require every test, found in search.investigation.findings {
-    every finding in found {
-      search.history.is_flaky(test)
-        or any dependency in dependencies { search.describes(dependency, finding) }
-    }
-  }
-
+  require search.proposal is none, search.mirrors_findings(dependencies)
   claim search.explain_each_result(dependencies)
+
+  prove every run in search.history.runs {
+    every at, test in run.order {
+      search.history.flakes.has(test)
+        or did_alone(search.history.runs, test, run.outcomes[at])
+        or any dependency in dependencies {
+          dependency.role is :polluter | :setup
+            and search.blames_one_of(dependency, test, run.order[..at])
+        }
+    }
+  } by {
+    prove investigation.explain_result(search.investigation.findings, search.history, run, at)
+    cause_is_named(search, dependencies, test, run.order[..at])
+  }
+}
+
+proof fn cause_is_named(search: Search, dependencies: [Dependency], test: Int, earlier: [Int]) {
+  require search.mirrors_findings(dependencies), 0 <= test < search.names.size
+  claim search.history.flakes.has(test)
+    or not investigation.has_cause(search.investigation.findings[test], earlier)
+    or any dependency in dependencies {
+      dependency.role is :polluter | :setup and search.blames_one_of(dependency, test, earlier)
+    }
 }
 
 spec fn Search.has_finding(self, dependency: Dependency) -> Bool {
