@@ -76,6 +76,8 @@ The search keeps every run, at about 12 bytes for each result. For 5,000 tests b
 
 In a large suite, each dependency takes about 15 to 35 runs, and each affected test has its own. So a suite of 251 tests in which one pollutes 50, and the other 200 all clean up, has 10,050 dependencies and takes 146,875 runs (bench/crowded.stet). A group takes about three more runs for each of its tests, so a chain of 200, in which each test needs all the ones before it, takes 57,000 to 84,000 (bench/chain.stet).
 
+A broken test costs a run of two tests for each other test, until `try_limit` is reached. So 10,000 tests that all fail take about 100,000 such runs (bench/broken.stet). The search's own time for those grows with the square of the suite, from 2 seconds there to about a minute for 50,000 tests.
+
 - **A test that never passed isn't always broken.** It has failed after each other test alone, unless it's in `not_tried`. But one that needs two tests together, and also has a spoiler, can pass in none of the orders that are tried. So read `never_passed` before you trust a safe order. If you know an order in which it passes, give that as your own.
 - A problem that takes several tests together is only found if some order happens to show it. That includes a chain of setup in which a test that runs too early provides nothing, and passes all the same.
 - Where a test depends on several pieces of state, one culprit can hide another. A result isn't looked into if a test that's already named for that result ran before it, even as one of a group. So of `cache_on + edit` and `cache_on + delete`, only one is named. Search again after you fix the first.
@@ -102,7 +104,7 @@ These hold for any suite, and whatever results you record:
 
 The proofs are about the runs that you recorded. They don't say that those runs show every problem that your suite has, and nothing checks that your runner followed the order from a clean start.
 
-The rest is only tested, on pretend suites of up to 40 tests that are drawn at random, on arbitrary results for up to 7, and on examples of up to 5,000:
+The rest is only tested, on pretend suites of up to 50 tests that are drawn at random, on arbitrary results for up to 7, and on examples of up to 5,000:
 - With back-to-back pairing, if each affected test reads one piece of shared state, each test that sets or clears it is named, and no other. That includes the cleaners and setup spoilers, even those that no opening order shows.
 - Nobody is named twice in one role for the same test.
 - A repair of spoiled setup is found even if no opening order shows it, and a test that's a setup by itself isn't named as one.
@@ -111,4 +113,4 @@ The rest is only tested, on pretend suites of up to 40 tests that are drawn at r
 - The number of runs, the same proposals from the same results, the order of `dependencies` and `flaky`, and the printed text.
 - In a project that imports this package, the example at the top prints what's shown, and passes `stet prove`.
 - Examples of the misses that are described above, in tests/limits.tests.
-- Five searches, of up to a million runs, each take less than a minute of their own, in test/scale.sh.
+- Six searches, of up to a million runs, each take less than a minute of their own, in test/scale.sh.

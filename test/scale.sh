@@ -8,6 +8,7 @@ trap 'rm -rf "$folder"' EXIT
 stet build bench/main.stet -o "$folder/bench"
 stet build bench/crowded.stet -o "$folder/crowded"
 stet build bench/chain.stet -o "$folder/chain"
+stet build bench/broken.stet -o "$folder/broken"
 
 # Takes the last line to expect, and then a command. The limit is on processor time, so that a busy
 # machine doesn't reach it.
@@ -27,3 +28,6 @@ check 'runs: 1000002, as long as 3 whole suites' "$folder/bench" 1000000 0 any_d
 # A long chain of setup is put in order. Each test's setup is a group of all the ones before it.
 check 'in order: true, runs: 57416' "$folder/chain" 200 stops any_distance
 check 'in order: true, runs: 83845' "$folder/chain" 200 goes_on back_to_back
+
+# Only ten tests of a broken suite are tried after each other one.
+check 'not tried: 9990, runs: 109992' "$folder/broken" 10000
