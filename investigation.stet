@@ -135,6 +135,7 @@ fn possible_setup(repair: Trial, history: History) -> Trial? {
   possible_cause(repair.suspects, repair.test, history)
 }
 
+// Returns a trial of these suspects by themselves, unless that's been seen to make no difference.
 fn possible_cause(suspects: [Int], test: Int, history: History) -> Trial? {
   proved require has_led(history.runs, test) and not history.is_flaky(test)
   claim never panics

@@ -27,6 +27,10 @@ pub fn Tries.advance(edit self, history: History, test_count: Size, limit: Int) 
     is_order(order, test_count) and times_in(history.runs, order) == 0
   }
 
+  // Each test that's tried counts toward the limit.
+  claim (old @tests).is_prefix_of(@tests)
+  claim if result is some(order) { order.size == 2 and order.last() == @tests.last() }
+
   loop {
     invariant @fits(test_count, limit) and @are_borne_out(history.runs, test_count)
     decreases (test_count - (@tests.last() else -1), max(test_count - @next_other, 0))
