@@ -8,6 +8,13 @@ pub spec fn is_order(order: [Int], test_count: Int) -> Bool {
   order.all_distinct(test => test) and every test in order { 0 <= test < test_count }
 }
 
+// Tests are numbered in the order that the caller gave them.
+pub fn usual_order(test_count: Size) -> List<Int> {
+  claim result == range_list(0, test_count)
+
+  List.filled_by(test_count, test => test)
+}
+
 // The tests that ran, by number, and how each one did.
 pub data Run { order: List<Int>, outcomes: List<Outcome> } where outcomes.size == order.size
 
@@ -144,9 +151,7 @@ pub fn History.has_passed(self, test: Int) -> Bool {
 pub fn History.never_passed(self, test_count: Size) -> List<Int> {
   claim result == range_list(0, test_count).filter(test => not was_seen(@runs, test, :passed))
 
-  tests = List.filled_by(test_count, test => test)
-  prove tests == range_list(0, test_count)
-  tests.filter(test => not @has_passed(test))
+  usual_order(test_count).filter(test => not @has_passed(test))
 }
 
 pub fn History.outcome_alone(self, test: Int) -> Outcome {
@@ -220,7 +225,7 @@ pub fn History.lacking_setup(self, run: Run) -> Set<Int> {
 // failures. A tie goes to the caller's own order, and then to the latest, which is normally the
 // planned one.
 pub fn History.best_run(self, test_count: Size) -> Size {
-  proved require not @runs.is_empty() and @runs[0].order.size == test_count
+  proved require any run in @runs { run.order == range_list(0, test_count) }
   claim never panics
   claim result < @runs.size and @runs[result].order.size == test_count
   claim every run in @runs {
@@ -229,15 +234,18 @@ pub fn History.best_run(self, test_count: Size) -> Size {
     }
   }
 
-  claim if @spoiled_tests(@runs[0]).is_empty() { result == 0 }
+  claim every own in @runs {
+    if own.order == range_list(0, test_count) and @is_safe(own) { @runs[result].order == own.order }
+  }
 
+  usual = usual_order(test_count)
   places = List.filled_by(@runs.size, place => place)
   whole = places.filter(place => @runs[place].order.size == test_count)
-  ranks = whole.map(place => (@avoidable_failures(@runs[place]).size, place != 0, -place))
+  ranks = whole.map(
+    place => (@avoidable_failures(@runs[place]).size, @runs[place].order != usual, -place)
+  )
 
-  // Without this step, only the longer search proves that the caller's own order wins a tie.
-  prove not whole.is_empty() and whole[0] == 0 and ranks[0].0 == @spoiled_tests(@runs[0]).size
-  whole[ranks.find_min_by(rank => rank) else panic("the first run has every test")]
+  whole[ranks.find_min_by(rank => rank) else panic("the usual order has been run")]
 }
 
 // Whether the test at `at` failed, though it isn't flaky and some run shows it passing.

@@ -31,3 +31,11 @@ test "runs are looked up by their whole order" {
   expect history.find([1]) is none and history.times_run([1]) == 0
   expect history.has_passed(0) and not history.has_passed(1)
 }
+
+test "of equally good runs, the one in the usual order is best, wherever it comes" {
+  usual = Run { order: [0, 1], outcomes: [:passed, :passed] }
+  backward = Run { order: [1, 0], outcomes: [:passed, :passed] }
+  partial = Run { order: [1], outcomes: [:passed] }
+  expect history_of([usual, backward]).best_run(2) == 0
+  expect history_of([partial, backward, usual, backward]).best_run(2) == 2
+}
