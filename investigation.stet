@@ -156,17 +156,6 @@ fn possible_cause(suspects: [Int], test: Int, history: History) -> Trial? {
   trial
 }
 
-// The findings for each test. A flaky test has none, even if it had some before it was seen to
-// vary.
-pub fn Investigation.steady_findings(self, history: History) -> List<List<Finding>> {
-  claim result.size == @findings.size
-  claim every test, found in result {
-    found == if history.is_flaky(test) { [] } else { @findings[test] }
-  }
-
-  List.filled_by(@findings.size, test => if history.is_flaky(test) { [] } else { @findings[test] })
-}
-
 fn Investigation.follow_up_stage(self, test: Int, number: Size) -> Stage {
   proved require 0 <= test < @findings.size
     and are_runnable_for(@findings[test], test, @findings.size)

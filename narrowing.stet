@@ -62,6 +62,17 @@ pub fn Finding.is_repair(self) -> Bool { @trial.kind() == :repair }
 
 pub fn Finding.is_spoiler(self) -> Bool { @is_canceler() and @outcome == :failed }
 
+// The findings for each test. A flaky test has none, even if it had some before it was seen to
+// vary.
+pub fn steady_findings(findings: [List<Finding>], history: History) -> List<List<Finding>> {
+  claim result.size == findings.size
+  claim every test, found in result {
+    found == if history.is_flaky(test) { [] } else { findings[test] }
+  }
+
+  List.filled_by(findings.size, test => if history.is_flaky(test) { [] } else { findings[test] })
+}
+
 // It goes through the suspects in passes, and drops each chunk of them that the difference survives
 // without. Each pass halves the chunks, so one culprit among n takes about 1.5 log2(n) runs.
 pub type Narrowing {

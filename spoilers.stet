@@ -2,16 +2,18 @@
 //
 // A Search proposes orders to run the tests in, and the caller records how they did. It runs
 // nothing itself. Each order has to be run from a clean start, such as a new process and an empty
-// database.
+// database. A full search looks at the whole suite, and the other kind explains one red run.
 
 pub module
 
 import ./ending
-import ./history { History, did_alone, has_led, is_order, times_in, was_seen }
+import ./explanation { Explanation }
+import ./history { History, did_alone, has_led, is_order, times_in, usual_order, was_seen }
 import ./investigation { Investigation }
-import ./narrowing { Finding, Trial, all_but, has_in_order }
+import ./narrowing { Finding, Trial, all_but, has_in_order, steady_findings }
 import ./pairs
 import ./planner
+import ./red_run
 import ./reordering { Reordering, only_need_setup, passes_all, safe_run_passes_all }
 import ./report
 import ./tries { Tries }
@@ -24,6 +26,7 @@ pub type Flaky = report.Flaky
 pub type Dependency = report.Dependency
 pub type Role = report.Role
 pub type Suggestion = report.Suggestion
+pub type RedRunError = red_run.RedRunError
 
 // It takes at least two runs of an order to tell whether a test is flaky.
 pub type Repeats = Int where it >= 2
@@ -31,6 +34,7 @@ pub type Repeats = Int where it >= 2
 pub type TryLimit = Int where it >= 0
 
 pub data Options {
+  // Only a full search has opening orders.
   pairing: Pairing = :back_to_back,
   // How many times each of a dependency's two orders has to give the same result.
   repeats: Repeats = 5,
@@ -61,52 +65,67 @@ RecordError is Shown {
   }
 }
 
+// What a search is for, and how far it has come.
+type Kind =
+  | full(Investigation, Reordering?)  // The reordering is none until the search first needs one.
+  | red_run(Explanation)
+
+fn Kind.findings(self) -> [List<Finding>] {
+  match self {
+    :full(investigation, _) => investigation.findings
+    :red_run(explanation) => explanation.findings
+  }
+}
+
 pub type Search {
   names: List<Text>,
   options: Options,
   history: History,
-  investigation: Investigation,
-  // It's none until the search first needs one.
-  reordering: Reordering?,
+  kind: Kind,
   tries: Tries,
   // The order that the caller is to run next. It's none once the search has finished.
   proposal: List<Int>?,
 }
-  claim @names.all_distinct(name => name)
+  claim @names.all_distinct(name => name) and @kind.findings().size == @names.size
   claim if @proposal is some(order) { is_order(order, @names.size) }
   claim every run in @history.runs { is_order(run.order, @names.size) }
-  claim @investigation.findings.size == @names.size and @investigation.is_sound(@history.runs)
-  claim @investigation.is_settled(@history.runs, @options.repeats)
-    and @investigation.names_each_once()
-  claim if @reordering is some(current) {
-    current.fits(@names.size) and current.is_borne_out(@history)
-  }
   claim @tries.fits(@names.size, @options.try_limit)
     and @tries.are_borne_out(@history.runs, @names.size)
-  // The search doesn't finish while a run has a result left to explain.
-  claim @investigation.has_kept_up(@history)
-  claim @proposal is not none or @investigation.is_done(@history)
-  // Nor while a reordering could still help, or a test has a try left.
-  claim @proposal is not none or is_reordered(@reordering, @history, @names.size)
+  // The search doesn't finish while a test has a try left.
   claim @proposal is not none or @tries.are_done(@history.runs, @names.size, @options.try_limit)
+  claim if @kind is :full(investigation, reordering) {
+    investigation.is_sound(@history.runs)
+      and investigation.is_settled(@history.runs, @options.repeats)
+      and investigation.names_each_once()
+      and investigation.has_kept_up(@history)
+      and if reordering is some(current) {
+        current.fits(@names.size) and current.is_borne_out(@history)
+      }
+  }
+  // A full one doesn't finish while a run has a result left to explain, or a reordering could help.
+  claim if @kind is :full(investigation, reordering) and @proposal is none {
+    investigation.is_done(@history) and is_reordered(reordering, @history, @names.size)
+  }
   // Nothing is proposed ahead of the opening orders.
-  claim if @history.runs.size < pairs.order_count(@options.pairing, @names.size) {
+  claim if @history.runs.size < opening_count(@kind, @options, @names.size) {
     @proposal is some(order)
       and pairs.is_opening_order(order, @options.pairing, @names.size, @history.runs.size)
   }
-  claim pairs.are_opening(@history.runs, @options.pairing, @names.size)
+  claim if @kind is :full(_, _) {
+    pairs.are_opening(@history.runs, @options.pairing, @names.size)
+  }
   // After those, no order is proposed once it has been run `repeats` times.
   claim if @proposal is some(order)
-      and @history.runs.size >= pairs.order_count(@options.pairing, @names.size) {
+      and @history.runs.size >= opening_count(@kind, @options, @names.size) {
         times_in(@history.runs, order) < @options.repeats
       }
   claim ending.repeat_little(
     @history.runs,
-    pairs.order_count(@options.pairing, @names.size),
+    opening_count(@kind, @options, @names.size),
     @options.repeats,
   )
 
-// Starts a search. Give the tests in the order that they usually run in.
+// Starts a full search. Give the tests in the order that they usually run in.
 pub fn Search.new(tests: [Text], options: Options = Options {}) -> Search fails DuplicateTest {
   claim terminates
   claim never panics
@@ -115,6 +134,40 @@ pub fn Search.new(tests: [Text], options: Options = Options {}) -> Search fails 
     result.names == tests and result.options == options and result.history.runs.is_empty()
   }
 
+  claim if succeeds { result.kind is :full(_, _) }
+
+  refuse_duplicates(tests)
+  runs = History.new()
+  var investigation = Investigation.new(tests.size), reordering: Reordering? = none
+  var tries = Tries.new()
+  proposal = propose(options, runs, edit investigation, edit reordering, edit tries)
+  kind = Kind.full(investigation, reordering)
+  Search { names: tests.list(), options, history: runs, kind, tries, proposal }
+}
+
+// Starts a search that explains just one failed run, which becomes its first. Give the tests in the
+// order that they usually run in, and then that run's order and outcomes. It looks into the tests
+// in `asked`, or if that's empty, all that failed.
+pub fn Search.for_red_run(
+  tests: [Text],
+  order: [Text],
+  outcomes: [Outcome],
+  asked: [Text] = [],
+  options: Options = Options {},
+) -> Search fails DuplicateTest | RedRunError {
+  refuse_duplicates(tests)
+  red = red_run.read(tests, order, outcomes)
+  explanation = Explanation.new(tests.size, red_run.asked_tests(tests, red, asked))
+  var runs = History.new()
+  runs.add(red)
+  proposal = propose_for_red_run(runs, explanation)
+  kind = Kind.red_run(explanation)
+  Search { names: tests.list(), options, history: runs, kind, tries: Tries.new(), proposal }
+}
+
+fn refuse_duplicates(tests: [Text]) fails DuplicateTest {
+  claim succeeds == tests.all_distinct(name => name)
+
   var seen = Set<Text>()
   for at, name in tests {
     invariant every other: Text { seen.has(other) == tests[..at].has(other) }
@@ -122,12 +175,6 @@ pub fn Search.new(tests: [Text], options: Options = Options {}) -> Search fails 
     if seen.has(name) { fail DuplicateTest { name } }
     seen.add(name)
   }
-
-  runs = History.new()
-  var investigation = Investigation.new(tests.size), reordering: Reordering? = none
-  var tries = Tries.new()
-  proposal = propose(options, runs, edit investigation, edit reordering, edit tries)
-  Search { names: tests.list(), options, history: runs, investigation, reordering, tries, proposal }
 }
 
 // Returns the tests to run next, in order, or none once the search has finished. It returns the
@@ -154,6 +201,7 @@ pub fn Search.record(edit self, order: [Text], outcomes: [Outcome]) fails Record
       and outcomes.size == order.size)
   claim if fails { identical(self, old self) }
   claim @names == old @names and @options == old @options
+  claim (@kind is :full(_, _)) == (old @kind is :full(_, _))
   claim if succeeds {
     @history.runs.size == old @history.runs.size + 1
       and (old @history.runs).is_prefix_of(@history.runs)
@@ -166,7 +214,11 @@ pub fn Search.record(edit self, order: [Text], outcomes: [Outcome]) fails Record
   if order != names_of(@names, proposal) { fail :not_the_proposed_order }
   if outcomes.size != order.size { fail :wrong_outcome_count(order.size, outcomes.size) }
   @history.add(history.Run { order: proposal, outcomes: outcomes.list() })
-  @proposal = propose(@options, @history, edit @investigation, edit @reordering, edit @tries)
+  @proposal = match edit @kind {
+    :full(investigation, reordering) =>
+      propose(@options, @history, edit investigation, edit reordering, edit @tries)
+    :red_run(explanation) => propose_for_red_run(@history, explanation)
+  }
 }
 
 // The opening orders come first, then those that explain a difference, then those that may let a
@@ -239,7 +291,7 @@ fn propose(
 
   // There's no need for a plan if the caller's own order is safe.
   if past.avoidable_failures(own).is_empty() { return none }
-  planned = planner.plan(investigation.steady_findings(past))
+  planned = planner.plan(steady_findings(investigation.findings, past))
 
   // The plan itself comes after its reordering, because a tie goes to the later run.
   if reorder(planned, past, edit reordering) is some(order) { return order }
@@ -266,6 +318,16 @@ fn reorder(start: [Int], past: History, edit reordering: Reordering?) -> List<In
   order
 }
 
+// The usual order comes second, unless the red run was that.
+fn propose_for_red_run(past: History, explanation: Explanation) -> List<Int>? {
+  test_count = explanation.findings.size
+  if past.runs.size == 1 and past.find(usual_order(test_count)) is none {
+    return usual_order(test_count)
+  }
+
+  none
+}
+
 // Returns none until the search has finished, since a later run could still show that a test is
 // flaky.
 pub fn Search.report(self) -> Report? {
@@ -273,10 +335,13 @@ pub fn Search.report(self) -> Report? {
   claim never panics
   claim (result is none) == (@proposal is not none)
   claim if result is some(found) { @are_borne_out(found.dependencies) }
-  claim if result is some(found) { @drop_nothing(found.dependencies) }
-  claim if result is some(found) { @explain_each_result(found.dependencies) }
-  claim if result is some(found) { @explain_each_lost_effect(found.dependencies) }
-  claim if result is some(found) { @explain_each_repair(found.dependencies) }
+  claim if result is some(found) and @kind is :full(_, _) {
+    @drop_nothing(found.dependencies)
+      and @explain_each_result(found.dependencies)
+      and @explain_each_lost_effect(found.dependencies)
+      and @explain_each_repair(found.dependencies)
+  }
+
   claim if result is some(found) { cancel_what_is_named(found.dependencies) }
   claim if result is some(found) { @lists_flaky(found.flaky) }
   claim if result is some(found) { @lists_never_passed(found.never_passed) }
@@ -287,7 +352,7 @@ pub fn Search.report(self) -> Report? {
   claim if result is some(found) { @is_best(found.suggestion) }
 
   // The caller's own order is kept if it works.
-  claim if result is some(found) and @history.runs.first() is some(own) and @history.is_safe(own) {
+  claim if result is some(found) and @usual_order_works() {
     found.suggestion is :safe(order) and order == @names
   }
 
@@ -306,14 +371,14 @@ pub fn Search.report(self) -> Report? {
 
 fn Search.dependencies(self) -> List<Dependency> {
   claim @are_borne_out(result)
-  claim if @proposal is none { @explain_each_result(result) and @drop_nothing(result) }
-  claim if @proposal is none {
+  claim if @has_explained_all() { @explain_each_result(result) and @drop_nothing(result) }
+  claim if @has_explained_all() {
     @explain_each_lost_effect(result) and @explain_each_repair(result)
   }
 
   claim cancel_what_is_named(result)
 
-  findings = @investigation.steady_findings(@history).flatten()
+  findings = steady_findings(@kind.findings(), @history).flatten()
   prove every finding in findings {
     finding.is_shown_by(@history.runs)
       and finding.trial.fits(@names.size)
@@ -322,22 +387,22 @@ fn Search.dependencies(self) -> List<Dependency> {
   }
 
   dependencies = findings.map(finding => @dependency(finding))
-  prove every test, found in @investigation.findings {
+  prove every test, found in @kind.findings() {
     every finding in found {
       @history.is_flaky(test) or any dependency in dependencies { @describes(dependency, finding) }
     }
   }
 
-  prove if @proposal is none { @explain_each_result(dependencies) } by {
+  prove if @has_explained_all() { @explain_each_result(dependencies) } by {
     findings_explain_each_result(self, dependencies)
   }
 
   prove every dependency in dependencies { @has_finding(dependency) }
-  prove if @proposal is none { @explain_each_lost_effect(dependencies) } by {
+  prove if @has_explained_all() { @explain_each_lost_effect(dependencies) } by {
     findings_explain_each_lost_effect(self, dependencies)
   }
 
-  prove if @proposal is none { @explain_each_repair(dependencies) } by {
+  prove if @has_explained_all() { @explain_each_repair(dependencies) } by {
     findings_explain_each_repair(self, dependencies)
   }
 
@@ -363,9 +428,7 @@ fn Search.suggestion(self) -> Suggestion {
   proved require @proposal is none
   claim never panics
   claim @is_best(result)
-  claim if @history.runs.first() is some(own) and @history.is_safe(own) {
-    result is :safe(order) and order == @names
-  }
+  claim if @usual_order_works() { result is :safe(order) and order == @names }
 
   if @names.is_empty() { return :safe([]) }
   best = @history.best_run(@names.size)
@@ -442,9 +505,10 @@ fn names_of(names: [Text], tests: [Int]) -> List<Text> {
 
 // The rest of this file is only for proofs.
 
-// By the time that a search proposes anything but an opening order, or finishes, any test has been
-// recorded before any other. Back to back, it was directly before.
+// By the time that a full search proposes anything but an opening order, or finishes, any test has
+// been recorded before any other. Back to back, it was directly before.
 pub proof fn each_pair_runs_in_both_orders(search: Search, first: Size, second: Size) {
+  require search.kind is :full(_, _)
   require first < search.names.size, second < search.names.size, first != second
   require search.proposal is none
     or search.history.runs.size >= pairs.order_count(search.options.pairing, search.names.size)
@@ -461,11 +525,11 @@ pub proof fn each_pair_runs_in_both_orders(search: Search, first: Size, second: 
 // counts the orders that there are. What a search really costs is in tests/cost.tests.
 pub proof fn the_search_ends(search: Search) {
   spec test_count = search.names.size
-  spec opening_count = pairs.order_count(search.options.pairing, test_count)
+  spec start = opening_count(search.kind, search.options, test_count)
   claim search.history.runs.size
-    <= opening_count + search.options.repeats * (test_count + 1).power(test_count)
+    <= start + search.options.repeats * (test_count + 1).power(test_count)
 
-  ending.runs_are_limited(search.history.runs, test_count, opening_count, search.options.repeats)
+  ending.runs_are_limited(search.history.runs, test_count, start, search.options.repeats)
 }
 
 // Where some tests only provide setup and need it, and would all pass in the order `working`, they
@@ -474,7 +538,7 @@ pub proof fn the_search_ends(search: Search) {
 pub proof fn setup_is_put_in_order(search: Search, working: [Int]) {
   spec runs = search.history.runs
 
-  require search.proposal is none, not working.is_empty(), is_order(working, search.names.size)
+  require search.has_explained_all(), not working.is_empty(), is_order(working, search.names.size)
   require only_need_setup(working, search.history)
 
   claim any run in runs {
@@ -494,7 +558,7 @@ pub proof fn setup_is_put_in_order(search: Search, working: [Int]) {
     }
   }
 
-  if search.reordering is some(done) {
+  if search.kind is :full(_, some(done)) {
     done.places_all(search.history, working, search.names.size)
   } else {
     safe_run_passes_all(search.history, runs[0], working)
@@ -520,6 +584,19 @@ pub proof fn setup_is_put_in_order(search: Search, working: [Int]) {
     every run in runs {
       if passes_all(run, working) { search.history.is_safe(run) }
     }
+  }
+}
+
+spec fn opening_count(kind: Kind, options: Options, test_count: Size) -> Int {
+  if kind is :full(_, _) { pairs.order_count(options.pairing, test_count) } else { 0 }
+}
+
+// Whether this is a full search that has finished.
+spec fn Search.has_explained_all(self) -> Bool { @kind is :full(_, _) and @proposal is none }
+
+spec fn Search.usual_order_works(self) -> Bool {
+  any run in @history.runs {
+    run.order == range_list(0, @names.size) and @history.is_safe(run)
   }
 }
 
@@ -748,7 +825,7 @@ proof fn orders_differ_by_culprits(
 }
 
 proof fn findings_explain_each_result(search: Search, dependencies: [Dependency]) {
-  require search.proposal is none, search.mirrors_findings(dependencies)
+  require search.has_explained_all(), search.mirrors_findings(dependencies)
   claim search.explain_each_result(dependencies)
 
   prove every run in search.history.runs {
@@ -761,7 +838,7 @@ proof fn findings_explain_each_result(search: Search, dependencies: [Dependency]
         }
     }
   } by {
-    prove investigation.explain_result(search.investigation.findings, search.history, run, at)
+    prove investigation.explain_result(search.kind.findings(), search.history, run, at)
     cause_is_named(search, dependencies, test, run.order[..at])
   }
 }
@@ -769,20 +846,20 @@ proof fn findings_explain_each_result(search: Search, dependencies: [Dependency]
 proof fn cause_is_named(search: Search, dependencies: [Dependency], test: Int, earlier: [Int]) {
   require search.mirrors_findings(dependencies), 0 <= test < search.names.size
   claim search.history.flakes.has(test)
-    or not investigation.has_cause(search.investigation.findings[test], earlier)
+    or not investigation.has_cause(search.kind.findings()[test], earlier)
     or any dependency in dependencies {
       dependency.role is :polluter | :setup and search.blames_one_of(dependency, test, earlier)
     }
 }
 
 spec fn Search.has_finding(self, dependency: Dependency) -> Bool {
-  any test, found in @investigation.findings {
+  any test, found in @kind.findings() {
     not @history.flakes.has(test) and any finding in found { @describes(dependency, finding) }
   }
 }
 
 proof fn findings_explain_each_lost_effect(search: Search, dependencies: [Dependency]) {
-  require search.proposal is none
+  require search.has_explained_all()
   require search.mirrors_findings(dependencies)
   claim search.explain_each_lost_effect(dependencies)
 
@@ -802,10 +879,8 @@ proof fn findings_explain_each_lost_effect(search: Search, dependencies: [Depend
     if search.has_run_whole(cause, test, run.order[..at]) {
       cause_was_found(search, cause, test, run.order[..at])
       search.history.is_steady_alone(test)
-      search.investigation.kinds_decide_outcomes(search.history, test)
-      prove investigation.explain_lost_effect(
-        search.investigation.findings, search.history, run, at,
-      )
+      if search.kind is :full(full, _) { full.kinds_decide_outcomes(search.history, test) }
+      prove investigation.explain_lost_effect(search.kind.findings(), search.history, run, at)
     }
   }
 }
@@ -813,7 +888,7 @@ proof fn findings_explain_each_lost_effect(search: Search, dependencies: [Depend
 // Whether the dependencies describe just the findings of the tests that aren't flaky.
 spec fn Search.mirrors_findings(self, dependencies: [Dependency]) -> Bool {
   (every dependency in dependencies { @has_finding(dependency) })
-    and every test, found in @investigation.findings {
+    and every test, found in @kind.findings() {
       every finding in found {
         @history.is_flaky(test)
           or any dependency in dependencies { @describes(dependency, finding) }
@@ -822,7 +897,7 @@ spec fn Search.mirrors_findings(self, dependencies: [Dependency]) -> Bool {
 }
 
 proof fn findings_explain_each_repair(search: Search, dependencies: [Dependency]) {
-  require search.proposal is none, search.mirrors_findings(dependencies)
+  require search.has_explained_all(), search.mirrors_findings(dependencies)
   claim search.explain_each_repair(dependencies)
 
   prove every run in search.history.runs {
@@ -847,16 +922,17 @@ proof fn helper_was_found(
   test: Int,
   earlier: [Int],
 ) {
+  require search.kind is :full(_, _)
   require search.mirrors_findings(dependencies), search.has_finding(spoiler)
   require search.has_spoiled(spoiler, test, earlier), is_order(earlier, search.names.size)
   require search.history.flakes.has(test)
     or did_alone(search.history.runs, test, :passed)
-    or not investigation.lacks_repair(search.investigation.findings[test], earlier)
+    or not investigation.lacks_repair(search.kind.findings()[test], earlier)
   claim any helper in dependencies { search.gets_past(helper, spoiler, earlier) }
 
-  found = search.investigation.findings[test]
+  found = search.kind.findings()[test]
   prove any finding in found { search.describes(spoiler, finding) }
-  search.investigation.kinds_decide_outcomes(search.history, test)
+  if search.kind is :full(full, _) { full.kinds_decide_outcomes(search.history, test) }
   search.history.is_steady_alone(test)
   if found.first_where(finding => search.describes(spoiler, finding)) is some(spoiled) {
     prove spoiled.is_spoiler() and not did_alone(search.history.runs, test, :passed)
@@ -883,7 +959,7 @@ proof fn findings_cancel_what_is_named(search: Search, dependencies: [Dependency
   require search.mirrors_findings(dependencies)
   claim cancel_what_is_named(dependencies)
 
-  prove every test, found in search.investigation.findings {
+  prove every test, found in search.kind.findings() {
     every finding in found {
       every dependency in dependencies {
         if not search.history.flakes.has(test)
@@ -897,7 +973,7 @@ proof fn findings_cancel_what_is_named(search: Search, dependencies: [Dependency
     if not search.history.flakes.has(test)
         and not finding.is_cause()
         and search.describes(dependency, finding) {
-      search.investigation.base_was_found(search.history, test, finding)
+      if search.kind is :full(full, _) { full.base_was_found(search.history, test, finding) }
     }
   }
 }
@@ -906,11 +982,11 @@ proof fn cause_was_found(search: Search, cause: Dependency, test: Int, earlier: 
   require search.has_finding(cause), search.has_run_whole(cause, test, earlier)
   require is_order(earlier, search.names.size)
   claim not search.history.flakes.has(test)
-  claim any finding in search.investigation.findings[test] {
+  claim any finding in search.kind.findings()[test] {
     finding.is_cause() and has_in_order(earlier, finding.trial.suspects)
   }
 
-  prove every finding in search.investigation.findings[test] {
+  prove every finding in search.kind.findings()[test] {
     if search.describes(cause, finding) { has_in_order(earlier, finding.trial.suspects) }
   } by {
     if search.describes(cause, finding) {

@@ -56,7 +56,24 @@ pub fn search_suite(suite: [Test], options: Options = Options {}, seed: u64 = 1)
 
 // Runs a whole search, and holds its report against a record of its own.
 pub fn checked_search(names: [Text], options: Options, run: fn([Text]) -> List<Outcome>) -> Report {
-  var search = Search.new(names, options), runs = List<Run>()
+  var runs = List<Run>()
+  report = finish(Search.new(names, options), names, options, edit runs, run)
+  check_pairs_come_first(runs, names, options)
+  check_nothing_dropped(report, runs, names)
+  check_cancelers_are_named(report, runs)
+  check_repairs(report, runs)
+  check_never_passed(report, runs, names, options)
+  report
+}
+
+// Drives either kind of search to its end, adds to `runs`, and checks the rules that both share.
+pub fn finish(
+  take search: Search,
+  names: [Text],
+  options: Options,
+  edit runs: List<Run>,
+  run: fn([Text]) -> List<Outcome>,
+) -> Report {
   while search.next_order() is some(order) {
     expect Set.of(order).size == order.size and Set.of(names).has_all(Set.of(order))
     expect search.report() is none
@@ -67,16 +84,11 @@ pub fn checked_search(names: [Text], options: Options, run: fn([Text]) -> List<O
 
   report = search.report() else panic("a finished search has a report")
   expect report.run_count == runs.size
-  check_pairs_come_first(runs, names, options)
   check_flaky(report, runs, names)
   check_dependencies(report, runs, options)
   check_each_culprit_is_needed(report, runs)
   check_groups(report, runs)
-  check_nothing_dropped(report, runs, names)
-  check_cancelers_are_named(report, runs)
-  check_repairs(report, runs)
   check_suggestion(report, runs, names)
-  check_never_passed(report, runs, names, options)
   report
 }
 
