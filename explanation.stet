@@ -1,6 +1,7 @@
 // Explains why some tests failed in a red run, which is the first run of the history. Unlike an
 // investigation, it leaves every other result unexplained.
-import ./narrowing { Finding }
+import ./history { usual_order }
+import ./narrowing { Finding, leave_out }
 
 pub type Explanation {
   // The tests that failed in the red run and are asked about, in their usual order.
@@ -12,3 +13,5 @@ pub type Explanation {
 pub fn Explanation.new(test_count: Size, asked: [Int]) -> Explanation {
   Explanation { asked: asked.list(), findings: List.filled_by(test_count, _ => List<Finding>()) }
 }
+
+pub fn Explanation.other_tests(self) -> List<Int> { leave_out(usual_order(@findings.size), @asked) }

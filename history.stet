@@ -154,6 +154,11 @@ pub fn History.never_passed(self, test_count: Size) -> List<Int> {
   usual_order(test_count).filter(test => not @has_passed(test))
 }
 
+// The tests that have both passed and failed, and aren't flaky.
+pub fn History.affected_tests(self) -> Set<Int> {
+  Set.of(@runs.flat_map(run => @avoidable_failures(run)))
+}
+
 pub fn History.outcome_alone(self, test: Int) -> Outcome {
   proved require has_led(@runs, test)
   claim never panics

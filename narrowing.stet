@@ -43,7 +43,7 @@ pub fn Trial.kind(self) -> Kind {
   if @cause.is_empty() { :cause } else if @is_spoiled { :repair } else { :canceler }
 }
 
-fn leave_out(tests: [Int], unwanted: [Int]) -> List<Int> {
+pub fn leave_out(tests: [Int], unwanted: [Int]) -> List<Int> {
   claim result == all_but(tests, unwanted)
 
   lookup = Set.of(unwanted)

@@ -54,8 +54,12 @@ pub data Report {
   flaky: List<Flaky>,
   // The tests that failed in every order that was tried.
   never_passed: List<Text>,
-  // Those of them that `try_limit` kept from being tried after each other test.
+  // Those of them that weren't tried after each other test, because of `try_limit` or because they
+  // weren't asked about.
   not_tried: List<Text>,
+  // The tests that passed and failed, and aren't flaky, but weren't asked about. A full search has
+  // none.
+  not_looked_into: List<Text>,
   suggestion: Suggestion,
   run_count: Int,
 }
@@ -83,6 +87,10 @@ Report is Shown {
     if not @never_passed.is_empty() { lines.push("Never passed: {@never_passed.join(", ")}") }
     if not @not_tried.is_empty() {
       lines.push("Not tried after each test: {@not_tried.join(", ")}")
+    }
+
+    if not @not_looked_into.is_empty() {
+      lines.push("Not looked into: {@not_looked_into.join(", ")}")
     }
 
     match @suggestion {

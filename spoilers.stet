@@ -364,6 +364,7 @@ pub fn Search.report(self) -> Report? {
     flaky: @flaky_tests(),
     never_passed: names_of(@names, @history.never_passed(@names.size)),
     not_tried: @not_tried(),
+    not_looked_into: @not_looked_into(),
     suggestion: @suggestion(),
     run_count: @history.runs.size,
   }
@@ -422,6 +423,12 @@ fn Search.not_tried(self) -> List<Text> {
   claim @tried_the_rest(result) and @keeps_limit(result)
 
   names_of(@names, @tries.untried(@history, @names.size))
+}
+
+fn Search.not_looked_into(self) -> List<Text> {
+  :red_run(explanation) = @kind else return []
+  affected = @history.affected_tests()
+  names_of(@names, explanation.other_tests().filter(test => affected.has(test)))
 }
 
 fn Search.suggestion(self) -> Suggestion {

@@ -1,7 +1,26 @@
 // A driver that checks the package's rules on every search that explains a red run.
 import random
 import spoilers { Options, Outcome, Report, Run, Search }
-import ./suites { Test, finish, run_suite }
+import ./suites { Step, Test, finish, named, run_suite, was_seen }
+
+// The tests of a pretend shop, by their names. One that's numbered, as in `total_2`, is like the
+// one that isn't. Any others do nothing.
+pub fn shop(names: [Text]) -> List<Test> {
+  names.map(name => named(name, steps_of(name.cut('_').0)))
+}
+
+fn steps_of(name: Str) -> List<Step> {
+  match name {
+    "total" | "tax" => [:needs_clear(0)]
+    "sale" | "promo" => [:sets(0)]
+    "reset" => [:clears(0)]
+    "profile" => [:needs_set(1)]
+    "login" => [:sets(1)]
+    "logout" => [:clears(1)]
+    "broken" => [:needs_set(2)]
+    else => []
+  }
+}
 
 // A finished search's report, and all its runs from the red one on.
 pub data Explained { report: Report, runs: List<Run> }
@@ -42,5 +61,26 @@ pub fn checked_explanation(
   search = Search.for_red_run(names, red, outcomes, asked, options)
   report = finish(search, names, options, edit runs, run)
   expect red == names or runs[1].order == names
+  wanted = if asked.is_empty() {
+    red.filter(name => runs[0].outcome_of(name) == :failed)
+  } else {
+    asked.list()
+  }
+
+  check_other_tests(report, runs, names.filter(name => not wanted.has(name)))
   Explained { report, runs }
+}
+
+// The tests that weren't asked about get no dependencies, but no failure of theirs is dropped.
+fn check_other_tests(report: Report, runs: [Run], others: [Text]) {
+  expect not report.dependencies.any(found => others.has(found.test))
+  failed = others.filter(name => was_seen(runs, name, :failed))
+  for name in failed {
+    expect was_seen(runs, name, :passed)
+      or (report.never_passed.has(name) and report.not_tried.has(name))
+  }
+
+  expect report.not_looked_into == failed.filter(name => {
+    was_seen(runs, name, :passed) and not report.flaky.any(flaky => flaky.test == name)
+  })
 }

@@ -58,6 +58,7 @@ pub fn search_suite(suite: [Test], options: Options = Options {}, seed: u64 = 1)
 pub fn checked_search(names: [Text], options: Options, run: fn([Text]) -> List<Outcome>) -> Report {
   var runs = List<Run>()
   report = finish(Search.new(names, options), names, options, edit runs, run)
+  expect report.not_looked_into.is_empty()
   check_pairs_come_first(runs, names, options)
   check_nothing_dropped(report, runs, names)
   check_cancelers_are_named(report, runs)
@@ -98,7 +99,7 @@ pub fn culprits(report: Report, name: Str, role: Role) -> List<Text> {
   matching.map(found => found.culprits.join("+")).sorted()
 }
 
-fn was_seen(runs: [Run], name: Str, outcome: Outcome) -> Bool {
+pub fn was_seen(runs: [Run], name: Str, outcome: Outcome) -> Bool {
   runs.any(run => run.outcome_of(name) == outcome)
 }
 
@@ -309,7 +310,9 @@ fn check_suggestion(report: Report, runs: [Run], names: [Text]) {
   for run in runs {
     if run.order.size < names.size { continue }
     failing = run.order.filter(name => {
-      run.outcome_of(name) == :failed and report.dependencies.any(found => found.test == name)
+      run.outcome_of(name) == :failed
+        and (report.not_looked_into.has(name)
+          or report.dependencies.any(found => found.test == name))
     })
 
     expect if run.order == order {

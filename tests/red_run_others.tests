@@ -1,0 +1,31 @@
+// The tests that aren't asked about when a red run is explained.
+import spoilers { Options, Outcome }
+import ./explaining { checked_explanation, explain_suite, shop }
+
+test "those that passed and failed are listed in the usual order, just before the suggestion" {
+  suite = shop(["total", "tax", "sale", "broken"])
+  report = explain_suite(suite, ["sale", "tax", "total", "broken"], ["broken"]).report
+  expect report.not_looked_into == ["total", "tax"]
+  expect "{report}".ends_with("\nNot looked into: total, tax\nSafe order: total, tax, sale, broken")
+}
+
+test "one that only failed outside the red run is listed too, and counts against an order" {
+  report = explain_suite(shop(["broken", "sale", "total"]), ["total", "broken"]).report
+  expect report.not_looked_into == ["total"]
+  expect report.suggestion == :best_found(["broken", "sale", "total"], ["total"])
+}
+
+test "one that varied is flaky, and isn't listed again" {
+  names: List<Text> = ["a", "b", "c"]
+  explained = checked_explanation(
+    names,
+    ["a", "b"],
+    [:failed, :failed],
+    ["b"],
+    Options {},
+    order => { order.map(_ => Outcome.passed) },
+  )
+
+  expect explained.report.flaky.map(flaky => flaky.test) == ["a", "b"]
+  expect explained.report.not_looked_into.is_empty()
+}
