@@ -1,17 +1,85 @@
 // Explains why some tests failed in a red run, which is the first run of the history. Unlike an
 // investigation, it leaves every other result unexplained.
-import ./history { usual_order }
-import ./narrowing { Finding, leave_out }
+import ./history { History, usual_order }
+import ./narrowing { Finding, Narrowing, Trial, leave_out }
 
 pub type Explanation {
   // The tests that failed in the red run and are asked about, in their usual order.
   pub readonly asked: List<Int>,
   // For each test of the suite, what has been found to change its result.
   pub readonly findings: List<List<Finding>>,
+  // For each test of the suite, how far that has come.
+  stages: List<Stage>,
 }
 
+type Stage = starting | looking | narrowing(Narrowing) | explained
+
 pub fn Explanation.new(test_count: Size, asked: [Int]) -> Explanation {
-  Explanation { asked: asked.list(), findings: List.filled_by(test_count, _ => List<Finding>()) }
+  Explanation {
+    asked: asked.list(),
+    findings: List.filled_by(test_count, _ => List<Finding>()),
+    stages: List.filled_by(test_count, _ => Stage.starting),
+  }
 }
 
 pub fn Explanation.other_tests(self) -> List<Int> { leave_out(usual_order(@findings.size), @asked) }
+
+// Goes as far as the history allows, and returns the order that it needs next. Returns none when
+// each test that's asked about is explained, is flaky, or fails alone.
+pub fn Explanation.advance(edit self, history: History, repeats: Int) -> List<Int>? {
+  for test in @asked {
+    next = explain(test, edit @stages[test], edit @findings[test], history, repeats)
+    if next is some(order) { return order }
+  }
+
+  none
+}
+
+// Does the same for one test.
+fn explain(
+  test: Int,
+  edit stage: Stage,
+  edit found: List<Finding>,
+  history: History,
+  repeats: Int,
+) -> List<Int>? {
+  while not history.is_flaky(test) {
+    match edit stage {
+      :starting => {
+        if history.find([test]) is none { return [test] }
+        stage = :looking
+      }
+      :looking => {
+        trial = try next_trial(test, found, history)
+        run_with = history.find(trial.order_with()) else return trial.order_with()
+        run_without = history.find(trial.order_without()) else return trial.order_without()
+        outcome = history.last_outcome(run_with)
+        if outcome == history.last_outcome(run_without) {
+          stage = :explained
+          continue
+        }
+
+        // Narrowing a fluke would try each suspect in vain, so the difference has to show twice.
+        if history.times_run(trial.order_with()) < 2 { return trial.order_with() }
+        stage = :narrowing(Narrowing.new(Finding { trial, outcome, run_with, run_without }))
+      }
+      :narrowing(narrowing) => {
+        if narrowing.advance(history, repeats) is some(order) { return order }
+        found.push(narrowing.finding)
+        stage = :looking
+      }
+      :explained => break
+    }
+  }
+
+  none
+}
+
+// The test is tried after the same tests as in the red run, less those that have been blamed. If it
+// passes there, they account for its failure, and otherwise there's another to find.
+fn next_trial(test: Int, found: [Finding], history: History) -> Trial? {
+  if history.outcome_alone(test) == :failed { return none }
+  Trial.new(leave_out(history.runs[0].tests_before(test), blamed(found)), test)
+}
+
+fn blamed(found: [Finding]) -> List<Int> { found.flat_map(finding => finding.trial.suspects) }

@@ -18,6 +18,10 @@ pub fn usual_order(test_count: Size) -> List<Int> {
 // The tests that ran, by number, and how each one did.
 pub data Run { order: List<Int>, outcomes: List<Outcome> } where outcomes.size == order.size
 
+pub fn Run.tests_before(self, test: Int) -> [Int] {
+  @order[..(@order.find(test) else panic("the test was in this run"))]
+}
+
 // Two runs, by their places in the history, that were the same up to the test at `at`, and
 // disagreed on it.
 pub data Flake { passing_run: Size, failing_run: Size, at: Size }

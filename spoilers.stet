@@ -157,10 +157,10 @@ pub fn Search.for_red_run(
 ) -> Search fails DuplicateTest | RedRunError {
   refuse_duplicates(tests)
   red = red_run.read(tests, order, outcomes)
-  explanation = Explanation.new(tests.size, red_run.asked_tests(tests, red, asked))
+  var explanation = Explanation.new(tests.size, red_run.asked_tests(tests, red, asked))
   var runs = History.new()
   runs.add(red)
-  proposal = propose_for_red_run(runs, explanation)
+  proposal = propose_for_red_run(options, runs, edit explanation)
   kind = Kind.red_run(explanation)
   Search { names: tests.list(), options, history: runs, kind, tries: Tries.new(), proposal }
 }
@@ -217,7 +217,7 @@ pub fn Search.record(edit self, order: [Text], outcomes: [Outcome]) fails Record
   @proposal = match edit @kind {
     :full(investigation, reordering) =>
       propose(@options, @history, edit investigation, edit reordering, edit @tries)
-    :red_run(explanation) => propose_for_red_run(@history, explanation)
+    :red_run(explanation) => propose_for_red_run(@options, @history, edit explanation)
   }
 }
 
@@ -318,14 +318,18 @@ fn reorder(start: [Int], past: History, edit reordering: Reordering?) -> List<In
   order
 }
 
-// The usual order comes second, unless the red run was that.
-fn propose_for_red_run(past: History, explanation: Explanation) -> List<Int>? {
+// The usual order comes second, unless the red run was that, and then the orders that explain it.
+fn propose_for_red_run(
+  options: Options,
+  past: History,
+  edit explanation: Explanation,
+) -> List<Int>? {
   test_count = explanation.findings.size
   if past.runs.size == 1 and past.find(usual_order(test_count)) is none {
     return usual_order(test_count)
   }
 
-  none
+  explanation.advance(past, options.repeats)
 }
 
 // Returns none until the search has finished, since a later run could still show that a test is

@@ -1,7 +1,7 @@
 // A driver that checks the package's rules on every search that explains a red run.
 import random
 import spoilers { Options, Outcome, Report, Run, Search }
-import ./suites { Step, Test, finish, named, run_suite, was_seen }
+import ./suites { Step, Test, finish, named, run_suite, up_to, was_seen }
 
 // The tests of a pretend shop, by their names. One that's numbered, as in `total_2`, is like the
 // one that isn't. Any others do nothing.
@@ -27,6 +27,13 @@ pub data Explained { report: Report, runs: List<Run> }
 
 pub fn Explained.has_run_that_began(self, order: [Text]) -> Bool {
   @runs.any(run => run.order.starts_with(order))
+}
+
+// The printed report, without the runs that are its evidence.
+pub fn Explained.headlines(self) -> Text {
+  "{@report}".lines()
+    .filter(line => not line.contains(" in run ") or line.starts_with("Flaky"))
+    .join("\n")
 }
 
 // Explains the run of a pretend suite in the order `red`, in which some test has to fail.
@@ -68,7 +75,21 @@ pub fn checked_explanation(
   }
 
   check_other_tests(report, runs, names.filter(name => not wanted.has(name)))
+  check_blame(report, runs)
   Explained { report, runs }
+}
+
+// What's blamed ran before the test in the red run, which it then passed without.
+fn check_blame(report: Report, runs: [Run]) {
+  expect not report.dependencies.any(found => found.role == :cleaner)
+  harmful = report.dependencies.filter(found => found.role is :polluter | :setup_spoiler)
+  for name in Set.of(harmful.map(found => found.test)) {
+    blamed = Set.of(harmful.filter(found => found.test == name).flat_map(found => found.culprits))
+    before = up_to(runs[0], name)
+    expect Set.of(before).has_all(blamed)
+    rest = before.filter(other => not blamed.has(other)) + [name]
+    expect runs.any(run => run.order.starts_with(rest) and run.outcome_of(name) == :passed)
+  }
 }
 
 // The tests that weren't asked about get no dependencies, but no failure of theirs is dropped.

@@ -103,7 +103,7 @@ pub fn was_seen(runs: [Run], name: Str, outcome: Outcome) -> Bool {
   runs.any(run => run.outcome_of(name) == outcome)
 }
 
-fn up_to(run: Run, name: Str) -> [Text] {
+pub fn up_to(run: Run, name: Str) -> [Text] {
   run.order[..(run.order.find_where(other => other == name) else panic("{name} didn't run"))]
 }
 
