@@ -25,10 +25,11 @@ pub fn Explanation.new(test_count: Size, asked: [Int]) -> Explanation {
 pub fn Explanation.other_tests(self) -> List<Int> { leave_out(usual_order(@findings.size), @asked) }
 
 // Goes as far as the history allows, and returns the order that it needs next. Returns none when
-// each test that's asked about is explained, is flaky, or fails alone.
+// each test that's asked about is explained, is flaky, or has never passed.
 pub fn Explanation.advance(edit self, history: History, repeats: Int) -> List<Int>? {
+  test_count = @findings.size
   for test in @asked {
-    next = explain(test, edit @stages[test], edit @findings[test], history, repeats)
+    next = explain(test, edit @stages[test], edit @findings[test], history, test_count, repeats)
     if next is some(order) { return order }
   }
 
@@ -41,16 +42,28 @@ fn explain(
   edit stage: Stage,
   edit found: List<Finding>,
   history: History,
+  test_count: Size,
   repeats: Int,
 ) -> List<Int>? {
   while not history.is_flaky(test) {
     match edit stage {
       :starting => {
         if history.find([test]) is none { return [test] }
+        if not history.has_passed(test) {
+          order = after_all_others(test, test_count)
+          if history.find(order) is none { return order }
+        }
+
         stage = :looking
       }
       :looking => {
-        trial = try next_trial(test, found, history)
+        // A test that has never passed stays at this stage, since any later run may show its setup.
+        passed_after = try history.before_first_pass(test)
+        trial = next_trial(test, found, passed_after, history) else {
+          stage = :explained
+          continue
+        }
+
         run_with = history.find(trial.order_with()) else return trial.order_with()
         run_without = history.find(trial.order_without()) else return trial.order_without()
         outcome = history.last_outcome(run_with)
@@ -75,10 +88,18 @@ fn explain(
   none
 }
 
-// The test is tried after the same tests as in the red run, less those that have been blamed. If it
-// passes there, they account for its failure, and otherwise there's another to find.
-fn next_trial(test: Int, found: [Finding], history: History) -> Trial? {
-  if history.outcome_alone(test) == :failed { return none }
+fn after_all_others(test: Int, test_count: Size) -> List<Int> {
+  leave_out(usual_order(test_count), [test]) + [test]
+}
+
+// A test that fails alone gets one setup, from among the tests that it `passed_after`. Any other is
+// tried after the same tests as in the red run, less those that have been blamed. If it passes
+// there, they account for its failure, and otherwise there's another to find.
+fn next_trial(test: Int, found: [Finding], passed_after: [Int], history: History) -> Trial? {
+  if history.outcome_alone(test) == :failed {
+    return if found.is_empty() { Trial.new(passed_after, test) } else { none }
+  }
+
   Trial.new(leave_out(history.runs[0].tests_before(test), blamed(found)), test)
 }
 

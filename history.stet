@@ -31,7 +31,8 @@ pub type History {
   pub readonly flakes: Map<Int, Flake> = Map(),
   // How each test did when nothing had run before it.
   alone: Map<Int, Outcome> = Map(),
-  ever_passed: Set<Int> = Set(),
+  // For each test that has passed, the place of the first run in which it did.
+  first_passes: Map<Int, Size> = Map(),
   orders: List<catalog.Entry> = [],
 }
   claim catalog.is_catalog(@orders, @runs)
@@ -42,9 +43,9 @@ pub type History {
   }
   // A test counts as having passed if a run shows that, and only then.
   claim every run in @runs {
-    every at, test in run.order { run.outcomes[at] == :failed or @ever_passed.has(test) }
+    every at, test in run.order { run.outcomes[at] == :failed or @first_passes.has(test) }
   }
-  claim every test in @ever_passed { was_seen(@runs, test, :passed) }
+  claim every test, place in @first_passes { passed_in(@runs, place, test) }
   claim every test, outcome in @alone { did_alone(@runs, test, outcome) }
   claim every run in @runs { run.order.is_empty() or @alone.has(run.order[0]) }
 
@@ -65,6 +66,11 @@ pub spec fn was_seen(runs: [Run], test: Int, outcome: Outcome) -> Bool {
   any run in runs {
     any at, same in run.order { same == test and run.outcomes[at] == outcome }
   }
+}
+
+spec fn passed_in(runs: [Run], place: Int, test: Int) -> Bool {
+  run = runs.get(place) else return false
+  any at, same in run.order { same == test and run.outcomes[at] == :passed }
 }
 
 pub spec fn failed_in(run: Run, test: Int) -> Bool {
@@ -101,13 +107,16 @@ pub fn History.add(edit self, take run: Run) {
   claim every test, _ in old @flakes { @flakes.has(test) }
 
   for at, test in run.order {
-    invariant every i in 0..at { run.outcomes[i] == :failed or @ever_passed.has(run.order[i]) }
-    invariant every other in @ever_passed { was_seen(@runs + [run], other, :passed) }
+    invariant every i in 0..at {
+      run.outcomes[i] == :failed or @first_passes.has(run.order[i])
+    }
+
+    invariant every other, place in @first_passes { passed_in(@runs + [run], place, other) }
     invariant every other, outcome in @alone { did_alone(@runs + [run], other, outcome) }
     invariant at == 0 or @alone.has(run.order[0])
 
     if at == 0 { @alone[test] = run.outcomes[at] }
-    if run.outcomes[at] == :passed { @ever_passed.add(test) }
+    if run.outcomes[at] == :passed { _ = @first_passes.get_or_insert(test, @runs.size) }
   }
 
   // If it disagrees with any other run, then it or that run disagrees with one of the closest.
@@ -149,7 +158,12 @@ pub fn History.is_flaky(self, test: Int) -> Bool { @flakes.has(test) }
 pub fn History.has_passed(self, test: Int) -> Bool {
   claim result == was_seen(@runs, test, :passed)
 
-  @ever_passed.has(test)
+  @first_passes.has(test)
+}
+
+// The tests that had run before this one, when it first passed.
+pub fn History.before_first_pass(self, test: Int) -> [Int]? {
+  @runs[try @first_passes.get(test)].tests_before(test)
 }
 
 pub fn History.never_passed(self, test_count: Size) -> List<Int> {

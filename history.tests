@@ -39,3 +39,14 @@ test "of equally good runs, the one in the usual order is best, wherever it come
   expect history_of([usual, backward]).best_run(2) == 0
   expect history_of([partial, backward, usual, backward]).best_run(2) == 2
 }
+
+test "a test's first pass is remembered, with what ran before it" {
+  history = history_of([
+    Run { order: [0, 1, 2], outcomes: [:passed, :failed, :failed] },
+    Run { order: [2, 1, 0], outcomes: [:failed, :passed, :passed] },
+    Run { order: [2, 0, 1], outcomes: [:failed, :passed, :passed] },
+  ])
+
+  expect history.before_first_pass(0) == [] and history.before_first_pass(1) == [2]
+  expect history.before_first_pass(2) is none
+}

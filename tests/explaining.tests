@@ -75,8 +75,22 @@ pub fn checked_explanation(
   }
 
   check_other_tests(report, runs, names.filter(name => not wanted.has(name)))
+  for name in wanted { check_asked_test(report, runs, names, name) }
   check_blame(report, runs)
   Explained { report, runs }
+}
+
+fn check_asked_test(report: Report, runs: [Run], names: [Text], name: Text) {
+  if report.flaky.any(flaky => flaky.test == name) { return }
+  roles = report.dependencies.filter(found => found.test == name).map(found => found.role)
+  alone = runs.first_where(run => run.order == [name]) else panic("{name} wasn't run alone")
+  if alone.outcome_of(name) == :passed {
+    expect not roles.is_empty() and roles.all(role => role == :polluter)
+  } else if was_seen(runs, name, :passed) {
+    expect roles.count(role => role == :setup) == 1
+  } else {
+    expect runs.any(run => run.order.size == names.size and run.order.last() == name)
+  }
 }
 
 // What's blamed ran before the test in the red run, which it then passed without.

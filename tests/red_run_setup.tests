@@ -1,0 +1,38 @@
+// Tests that failed in a red run, and fail alone.
+import spoilers { Options }
+import ./explaining { explain_suite, shop }
+import ./suites { culprits, named }
+
+const usual: List<Text> = ["login", "profile", "logout", "a"]
+
+test "a setup that came too late in the red run is named, and nothing else" {
+  expect explain_suite(shop(usual), ["a", "profile", "login", "logout"]).headlines() == """
+    Missing setup: profile fails alone, and passes after login
+    Safe order: login, profile, logout, a
+    """
+}
+
+test "just one setup is named, and it needn't have been in the red run" {
+  report = explain_suite(shop(["login", "login_2", "profile"]), ["profile"]).report
+  expect report.dependencies.size == 1 and culprits(report, "profile", :setup) == ["login_2"]
+}
+
+test "a test that fails in the usual order too is run after all the others" {
+  explained = explain_suite(shop(["a", "profile", "login", "b"]), ["b", "profile"])
+  expect explained.has_run_that_began(["a", "login", "b", "profile"])
+  expect culprits(explained.report, "profile", :setup) == ["login"]
+}
+
+// `profile` fails in the usual order, and after all the others, since both have `dirty` before it.
+test "a test that first passes while another is looked into gets its setup" {
+  suite = [
+    named("login", [:sets(0)]),
+    named("dirty", [:sets(1)]),
+    named("profile", [:needs_set(0), :needs_clear(1)]),
+    named("victim", [:needs_clear(1)]),
+  ]
+
+  options = Options { try_limit: 0 }
+  report = explain_suite(suite, ["login", "dirty", "profile", "victim"], [], options).report
+  expect report.never_passed.is_empty() and culprits(report, "profile", :setup) == ["login"]
+}
