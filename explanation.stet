@@ -92,15 +92,32 @@ fn after_all_others(test: Int, test_count: Size) -> List<Int> {
   leave_out(usual_order(test_count), [test]) + [test]
 }
 
-// A test that fails alone gets one setup, from among the tests that it `passed_after`. Any other is
-// tried after the same tests as in the red run, less those that have been blamed. If it passes
-// there, they account for its failure, and otherwise there's another to find.
+// A test that fails alone first gets one setup, from among the tests that it `passed_after`. Then
+// any test is tried after the same tests as in the red run, less those that have been blamed. If it
+// passes there, they account for its failure, and otherwise there's another to find. Returns none
+// if its setup hadn't run, since that's reason enough.
 fn next_trial(test: Int, found: [Finding], passed_after: [Int], history: History) -> Trial? {
-  if history.outcome_alone(test) == :failed {
-    return if found.is_empty() { Trial.new(passed_after, test) } else { none }
+  if found.is_empty() and history.outcome_alone(test) == :failed {
+    return Trial.new(passed_after, test)
   }
 
-  Trial.new(leave_out(history.runs[0].tests_before(test), blamed(found)), test)
+  before = history.runs[0].tests_before(test)
+  setup = setup_of(found)
+  if not are_in_order(before, setup) { return none }
+  Trial.new(leave_out(before, blamed(found)), test, setup)
 }
 
-fn blamed(found: [Finding]) -> List<Int> { found.flat_map(finding => finding.trial.suspects) }
+// It's empty for a test that passes alone.
+fn setup_of(found: [Finding]) -> [Int] {
+  if found.first() is some(first) and first.outcome == :passed { first.trial.suspects } else { [] }
+}
+
+// A test's polluters, or the spoilers of its setup.
+fn blamed(found: [Finding]) -> List<Int> {
+  found.filter(finding => finding.outcome == :failed).flat_map(finding => finding.trial.suspects)
+}
+
+fn are_in_order(tests: [Int], group: [Int]) -> Bool {
+  lookup = Set.of(group)
+  tests.filter(test => lookup.has(test)) == group
+}

@@ -1,7 +1,7 @@
 // A driver that checks the package's rules on every search that explains a red run.
 import random
 import spoilers { Options, Outcome, Report, Run, Search }
-import ./suites { Step, Test, finish, named, run_suite, up_to, was_seen }
+import ./suites { Step, Test, finish, has_in_order, named, run_suite, up_to, was_seen }
 
 // The tests of a pretend shop, by their names. One that's numbered, as in `total_2`, is like the
 // one that isn't. Any others do nothing.
@@ -82,12 +82,13 @@ pub fn checked_explanation(
 
 fn check_asked_test(report: Report, runs: [Run], names: [Text], name: Text) {
   if report.flaky.any(flaky => flaky.test == name) { return }
-  roles = report.dependencies.filter(found => found.test == name).map(found => found.role)
+  own = report.dependencies.filter(found => found.test == name)
   alone = runs.first_where(run => run.order == [name]) else panic("{name} wasn't run alone")
   if alone.outcome_of(name) == :passed {
-    expect not roles.is_empty() and roles.all(role => role == :polluter)
+    expect not own.is_empty() and own.all(found => found.role == :polluter)
   } else if was_seen(runs, name, :passed) {
-    expect roles.count(role => role == :setup) == 1
+    expect own[0].role == :setup and own[1..].all(found => found.role == :setup_spoiler)
+    expect (own.size > 1) == has_in_order(up_to(runs[0], name), own[0].culprits)
   } else {
     expect runs.any(run => run.order.size == names.size and run.order.last() == name)
   }

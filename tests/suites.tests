@@ -186,7 +186,7 @@ fn earlier_tests(found: Dependency) -> List<Text> {
   up_to(run_with_culprits(found), found.test).list()
 }
 
-fn has_in_order(names: [Text], group: [Text]) -> Bool {
+pub fn has_in_order(names: [Text], group: [Text]) -> Bool {
   names.filter(name => group.has(name)) == group
 }
 
