@@ -38,7 +38,8 @@ pub data Options {
   pairing: Pairing = :back_to_back,
   // How many times each of a dependency's two orders has to give the same result.
   repeats: Repeats = 5,
-  // How many of the tests that haven't passed are tried after each other test, earliest first.
+  // How many of the tests that haven't passed are tried after each other test, earliest first. For
+  // a red run, it only counts those that are asked about.
   try_limit: TryLimit = 10,
 }
 
@@ -158,11 +159,11 @@ pub fn Search.for_red_run(
   refuse_duplicates(tests)
   red = red_run.read(tests, order, outcomes)
   var explanation = Explanation.new(tests.size, red_run.asked_tests(tests, red, asked))
-  var runs = History.new()
+  var runs = History.new(), tries = Tries.new(exempt: explanation.other_tests())
   runs.add(red)
-  proposal = propose_for_red_run(options, runs, edit explanation)
+  proposal = propose_for_red_run(options, runs, edit explanation, edit tries)
   kind = Kind.red_run(explanation)
-  Search { names: tests.list(), options, history: runs, kind, tries: Tries.new(), proposal }
+  Search { names: tests.list(), options, history: runs, kind, tries, proposal }
 }
 
 fn refuse_duplicates(tests: [Text]) fails DuplicateTest {
@@ -217,7 +218,7 @@ pub fn Search.record(edit self, order: [Text], outcomes: [Outcome]) fails Record
   @proposal = match edit @kind {
     :full(investigation, reordering) =>
       propose(@options, @history, edit investigation, edit reordering, edit @tries)
-    :red_run(explanation) => propose_for_red_run(@options, @history, edit explanation)
+    :red_run(explanation) => propose_for_red_run(@options, @history, edit explanation, edit @tries)
   }
 }
 
@@ -318,18 +319,21 @@ fn reorder(start: [Int], past: History, edit reordering: Reordering?) -> List<In
   order
 }
 
-// The usual order comes second, unless the red run was that, and then the orders that explain it.
+// The usual order comes second, unless the red run was that. Then come the orders that explain it,
+// and then those that may let a test pass for the first time.
 fn propose_for_red_run(
   options: Options,
   past: History,
   edit explanation: Explanation,
+  edit tries: Tries,
 ) -> List<Int>? {
   test_count = explanation.findings.size
   if past.runs.size == 1 and past.find(usual_order(test_count)) is none {
     return usual_order(test_count)
   }
 
-  explanation.advance(past, options.repeats)
+  if explanation.advance(past, options.repeats) is some(order) { return order }
+  tries.advance(past, test_count, options.try_limit)
 }
 
 // Returns none until the search has finished, since a later run could still show that a test is
@@ -1102,12 +1106,22 @@ spec fn Search.tried_the_rest(self, not_tried: [Text]) -> Bool {
   }
 }
 
-// Whether these are just the never-passed tests after the last one that was given tries, and there
-// are none unless the limit was reached.
+// Whether these are just the never-passed tests that weren't asked about, or come after the last
+// one that was given tries. Only tests that were asked about got tries, and none of those is left
+// out unless the limit was reached.
 spec fn Search.keeps_limit(self, not_tried: [Text]) -> Bool {
-  are_named(@names, @tries.left_out(@history.runs, @names.size), not_tried)
+  left_out = @tries.left_out(@history.runs, @names.size)
+  are_named(@names, left_out, not_tried)
     and @tries.tests.size <= @options.try_limit
-    and (not_tried.is_empty() or @tries.tests.size == @options.try_limit)
+    and (every test in @tries.tests { @is_asked(test) })
+    and every test in left_out {
+      not @is_asked(test) or @tries.tests.size == @options.try_limit
+    }
+}
+
+// A full search asks about every test.
+spec fn Search.is_asked(self, test: Int) -> Bool {
+  if @kind is :red_run(explanation) { explanation.asked.has(test) } else { true }
 }
 
 spec fn Search.is_best(self, suggestion: Suggestion) -> Bool {

@@ -3,20 +3,23 @@
 import ./history { History, Run, is_order, times_in, was_seen }
 
 pub type Tries {
+  // The tests that get no tries, and use none of the limit.
+  pub readonly exempt: Set<Int>,
   // The tests that have been given tries, in the caller's order. Only the last can have any left.
   pub readonly tests: List<Int> = [],
   // The test that the last one is to be tried after next.
   next_other: Size = 0,
 }
 
-pub fn Tries.new() -> Tries {
+pub fn Tries.new(exempt: [Int] = []) -> Tries {
   claim result.tests.is_empty()
+  claim every test: Int { result.exempt.has(test) == exempt.has(test) }
 
-  Tries {}
+  Tries { exempt: Set.of(exempt) }
 }
 
 // Goes as far as the history allows, and returns the order that it needs next. Returns none when
-// each test has passed or had its tries, or else `limit` tests have had them.
+// each test is exempt, has passed or has had its tries, or else `limit` tests have had them.
 pub fn Tries.advance(edit self, history: History, test_count: Size, limit: Int) -> List<Int>? {
   proved require @fits(test_count, limit) and @are_borne_out(history.runs, test_count)
   claim terminates
@@ -28,7 +31,7 @@ pub fn Tries.advance(edit self, history: History, test_count: Size, limit: Int) 
   }
 
   // Each test that's tried counts toward the limit.
-  claim (old @tests).is_prefix_of(@tests)
+  claim (old @tests).is_prefix_of(@tests) and identical(@exempt, old @exempt)
   claim if result is some(order) { order.size == 2 and order.last() == @tests.last() }
 
   loop {
@@ -41,7 +44,7 @@ pub fn Tries.advance(edit self, history: History, test_count: Size, limit: Int) 
       @next_other += 1
     } else {
       if @tests.size >= limit { return none }
-      @tests.push(try @untried(history, test_count).first())
+      @tests.push(try @untried(history, test_count).first_where(test => not @exempt.has(test)))
       @next_other = 0
     }
   }
@@ -52,22 +55,24 @@ pub fn Tries.untried(self, history: History, test_count: Size) -> List<Int> {
   claim result == @left_out(history.runs, test_count)
 
   last = @tests.last() else -1
-  history.never_passed(test_count).filter(test => test > last)
+  history.never_passed(test_count).filter(test => test > last or @exempt.has(test))
 }
 
 // The rest of this file is only for proofs.
 
 pub spec fn Tries.fits(self, test_count: Int, limit: Int) -> Bool {
   @tests.size <= limit and every at, test in @tests {
-    at <= test < test_count and (at == 0 or @tests[at - 1] < test)
+    at <= test < test_count and not @exempt.has(test) and (at == 0 or @tests[at - 1] < test)
   }
 }
 
-// Whether each test up to the last one has passed, or been tried as far as the tries have come.
+// Whether each test up to the last one is exempt, has passed, or has been tried as far as the tries
+// have come.
 pub spec fn Tries.are_borne_out(self, runs: [Run], test_count: Int) -> Bool {
   last = @tests.last() else return true
   every test in 0..last + 1 {
-    was_seen(runs, test, :passed)
+    @exempt.has(test)
+      or was_seen(runs, test, :passed)
       or (@tests.has(test)
         and was_tried(runs, test, if test == last { @next_other } else { test_count }))
   }
@@ -82,12 +87,12 @@ pub spec fn was_tried(runs: [Run], test: Int, end: Int) -> Bool {
 
 pub spec fn Tries.are_done(self, runs: [Run], test_count: Int, limit: Int) -> Bool {
   (if @tests.last() is some(last) { was_seen(runs, last, :passed) or @next_other >= test_count })
-    and (@tests.size == limit or @left_out(runs, test_count).is_empty())
+    and (@tests.size == limit or every test in @left_out(runs, test_count) { @exempt.has(test) })
 }
 
 pub spec fn Tries.left_out(self, runs: [Run], test_count: Int) -> [Int] {
   last = @tests.last() else -1
   range_list(0, test_count)
     .filter(test => not was_seen(runs, test, :passed))
-    .filter(test => test > last)
+    .filter(test => test > last or @exempt.has(test))
 }

@@ -1,7 +1,9 @@
 // A driver that checks the package's rules on every search that explains a red run.
 import random
 import spoilers { Options, Outcome, Report, Run, Search }
-import ./suites { Step, Test, finish, has_in_order, named, run_suite, up_to, was_seen }
+import ./suites {
+  Step, Test, check_never_passed, finish, has_in_order, named, run_suite, up_to, was_seen,
+}
 
 // The tests of a pretend shop, by their names. One that's numbered, as in `total_2`, is like the
 // one that isn't. Any others do nothing.
@@ -77,6 +79,7 @@ pub fn checked_explanation(
   check_other_tests(report, runs, names.filter(name => not wanted.has(name)))
   for name in wanted { check_asked_test(report, runs, names, name) }
   check_blame(report, runs)
+  check_never_passed(report, runs, names, wanted, options)
   Explained { report, runs }
 }
 

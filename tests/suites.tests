@@ -63,7 +63,7 @@ pub fn checked_search(names: [Text], options: Options, run: fn([Text]) -> List<O
   check_nothing_dropped(report, runs, names)
   check_cancelers_are_named(report, runs)
   check_repairs(report, runs)
-  check_never_passed(report, runs, names, options)
+  check_never_passed(report, runs, names, names, options)
   report
 }
 
@@ -278,12 +278,21 @@ fn check_repairs(report: Report, runs: [Run]) {
 }
 
 // No test is given up on until it has failed after each other test, in an order of just those two.
-// The limit only lets off the latest ones, and the report lists those.
-fn check_never_passed(report: Report, runs: [Run], names: [Text], options: Options) {
+// The limit only lets off the latest of those that were asked about, and the report lists those.
+pub fn check_never_passed(
+  report: Report,
+  runs: [Run],
+  names: [Text],
+  asked: [Text],
+  options: Options,
+) {
   expect report.never_passed == names.filter(name => not was_seen(runs, name, :passed))
+  expect has_in_order(report.never_passed, report.not_tried)
   pairs = Set.of(runs.filter(run => run.order.size == 2).map(run => run.order))
-  expect report.never_passed.ends_with(report.not_tried)
-  tried = report.never_passed[..report.never_passed.size - report.not_tried.size]
+  never_passed = report.never_passed.filter(name => asked.has(name))
+  not_tried = report.not_tried.filter(name => asked.has(name))
+  expect never_passed.ends_with(not_tried)
+  tried = never_passed[..never_passed.size - not_tried.size]
   for name in tried {
     expect names.all(other => other == name or pairs.has([other, name]))
   }
@@ -291,10 +300,11 @@ fn check_never_passed(report: Report, runs: [Run], names: [Text], options: Optio
   expect tried.size <= options.try_limit
 
   // Only a test that fails alone can have used up the limit.
-  if report.not_tried.first() is some(first) {
+  if not_tried.first() is some(first) {
     earlier = names[..(names.find(first) else panic("no test is named {first}"))]
-    expect options.try_limit
-      <= earlier.count(name => runs.any(run => run.order[0] == name and run.outcomes[0] == :failed))
+    expect options.try_limit <= earlier.count(name => {
+      asked.has(name) and runs.any(run => run.order[0] == name and run.outcomes[0] == :failed)
+    })
   }
 }
 
