@@ -320,7 +320,8 @@ fn reorder(start: [Int], past: History, edit reordering: Reordering?) -> List<In
 }
 
 // The usual order comes second, unless the red run was that. Then come the orders that explain it,
-// and then those that may let a test pass for the first time.
+// then those that may let a test pass for the first time, and then the planned order. If a test
+// first passes in that, it's explained too, and there's another plan.
 fn propose_for_red_run(
   options: Options,
   past: History,
@@ -333,7 +334,11 @@ fn propose_for_red_run(
   }
 
   if explanation.advance(past, options.repeats) is some(order) { return order }
-  tries.advance(past, test_count, options.try_limit)
+  if tries.advance(past, test_count, options.try_limit) is some(order) { return order }
+  own = past.find(usual_order(test_count)) else panic("the usual order has been run")
+  if past.avoidable_failures(past.runs[own]).is_empty() { return none }
+  planned = planner.plan(steady_findings(explanation.findings, past))
+  if past.find(planned) is none { planned } else { none }
 }
 
 // Returns none until the search has finished, since a later run could still show that a test is
