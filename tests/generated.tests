@@ -9,7 +9,7 @@ type FlagCount = Int where 2 <= it <= 12
 type Repeats = Int where 2 <= it <= 4
 type SmallLimit = Int where 0 <= it <= 10
 
-fn random_step(edit rng: random.Rng, flag_count: Size = 3) -> Step {
+pub fn random_step(edit rng: random.Rng, flag_count: Size = 3) -> Step {
   flag = rng.below(flag_count)
   match rng.below(13) {
     0..=2 => :sets(flag)
