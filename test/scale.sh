@@ -9,6 +9,7 @@ stet build bench/main.stet -o "$folder/bench"
 stet build bench/crowded.stet -o "$folder/crowded"
 stet build bench/chain.stet -o "$folder/chain"
 stet build bench/broken.stet -o "$folder/broken"
+stet build bench/red_run.stet -o "$folder/red_run"
 
 # Takes the last line to expect, and then a command. The limit is on processor time, so that a busy
 # machine doesn't reach it.
@@ -31,3 +32,10 @@ check 'in order: true, runs: 83845' "$folder/chain" 200 goes_on back_to_back
 
 # Only ten tests of a broken suite are tried after each other one.
 check 'not tried: 9990, runs: 109992' "$folder/broken" 10000
+
+# A red run is explained, with many tests, victims, polluters or broken tests.
+check 'dependencies: 1, runs: 30, results: 11627' "$folder/red_run" 1 1 0 1998
+check 'dependencies: 1, runs: 43, results: 5577815' "$folder/red_run" 1 1 0 999998
+check 'dependencies: 2000, runs: 63904, results: 10081991' "$folder/red_run" 2000 1 0 0
+check 'dependencies: 2000, runs: 29969, results: 6032098' "$folder/red_run" 1 2000 0 0
+check 'dependencies: 0, runs: 20192, results: 244080' "$folder/red_run" 0 0 100 1900

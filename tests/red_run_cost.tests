@@ -1,0 +1,61 @@
+// Explaining a red run takes few runs, however large the suite.
+import random
+import spoilers { Options, Outcome, Pairing }
+import ./explaining { Explained, checked_explanation }
+
+fn numbered(prefix: Str, count: Size) -> List<Text> {
+  List.filled_by(count, number => "{prefix}_{number}")
+}
+
+// It's quicker than a pretend suite, which looks up each test's steps.
+fn run_shop(order: [Text]) -> List<Outcome> {
+  var is_on_sale = false
+  order.map(name => {
+    if name == "sale" { is_on_sale = true }
+    if name.starts_with("reset") { is_on_sale = false }
+    if name.starts_with("total") and is_on_sale { :failed } else { :passed }
+  })
+}
+
+fn explain(
+  names: [Text],
+  red: [Text],
+  asked: [Text],
+  pairing: Pairing = :back_to_back,
+) -> Explained {
+  checked_explanation(names, red, run_shop(red), asked, Options { pairing }, run_shop)
+}
+
+test "one polluter among 2,000 tests takes at most 60 runs and 24,000 results" {
+  set_time_limit(120s)
+  idle = numbered("idle", 1998)
+  names = ["total", "sale"] + idle
+  (sale_at, total_at) =
+    each((0, 1), (0, 1999), (1998, 1999), (999, 1999), (1000, 1999), (417, 1337))
+  var red = copy idle, rng = random.new(1)
+  rng.shuffle(edit red)
+  red.insert(sale_at, "sale")
+  red.insert(total_at, "total")
+  explained = explain(names, red, [])
+  [found] = explained.report.dependencies else panic("there should be one dependency")
+  expect found.role == :polluter and found.culprits == ["sale"] and found.test == "total"
+  expect explained.runs.size <= 60 and explained.runs.sum(run => run.order.size) <= 24_000
+  expect explain(names, red, [], :any_distance).runs == explained.runs
+}
+
+test "20 victims and 40 cleaners take at most 700 runs, or 60 to ask about one" {
+  set_time_limit(120s)
+  (victims, cleaners, idle) = (numbered("total", 20), numbered("reset", 40), numbered("idle", 139))
+  names = victims + ["sale"] + cleaners + idle
+  var rest = victims + idle, rng = random.new(each(1, 2, 3))
+  rng.shuffle(edit rest)
+  red = cleaners + ["sale"] + rest
+  report = explain(names, red, []).report
+  expect report.dependencies.map(found => found.test) == victims and report.run_count <= 700
+  expect report.dependencies.all(found => found.role == :polluter and found.culprits == ["sale"])
+  for victim in victims {
+    one = explain(names, red, [victim]).report
+    expect one.dependencies.size == 1 and one.run_count <= 60
+    expect one.not_looked_into == victims.filter(other => other != victim)
+  }
+}
