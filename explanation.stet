@@ -1,7 +1,10 @@
 // Explains why some tests failed in a red run, which is the first run of the history. Unlike an
 // investigation, it leaves every other result unexplained.
-import ./history { History, usual_order }
-import ./narrowing { Finding, Narrowing, Trial, leave_out }
+import ./history { History, Run, did_after, has_led, is_order, times_in, usual_order, was_seen }
+import ./narrowing {
+  Finding, Narrowing, Trial, all_but, builds_on, cause_fits, has_in_order, has_suspects, leave_out,
+  others_keep_their_order,
+}
 
 pub type Explanation {
   // The tests that failed in the red run and are asked about, in their usual order.
@@ -15,6 +18,13 @@ pub type Explanation {
 type Stage = starting | looking | narrowing(Narrowing) | explained
 
 pub fn Explanation.new(test_count: Size, asked: [Int]) -> Explanation {
+  claim result.asked == asked and result.findings.size == test_count
+  claim every test, found in result.findings {
+    found.is_empty() and result.stages[test] is :starting
+  }
+
+  claim result.stages.size == test_count
+
   Explanation {
     asked: asked.list(),
     findings: List.filled_by(test_count, _ => List<Finding>()),
@@ -22,13 +32,32 @@ pub fn Explanation.new(test_count: Size, asked: [Int]) -> Explanation {
   }
 }
 
-pub fn Explanation.other_tests(self) -> List<Int> { leave_out(usual_order(@findings.size), @asked) }
+pub fn Explanation.other_tests(self) -> List<Int> {
+  claim result == all_but(range_list(0, @findings.size), @asked)
+
+  leave_out(usual_order(@findings.size), @asked)
+}
 
 // Goes as far as the history allows, and returns the order that it needs next. Returns none when
 // each test that's asked about is explained, is flaky, or has never passed.
 pub fn Explanation.advance(edit self, history: History, repeats: Int) -> List<Int>? {
+  proved require @is_sound(history.runs, repeats)
+  proved require every run in history.runs { is_order(run.order, @findings.size) }
+  claim terminates
+  claim never panics
+  claim @is_sound(history.runs, repeats)
+  claim @asked == old @asked and @findings.size == old @findings.size
+  claim if result is some(order) {
+    is_order(order, @findings.size) and times_in(history.runs, order) < max(repeats, 2)
+  }
+
+  claim result is not none or @is_done(history)
+
   test_count = @findings.size
-  for test in @asked {
+  for at, test in @asked {
+    invariant @findings.size == test_count and @is_sound(history.runs, repeats)
+    invariant every earlier in @asked[..at] { has_ended(earlier, @stages[earlier], history) }
+
     next = explain(test, edit @stages[test], edit @findings[test], history, test_count, repeats)
     if next is some(order) { return order }
   }
@@ -45,7 +74,27 @@ fn explain(
   test_count: Size,
   repeats: Int,
 ) -> List<Int>? {
+  proved require failed_in_red_run(test, history.runs)
+  proved require every run in history.runs { is_order(run.order, test_count) }
+  proved require is_on_track(test, stage, found, history.runs, test_count, repeats)
+  claim terminates
+  claim never panics
+  claim is_on_track(test, stage, found, history.runs, test_count, repeats)
+  claim if result is some(order) {
+    is_order(order, test_count) and times_in(history.runs, order) < max(repeats, 2)
+  }
+
+  claim result is not none or has_ended(test, stage, history)
+
+  spec before = red_run_before(test, history.runs)
   while not history.is_flaky(test) {
+    invariant is_on_track(test, stage, found, history.runs, test_count, repeats)
+    decreases (
+      if found.is_empty() { 1 } else { 0 },
+      unblamed(before, found).size,
+      steps_left(stage),
+    )
+
     match edit stage {
       :starting => {
         if history.find([test]) is none { return [test] }
@@ -59,25 +108,19 @@ fn explain(
       :looking => {
         // A test that has never passed stays at this stage, since any later run may show its setup.
         passed_after = try history.before_first_pass(test)
-        trial = next_trial(test, found, passed_after, history) else {
-          stage = :explained
-          continue
-        }
-
-        run_with = history.find(trial.order_with()) else return trial.order_with()
-        run_without = history.find(trial.order_without()) else return trial.order_without()
-        outcome = history.last_outcome(run_with)
-        if outcome == history.last_outcome(run_without) {
-          stage = :explained
-          continue
-        }
-
-        // Narrowing a fluke would try each suspect in vain, so the difference has to show twice.
-        if history.times_run(trial.order_with()) < 2 { return trial.order_with() }
-        stage = :narrowing(Narrowing.new(Finding { trial, outcome, run_with, run_without }))
+        if look(test, edit stage, found, passed_after, history) is some(order) { return order }
       }
       :narrowing(narrowing) => {
         if narrowing.advance(history, repeats) is some(order) { return order }
+        proof has_suspects(narrowing.finding, history)
+        prove found.is_empty()
+            or unblamed(before, found + [narrowing.finding]).size
+              < unblamed(before, found).size by {
+          prove narrowing.finding.trial.suspects.has(narrowing.finding.trial.suspects[0])
+          blame_grows(before, found, narrowing.finding)
+        }
+
+        proof adding_keeps_shape(before, found, narrowing.finding)
         found.push(narrowing.finding)
         stage = :looking
       }
@@ -88,7 +131,78 @@ fn explain(
   none
 }
 
+// Returns the order that the test's next trial needs, or else moves on to the stage after that.
+fn look(
+  test: Int,
+  edit stage: Stage,
+  found: [Finding],
+  passed_after: [Int],
+  history: History,
+) -> List<Int>? {
+  spec before = red_run_before(test, history.runs)
+
+  proved require can_be_tried(test, found, passed_after, history.runs)
+    and not history.is_flaky(test)
+  claim never panics
+  claim if result is some(order) {
+    times_in(history.runs, order) < 2 and identical(stage, old stage)
+  }
+
+  claim result is not none or match stage {
+    :starting | :looking => false
+    :narrowing(narrowing) => narrowing.finding.trial.test == test
+      and narrowing.finding.is_shown_by(history.runs)
+      and narrowing.is_on_track(history.runs)
+      and can_add(narrowing.finding, found, before)
+    :explained => is_accounted_for(test, found, history.runs)
+  }
+
+  claim every test_count: Size {
+    if is_order(history.runs[0].order, test_count) and is_order(passed_after + [test], test_count) {
+      match result {
+        some(order) => is_order(order, test_count)
+        none => if stage is :narrowing(narrowing) { narrowing.finding.trial.fits(test_count) }
+      }
+    }
+  }
+
+  trial = next_trial(test, found, passed_after, history) else {
+    stage = :explained
+    return none
+  }
+
+  prove every test_count: Size {
+    if trial.fits(test_count) { is_order(trial.tests_without(), test_count) }
+  } by {
+    cause_fits(trial, test_count)
+  }
+
+  run_with = history.find(trial.order_with()) else return trial.order_with()
+  run_without = history.find(trial.order_without()) else return trial.order_without()
+  outcome = history.last_outcome(run_with)
+  proof history.is_steady_after(history.runs[run_with], trial.earlier, test, :passed)
+  proof history.is_steady_after(history.runs[run_without], trial.cause, test, :passed)
+  proof history.is_steady_after(history.runs[run_without], [], test, :failed)
+  if outcome == history.last_outcome(run_without) {
+    prove outcome == :passed and trial.earlier == unblamed(before, found)
+    prove did_after(history.runs, trial.earlier, test, :passed)
+    proof someone_is_blamed(test, found, history)
+    stage = :explained
+    return none
+  }
+
+  // Narrowing a fluke would try each suspect in vain, so the difference has to show twice.
+  if history.times_run(trial.order_with()) < 2 { return trial.order_with() }
+  prove if outcome == :passed { found.is_empty() } else { trial.earlier == unblamed(before, found) }
+  prove every suspect in trial.suspects { trial.earlier.has(suspect) }
+  stage = :narrowing(Narrowing.new(Finding { trial, outcome, run_with, run_without }))
+  none
+}
+
 fn after_all_others(test: Int, test_count: Size) -> List<Int> {
+  claim result == all_but(range_list(0, test_count), [test]) + [test]
+  claim if 0 <= test < test_count { is_order(result, test_count) }
+
   leave_out(usual_order(test_count), [test]) + [test]
 }
 
@@ -97,6 +211,30 @@ fn after_all_others(test: Int, test_count: Size) -> List<Int> {
 // passes there, they account for its failure, and otherwise there's another to find. Returns none
 // if its setup hadn't run, since that's reason enough.
 fn next_trial(test: Int, found: [Finding], passed_after: [Int], history: History) -> Trial? {
+  proved require can_be_tried(test, found, passed_after, history.runs)
+  claim never panics
+  claim every test_count: Size {
+    if is_order(history.runs[0].order, test_count) and is_order(passed_after + [test], test_count) {
+      if result is some(trial) { trial.fits(test_count) }
+    }
+  }
+
+  claim (result is none) == not has_in_order(red_run_before(test, history.runs), setup_in(found))
+  claim if result is some(trial) {
+    trial.test == test
+      and not trial.is_spoiled
+      and trial.is_whole()
+      and trial.cause == setup_in(found)
+  }
+
+  claim if result is some(trial) {
+    (found.is_empty()
+        and trial.earlier == passed_after
+        and did_after(history.runs, [], test, :failed))
+      or (trial.earlier == unblamed(red_run_before(test, history.runs), found)
+        and did_after(history.runs, trial.cause, test, :passed))
+  }
+
   if found.is_empty() and history.outcome_alone(test) == :failed {
     return Trial.new(passed_after, test)
   }
@@ -104,20 +242,255 @@ fn next_trial(test: Int, found: [Finding], passed_after: [Int], history: History
   before = history.runs[0].tests_before(test)
   setup = setup_of(found)
   if not are_in_order(before, setup) { return none }
-  Trial.new(leave_out(before, blamed(found)), test, setup)
+  culprits = blamed(found)
+  proof passes_with_setup(test, found, history.runs)
+  prove every culprit in culprits { not setup.has(culprit) }
+  proof others_keep_their_order(before, culprits, setup)
+  proof filter_same(before, other => not culprits.has(other), other => not is_blamed(found, other))
+  Trial.new(leave_out(before, culprits), test, setup)
 }
 
 // It's empty for a test that passes alone.
 fn setup_of(found: [Finding]) -> [Int] {
+  claim result == setup_in(found)
+
   if found.first() is some(first) and first.outcome == :passed { first.trial.suspects } else { [] }
 }
 
 // A test's polluters, or the spoilers of its setup.
 fn blamed(found: [Finding]) -> List<Int> {
+  claim every test: Int { result.has(test) == is_blamed(found, test) }
+
   found.filter(finding => finding.outcome == :failed).flat_map(finding => finding.trial.suspects)
 }
 
 fn are_in_order(tests: [Int], group: [Int]) -> Bool {
+  claim result == has_in_order(tests, group)
+
   lookup = Set.of(group)
   tests.filter(test => lookup.has(test)) == group
+}
+
+// The rest of this file is only for proofs.
+
+// Whether the runs bear out what has been found, which is only for tests that are asked about.
+pub spec fn Explanation.is_sound(self, runs: [Run], repeats: Int) -> Bool {
+  @stages.size == @findings.size
+    and (every test in @asked { 0 <= test < @findings.size and failed_in_red_run(test, runs) })
+    and every test, found in @findings {
+      (found.is_empty() or @asked.has(test))
+        and is_on_track(test, @stages[test], found, runs, @findings.size, repeats)
+    }
+}
+
+pub spec fn Explanation.is_done(self, history: History) -> Bool {
+  every test in @asked {
+    @stages.get(test) is some(stage) and has_ended(test, stage, history)
+  }
+}
+
+spec fn has_ended(test: Int, stage: Stage, history: History) -> Bool {
+  history.flakes.has(test)
+    or stage is :explained
+    or (stage is :looking and not was_seen(history.runs, test, :passed))
+}
+
+spec fn failed_in_red_run(test: Int, runs: [Run]) -> Bool {
+  runs.first() is some(red) and red.order.find(test) is some(at) and red.outcomes[at] == :failed
+}
+
+pub spec fn red_run_before(test: Int, runs: [Run]) -> [Int] {
+  if runs.first() is some(red) { red.ahead_of(test) } else { [] }
+}
+
+// Whether the runs bear out one test's findings, and its stage.
+spec fn is_on_track(
+  test: Int,
+  stage: Stage,
+  found: [Finding],
+  runs: [Run],
+  test_count: Int,
+  repeats: Int,
+) -> Bool {
+  before = red_run_before(test, runs)
+  are_in_shape(found, before)
+    and (every finding in found {
+      is_shown(finding, test, runs, test_count)
+        and finding.is_settled(runs, repeats)
+        and not finding.trial.suspects.is_empty()
+    })
+    and (stage is :starting or had_first_tries(test, runs, test_count))
+    and match stage {
+      :starting | :looking => true
+      :narrowing(narrowing) => is_shown(narrowing.finding, test, runs, test_count)
+        and narrowing.is_on_track(runs)
+        and can_add(narrowing.finding, found, before)
+      :explained => is_accounted_for(test, found, runs)
+    }
+}
+
+spec fn can_be_tried(test: Int, found: [Finding], passed_after: [Int], runs: [Run]) -> Bool {
+  failed_in_red_run(test, runs)
+    and has_led(runs, test)
+    and did_after(runs, passed_after, test, :passed)
+    and are_in_shape(found, red_run_before(test, runs))
+    and every finding in found { finding.trial.test == test and finding.is_shown_by(runs) }
+}
+
+spec fn is_shown(finding: Finding, test: Int, runs: [Run], test_count: Int) -> Bool {
+  finding.trial.test == test and finding.trial.fits(test_count) and finding.is_shown_by(runs)
+}
+
+// Whether a test has been run alone, and has passed or been run after all the others.
+spec fn had_first_tries(test: Int, runs: [Run], test_count: Int) -> Bool {
+  has_led(runs, test)
+    and (was_seen(runs, test, :passed) or any run in runs {
+      run.order == all_but(range_list(0, test_count), [test]) + [test]
+    })
+}
+
+// Whether a test's setup hadn't run in the red run, or else it has passed without what's blamed.
+pub spec fn is_accounted_for(test: Int, found: [Finding], runs: [Run]) -> Bool {
+  before = red_run_before(test, runs)
+  not found.is_empty()
+    and if has_in_order(before, setup_in(found)) {
+      did_after(runs, unblamed(before, found), test, :passed)
+    }
+}
+
+// Whether these are polluters, or one setup and then its spoilers.
+pub spec fn are_in_shape(found: [Finding], before: [Int]) -> Bool {
+  every at, finding in found { has_shape(finding, at, setup_in(found), before) }
+}
+
+pub spec fn has_shape(finding: Finding, at: Int, setup: [Int], before: [Int]) -> Bool {
+  not finding.trial.is_spoiled and match finding.outcome {
+    :passed => at == 0 and finding.is_cause()
+    :failed => finding.trial.cause == setup
+      and has_in_order(before, setup)
+      and every culprit in finding.trial.suspects { before.has(culprit) }
+  }
+}
+
+spec fn can_add(finding: Finding, found: [Finding], before: [Int]) -> Bool {
+  has_shape(finding, found.size, setup_in(found), before)
+    and every culprit in finding.trial.suspects { not is_blamed(found, culprit) }
+}
+
+pub spec fn setup_in(found: [Finding]) -> [Int] {
+  if not found.is_empty() and found[0].outcome == :passed { found[0].trial.suspects } else { [] }
+}
+
+pub spec fn is_blamed(found: [Finding], test: Int) -> Bool {
+  any finding in found {
+    finding.outcome == :failed and finding.trial.suspects.has(test)
+  }
+}
+
+pub spec fn unblamed(before: [Int], found: [Finding]) -> [Int] {
+  before.filter(test => not is_blamed(found, test))
+}
+
+// A number that falls with each step of `explain` that doesn't make a finding.
+spec fn steps_left(stage: Stage) -> Int {
+  match stage {
+    :starting => 2
+    :looking => 1
+    :narrowing(_) | :explained => 0
+  }
+}
+
+// Each polluter or spoiler that's found leaves fewer tests to blame.
+proof fn blame_grows(before: [Int], found: [Finding], finding: Finding) {
+  claim unblamed(before, found + [finding]).size <= unblamed(before, found).size
+  claim if finding.outcome == :failed
+      and (any culprit in finding.trial.suspects {
+        before.has(culprit) and not is_blamed(found, culprit)
+      }) {
+    unblamed(before, found + [finding]).size < unblamed(before, found).size
+  }
+
+  if not before.is_empty() { blame_grows(before[..before.size - 1], found, finding) }
+}
+
+proof fn adding_keeps_shape(before: [Int], found: [Finding], finding: Finding) {
+  require are_in_shape(found, before), can_add(finding, found, before)
+  claim are_in_shape(found + [finding], before)
+}
+
+// A test's first finding shows it passing after its setup, or alone if it has none.
+proof fn passes_with_setup(test: Int, found: [Finding], runs: [Run]) {
+  require are_in_shape(found, red_run_before(test, runs))
+  require every finding in found { finding.trial.test == test and finding.is_shown_by(runs) }
+  claim found.is_empty() or did_after(runs, setup_in(found), test, :passed)
+
+  first = found.first() else return
+  prove has_shape(first, 0, setup_in(found), red_run_before(test, runs))
+  prove first.trial.cause.is_empty() and first.trial.earlier == first.trial.suspects
+  run = runs[if first.outcome == :passed { first.run_with } else { first.run_without }]
+  prove run.order == setup_in(found) + [test] and run.outcomes[setup_in(found).size] == :passed
+}
+
+pub proof fn Explanation.base_was_found(
+  self,
+  runs: [Run],
+  repeats: Int,
+  test: Int,
+  finding: Finding,
+) {
+  require @is_sound(runs, repeats), 0 <= test < @findings.size, @findings[test].has(finding)
+  claim finding.is_cause() or any base in @findings[test] { builds_on(finding, base) }
+
+  first = @findings[test][0]
+  prove finding.is_cause() or (first.is_cause() and first.trial.earlier == first.trial.suspects)
+  prove finding.is_cause() or builds_on(finding, first)
+}
+
+// With nobody blamed, a test would have passed and failed after the same tests, and be flaky.
+pub proof fn someone_is_blamed(test: Int, found: [Finding], history: History) {
+  spec before = red_run_before(test, history.runs)
+
+  require failed_in_red_run(test, history.runs), not history.flakes.has(test)
+  require did_after(history.runs, unblamed(before, found), test, :passed)
+
+  claim any finding in found { finding.outcome == :failed }
+
+  if found.all(finding => finding.outcome == :passed) {
+    filter_all(before, other => not is_blamed(found, other))
+    prove did_after(history.runs, before, test, :passed)
+    prove every run in history.runs {
+      if (before + [test]).is_prefix_of(run.order) { run.outcomes[before.size] == :failed }
+    } by {
+      if (before + [test]).is_prefix_of(run.order) {
+        history.is_steady_at(history.runs[0], run, before.size)
+      }
+    }
+  }
+}
+
+// What the runs bear out, they still do when there's one more.
+pub proof fn Explanation.stays_sound(self, runs: [Run], run: Run, repeats: Int) {
+  require @is_sound(runs, repeats), not runs.is_empty()
+  claim @is_sound(runs + [run], repeats)
+
+  prove every test, found in @findings {
+    is_on_track(test, @stages[test], found, runs + [run], @findings.size, repeats)
+  } by {
+    stays_on_track(test, @stages[test], found, runs, run, @findings.size, repeats)
+  }
+}
+
+proof fn stays_on_track(
+  test: Int,
+  stage: Stage,
+  found: [Finding],
+  runs: [Run],
+  run: Run,
+  test_count: Int,
+  repeats: Int,
+) {
+  require is_on_track(test, stage, found, runs, test_count, repeats), not runs.is_empty()
+  claim is_on_track(test, stage, found, runs + [run], test_count, repeats)
+
+  prove red_run_before(test, runs + [run]) == red_run_before(test, runs)
 }

@@ -19,8 +19,17 @@ pub fn usual_order(test_count: Size) -> List<Int> {
 pub data Run { order: List<Int>, outcomes: List<Outcome> } where outcomes.size == order.size
 
 pub fn Run.tests_before(self, test: Int) -> [Int] {
+  proved require @order.has(test)
+  claim never panics
+  claim result.size < @order.size
+    and @order[result.size] == test
+    and result == @order[..result.size]
+  claim result == @ahead_of(test)
+
   @order[..(@order.find(test) else panic("the test was in this run"))]
 }
+
+pub spec fn Run.ahead_of(self, test: Int) -> [Int] { @order[..(@order.find(test) else 0)] }
 
 // Two runs, by their places in the history, that were the same up to the test at `at`, and
 // disagreed on it.
@@ -59,6 +68,13 @@ pub spec fn has_led(runs: [Run], test: Int) -> Bool {
 pub spec fn did_alone(runs: [Run], test: Int, outcome: Outcome) -> Bool {
   any run in runs {
     not run.order.is_empty() and run.order[0] == test and run.outcomes[0] == outcome
+  }
+}
+
+// Whether some run began with these tests and then this one, which had this outcome.
+pub spec fn did_after(runs: [Run], earlier: [Int], test: Int, outcome: Outcome) -> Bool {
+  any run in runs {
+    (earlier + [test]).is_prefix_of(run.order) and run.outcomes[earlier.size] == outcome
   }
 }
 
@@ -163,6 +179,14 @@ pub fn History.has_passed(self, test: Int) -> Bool {
 
 // The tests that had run before this one, when it first passed.
 pub fn History.before_first_pass(self, test: Int) -> [Int]? {
+  claim never panics
+  claim (result is not none) == was_seen(@runs, test, :passed)
+  claim every test_count: Size {
+    if result is some(earlier) and (every run in @runs { is_order(run.order, test_count) }) {
+      did_after(@runs, earlier, test, :passed) and is_order(earlier + [test], test_count)
+    }
+  }
+
   @runs[try @first_passes.get(test)].tests_before(test)
 }
 
@@ -304,6 +328,14 @@ pub proof fn History.is_steady_alone(self, test: Int) {
 pub proof fn History.is_steady_at(self, a: Run, b: Run, at: Int) {
   require @runs.has(a), @runs.has(b), same_up_to(a, b, at), not @flakes.has(a.order[at])
   claim a.outcomes[at] == b.outcomes[at]
+}
+
+// So a run of just some tests and this one ends as any run that began with them did.
+pub proof fn History.is_steady_after(self, run: Run, earlier: [Int], test: Int, outcome: Outcome) {
+  require @runs.has(run), not @flakes.has(test)
+  claim if run.order == earlier + [test] and did_after(@runs, earlier, test, outcome) {
+    run.outcomes.last() == outcome
+  }
 }
 
 proof fn closest_are_enough(flakes: Map<Int, Flake>, runs: [Run], closest: [Size], run: Run) {

@@ -1,9 +1,9 @@
 // Looks through the history for results that nothing explains yet, and finds their causes, for one
 // test at a time.
-import ./history { History, Outcome, Run, did_alone, has_led, is_order, times_in }
+import ./history { History, Outcome, Run, did_after, did_alone, has_led, is_order, times_in }
 import ./narrowing {
-  Finding, Narrowing, Trial, has_in_order, has_suspects, middle_comes_apart, sides_come_apart,
-  suspects_fit,
+  Finding, Narrowing, Trial, builds_on, has_in_order, has_suspects, middle_comes_apart,
+  sides_come_apart, suspects_fit,
 }
 
 pub type Investigation {
@@ -709,13 +709,6 @@ spec fn will_differ(trial: Trial, runs: [Run]) -> Bool {
   }
 }
 
-// Whether some run began with these tests and then this one, which had this outcome.
-spec fn did_after(runs: [Run], earlier: [Int], test: Int, outcome: Outcome) -> Bool {
-  any run in runs {
-    (earlier + [test]).is_prefix_of(run.order) and run.outcomes[earlier.size] == outcome
-  }
-}
-
 // After a canceler, a test does as it does alone. After a cause or a repair, it doesn't.
 pub proof fn Investigation.kinds_decide_outcomes(self, history: History, test: Int) {
   require @is_sound(history.runs), @names_each_once()
@@ -749,14 +742,6 @@ pub proof fn Investigation.kinds_decide_outcomes(self, history: History, test: I
       )
     }
   }
-}
-
-// Whether `base` is what the finding cancels or repairs.
-pub spec fn builds_on(finding: Finding, base: Finding) -> Bool {
-  finding.trial.test == base.trial.test
-    and finding.trial.cause == base.trial.earlier
-    and finding.outcome != base.outcome
-    and (base.is_cause() or base.outcome == :failed)
 }
 
 pub proof fn Investigation.base_was_found(self, history: History, test: Int, finding: Finding) {

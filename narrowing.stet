@@ -96,6 +96,7 @@ pub fn Narrowing.advance(edit self, history: History, repeats: Int) -> List<Int>
   claim terminates
   claim never panics
   claim @finding.is_shown_by(history.runs) and @finding.trial.is_part_of(old @finding.trial)
+  claim @finding.outcome == old @finding.outcome
   claim every test_count: Size {
     if (old @finding).trial.fits(test_count) {
       @finding.trial.fits(test_count) and if result is some(order) { is_order(order, test_count) }
@@ -107,7 +108,7 @@ pub fn Narrowing.advance(edit self, history: History, repeats: Int) -> List<Int>
   claim result is not none or @finding.is_settled(history.runs, repeats)
 
   while @at < @finding.trial.suspects.size or @start_pass() {
-    invariant @is_on_track(history.runs)
+    invariant @is_on_track(history.runs) and @finding.outcome == old @finding.outcome
     invariant @finding.is_shown_by(history.runs) and @finding.trial.is_part_of(old @finding.trial)
     decreases (
       @finding.trial.earlier.size,
@@ -219,6 +220,14 @@ pub spec fn Finding.needs_suspect(self, runs: [Run], at: Int) -> Bool {
   }
 }
 
+// Whether `base` is what the finding cancels or repairs.
+pub spec fn builds_on(finding: Finding, base: Finding) -> Bool {
+  finding.trial.test == base.trial.test
+    and finding.trial.cause == base.trial.earlier
+    and finding.outcome != base.outcome
+    and (base.is_cause() or base.outcome == :failed)
+}
+
 // In a pass that may turn out to be the last, each suspect that has been tried is needed.
 pub spec fn Narrowing.is_on_track(self, runs: [Run]) -> Bool {
   (@chunk_size >= 1 or @finding.trial.suspects.is_empty())
@@ -235,6 +244,10 @@ pub proof fn has_suspects(finding: Finding, history: History) {
   if finding.trial.suspects.is_empty() {
     filter_all(finding.trial.earlier, test => finding.trial.cause.has(test))
   }
+}
+
+pub proof fn cause_fits(trial: Trial, test_count: Int) {
+  claim if trial.fits(test_count) { is_order(trial.tests_without(), test_count) }
 }
 
 pub proof fn suspects_fit(trial: Trial, test_count: Int) {
@@ -294,7 +307,7 @@ proof fn dropping_suspects_fits(trial: Trial, smaller: Trial, start: Int, end: I
   others_keep_their_order(trial.earlier, trial.suspects[start..end], trial.cause)
 }
 
-proof fn others_keep_their_order(tests: [Int], unwanted: [Int], group: [Int]) {
+pub proof fn others_keep_their_order(tests: [Int], unwanted: [Int], group: [Int]) {
   require every test in unwanted { not group.has(test) }
   claim all_but(tests, unwanted).filter(test => group.has(test))
     == tests.filter(test => group.has(test))

@@ -109,6 +109,11 @@ pub spec fn are_paired(pairing: Pairing, tests: [Int], first: Int, second: Int) 
   }
 }
 
+pub proof fn first_order_is_usual(tests: [Int], pairing: Pairing, test_count: Size) {
+  require is_opening_order(tests, pairing, test_count, 0)
+  claim tests == range_list(0, test_count)
+}
+
 pub proof fn each_test_has_led(runs: [Run], pairing: Pairing, test_count: Size) {
   require runs.size >= order_count(pairing, test_count), are_opening(runs, pairing, test_count)
   claim every test in 0..test_count { has_led(runs, test) }

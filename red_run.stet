@@ -1,5 +1,5 @@
 // Checks a failed run that the caller already has, and puts it in terms of the tests' numbers.
-import ./history { Outcome, Run }
+import ./history { Outcome, Run, failed_in, is_order, usual_order }
 
 pub type RedRunError =
   | unknown_test(Text)
@@ -21,11 +21,30 @@ RedRunError is Shown {
 }
 
 pub fn read(names: [Text], order: [Text], outcomes: [Outcome]) -> Run fails RedRunError {
+  proved require names.all_distinct(name => name)
+  claim never panics
+  claim succeeds == is_red_run(names, order, outcomes)
+  claim if succeeds {
+    is_order(result.order, names.size)
+      and result.outcomes == outcomes
+      and result.order.size == order.size
+      and every at, test in result.order { names[test] == order[at] }
+  }
+
   var numbers = Map<Text, Int>()
-  for test, name in names { numbers[name] = test }
+  for test, name in names {
+    invariant every known, number in numbers { 0 <= number < test and names[number] == known }
+    invariant every i in 0..test { numbers.has(names[i]) }
+
+    numbers[name] = test
+  }
 
   var tests = List<Int>(), seen = Set<Text>()
-  for name in order {
+  for at, name in order {
+    invariant tests.size == at and is_order(tests, names.size)
+    invariant every i, test in tests { names[test] == order[i] }
+    invariant every other: Text { seen.has(other) == order[..at].has(other) }
+
     tests.push(numbers.get(name) else fail :unknown_test(name))
     if seen.has(name) { fail :repeated_test(name) }
     seen.add(name)
@@ -39,12 +58,39 @@ pub fn read(names: [Text], order: [Text], outcomes: [Outcome]) -> Run fails RedR
 // Returns the tests that are asked about, in their usual order. If `asked` is empty, they're all
 // that failed.
 pub fn asked_tests(names: [Text], red: Run, asked: [Text]) -> List<Int> fails RedRunError {
+  proved require names.all_distinct(name => name) and is_order(red.order, names.size)
+  claim never panics
+  claim succeeds == every name in asked { has_failed(names, red, name) }
+  claim if succeeds {
+    (every test in result { 0 <= test < names.size }) and every test, name in names {
+      result.has(test) == (failed_in(red, test) and (asked.is_empty() or asked.has(name)))
+    }
+  }
+
   var failed = Set<Text>()
   for at, test in red.order {
+    invariant every name: Text {
+      failed.has(name)
+        == any i in 0..at { red.outcomes[i] == :failed and names[red.order[i]] == name }
+    }
+
     if red.outcomes[at] == :failed { failed.add(names[test]) }
   }
 
   if asked.first_where(name => not failed.has(name)) is some(name) { fail :did_not_fail(name) }
   wanted = if asked.is_empty() { failed } else { Set.of(asked) }
-  history.usual_order(names.size).filter(test => wanted.has(names[test]))
+  usual_order(names.size).filter(test => wanted.has(names[test]))
+}
+
+// The rest of this file is only for proofs.
+
+pub spec fn is_red_run(names: [Text], order: [Text], outcomes: [Outcome]) -> Bool {
+  order.all_distinct(name => name)
+    and (every name in order { names.has(name) })
+    and outcomes.size == order.size
+    and outcomes.has(:failed)
+}
+
+pub spec fn has_failed(names: [Text], red: Run, name: Text) -> Bool {
+  any at, test in red.order { red.outcomes[at] == :failed and names.get(test) == name }
 }

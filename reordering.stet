@@ -170,6 +170,21 @@ pub proof fn safe_run_passes_all(history: History, run: Run, tests: [Int]) {
   prove every test in tests { run.order.has(test) } by { has_each_test(run.order, test) }
 }
 
+// If no other test has ever passed, a run that passes these is safe.
+pub proof fn only_broken_tests_are_left(history: History, run: Run, tests: [Int], test_count: Int) {
+  require is_order(run.order, test_count), passes_all(run, tests)
+  require every test in 0..test_count {
+    tests.has(test) or not was_seen(history.runs, test, :passed)
+  }
+
+  claim history.is_safe(run)
+
+  prove every at, test in run.order { run.outcomes[at] == :passed or not tests.has(test) }
+  prove every at, test in run.order {
+    run.outcomes[at] == :passed or not was_seen(history.runs, test, :passed)
+  }
+}
+
 // An order that's as long as the suite leaves no test out.
 proof fn has_each_test(order: [Int], test: Int) {
   require is_order(order, order.size), 0 <= test < order.size

@@ -14,7 +14,9 @@ import ./narrowing { Finding, Trial, all_but, has_in_order, steady_findings }
 import ./pairs
 import ./planner
 import ./red_run
-import ./reordering { Reordering, only_need_setup, passes_all, safe_run_passes_all }
+import ./reordering {
+  Reordering, only_broken_tests_are_left, only_need_setup, passes_all, safe_run_passes_all,
+}
 import ./report
 import ./tries { Tries }
 
@@ -107,6 +109,17 @@ pub type Search {
   claim if @kind is :full(investigation, reordering) and @proposal is none {
     investigation.is_done(@history) and is_reordered(reordering, @history, @names.size)
   }
+  // One for a red run doesn't finish while a test that's asked about has more to be found.
+  claim if @kind is :red_run(explanation) {
+    not @history.runs.is_empty()
+      and explanation.is_sound(@history.runs, @options.repeats)
+      and (@proposal is not none or explanation.is_done(@history))
+  }
+  // Its usual order is run second, unless the red run was that.
+  claim if @kind is :red_run(_) and not has_usual_run(@history.runs, @names.size) {
+    @history.runs.size == 1 and @proposal is some(order) and order == range_list(0, @names.size)
+  }
+  claim every test in 0..@names.size { @tries.exempt.has(test) != @kind.asks_about(test) }
   // Nothing is proposed ahead of the opening orders.
   claim if @history.runs.size < opening_count(@kind, @options, @names.size) {
     @proposal is some(order)
@@ -156,6 +169,9 @@ pub fn Search.for_red_run(
   asked: [Text] = [],
   options: Options = Options {},
 ) -> Search fails DuplicateTest | RedRunError {
+  claim terminates
+  claim never panics
+
   refuse_duplicates(tests)
   red = red_run.read(tests, order, outcomes)
   var explanation = Explanation.new(tests.size, red_run.asked_tests(tests, red, asked))
@@ -212,9 +228,19 @@ pub fn Search.record(edit self, order: [Text], outcomes: [Outcome]) fails Record
   }
 
   proposal = @proposal else fail :already_finished
+  prove every test in proposal { 0 <= test < @names.size }
   if order != names_of(@names, proposal) { fail :not_the_proposed_order }
   if outcomes.size != order.size { fail :wrong_outcome_count(order.size, outcomes.size) }
-  @history.add(history.Run { order: proposal, outcomes: outcomes.list() })
+  run = history.Run { order: proposal, outcomes: outcomes.list() }
+  prove if @kind is :red_run(explanation) {
+    explanation.is_sound(@history.runs + [run], @options.repeats)
+  } by {
+    if @kind is :red_run(explanation) {
+      explanation.stays_sound(@history.runs, run, @options.repeats)
+    }
+  }
+
+  @history.add(run)
   @proposal = match edit @kind {
     :full(investigation, reordering) =>
       propose(@options, @history, edit investigation, edit reordering, edit @tries)
@@ -254,6 +280,7 @@ fn propose(
     and tries.are_borne_out(past.runs, investigation.findings.size)
   claim result is not none
     or tries.are_done(past.runs, investigation.findings.size, options.try_limit)
+  claim identical(tries.exempt, old tries.exempt)
   claim investigation.names_each_once()
   claim investigation.is_sound(past.runs) and investigation.is_settled(past.runs, options.repeats)
   claim investigation.has_kept_up(past) and (result is not none or investigation.is_done(past))
@@ -328,6 +355,31 @@ fn propose_for_red_run(
   edit explanation: Explanation,
   edit tries: Tries,
 ) -> List<Int>? {
+  proved require explanation.is_sound(past.runs, options.repeats)
+  proved require every run in past.runs { is_order(run.order, explanation.findings.size) }
+  proved require past.runs.size == 1 or has_usual_run(past.runs, explanation.findings.size)
+  proved require tries.fits(explanation.findings.size, options.try_limit)
+    and tries.are_borne_out(past.runs, explanation.findings.size)
+  claim terminates
+  claim never panics
+  claim explanation.findings.size == old explanation.findings.size
+    and explanation.asked == old explanation.asked
+  claim explanation.is_sound(past.runs, options.repeats)
+  claim tries.fits(explanation.findings.size, options.try_limit)
+    and tries.are_borne_out(past.runs, explanation.findings.size)
+  claim identical(tries.exempt, old tries.exempt)
+  claim if result is none {
+    explanation.is_done(past)
+      and tries.are_done(past.runs, explanation.findings.size, options.try_limit)
+  }
+
+  claim if result is some(order) {
+    is_order(order, explanation.findings.size) and times_in(past.runs, order) < options.repeats
+  }
+
+  claim has_usual_run(past.runs, explanation.findings.size)
+    or (result is some(order) and order == range_list(0, explanation.findings.size))
+
   test_count = explanation.findings.size
   if past.runs.size == 1 and past.find(usual_order(test_count)) is none {
     return usual_order(test_count)
@@ -451,6 +503,7 @@ fn Search.suggestion(self) -> Suggestion {
   claim if @usual_order_works() { result is :safe(order) and order == @names }
 
   if @names.is_empty() { return :safe([]) }
+  proof usual_order_has_run(self)
   best = @history.best_run(@names.size)
   order = names_of(@names, @history.runs[best].order)
   failures = @history.avoidable_failures(@history.runs[best])
@@ -604,6 +657,12 @@ pub proof fn setup_is_put_in_order(search: Search, working: [Int]) {
     every run in runs {
       if passes_all(run, working) { search.history.is_safe(run) }
     }
+  } by {
+    prove every run in runs {
+      if passes_all(run, working) { search.history.is_safe(run) }
+    } by {
+      only_broken_tests_are_left(search.history, run, working, search.names.size)
+    }
   }
 }
 
@@ -613,6 +672,10 @@ spec fn opening_count(kind: Kind, options: Options, test_count: Size) -> Int {
 
 // Whether this is a full search that has finished.
 spec fn Search.has_explained_all(self) -> Bool { @kind is :full(_, _) and @proposal is none }
+
+spec fn has_usual_run(runs: [history.Run], test_count: Int) -> Bool {
+  any run in runs { run.order == range_list(0, test_count) }
+}
 
 spec fn Search.usual_order_works(self) -> Bool {
   any run in @history.runs {
@@ -789,6 +852,19 @@ spec fn Search.describes(self, dependency: Dependency, finding: Finding) -> Bool
     and (dependency.role is :setup | :cleaner) == (finding.outcome == :passed)
     and are_named(@names, finding.trial.cause, dependency.cancels)
     and are_named(@names, finding.trial.earlier, earlier_tests(dependency))
+}
+
+proof fn usual_order_has_run(search: Search) {
+  require search.proposal is none, not search.names.is_empty()
+  claim has_usual_run(search.history.runs, search.names.size)
+
+  if search.kind is :full(_, _) {
+    pairs.first_order_is_usual(
+      search.history.runs[0].order,
+      search.options.pairing,
+      search.names.size,
+    )
+  }
 }
 
 proof fn needed_suspects_are_needed_culprits(
@@ -993,8 +1069,19 @@ proof fn findings_cancel_what_is_named(search: Search, dependencies: [Dependency
     if not search.history.flakes.has(test)
         and not finding.is_cause()
         and search.describes(dependency, finding) {
-      if search.kind is :full(full, _) { full.base_was_found(search.history, test, finding) }
+      base_was_found(search, test, finding)
     }
+  }
+}
+
+proof fn base_was_found(search: Search, test: Int, finding: Finding) {
+  require 0 <= test < search.names.size, search.kind.findings()[test].has(finding)
+  require not search.history.flakes.has(test), not finding.is_cause()
+  claim any base in search.kind.findings()[test] { narrowing.builds_on(finding, base) }
+
+  match search.kind {
+    :full(full, _) => full.base_was_found(search.history, test, finding)
+    :red_run(red) => red.base_was_found(search.history.runs, search.options.repeats, test, finding)
   }
 }
 
@@ -1118,15 +1205,15 @@ spec fn Search.keeps_limit(self, not_tried: [Text]) -> Bool {
   left_out = @tries.left_out(@history.runs, @names.size)
   are_named(@names, left_out, not_tried)
     and @tries.tests.size <= @options.try_limit
-    and (every test in @tries.tests { @is_asked(test) })
+    and (every test in @tries.tests { @kind.asks_about(test) })
     and every test in left_out {
-      not @is_asked(test) or @tries.tests.size == @options.try_limit
+      not @kind.asks_about(test) or @tries.tests.size == @options.try_limit
     }
 }
 
 // A full search asks about every test.
-spec fn Search.is_asked(self, test: Int) -> Bool {
-  if @kind is :red_run(explanation) { explanation.asked.has(test) } else { true }
+spec fn Kind.asks_about(self, test: Int) -> Bool {
+  if self is :red_run(explanation) { explanation.asked.has(test) } else { true }
 }
 
 spec fn Search.is_best(self, suggestion: Suggestion) -> Bool {
