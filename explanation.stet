@@ -1,6 +1,8 @@
 // Explains why some tests failed in a red run, which is the first run of the history. Unlike an
 // investigation, it leaves every other result unexplained.
-import ./history { History, Run, did_after, has_led, is_order, times_in, usual_order, was_seen }
+import ./history {
+  History, Run, did_after, did_alone, has_led, is_order, times_in, usual_order, was_seen,
+}
 import ./narrowing {
   Finding, Narrowing, Trial, all_but, builds_on, cause_fits, has_in_order, has_suspects, leave_out,
   others_keep_their_order,
@@ -342,7 +344,7 @@ spec fn is_shown(finding: Finding, test: Int, runs: [Run], test_count: Int) -> B
 }
 
 // Whether a test has been run alone, and has passed or been run after all the others.
-spec fn had_first_tries(test: Int, runs: [Run], test_count: Int) -> Bool {
+pub spec fn had_first_tries(test: Int, runs: [Run], test_count: Int) -> Bool {
   has_led(runs, test)
     and (was_seen(runs, test, :passed) or any run in runs {
       run.order == all_but(range_list(0, test_count), [test]) + [test]
@@ -446,8 +448,45 @@ pub proof fn Explanation.base_was_found(
   prove finding.is_cause() or builds_on(finding, first)
 }
 
+// What a finished explanation has for a test that's asked about, and isn't flaky.
+pub proof fn Explanation.has_explained(self, history: History, repeats: Int, test: Int) {
+  spec runs = history.runs
+
+  require @is_sound(runs, repeats),
+    @is_done(history),
+    @asked.has(test),
+    not history.flakes.has(test)
+
+  claim had_first_tries(test, runs, @findings.size)
+  claim was_seen(runs, test, :passed) == not @findings[test].is_empty()
+  claim if @findings[test].first() is some(first) {
+    first.is_cause() and (first.outcome == :failed) == did_alone(runs, test, :passed)
+  }
+
+  claim are_in_shape(@findings[test], red_run_before(test, runs))
+  claim @findings[test].is_empty() or is_accounted_for(test, @findings[test], runs)
+  claim if not @findings[test].is_empty()
+      and has_in_order(red_run_before(test, runs), setup_in(@findings[test])) {
+    any finding in @findings[test] { finding.outcome == :failed }
+  }
+
+  found = @findings[test]
+  prove is_on_track(test, @stages[test], found, runs, @findings.size, repeats)
+  first = found.first() else return
+  passes_with_setup(test, found, runs)
+  prove was_seen(runs, test, :passed)
+  prove is_accounted_for(test, found, runs)
+  prove has_shape(first, 0, setup_in(found), red_run_before(test, runs))
+  prove runs[first.run_without].order == [test]
+  history.is_steady_alone(test)
+  prove (first.outcome == :failed) == did_alone(runs, test, :passed)
+  if has_in_order(red_run_before(test, runs), setup_in(found)) {
+    someone_is_blamed(test, found, history)
+  }
+}
+
 // With nobody blamed, a test would have passed and failed after the same tests, and be flaky.
-pub proof fn someone_is_blamed(test: Int, found: [Finding], history: History) {
+proof fn someone_is_blamed(test: Int, found: [Finding], history: History) {
   spec before = red_run_before(test, history.runs)
 
   require failed_in_red_run(test, history.runs), not history.flakes.has(test)

@@ -7,8 +7,10 @@
 pub module
 
 import ./ending
-import ./explanation { Explanation }
-import ./history { History, did_alone, has_led, is_order, times_in, usual_order, was_seen }
+import ./explanation { Explanation, had_first_tries, is_blamed, red_run_before, setup_in }
+import ./history {
+  History, did_after, did_alone, has_led, is_order, times_in, usual_order, was_seen,
+}
 import ./investigation { Investigation }
 import ./narrowing { Finding, Trial, all_but, has_in_order, steady_findings }
 import ./pairs
@@ -407,6 +409,7 @@ pub fn Search.report(self) -> Report? {
       and @explain_each_repair(found.dependencies)
   }
 
+  claim if result is some(found) and @kind is :red_run(_) { @explain_red_run(found.dependencies) }
   claim if result is some(found) { cancel_what_is_named(found.dependencies) }
   claim if result is some(found) { @lists_flaky(found.flaky) }
   claim if result is some(found) { @lists_never_passed(found.never_passed) }
@@ -442,6 +445,7 @@ fn Search.dependencies(self) -> List<Dependency> {
     @explain_each_lost_effect(result) and @explain_each_repair(result)
   }
 
+  claim if @has_explained_red_run() { @explain_red_run(result) }
   claim cancel_what_is_named(result)
 
   findings = steady_findings(@kind.findings(), @history).flatten()
@@ -470,6 +474,10 @@ fn Search.dependencies(self) -> List<Dependency> {
 
   prove if @has_explained_all() { @explain_each_repair(dependencies) } by {
     findings_explain_each_repair(self, dependencies)
+  }
+
+  prove if @has_explained_red_run() { @explain_red_run(dependencies) } by {
+    findings_explain_red_run(self, dependencies)
   }
 
   proof findings_cancel_what_is_named(self, dependencies)
@@ -673,6 +681,8 @@ spec fn opening_count(kind: Kind, options: Options, test_count: Size) -> Int {
 // Whether this is a full search that has finished.
 spec fn Search.has_explained_all(self) -> Bool { @kind is :full(_, _) and @proposal is none }
 
+spec fn Search.has_explained_red_run(self) -> Bool { @kind is :red_run(_) and @proposal is none }
+
 spec fn has_usual_run(runs: [history.Run], test_count: Int) -> Bool {
   any run in runs { run.order == range_list(0, test_count) }
 }
@@ -798,6 +808,77 @@ spec fn Search.gets_past(self, helper: Dependency, spoiler: Dependency, earlier:
     @names.get(other) is some(name)
       and helper.culprits.has(name)
       and not earlier_tests(spoiler).has(name)
+  }
+}
+
+// Whether only the tests that were asked about have dependencies, none of those is a cleaner, and
+// each such test is flaky or has been explained.
+spec fn Search.explain_red_run(self, dependencies: [Dependency]) -> Bool {
+  (every dependency in dependencies {
+    dependency.role != :cleaner
+      and any test, name in @names { name == dependency.test and @kind.asks_about(test) }
+  })
+    and every test in 0..@names.size {
+      if @kind.asks_about(test) and not @history.flakes.has(test) {
+        @name_a_cause(dependencies, test)
+          and @name_spoilers(dependencies, test)
+          and @account_for_failure(dependencies, test)
+      }
+    }
+}
+
+// Whether a test that passes alone has a polluter, and any other that has passed has just one
+// setup. One that hasn't has been run alone, in the usual order, and after all the others.
+spec fn Search.name_a_cause(self, dependencies: [Dependency], test: Int) -> Bool {
+  name = @names.get(test) else return false
+  if not was_seen(@history.runs, test, :passed) {
+    return had_first_tries(test, @history.runs, @names.size)
+      and has_usual_run(@history.runs, @names.size)
+  }
+
+  role: Role = if did_alone(@history.runs, test, :passed) { :polluter } else { :setup }
+  any cause in dependencies {
+    cause.test == name and cause.role == role and every other in dependencies {
+      if other.test == name and other.role == :setup { other.culprits == cause.culprits }
+    }
+  }
+}
+
+// Whether a test has a spoiler named if its setup had run before it in the red run.
+spec fn Search.name_spoilers(self, dependencies: [Dependency], test: Int) -> Bool {
+  every setup in dependencies {
+    if setup.role == :setup and @has_run_whole(setup, test, red_run_before(test, @history.runs)) {
+      any spoiler in dependencies {
+        spoiler.test == setup.test and spoiler.role == :setup_spoiler
+      }
+    }
+  }
+}
+
+// Whether, if anyone is blamed for a test's failure, they all ran before it in the red run, and it
+// has passed after the same tests as there, in the same order, less those.
+spec fn Search.account_for_failure(self, dependencies: [Dependency], test: Int) -> Bool {
+  before = red_run_before(test, @history.runs)
+  every culprit in 0..@names.size {
+    if @blame(dependencies, test, culprit) {
+      before.has(culprit)
+        and did_after(
+          @history.runs,
+          before.filter(other => not @blame(dependencies, test, other)),
+          test,
+          :passed,
+        )
+    }
+  }
+}
+
+// Whether a test is named as a polluter or a setup spoiler of another, alone or in a group.
+spec fn Search.blame(self, dependencies: [Dependency], test: Int, culprit: Int) -> Bool {
+  name = @names.get(culprit) else return false
+  any dependency in dependencies {
+    @names.get(test) == dependency.test
+      and dependency.role is :polluter | :setup_spoiler
+      and dependency.culprits.has(name)
   }
 }
 
@@ -1072,6 +1153,142 @@ proof fn findings_cancel_what_is_named(search: Search, dependencies: [Dependency
       base_was_found(search, test, finding)
     }
   }
+}
+
+proof fn findings_explain_red_run(search: Search, dependencies: [Dependency]) {
+  require search.has_explained_red_run(), search.mirrors_findings(dependencies)
+  claim search.explain_red_run(dependencies)
+
+  prove every test, found in search.kind.findings() {
+    every finding in found {
+      finding.trial.test == test
+        and search.kind.asks_about(test)
+        and (finding.is_cause() or finding.outcome == :failed)
+    }
+  }
+
+  prove every dependency in dependencies {
+    dependency.role != :cleaner and any test, name in search.names {
+      name == dependency.test and search.kind.asks_about(test)
+    }
+  }
+
+  prove every test in 0..search.names.size {
+    if search.kind.asks_about(test) and not search.history.flakes.has(test) {
+      search.name_a_cause(dependencies, test)
+        and search.name_spoilers(dependencies, test)
+        and search.account_for_failure(dependencies, test)
+    }
+  } by {
+    if search.kind is :red_run(red)
+        and search.kind.asks_about(test)
+        and not search.history.flakes.has(test) {
+      prove search.mirrors(dependencies, test, red.findings[test])
+      red.has_explained(search.history, search.options.repeats, test)
+      a_cause_is_named(search, dependencies, test, red.findings[test])
+      spoilers_are_named(search, dependencies, test, red.findings[test])
+      failure_is_accounted_for(search, dependencies, test, red.findings[test])
+    }
+  }
+}
+
+// Whether a test's dependencies describe just these findings.
+spec fn Search.mirrors(self, dependencies: [Dependency], test: Int, found: [Finding]) -> Bool {
+  name = @names.get(test) else return false
+  (every finding in found {
+    finding.trial.test == test
+      and any dependency in dependencies { @describes(dependency, finding) }
+  })
+    and every dependency in dependencies {
+      dependency.test != name or any finding in found { @describes(dependency, finding) }
+    }
+}
+
+proof fn a_cause_is_named(search: Search, dependencies: [Dependency], test: Int, found: [Finding]) {
+  spec runs = search.history.runs
+
+  require search.mirrors(dependencies, test, found),
+    explanation.are_in_shape(found, red_run_before(test, runs))
+  require had_first_tries(test, runs, search.names.size), has_usual_run(runs, search.names.size)
+  require was_seen(runs, test, :passed) == not found.is_empty()
+  require if found.first() is some(first) {
+    first.is_cause() and (first.outcome == :failed) == did_alone(runs, test, :passed)
+  }
+
+  claim search.name_a_cause(dependencies, test)
+
+  first = found.first() else return
+  prove every other in dependencies {
+    if other.test == search.names[test] and other.role == :setup { search.describes(other, first) }
+  }
+
+  prove any cause in dependencies { search.describes(cause, first) }
+  if dependencies.first_where(cause => search.describes(cause, first)) is some(cause) {
+    prove every other in dependencies {
+      if other.test == search.names[test] and other.role == :setup {
+        other.culprits == cause.culprits
+      }
+    }
+  }
+}
+
+proof fn spoilers_are_named(
+  search: Search,
+  dependencies: [Dependency],
+  test: Int,
+  found: [Finding],
+) {
+  spec before = red_run_before(test, search.history.runs)
+
+  require search.mirrors(dependencies, test, found), explanation.are_in_shape(found, before)
+  require every finding in found { not finding.trial.suspects.is_empty() }
+  require if not found.is_empty() and has_in_order(before, setup_in(found)) {
+    any finding in found { finding.outcome == :failed }
+  }
+
+  claim search.name_spoilers(dependencies, test)
+
+  prove is_order(before, search.names.size)
+  prove every setup in dependencies {
+    if setup.role == :setup and search.has_run_whole(setup, test, before) {
+      any spoiler in dependencies {
+        spoiler.test == setup.test and spoiler.role == :setup_spoiler
+      }
+    }
+  } by {
+    if setup.role == :setup and search.has_run_whole(setup, test, before) {
+      prove not found.is_empty() and search.describes(setup, found[0])
+      names = before.map(other => search.names.get(other) else "")
+      names_split_alike(search.names, before, names, found[0].trial.suspects, setup.culprits)
+      prove has_in_order(before, found[0].trial.suspects)
+      prove any finding in found { finding.outcome == :failed and not finding.is_cause() }
+    }
+  }
+}
+
+proof fn failure_is_accounted_for(
+  search: Search,
+  dependencies: [Dependency],
+  test: Int,
+  found: [Finding],
+) {
+  spec before = red_run_before(test, search.history.runs)
+
+  require search.mirrors(dependencies, test, found), explanation.are_in_shape(found, before)
+  require found.is_empty() or explanation.is_accounted_for(test, found, search.history.runs)
+
+  claim search.account_for_failure(dependencies, test)
+
+  prove every other in 0..search.names.size {
+    search.blame(dependencies, test, other) == is_blamed(found, other)
+  }
+
+  prove is_order(before, search.names.size)
+  filter_same(
+    before,
+    other => not search.blame(dependencies, test, other),
+    other => not is_blamed(found, other),
+  )
 }
 
 proof fn base_was_found(search: Search, test: Int, finding: Finding) {
