@@ -198,6 +198,12 @@ pub fn History.never_passed(self, test_count: Size) -> List<Int> {
 
 // The tests that have both passed and failed, and aren't flaky.
 pub fn History.affected_tests(self) -> Set<Int> {
+  claim every test: Int { result.has(test) == @is_affected(test) }
+
+  prove every run in @runs {
+    every test in @spoiled_tests(run) { @is_affected(test) }
+  }
+
   Set.of(@runs.flat_map(run => @avoidable_failures(run)))
 }
 
@@ -293,6 +299,10 @@ pub fn History.best_run(self, test_count: Size) -> Size {
   )
 
   whole[ranks.find_min_by(rank => rank) else panic("the usual order has been run")]
+}
+
+pub spec fn History.is_affected(self, test: Int) -> Bool {
+  was_seen(@runs, test, :passed) and was_seen(@runs, test, :failed) and not @flakes.has(test)
 }
 
 // Whether the test at `at` failed, though it isn't flaky and some run shows it passing.

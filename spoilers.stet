@@ -173,9 +173,32 @@ pub fn Search.for_red_run(
 ) -> Search fails DuplicateTest | RedRunError {
   claim terminates
   claim never panics
+  claim succeeds
+    == (tests.all_distinct(name => name)
+      and red_run.is_red_run(tests, order, outcomes)
+      and every name in asked { has_failed(order, outcomes, name) })
+  claim if succeeds {
+    result.names == tests
+      and result.options == options
+      and result.kind is :red_run(_)
+      and result.history.runs.size == 1
+      and are_named(tests, result.history.runs[0].order, order)
+      and result.history.runs[0].outcomes == outcomes
+  }
+
+  claim if succeeds {
+    every test, name in tests {
+      result.kind.asks_about(test)
+        == if asked.is_empty() { has_failed(order, outcomes, name) } else { asked.has(name) }
+    }
+  }
 
   refuse_duplicates(tests)
   red = red_run.read(tests, order, outcomes)
+  prove every name: Text {
+    red_run.has_failed(tests, red, name) == has_failed(order, outcomes, name)
+  }
+
   var explanation = Explanation.new(tests.size, red_run.asked_tests(tests, red, asked))
   var runs = History.new(), tries = Tries.new(exempt: explanation.other_tests())
   runs.add(red)
@@ -221,6 +244,7 @@ pub fn Search.record(edit self, order: [Text], outcomes: [Outcome]) fails Record
   claim if fails { identical(self, old self) }
   claim @names == old @names and @options == old @options
   claim (@kind is :full(_, _)) == (old @kind is :full(_, _))
+  claim every test in 0..@names.size { @kind.asks_about(test) == (old @kind).asks_about(test) }
   claim if succeeds {
     @history.runs.size == old @history.runs.size + 1
       and (old @history.runs).is_prefix_of(@history.runs)
@@ -417,6 +441,8 @@ pub fn Search.report(self) -> Report? {
     @tried_the_rest(found.not_tried) and @keeps_limit(found.not_tried)
   }
 
+  claim if result is some(found) { @lists_not_looked_into(found.not_looked_into) }
+  claim if result is some(found) { @drops_no_failure(found) }
   claim if result is some(found) { @is_best(found.suggestion) }
 
   // The caller's own order is kept if it works.
@@ -427,7 +453,7 @@ pub fn Search.report(self) -> Report? {
   claim if result is some(found) { found.run_count == @history.runs.size }
 
   if @proposal is not none { return none }
-  Report {
+  finished = Report {
     dependencies: @dependencies(),
     flaky: @flaky_tests(),
     never_passed: names_of(@names, @history.never_passed(@names.size)),
@@ -436,6 +462,9 @@ pub fn Search.report(self) -> Report? {
     suggestion: @suggestion(),
     run_count: @history.runs.size,
   }
+
+  proof no_failure_is_dropped(self, finished)
+  finished
 }
 
 fn Search.dependencies(self) -> List<Dependency> {
@@ -499,6 +528,8 @@ fn Search.not_tried(self) -> List<Text> {
 }
 
 fn Search.not_looked_into(self) -> List<Text> {
+  claim @lists_not_looked_into(result)
+
   :red_run(explanation) = @kind else return []
   affected = @history.affected_tests()
   names_of(@names, explanation.other_tests().filter(test => affected.has(test)))
@@ -703,6 +734,10 @@ spec fn is_reordered(reordering: Reordering?, past: History, test_count: Int) ->
 spec fn are_named(names: [Text], tests: [Int], given: [Text]) -> Bool {
   given.size == tests.size
     and every at, test in tests { 0 <= test < names.size and given[at] == names[test] }
+}
+
+spec fn has_failed(order: [Text], outcomes: [Outcome], name: Text) -> Bool {
+  any at, same in order { same == name and outcomes.get(at) == :failed }
 }
 
 spec fn Search.has_recorded(self, run: Run) -> Bool {
@@ -1403,6 +1438,42 @@ spec fn Search.has_varied(self, flaky: Flaky) -> Bool {
 spec fn Search.lists_never_passed(self, listed: [Text]) -> Bool {
   tests = range_list(0, @names.size).filter(test => not was_seen(@history.runs, test, :passed))
   are_named(@names, tests, listed)
+}
+
+// Whether these are just the tests that weren't asked about, but passed and failed and aren't
+// flaky, in the caller's order.
+spec fn Search.lists_not_looked_into(self, listed: [Text]) -> Bool {
+  others = range_list(0, @names.size).filter(test => not @kind.asks_about(test))
+  are_named(@names, others.filter(test => @history.is_affected(test)), listed)
+}
+
+// Whether each test that failed in any run is somewhere in the report.
+spec fn Search.drops_no_failure(self, found: Report) -> Bool {
+  every test, name in @names {
+    if was_seen(@history.runs, test, :failed) {
+      (any dependency in found.dependencies { dependency.test == name })
+        or (any flaky in found.flaky { flaky.test == name })
+        or found.never_passed.has(name)
+        or found.not_looked_into.has(name)
+    }
+  }
+}
+
+proof fn no_failure_is_dropped(search: Search, found: Report) {
+  require search.lists_flaky(found.flaky), search.lists_never_passed(found.never_passed)
+  require search.lists_not_looked_into(found.not_looked_into)
+  require search.drop_nothing(found.dependencies) or search.explain_red_run(found.dependencies)
+  claim search.drops_no_failure(found)
+
+  prove every test, name in search.names {
+    was_seen(search.history.runs, test, :passed) or found.never_passed.has(name)
+  }
+
+  prove every test, name in search.names {
+    if search.history.is_affected(test) and not search.kind.asks_about(test) {
+      found.not_looked_into.has(name)
+    }
+  }
 }
 
 // Whether each test has passed, is listed as not tried, or has failed after each other test alone.
