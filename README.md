@@ -1,5 +1,5 @@
 # spoilers
-Finds tests whose results depend on what ran before them. It proposes orders to run your tests in, you tell it how they did, and it names the tests that are responsible. It runs nothing itself, so it works with any test runner that can follow an order.
+Finds tests whose results depend on what ran before them. It proposes orders to run your tests in, you tell it how they did, and it names the tests that are responsible. It runs nothing itself, so it works with any test runner that can follow an order. A *full search* looks at your whole suite. If you already have a failed build, [explaining just that red run](#explaining-a-red-run) takes far fewer runs.
 
 Add it to a Stet project with `stet add PATH/TO/THIS/FOLDER local/spoilers`, and then:
 
@@ -30,28 +30,72 @@ Safe order: login, total, sale
 
 Your runner has to run just the tests of each order, one at a time, and **from a clean start**, such as a new process and an empty database. Record a crash or a timeout as `:failed`. demo/main.stet is a fuller example, with a cleaner, hidden setup and a flaky test.
 
+## Explaining a red run
+Give your tests in their usual order, and then the red run's order and outcomes. It may hold only some of your tests. `asked` has the failures to look into, and if you leave it out, that's all of them.
+
+```stet
+import local/spoilers { Outcome, Search }
+
+// Replace this with your test runner. Here, "total" and "tax" fail if "sale" ran before them.
+fn run_in_order(order: [Text]) -> List<Outcome> {
+  var is_on_sale = false
+  order.map(name => {
+    if name == "sale" { is_on_sale = true }
+    if name is "total" | "tax" and is_on_sale { :failed } else { :passed }
+  })
+}
+
+fn main() {
+  var search = Search.for_red_run(
+    ["total", "tax", "login", "sale"],
+    order: ["login", "sale", "tax", "total"],
+    outcomes: [:passed, :passed, :failed, :failed],
+    asked: ["total"],
+  )
+
+  while search.next_order() is some(order) { search.record(order, run_in_order(order)) }
+  if search.report() is some(report) { Console.print("{report}") }
+}
+```
+```
+Polluter: sale makes total fail
+  passed in run 3: total
+  failed in run 7: sale, total
+Not looked into: tax
+Safe order: total, tax, login, sale
+```
+
+The red run is run 1, and counts like any other. Your usual order is run next, unless the red run was that. Each test that you ask about turns out to be flaky, or else:
+- **If it passes alone,** its polluters are named from the tests before it in the red run, until it has passed after those same tests less the ones that are blamed.
+- **If it fails alone,** one setup is named, from anywhere in your suite. If that had run before it in the red run (a group, in its order), its spoilers are named in the same way as polluters.
+- **If it never passes,** it has failed in your usual order, after all the other tests, and, within `try_limit`, after each of them alone.
+
+The other tests can be blamed, but get no dependencies. Any that failed is listed as flaky, never passed or not looked into. If your usual order doesn't work, one is planned from what was found, and tried.
+
 ## The calls
 | Call | What it does |
 |-|-|
-| `Search.new(tests, options)` | Starts a search. Give the names in their usual order. It fails if two are the same. |
+| `Search.new(tests, options)` | Starts a full search. Give the names in their usual order. It fails with `DuplicateTest` if two are the same. |
+| `Search.for_red_run(tests, order, outcomes, asked, options)` | Starts a search that explains a red run. It fails in the same way, or with a `RedRunError`: `:unknown_test(name)`, `:repeated_test(name)`, `:wrong_outcome_count(tests, outcomes)`, `:no_failure`, or `:did_not_fail(name)` for a test in `asked`. |
 | `next_order()` | Returns the tests to run next, or none once the search has finished. |
 | `record(order, outcomes)` | Takes `:passed` or `:failed` for each test. It fails, and changes nothing, if that isn't the proposed order or the counts differ. |
 | `report()` | Returns the report, or none until the search has finished. |
 
-The same results always lead to the same proposals. To resume a long search, save what you record, and record it again in a new `Search`.
+The same results always lead to the same proposals. To resume a long search, save what you record, and record it again in a new `Search` that's started in the same way.
 
 | Option | Default | Meaning |
 |-|-|-|
-| `pairing` | `:back_to_back` | Each test runs directly after each other one, which takes about one run of the suite for each test. `:any_distance` only runs the suite forward and backward, and each test alone. That's far cheaper, but misses a problem that neither direction shows. |
+| `pairing` | `:back_to_back` | Each test runs directly after each other one, which takes about one run of the suite for each test. `:any_distance` only runs the suite forward and backward, and each test alone. That's far cheaper, but misses a problem that neither direction shows. It makes no difference to explaining a red run. |
 | `repeats` | 5 | How many times each of a dependency's two orders has to give the same result. It's at least 2. |
-| `try_limit` | 10 | Before a test is listed as never passed, it's tried after each other test, in an order of just those two, until it passes. This is how many tests get those tries, earliest in your order first. It's 0 for none, and can't be negative. |
+| `try_limit` | 10 | Before a test is listed as never passed, it's tried after each other test, in an order of just those two, until it passes. This is how many tests get those tries, earliest in your order first. For a red run, it only counts those that you ask about. It's 0 for none, and can't be negative. |
 
 ## The report
 It prints as text, and has these fields:
 - `dependencies`: each has the affected `test`, its `culprits`, their `role`, and a `passing` and a `failing` run that differ only by the culprits.
 - `flaky`: tests that passed and failed after the very same tests, with those two runs. They blame nobody.
 - `never_passed`: tests that failed in every order that was tried. They may pass in some other order (see below).
-- `not_tried`: the never-passed tests that `try_limit` left out, in your order. They print as `Not tried after each test: x, y`.
+- `not_tried`: the never-passed tests that `try_limit` left out, or that you didn't ask about, in your order. They print as `Not tried after each test: x, y`.
+- `not_looked_into`: the tests that passed and failed, and aren't flaky, but that you didn't ask about, in your order. They print as `Not looked into: x, y`. A full search has none.
 - `suggestion`: `:safe(order)`, or `:best_found(order, still_failing)` if no order that was tried worked. Neither counts flaky tests or those that never passed, so those can still fail in a safe order. If your own order works, it's kept.
 - `run_count`: how many runs the search took.
 
@@ -62,9 +106,9 @@ It prints as text, and has these fields:
 | `:cleaner` | They hide the harm of the polluter in `cancels`, by running after it, by getting in first, or by coming between its tests. Or they repair spoiled setup, and then `cancels` has both the setup and its spoiler, in the order that they ran. A test that's a setup by itself stays just that. |
 | `:setup_spoiler` | They undo the setup in `cancels`. |
 
-Where your tests only provide setup and need it, and some order passes them all, you get such an order. That holds with either pairing, for a chain of any length, and whether or not a failing test still provides its setup. An unrelated polluter and its victim don't get in the way, and nor does a broken test that touches nothing.
+Where your tests only provide setup and need it, and some order passes them all, a full search gets you such an order. A test only needs setup if it fails without it. That holds with either pairing, for a chain of any length, and whether or not a failing test still provides its setup. An unrelated polluter and its victim don't get in the way, and nor does a broken test that touches nothing.
 
-## What it costs, and what it can miss
+## What a full search costs, and what it can miss
 bench/main.stet searches a pretend suite. These are for 1,000 tests, of which 20 are affected, each by two others:
 
 | Pairing | Runs | As long as running the suite | Dependencies found |
@@ -85,32 +129,61 @@ A broken test costs a run of two tests for each other test, until `try_limit` is
 - A flaky test can pass for a dependent one by luck. One that fails half the time did so in 1 of 2,000 small searches, and more `repeats` make that rarer.
 - Where setup is also undone, or tests pollute each other, a safe order can exist and not be found. A plan puts each test after its setup, and before its polluters and setup spoilers. Where those rules go round in a circle, as they do if a spoiler has to run before the setup, it only tries moving one test at a time, with its setup or a cleaner, and moving the tests that lacked setup to the end.
 
+## What explaining a red run costs, and what it can miss
+bench/red_run.stet explains a shuffled run of a pretend suite, whose victims ran last. The counts include the red run.
+
+| Tests | What's wrong | Runs | As long as running the suite |
+|-|-|-|-|
+| 2,000 | 1 polluter, 1 victim | 30 | 6 times |
+| 1,000,000 | 1 polluter, 1 victim | 43 | 6 times |
+| 200 | 1 polluter, 20 victims | 487 | 95 times |
+| 2,000 | 20 polluters, 1 victim | 449 | 70 times |
+| 2,000 | 1 broken test | 2,003 | 5 times |
+
+Each test that you ask about has its own runs, so if hundreds failed, ask about one first. One that never passes costs a run of the whole suite, which `try_limit` doesn't cover, and then its tries. A `try_limit` of 0 saves those tries, which are nearly all the runs in the last row. Planning an order takes the search's own time, which grows with the square of the suite, to about 12 seconds for 100,000 tests.
+
+- **It only explains that run.** It names no cleaner, and no polluter or spoiler that wasn't before the test there. So a planned order can fail because of one of those, and then a safe order may be missed. It doesn't reorder the suite to follow a chain of setup, either.
+- **A test that you didn't ask about may be listed as never passed, though it isn't broken.** That happens to a second victim that failed in each order that it was in. It's in `not_tried`, and a safe order may still fail it.
+- Only one setup is named, from the first run in which the test passed. If the red run had another one, what spoiled that isn't named.
+- What's blamed accounts for the failure all together. If you fix just one test of a group, its others may still pollute along with a test that wasn't named.
+- As in a full search, a test that needs two others and has a spoiler can be listed as never passed, and a flaky test can pass for a dependent one by luck.
+
 ## What's proved
-These hold for any suite, and whatever results you record:
+These hold for any suite, and whatever results you record. For both kinds of search:
 - No proposed order has a test twice, or a test that you didn't give.
-- Before anything but an opening order is proposed, each pair of tests has been recorded in both orders. Back to back, each has run directly after each other one.
-- The search ends. Each of the four calls comes to an end without a panic, unless memory runs out, and after the opening orders, no order is proposed once it has been run `repeats` times. The limit that this puts on the runs is huge, so what a search really costs is only tested.
-- No affected test is dropped. Each test that both passed and failed is flaky or has a dependency. Wherever a test that isn't flaky didn't do as it does alone, a test that's named as its polluter or setup had run before it. Wherever it did as it does alone although all the culprits of one of those had run, in their order, a test that's named as its cleaner (for a polluter) or setup spoiler (for a setup) had run before it too. Wherever it passed although a setup and its spoiler had all run, in their order, so had another test that's named as its setup or cleaner. In each case, that needn't be the test that made the difference in that run.
+- The search ends. Each of the five calls comes to an end without a panic, unless memory runs out, and after any opening orders, no order is proposed once it has been run `repeats` times. The limit that this puts on the runs is huge, so what a search really costs is only tested.
+- No failure is dropped. Each test that failed in any run has a dependency, or is listed as flaky, never passed or not looked into. `not_looked_into` has exactly the tests that you didn't ask about which passed and failed and aren't flaky, in your order. A full search asks about every test.
 - Each dependency has two runs that you recorded, and each of their orders was run at least `repeats` times. The affected test passed in one and failed in the other, and the orders differ only by the culprits, in the way that the role says.
 - What a cleaner or a setup spoiler `cancels` is in the report too, for the same test. For a cleaner, it's a polluter, or a setup along with its spoiler, and for a setup spoiler, it's a setup.
 - No single culprit of a dependency can be left out: for each one, you recorded a run without it in which the effect was gone. That doesn't make the group the smallest, since leaving out several at once might keep the effect.
 - A test is reported as flaky exactly when two recorded runs gave it different results after the same tests, and then it has no dependencies.
 - `never_passed` has exactly the tests that passed in no recorded run, in your order. You recorded each of them failing after each other test, in an order of just those two, unless it's in `not_tried`.
-- At most `try_limit` tests get those tries. `not_tried` has just the never-passed tests that come after the last one that got them, and is empty unless the limit was reached.
-- An order that's called safe has each test once, and you recorded a run of it in which only flaky tests, and those that never passed, failed. If any recorded run of the whole suite was like that, you get `:safe`, and if the first one was, you get your own order. Only an empty suite is called safe without a run.
+- At most `try_limit` tests get those tries, and only ones that you asked about. `not_tried` has just the never-passed tests that you didn't ask about, or that come after the last one that got tries. It has none that you asked about unless the limit was reached.
+- An order that's called safe has each test once, and you recorded a run of it in which only flaky tests, and those that never passed, failed. If any recorded run of the whole suite was like that, you get `:safe`, and if one in your usual order was, you get that order. Only an empty suite is called safe without a run.
 - Otherwise `:best_found` has the order of a recorded run of the whole suite, and exactly the other tests that failed in it. No such run had fewer of those.
-- Tests that only provide setup and need it all pass in one recorded run of the whole suite, so none is listed as never passed. If the suite's other tests, if any, never passed, you get a safe order in which they all do. This takes for granted that they have a working order, and that your results fit it: none was flaky, and none failed if it passes alone, or once those ahead of it in that order had passed.
 - `record` accepts exactly the proposed order with one outcome for each test, and a refusal changes nothing.
+
+For a full search:
+- Before anything but an opening order is proposed, each pair of tests has been recorded in both orders. Back to back, each has run directly after each other one.
+- No affected test is dropped. Each test that both passed and failed is flaky or has a dependency. Wherever a test that isn't flaky didn't do as it does alone, a test that's named as its polluter or setup had run before it. Wherever it did as it does alone although all the culprits of one of those had run, in their order, a test that's named as its cleaner (for a polluter) or setup spoiler (for a setup) had run before it too. Wherever it passed although a setup and its spoiler had all run, in their order, so had another test that's named as its setup or cleaner. In each case, that needn't be the test that made the difference in that run.
+- Tests that only provide setup and need it all pass in one recorded run of the whole suite, so none is listed as never passed. If the suite's other tests, if any, never passed, you get a safe order in which they all do. This takes for granted that they have a working order, and that your results fit it: none was flaky, and none failed if it passes alone, or once those ahead of it in that order had passed.
+
+For explaining a red run:
+- It's refused exactly when it has one of the faults in the table of calls. Otherwise it's run 1, and your usual order is run 2 unless the red run was that.
+- Only the tests that you asked about have dependencies, and none of those is a cleaner.
+- Each of those tests that isn't flaky has a polluter if it passes alone. If it doesn't, but passed in some run, it has a setup, and no second one that differs. If that setup had run before it in the red run, in its order, it has a spoiler too. If it passed in no run, it was run alone, in your usual order and after all the other tests.
+- Where a test has polluters or spoilers named, they all ran before it in the red run, and you recorded it passing after the same tests as there, in the same order, less those.
 
 The proofs are about the runs that you recorded. They don't say that those runs show every problem that your suite has, and nothing checks that your runner followed the order from a clean start.
 
 The rest is only tested, on pretend suites of up to 50 tests that are drawn at random, on arbitrary results for up to 7, and on examples of up to 5,000:
-- With back-to-back pairing, if each affected test reads one piece of shared state, each test that sets or clears it is named, and no other. That includes the cleaners and setup spoilers, even those that no opening order shows.
+- In a full search with back-to-back pairing, if each affected test reads one piece of shared state, each test that sets or clears it is named, and no other. That includes the cleaners and setup spoilers, even those that no opening order shows.
 - Nobody is named twice in one role for the same test.
-- A repair of spoiled setup is found even if no opening order shows it, and a test that's a setup by itself isn't named as one.
-- A chain of setup gets a safe order beside unrelated polluters and their victims.
-- A safe order is found where the rules of a plan have no circle, and in a few cases where they do.
+- In a full search, a repair of spoiled setup is found even if no opening order shows it, and a test that's a setup by itself isn't named as one.
+- In a full search, a chain of setup gets a safe order beside unrelated polluters and their victims.
+- A full search finds a safe order where the rules of a plan have no circle, and in a few cases where they do.
+- For a red run, which reason a refusal gives, that an order is planned and tried if the usual one fails, and that the pairing changes nothing.
 - The number of runs, the same proposals from the same results, the order of `dependencies` and `flaky`, and the printed text.
-- In a project that imports this package, the example at the top prints what's shown, and passes `stet prove`.
-- Examples of the misses that are described above, in tests/limits.tests.
-- Six searches, of up to a million runs, each take less than a minute of their own, in test/scale.sh.
+- In a project that imports this package, both examples above print what's shown, and pass `stet prove`.
+- Examples of the misses that are described above, in tests/limits.tests and tests/red_run_limits.tests.
+- Fourteen searches, of up to a million runs or tests, each take less than a minute of their own, in test/scale.sh.

@@ -1,5 +1,5 @@
 #!/bin/sh
-# Follows README.md as a user would: adds this package to a new project, and runs the example.
+# Follows README.md as a user would: adds this package to a new project, and runs the examples.
 set -eu
 
 package=$PWD
@@ -14,10 +14,14 @@ block() {
 stet new "$folder/example" tool empty
 cd "$folder/example"
 stet add "$package" local/spoilers
-block 1 > src/main.stet
-block 2 > "$folder/expected"
-stet run src/main.stet > "$folder/printed"
-diff "$folder/expected" "$folder/printed"
 
-# An importer proves each `proved require` again, which can fail though it passes in this package.
-stet prove
+# Each example is followed by what it prints.
+for example in 1 3; do
+  block "$example" > src/main.stet
+  block $((example + 1)) > "$folder/expected"
+  stet run src/main.stet > "$folder/printed"
+  diff "$folder/expected" "$folder/printed"
+
+  # An importer proves each `proved require` again, which can fail though it passes in this package.
+  stet prove
+done
