@@ -56,9 +56,8 @@ pub fn Explanation.advance(edit self, history: History, repeats: Int) -> List<In
   claim result is not none or @is_done(history)
 
   test_count = @findings.size
-  for at, test in @asked {
+  for test in @asked {
     invariant @findings.size == test_count and @is_sound(history.runs, repeats)
-    invariant every earlier in @asked[..at] { has_ended(earlier, @stages[earlier], history) }
 
     next = explain(test, edit @stages[test], edit @findings[test], history, test_count, repeats)
     if next is some(order) { return order }
@@ -425,12 +424,6 @@ proof fn passes_with_setup(test: Int, found: [Finding], runs: [Run]) {
   require are_in_shape(found, red_run_before(test, runs))
   require every finding in found { finding.trial.test == test and finding.is_shown_by(runs) }
   claim found.is_empty() or did_after(runs, setup_in(found), test, :passed)
-
-  first = found.first() else return
-  prove has_shape(first, 0, setup_in(found), red_run_before(test, runs))
-  prove first.trial.cause.is_empty() and first.trial.earlier == first.trial.suspects
-  run = runs[if first.outcome == :passed { first.run_with } else { first.run_without }]
-  prove run.order == setup_in(found) + [test] and run.outcomes[setup_in(found).size] == :passed
 }
 
 pub proof fn Explanation.base_was_found(
@@ -495,8 +488,6 @@ proof fn someone_is_blamed(test: Int, found: [Finding], history: History) {
   claim any finding in found { finding.outcome == :failed }
 
   if found.all(finding => finding.outcome == :passed) {
-    filter_all(before, other => not is_blamed(found, other))
-    prove did_after(history.runs, before, test, :passed)
     prove every run in history.runs {
       if (before + [test]).is_prefix_of(run.order) { run.outcomes[before.size] == :failed }
     } by {
@@ -530,6 +521,4 @@ proof fn stays_on_track(
 ) {
   require is_on_track(test, stage, found, runs, test_count, repeats), not runs.is_empty()
   claim is_on_track(test, stage, found, runs + [run], test_count, repeats)
-
-  prove red_run_before(test, runs + [run]) == red_run_before(test, runs)
 }

@@ -180,9 +180,6 @@ pub proof fn only_broken_tests_are_left(history: History, run: Run, tests: [Int]
   claim history.is_safe(run)
 
   prove every at, test in run.order { run.outcomes[at] == :passed or not tests.has(test) }
-  prove every at, test in run.order {
-    run.outcomes[at] == :passed or not was_seen(history.runs, test, :passed)
-  }
 }
 
 // An order that's as long as the suite leaves no test out.

@@ -1202,12 +1202,6 @@ proof fn findings_explain_red_run(search: Search, dependencies: [Dependency]) {
     }
   }
 
-  prove every dependency in dependencies {
-    dependency.role != :cleaner and any test, name in search.names {
-      name == dependency.test and search.kind.asks_about(test)
-    }
-  }
-
   prove every test in 0..search.names.size {
     if search.kind.asks_about(test) and not search.history.flakes.has(test) {
       search.name_a_cause(dependencies, test)
@@ -1283,7 +1277,6 @@ proof fn spoilers_are_named(
 
   claim search.name_spoilers(dependencies, test)
 
-  prove is_order(before, search.names.size)
   prove every setup in dependencies {
     if setup.role == :setup and search.has_run_whole(setup, test, before) {
       any spoiler in dependencies {
@@ -1295,8 +1288,6 @@ proof fn spoilers_are_named(
       prove not found.is_empty() and search.describes(setup, found[0])
       names = before.map(other => search.names.get(other) else "")
       names_split_alike(search.names, before, names, found[0].trial.suspects, setup.culprits)
-      prove has_in_order(before, found[0].trial.suspects)
-      prove any finding in found { finding.outcome == :failed and not finding.is_cause() }
     }
   }
 }
@@ -1318,7 +1309,6 @@ proof fn failure_is_accounted_for(
     search.blame(dependencies, test, other) == is_blamed(found, other)
   }
 
-  prove is_order(before, search.names.size)
   filter_same(
     before,
     other => not search.blame(dependencies, test, other),
@@ -1464,10 +1454,6 @@ proof fn no_failure_is_dropped(search: Search, found: Report) {
   require search.lists_not_looked_into(found.not_looked_into)
   require search.drop_nothing(found.dependencies) or search.explain_red_run(found.dependencies)
   claim search.drops_no_failure(found)
-
-  prove every test, name in search.names {
-    was_seen(search.history.runs, test, :passed) or found.never_passed.has(name)
-  }
 
   prove every test, name in search.names {
     if search.history.is_affected(test) and not search.kind.asks_about(test) {
