@@ -10,7 +10,7 @@ These are for both the full search and the search that explains a red run, unles
 2. A test that I saw pass and fail in an identical order is called flaky, and blames nobody. No other test is called flaky.
 3. I'm never asked to run a test twice in one order, or to run a test that isn't mine.
 4. In a full search, each pair of my tests runs in both orders before anything is narrowed.
-5. No failure is dropped. The search ends, and each test that failed in any run then has a dependency, or is listed as flaky, never passed or not looked into. That last list only has tests that I didn't ask about, so a full search leaves it empty. In a full search, if I saw a test's polluter or setup run to no effect, it has a cleaner or a setup spoiler too. If I saw it pass in spite of a spoiler, it has a cleaner or another setup.
+5. No failure is dropped. The search ends, and each test that failed in any run then has a dependency, or is listed as flaky, never passed or not looked into. That last list only has tests that I didn't ask about, so a full search leaves it empty. In a full search, if I saw a test's polluter or setup run to no effect, it has a cleaner or a setup spoiler too, and if I saw it pass in spite of a spoiler, it has a cleaner or another setup.
 6. An order that's called safe has all my tests, and I saw it work. Only flaky tests, and those that I never saw pass, may have failed in it, and the report lists them all. Tests that I didn't ask about count too.
 7. Where my tests only provide setup and need it, and some order passes them all, a full search gets me such an order. A test only needs setup if it fails without it.
 8. No test is listed as never passed until I've seen it fail after each other test alone, unless the report says that it wasn't tried. One that I asked about has also failed in my usual order, and after all the other tests.
