@@ -1,7 +1,10 @@
 # Notes
 
 ## Open questions about the spec
-None.
+Both are about `name_other_victims`. Its ticket gives a polluter to each test that failed after it in the red run, but rules 1 and 10 outrank that. So a test only gets a polluter that's seen to make it fail, and only if all that it gets account for its failure. Otherwise it's listed like any test that I didn't ask about.
+
+1. Should a victim that also has a polluter of its own be narrowed in full? Today it gets neither, since naming just the shared one would break rule 10, and finding the other costs as much as asking about it.
+2. Should a victim of only a part of a group get that part? Today it doesn't, since the whole group would break rule 1, and the part isn't a polluter that's named for a test that I asked about.
 
 ## Rules that must always hold
 These are for both the full search and the search that explains a red run, unless they name one.
@@ -16,7 +19,9 @@ These are for both the full search and the search that explains a red run, unles
 8. No test is listed as never passed until I've seen it fail after each other test alone, unless the report says that it wasn't tried. One that I asked about has also failed in my usual order, and after all the other tests.
 9. A cleaner of spoiled setup comes with two runs that I really reported, which differ only by it, and in which the affected test had different results.
 10. What's blamed accounts for my red run. Where a test has polluters or spoilers named, they ran before it there, and I've seen it pass after the same tests as there, in the same order, less those.
-11. Each test of a red run that I ask about is flaky, never passed, or has its polluters or one setup named. If that setup had run before it in the red run, it has spoilers named too. No other test gets a dependency, and no cleaner is named.
+11. Each test of a red run that I ask about is flaky, never passed, or has its polluters or one setup named. If that setup had run before it in the red run, it has spoilers named too. No other test gets a dependency, except by rule 12, and no cleaner is named.
+12. With `name_other_victims`, a test that I didn't ask about gets each polluter that's named for one that I did, if it failed after that in the red run (a group, in its order), as far as rules 1, 2 and 10 allow. It gets nothing else, and uses none of `try_limit`.
+13. That option is off by default, and then changes nothing that's proposed or printed. Nor does it in a full search, or if I ask about every test that failed. Where each test always gives the same result after the same tests, turning it on takes no dependency away from a test that I asked about.
 
 ## Other rules that a user would notice
 - A test's result when it's first in a run counts as its result alone.
@@ -24,7 +29,7 @@ These are for both the full search and the search that explains a red run, unles
 - A flaky test is still named if it reliably changes another test's result.
 - No order is repeated for a test that has shown only one result, so a flaky test that never happened to vary isn't reported.
 - A cleaner or a setup spoiler is named once for each affected test, with the first cause, or spoiled setup, that it was seen to cancel.
-- Where tests only have an effect together, the groups that are named for one test in one role don't overlap. So a leak that any ten tests can cause is reported as a few groups of ten. A test can be named in two roles, though, as a cleaner and as a polluter of the same test.
+- Where tests only have an effect together, the groups that are named for one test in one role don't overlap. So a leak that any ten tests can cause is reported as a few groups of ten. The exception is a test that I didn't ask about, which can get overlapping groups from two that I did. A test can be named in two roles, though, as a cleaner and as a polluter of the same test.
 - A planned order puts victims before their polluters, and only relies on a cleaner where that can't be done. It never relies on a cleaner of spoiled setup.
 - If a test has never passed, or a plan leaves one without its setup, a full search runs the whole suite again with such tests at the end, for as long as that can help. So one broken test can cost a run or two of the suite.
 - A test counts toward `try_limit` once its tries begin, even if one of them lets it pass. In a full search they begin after the suite has been reordered, so a plain chain of setup uses none of the limit.
@@ -33,3 +38,5 @@ These are for both the full search and the search that explains a red run, unles
 - A red run with several faults is refused for the first of these: duplicate test names, its earliest test that's unknown or repeated, the count of outcomes, having no failure, and the first test that I ask about which didn't fail.
 - Asking about a test twice, or in another order, changes nothing. Asking about a name that isn't in my suite is refused as a test that didn't fail.
 - When a red run is explained, a test's setup is taken from the first run in which it passed. "After all the other tests" has them in my usual order.
+- A polluter that's named for several tests that I asked about is passed on once. A test's passed-on polluters are in the order in which the report first names them for those tests.
+- If a test that I asked about turns out to be flaky, even late in the search, its polluters aren't passed on, unless they're named for another that I asked about.
