@@ -35,6 +35,23 @@ pub fn find(entries: [Entry], runs: [Run], order: [Int]) -> Entry? {
   if runs[entry.first_run].order == order { entry } else { none }
 }
 
+// Returns the entry of an order that begins with these tests. Any such order is sorted right where
+// they would be by themselves.
+pub fn find_beginning(entries: [Entry], runs: [Run], tests: [Int]) -> Entry? {
+  proved require is_catalog(entries, runs)
+  claim never panics
+  claim if result is some(entry) {
+    entries.has(entry) and tests.is_prefix_of(order_of(entry, runs))
+  }
+
+  claim if result is none {
+    every run in runs { not tests.is_prefix_of(run.order) }
+  }
+
+  entry = try entries.get(rank(entries, runs, tests))
+  if runs[entry.first_run].order.starts_with(tests) { entry } else { none }
+}
+
 // Counts a run that's about to be added to `runs`.
 pub fn add(edit entries: List<Entry>, runs: [Run], run: Run) {
   proved require is_catalog(entries, runs)

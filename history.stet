@@ -229,6 +229,18 @@ pub fn History.times_run(self, order: [Int]) -> Int {
   catalog.find(@orders, @runs, order)?.count else 0
 }
 
+// How a test did after just these tests, in a run that may have gone on to others.
+pub fn History.outcome_after(self, earlier: [Int], test: Int) -> Outcome? {
+  claim never panics
+  claim if result is some(outcome) { did_after(@runs, earlier, test, outcome) }
+  claim if result is none {
+    every run in @runs { not (earlier + [test]).is_prefix_of(run.order) }
+  }
+
+  entry = try catalog.find_beginning(@orders, @runs, earlier + [test])
+  @runs[entry.first_run].outcomes[earlier.size]
+}
+
 // How the last test of the run at this place did.
 pub fn History.last_outcome(self, place: Size) -> Outcome {
   proved require place < @runs.size and not @runs[place].order.is_empty()

@@ -32,6 +32,19 @@ test "runs are looked up by their whole order" {
   expect history.has_passed(0) and not history.has_passed(1)
 }
 
+test "a result is looked up by the tests before it, however the run went on" {
+  history = history_of([
+    Run { order: [1, 0], outcomes: [:passed, :passed] },
+    Run { order: [0, 2, 1], outcomes: [:passed, :failed, :passed] },
+    Run { order: [0], outcomes: [:passed] },
+  ])
+
+  expect history.outcome_after([0], 2) == :failed and history.outcome_after([0, 2], 1) == :passed
+  expect history.outcome_after([], 1) == :passed
+  expect history.outcome_after([0], 1) is none and history.outcome_after([], 2) is none
+  expect history.outcome_after([1, 0], 2) is none
+}
+
 test "of equally good runs, the one in the usual order is best, wherever it comes" {
   usual = Run { order: [0, 1], outcomes: [:passed, :passed] }
   backward = Run { order: [1, 0], outcomes: [:passed, :passed] }
