@@ -7,6 +7,7 @@ import ./narrowing {
   Finding, Narrowing, Trial, all_but, builds_on, cause_fits, has_in_order, has_suspects, leave_out,
   others_keep_their_order,
 }
+import ./victims { Victims }
 
 pub type Explanation {
   // The tests that failed in the red run and are asked about, in their usual order.
@@ -15,6 +16,8 @@ pub type Explanation {
   pub readonly findings: List<List<Finding>>,
   // For each test of the suite, how far that has come.
   stages: List<Stage>,
+  // The polluters that are being passed on to the tests that aren't asked about. It starts empty.
+  pub readonly victims: Victims,
 }
 
 type Stage = starting | looking | narrowing(Narrowing) | explained
@@ -31,6 +34,7 @@ pub fn Explanation.new(test_count: Size, asked: [Int]) -> Explanation {
     asked: asked.list(),
     findings: List.filled_by(test_count, _ => List<Finding>()),
     stages: List.filled_by(test_count, _ => Stage.starting),
+    victims: Victims.new(),
   }
 }
 
@@ -259,17 +263,39 @@ fn setup_of(found: [Finding]) -> [Int] {
 }
 
 // A test's polluters, or the spoilers of its setup.
-fn blamed(found: [Finding]) -> List<Int> {
+pub fn blamed(found: [Finding]) -> List<Int> {
   claim every test: Int { result.has(test) == is_blamed(found, test) }
 
   found.filter(finding => finding.outcome == :failed).flat_map(finding => finding.trial.suspects)
 }
 
-fn are_in_order(tests: [Int], group: [Int]) -> Bool {
+pub fn are_in_order(tests: [Int], group: [Int]) -> Bool {
   claim result == has_in_order(tests, group)
 
   lookup = Set.of(group)
   tests.filter(test => lookup.has(test)) == group
+}
+
+// Starts to pass on the polluters that are named now, unless it already has, and returns whether it
+// started. Any earlier ones are taken back, since their tests may have turned out to be flaky.
+pub fn Explanation.pass_on_polluters(edit self, history: History) -> Bool {
+  polluters = @polluters(history)
+  if polluters == @victims.polluters { return false }
+  for test in @other_tests() { @findings[test].clear() }
+  @victims = Victims.new(polluters, leave_out(history.runs[0].failed_tests(), @asked))
+  true
+}
+
+// Returns the order that's needed next to check the polluters that are being passed on, if any is.
+pub fn Explanation.check_victims(edit self, history: History, repeats: Int) -> List<Int>? {
+  @victims.advance(edit @findings, history, repeats)
+}
+
+// The different polluters that are named for the tests that are asked about.
+fn Explanation.polluters(self, history: History) -> List<List<Int>> {
+  found = @asked.filter(test => not history.is_flaky(test)).flat_map(test => @findings[test])
+  groups = found.filter(finding => finding.is_polluter()).map(finding => finding.trial.suspects)
+  Set.of(groups).keys()
 }
 
 // The rest of this file is only for proofs.

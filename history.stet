@@ -29,6 +29,10 @@ pub fn Run.tests_before(self, test: Int) -> [Int] {
   @order[..(@order.find(test) else panic("the test was in this run"))]
 }
 
+pub fn Run.failed_tests(self) -> List<Int> {
+  usual_order(@order.size).filter(at => @outcomes[at] == :failed).map(at => @order[at])
+}
+
 pub spec fn Run.ahead_of(self, test: Int) -> [Int] { @order[..(@order.find(test) else 0)] }
 
 // Two runs, by their places in the history, that were the same up to the test at `at`, and

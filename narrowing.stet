@@ -60,6 +60,8 @@ pub fn Finding.is_canceler(self) -> Bool { @trial.kind() == :canceler }
 
 pub fn Finding.is_repair(self) -> Bool { @trial.kind() == :repair }
 
+pub fn Finding.is_polluter(self) -> Bool { @is_cause() and @outcome == :failed }
+
 pub fn Finding.is_spoiler(self) -> Bool { @is_canceler() and @outcome == :failed }
 
 // The findings for each test. A flaky test has none, even if it had some before it was seen to

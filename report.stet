@@ -57,8 +57,8 @@ pub data Report {
   // Those of them that weren't tried after each other test, because of `try_limit` or because they
   // weren't asked about.
   not_tried: List<Text>,
-  // The tests that passed and failed, and aren't flaky, but weren't asked about. A full search has
-  // none.
+  // The tests that passed and failed, and aren't flaky, but weren't asked about and have no
+  // dependency. A full search has none.
   not_looked_into: List<Text>,
   suggestion: Suggestion,
   run_count: Int,

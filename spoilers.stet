@@ -45,6 +45,9 @@ pub data Options {
   // How many of the tests that haven't passed are tried after each other test, earliest first. For
   // a red run, it only counts those that are asked about.
   try_limit: TryLimit = 10,
+  // For a red run, whether a polluter of a test that's asked about is also named for the others
+  // that failed after it there, once a few runs have shown that it's their polluter too.
+  name_other_victims: Bool = false,
 }
 
 // Two tests were given the same name, so their results couldn't be told apart.
@@ -374,7 +377,8 @@ fn reorder(start: [Int], past: History, edit reordering: Reordering?) -> List<In
 
 // The usual order comes second, unless the red run was that. Then come the orders that explain it,
 // then those that may let a test pass for the first time, and then the planned order. If a test
-// first passes in that, it's explained too, and there's another plan.
+// first passes in that, it's explained too, and there's another plan. Last come the orders that
+// check a polluter's other victims, and a plan that has those.
 fn propose_for_red_run(
   options: Options,
   past: History,
@@ -412,8 +416,19 @@ fn propose_for_red_run(
   }
 
   if explanation.advance(past, options.repeats) is some(order) { return order }
+  if explanation.check_victims(past, options.repeats) is some(order) { return order }
   if tries.advance(past, test_count, options.try_limit) is some(order) { return order }
-  own = past.find(usual_order(test_count)) else panic("the usual order has been run")
+  if untried_plan(explanation, past) is some(order) { return order }
+
+  // This waits until all else is done, even the plan. A test's setup comes from the first run in
+  // which it passes, so other runs or another plan before then could lose that.
+  if not options.name_other_victims or not explanation.pass_on_polluters(past) { return none }
+  explanation.check_victims(past, options.repeats) else untried_plan(explanation, past)
+}
+
+// Returns none if the usual order works, or the planned one has been run.
+fn untried_plan(explanation: Explanation, past: History) -> List<Int>? {
+  own = past.find(usual_order(explanation.findings.size)) else panic("the usual order has been run")
   if past.avoidable_failures(past.runs[own]).is_empty() { return none }
   planned = planner.plan(steady_findings(explanation.findings, past))
   if past.find(planned) is none { planned } else { none }
@@ -532,7 +547,11 @@ fn Search.not_looked_into(self) -> List<Text> {
 
   :red_run(explanation) = @kind else return []
   affected = @history.affected_tests()
-  names_of(@names, explanation.other_tests().filter(test => affected.has(test)))
+  others = explanation.other_tests()
+  names_of(
+    @names,
+    others.filter(test => affected.has(test) and explanation.findings[test].is_empty()),
+  )
 }
 
 fn Search.suggestion(self) -> Suggestion {

@@ -13,13 +13,16 @@ pub fn shop(names: [Text]) -> List<Test> {
 
 fn steps_of(name: Str) -> List<Step> {
   match name {
-    "total" | "tax" => [:needs_clear(0)]
+    "total" | "tax" | "vat" => [:needs_clear(0)]
     "sale" | "promo" => [:sets(0)]
     "reset" => [:clears(0)]
-    "profile" => [:needs_set(1)]
+    "profile" | "orders" => [:needs_set(1)]
     "login" => [:sets(1)]
     "logout" => [:clears(1)]
     "broken" => [:needs_set(2)]
+    "view" | "list" => [:needs_either_clear(3, 4)]
+    "cache" => [:sets(3)]
+    "edit" => [:sets(4)]
     else => []
   }
 }
@@ -76,7 +79,7 @@ pub fn checked_explanation(
     asked.list()
   }
 
-  check_other_tests(report, runs, names.filter(name => not wanted.has(name)))
+  check_other_tests(report, runs, names.filter(name => not wanted.has(name)), options)
   for name in wanted { check_asked_test(report, runs, names, name) }
   check_blame(report, runs)
   check_never_passed(report, runs, names, wanted, options)
@@ -110,9 +113,20 @@ fn check_blame(report: Report, runs: [Run]) {
   }
 }
 
-// The tests that weren't asked about get no dependencies, but no failure of theirs is dropped.
-fn check_other_tests(report: Report, runs: [Run], others: [Text]) {
-  expect not report.dependencies.any(found => others.has(found.test))
+// The tests that weren't asked about get no dependencies, except for polluters that are passed on,
+// but no failure of theirs is dropped.
+fn check_other_tests(report: Report, runs: [Run], others: [Text], options: Options) {
+  passed_on = report.dependencies.filter(found => others.has(found.test))
+  expect options.name_other_victims or passed_on.is_empty()
+  expect Set.of(passed_on.map(found => (found.test, found.culprits))).size == passed_on.size
+  for found in passed_on {
+    expect found.role == :polluter and runs[0].outcome_of(found.test) == :failed
+    expect has_in_order(up_to(runs[0], found.test), found.culprits)
+    expect report.dependencies.any(
+      own => not others.has(own.test) and own.role == :polluter and own.culprits == found.culprits
+    )
+  }
+
   failed = others.filter(name => was_seen(runs, name, :failed))
   for name in failed {
     expect was_seen(runs, name, :passed)
@@ -120,6 +134,8 @@ fn check_other_tests(report: Report, runs: [Run], others: [Text]) {
   }
 
   expect report.not_looked_into == failed.filter(name => {
-    was_seen(runs, name, :passed) and not report.flaky.any(flaky => flaky.test == name)
+    was_seen(runs, name, :passed)
+      and not report.flaky.any(flaky => flaky.test == name)
+      and not passed_on.any(found => found.test == name)
   })
 }

@@ -10,6 +10,7 @@ pub type Step =
   | sets_unless(Int, Int)  // Sets the first flag if the second is clear.
   | needs_set(Int)
   | needs_clear(Int)
+  | needs_either_clear(Int, Int)
   | fails_one_time_in(Int)
   | stops_if_failed  // Skips the steps that are left.
 
@@ -34,6 +35,7 @@ pub fn run_suite(suite: [Test], order: [Text], edit rng: random.Rng) -> List<Out
         :sets_unless(flag, guard) => if not flags.has(guard) { flags.add(flag) }
         :needs_set(flag) => if not flags.has(flag) { has_failed = true }
         :needs_clear(flag) => if flags.has(flag) { has_failed = true }
+        :needs_either_clear(a, b) => if flags.has(a) and flags.has(b) { has_failed = true }
         :fails_one_time_in(odds) => if rng.below(odds) == 0 { has_failed = true }
         :stops_if_failed => if has_failed { break }
       }

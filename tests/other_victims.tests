@@ -1,0 +1,102 @@
+// With `name_other_victims`, a polluter is also named for the other tests that failed after it.
+import spoilers { Options }
+import ./explaining { Explained, explain_suite, shop }
+import ./suites { search_suite }
+
+const option_on = Options { name_other_victims: true }
+
+fn explain_shop(usual: [Text], red: [Text], asked: [Text]) -> Explained {
+  explain_suite(shop(usual), red, asked, option_on)
+}
+
+test "a second victim of the usual order gets the polluter, and a place in the plan" {
+  names: List<Text> = ["sale", "total", "tax"]
+  expect explain_shop(names, names, ["total"]).headlines() == """
+    Polluter: sale makes total fail
+    Polluter: sale makes tax fail
+    Safe order: total, tax, sale
+    """
+  expect explain_suite(shop(names), names, ["total"]).headlines() == """
+    Polluter: sale makes total fail
+    Never passed: tax
+    Not tried after each test: tax
+    Safe order: total, sale, tax
+    """
+}
+
+test "victims are listed in the usual order, and a test that failed earlier is left alone" {
+  explained =
+    explain_shop(["tax", "total", "sale", "broken"], ["broken", "sale", "tax", "total"], ["total"])
+  expect explained.headlines() == """
+    Polluter: sale makes tax fail
+    Polluter: sale makes total fail
+    Never passed: broken
+    Not tried after each test: broken
+    Safe order: tax, total, sale, broken
+    """
+  expect not explained.runs.any(run => run.order == ["broken"])
+}
+
+test "a test gets each polluter that it failed after" {
+  usual: List<Text> = ["total", "tax", "vat", "sale", "promo"]
+  expect explain_shop(usual, ["sale", "tax", "promo", "vat", "total"], ["total"]).headlines() == """
+    Polluter: promo makes total fail
+    Polluter: sale makes total fail
+    Polluter: sale makes tax fail
+    Polluter: promo makes vat fail
+    Polluter: sale makes vat fail
+    Safe order: total, tax, vat, sale, promo
+    """
+}
+
+test "a group is passed on whole" {
+  usual: List<Text> = ["view", "list", "a", "cache", "edit"]
+  expect explain_shop(usual, ["cache", "a", "edit", "list", "view"], ["view"]).headlines() == """
+    Polluter: cache + edit makes view fail
+    Polluter: cache + edit makes list fail
+    Safe order: view, list, a, cache, edit
+    """
+}
+
+test "a test that passed in the red run gets nothing" {
+  usual: List<Text> = ["total", "tax", "sale", "reset"]
+  expect explain_shop(usual, ["sale", "total", "reset", "tax"], ["total"]).headlines() == """
+    Polluter: sale makes total fail
+    Safe order: total, tax, sale, reset
+    """
+}
+
+test "a setup isn't passed on" {
+  usual: List<Text> = ["login", "profile", "orders"]
+  expect explain_shop(usual, ["profile", "orders", "login"], ["profile"]).headlines() == """
+    Missing setup: profile fails alone, and passes after login
+    Not looked into: orders
+    Safe order: login, profile, orders
+    """
+}
+
+test "nor is a setup spoiler" {
+  usual: List<Text> = ["login", "profile", "orders", "logout"]
+  red: List<Text> = ["login", "logout", "profile", "orders"]
+  explained = explain_shop(usual, red, ["profile"])
+  expect explained.report.not_looked_into == ["orders"]
+  expect explained == explain_suite(shop(usual), red, ["profile"])
+}
+
+test "it makes no difference to a full search, or if each failure is asked about" {
+  suite = shop(["total", "tax", "sale"])
+  expect search_suite(suite, option_on) == search_suite(suite)
+  red: List<Text> = ["sale", "tax", "total"]
+  expect explain_suite(suite, red, [], option_on) == explain_suite(suite, red)
+  expect explain_suite(suite, red, ["tax", "total"], option_on) == explain_suite(suite, red)
+}
+
+test "a polluter that's named for two tests is passed on once" {
+  names: List<Text> = ["sale", "total", "tax", "vat"]
+  expect explain_shop(names, names, ["total", "vat"]).headlines() == """
+    Polluter: sale makes total fail
+    Polluter: sale makes tax fail
+    Polluter: sale makes vat fail
+    Safe order: total, tax, vat, sale
+    """
+}
