@@ -2,7 +2,8 @@
 import random
 import spoilers { Options, Outcome, Report, Run, Search }
 import ./suites {
-  Step, Test, check_never_passed, finish, has_in_order, named, run_suite, up_to, was_seen,
+  Step, Test, check_named_once, check_never_passed, finish, has_in_order, named, run_suite, up_to,
+  was_seen,
 }
 
 // The tests of a pretend shop, by their names. One that's numbered, as in `total_2`, is like the
@@ -89,6 +90,7 @@ pub fn checked_explanation(
 fn check_asked_test(report: Report, runs: [Run], names: [Text], name: Text) {
   if report.flaky.any(flaky => flaky.test == name) { return }
   own = report.dependencies.filter(found => found.test == name)
+  check_named_once(own)
   alone = runs.first_where(run => run.order == [name]) else panic("{name} wasn't run alone")
   if alone.outcome_of(name) == :passed {
     expect not own.is_empty() and own.all(found => found.role == :polluter)

@@ -62,6 +62,7 @@ pub fn checked_search(names: [Text], options: Options, run: fn([Text]) -> List<O
   report = finish(Search.new(names, options), names, options, edit runs, run)
   expect report.not_looked_into.is_empty()
   check_pairs_come_first(runs, names, options)
+  check_named_once(report.dependencies)
   check_nothing_dropped(report, runs, names)
   check_cancelers_are_named(report, runs)
   check_repairs(report, runs)
@@ -192,16 +193,21 @@ pub fn has_in_order(names: [Text], group: [Text]) -> Bool {
   names.filter(name => group.has(name)) == group
 }
 
-// A cleaner cancels a polluter or a spoiled setup that's in the report too, and a spoiler cancels a
-// setup. Nobody is named twice in one role for the same test.
-fn check_groups(report: Report, runs: [Run]) {
+// Nobody is named twice in one role for the same test.
+pub fn check_named_once(dependencies: [Dependency]) {
   var blamed = Set<(Text, Role, Text)>()
-  for found in report.dependencies {
+  for found in dependencies {
     for culprit in found.culprits {
       expect not blamed.has((found.test, found.role, culprit))
       blamed.add((found.test, found.role, culprit))
     }
+  }
+}
 
+// A cleaner cancels a polluter or a spoiled setup that's in the report too, and a spoiler cancels a
+// setup.
+fn check_groups(report: Report, runs: [Run]) {
+  for found in report.dependencies {
     passes_alone = runs.any(run => run.order[0] == found.test and run.outcomes[0] == :passed)
     canceled_role: Role = match found.role {
       :polluter | :setup => {
