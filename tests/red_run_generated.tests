@@ -11,14 +11,11 @@ type FlagCount = Int where 2 <= it <= 12
 type Repeats = Int where 2 <= it <= 4
 type SmallLimit = Int where 0 <= it <= 4
 
+pub data RedRun { order: List<Text>, outcomes: List<Outcome>, asked: List<Text> }
+
 // Draws a red run, which may be the usual order, and some of its failures to ask about. Returns
 // none if each order that's drawn passes.
-fn explain_some_red_run(
-  names: [Text],
-  seed: u64,
-  options: Options,
-  run: fn([Text]) -> List<Outcome>,
-) -> Explained? {
+pub fn draw_red_run(names: [Text], seed: u64, run: fn([Text]) -> List<Outcome>) -> RedRun? {
   var rng = random.new(seed)
   for _ in 0..10 {
     var red = names.list()
@@ -32,17 +29,27 @@ fn explain_some_red_run(
     }
 
     if rng.below(3) == 0 { asked.clear() }
-    explained = checked_explanation(names, red, outcomes, asked, options, run)
-
-    // A new search that's given the same results ends the same way, with the other pairing too.
-    other_options = Options { ..options, pairing: :any_distance }
-    var resumed = Search.for_red_run(names, red, outcomes, asked.reversed(), other_options)
-    for saved in explained.runs[1..] { resumed.record(saved.order, saved.outcomes) }
-    expect resumed.report() == explained.report
-    return explained
+    return RedRun { order: red, outcomes, asked }
   }
 
   none
+}
+
+fn explain_some_red_run(
+  names: [Text],
+  seed: u64,
+  options: Options,
+  run: fn([Text]) -> List<Outcome>,
+) -> Explained? {
+  RedRun { order, outcomes, asked } = try draw_red_run(names, seed, run)
+  explained = checked_explanation(names, order, outcomes, asked, options, run)
+
+  // A new search that's given the same results ends the same way, with the other pairing too.
+  other_options = Options { ..options, pairing: :any_distance }
+  var resumed = Search.for_red_run(names, order, outcomes, asked.reversed(), other_options)
+  for saved in explained.runs[1..] { resumed.record(saved.order, saved.outcomes) }
+  expect resumed.report() == explained.report
+  explained
 }
 
 test "the rules hold for the red runs of tangled suites" (
@@ -59,7 +66,7 @@ test "the rules hold for the red runs of tangled suites" (
   })
 
   names = suite.map(pretend => pretend.name)
-  options = Options { repeats, try_limit }
+  options = Options { repeats, try_limit, name_other_victims: each(false, true) }
   explained = explain_some_red_run(names, seed, options, order => run_suite(suite, order, edit rng))
   for flaky in explained?.report.flaky else [] {
     expect suite.any(
@@ -98,7 +105,7 @@ test "the rules hold for a red run when every result is a toss of a coin" (
   _ = explain_some_red_run(
     names,
     seed,
-    Options { repeats },
+    Options { repeats, name_other_victims: each(false, true) },
     order => run_suite(suite, order, edit rng),
   )
 }
