@@ -1,7 +1,8 @@
 // Explains a shuffled run of a pretend suite whose usual order works. Each polluter makes each
 // victim fail. The arguments are the numbers of victims, polluters, broken tests and other tests.
+// With `one` after those, it asks about just the first victim, with `name_other_victims`.
 import random
-import spoilers { Outcome, Search }
+import spoilers { Options, Outcome, Search }
 
 fn run_in_order(order: [Text]) -> List<Outcome> {
   var is_polluted = false
@@ -13,7 +14,7 @@ fn run_in_order(order: [Text]) -> List<Outcome> {
 }
 
 fn usage() -> u8 {
-  Log.line("usage: red_run VICTIMS POLLUTERS BROKEN OTHERS")
+  Log.line("usage: red_run VICTIMS POLLUTERS BROKEN OTHERS [one]")
   2
 }
 
@@ -22,7 +23,9 @@ fn numbered(prefix: Str, count: Str) -> List<Text>? {
 }
 
 fn main() -> u8 {
-  [victim_count, polluter_count, broken_count, other_count] = Env.args() else return usage()
+  var args = Env.args()
+  asks_about_one = args.size == 5 and args.pop() == "one"
+  [victim_count, polluter_count, broken_count, other_count] = args else return usage()
   victims = numbered("victim", "{victim_count}") else return usage()
   polluters = numbered("polluter", "{polluter_count}") else return usage()
   broken = numbered("broken", "{broken_count}") else return usage()
@@ -32,7 +35,14 @@ fn main() -> u8 {
   var earlier = polluters + broken + others, rng = random.new(1)
   rng.shuffle(edit earlier)
   red = earlier + victims
-  var search = Search.for_red_run(victims + polluters + broken + others, red, run_in_order(red))
+  var search = Search.for_red_run(
+    victims + polluters + broken + others,
+    red,
+    run_in_order(red),
+    asked: victims.first_items(if asks_about_one { 1 } else { 0 }),
+    options: Options { name_other_victims: asks_about_one },
+  )
+
   var result_count = red.size
   while search.next_order() is some(order) {
     result_count += order.size

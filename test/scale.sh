@@ -42,3 +42,10 @@ check 'dependencies: 0, runs: 2003, results: 9999' "$folder/red_run" 0 0 1 1999
 check 'dependencies: 2000, runs: 63904, results: 10081991' "$folder/red_run" 2000 1 0 0
 check 'dependencies: 2000, runs: 29969, results: 6032098' "$folder/red_run" 1 2000 0 0
 check 'dependencies: 0, runs: 20192, results: 244080' "$folder/red_run" 0 0 100 1900
+
+# One victim is asked about, and its polluters are named for the others.
+check 'dependencies: 20, runs: 217, results: 1772' "$folder/red_run" 20 1 0 179 one
+check 'dependencies: 20, runs: 237, results: 7578022' "$folder/red_run" 20 1 0 999979 one
+check 'dependencies: 400, runs: 2444, results: 147678' "$folder/red_run" 20 20 0 1960 one
+check 'dependencies: 2000, runs: 20002, results: 34002' "$folder/red_run" 2000 1 0 0 one
+check 'dependencies: 20000, runs: 200002, results: 340002' "$folder/red_run" 20000 1 0 0 one

@@ -1,6 +1,6 @@
 // Explaining a red run takes few runs, however large the suite.
 import random
-import spoilers { Options, Outcome, Pairing }
+import spoilers { Options, Outcome }
 import ./explaining { Explained, checked_explanation }
 
 fn numbered(prefix: Str, count: Size) -> List<Text> {
@@ -17,13 +17,8 @@ fn run_shop(order: [Text]) -> List<Outcome> {
   })
 }
 
-fn explain(
-  names: [Text],
-  red: [Text],
-  asked: [Text],
-  pairing: Pairing = :back_to_back,
-) -> Explained {
-  checked_explanation(names, red, run_shop(red), asked, Options { pairing }, run_shop)
+fn explain(names: [Text], red: [Text], asked: [Text], options: Options = Options {}) -> Explained {
+  checked_explanation(names, red, run_shop(red), asked, options, run_shop)
 }
 
 test "one polluter among 2,000 tests takes at most 60 runs and 24,000 results" {
@@ -40,7 +35,7 @@ test "one polluter among 2,000 tests takes at most 60 runs and 24,000 results" {
   [found] = explained.report.dependencies else panic("there should be one dependency")
   expect found.role == :polluter and found.culprits == ["sale"] and found.test == "total"
   expect explained.runs.size <= 60 and explained.runs.sum(run => run.order.size) <= 24_000
-  expect explain(names, red, [], :any_distance).runs == explained.runs
+  expect explain(names, red, [], Options { pairing: :any_distance }).runs == explained.runs
 }
 
 test "20 victims and 40 cleaners take at most 700 runs, or 60 to ask about one" {
@@ -58,4 +53,31 @@ test "20 victims and 40 cleaners take at most 700 runs, or 60 to ask about one" 
     expect one.dependencies.size == 1 and one.run_count <= 60
     expect one.not_looked_into == victims.filter(other => other != victim)
   }
+}
+
+test "naming the other 19 victims takes at most 300 runs and 4,000 results" {
+  set_time_limit(120s)
+  (victims, cleaners, idle) = (numbered("total", 20), numbered("reset", 40), numbered("idle", 139))
+  names = victims + ["sale"] + cleaners + idle
+  var rest = idle + victims, rng = random.new(1)
+  for _ in 0..each(0, 1, 2, 3) { rng.shuffle(edit rest) }
+  red = cleaners + ["sale"] + rest
+  for victim in victims {
+    Explained { report, runs } = explain(names, red, [victim], Options { name_other_victims: true })
+    expect report.dependencies.map(found => found.test) == victims
+    expect report.dependencies.all(found => found.role == :polluter and found.culprits == ["sale"])
+    expect report.not_looked_into.is_empty()
+    expect runs.size <= 300 and runs.sum(run => run.order.size) <= 4000
+  }
+}
+
+test "the other victims share one long run" {
+  (victims, idle) = (numbered("total", 5), numbered("idle", 50))
+  names = victims + ["sale"] + idle
+  red = ["sale"] + idle[..25] + victims + idle[25..]
+  without = explain(names, red, ["total_0"]).runs
+  added =
+    explain(names, red, ["total_0"], Options { name_other_victims: true }).runs[without.size..]
+  expect added.filter(run => run.order.size > 2).map(run => run.order) == [idle[..25] + victims]
+  expect added.size == 4 * 10 + 1
 }
