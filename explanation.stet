@@ -28,7 +28,7 @@ pub fn Explanation.new(test_count: Size, asked: [Int]) -> Explanation {
     found.is_empty() and result.stages[test] is :starting
   }
 
-  claim result.stages.size == test_count
+  claim result.stages.size == test_count and identical(result.victims, Victims.new())
 
   Explanation {
     asked: asked.list(),
@@ -53,6 +53,7 @@ pub fn Explanation.advance(edit self, history: History, repeats: Int) -> List<In
   claim never panics
   claim @is_sound(history.runs, repeats)
   claim @asked == old @asked and @findings.size == old @findings.size
+  claim identical(@victims, old @victims)
   claim if result is some(order) {
     is_order(order, @findings.size) and times_in(history.runs, order) < max(repeats, 2)
   }
@@ -279,20 +280,56 @@ pub fn are_in_order(tests: [Int], group: [Int]) -> Bool {
 // Starts to pass on the polluters that are named now, unless it already has, and returns whether it
 // started. Any earlier ones are taken back, since their tests may have turned out to be flaky.
 pub fn Explanation.pass_on_polluters(edit self, history: History) -> Bool {
+  proved require not history.runs.is_empty() and is_order(history.runs[0].order, @findings.size)
+  proved require every test in @asked { 0 <= test < @findings.size }
+  claim terminates
+  claim never panics
+  claim @asked == old @asked and @findings.size == old @findings.size
+  claim every repeats: Int {
+    if (old self).is_sound(history.runs, repeats) { @is_sound(history.runs, repeats) }
+  }
+
+  claim @is_done(history) == (old self).is_done(history) and @passes_on_what_is_named(history)
+
   polluters = @polluters(history)
   if polluters == @victims.polluters { return false }
-  for test in @other_tests() { @findings[test].clear() }
+  others = @other_tests()
+  for done, test in others {
+    invariant @findings.size == old @findings.size
+    invariant every other, found in @findings {
+      if others[..done].has(other) { found.is_empty() } else { found == (old @findings)[other] }
+    }
+
+    @findings[test].clear()
+  }
+
   @victims = Victims.new(polluters, leave_out(history.runs[0].failed_tests(), @asked))
   true
 }
 
 // Returns the order that's needed next to check the polluters that are being passed on, if any is.
 pub fn Explanation.check_victims(edit self, history: History, repeats: Int) -> List<Int>? {
+  proved require @is_sound(history.runs, repeats)
+  proved require every run in history.runs { is_order(run.order, @findings.size) }
+  claim terminates
+  claim never panics
+  claim @is_sound(history.runs, repeats) and @is_done(history) == (old self).is_done(history)
+  claim @asked == old @asked and @findings.size == old @findings.size
+  claim @victims.polluters == old @victims.polluters
+  claim if (old self).passes_on_what_is_named(history) { @passes_on_what_is_named(history) }
+  claim if result is some(order) {
+    is_order(order, @findings.size) and times_in(history.runs, order) < max(repeats, 1)
+  }
+
   @victims.advance(edit @findings, history, repeats)
 }
 
 // The different polluters that are named for the tests that are asked about.
 fn Explanation.polluters(self, history: History) -> List<List<Int>> {
+  proved require every test in @asked { 0 <= test < @findings.size }
+  claim never panics
+  claim every group in result { @names_polluter(group, history) }
+
   found = @asked.filter(test => not history.is_flaky(test)).flat_map(test => @findings[test])
   groups = found.filter(finding => finding.is_polluter()).map(finding => finding.trial.suspects)
   Set.of(groups).keys()
@@ -300,14 +337,33 @@ fn Explanation.polluters(self, history: History) -> List<List<Int>> {
 
 // The rest of this file is only for proofs.
 
-// Whether the runs bear out what has been found, which is only for tests that are asked about.
+// Whether the runs bear out what has been found. A test that isn't asked about only has polluters
+// that were passed on.
 pub spec fn Explanation.is_sound(self, runs: [Run], repeats: Int) -> Bool {
   @stages.size == @findings.size
     and (every test in @asked { 0 <= test < @findings.size and failed_in_red_run(test, runs) })
+    and @victims.is_sound(runs, @findings.size, repeats)
     and every test, found in @findings {
-      (found.is_empty() or @asked.has(test))
-        and is_on_track(test, @stages[test], found, runs, @findings.size, repeats)
+      if @asked.has(test) {
+        is_on_track(test, @stages[test], found, runs, @findings.size, repeats)
+          and not @victims.has_left(test)
+      } else {
+        @victims.has_passed_on(test, found, runs, @findings.size, repeats)
+      }
     }
+}
+
+pub spec fn Explanation.passes_on_what_is_named(self, history: History) -> Bool {
+  every group in @victims.polluters { @names_polluter(group, history) }
+}
+
+// Whether this is a polluter of a test that's asked about, and isn't flaky.
+pub spec fn Explanation.names_polluter(self, group: [Int], history: History) -> Bool {
+  any test in @asked {
+    not history.flakes.has(test)
+      and @findings.get(test) is some(found)
+      and any finding in found { finding.is_polluter() and finding.trial.suspects == group }
+  }
 }
 
 pub spec fn Explanation.is_done(self, history: History) -> Bool {
@@ -322,7 +378,7 @@ spec fn has_ended(test: Int, stage: Stage, history: History) -> Bool {
     or (stage is :looking and not was_seen(history.runs, test, :passed))
 }
 
-spec fn failed_in_red_run(test: Int, runs: [Run]) -> Bool {
+pub spec fn failed_in_red_run(test: Int, runs: [Run]) -> Bool {
   runs.first() is some(red) and red.order.find(test) is some(at) and red.outcomes[at] == :failed
 }
 
@@ -504,6 +560,13 @@ pub proof fn Explanation.has_explained(self, history: History, repeats: Int, tes
   }
 }
 
+// The polluters that were passed on to a test account for its failure, as any others do.
+pub proof fn Explanation.has_accounted_for(self, runs: [Run], repeats: Int, test: Int) {
+  require @is_sound(runs, repeats), 0 <= test < @findings.size, not @asked.has(test)
+  claim are_in_shape(@findings[test], red_run_before(test, runs))
+  claim @findings[test].is_empty() or is_accounted_for(test, @findings[test], runs)
+}
+
 // With nobody blamed, a test would have passed and failed after the same tests, and be flaky.
 proof fn someone_is_blamed(test: Int, found: [Finding], history: History) {
   spec before = red_run_before(test, history.runs)
@@ -529,10 +592,19 @@ pub proof fn Explanation.stays_sound(self, runs: [Run], run: Run, repeats: Int) 
   require @is_sound(runs, repeats), not runs.is_empty()
   claim @is_sound(runs + [run], repeats)
 
+  @victims.stays_sound(runs, run, @findings.size, repeats)
   prove every test, found in @findings {
-    is_on_track(test, @stages[test], found, runs + [run], @findings.size, repeats)
+    if @asked.has(test) {
+      is_on_track(test, @stages[test], found, runs + [run], @findings.size, repeats)
+    } else {
+      @victims.has_passed_on(test, found, runs + [run], @findings.size, repeats)
+    }
   } by {
-    stays_on_track(test, @stages[test], found, runs, run, @findings.size, repeats)
+    if @asked.has(test) {
+      stays_on_track(test, @stages[test], found, runs, run, @findings.size, repeats)
+    } else {
+      @victims.stays_passed_on(test, found, runs, run, @findings.size, repeats)
+    }
   }
 }
 

@@ -30,6 +30,8 @@ pub fn Run.tests_before(self, test: Int) -> [Int] {
 }
 
 pub fn Run.failed_tests(self) -> List<Int> {
+  claim every test: Int { result.has(test) == failed_in(self, test) }
+
   usual_order(@order.size).filter(at => @outcomes[at] == :failed).map(at => @order[at])
 }
 

@@ -7,12 +7,14 @@
 pub module
 
 import ./ending
-import ./explanation { Explanation, had_first_tries, is_blamed, red_run_before, setup_in }
+import ./explanation {
+  Explanation, failed_in_red_run, had_first_tries, is_blamed, red_run_before, setup_in,
+}
 import ./history {
   History, did_after, did_alone, has_led, is_order, times_in, usual_order, was_seen,
 }
 import ./investigation { Investigation }
-import ./narrowing { Finding, Trial, all_but, has_in_order, steady_findings }
+import ./narrowing { Finding, Trial, all_but, are_runnable, has_in_order, steady_findings }
 import ./pairs
 import ./planner
 import ./red_run
@@ -119,6 +121,11 @@ pub type Search {
     not @history.runs.is_empty()
       and explanation.is_sound(@history.runs, @options.repeats)
       and (@proposal is not none or explanation.is_done(@history))
+  }
+  // It passes on no polluter unless it's told to, and ends with just those that are still named.
+  claim if @kind is :red_run(explanation) {
+    (@options.name_other_victims or explanation.victims.polluters.is_empty())
+      and (@proposal is not none or explanation.passes_on_what_is_named(@history))
   }
   // Its usual order is run second, unless the red run was that.
   claim if @kind is :red_run(_) and not has_usual_run(@history.runs, @names.size) {
@@ -387,6 +394,7 @@ fn propose_for_red_run(
 ) -> List<Int>? {
   proved require explanation.is_sound(past.runs, options.repeats)
   proved require every run in past.runs { is_order(run.order, explanation.findings.size) }
+  proved require options.name_other_victims or explanation.victims.polluters.is_empty()
   proved require past.runs.size == 1 or has_usual_run(past.runs, explanation.findings.size)
   proved require tries.fits(explanation.findings.size, options.try_limit)
     and tries.are_borne_out(past.runs, explanation.findings.size)
@@ -395,11 +403,13 @@ fn propose_for_red_run(
   claim explanation.findings.size == old explanation.findings.size
     and explanation.asked == old explanation.asked
   claim explanation.is_sound(past.runs, options.repeats)
+  claim options.name_other_victims or explanation.victims.polluters.is_empty()
   claim tries.fits(explanation.findings.size, options.try_limit)
     and tries.are_borne_out(past.runs, explanation.findings.size)
   claim identical(tries.exempt, old tries.exempt)
   claim if result is none {
     explanation.is_done(past)
+      and explanation.passes_on_what_is_named(past)
       and tries.are_done(past.runs, explanation.findings.size, options.try_limit)
   }
 
@@ -428,6 +438,14 @@ fn propose_for_red_run(
 
 // Returns none if the usual order works, or the planned one has been run.
 fn untried_plan(explanation: Explanation, past: History) -> List<Int>? {
+  proved require has_usual_run(past.runs, explanation.findings.size)
+  proved require are_runnable(explanation.findings)
+  claim terminates
+  claim never panics
+  claim if result is some(order) {
+    is_order(order, explanation.findings.size) and times_in(past.runs, order) == 0
+  }
+
   own = past.find(usual_order(explanation.findings.size)) else panic("the usual order has been run")
   if past.avoidable_failures(past.runs[own]).is_empty() { return none }
   planned = planner.plan(steady_findings(explanation.findings, past))
@@ -456,7 +474,10 @@ pub fn Search.report(self) -> Report? {
     @tried_the_rest(found.not_tried) and @keeps_limit(found.not_tried)
   }
 
-  claim if result is some(found) { @lists_not_looked_into(found.not_looked_into) }
+  claim if result is some(found) {
+    @lists_not_looked_into(found.not_looked_into, found.dependencies)
+  }
+
   claim if result is some(found) { @drops_no_failure(found) }
   claim if result is some(found) { @is_best(found.suggestion) }
 
@@ -468,12 +489,14 @@ pub fn Search.report(self) -> Report? {
   claim if result is some(found) { found.run_count == @history.runs.size }
 
   if @proposal is not none { return none }
+  dependencies = @dependencies()
+  not_looked_into = @not_looked_into(dependencies)
   finished = Report {
-    dependencies: @dependencies(),
+    dependencies,
     flaky: @flaky_tests(),
     never_passed: names_of(@names, @history.never_passed(@names.size)),
     not_tried: @not_tried(),
-    not_looked_into: @not_looked_into(),
+    not_looked_into,
     suggestion: @suggestion(),
     run_count: @history.runs.size,
   }
@@ -542,16 +565,20 @@ fn Search.not_tried(self) -> List<Text> {
   names_of(@names, @tries.untried(@history, @names.size))
 }
 
-fn Search.not_looked_into(self) -> List<Text> {
-  claim @lists_not_looked_into(result)
+fn Search.not_looked_into(self, dependencies: [Dependency]) -> List<Text> {
+  claim @lists_not_looked_into(result, dependencies)
 
   :red_run(explanation) = @kind else return []
   affected = @history.affected_tests()
+  explained = Set.of(dependencies.map(dependency => dependency.test))
   others = explanation.other_tests()
-  names_of(
-    @names,
-    others.filter(test => affected.has(test) and explanation.findings[test].is_empty()),
+  proof filter_same(
+    others,
+    test => affected.has(test) and not explained.has(@names[test]),
+    test => @history.is_affected(test) and not @name_any(dependencies, test),
   )
+
+  names_of(@names, others.filter(test => affected.has(test) and not explained.has(@names[test])))
 }
 
 fn Search.suggestion(self) -> Suggestion {
@@ -865,19 +892,38 @@ spec fn Search.gets_past(self, helper: Dependency, spoiler: Dependency, earlier:
   }
 }
 
-// Whether only the tests that were asked about have dependencies, none of those is a cleaner, and
-// each such test is flaky or has been explained.
+// Whether each dependency is of a test that was asked about or else was passed on, none is a
+// cleaner, and each test that was asked about is flaky or has been explained. For any test, what's
+// blamed accounts for its failure.
 spec fn Search.explain_red_run(self, dependencies: [Dependency]) -> Bool {
   (every dependency in dependencies {
     dependency.role != :cleaner
-      and any test, name in @names { name == dependency.test and @kind.asks_about(test) }
+      and (@is_asked_about(dependency.test) or @was_passed_on(dependency, dependencies))
   })
     and every test in 0..@names.size {
-      if @kind.asks_about(test) and not @history.flakes.has(test) {
-        @name_a_cause(dependencies, test)
-          and @name_spoilers(dependencies, test)
-          and @account_for_failure(dependencies, test)
-      }
+      @history.flakes.has(test)
+        or (@account_for_failure(dependencies, test)
+          and if @kind.asks_about(test) {
+            @name_a_cause(dependencies, test) and @name_spoilers(dependencies, test)
+          })
+    }
+}
+
+spec fn Search.is_asked_about(self, name: Text) -> Bool {
+  any test, same in @names { same == name and @kind.asks_about(test) }
+}
+
+// Whether the option is on, this polluter is also named for a test that was asked about, and this
+// test failed after it in the red run.
+spec fn Search.was_passed_on(self, dependency: Dependency, dependencies: [Dependency]) -> Bool {
+  @options.name_other_victims
+    and dependency.role == :polluter
+    and (any own in dependencies {
+      own.role == :polluter and own.culprits == dependency.culprits and @is_asked_about(own.test)
+    })
+    and any test in 0..@names.size {
+      failed_in_red_run(test, @history.runs)
+        and @has_run_whole(dependency, test, red_run_before(test, @history.runs))
     }
 }
 
@@ -1215,29 +1261,65 @@ proof fn findings_explain_red_run(search: Search, dependencies: [Dependency]) {
 
   prove every test, found in search.kind.findings() {
     every finding in found {
-      finding.trial.test == test
-        and search.kind.asks_about(test)
-        and (finding.is_cause() or finding.outcome == :failed)
+      finding.trial.test == test and (finding.is_cause() or finding.outcome == :failed)
+    }
+  }
+
+  prove every test, found in search.kind.findings() {
+    every finding in found {
+      every dependency in dependencies {
+        if search.describes(dependency, finding) and not search.kind.asks_about(test) {
+          search.was_passed_on(dependency, dependencies)
+        }
+      }
+    }
+  } by {
+    if search.describes(dependency, finding) and not search.kind.asks_about(test) {
+      polluter_was_passed_on(search, dependencies, dependency, test, finding)
     }
   }
 
   prove every test in 0..search.names.size {
-    if search.kind.asks_about(test) and not search.history.flakes.has(test) {
-      search.name_a_cause(dependencies, test)
-        and search.name_spoilers(dependencies, test)
-        and search.account_for_failure(dependencies, test)
-    }
+    search.history.flakes.has(test)
+      or (search.account_for_failure(dependencies, test)
+        and if search.kind.asks_about(test) {
+          search.name_a_cause(dependencies, test) and search.name_spoilers(dependencies, test)
+        })
   } by {
-    if search.kind is :red_run(red)
-        and search.kind.asks_about(test)
-        and not search.history.flakes.has(test) {
+    if search.kind is :red_run(red) and not search.history.flakes.has(test) {
       prove search.mirrors(dependencies, test, red.findings[test])
-      red.has_explained(search.history, search.options.repeats, test)
-      a_cause_is_named(search, dependencies, test, red.findings[test])
-      spoilers_are_named(search, dependencies, test, red.findings[test])
+      if search.kind.asks_about(test) {
+        red.has_explained(search.history, search.options.repeats, test)
+        a_cause_is_named(search, dependencies, test, red.findings[test])
+        spoilers_are_named(search, dependencies, test, red.findings[test])
+      } else {
+        red.has_accounted_for(search.history.runs, search.options.repeats, test)
+      }
+
       failure_is_accounted_for(search, dependencies, test, red.findings[test])
     }
   }
+}
+
+proof fn polluter_was_passed_on(
+  search: Search,
+  dependencies: [Dependency],
+  dependency: Dependency,
+  test: Int,
+  finding: Finding,
+) {
+  spec before = red_run_before(test, search.history.runs)
+
+  require search.has_explained_red_run(), search.mirrors_findings(dependencies)
+  require 0 <= test < search.names.size, not search.kind.asks_about(test)
+  require search.kind.findings()[test].has(finding), search.describes(dependency, finding)
+
+  claim search.was_passed_on(dependency, dependencies)
+
+  names = before.map(other => search.names.get(other) else "")
+  names_split_alike(search.names, before, names, finding.trial.suspects, dependency.culprits)
+  prove search.has_run_whole(dependency, test, before)
+  prove search.kind is :red_run(red) and red.names_polluter(finding.trial.suspects, search.history)
 }
 
 // Whether a test's dependencies describe just these findings.
@@ -1449,11 +1531,16 @@ spec fn Search.lists_never_passed(self, listed: [Text]) -> Bool {
   are_named(@names, tests, listed)
 }
 
-// Whether these are just the tests that weren't asked about, but passed and failed and aren't
-// flaky, in the caller's order.
-spec fn Search.lists_not_looked_into(self, listed: [Text]) -> Bool {
+// Whether these are just the tests that weren't asked about and have no dependency, but passed and
+// failed and aren't flaky, in the caller's order.
+spec fn Search.lists_not_looked_into(self, listed: [Text], dependencies: [Dependency]) -> Bool {
   others = range_list(0, @names.size).filter(test => not @kind.asks_about(test))
-  are_named(@names, others.filter(test => @history.is_affected(test)), listed)
+  left = others.filter(test => @history.is_affected(test) and not @name_any(dependencies, test))
+  are_named(@names, left, listed)
+}
+
+spec fn Search.name_any(self, dependencies: [Dependency], test: Int) -> Bool {
+  any dependency in dependencies { @names.get(test) == dependency.test }
 }
 
 // Whether each test that failed in any run is somewhere in the report.
@@ -1470,13 +1557,13 @@ spec fn Search.drops_no_failure(self, found: Report) -> Bool {
 
 proof fn no_failure_is_dropped(search: Search, found: Report) {
   require search.lists_flaky(found.flaky), search.lists_never_passed(found.never_passed)
-  require search.lists_not_looked_into(found.not_looked_into)
+  require search.lists_not_looked_into(found.not_looked_into, found.dependencies)
   require search.drop_nothing(found.dependencies) or search.explain_red_run(found.dependencies)
   claim search.drops_no_failure(found)
 
   prove every test, name in search.names {
     if search.history.is_affected(test) and not search.kind.asks_about(test) {
-      found.not_looked_into.has(name)
+      found.not_looked_into.has(name) or search.name_any(found.dependencies, test)
     }
   }
 }

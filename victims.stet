@@ -1,8 +1,10 @@
 // Passes polluters on to the other tests that failed after them in a red run. Failing after one
 // doesn't show that it was the cause, so each is checked, but nothing is narrowed.
-import ./explanation { are_in_order, blamed }
-import ./history { History }
-import ./narrowing { Finding, Trial, leave_out }
+import ./explanation {
+  are_in_order, blamed, failed_in_red_run, is_blamed, red_run_before, unblamed,
+}
+import ./history { History, Run, did_after, is_order, times_in }
+import ./narrowing { Finding, Trial, all_but, has_in_order, has_suspects, leave_out }
 
 pub type Victims {
   // Each is a test, or a group of them.
@@ -27,6 +29,8 @@ type Check {
 type Verdict = needs_run(List<Int>) | pollutes(Finding) | ruled_out
 
 pub fn Victims.new(polluters: [List<Int>] = [], failed: [Int] = []) -> Victims {
+  claim result.polluters == polluters and result.waiting == failed and result.current is none
+
   Victims { polluters: polluters.list(), waiting: failed.list(), current: none }
 }
 
@@ -38,9 +42,44 @@ pub fn Victims.advance(
   history: History,
   repeats: Int,
 ) -> List<Int>? {
+  proved require @is_sound(history.runs, findings.size, repeats)
+  proved require every run in history.runs { is_order(run.order, findings.size) }
+  claim terminates
+  claim never panics
+  claim findings.size == old findings.size and @polluters == old @polluters
+  claim @is_sound(history.runs, findings.size, repeats)
+  claim if result is some(order) {
+    is_order(order, findings.size) and times_in(history.runs, order) < max(repeats, 1)
+  }
+
+  claim every test: Int {
+    if @has_left(test) { (old self).has_left(test) }
+  }
+
+  claim every test, found in findings {
+    found == (old findings)[test]
+      or ((old self).has_left(test)
+        and @has_passed_on(test, found, history.runs, findings.size, repeats))
+  }
+
   loop {
+    invariant findings.size == old findings.size and @polluters == old @polluters
+    invariant @is_sound(history.runs, findings.size, repeats)
+    invariant every test: Int {
+      if @has_left(test) { (old self).has_left(test) }
+    }
+
+    invariant every test, found in findings {
+      found == (old findings)[test]
+        or ((old self).has_left(test)
+          and @has_passed_on(test, found, history.runs, findings.size, repeats))
+    }
+
+    decreases @waiting.size
+
     if edit @current is some(check) and not history.is_flaky(check.test) {
       if check.advance(history, repeats) is some(order) { return order }
+      proof check.has_fitting_findings(history.runs, findings.size, repeats)
       findings[check.test] = check.found
     }
 
@@ -53,10 +92,33 @@ pub fn Victims.advance(
 
 // Does the same for one test. It keeps what's found only if that accounts for its failure.
 fn Check.advance(edit self, history: History, repeats: Int) -> List<Int>? {
+  proved require @is_sound(history.runs, repeats) and not history.is_flaky(@test)
+  claim terminates
+  claim never panics
+  claim @test == old @test and @polluters == old @polluters and @is_sound(history.runs, repeats)
+  claim if result is some(order) {
+    times_in(history.runs, order) < max(repeats, 1) and every test_count: Size {
+      if is_order(history.runs[0].order, test_count) { is_order(order, test_count) }
+    }
+  }
+
+  claim result is not none or accounts_for_failure(@test, @found, history.runs)
+
   while @at < @polluters.size {
-    match judge(Trial.new(@polluters[@at], @test), edit @needed, history, repeats) {
+    invariant @test == old @test
+      and @polluters == old @polluters
+      and @is_sound(history.runs, repeats)
+    decreases @polluters.size - @at
+
+    trial = Trial.new(@polluters[@at], @test)
+    proof filter_all(trial.earlier, other => not trial.cause.has(other))
+    proof group_fits(trial.earlier, @test, history.runs)
+    match judge(trial, edit @needed, history, repeats) {
       :needs_run(order) => return order
-      :pollutes(finding) => @found.push(finding)
+      :pollutes(finding) => {
+        proof has_suspects(finding, history)
+        @found.push(finding)
+      }
       :ruled_out => {}
     }
 
@@ -65,7 +127,10 @@ fn Check.advance(edit self, history: History, repeats: Int) -> List<Int>? {
   }
 
   if @found.is_empty() { return none }
-  rest = leave_out(history.runs[0].tests_before(@test), blamed(@found))
+  before = history.runs[0].tests_before(@test)
+  culprits = blamed(@found)
+  proof filter_same(before, other => not culprits.has(other), other => not is_blamed(@found, other))
+  rest = leave_out(before, culprits)
   outcome = history.outcome_after(rest, @test) else return rest + [@test]
   if outcome == :failed { @found.clear() }
   none
@@ -74,11 +139,32 @@ fn Check.advance(edit self, history: History, repeats: Int) -> List<Int>? {
 // The suspects pollute the test if it passes alone, fails after just them, and passes with any one
 // of them left out. The first `needed` of them have been left out already.
 fn judge(trial: Trial, edit needed: Size, history: History, repeats: Int) -> Verdict {
+  proved require trial.cause.is_empty() and trial.suspects == trial.earlier
+  proved require are_needed(trial.suspects, needed, trial.test, history.runs)
+  claim terminates
+  claim never panics
+  claim are_needed(trial.suspects, needed, trial.test, history.runs)
+  claim if result is :needs_run(order) {
+    times_in(history.runs, order) < max(repeats, 1) and every test_count: Size {
+      if trial.fits(test_count) { is_order(order, test_count) }
+    }
+  }
+
+  claim if result is :pollutes(finding) {
+    finding.trial == trial
+      and finding.outcome == :failed
+      and finding.is_shown_by(history.runs)
+      and finding.is_settled(history.runs, repeats)
+  }
+
   run_without = history.find(trial.order_without()) else return :needs_run(trial.order_without())
   if history.last_outcome(run_without) == :failed { return :ruled_out }
   run_with = history.find(trial.order_with()) else return :needs_run(trial.order_with())
   if history.last_outcome(run_with) == :passed { return :ruled_out }
   while needed < trial.suspects.size {
+    invariant are_needed(trial.suspects, needed, trial.test, history.runs)
+    decreases trial.suspects.size - needed
+
     order = leave_out(trial.earlier, [trial.suspects[needed]]) + [trial.test]
     place = history.find(order) else return :needs_run(order)
     if history.last_outcome(place) == :failed { return :ruled_out }
@@ -90,4 +176,107 @@ fn judge(trial: Trial, edit needed: Size, history: History, repeats: Int) -> Ver
   }
 
   :pollutes(Finding { trial, outcome: :failed, run_with, run_without })
+}
+
+// The rest of this file is only for proofs.
+
+// Whether the tests that are left all failed in the red run, and the runs bear out the current one.
+pub spec fn Victims.is_sound(self, runs: [Run], test_count: Int, repeats: Int) -> Bool {
+  (every test in @waiting { 0 <= test < test_count and failed_in_red_run(test, runs) })
+    and if @current is some(check) {
+      0 <= check.test < test_count
+        and check.is_sound(runs, repeats)
+        and every group in check.polluters { @polluters.has(group) }
+    }
+}
+
+pub spec fn Victims.has_left(self, test: Int) -> Bool {
+  @waiting.has(test) or (@current is some(check) and check.test == test)
+}
+
+// Whether a test's findings are only polluters that are being passed on, which the runs bear out.
+pub spec fn Victims.has_passed_on(
+  self,
+  test: Int,
+  found: [Finding],
+  runs: [Run],
+  test_count: Int,
+  repeats: Int,
+) -> Bool {
+  accounts_for_failure(test, found, runs) and every finding in found {
+    is_polluter_of(test, finding, runs, repeats)
+      and finding.trial.fits(test_count)
+      and @polluters.has(finding.trial.suspects)
+  }
+}
+
+spec fn Check.is_sound(self, runs: [Run], repeats: Int) -> Bool {
+  failed_in_red_run(@test, runs)
+    and (every group in @polluters { has_in_order(red_run_before(@test, runs), group) })
+    and (if @polluters.get(@at) is some(group) { are_needed(group, @needed, @test, runs) })
+    and every finding in @found {
+      is_polluter_of(@test, finding, runs, repeats) and @polluters.has(finding.trial.suspects)
+    }
+}
+
+// Whether the runs show that this pollutes the test, which failed after it in the red run.
+spec fn is_polluter_of(test: Int, finding: Finding, runs: [Run], repeats: Int) -> Bool {
+  Trial { earlier, suspects, cause, is_spoiled, .. } = finding.trial
+  finding.trial.test == test
+    and finding.outcome == :failed
+    and cause.is_empty()
+    and not is_spoiled
+    and earlier == suspects
+    and not suspects.is_empty()
+    and finding.is_shown_by(runs)
+    and finding.is_settled(runs, repeats)
+    and failed_in_red_run(test, runs)
+    and has_in_order(red_run_before(test, runs), suspects)
+}
+
+spec fn accounts_for_failure(test: Int, found: [Finding], runs: [Run]) -> Bool {
+  found.is_empty() or did_after(runs, unblamed(red_run_before(test, runs), found), test, :passed)
+}
+
+// Whether the test has passed without each of the first `count` tests of a group.
+spec fn are_needed(group: [Int], count: Int, test: Int, runs: [Run]) -> Bool {
+  every at, culprit in group {
+    at >= count or any run in runs {
+      run.order == all_but(group, [culprit]) + [test] and run.outcomes.last() != :failed
+    }
+  }
+}
+
+// A group that ran before a test in the red run can be run with just that test.
+proof fn group_fits(group: [Int], test: Int, runs: [Run]) {
+  require failed_in_red_run(test, runs), has_in_order(red_run_before(test, runs), group)
+  claim every test_count: Size {
+    if is_order(runs[0].order, test_count) { is_order(group + [test], test_count) }
+  }
+}
+
+proof fn Check.has_fitting_findings(self, runs: [Run], test_count: Size, repeats: Int) {
+  require @is_sound(runs, repeats), is_order(runs[0].order, test_count)
+  claim every finding in @found { finding.trial.fits(test_count) } by {
+    group_fits(finding.trial.suspects, @test, runs)
+  }
+}
+
+// What the runs bear out, they still do when there's one more.
+pub proof fn Victims.stays_sound(self, runs: [Run], run: Run, test_count: Int, repeats: Int) {
+  require @is_sound(runs, test_count, repeats), not runs.is_empty()
+  claim @is_sound(runs + [run], test_count, repeats)
+}
+
+pub proof fn Victims.stays_passed_on(
+  self,
+  test: Int,
+  found: [Finding],
+  runs: [Run],
+  run: Run,
+  test_count: Int,
+  repeats: Int,
+) {
+  require @has_passed_on(test, found, runs, test_count, repeats), not runs.is_empty()
+  claim @has_passed_on(test, found, runs + [run], test_count, repeats)
 }
