@@ -54,6 +54,7 @@ pub fn Explanation.advance(edit self, history: History, repeats: Int) -> List<In
   claim @is_sound(history.runs, repeats)
   claim @asked == old @asked and @findings.size == old @findings.size
   claim identical(@victims, old @victims)
+  claim if (old self).has_kept_up(history) { @has_kept_up(history) }
   claim if result is some(order) {
     is_order(order, @findings.size) and times_in(history.runs, order) < max(repeats, 2)
   }
@@ -63,6 +64,9 @@ pub fn Explanation.advance(edit self, history: History, repeats: Int) -> List<In
   test_count = @findings.size
   for test in @asked {
     invariant @findings.size == test_count and @is_sound(history.runs, repeats)
+    invariant every other, found in @findings {
+      @asked.has(other) or found == (old @findings)[other]
+    }
 
     next = explain(test, edit @stages[test], edit @findings[test], history, test_count, repeats)
     if next is some(order) { return order }
@@ -289,7 +293,10 @@ pub fn Explanation.pass_on_polluters(edit self, history: History) -> Bool {
     if (old self).is_sound(history.runs, repeats) { @is_sound(history.runs, repeats) }
   }
 
-  claim @is_done(history) == (old self).is_done(history) and @passes_on_what_is_named(history)
+  claim @is_done(history) == (old self).is_done(history)
+  claim @passes_on_what_is_named(history) and @passes_on_all_that_is_named(history)
+  claim if (old self).has_kept_up(history) { @has_kept_up(history) }
+  claim result or identical(self, old self)
 
   polluters = @polluters(history)
   if polluters == @victims.polluters { return false }
@@ -317,6 +324,9 @@ pub fn Explanation.check_victims(edit self, history: History, repeats: Int) -> L
   claim @asked == old @asked and @findings.size == old @findings.size
   claim @victims.polluters == old @victims.polluters
   claim if (old self).passes_on_what_is_named(history) { @passes_on_what_is_named(history) }
+  claim if (old self).passes_on_all_that_is_named(history) { @passes_on_all_that_is_named(history) }
+  claim if (old self).has_kept_up(history) { @has_kept_up(history) }
+  claim result is not none or @has_checked_victims()
   claim if result is some(order) {
     is_order(order, @findings.size) and times_in(history.runs, order) < max(repeats, 1)
   }
@@ -329,6 +339,7 @@ fn Explanation.polluters(self, history: History) -> List<List<Int>> {
   proved require every test in @asked { 0 <= test < @findings.size }
   claim never panics
   claim every group in result { @names_polluter(group, history) }
+  claim @names_no_polluter_but(result, history)
 
   found = @asked.filter(test => not history.is_flaky(test)).flat_map(test => @findings[test])
   groups = found.filter(finding => finding.is_polluter()).map(finding => finding.trial.suspects)
@@ -355,6 +366,35 @@ pub spec fn Explanation.is_sound(self, runs: [Run], repeats: Int) -> Bool {
 
 pub spec fn Explanation.passes_on_what_is_named(self, history: History) -> Bool {
   every group in @victims.polluters { @names_polluter(group, history) }
+}
+
+pub spec fn Explanation.passes_on_all_that_is_named(self, history: History) -> Bool {
+  @names_no_polluter_but(@victims.polluters, history)
+}
+
+spec fn Explanation.names_no_polluter_but(self, groups: [List<Int>], history: History) -> Bool {
+  every test in @asked {
+    if not history.flakes.has(test) and @findings.get(test) is some(found) {
+      every finding in found {
+        if finding.is_polluter() { groups.has(finding.trial.suspects) }
+      }
+    }
+  }
+}
+
+// Whether no other test that failed in the red run has been skipped.
+pub spec fn Explanation.has_kept_up(self, history: History) -> Bool {
+  opaque
+
+  every test, found in @findings {
+    if failed_in_red_run(test, history.runs) and not @asked.has(test) {
+      @victims.has_come_to(test, found, history)
+    }
+  }
+}
+
+pub spec fn Explanation.has_checked_victims(self) -> Bool {
+  every test in 0..@findings.size { not @victims.has_left(test) }
 }
 
 // Whether this is a polluter of a test that's asked about, and isn't flaky.
@@ -605,6 +645,21 @@ pub proof fn Explanation.stays_sound(self, runs: [Run], run: Run, repeats: Int) 
     } else {
       @victims.stays_passed_on(test, found, runs, run, @findings.size, repeats)
     }
+  }
+}
+
+pub proof fn Explanation.stays_kept_up(self, earlier: History, later: History) {
+  require @has_kept_up(earlier), not earlier.runs.is_empty()
+  require later.runs.last() is some(run) and later.runs == earlier.runs + [run]
+  require every test, _ in earlier.flakes { later.flakes.has(test) }
+  claim @has_kept_up(later)
+
+  prove every test, found in @findings {
+    if @victims.has_checked(test, found, earlier.runs) {
+      @victims.has_checked(test, found, later.runs)
+    }
+  } by {
+    @victims.stays_checked(test, found, earlier.runs, later.runs[earlier.runs.size])
   }
 }
 

@@ -75,6 +75,13 @@ pub fn steady_findings(findings: [List<Finding>], history: History) -> List<List
   List.filled_by(findings.size, test => if history.is_flaky(test) { [] } else { findings[test] })
 }
 
+// The same, in one list.
+pub fn all_steady_findings(findings: [List<Finding>], history: History) -> List<Finding> {
+  claim are_all_steady(result, findings, history)
+
+  steady_findings(findings, history).flatten()
+}
+
 // It goes through the suspects in passes, and drops each chunk of them that the difference survives
 // without. Each pass halves the chunks, so one culprit among n takes about 1.5 log2(n) runs.
 pub type Narrowing {
@@ -186,6 +193,16 @@ pub spec fn are_runnable(findings: [List<Finding>]) -> Bool {
         and not finding.trial.suspects.is_empty()
     }
   }
+}
+
+// Whether `listed` has just the findings of the tests that aren't flaky.
+pub spec fn are_all_steady(listed: [Finding], findings: [List<Finding>], history: History) -> Bool {
+  (every finding in listed {
+    any test, found in findings { not history.flakes.has(test) and found.has(finding) }
+  })
+    and every test, found in findings {
+      every finding in found { history.flakes.has(test) or listed.has(finding) }
+    }
 }
 
 // Whether this is the same trial, perhaps with fewer suspects.

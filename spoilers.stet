@@ -14,7 +14,10 @@ import ./history {
   History, did_after, did_alone, has_led, is_order, times_in, usual_order, was_seen,
 }
 import ./investigation { Investigation }
-import ./narrowing { Finding, Trial, all_but, are_runnable, has_in_order, steady_findings }
+import ./narrowing {
+  Finding, Trial, all_but, all_steady_findings, are_all_steady, are_runnable, has_in_order,
+  steady_findings,
+}
 import ./pairs
 import ./planner
 import ./red_run
@@ -23,6 +26,7 @@ import ./reordering {
 }
 import ./report
 import ./tries { Tries }
+import ./victims { is_in_doubt }
 
 pub type Outcome = history.Outcome
 pub type Pairing = pairs.Pairing
@@ -126,6 +130,13 @@ pub type Search {
   claim if @kind is :red_run(explanation) {
     (@options.name_other_victims or explanation.victims.polluters.is_empty())
       and (@proposal is not none or explanation.passes_on_what_is_named(@history))
+  }
+  // If it's told to, it doesn't finish until it has checked each of those for each other victim.
+  claim if @kind is :red_run(explanation) {
+    explanation.has_kept_up(@history)
+      and if @options.name_other_victims and @proposal is none {
+        explanation.passes_on_all_that_is_named(@history) and explanation.has_checked_victims()
+      }
   }
   // Its usual order is run second, unless the red run was that.
   claim if @kind is :red_run(_) and not has_usual_run(@history.runs, @names.size) {
@@ -277,6 +288,10 @@ pub fn Search.record(edit self, order: [Text], outcomes: [Outcome]) fails Record
   }
 
   @history.add(run)
+  prove if @kind is :red_run(explanation) { explanation.has_kept_up(@history) } by {
+    if @kind is :red_run(explanation) { explanation.stays_kept_up(old @history, @history) }
+  }
+
   @proposal = match edit @kind {
     :full(investigation, reordering) =>
       propose(@options, @history, edit investigation, edit reordering, edit @tries)
@@ -392,7 +407,7 @@ fn propose_for_red_run(
   edit explanation: Explanation,
   edit tries: Tries,
 ) -> List<Int>? {
-  proved require explanation.is_sound(past.runs, options.repeats)
+  proved require explanation.is_sound(past.runs, options.repeats) and explanation.has_kept_up(past)
   proved require every run in past.runs { is_order(run.order, explanation.findings.size) }
   proved require options.name_other_victims or explanation.victims.polluters.is_empty()
   proved require past.runs.size == 1 or has_usual_run(past.runs, explanation.findings.size)
@@ -402,7 +417,7 @@ fn propose_for_red_run(
   claim never panics
   claim explanation.findings.size == old explanation.findings.size
     and explanation.asked == old explanation.asked
-  claim explanation.is_sound(past.runs, options.repeats)
+  claim explanation.is_sound(past.runs, options.repeats) and explanation.has_kept_up(past)
   claim options.name_other_victims or explanation.victims.polluters.is_empty()
   claim tries.fits(explanation.findings.size, options.try_limit)
     and tries.are_borne_out(past.runs, explanation.findings.size)
@@ -411,6 +426,10 @@ fn propose_for_red_run(
     explanation.is_done(past)
       and explanation.passes_on_what_is_named(past)
       and tries.are_done(past.runs, explanation.findings.size, options.try_limit)
+  }
+
+  claim if result is none and options.name_other_victims {
+    explanation.passes_on_all_that_is_named(past) and explanation.has_checked_victims()
   }
 
   claim if result is some(order) {
@@ -467,6 +486,10 @@ pub fn Search.report(self) -> Report? {
   }
 
   claim if result is some(found) and @kind is :red_run(_) { @explain_red_run(found.dependencies) }
+  claim if result is some(found) and @kind is :red_run(_) and @options.name_other_victims {
+    @name_other_victims(found.dependencies)
+  }
+
   claim if result is some(found) { cancel_what_is_named(found.dependencies) }
   claim if result is some(found) { @lists_flaky(found.flaky) }
   claim if result is some(found) { @lists_never_passed(found.never_passed) }
@@ -490,6 +513,12 @@ pub fn Search.report(self) -> Report? {
 
   if @proposal is not none { return none }
   dependencies = @dependencies()
+  prove if @kind is :red_run(_) and @options.name_other_victims {
+    @name_other_victims(dependencies)
+  } by {
+    findings_name_other_victims(self, dependencies)
+  }
+
   not_looked_into = @not_looked_into(dependencies)
   finished = Report {
     dependencies,
@@ -513,9 +542,9 @@ fn Search.dependencies(self) -> List<Dependency> {
   }
 
   claim if @has_explained_red_run() { @explain_red_run(result) }
-  claim cancel_what_is_named(result)
+  claim cancel_what_is_named(result) and @mirrors_findings(result)
 
-  findings = steady_findings(@kind.findings(), @history).flatten()
+  findings = all_steady_findings(@kind.findings(), @history)
   prove every finding in findings {
     finding.is_shown_by(@history.runs)
       and finding.trial.fits(@names.size)
@@ -524,17 +553,11 @@ fn Search.dependencies(self) -> List<Dependency> {
   }
 
   dependencies = findings.map(finding => @dependency(finding))
-  prove every test, found in @kind.findings() {
-    every finding in found {
-      @history.is_flaky(test) or any dependency in dependencies { @describes(dependency, finding) }
-    }
-  }
-
+  proof dependencies_mirror_findings(self, findings, dependencies)
   prove if @has_explained_all() { @explain_each_result(dependencies) } by {
     findings_explain_each_result(self, dependencies)
   }
 
-  prove every dependency in dependencies { @has_finding(dependency) }
   prove if @has_explained_all() { @explain_each_lost_effect(dependencies) } by {
     findings_explain_each_lost_effect(self, dependencies)
   }
@@ -927,6 +950,43 @@ spec fn Search.was_passed_on(self, dependency: Dependency, dependencies: [Depend
     }
 }
 
+// Whether each polluter of a test that was asked about is named for each other test that failed
+// after it in the red run, unless that's flaky, passed after just the polluter, or failed without
+// it.
+spec fn Search.name_other_victims(self, dependencies: [Dependency]) -> Bool {
+  every own in dependencies {
+    every test in 0..@names.size {
+      if @failed_after(own, test) { @names_unless_in_doubt(dependencies, own.culprits, test) }
+    }
+  }
+}
+
+// Whether this is a polluter of a test that was asked about, and a test that wasn't, and isn't
+// flaky, failed after it in the red run.
+spec fn Search.failed_after(self, own: Dependency, test: Int) -> Bool {
+  names = red_run_before(test, @history.runs).map(other => @names.get(other) else "")
+  own.role == :polluter
+    and @is_asked_about(own.test)
+    and not @kind.asks_about(test)
+    and not @history.flakes.has(test)
+    and failed_in_red_run(test, @history.runs)
+    and names.filter(name => own.culprits.has(name)) == own.culprits
+}
+
+spec fn Search.names_unless_in_doubt(
+  self,
+  dependencies: [Dependency],
+  culprits: [Text],
+  test: Int,
+) -> Bool {
+  is_in_doubt(culprits.map(name => @names.find(name) else 0), test, @history.runs)
+    or any dependency in dependencies {
+      @names.get(test) == dependency.test
+        and dependency.role == :polluter
+        and dependency.culprits == culprits
+    }
+}
+
 // Whether a test that passes alone has a polluter, and any other that has passed has just one
 // setup. One that hasn't has been run alone, in the usual order, and after all the others.
 spec fn Search.name_a_cause(self, dependencies: [Dependency], test: Int) -> Bool {
@@ -1173,6 +1233,25 @@ spec fn Search.mirrors_findings(self, dependencies: [Dependency]) -> Bool {
     }
 }
 
+proof fn dependencies_mirror_findings(
+  search: Search,
+  listed: [Finding],
+  dependencies: [Dependency],
+) {
+  require are_all_steady(listed, search.kind.findings(), search.history)
+  require dependencies.size == listed.size
+  require every at, finding in listed { search.describes(dependencies[at], finding) }
+  claim search.mirrors_findings(dependencies)
+
+  prove every finding in listed {
+    any dependency in dependencies { search.describes(dependency, finding) }
+  }
+
+  prove every at, dependency in dependencies {
+    search.describes(dependency, listed[at]) and search.has_finding(dependency)
+  }
+}
+
 proof fn findings_explain_each_repair(search: Search, dependencies: [Dependency]) {
   require search.has_explained_all(), search.mirrors_findings(dependencies)
   claim search.explain_each_repair(dependencies)
@@ -1320,6 +1399,60 @@ proof fn polluter_was_passed_on(
   names_split_alike(search.names, before, names, finding.trial.suspects, dependency.culprits)
   prove search.has_run_whole(dependency, test, before)
   prove search.kind is :red_run(red) and red.names_polluter(finding.trial.suspects, search.history)
+}
+
+proof fn findings_name_other_victims(search: Search, dependencies: [Dependency]) {
+  require search.has_explained_red_run(), search.mirrors_findings(dependencies)
+  require search.options.name_other_victims
+  claim search.name_other_victims(dependencies)
+
+  prove every asked, found in search.kind.findings() {
+    every finding in found {
+      every own in dependencies {
+        every test in 0..search.names.size {
+          if not search.history.flakes.has(asked)
+              and search.describes(own, finding)
+              and search.failed_after(own, test) {
+            search.names_unless_in_doubt(dependencies, own.culprits, test)
+          }
+        }
+      }
+    }
+  } by {
+    if not search.history.flakes.has(asked)
+        and search.describes(own, finding)
+        and search.failed_after(own, test) {
+      prove finding.trial.test == asked and search.kind.asks_about(asked)
+      prove search.kind is :red_run(red) and red.victims.polluters.has(finding.trial.suspects)
+      other_victim_is_named(search, dependencies, own, finding.trial.suspects, test)
+    }
+  }
+}
+
+proof fn other_victim_is_named(
+  search: Search,
+  dependencies: [Dependency],
+  own: Dependency,
+  group: [Int],
+  test: Int,
+) {
+  spec before = red_run_before(test, search.history.runs)
+
+  require search.has_explained_red_run(), search.mirrors_findings(dependencies)
+  require search.options.name_other_victims, 0 <= test < search.names.size
+  require search.kind is :red_run(red) and any same in red.victims.polluters { same == group }
+  require are_named(search.names, group, own.culprits), search.failed_after(own, test)
+
+  claim search.names_unless_in_doubt(dependencies, own.culprits, test)
+
+  names = before.map(other => search.names.get(other) else "")
+  names_split_alike(search.names, before, names, group, own.culprits)
+  prove has_in_order(before, group)
+  prove own.culprits.map(name => search.names.find(name) else 0) == group
+  prove is_in_doubt(group, test, search.history.runs)
+    or any finding in search.kind.findings()[test] {
+      finding.is_polluter() and finding.trial.test == test and finding.trial.suspects == group
+    }
 }
 
 // Whether a test's dependencies describe just these findings.

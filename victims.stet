@@ -3,7 +3,7 @@
 import ./explanation {
   are_in_order, blamed, failed_in_red_run, is_blamed, red_run_before, unblamed,
 }
-import ./history { History, Run, did_after, is_order, times_in }
+import ./history { History, Run, did_after, did_alone, is_order, times_in }
 import ./narrowing { Finding, Trial, all_but, has_in_order, has_suspects, leave_out }
 
 pub type Victims {
@@ -53,7 +53,13 @@ pub fn Victims.advance(
   }
 
   claim every test: Int {
-    if @has_left(test) { (old self).has_left(test) }
+    if @has_left(test) { result is not none and (old self).has_left(test) }
+  }
+
+  claim every test, found in findings {
+    if (old self).has_come_to(test, (old findings)[test], history) {
+      @has_come_to(test, found, history)
+    }
   }
 
   claim every test, found in findings {
@@ -73,6 +79,12 @@ pub fn Victims.advance(
       found == (old findings)[test]
         or ((old self).has_left(test)
           and @has_passed_on(test, found, history.runs, findings.size, repeats))
+    }
+
+    invariant every test, found in findings {
+      if (old self).has_come_to(test, (old findings)[test], history) {
+        @has_come_to(test, found, history)
+      }
     }
 
     decreases @waiting.size
@@ -102,7 +114,8 @@ fn Check.advance(edit self, history: History, repeats: Int) -> List<Int>? {
     }
   }
 
-  claim result is not none or accounts_for_failure(@test, @found, history.runs)
+  claim result is not none
+    or (@at >= @polluters.size and accounts_for_failure(@test, @found, history.runs))
 
   while @at < @polluters.size {
     invariant @test == old @test
@@ -132,7 +145,11 @@ fn Check.advance(edit self, history: History, repeats: Int) -> List<Int>? {
   proof filter_same(before, other => not culprits.has(other), other => not is_blamed(@found, other))
   rest = leave_out(before, culprits)
   outcome = history.outcome_after(rest, @test) else return rest + [@test]
-  if outcome == :failed { @found.clear() }
+  if outcome == :failed {
+    proof each_is_in_doubt(@found, rest, @test, history.runs)
+    @found.clear()
+  }
+
   none
 }
 
@@ -150,6 +167,7 @@ fn judge(trial: Trial, edit needed: Size, history: History, repeats: Int) -> Ver
     }
   }
 
+  claim if result is :ruled_out { is_in_doubt(trial.suspects, trial.test, history.runs) }
   claim if result is :pollutes(finding) {
     finding.trial == trial
       and finding.outcome == :failed
@@ -186,12 +204,45 @@ pub spec fn Victims.is_sound(self, runs: [Run], test_count: Int, repeats: Int) -
     and if @current is some(check) {
       0 <= check.test < test_count
         and check.is_sound(runs, repeats)
-        and every group in check.polluters { @polluters.has(group) }
+        and (every group in check.polluters { @polluters.has(group) })
+        and every group in @polluters {
+          if has_in_order(red_run_before(check.test, runs), group) { check.polluters.has(group) }
+        }
     }
 }
 
 pub spec fn Victims.has_left(self, test: Int) -> Bool {
   @waiting.has(test) or (@current is some(check) and check.test == test)
+}
+
+// Whether a test is flaky, is still to be checked, or has each polluter that it should.
+pub spec fn Victims.has_come_to(self, test: Int, found: [Finding], history: History) -> Bool {
+  history.flakes.has(test) or @has_left(test) or @has_checked(test, found, history.runs)
+}
+
+pub spec fn Victims.has_checked(self, test: Int, found: [Finding], runs: [Run]) -> Bool {
+  every group in @polluters {
+    if has_in_order(red_run_before(test, runs), group) { is_decided(group, test, found, runs) }
+  }
+}
+
+spec fn is_decided(group: [Int], test: Int, found: [Finding], runs: [Run]) -> Bool {
+  is_in_doubt(group, test, runs) or any finding in found { finding.trial.suspects == group }
+}
+
+// Whether the test has passed after just this group, or has failed without all of it.
+pub spec fn is_in_doubt(group: [Int], test: Int, runs: [Run]) -> Bool {
+  did_after(runs, group, test, :passed)
+    or did_alone(runs, test, :failed)
+    or any culprit in group { has_failed_without(culprit, test, runs) }
+}
+
+spec fn has_failed_without(culprit: Int, test: Int, runs: [Run]) -> Bool {
+  any run in runs {
+    any at, same in run.order {
+      same == test and run.outcomes[at] == :failed and not run.order[..at].has(culprit)
+    }
+  }
 }
 
 // Whether a test's findings are only polluters that are being passed on, which the runs bear out.
@@ -213,6 +264,7 @@ pub spec fn Victims.has_passed_on(
 spec fn Check.is_sound(self, runs: [Run], repeats: Int) -> Bool {
   failed_in_red_run(@test, runs)
     and (every group in @polluters { has_in_order(red_run_before(@test, runs), group) })
+    and (every at, group in @polluters { at >= @at or is_decided(group, @test, @found, runs) })
     and (if @polluters.get(@at) is some(group) { are_needed(group, @needed, @test, runs) })
     and every finding in @found {
       is_polluter_of(@test, finding, runs, repeats) and @polluters.has(finding.trial.suspects)
@@ -255,6 +307,25 @@ proof fn group_fits(group: [Int], test: Int, runs: [Run]) {
   }
 }
 
+proof fn each_is_in_doubt(found: [Finding], rest: [Int], test: Int, runs: [Run]) {
+  require did_after(runs, rest, test, :failed), every other in rest { not is_blamed(found, other) }
+  require every finding in found {
+    finding.outcome == :failed and not finding.trial.suspects.is_empty()
+  }
+
+  claim every finding in found { is_in_doubt(finding.trial.suspects, test, runs) } by {
+    culprit = finding.trial.suspects[0]
+    prove is_blamed(found, culprit)
+    prove every run in runs {
+      if (rest + [test]).is_prefix_of(run.order) {
+        run.order[..rest.size] == rest and run.order[rest.size] == test
+      }
+    }
+
+    prove has_failed_without(culprit, test, runs)
+  }
+}
+
 proof fn Check.has_fitting_findings(self, runs: [Run], test_count: Size, repeats: Int) {
   require @is_sound(runs, repeats), is_order(runs[0].order, test_count)
   claim every finding in @found { finding.trial.fits(test_count) } by {
@@ -279,4 +350,9 @@ pub proof fn Victims.stays_passed_on(
 ) {
   require @has_passed_on(test, found, runs, test_count, repeats), not runs.is_empty()
   claim @has_passed_on(test, found, runs + [run], test_count, repeats)
+}
+
+pub proof fn Victims.stays_checked(self, test: Int, found: [Finding], runs: [Run], run: Run) {
+  require not runs.is_empty()
+  claim if @has_checked(test, found, runs) { @has_checked(test, found, runs + [run]) }
 }
