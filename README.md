@@ -70,7 +70,12 @@ The red run is run 1, and counts like any other. Your usual order is run next, u
 - **If it fails alone,** one setup is named, from anywhere in your suite. If that had run before it in the red run (a group, in its order), its spoilers are named in the same way as polluters.
 - **If it never passes,** it has failed in your usual order, after all the other tests, and, within `try_limit`, after each of them alone.
 
-The other tests can be blamed, but get no dependencies. Any that failed is listed as flaky, never passed or not looked into. If your usual order doesn't work, one is planned from what was found, and tried.
+By default, the other tests can be blamed, but get no dependencies. Any that failed is listed as flaky, never passed or not looked into. If your usual order doesn't work, one is planned from what was found, and tried.
+
+### Naming a polluter's other victims
+Pass `options: Options { name_other_victims: true }` to have each polluter of a test that you asked about named for the other tests that failed after it in the red run (a group, after all of its tests, in its order). Above, that puts "Polluter: sale makes tax fail" in place of "Not looked into: tax". These are ordinary dependencies, so a planned order takes them into account. Setups and their spoilers aren't passed on.
+
+They need the same evidence as any other. So a test only gets a polluter if it passes alone, fails after just that polluter, and passes with any one test of a group left out. It also has to pass after the same tests as in the red run, less all the polluters that it gets, or else it gets none. That keeps a polluter from being blamed for a test that's broken, or that would have failed anyway. Such a test is listed like any other that you didn't ask about.
 
 ## The calls
 | Call | What it does |
@@ -88,6 +93,7 @@ The same results always lead to the same proposals. To resume a long search, sav
 | `pairing` | `:back_to_back` | Each test runs directly after each other one, which takes about one run of the suite for each test. `:any_distance` only runs the suite forward and backward, and each test alone. That's far cheaper, but misses a problem that neither direction shows. It makes no difference to explaining a red run. |
 | `repeats` | 5 | How many times each of a dependency's two orders has to give the same result. It's at least 2. |
 | `try_limit` | 10 | Before a test is listed as never passed, it's tried after each other test, in an order of just those two, until it passes. This is how many tests get those tries, earliest in your order first. For a red run, it only counts those that you ask about. It's 0 for none, and can't be negative. |
+| `name_other_victims` | `false` | For a red run, a polluter of a test that you ask about is also named for [its other victims](#naming-a-polluters-other-victims). That takes about ten short runs for each, and one long run that they share. It makes no difference to a full search, or if you ask about every test that failed. |
 
 ## The report
 It prints as text, and has these fields:
@@ -95,7 +101,7 @@ It prints as text, and has these fields:
 - `flaky`: tests that passed and failed after the very same tests, with those two runs. They blame nobody.
 - `never_passed`: tests that failed in every order that was tried. They may pass in some other order (see below).
 - `not_tried`: the never-passed tests that `try_limit` left out, or that you didn't ask about, in your order. They print as `Not tried after each test: x, y`.
-- `not_looked_into`: the tests that passed and failed, and aren't flaky, but that you didn't ask about, in your order. They print as `Not looked into: x, y`. A full search has none.
+- `not_looked_into`: the tests that passed and failed, and aren't flaky, but that you didn't ask about and that have no dependency, in your order. They print as `Not looked into: x, y`. A full search has none.
 - `suggestion`: `:safe(order)`, or `:best_found(order, still_failing)` if no order that was tried worked. Neither counts flaky tests or those that never passed, so those can still fail in a safe order. If your own order works, it's kept.
 - `run_count`: how many runs the search took.
 
@@ -140,19 +146,38 @@ bench/red_run.stet explains a shuffled run of a pretend suite, whose victims ran
 | 2,000 | 20 polluters, 1 victim | 449 | 70 times |
 | 2,000 | 1 broken test | 2,003 | 5 times |
 
-Each test that you ask about has its own runs, so if hundreds failed, ask about one first. One that never passes costs a run of the whole suite, which `try_limit` doesn't cover, and then its tries. A `try_limit` of 0 saves those tries, which are nearly all the runs in the last row. Planning an order takes the search's own time, which grows with the square of the suite, to about 12 seconds for 100,000 tests.
+Each test that you ask about has its own runs, so if hundreds failed, ask about one first, with `name_other_victims`. One that never passes costs a run of the whole suite, which `try_limit` doesn't cover, and then its tries. A `try_limit` of 0 saves those tries, which are nearly all the runs in the last row. Planning an order takes the search's own time, which grows with the square of the suite, to about 12 seconds for 100,000 tests.
 
 - **It only explains that run.** It names no cleaner, and no polluter or spoiler that wasn't before the test there. So a planned order can fail because of one of those, and then a safe order may be missed. It doesn't reorder the suite to follow a chain of setup, either.
-- **A test that you didn't ask about may be listed as never passed, though it isn't broken.** That happens to a second victim that failed in each order that it was in. It's in `not_tried`, and a safe order may still fail it.
+- **A test that you didn't ask about may be listed as never passed, though it isn't broken.** That happens to a second victim that failed in each order that it was in. It's in `not_tried`, and a safe order may still fail it. `name_other_victims` mends that for the victims of a polluter that's named.
 - Only one setup is named, from the first run in which the test passed. If the red run had another one, what spoiled that isn't named.
 - What's blamed accounts for the failure all together. If you fix just one test of a group, its others may still pollute along with a test that wasn't named.
 - As in a full search, a test that needs two others and has a spoiler can be listed as never passed, and a flaky test can pass for a dependent one by luck.
+
+### What naming the other victims costs
+Here every polluter makes every victim fail. The counts are for the whole search, with the default `repeats`.
+
+| Tests | What's wrong | Asking about all | Asking about one, with `name_other_victims` |
+|-|-|-|-|
+| 200 | 1 polluter, 20 victims | 487 runs, 18,909 results | 217 runs, 1,772 results |
+| 2,000 | 20 polluters, 20 victims | 9,018 runs, 2,753,506 results | 2,444 runs, 147,678 results |
+| 2,001 | 1 polluter, 2,000 victims | 63,904 runs, 10,081,991 results | 20,002 runs, 34,002 results |
+
+The search first makes the same runs as it does without the option, and then adds these:
+- A victim is run `repeats` times alone, and `repeats` times after each of its polluters. A group takes one more run for each of its tests.
+- A test that fails alone takes one run. Any other takes one for each named polluter that it failed after, even if that turns out not to be its own.
+- The red run is run again without the polluters, as far as their last victim. Victims of the same polluters share that run, and each different set of polluters can take another.
+- If your usual order doesn't work, a second plan is tried.
+
+The search's own time grows with the number of other failures times the length of the red run, to about 9 seconds for 50,000 victims.
+
+A victim that also has a polluter which isn't named, or that needs only a part of a group, gets nothing and is listed as not looked into. Ask about it to find its cause. It has now been seen to pass alone, so it counts against an order, and one that was called safe without the option may only be the best found.
 
 ## What's proved
 These hold for any suite, and whatever results you record. For both kinds of search:
 - No proposed order has a test twice, or a test that you didn't give.
 - The search ends. Each of the five calls comes to an end without a panic, unless memory runs out, and after any opening orders, no order is proposed once it has been run `repeats` times. The limit that this puts on the runs is huge, so what a search really costs is only tested.
-- No failure is dropped. Each test that failed in any run has a dependency, or is listed as flaky, never passed or not looked into. `not_looked_into` has exactly the tests that you didn't ask about which passed and failed and aren't flaky, in your order. A full search asks about every test.
+- No failure is dropped. Each test that failed in any run has a dependency, or is listed as flaky, never passed or not looked into. `not_looked_into` has exactly the tests that you didn't ask about which passed and failed, aren't flaky and have no dependency, in your order. A full search asks about every test.
 - Each dependency has two runs that you recorded, and each of their orders was run at least `repeats` times. The affected test passed in one and failed in the other, and the orders differ only by the culprits, in the way that the role says.
 - What a cleaner or a setup spoiler `cancels` is in the report too, for the same test. For a cleaner, it's a polluter, or a setup along with its spoiler, and for a setup spoiler, it's a setup.
 - No single culprit of a dependency can be left out: for each one, you recorded a run without it in which the effect was gone. That doesn't make the group the smallest, since leaving out several at once might keep the effect.
@@ -170,20 +195,23 @@ For a full search:
 
 For explaining a red run:
 - It's refused exactly when it has one of the faults in the table of calls. Otherwise it's run 1, and your usual order is run 2 unless the red run was that.
-- Only the tests that you asked about have dependencies, and none of those is a cleaner.
-- Each of those tests that isn't flaky has a polluter if it passes alone. If it doesn't, but passed in some run, it has a setup, and no second one that differs. If that setup had run before it in the red run, in its order, it has a spoiler too. If it passed in no run, it was run alone, in your usual order and after all the other tests.
+- No dependency is a cleaner. A test that you didn't ask about only has one if `name_other_victims` is on. Then it's a polluter that the report also names for a test that you did ask about, and the test failed after it in the red run (a group, in its order).
+- With that option, each test that you didn't ask about, and that failed after such a polluter, gets it, unless the test is flaky, or you recorded it passing after just that polluter, or failing without all of it having run.
+- Each test that you asked about, and that isn't flaky, has a polluter if it passes alone. If it doesn't, but passed in some run, it has a setup, and no second one that differs. If that setup had run before it in the red run, in its order, it has a spoiler too. If it passed in no run, it was run alone, in your usual order and after all the other tests.
 - Where a test has polluters or spoilers named, they all ran before it in the red run, and you recorded it passing after the same tests as there, in the same order, less those.
 
 The proofs are about the runs that you recorded. They don't say that those runs show every problem that your suite has, and nothing checks that your runner followed the order from a clean start.
 
 The rest is only tested, on pretend suites of up to 50 tests that are drawn at random, on arbitrary results for up to 7, and on examples of up to 5,000:
 - In a full search with back-to-back pairing, if each affected test reads one piece of shared state, each test that sets or clears it is named, and no other. That includes the cleaners and setup spoilers, even those that no opening order shows.
-- Nobody is named twice in one role for the same test.
+- Nobody is named twice in one role for the same test, except in two different groups that are passed on to it.
 - In a full search, a repair of spoiled setup is found even if no opening order shows it, and a test that's a setup by itself isn't named as one.
 - In a full search, a chain of setup gets a safe order beside unrelated polluters and their victims.
 - A full search finds a safe order where the rules of a plan have no circle, and in a few cases where they do.
 - For a red run, which reason a refusal gives, that an order is planned and tried if the usual one fails, and that the pairing changes nothing.
+- With `name_other_victims`, exactly which polluters a test gets if it failed after several, or failed in some run without them. That's compared with a plain model.
+- That the option only adds runs at the end of a search, and adds none to a full search or if you ask about every failure. Where each test always gives the same result after the same tests, it takes no dependency away.
 - The number of runs, the same proposals from the same results, the order of `dependencies` and `flaky`, and the printed text.
 - In a project that imports this package, both examples above print what's shown, and pass `stet prove`.
-- Examples of the misses that are described above, in tests/limits.tests and tests/red_run_limits.tests.
-- Fourteen searches, of up to a million runs or tests, each take less than a minute of their own, in test/scale.sh.
+- Examples of the misses that are described above, in tests/limits.tests, tests/red_run_limits.tests and tests/other_victims_odd.tests.
+- Twenty searches, of up to a million runs or tests, each take less than a minute of their own, in test/scale.sh.

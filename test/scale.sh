@@ -37,6 +37,7 @@ check 'not tried: 9990, runs: 109992' "$folder/broken" 10000
 check 'dependencies: 1, runs: 30, results: 11627' "$folder/red_run" 1 1 0 1998
 check 'dependencies: 1, runs: 43, results: 5577815' "$folder/red_run" 1 1 0 999998
 check 'dependencies: 20, runs: 487, results: 18909' "$folder/red_run" 20 1 0 179
+check 'dependencies: 400, runs: 9018, results: 2753506' "$folder/red_run" 20 20 0 1960
 check 'dependencies: 20, runs: 449, results: 139249' "$folder/red_run" 1 20 0 1979
 check 'dependencies: 0, runs: 2003, results: 9999' "$folder/red_run" 0 0 1 1999
 check 'dependencies: 2000, runs: 63904, results: 10081991' "$folder/red_run" 2000 1 0 0
