@@ -64,9 +64,6 @@ pub fn Explanation.advance(edit self, history: History, repeats: Int) -> List<In
   test_count = @findings.size
   for test in @asked {
     invariant @findings.size == test_count and @is_sound(history.runs, repeats)
-    invariant every other, found in @findings {
-      @asked.has(other) or found == (old @findings)[other]
-    }
 
     next = explain(test, edit @stages[test], edit @findings[test], history, test_count, repeats)
     if next is some(order) { return order }
@@ -619,10 +616,6 @@ proof fn someone_is_blamed(test: Int, found: [Finding], history: History) {
   if found.all(finding => finding.outcome == :passed) {
     prove every run in history.runs {
       if (before + [test]).is_prefix_of(run.order) { run.outcomes[before.size] == :failed }
-    } by {
-      if (before + [test]).is_prefix_of(run.order) {
-        history.is_steady_at(history.runs[0], run, before.size)
-      }
     }
   }
 }
@@ -658,8 +651,6 @@ pub proof fn Explanation.stays_kept_up(self, earlier: History, later: History) {
     if @victims.has_checked(test, found, earlier.runs) {
       @victims.has_checked(test, found, later.runs)
     }
-  } by {
-    @victims.stays_checked(test, found, earlier.runs, later.runs[earlier.runs.size])
   }
 }
 

@@ -302,7 +302,6 @@ pub proof fn middle_comes_apart(
   claim has_in_order(earlier, cause) and all_but(earlier, cause) == suspects
   claim is_order(earlier + [test], test_count)
 
-  filter_all(cause[at..], other => cause.has(other))
   filter_none(cause[..at], other => not cause.has(other))
   filter_none(cause[at..], other => not cause.has(other))
   filter_all(suspects, other => not cause.has(other))

@@ -140,7 +140,6 @@ pub proof fn Reordering.places_all(self, history: History, working: [Int], test_
   if working.find_where(test => not @placed.has(test)) is some(number) {
     // This test is waiting, so it failed in some run that began with the placed tests.
     test = working[number]
-    prove @waiting.has(test)
     prove every run in history.runs {
       every at, same in run.order {
         if @placed.is_prefix_of(run.order) and same == test {

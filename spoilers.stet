@@ -753,10 +753,6 @@ pub proof fn setup_is_put_in_order(search: Search, working: [Int]) {
     if run.order.size == search.names.size and search.history.is_safe(run) {
       passes_all(run, working)
     }
-  } by {
-    if run.order.size == search.names.size and search.history.is_safe(run) {
-      safe_run_passes_all(search.history, run, working)
-    }
   }
 
   prove if (every test in 0..search.names.size {
@@ -1175,7 +1171,6 @@ proof fn findings_explain_each_result(search: Search, dependencies: [Dependency]
         }
     }
   } by {
-    prove investigation.explain_result(search.kind.findings(), search.history, run, at)
     cause_is_named(search, dependencies, test, run.order[..at])
   }
 }
@@ -1242,14 +1237,6 @@ proof fn dependencies_mirror_findings(
   require dependencies.size == listed.size
   require every at, finding in listed { search.describes(dependencies[at], finding) }
   claim search.mirrors_findings(dependencies)
-
-  prove every finding in listed {
-    any dependency in dependencies { search.describes(dependency, finding) }
-  }
-
-  prove every at, dependency in dependencies {
-    search.describes(dependency, listed[at]) and search.has_finding(dependency)
-  }
 }
 
 proof fn findings_explain_each_repair(search: Search, dependencies: [Dependency]) {
@@ -1422,7 +1409,6 @@ proof fn findings_name_other_victims(search: Search, dependencies: [Dependency])
     if not search.history.flakes.has(asked)
         and search.describes(own, finding)
         and search.failed_after(own, test) {
-      prove finding.trial.test == asked and search.kind.asks_about(asked)
       prove search.kind is :red_run(red) and red.victims.polluters.has(finding.trial.suspects)
       other_victim_is_named(search, dependencies, own, finding.trial.suspects, test)
     }

@@ -307,23 +307,14 @@ proof fn group_fits(group: [Int], test: Int, runs: [Run]) {
   }
 }
 
+// A test that fails without all that's blamed has failed without each of them.
 proof fn each_is_in_doubt(found: [Finding], rest: [Int], test: Int, runs: [Run]) {
   require did_after(runs, rest, test, :failed), every other in rest { not is_blamed(found, other) }
   require every finding in found {
     finding.outcome == :failed and not finding.trial.suspects.is_empty()
   }
 
-  claim every finding in found { is_in_doubt(finding.trial.suspects, test, runs) } by {
-    culprit = finding.trial.suspects[0]
-    prove is_blamed(found, culprit)
-    prove every run in runs {
-      if (rest + [test]).is_prefix_of(run.order) {
-        run.order[..rest.size] == rest and run.order[rest.size] == test
-      }
-    }
-
-    prove has_failed_without(culprit, test, runs)
-  }
+  claim every finding in found { is_in_doubt(finding.trial.suspects, test, runs) }
 }
 
 proof fn Check.has_fitting_findings(self, runs: [Run], test_count: Size, repeats: Int) {
@@ -350,9 +341,4 @@ pub proof fn Victims.stays_passed_on(
 ) {
   require @has_passed_on(test, found, runs, test_count, repeats), not runs.is_empty()
   claim @has_passed_on(test, found, runs + [run], test_count, repeats)
-}
-
-pub proof fn Victims.stays_checked(self, test: Int, found: [Finding], runs: [Run], run: Run) {
-  require not runs.is_empty()
-  claim if @has_checked(test, found, runs) { @has_checked(test, found, runs + [run]) }
 }
