@@ -307,7 +307,7 @@ pub fn Explanation.pass_on_polluters(edit self, history: History) -> Bool {
     @findings[test].clear()
   }
 
-  @victims = Victims.new(polluters, leave_out(history.runs[0].failed_tests(), @asked))
+  @victims = Victims.new(polluters, @other_failures(history))
   true
 }
 
@@ -329,6 +329,18 @@ pub fn Explanation.check_victims(edit self, history: History, repeats: Int) -> L
   }
 
   @victims.advance(edit @findings, history, repeats)
+}
+
+// The tests that failed in the red run and aren't asked about, in its order.
+fn Explanation.other_failures(self, history: History) -> List<Int> {
+  proved require not history.runs.is_empty() and is_order(history.runs[0].order, @findings.size)
+  claim never panics
+  claim every test in result { 0 <= test < @findings.size }
+  claim every test: Int {
+    result.has(test) == (failed_in_red_run(test, history.runs) and not @asked.has(test))
+  }
+
+  leave_out(history.runs[0].failed_tests(), @asked)
 }
 
 // The different polluters that are named for the tests that are asked about.

@@ -1385,7 +1385,35 @@ proof fn polluter_was_passed_on(
   names = before.map(other => search.names.get(other) else "")
   names_split_alike(search.names, before, names, finding.trial.suspects, dependency.culprits)
   prove search.has_run_whole(dependency, test, before)
-  prove search.kind is :red_run(red) and red.names_polluter(finding.trial.suspects, search.history)
+  if search.kind is :red_run(red) {
+    polluter_is_named(search, red, dependencies, finding.trial.suspects, dependency.culprits)
+  }
+}
+
+proof fn polluter_is_named(
+  search: Search,
+  red: Explanation,
+  dependencies: [Dependency],
+  group: [Int],
+  culprits: [Text],
+) {
+  require search.kind is :red_run(same) and identical(same, red),
+    search.mirrors_findings(dependencies)
+  require red.names_polluter(group, search.history), are_named(search.names, group, culprits)
+  claim any own in dependencies {
+    own.role == :polluter and own.culprits == culprits and search.is_asked_about(own.test)
+  }
+
+  // Without this, the proof takes a long search.
+  prove every test in red.asked {
+    every finding in red.findings[test] {
+      every own in dependencies {
+        if search.describes(own, finding) and finding.trial.suspects == group {
+          own.culprits == culprits and search.is_asked_about(own.test)
+        }
+      }
+    }
+  }
 }
 
 proof fn findings_name_other_victims(search: Search, dependencies: [Dependency]) {
@@ -1434,6 +1462,10 @@ proof fn other_victim_is_named(
   names = before.map(other => search.names.get(other) else "")
   names_split_alike(search.names, before, names, group, own.culprits)
   prove has_in_order(before, group)
+
+  // Without this, the proof takes a long search.
+  prove search.kind is :red_run(red)
+    and red.victims.has_checked(test, red.findings[test], search.history.runs)
   prove own.culprits.map(name => search.names.find(name) else 0) == group
   prove is_in_doubt(group, test, search.history.runs)
     or any finding in search.kind.findings()[test] {
