@@ -174,14 +174,16 @@ The search's own time grows with the number of other failures times the length o
 A victim that also has a polluter which isn't named, or that needs only a part of a group, gets nothing and is listed as not looked into. Ask about it to find its cause. It has now been seen to pass alone, so it counts against an order, and one that was called safe without the option may only be the best found.
 
 ## What's proved
-These hold for any suite, and whatever results you record. For both kinds of search:
+These hold for any suite, and whatever results you record. A test counts as running *alone* whenever it's first in a run. The *opening orders* are the ones that a full search starts with, as `pairing` describes.
+
+For both kinds of search:
 - No proposed order has a test twice, or a test that you didn't give.
-- The search ends. Each of the five calls comes to an end without a panic, unless memory runs out, and after any opening orders, no order is proposed once it has been run `repeats` times. The limit that this puts on the runs is huge, so what a search really costs is only tested.
+- The search ends, and each of the five calls returns without a panic, unless memory runs out. Apart from the opening orders, no order is proposed once it has been run `repeats` times. That still allows a huge number of runs, so nothing is proved about a search being quick or small.
 - No failure is dropped. Each test that failed in any run has a dependency, or is listed as flaky, never passed or not looked into. `not_looked_into` has exactly the tests that you didn't ask about which passed and failed, aren't flaky and have no dependency, in your order. A full search asks about every test.
 - Each dependency has two runs that you recorded, and each of their orders was run at least `repeats` times. The affected test passed in one and failed in the other, and the orders differ only by the culprits, in the way that the role says.
 - What a cleaner or a setup spoiler `cancels` is in the report too, for the same test. For a cleaner, it's a polluter, or a setup along with its spoiler, and for a setup spoiler, it's a setup.
 - No single culprit of a dependency can be left out: for each one, you recorded a run without it in which the effect was gone. That doesn't make the group the smallest, since leaving out several at once might keep the effect.
-- A test is reported as flaky exactly when two recorded runs gave it different results after the same tests, and then it has no dependencies.
+- A test is reported as flaky exactly when two recorded runs gave it different results after the same tests, in the same order. It then has no dependencies.
 - `never_passed` has exactly the tests that passed in no recorded run, in your order. You recorded each of them failing after each other test, in an order of just those two, unless it's in `not_tried`.
 - At most `try_limit` tests get those tries, and only ones that you asked about. `not_tried` has just the never-passed tests that you didn't ask about, or that come after the last one that got tries. It has none that you asked about unless the limit was reached.
 - An order that's called safe has each test once, and you recorded a run of it in which only flaky tests, and those that never passed, failed. If any recorded run of the whole suite was like that, you get `:safe`, and if one in your usual order was, you get that order. Only an empty suite is called safe without a run.
@@ -190,14 +192,21 @@ These hold for any suite, and whatever results you record. For both kinds of sea
 
 For a full search:
 - Before anything but an opening order is proposed, each pair of tests has been recorded in both orders. Back to back, each has run directly after each other one.
-- No affected test is dropped. Each test that both passed and failed is flaky or has a dependency. Wherever a test that isn't flaky didn't do as it does alone, a test that's named as its polluter or setup had run before it. Wherever it did as it does alone although all the culprits of one of those had run, in their order, a test that's named as its cleaner (for a polluter) or setup spoiler (for a setup) had run before it too. Wherever it passed although a setup and its spoiler had all run, in their order, so had another test that's named as its setup or cleaner. In each case, that needn't be the test that made the difference in that run.
-- Tests that only provide setup and need it all pass in one recorded run of the whole suite, so none is listed as never passed. If the suite's other tests, if any, never passed, you get a safe order in which they all do. This takes for granted that they have a working order, and that your results fit it: none was flaky, and none failed if it passes alone, or once those ahead of it in that order had passed.
+- Each test that both passed and failed is flaky or has a dependency.
+- For a test that isn't flaky, the report names a possible reason for each result below. That's a test which ran before it in that run, though it needn't be the one that made the difference there.
+  - If its result wasn't the one that it has alone, one of the earlier tests is named as its polluter or setup.
+  - If it passed after a named polluter, one is named as its cleaner. If it failed after a named setup, one is named as its setup spoiler. A group only counts as having run if all its tests did, in their order.
+  - If it passed after a named setup and its spoiler, in their order, one of the other earlier tests is named as its setup or cleaner.
+- Tests that only provide setup and need it, and that have an order which works, all pass together in one recorded run of the whole suite. If they're your whole suite, or the rest never passed, you get a safe order in which they all pass. This assumes that your results fit that working order: none of these tests is flaky, none that passes alone ever fails, and none fails once those ahead of it in that order have passed.
 
 For explaining a red run:
 - It's refused exactly when it has one of the faults in the table of calls. Otherwise it's run 1, and your usual order is run 2 unless the red run was that.
 - No dependency is a cleaner. A test that you didn't ask about only has one if `name_other_victims` is on. Then it's a polluter that the report also names for a test that you did ask about, and the test failed after it in the red run (a group, in its order).
-- With that option, each test that you didn't ask about, and that failed after such a polluter, gets it, unless the test is flaky, or you recorded it passing after just that polluter, or failing without all of it having run.
-- Each test that you asked about, and that isn't flaky, has a polluter if it passes alone. If it doesn't, but passed in some run, it has a setup, and no second one that differs. If that setup had run before it in the red run, in its order, it has a spoiler too. If it passed in no run, it was run alone, in your usual order and after all the other tests.
+- With that option, a test that you didn't ask about does get such a polluter if it failed after it in the red run. The proof leaves out a test that's flaky, that passed after just that polluter, or that failed in any run where the polluter, or one of its group, hadn't run before it. So if two separate polluters each make a test fail, and both ran before it in the red run, that it gets either one is only tested.
+- Each test that you asked about is flaky, or else:
+  - If it passes alone, it has a polluter.
+  - If it fails alone but passed in some run, it has just one setup. If that had run before it in the red run (a group, in its order), it has a spoiler too.
+  - If it passed in no run, it was run alone, in your usual order, and after all the other tests.
 - Where a test has polluters or spoilers named, they all ran before it in the red run, and you recorded it passing after the same tests as there, in the same order, less those.
 
 The proofs are about the runs that you recorded. They don't say that those runs show every problem that your suite has, and nothing checks that your runner followed the order from a clean start.
@@ -209,7 +218,7 @@ The rest is only tested, on pretend suites of up to 50 tests that are drawn at r
 - In a full search, a chain of setup gets a safe order beside unrelated polluters and their victims.
 - A full search finds a safe order where the rules of a plan have no circle, and in a few cases where they do.
 - For a red run, which reason a refusal gives, that an order is planned and tried if the usual one fails, and that the pairing changes nothing.
-- With `name_other_victims`, exactly which polluters a test gets if it failed after several, or failed in some run without them. That's compared with a plain model.
+- With `name_other_victims`, a test gets the same polluters as in a plain model, even in the cases that the proof leaves out.
 - That the option only adds runs at the end of a search, and adds none to a full search or if you ask about every failure. Where each test always gives the same result after the same tests, it takes no dependency away.
 - The number of runs, the same proposals from the same results, the order of `dependencies` and `flaky`, and the printed text.
 - In a project that imports this package, both examples above print what's shown. They also pass `stet prove` there, which `sh slow/readme.sh` checks when you run it by hand.
