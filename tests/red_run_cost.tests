@@ -2,10 +2,7 @@
 import random
 import spoilers { Options, Outcome }
 import ./explaining { Explained, checked_explanation }
-
-fn numbered(prefix: Str, count: Size) -> List<Text> {
-  List.filled_by(count, number => "{prefix}_{number}")
-}
+import ./suites { numbered }
 
 // It's quicker than a pretend suite, which looks up each test's steps.
 fn run_shop(order: [Text]) -> List<Outcome> {

@@ -22,6 +22,10 @@ pub fn bystanders(prefix: Str, count: Size) -> List<Test> {
   List.filled_by(count, number => named("{prefix}{number}"))
 }
 
+pub fn numbered(prefix: Str, count: Size) -> List<Text> {
+  List.filled_by(count, number => "{prefix}_{number}")
+}
+
 pub fn run_suite(suite: [Test], order: [Text], edit rng: random.Rng) -> List<Outcome> {
   var flags = Set<Int>(), outcomes = List<Outcome>()
   for name in order {
@@ -94,6 +98,12 @@ pub fn finish(
   check_groups(report, runs)
   check_suggestion(report, runs, names)
   report
+}
+
+// Does the same with no checks, which would be too slow for many large searches.
+pub fn finish_unchecked(take search: Search, run: fn([Text]) -> List<Outcome>) -> Report {
+  while search.next_order() is some(order) { search.record(order, run(order)) }
+  search.report() else panic("a finished search has a report")
 }
 
 // The groups of tests that the report names for a test in one role, sorted, as in ["a", "b+c"].
