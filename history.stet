@@ -66,6 +66,19 @@ pub type History {
 
 pub spec fn times_in(runs: [Run], order: [Int]) -> Int { runs.count(run => run.order == order) }
 
+// Whether `order` was run both before and after a run of `other`.
+pub spec fn ran_around(runs: [Run], order: [Int], other: [Int]) -> Bool {
+  any middle, run in runs {
+    run.order == other
+      and (any before in 0..middle { runs[before].order == order })
+      and any after in middle + 1..runs.size { runs[after].order == order }
+  }
+}
+
+pub spec fn took_turns(runs: [Run], a: [Int], b: [Int]) -> Bool {
+  ran_around(runs, a, b) and ran_around(runs, b, a)
+}
+
 pub spec fn has_led(runs: [Run], test: Int) -> Bool {
   any run in runs { not run.order.is_empty() and run.order[0] == test }
 }

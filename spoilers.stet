@@ -11,7 +11,7 @@ import ./explanation {
   Explanation, failed_in_red_run, had_first_tries, is_blamed, red_run_before, setup_in,
 }
 import ./history {
-  History, did_after, did_alone, has_led, is_order, times_in, usual_order, was_seen,
+  History, did_after, did_alone, has_led, is_order, times_in, took_turns, usual_order, was_seen,
 }
 import ./investigation { Investigation }
 import ./narrowing {
@@ -821,7 +821,15 @@ spec fn Search.are_borne_out(self, dependencies: [Dependency]) -> Bool {
       and @needs_each_culprit(dependency)
       and @was_repeated(dependency.passing)
       and @was_repeated(dependency.failing)
+      and @were_run_in_turn(dependency.passing, dependency.failing)
   }
+}
+
+// Whether each of their orders was run both before and after a run of the other.
+spec fn Search.were_run_in_turn(self, a: Run, b: Run) -> Bool {
+  first = @history.runs.get(a.number - 1) else return false
+  second = @history.runs.get(b.number - 1) else return false
+  took_turns(@history.runs, first.order, second.order)
 }
 
 spec fn Search.was_repeated(self, run: Run) -> Bool {

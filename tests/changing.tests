@@ -1,7 +1,13 @@
 // A test whose behavior changes partway through a search, as when a service that it uses goes down.
-import spoilers { Options, Outcome, Report, Search }
+import random
+import spoilers { Options, Outcome, Pairing, Report, Search }
 import ./explaining { checked_explanation }
-import ./suites { checked_search, finish_unchecked, numbered }
+import ./other_victims_generated { steady_step }
+import ./red_run_generated { RedRun, draw_red_run }
+import ./suites { Test, checked_search, finish_unchecked, named, numbered, run_suite }
+
+type TestCount = Int where 2 <= it <= 10
+type Repeats = Int where 2 <= it <= 5
 
 // In the runs from `start` up to `end`, `total` has this outcome whatever ran before it.
 data Change { outcome: Outcome, start: Int, end: Int = Int.max_value() }
@@ -88,5 +94,67 @@ test "nor is one named after a short outage in a full search" {
     expect names_only_sales(
       finish_unchecked(opened, order => run_shop(order, change, edit run_count))
     )
+  }
+}
+
+// The tests in `changed` behave as `total` does above.
+fn run_changed(
+  suite: [Test],
+  order: [Text],
+  changed: [Text],
+  change: Change,
+  edit run_count: Int,
+) -> List<Outcome> {
+  run_count += 1
+  var outcomes = run_steadily(suite, order)
+  for at, name in order {
+    if changed.has(name) and change.start <= run_count < change.end {
+      outcomes[at] = change.outcome
+    }
+  }
+
+  outcomes
+}
+
+fn run_steadily(suite: [Test], order: [Text]) -> List<Outcome> {
+  var rng = random.new(1)
+  run_suite(suite, order, edit rng)
+}
+
+test "whenever an outage or a fix comes, each dependency's two runs show what the suite really does" (
+  seed: u64,
+  size: TestCount,
+  outcome: Outcome,
+  pairing: Pairing,
+  repeats: Repeats,
+) {
+  set_time_limit(120s)
+  var rng = random.new(seed), run_count = 0
+  suite = List.filled_by(size, number => {
+    named("t{number}", List.filled_by(rng.below(4), _ => steady_step(edit rng, 3)))
+  })
+
+  names = suite.map(pretend => pretend.name)
+  changed = names.filter(_ => rng.below(2) == 0)
+  start = 1 + rng.below(60)
+  change = Change { outcome, start, end: start + 1 + rng.below(each(20, 1000)) }
+  options = Options { pairing, repeats, name_other_victims: true }
+  report = if each(true, false) {
+    checked_search(
+      names,
+      options,
+      order => run_changed(suite, order, changed, change, edit run_count),
+    )
+  } else {
+    RedRun { order: red, outcomes, asked } =
+      draw_red_run(names, seed, order => run_steadily(suite, order)) else return
+    checked_explanation(names, red, outcomes, asked, options, order => {
+      run_changed(suite, order, changed, change, edit run_count)
+    }).report
+  }
+
+  for found in report.dependencies {
+    expect run_steadily(suite, found.passing.order).last() == :passed
+    expect run_steadily(suite, found.failing.order).last() == :failed
   }
 }

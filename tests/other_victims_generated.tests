@@ -58,7 +58,7 @@ fn compare(names: [Text], seed: u64, try_limit: SmallLimit, run: fn([Text]) -> L
   }
 }
 
-fn steady_step(edit rng: random.Rng, flag_count: Size) -> Step {
+pub fn steady_step(edit rng: random.Rng, flag_count: Size) -> Step {
   step = random_step(edit rng, flag_count)
   if step is not :fails_one_time_in(_) { return step }
   :needs_either_clear(rng.below(flag_count), rng.below(flag_count))

@@ -176,6 +176,11 @@ fn check_dependencies(report: Report, runs: [Run], options: Options) {
     expect found.cancels.is_empty() == (found.role is :polluter | :setup)
     expect runs.count(run => run.order == present) >= options.repeats
     expect runs.count(run => run.order == absent) >= options.repeats
+
+    // It takes four turns for each to be run both before and after a run of the other.
+    var turns = runs.map(run => run.order).filter(order => order == present or order == absent)
+    turns.dedup()
+    expect turns.size >= 4
   }
 }
 
