@@ -9,7 +9,7 @@ Both are about `name_other_victims`. Its ticket gives a polluter to each test th
 ## Rules that must always hold
 These are for both the full search and the search that explains a red run, unless they name one.
 
-1. Nobody is blamed without evidence. Each dependency comes with two runs that I really reported, in which the affected test had different results, and which differ only by the tests that are blamed. No one of those can be left out.
+1. Nobody is blamed without evidence. Each dependency comes with two runs that I really reported, in which the affected test had different results, and which differ only by the tests that are blamed. No one of those can be left out. Each of the two orders has been run both before and after a run of the other.
 2. A test that I saw pass and fail in an identical order is called flaky, and blames nobody. No other test is called flaky.
 3. I'm never asked to run a test twice in one order, or to run a test that isn't mine.
 4. In a full search, each pair of my tests runs in both orders before anything is narrowed.
@@ -22,11 +22,13 @@ These are for both the full search and the search that explains a red run, unles
 11. Each test of a red run that I ask about is flaky, never passed, or has its polluters or one setup named. If that setup had run before it in the red run, it has spoilers named too. No other test gets a dependency, except by rule 12, and no cleaner is named.
 12. With `name_other_victims`, a test that I didn't ask about gets each polluter that's named for one that I did, if it failed after that in the red run (a group, in its order), as far as rules 1, 2 and 10 allow. It gets nothing else, and uses none of `try_limit`.
 13. That option is off by default, and then changes nothing that's proposed or printed. Nor does it in a full search, or if I ask about every test that failed. Where each test always gives the same result after the same tests, turning it on takes no dependency away from a test that I asked about.
+14. A run that only checks whether a test has changed can show that it's flaky, and steers the search in no other way. So where each test always gives the same result after the same tests, such runs don't change the dependencies.
 
 ## Other rules that a user would notice
 - A test's result when it's first in a run counts as its result alone.
 - An order is identical to another, for a test, if the same tests ran before it in the same order, whatever came later. So a test that's changed by one which is merely loaded, and runs later, is called flaky.
 - A flaky test is still named if it reliably changes another test's result.
+- "Both before and after a run of the other" means on both sides of one and the same run, for each of the two orders. So they take at least four turns, as in A, B, A, B. Three would let one outage cover every run of B.
 - No order is repeated for a test that has shown only one result, so a flaky test that never happened to vary isn't reported.
 - A cleaner or a setup spoiler is named once for each affected test, with the first cause, or spoiled setup, that it was seen to cancel.
 - Where tests only have an effect together, the groups that are named for one test in one role don't overlap. So a leak that any ten tests can cause is reported as a few groups of ten. The exception is a test that I didn't ask about, which can get overlapping groups from two that I did. A test can be named in two roles, though, as a cleaner and as a polluter of the same test.

@@ -91,9 +91,9 @@ The same results always lead to the same proposals. To resume a long search, sav
 | Option | Default | Meaning |
 |-|-|-|
 | `pairing` | `:back_to_back` | Each test runs directly after each other one, which takes about one run of the suite for each test. `:any_distance` only runs the suite forward and backward, and each test alone. That's far cheaper, but misses a problem that neither direction shows. It makes no difference to explaining a red run. |
-| `repeats` | 5 | How many times each of a dependency's two orders has to give the same result. It's at least 2. |
+| `repeats` | 5 | How many times each of a dependency's two orders has to give the same result. It's at least 2. An order can be run more often, to [see whether a test has changed](#if-a-test-changes-during-a-search). |
 | `try_limit` | 10 | Before a test is listed as never passed, it's tried after each other test, in an order of just those two, until it passes. This is how many tests get those tries, earliest in your order first. For a red run, it only counts those that you ask about. It's 0 for none, and can't be negative. |
-| `name_other_victims` | `false` | For a red run, a polluter of a test that you ask about is also named for [its other victims](#naming-a-polluters-other-victims). That takes about ten short runs for each, and one long run that they share. It makes no difference to a full search, or if you ask about every test that failed. |
+| `name_other_victims` | `false` | For a red run, a polluter of a test that you ask about is also named for [its other victims](#naming-a-polluters-other-victims). That takes about a dozen short runs for each, and one long run that they share. It makes no difference to a full search, or if you ask about every test that failed. |
 
 ## The report
 It prints as text, and has these fields:
@@ -114,17 +114,25 @@ It prints as text, and has these fields:
 
 Where your tests only provide setup and need it, and some order passes them all, a full search gets you such an order. A test only needs setup if it fails without it. That holds with either pairing, for a chain of any length, and whether or not a failing test still provides its setup. An unrelated polluter and its victim don't get in the way, and nor does a broken test that touches nothing.
 
+## If a test changes during a search
+A service that a test uses can go down, or you can fix the test before you resume a saved search. So nobody is blamed until each of a dependency's two orders has been run both before and after a run of the other. That's for every role, and for other victims too. A lasting change, or one outage of any length, then can't pass for a dependency. If it comes between those runs, the test is called flaky.
+
+No search can see every such change. These can still mislead it:
+- **A test that changes back and forth in step with those runs,** as with outages that cover every run of one order and none of the other, can blame an innocent test.
+- **A group can include an innocent test.** The run that shows that a culprit is needed is made just once, and a short change can cover it.
+- **A change that no repeated order shows isn't noticed.** What was found before it is still reported, though it may no longer hold, and a culprit that it hid is missed. A safe order may only have been run before it.
+
 ## What a full search costs, and what it can miss
 bench/main.stet searches a pretend suite. These are for 1,000 tests, of which 20 are affected, each by two others:
 
 | Pairing | Runs | As long as running the suite | Dependencies found |
 |-|-|-|-|
-| `:back_to_back` | 2,028 | 1,268 times | 40 of 40 |
-| `:any_distance` | 2,000 | 233 times | 32 of 40 |
+| `:back_to_back` | 2,068 | 1,268 times | 40 of 40 |
+| `:any_distance` | 2,032 | 233 times | 32 of 40 |
 
 The search keeps every run, at about 12 bytes for each result. For 5,000 tests back to back, it took under 4 seconds of its own and about 310 MB.
 
-In a large suite, each dependency takes about 15 to 35 runs, and each affected test has its own. So a suite of 251 tests in which one pollutes 50, and the other 200 all clean up, has 10,050 dependencies and takes 146,875 runs (bench/crowded.stet). A group takes about three more runs for each of its tests, so a chain of 200, in which each test needs all the ones before it, takes 57,000 to 84,000 (bench/chain.stet).
+In a large suite, each dependency takes about 15 to 35 runs, and each affected test has its own. So a suite of 251 tests in which one pollutes 50, and the other 200 all clean up, has 10,050 dependencies and takes 156,924 runs (bench/crowded.stet). A group takes about three more runs for each of its tests, so a chain of 200, in which each test needs all the ones before it, takes 57,000 to 84,000 (bench/chain.stet).
 
 A broken test costs a run of two tests for each other test, until `try_limit` is reached. So 10,000 tests that all fail take about 100,000 such runs (bench/broken.stet). The search's own time for those grows with the square of the suite, from 2 seconds there to about a minute for 50,000 tests.
 
@@ -140,10 +148,10 @@ bench/red_run.stet explains a shuffled run of a pretend suite, whose victims ran
 
 | Tests | What's wrong | Runs | As long as running the suite |
 |-|-|-|-|
-| 2,000 | 1 polluter, 1 victim | 30 | 6 times |
-| 1,000,000 | 1 polluter, 1 victim | 43 | 6 times |
-| 200 | 1 polluter, 20 victims | 487 | 95 times |
-| 2,000 | 20 polluters, 1 victim | 449 | 70 times |
+| 2,000 | 1 polluter, 1 victim | 31 | 6 times |
+| 1,000,000 | 1 polluter, 1 victim | 44 | 6 times |
+| 200 | 1 polluter, 20 victims | 507 | 95 times |
+| 2,000 | 20 polluters, 1 victim | 469 | 70 times |
 | 2,000 | 1 broken test | 2,003 | 5 times |
 
 Each test that you ask about has its own runs, so if hundreds failed, ask about one first, with `name_other_victims`. One that never passes costs a run of the whole suite, which `try_limit` doesn't cover, and then its tries. A `try_limit` of 0 saves those tries, which are nearly all the runs in the last row. Planning an order takes the search's own time, which grows with the square of the suite, to about 12 seconds for 100,000 tests.
@@ -159,12 +167,12 @@ Here every polluter makes every victim fail. The counts are for the whole search
 
 | Tests | What's wrong | Asking about all | Asking about one, with `name_other_victims` |
 |-|-|-|-|
-| 200 | 1 polluter, 20 victims | 487 runs, 18,909 results | 217 runs, 1,772 results |
-| 2,000 | 20 polluters, 20 victims | 9,018 runs, 2,753,506 results | 2,444 runs, 147,678 results |
-| 2,001 | 1 polluter, 2,000 victims | 63,904 runs, 10,081,991 results | 20,002 runs, 34,002 results |
+| 200 | 1 polluter, 20 victims | 507 runs, 18,949 results | 237 runs, 1,812 results |
+| 2,000 | 20 polluters, 20 victims | 9,418 runs, 2,753,926 results | 2,844 runs, 148,098 results |
+| 2,001 | 1 polluter, 2,000 victims | 65,904 runs, 10,085,991 results | 22,002 runs, 38,002 results |
 
 The search first makes the same runs as it does without the option, and then adds these:
-- A victim is run `repeats` times alone, and `repeats` times after each of its polluters. A group takes one more run for each of its tests.
+- A victim is run `repeats` times alone, and `repeats` times after each of its polluters, with one more run for each so that the two take turns. A group takes one more run for each of its tests.
 - A test that fails alone takes one run. Any other takes one for each named polluter that it failed after, even if that turns out not to be its own.
 - The red run is run again without the polluters, as far as their last victim. Victims of the same polluters share that run, and each different set of polluters can take another.
 - If your usual order doesn't work, a second plan is tried.
@@ -178,9 +186,9 @@ These hold for any suite, and whatever results you record. A test counts as runn
 
 For both kinds of search:
 - No proposed order has a test twice, or a test that you didn't give.
-- The search ends, and each of the five calls returns without a panic, unless memory runs out. Apart from the opening orders, no order is proposed once it has been run `repeats` times. That still allows a huge number of runs, so nothing is proved about a search being quick or small.
+- The search ends, and each of the five calls returns without a panic, unless memory runs out. That allows a huge number of runs, so nothing is proved about a search being quick or small.
 - No failure is dropped. Each test that failed in any run has a dependency, or is listed as flaky, never passed or not looked into. `not_looked_into` has exactly the tests that you didn't ask about which passed and failed, aren't flaky and have no dependency, in your order. A full search asks about every test.
-- Each dependency has two runs that you recorded, and each of their orders was run at least `repeats` times. The affected test passed in one and failed in the other, and the orders differ only by the culprits, in the way that the role says.
+- Each dependency has two runs that you recorded, and each of their orders was run at least `repeats` times, and both before and after a run of the other. The affected test passed in one and failed in the other, and the orders differ only by the culprits, in the way that the role says.
 - What a cleaner or a setup spoiler `cancels` is in the report too, for the same test. For a cleaner, it's a polluter, or a setup along with its spoiler, and for a setup spoiler, it's a setup.
 - No single culprit of a dependency can be left out: for each one, you recorded a run without it in which the effect was gone. That doesn't make the group the smallest, since leaving out several at once might keep the effect.
 - A test is reported as flaky exactly when two recorded runs gave it different results after the same tests, in the same order. It then has no dependencies.
@@ -213,6 +221,7 @@ The proofs are about the runs that you recorded. They don't say that those runs 
 
 The rest is only tested, on pretend suites of up to 50 tests that are drawn at random, on arbitrary results for up to 7, and on examples of up to 5,000:
 - In a full search with back-to-back pairing, if each affected test reads one piece of shared state, each test that sets or clears it is named, and no other. That includes the cleaners and setup spoilers, even those that no opening order shows.
+- After one outage or fix, at any point, each dependency's two runs still show what the suite does without it.
 - Nobody is named twice in one role for the same test, except in two different groups that are passed on to it.
 - In a full search, a repair of spoiled setup is found even if no opening order shows it, and a test that's a setup by itself isn't named as one.
 - In a full search, a chain of setup gets a safe order beside unrelated polluters and their victims.
@@ -222,5 +231,5 @@ The rest is only tested, on pretend suites of up to 50 tests that are drawn at r
 - That the option only adds runs at the end of a search, and adds none to a full search or if you ask about every failure. Where each test always gives the same result after the same tests, it takes no dependency away.
 - The number of runs, the same proposals from the same results, the order of `dependencies` and `flaky`, and the printed text.
 - In a project that imports this package, both examples above print what's shown. They also pass `stet prove` there, which `sh slow/readme.sh` checks when you run it by hand.
-- Examples of the misses that are described above, in tests/limits.tests, tests/red_run_limits.tests and tests/other_victims_odd.tests.
+- Examples of the misses that are described above, in tests/limits.tests, tests/changing.tests, tests/red_run_limits.tests and tests/other_victims_odd.tests.
 - Twenty searches, of up to a million runs or tests, each take less than a minute of their own, in test/scale.sh.

@@ -2,7 +2,8 @@
 // hundreds of thousands of runs, so it can't look through them all for each one.
 import ./history { Run, same_up_to, times_in }
 
-// An order, by the place in the history of its first run, and how many times it has been run.
+// An order, by the place in the history of its first run, and how many times it has been run, apart
+// from checks.
 pub data Entry { first_run: Size, count: Int }
 
 // Returns where this order's entry is, or else where it would go.
@@ -55,13 +56,14 @@ pub fn find_beginning(entries: [Entry], runs: [Run], tests: [Int]) -> Entry? {
 // Counts a run that's about to be added to `runs`.
 pub fn add(edit entries: List<Entry>, runs: [Run], run: Run) {
   proved require is_catalog(entries, runs)
+  proved require not run.is_check or times_in(runs, run.order) > 0
   claim never panics
   claim is_catalog(entries, runs + [run])
 
   at = rank(entries, runs, run.order)
   proof is_only_at_rank(entries, runs, run.order, at)
   if at < entries.size and runs[entries[at].first_run].order == run.order {
-    entries[at].count += 1
+    if not run.is_check { entries[at].count += 1 }
   } else {
     prove every entry in entries[at..] { precedes(run.order, order_of(entry, runs)) } by {
       precedes_is_total(run.order, order_of(entry, runs))
@@ -110,7 +112,10 @@ fn is_before(a: [Int], b: [Int]) -> Bool {
 
 pub spec fn is_catalog(entries: [Entry], runs: [Run]) -> Bool {
   (every entry in entries {
-    entry.first_run < runs.size and entry.count == times_in(runs, order_of(entry, runs))
+    entry.first_run < runs.size
+      and not runs[entry.first_run].is_check
+      and entry.count == times_in(runs, order_of(entry, runs))
+      and every place in 0..entry.first_run { runs[place].order != order_of(entry, runs) }
   })
     and (every run in runs {
       any entry in entries { order_of(entry, runs) == run.order }

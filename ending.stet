@@ -1,27 +1,32 @@
 // Proves that a search can't go on for ever: there are only so many orders, and it asks for each
 // only so many times.
-import ./history { Run, is_order, times_in }
+import ./history { Run, is_order, lacks_turn, may_check, ran_around, times_in }
 
-// Whether each run from `start` on was of an order that had been run fewer than `repeats` times.
+// Whether each run from `start` on was called for by those before it.
 pub spec fn repeat_little(runs: [Run], start: Int, repeats: Int) -> Bool {
-  every place, run in runs {
-    place < start or times_in(runs[..place], run.order) < repeats
-  }
+  every place, run in runs { place < start or is_called_for(runs[..place], run, repeats) }
 }
 
-// Each run after the first few gets a number of its own, from its order and how often that had been
-// run.
+spec fn is_called_for(runs: [Run], run: Run, repeats: Int) -> Bool {
+  if run.is_check { may_check(runs, run.order) } else { times_in(runs, run.order) < repeats }
+}
+
+// Each run after the first few gets a number of its own, from its order and the reason for it.
 pub proof fn runs_are_limited(runs: [Run], test_count: Int, start: Int, repeats: Int) {
   require test_count >= 0, start >= 0, repeats >= 1
   require repeat_little(runs, start, repeats), every run in runs { is_order(run.order, test_count) }
-  claim runs.size <= start + repeats * (test_count + 1).power(test_count)
 
-  limit = repeats * (test_count + 1).power(test_count)
+  spec order_count = (test_count + 1).power(test_count)
+  spec limit = (repeats + order_count) * order_count
+
+  claim runs.size <= start + limit
+
   if runs.size <= start { return }
   prove every place in start..runs.size {
     0 <= run_number(runs, place, test_count, repeats) < limit
   } by {
     order_number_is_limited(runs[place].order, test_count)
+    reason_is_limited(runs[..place], runs[place], test_count, repeats)
   }
 
   prove every later in start..runs.size {
@@ -42,7 +47,56 @@ pub proof fn runs_are_limited(runs: [Run], test_count: Int, start: Int, repeats:
 
 spec fn run_number(runs: [Run], place: Int, test_count: Int, repeats: Int) -> Int {
   run = runs.get(place) else return 0
-  order_number(run.order, test_count) * repeats + times_in(runs[..place], run.order)
+  reason_count = repeats + (test_count + 1).power(test_count)
+  order_number(run.order, test_count) * reason_count
+    + reason_number(runs[..place], run, test_count, repeats)
+}
+
+// Stands for how often the order had been run, or for the other order that a check takes a turn
+// with.
+spec fn reason_number(runs: [Run], run: Run, test_count: Int, repeats: Int) -> Int {
+  if not run.is_check { return times_in(runs, run.order) }
+  place = runs.find_where(other => lacks_turn(runs, run.order, other.order)) else return 0
+  repeats + order_number(runs[place].order, test_count)
+}
+
+proof fn reason_is_limited(runs: [Run], run: Run, test_count: Int, repeats: Int) {
+  require test_count >= 0, repeats >= 1, is_called_for(runs, run, repeats)
+  require every other in runs { is_order(other.order, test_count) }
+
+  spec reason = reason_number(runs, run, test_count, repeats)
+
+  claim 0 <= reason < repeats + (test_count + 1).power(test_count)
+  claim run.is_check == (reason >= repeats)
+
+  if runs.find_where(other => lacks_turn(runs, run.order, other.order)) is some(place) {
+    order_number_is_limited(runs[place].order, test_count)
+  }
+}
+
+// An order is never run twice for the same reason.
+proof fn reasons_differ(
+  earlier: [Run],
+  a: Run,
+  later: [Run],
+  b: Run,
+  test_count: Int,
+  repeats: Int,
+) {
+  require test_count >= 0, repeats >= 1, every run in later { is_order(run.order, test_count) }
+  require (earlier + [a]).is_prefix_of(later), a.order == b.order
+  require is_called_for(earlier, a, repeats), is_called_for(later, b, repeats)
+  claim reason_number(earlier, a, test_count, repeats)
+    != reason_number(later, b, test_count, repeats)
+
+  reason_is_limited(earlier, a, test_count, repeats)
+  reason_is_limited(later, b, test_count, repeats)
+  prove later == earlier + [a] + later[earlier.size + 1..]
+  if earlier.find_where(other => lacks_turn(earlier, a.order, other.order)) is some(first)
+      and later.find_where(other => lacks_turn(later, b.order, other.order)) is some(second) {
+    prove ran_around(later, a.order, earlier[first].order)
+    order_numbers_differ(earlier[first].order, later[second].order, test_count)
+  }
 }
 
 // Reads an order as the digits of a number, none of which is 0.
@@ -52,19 +106,23 @@ spec fn order_number(order: [Int], test_count: Int) -> Int {
 }
 
 proof fn run_numbers_differ(runs: [Run], earlier: Int, later: Int, test_count: Int, repeats: Int) {
-  require 0 <= earlier < later < runs.size, test_count >= 0
+  require 0 <= earlier < later < runs.size, test_count >= 0, repeats >= 1
 
-  spec a = runs[earlier].order
-  spec b = runs[later].order
+  spec a = runs[earlier]
+  spec b = runs[later]
 
-  require is_order(a, test_count), is_order(b, test_count)
-  require times_in(runs[..earlier], a) < repeats, times_in(runs[..later], b) < repeats
+  require every run in runs { is_order(run.order, test_count) }
+  require is_called_for(runs[..earlier], a, repeats), is_called_for(runs[..later], b, repeats)
 
   claim run_number(runs, earlier, test_count, repeats)
     != run_number(runs, later, test_count, repeats)
 
-  order_numbers_differ(a, b, test_count)
-  prove runs[..later] == runs[..earlier] + [runs[earlier]] + runs[earlier + 1..later]
+  order_numbers_differ(a.order, b.order, test_count)
+  reason_is_limited(runs[..earlier], a, test_count, repeats)
+  reason_is_limited(runs[..later], b, test_count, repeats)
+  if a.order == b.order {
+    reasons_differ(runs[..earlier], a, runs[..later], b, test_count, repeats)
+  }
 }
 
 proof fn order_numbers_differ(a: [Int], b: [Int], test_count: Int) {

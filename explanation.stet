@@ -1,7 +1,7 @@
 // Explains why some tests failed in a red run, which is the first run of the history. Unlike an
 // investigation, it leaves every other result unexplained.
 import ./history {
-  History, Run, did_after, did_alone, has_led, is_order, times_in, usual_order, was_seen,
+  History, Run, did_after, did_alone, has_led, is_order, may_run, times_in, usual_order, was_seen,
 }
 import ./narrowing {
   Finding, Narrowing, Trial, all_but, builds_on, cause_fits, has_in_order, has_suspects, leave_out,
@@ -56,7 +56,7 @@ pub fn Explanation.advance(edit self, history: History, repeats: Int) -> List<In
   claim identical(@victims, old @victims)
   claim if (old self).has_kept_up(history) { @has_kept_up(history) }
   claim if result is some(order) {
-    is_order(order, @findings.size) and times_in(history.runs, order) < max(repeats, 2)
+    is_order(order, @findings.size) and may_run(history.runs, order, max(repeats, 2))
   }
 
   claim result is not none or @is_done(history)
@@ -88,7 +88,7 @@ fn explain(
   claim never panics
   claim is_on_track(test, stage, found, history.runs, test_count, repeats)
   claim if result is some(order) {
-    is_order(order, test_count) and times_in(history.runs, order) < max(repeats, 2)
+    is_order(order, test_count) and may_run(history.runs, order, max(repeats, 2))
   }
 
   claim result is not none or has_ended(test, stage, history)
@@ -325,7 +325,7 @@ pub fn Explanation.check_victims(edit self, history: History, repeats: Int) -> L
   claim if (old self).has_kept_up(history) { @has_kept_up(history) }
   claim result is not none or @has_checked_victims()
   claim if result is some(order) {
-    is_order(order, @findings.size) and times_in(history.runs, order) < max(repeats, 1)
+    is_order(order, @findings.size) and may_run(history.runs, order, max(repeats, 1))
   }
 
   @victims.advance(edit @findings, history, repeats)

@@ -15,8 +15,11 @@ pub fn usual_order(test_count: Size) -> List<Int> {
   List.filled_by(test_count, test => test)
 }
 
-// The tests that ran, by number, and how each one did.
-pub data Run { order: List<Int>, outcomes: List<Outcome> } where outcomes.size == order.size
+// The tests that ran, by number, and how each one did. A *check* runs an order again only to see
+// whether a test has changed. It can show that one is flaky, and steers the search in no other way:
+// it doesn't count toward the times that its order has been run, and isn't investigated.
+pub data Run { order: List<Int>, outcomes: List<Outcome>, is_check: Bool = false }
+  where outcomes.size == order.size
 
 pub fn Run.tests_before(self, test: Int) -> [Int] {
   proved require @order.has(test)
@@ -64,7 +67,9 @@ pub type History {
   claim every test, outcome in @alone { did_alone(@runs, test, outcome) }
   claim every run in @runs { run.order.is_empty() or @alone.has(run.order[0]) }
 
-pub spec fn times_in(runs: [Run], order: [Int]) -> Int { runs.count(run => run.order == order) }
+pub spec fn times_in(runs: [Run], order: [Int]) -> Int {
+  runs.count(run => run.order == order and not run.is_check)
+}
 
 // Whether `order` was run both before and after a run of `other`.
 pub spec fn ran_around(runs: [Run], order: [Int], other: [Int]) -> Bool {
@@ -77,6 +82,22 @@ pub spec fn ran_around(runs: [Run], order: [Int], other: [Int]) -> Bool {
 
 pub spec fn took_turns(runs: [Run], a: [Int], b: [Int]) -> Bool {
   ran_around(runs, a, b) and ran_around(runs, b, a)
+}
+
+// Whether `order` was run before a run of `other`, but not on both sides of one.
+pub spec fn lacks_turn(runs: [Run], order: [Int], other: [Int]) -> Bool {
+  not ran_around(runs, order, other) and any later, run in runs {
+    run.order == other and any before in 0..later { runs[before].order == order }
+  }
+}
+
+// Whether a search may ask for an order. Past `repeats` runs, that's only to give it a turn.
+pub spec fn may_run(runs: [Run], order: [Int], repeats: Int) -> Bool {
+  times_in(runs, order) < repeats or may_check(runs, order)
+}
+
+pub spec fn may_check(runs: [Run], order: [Int]) -> Bool {
+  any run in runs { lacks_turn(runs, order, run.order) }
 }
 
 pub spec fn has_led(runs: [Run], test: Int) -> Bool {
@@ -138,6 +159,7 @@ pub fn History.new() -> History {
 }
 
 pub fn History.add(edit self, take run: Run) {
+  proved require not run.is_check or times_in(@runs, run.order) > 0
   claim @runs == old @runs + [old run]
   claim every test, _ in old @flakes { @flakes.has(test) }
 
@@ -237,7 +259,14 @@ pub fn History.outcome_alone(self, test: Int) -> Outcome {
 // Returns the place of the first run in just this order.
 pub fn History.find(self, order: [Int]) -> Size? {
   claim if result is some(place) { place < @runs.size and @runs[place].order == order }
+  claim if result is some(place) {
+    every earlier in 0..place { @runs[earlier].order != order }
+  }
+
   claim (result is none) == (times_in(@runs, order) == 0)
+  claim if result is none {
+    every run in @runs { run.order != order }
+  }
 
   catalog.find(@orders, @runs, order)?.first_run
 }
@@ -246,6 +275,18 @@ pub fn History.times_run(self, order: [Int]) -> Int {
   claim result == times_in(@runs, order)
 
   catalog.find(@orders, @runs, order)?.count else 0
+}
+
+// Whether one more run of `order` would be the first to put it on both sides of a run of `other`.
+pub fn History.needs_turn(self, order: [Int], other: [Int]) -> Bool {
+  claim never panics
+  claim result == lacks_turn(@runs, order, other)
+
+  first = @find(order) else return false
+  other_first = @find(other) else return false
+  start = max(first + 1, other_first)
+  middle = start + (@runs[start..].find_where(run => run.order == other) else return false)
+  not @runs[middle + 1..].any(run => run.order == order)
 }
 
 // How a test did after just these tests, in a run that may have gone on to others.
@@ -357,6 +398,11 @@ pub spec fn History.is_safe(self, run: Run) -> Bool {
       every i, same in other.order { same != test or other.outcomes[i] == :failed }
     }
   }
+}
+
+pub proof fn History.check_is_a_repeat(self, place: Int) {
+  require 0 <= place < @runs.size, @runs[place].is_check
+  claim any earlier in 0..place { @runs[earlier].order == @runs[place].order }
 }
 
 // A test that isn't flaky has had only one result alone.

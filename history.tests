@@ -32,6 +32,15 @@ test "runs are looked up by their whole order" {
   expect history.has_passed(0) and not history.has_passed(1)
 }
 
+test "a check can show a flake, but doesn't count as a time that its order was run" {
+  history = history_of([
+    Run { order: [0], outcomes: [:passed] },
+    Run { order: [0], outcomes: [:failed], is_check: true },
+  ])
+
+  expect history.is_flaky(0) and history.times_run([0]) == 1
+}
+
 test "a result is looked up by the tests before it, however the run went on" {
   history = history_of([
     Run { order: [1, 0], outcomes: [:passed, :passed] },

@@ -1,6 +1,8 @@
 // Looks through the history for results that nothing explains yet, and finds their causes, for one
 // test at a time.
-import ./history { History, Outcome, Run, did_after, did_alone, has_led, is_order, times_in }
+import ./history {
+  History, Outcome, Run, did_after, did_alone, has_flakes_of, has_led, is_order, may_run, times_in,
+}
 import ./narrowing {
   Finding, Narrowing, Trial, builds_on, has_in_order, has_suspects, middle_comes_apart,
   sides_come_apart, suspects_fit,
@@ -45,7 +47,7 @@ pub fn Investigation.advance(edit self, history: History, repeats: Int) -> List<
   claim if result is some(order) { is_order(order, @findings.size) }
   claim @has_kept_up(history) and (result is not none or @is_done(history))
   claim @is_settled(history.runs, repeats)
-  claim if result is some(order) { times_in(history.runs, order) < max(repeats, 2) }
+  claim if result is some(order) { may_run(history.runs, order, max(repeats, 2)) }
 
   loop {
     invariant @findings.size == old @findings.size and @is_sound(history.runs)
@@ -65,9 +67,15 @@ pub fn Investigation.advance(edit self, history: History, repeats: Int) -> List<
       }
       :looking => {
         run = try history.runs.get(@next_run)
-        if @unexplained(history, run) is some(trial) {
+        if not run.is_check and @unexplained(history, run) is some(trial) {
           @stage = :trying(trial, 0)
         } else {
+          prove @has_found_any or explain_run(@findings, history, run) by {
+            if run.is_check and not @has_found_any {
+              check_is_explained(@findings, history, @next_run)
+            }
+          }
+
           @next_run += 1
         }
       }
@@ -772,6 +780,22 @@ proof fn Investigation.other_side_differs(self, history: History, trial: Trial, 
   @kinds_decide_outcomes(history, trial.test)
   prove every cause in @findings[trial.test] {
     if cause.is_cause() { cause.trial.earlier == cause.trial.suspects }
+  }
+}
+
+// Each test in a check is flaky, or did as it had in an earlier run of that order.
+proof fn check_is_explained(findings: [List<Finding>], history: History, place: Int) {
+  require 0 <= place < history.runs.size, history.runs[place].is_check
+  require every earlier in 0..place { explain_run(findings, history, history.runs[earlier]) }
+  claim explain_run(findings, history, history.runs[place])
+
+  check = history.runs[place]
+  history.check_is_a_repeat(place)
+  if history.runs[..place].find_where(run => run.order == check.order) is some(earlier) {
+    prove has_flakes_of(history.flakes, history.runs[earlier], check)
+    prove every at, test in check.order {
+      history.flakes.has(test) or history.runs[earlier].outcomes[at] == check.outcomes[at]
+    }
   }
 }
 

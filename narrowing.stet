@@ -1,5 +1,5 @@
 // Narrows a difference between two runs to the earlier tests that are responsible for it.
-import ./history { History, Outcome, Run, is_order, times_in }
+import ./history { History, Outcome, Run, is_order, may_run, times_in, took_turns }
 
 // An experiment on a test: does it matter whether the suspects run? Either way, the cause does, if
 // there is one. `earlier` has the tests of both, in the order that they run in.
@@ -64,6 +64,30 @@ pub fn Finding.is_polluter(self) -> Bool { @is_cause() and @outcome == :failed }
 
 pub fn Finding.is_spoiler(self) -> Bool { @is_canceler() and @outcome == :failed }
 
+// Returns whichever of the finding's two orders has to be run again before anyone is blamed. Each
+// is run `repeats` times, and both before and after a run of the other. Otherwise a test that
+// changed between them, as when a service went down, would seem to depend on the suspects.
+pub fn Finding.order_to_confirm(self, history: History, repeats: Int) -> List<Int>? {
+  proved require @is_shown_by(history.runs)
+  claim never panics
+  claim result is not none or @is_confirmed(history.runs, repeats)
+  claim if result is some(order) {
+    may_run(history.runs, order, repeats)
+      and (order == @trial.tests_with() or order == @trial.tests_without())
+  }
+
+  (present, absent) = (@trial.order_with(), @trial.order_without())
+  is_absent_repeated = history.times_run(absent) >= repeats
+
+  // Where several findings share this order, its turn goes among the other's repeats, to save a
+  // run.
+  if is_absent_repeated and history.needs_turn(absent, present) { return absent }
+  if history.times_run(present) < repeats { return present }
+  if not is_absent_repeated { return absent }
+  if history.needs_turn(present, absent) { return present }
+  none
+}
+
 // The findings for each test. A flaky test has none, even if it had some before it was seen to
 // vary.
 pub fn steady_findings(findings: [List<Finding>], history: History) -> List<List<Finding>> {
@@ -98,7 +122,7 @@ pub fn Narrowing.new(take finding: Finding) -> Narrowing {
 }
 
 // Goes as far as the history allows, and returns the order that it needs next. Returns none when no
-// suspect can be dropped, and both sides of the finding have been run `repeats` times.
+// suspect can be dropped, and the finding has been confirmed.
 pub fn Narrowing.advance(edit self, history: History, repeats: Int) -> List<Int>? {
   proved require @finding.is_shown_by(history.runs) and @is_on_track(history.runs)
   proved require not history.is_flaky(@finding.trial.test)
@@ -112,7 +136,7 @@ pub fn Narrowing.advance(edit self, history: History, repeats: Int) -> List<Int>
     }
   }
 
-  claim if result is some(order) { times_in(history.runs, order) < max(repeats, 1) }
+  claim if result is some(order) { may_run(history.runs, order, max(repeats, 1)) }
   claim @is_on_track(history.runs)
   claim result is not none or @finding.is_settled(history.runs, repeats)
 
@@ -142,11 +166,7 @@ pub fn Narrowing.advance(edit self, history: History, repeats: Int) -> List<Int>
     }
   }
 
-  for order in [@finding.trial.order_with(), @finding.trial.order_without()] {
-    if history.times_run(order) < repeats { return order }
-  }
-
-  none
+  @finding.order_to_confirm(history, repeats)
 }
 
 // Returns false if there's no need for another pass. Dropping a suspect can make an earlier one
@@ -224,11 +244,17 @@ pub spec fn Finding.is_shown_by(self, runs: [Run]) -> Bool {
     and absent.outcomes[absent.outcomes.size - 1] != @outcome
 }
 
-// Whether each suspect is needed, and both orders have been run often enough.
+// Whether each suspect is needed, and the finding has been confirmed.
 pub spec fn Finding.is_settled(self, runs: [Run], repeats: Int) -> Bool {
   (every at in 0..@trial.suspects.size { @needs_suspect(runs, at) })
-    and times_in(runs, @trial.tests_with()) >= repeats
+    and @is_confirmed(runs, repeats)
+}
+
+// Whether both orders have been run often enough, and in turn.
+pub spec fn Finding.is_confirmed(self, runs: [Run], repeats: Int) -> Bool {
+  times_in(runs, @trial.tests_with()) >= repeats
     and times_in(runs, @trial.tests_without()) >= repeats
+    and took_turns(runs, @trial.tests_with(), @trial.tests_without())
 }
 
 // Whether a run without just this suspect gave the test its other result.

@@ -27,6 +27,7 @@ pub fn read(names: [Text], order: [Text], outcomes: [Outcome]) -> Run fails RedR
   claim if succeeds {
     is_order(result.order, names.size)
       and result.outcomes == outcomes
+      and not result.is_check
       and result.order.size == order.size
       and every at, test in result.order { names[test] == order[at] }
   }

@@ -11,7 +11,8 @@ import ./explanation {
   Explanation, failed_in_red_run, had_first_tries, is_blamed, red_run_before, setup_in,
 }
 import ./history {
-  History, did_after, did_alone, has_led, is_order, times_in, took_turns, usual_order, was_seen,
+  History, did_after, did_alone, has_led, is_order, may_run, times_in, took_turns, usual_order,
+  was_seen,
 }
 import ./investigation { Investigation }
 import ./narrowing {
@@ -46,7 +47,7 @@ pub type TryLimit = Int where it >= 0
 pub data Options {
   // Only a full search has opening orders.
   pairing: Pairing = :back_to_back,
-  // How many times each of a dependency's two orders has to give the same result.
+  // How many times, at least, each of a dependency's two orders has to give the same result.
   repeats: Repeats = 5,
   // How many of the tests that haven't passed are tried after each other test, earliest first. For
   // a red run, it only counts those that are asked about.
@@ -151,10 +152,10 @@ pub type Search {
   claim if @kind is :full(_, _) {
     pairs.are_opening(@history.runs, @options.pairing, @names.size)
   }
-  // After those, no order is proposed once it has been run `repeats` times.
+  // After those, an order that has been run `repeats` times is only proposed to give it a turn.
   claim if @proposal is some(order)
       and @history.runs.size >= opening_count(@kind, @options, @names.size) {
-        times_in(@history.runs, order) < @options.repeats
+        may_run(@history.runs, order, @options.repeats)
       }
   claim ending.repeat_little(
     @history.runs,
@@ -278,7 +279,8 @@ pub fn Search.record(edit self, order: [Text], outcomes: [Outcome]) fails Record
   prove every test in proposal { 0 <= test < @names.size }
   if order != names_of(@names, proposal) { fail :not_the_proposed_order }
   if outcomes.size != order.size { fail :wrong_outcome_count(order.size, outcomes.size) }
-  run = history.Run { order: proposal, outcomes: outcomes.list() }
+  is_check = @history.times_run(proposal) >= @options.repeats
+  run = history.Run { order: proposal, outcomes: outcomes.list(), is_check }
   prove if @kind is :red_run(explanation) {
     explanation.is_sound(@history.runs + [run], @options.repeats)
   } by {
@@ -346,7 +348,7 @@ fn propose(
 
   claim if result is some(order)
       and past.runs.size >= pairs.order_count(options.pairing, investigation.findings.size) {
-    times_in(past.runs, order) < options.repeats
+    may_run(past.runs, order, options.repeats)
   }
 
   test_count = investigation.findings.size
@@ -433,7 +435,7 @@ fn propose_for_red_run(
   }
 
   claim if result is some(order) {
-    is_order(order, explanation.findings.size) and times_in(past.runs, order) < options.repeats
+    is_order(order, explanation.findings.size) and may_run(past.runs, order, options.repeats)
   }
 
   claim has_usual_run(past.runs, explanation.findings.size)
@@ -625,7 +627,10 @@ fn Search.dependency(self, finding: Finding) -> Dependency {
   claim if is_sound { @has_evidence(result) and @describes(result, finding) }
 
   claim if is_sound and finding.is_settled(@history.runs, @options.repeats) {
-    @needs_each_culprit(result) and @was_repeated(result.passing) and @was_repeated(result.failing)
+    @needs_each_culprit(result)
+      and @was_repeated(result.passing)
+      and @was_repeated(result.failing)
+      and @were_run_in_turn(result.passing, result.failing)
   }
 
   prove if is_sound { not finding.trial.suspects.is_empty() } by {
@@ -707,8 +712,8 @@ pub proof fn each_pair_runs_in_both_orders(search: Search, first: Size, second: 
 pub proof fn the_search_ends(search: Search) {
   spec test_count = search.names.size
   spec start = opening_count(search.kind, search.options, test_count)
-  claim search.history.runs.size
-    <= start + search.options.repeats * (test_count + 1).power(test_count)
+  spec order_count = (test_count + 1).power(test_count)
+  claim search.history.runs.size <= start + (search.options.repeats + order_count) * order_count
 
   ending.runs_are_limited(search.history.runs, test_count, start, search.options.repeats)
 }

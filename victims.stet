@@ -3,7 +3,7 @@
 import ./explanation {
   are_in_order, blamed, failed_in_red_run, is_blamed, red_run_before, unblamed,
 }
-import ./history { History, Run, did_after, did_alone, is_order, times_in }
+import ./history { History, Run, did_after, did_alone, is_order, may_run }
 import ./narrowing { Finding, Trial, all_but, has_in_order, has_suspects, leave_out }
 
 pub type Victims {
@@ -49,7 +49,7 @@ pub fn Victims.advance(
   claim findings.size == old findings.size and @polluters == old @polluters
   claim @is_sound(history.runs, findings.size, repeats)
   claim if result is some(order) {
-    is_order(order, findings.size) and times_in(history.runs, order) < max(repeats, 1)
+    is_order(order, findings.size) and may_run(history.runs, order, max(repeats, 1))
   }
 
   claim every test: Int {
@@ -109,7 +109,7 @@ fn Check.advance(edit self, history: History, repeats: Int) -> List<Int>? {
   claim never panics
   claim @test == old @test and @polluters == old @polluters and @is_sound(history.runs, repeats)
   claim if result is some(order) {
-    times_in(history.runs, order) < max(repeats, 1) and every test_count: Size {
+    may_run(history.runs, order, max(repeats, 1)) and every test_count: Size {
       if is_order(history.runs[0].order, test_count) { is_order(order, test_count) }
     }
   }
@@ -162,7 +162,7 @@ fn judge(trial: Trial, edit needed: Size, history: History, repeats: Int) -> Ver
   claim never panics
   claim are_needed(trial.suspects, needed, trial.test, history.runs)
   claim if result is :needs_run(order) {
-    times_in(history.runs, order) < max(repeats, 1) and every test_count: Size {
+    may_run(history.runs, order, max(repeats, 1)) and every test_count: Size {
       if trial.fits(test_count) { is_order(order, test_count) }
     }
   }
@@ -189,11 +189,9 @@ fn judge(trial: Trial, edit needed: Size, history: History, repeats: Int) -> Ver
     needed += 1
   }
 
-  for order in [trial.order_with(), trial.order_without()] {
-    if history.times_run(order) < repeats { return :needs_run(order) }
-  }
-
-  :pollutes(Finding { trial, outcome: :failed, run_with, run_without })
+  finding = Finding { trial, outcome: :failed, run_with, run_without }
+  if finding.order_to_confirm(history, repeats) is some(order) { return :needs_run(order) }
+  :pollutes(finding)
 }
 
 // The rest of this file is only for proofs.

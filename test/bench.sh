@@ -14,6 +14,6 @@ check() {
   diff "$folder/expected" "$folder/printed"
 }
 
-check 1000 back_to_back 40 2028 1268
-check 1000 any_distance 32 2000 233
-check 5000 back_to_back 40 6149 5260
+check 1000 back_to_back 40 2068 1268
+check 1000 any_distance 32 2032 233
+check 5000 back_to_back 40 6189 5260

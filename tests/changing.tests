@@ -4,7 +4,7 @@ import spoilers { Options, Outcome, Pairing, Report, Search }
 import ./explaining { checked_explanation }
 import ./other_victims_generated { steady_step }
 import ./red_run_generated { RedRun, draw_red_run }
-import ./suites { Test, checked_search, finish_unchecked, named, numbered, run_suite }
+import ./suites { Test, checked_search, culprits, finish_unchecked, named, numbered, run_suite }
 
 type TestCount = Int where 2 <= it <= 10
 type Repeats = Int where 2 <= it <= 5
@@ -157,4 +157,50 @@ test "whenever an outage or a fix comes, each dependency's two runs show what th
     expect run_steadily(suite, found.passing.order).last() == :passed
     expect run_steadily(suite, found.failing.order).last() == :failed
   }
+}
+
+// If the runs that only take a turn were investigated too, `b` wouldn't be named here.
+test "taking turns doesn't change what's found where no test changes" {
+  failing: List<Text> = ["abc", "abd", "bca", "cdab", "da"]
+  options = Options { pairing: :any_distance, repeats: 2 }
+  report = checked_search(["a", "b", "c", "d"], options, order => {
+    List.filled_by(order.size, at => if failing.has(order[..at + 1].join("")) {
+      :failed
+    } else {
+      :passed
+    })
+  })
+
+  expect culprits(report, "a", :cleaner) == ["b", "c"]
+}
+
+// README.md gives these limits. If one starts to be noticed, change it there.
+test "outages that cover just one order's runs can blame an innocent test" {
+  names: List<Text> = ["a", "total"]
+  var run_count = 1
+  explained = checked_explanation(
+    names,
+    names,
+    [:passed, :failed],
+    [],
+    Options { repeats: 2 },
+    order => {
+      run_count += 1
+      order.map(name => if name == "total" and run_count == 3 { :failed } else { :passed })
+    },
+  )
+
+  expect culprits(explained.report, "total", :polluter) == ["a"]
+}
+
+test "a short change while a polluter is narrowed can leave an innocent test in its group" {
+  red: List<Text> = ["a", "sale", "total"]
+  change = Change { outcome: :passed, start: 5, end: 7 }
+  var run_count = 0
+  outcomes = run_shop(red, change, edit run_count)
+  explained = checked_explanation(usual, red, outcomes, [], Options {}, order => {
+    run_shop(order, change, edit run_count)
+  })
+
+  expect culprits(explained.report, "total", :polluter) == ["a+sale"]
 }

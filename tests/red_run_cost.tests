@@ -76,5 +76,5 @@ test "the other victims share one long run" {
   added =
     explain(names, red, ["total_0"], Options { name_other_victims: true }).runs[without.size..]
   expect added.filter(run => run.order.size > 2).map(run => run.order) == [idle[..25] + victims]
-  expect added.size == 4 * 10 + 1
+  expect added.size == 4 * 11 + 1
 }

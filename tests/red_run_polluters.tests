@@ -60,7 +60,7 @@ test "a test that varies once a polluter has been found for it blames nobody" {
     [],
     Options {},
     order => {
-      flip = not flip
+      if order.has("sale") and not order.has("promo") { flip = not flip }
       is_spoiled = order.has("promo") or (order.has("sale") and flip)
       List.filled_by(order.size, at => if at > 0 and order[at] == "total" and is_spoiled {
         :failed
@@ -70,7 +70,7 @@ test "a test that varies once a polluter has been found for it blames nobody" {
     },
   )
 
-  expect explained.runs.count(run => run.order == ["promo", "total"]) == 5
+  expect explained.runs.count(run => run.order == ["promo", "total"]) == 5 + 1
   expect explained.report.flaky.map(flaky => flaky.test) == ["total"]
   expect explained.report.dependencies.is_empty()
 }

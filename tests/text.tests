@@ -19,11 +19,11 @@ test "the text says what can't be put right" {
       passed in run 5: login, logout
       failed in run 20: login, expire, logout
     Missing setup: expire fails alone, and passes after login
-      passed in run 31: login, expire
-      failed in run 29: expire
+      passed in run 32: login, expire
+      failed in run 30: expire
     Spoiled setup: logout undoes what login does for expire
-      passed in run 31: login, expire
-      failed in run 45: login, logout, expire
+      passed in run 32: login, expire
+      failed in run 47: login, logout, expire
     Never passed: broken
     No safe order was found. The best was: login, logout, expire, broken
       It still fails: expire
