@@ -400,6 +400,20 @@ pub spec fn History.is_safe(self, run: Run) -> Bool {
   }
 }
 
+// Whether a run has a flaky test that was never seen to pass after the same tests as there.
+pub spec fn History.has_doubt(self, run: Run) -> Bool {
+  any at, test in run.order { @flakes.has(test) and not has_passed_as_in(@runs, run, at) }
+}
+
+spec fn has_passed_as_in(runs: [Run], run: Run, at: Int) -> Bool {
+  any other in runs { same_up_to(other, run, at) and other.outcomes[at] == :passed }
+}
+
+// Whether this is a safe run of the whole suite, and isn't doubtful.
+pub spec fn History.is_sure(self, run: Run, test_count: Int) -> Bool {
+  run.order.size == test_count and @is_safe(run) and not @has_doubt(run)
+}
+
 pub proof fn History.check_is_a_repeat(self, place: Int) {
   require 0 <= place < @runs.size, @runs[place].is_check
   claim any earlier in 0..place { @runs[earlier].order == @runs[place].order }

@@ -504,9 +504,11 @@ pub fn Search.report(self) -> Report? {
   }
 
   claim if result is some(found) { @drops_no_failure(found) }
-  claim if result is some(found) { @is_best(found.suggestion) }
+  claim if result is some(found) {
+    @is_best(found.suggestion) and @avoids_doubt(found.suggestion)
+  }
 
-  // The caller's own order is kept if it works.
+  // The caller's own order is kept if it works, unless it's doubtful and a safe one isn't.
   claim if result is some(found) and @usual_order_works() {
     found.suggestion is :safe(order) and order == @names
   }
@@ -609,7 +611,7 @@ fn Search.not_looked_into(self, dependencies: [Dependency]) -> List<Text> {
 fn Search.suggestion(self) -> Suggestion {
   proved require @proposal is none
   claim never panics
-  claim @is_best(result)
+  claim @is_best(result) and @avoids_doubt(result)
   claim if @usual_order_works() { result is :safe(order) and order == @names }
 
   if @names.is_empty() { return :safe([]) }
@@ -790,8 +792,14 @@ spec fn has_usual_run(runs: [history.Run], test_count: Int) -> Bool {
 
 spec fn Search.usual_order_works(self) -> Bool {
   any run in @history.runs {
-    run.order == range_list(0, @names.size) and @history.is_safe(run)
+    run.order == range_list(0, @names.size)
+      and @history.is_safe(run)
+      and (not @history.has_doubt(run) or not @has_sure_run())
   }
+}
+
+spec fn Search.has_sure_run(self) -> Bool {
+  any run in @history.runs { @history.is_sure(run, @names.size) }
 }
 
 // Whether the last reordering has ended, or else the caller's own order leaves nothing to gain.
@@ -1765,6 +1773,21 @@ spec fn Search.is_best(self, suggestion: Suggestion) -> Bool {
     :safe(order) => @was_seen_to_work(order)
     :best_found(order, failing) => @fails_fewest(order, failing)
   }
+}
+
+// Whether, if any safe order that was run isn't doubtful, one of those is suggested: the usual one,
+// or else the one that was run last.
+spec fn Search.avoids_doubt(self, suggestion: Suggestion) -> Bool {
+  @names.is_empty()
+    or not @has_sure_run()
+    or (suggestion is :safe(order) and any place, run in @history.runs {
+      are_named(@names, run.order, order)
+        and @history.is_sure(run, @names.size)
+        and (run.order == range_list(0, @names.size)
+          or every later in place + 1..@history.runs.size {
+            not @history.is_sure(@history.runs[later], @names.size)
+          })
+    })
 }
 
 // Whether a recorded run of the whole suite in this order spoiled just these tests, and no run of

@@ -1,8 +1,11 @@
 // The order that's suggested when a flaky test failed in some of those that were run.
 import random
-import spoilers { Options, Outcome }
+import spoilers { Options, Outcome, Pairing }
 import ./explaining { shop }
-import ./suites { checked_search, run_suite }
+import ./other_victims_generated { steady_step }
+import ./suites { checked_search, named, run_suite }
+
+type TestCount = Int where 1 <= it <= 8
 
 test "one crashed run doesn't make a red order safe" {
   names: List<Text> = ["sale", "a", "b", "total"]
@@ -27,4 +30,29 @@ test "the usual order is kept if the test that failed in it has also passed ther
 
   expect report.flaky.map(flaky => flaky.test) == ["b"]
   expect "{report}".ends_with("\nSafe order: a, b, c")
+}
+
+test "whichever runs crash, if one passed the whole suite, the suggested order really does" (
+  seed: u64,
+  size: TestCount,
+  pairing: Pairing,
+) {
+  var rng = random.new(seed), has_passed_all = false
+  suite = List.filled_by(size, number => {
+    named("t{number}", List.filled_by(rng.below(3), _ => steady_step(edit rng, 3)))
+  })
+
+  report = checked_search(suite.map(pretend => pretend.name), Options { pairing }, order => {
+    var outcomes = run_suite(suite, order, edit rng)
+    if rng.below(5) == 0 {
+      for at in rng.below(order.size)..order.size { outcomes[at] = :failed }
+    }
+
+    if order.size == size and not outcomes.has(:failed) { has_passed_all = true }
+    outcomes
+  })
+
+  if not has_passed_all { return }
+  :safe(order) = report.suggestion else panic("no safe order was found")
+  expect not run_suite(suite, order, edit rng).has(:failed)
 }

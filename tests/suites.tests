@@ -340,6 +340,7 @@ fn check_suggestion(report: Report, runs: [Run], names: [Text]) {
   expect order.sorted() == names.sorted()
   expect still_failing.is_empty() == (report.suggestion is :safe(_))
   expect names.is_empty() or runs.any(run => run.order == order)
+  var safe = List<Run>()
   for run in runs {
     if run.order.size < names.size { continue }
     failing = run.order.filter(name => {
@@ -348,10 +349,28 @@ fn check_suggestion(report: Report, runs: [Run], names: [Text]) {
           or report.dependencies.any(found => found.test == name))
     })
 
+    if failing.is_empty() { safe.push(run) }
     expect if run.order == order {
       failing == still_failing
     } else {
       failing.size >= still_failing.size
     }
   }
+
+  // The usual order or else the last is chosen, from the safe ones that aren't doubtful if any are.
+  sure = safe.filter(run => not is_doubtful(run, report, runs))
+  choices = (if sure.is_empty() { safe } else { sure }).map(run => run.order)
+  if choices.last() is some(last) {
+    expect if choices.any(choice => choice == names) { order == names } else { order == last }
+  }
+}
+
+// Whether a run has a flaky test that was never seen to pass after the same tests as there.
+fn is_doubtful(run: Run, report: Report, runs: [Run]) -> Bool {
+  report.flaky.any(flaky => {
+    start = up_to(run, flaky.test) + [flaky.test]
+    not runs.any(
+      other => other.order.starts_with(start) and other.outcome_of(flaky.test) == :passed
+    )
+  })
 }
