@@ -14,7 +14,7 @@ These are for both the full search and the search that explains a red run, unles
 3. I'm never asked to run a test twice in one order, or to run a test that isn't mine.
 4. In a full search, each pair of my tests runs in both orders before anything is narrowed.
 5. No failure is dropped. The search ends, and each test that failed in any run then has a dependency, or is listed as flaky, never passed or not looked into. That last list only has tests that I didn't ask about, so a full search leaves it empty. In a full search, if I saw a test's polluter or setup run to no effect, it has a cleaner or a setup spoiler too, and if I saw it pass in spite of a spoiler, it has a cleaner or another setup.
-6. An order that's called safe has all my tests, and I saw it work. Only flaky tests, and those that I never saw pass, may have failed in it, and the report lists them all. Tests that I didn't ask about count too.
+6. An order that's called safe has all my tests, and I saw it work. Only flaky tests, and those that I never saw pass, may have failed in it, and the report lists them all. Tests that I didn't ask about count too. I'm never given a doubtful order if a safe one that isn't doubtful was run. An order is doubtful if it has a flaky test that I never saw pass after the same tests as there.
 7. Where my tests only provide setup and need it, and some order passes them all, a full search gets me such an order. A test only needs setup if it fails without it.
 8. No test is listed as never passed until I've seen it fail after each other test alone, unless the report says that it wasn't tried. One that I asked about has also failed in my usual order, and after all the other tests.
 9. A cleaner of spoiled setup comes with two runs that I really reported, which differ only by it, and in which the affected test had different results.
@@ -35,7 +35,7 @@ These are for both the full search and the search that explains a red run, unles
 - A planned order puts victims before their polluters, and only relies on a cleaner where that can't be done. It never relies on a cleaner of spoiled setup.
 - If a test has never passed, or a plan leaves one without its setup, a full search runs the whole suite again with such tests at the end, for as long as that can help. So one broken test can cost a run or two of the suite.
 - A test counts toward `try_limit` once its tries begin, even if one of them lets it pass. In a full search they begin after the suite has been reordered, so a plain chain of setup uses none of the limit.
-- Of equally good orders, the caller's own is suggested, and otherwise the one that was run last.
+- Of equally good orders, the caller's own is suggested, and otherwise the one that was run last. Doubt only ranks safe orders, and has no say in which is the best found.
 - An empty suite needs no runs, and its safe order is empty.
 - A red run with several faults is refused for the first of these: duplicate test names, its earliest test that's unknown or repeated, the count of outcomes, having no failure, and the first test that I ask about which didn't fail.
 - Asking about a test twice, or in another order, changes nothing. Asking about a name that isn't in my suite is refused as a test that didn't fail.

@@ -102,7 +102,7 @@ It prints as text, and has these fields:
 - `never_passed`: tests that failed in every order that was tried. They may pass in some other order (see below).
 - `not_tried`: the never-passed tests that `try_limit` left out, or that you didn't ask about, in your order. They print as `Not tried after each test: x, y`.
 - `not_looked_into`: the tests that passed and failed, and aren't flaky, but that you didn't ask about and that have no dependency, in your order. They print as `Not looked into: x, y`. A full search has none.
-- `suggestion`: `:safe(order)`, or `:best_found(order, still_failing)` if no order that was tried worked. Neither counts flaky tests or those that never passed, so those can still fail in a safe order. If your own order works, it's kept.
+- `suggestion`: `:safe(order)`, or `:best_found(order, still_failing)` if no order that was tried worked. Neither counts flaky tests or those that never passed, so those can still fail in a safe order. If your own order works, it's kept, unless it's [doubtful](#doubtful-orders) and another safe order isn't.
 - `run_count`: how many runs the search took.
 
 | Role | What the culprits do |
@@ -113,6 +113,11 @@ It prints as text, and has these fields:
 | `:setup_spoiler` | They undo the setup in `cancels`. |
 
 Where your tests only provide setup and need it, and some order passes them all, a full search gets you such an order. A test only needs setup if it fails without it. That holds with either pairing, for a chain of any length, and whether or not a failing test still provides its setup. An unrelated polluter and its victim don't get in the way, and nor does a broken test that touches nothing.
+
+### Doubtful orders
+One crashed run can make every test flaky, and so every order safe. An order is *doubtful* if it has a flaky test that was never seen to pass after the same tests as there. If any safe order that was run isn't doubtful, you get one of those: your usual order if it's among them, and otherwise the one that was run last.
+
+If they're all doubtful, you get your usual order if it's safe, and otherwise the last safe one, and no more runs are made to find a better one. The report doesn't mark that order, and a flaky test may fail in it every time. So read `flaky` before you trust a safe order.
 
 ## If a test changes during a search
 A service that a test uses can go down, or you can fix the test before you resume a saved search. So nobody is blamed until each of a dependency's two orders has been run both before and after a run of the other. That's for every role, and for other victims too. A lasting change, or one outage of any length, then can't pass for a dependency. If it comes between those runs, the test is called flaky.
@@ -194,8 +199,9 @@ For both kinds of search:
 - A test is reported as flaky exactly when two recorded runs gave it different results after the same tests, in the same order. It then has no dependencies.
 - `never_passed` has exactly the tests that passed in no recorded run, in your order. You recorded each of them failing after each other test, in an order of just those two, unless it's in `not_tried`.
 - At most `try_limit` tests get those tries, and only ones that you asked about. `not_tried` has just the never-passed tests that you didn't ask about, or that come after the last one that got tries. It has none that you asked about unless the limit was reached.
-- An order that's called safe has each test once, and you recorded a run of it in which only flaky tests, and those that never passed, failed. If any recorded run of the whole suite was like that, you get `:safe`, and if one in your usual order was, you get that order. Only an empty suite is called safe without a run.
-- Otherwise `:best_found` has the order of a recorded run of the whole suite, and exactly the other tests that failed in it. No such run had fewer of those.
+- An order that's called safe has each test once, and you recorded a run of it in which only flaky tests, and those that never passed, failed. If any recorded run of the whole suite was like that, you get `:safe`. Only an empty suite is called safe without a run.
+- If any safe order that was run isn't doubtful, you get one that isn't: your usual order if it's among them, and otherwise the one that was run last. If they're all doubtful, and your usual order is safe, you get that.
+- If no order is safe, `:best_found` has the order of a recorded run of the whole suite, and exactly the other tests that failed in it. No such run had fewer of those.
 - `record` accepts exactly the proposed order with one outcome for each test, and a refusal changes nothing.
 
 For a full search:

@@ -1,7 +1,7 @@
 // The order that's suggested when a flaky test failed in some of those that were run.
 import random
 import spoilers { Options, Outcome, Pairing }
-import ./explaining { shop }
+import ./explaining { checked_explanation, shop }
 import ./other_victims_generated { steady_step }
 import ./suites { checked_search, named, run_suite }
 
@@ -55,4 +55,21 @@ test "whichever runs crash, if one passed the whole suite, the suggested order r
   if not has_passed_all { return }
   :safe(order) = report.suggestion else panic("no safe order was found")
   expect not run_suite(suite, order, edit rng).has(:failed)
+}
+
+// README.md gives this limit. `total` crashed in the red run, and always fails in the usual order.
+test "if each safe order that was run is doubtful, the usual one is kept" {
+  names: List<Text> = ["sale", "a", "total"]
+  var rng = random.new(1)
+  explained = checked_explanation(
+    names,
+    ["a", "total"],
+    [:passed, :failed],
+    [],
+    Options {},
+    order => { run_suite(shop(names), order, edit rng) },
+  )
+
+  expect explained.report.flaky.map(flaky => flaky.test) == ["total"]
+  expect explained.report.suggestion == :safe(names)
 }
