@@ -1,0 +1,67 @@
+// Failures that were only bad luck are called flaky within a few runs of the suite.
+import random
+import spoilers { Options, Outcome, Report, Search }
+import ./suites { finish_unchecked, numbered }
+
+// Fails as soon as the search has taken more than `limit` results.
+fn finish_within(take search: Search, limit: Int, run: fn([Text]) -> List<Outcome>) -> Report {
+  var result_count = 0
+  finish_unchecked(search, order => {
+    result_count += order.size
+    expect result_count <= limit
+    run(order)
+  })
+}
+
+// The red run is in the usual order, and counts as one of the `suites`.
+fn explain_within(
+  names: [Text],
+  outcomes: [Outcome],
+  suites: Int,
+  run: fn([Text]) -> List<Outcome>,
+) -> Report {
+  finish_within(Search.for_red_run(names, names, outcomes), (suites - 1) * names.size, run)
+}
+
+fn is_only_flaky(report: Report, names: [Text]) -> Bool {
+  report.dependencies.is_empty() and report.flaky.map(flaky => flaky.test) == names
+}
+
+// `unlucky` fails at these times that it's run, and at every 20th.
+fn run_unlucky(order: [Text], unlucky: Str, bad_times: [Int], edit times: Int) -> List<Outcome> {
+  order.map(name => {
+    if name != unlucky { return :passed }
+    times += 1
+    if bad_times.has(times) or times % 20 == 0 { :failed } else { :passed }
+  })
+}
+
+test "one of 2,000 tests that fails a few times by bad luck takes at most 50 suites to explain" {
+  names = numbered("t", 2000)
+  (unlucky, bad_times) = each(("t_1999", [1, 3].list()), ("t_1000", [1, 3, 4].list()))
+  var times = 0
+  outcomes = run_unlucky(names, unlucky, bad_times, edit times)
+  report =
+    explain_within(names, outcomes, 50, order => run_unlucky(order, unlucky, bad_times, edit times))
+  expect is_only_flaky(report, [unlucky])
+}
+
+test "a full search takes no more than that" {
+  search = Search.new(numbered("t", 2000), Options { pairing: :any_distance })
+  var times = 0
+  report =
+    finish_within(search, 50 * 2000, order => run_unlucky(order, "t_1999", [1, 4], edit times))
+  expect is_only_flaky(report, ["t_1999"])
+}
+
+test "none of 1,000 searches takes over 100 suites for a test that fails one time in 20" {
+  set_time_limit(120s)
+  names = numbered("t", 200)
+  outcomes = names.map(name => if name == "t_199" { Outcome.failed } else { :passed })
+  var rng = random.new(1)
+  for _ in 0..1000 {
+    _ = explain_within(names, outcomes, 100, order => {
+      order.map(name => if name == "t_199" and rng.below(20) == 0 { :failed } else { :passed })
+    })
+  }
+}
