@@ -3,6 +3,9 @@ import random
 import spoilers { Options, Outcome, Report, Search }
 import ./suites { finish_unchecked, numbered }
 
+type Odds = Int where 2 <= it <= 100
+type Repeats = Int where 2 <= it <= 6
+
 // Fails as soon as the search has taken more than `limit` results.
 fn finish_within(take search: Search, limit: Int, run: fn([Text]) -> List<Outcome>) -> Report {
   var result_count = 0
@@ -64,4 +67,34 @@ test "none of 1,000 searches takes over 100 suites for a test that fails one tim
       order.map(name => if name == "t_199" and rng.below(20) == 0 { :failed } else { :passed })
     })
   }
+}
+
+// Half of the test's first five runs fail, and then one in `odds`. It may also have a real
+// polluter, which bad luck can make the search let go of.
+test "wherever a flaky test is and however its luck runs, a search takes at most 50 suites" (
+  seed: u64,
+  odds: Odds,
+  repeats: Repeats,
+) {
+  set_time_limit(120s)
+  names = numbered("t", 400)
+  var rng = random.new(seed), times = 0
+  unlucky = names[rng.below(names.size)]
+  polluter = if each(true, false) { names[rng.below(names.size)] } else { unlucky }
+  options = Options { pairing: :any_distance, repeats }
+  search = if each(true, false) {
+    Search.new(names, options)
+  } else {
+    outcomes = names.map(name => if name == unlucky { Outcome.failed } else { :passed })
+    Search.for_red_run(names, names, outcomes, [], options)
+  }
+
+  _ = finish_within(search, 50 * names.size, order => {
+    List.filled_by(order.size, at => {
+      if order[at] != unlucky { return :passed }
+      times += 1
+      is_bad_luck = rng.below(if times <= 5 { 2 } else { odds }) == 0
+      if is_bad_luck or order[..at].has(polluter) { :failed } else { :passed }
+    })
+  })
 }
