@@ -47,7 +47,7 @@ pub fn Investigation.advance(edit self, history: History, repeats: Int) -> List<
   claim if result is some(order) { is_order(order, @findings.size) }
   claim @has_kept_up(history) and (result is not none or @is_done(history))
   claim @is_settled(history.runs, repeats)
-  claim if result is some(order) { may_run(history.runs, order, max(repeats, 2)) }
+  claim if result is some(order) { may_run(history.runs, order, @run_limit(max(repeats, 2))) }
 
   loop {
     invariant @findings.size == old @findings.size and @is_sound(history.runs)
@@ -112,6 +112,11 @@ pub fn Investigation.advance(edit self, history: History, repeats: Int) -> List<
       }
     }
   }
+}
+
+// The order that's needed next is a check if it has been run this many times already.
+pub fn Investigation.run_limit(self, repeats: Int) -> Int {
+  if @stage is :narrowing(narrowing) and narrowing.is_in_a_pass() { 1 } else { repeats }
 }
 
 // Returns a trial of one of a repair's suspects by itself, or of them all, unless each of those has

@@ -136,7 +136,10 @@ pub fn Narrowing.advance(edit self, history: History, repeats: Int) -> List<Int>
     }
   }
 
-  claim if result is some(order) { may_run(history.runs, order, max(repeats, 1)) }
+  claim if result is some(order) {
+    may_run(history.runs, order, if @is_in_a_pass() { 1 } else { max(repeats, 1) })
+  }
+
   claim @is_on_track(history.runs)
   claim result is not none or @finding.is_settled(history.runs, repeats)
 
@@ -161,6 +164,8 @@ pub fn Narrowing.advance(edit self, history: History, repeats: Int) -> List<Int>
     if history.last_outcome(run_with) == @finding.outcome {
       @finding = Finding { ..@finding, trial: smaller, run_with }
       @has_dropped_any = true
+    } else if @is_time_to_check() and history.needs_turn(@finding.trial.order_with(), order) {
+      return @finding.trial.order_with()
     } else {
       @at = end
     }
@@ -168,6 +173,19 @@ pub fn Narrowing.advance(edit self, history: History, repeats: Int) -> List<Int>
 
   @finding.order_to_confirm(history, repeats)
 }
+
+// If the difference was a fluke, every chunk seems to be needed, and each suspect would be tried in
+// vain. So it has to show again when a pass keeps its 4th chunk, its 8th, its 16th and so on.
+fn Narrowing.is_time_to_check(self) -> Bool {
+  proved require @chunk_size >= 1
+  claim never panics
+
+  kept = @at / @chunk_size + 1
+  kept >= 4 and kept.is_power_of_two()
+}
+
+// Whether there are suspects left to try, so that any order which is run again is a check.
+pub fn Narrowing.is_in_a_pass(self) -> Bool { @at < @finding.trial.suspects.size }
 
 // Returns false if there's no need for another pass. Dropping a suspect can make an earlier one
 // needless, so the last pass has to be one that tries each suspect by itself and drops none.

@@ -92,6 +92,15 @@ fn Kind.findings(self) -> [List<Finding>] {
   }
 }
 
+// The proposed order is a check if it has been run this many times already. An explanation doesn't
+// go through the runs, so there an early check can count as one of the repeats.
+fn Kind.run_limit(self, repeats: Int) -> Int {
+  match self {
+    :full(investigation, _) => investigation.run_limit(repeats)
+    :red_run(_) => repeats
+  }
+}
+
 pub type Search {
   names: List<Text>,
   options: Options,
@@ -155,7 +164,7 @@ pub type Search {
   // After those, an order that has been run `repeats` times is only proposed to give it a turn.
   claim if @proposal is some(order)
       and @history.runs.size >= opening_count(@kind, @options, @names.size) {
-        may_run(@history.runs, order, @options.repeats)
+        may_run(@history.runs, order, @kind.run_limit(@options.repeats))
       }
   claim ending.repeat_little(
     @history.runs,
@@ -279,7 +288,7 @@ pub fn Search.record(edit self, order: [Text], outcomes: [Outcome]) fails Record
   prove every test in proposal { 0 <= test < @names.size }
   if order != names_of(@names, proposal) { fail :not_the_proposed_order }
   if outcomes.size != order.size { fail :wrong_outcome_count(order.size, outcomes.size) }
-  is_check = @history.times_run(proposal) >= @options.repeats
+  is_check = @history.times_run(proposal) >= @kind.run_limit(@options.repeats)
   run = history.Run { order: proposal, outcomes: outcomes.list(), is_check }
   prove if @kind is :red_run(explanation) {
     explanation.is_sound(@history.runs + [run], @options.repeats)
@@ -348,7 +357,7 @@ fn propose(
 
   claim if result is some(order)
       and past.runs.size >= pairs.order_count(options.pairing, investigation.findings.size) {
-    may_run(past.runs, order, options.repeats)
+    may_run(past.runs, order, investigation.run_limit(options.repeats))
   }
 
   test_count = investigation.findings.size

@@ -27,8 +27,8 @@ check 'dependencies: 2000, runs: 73905' "$folder/crowded" 2000 0
 check 'runs: 1000002, as long as 3 whole suites' "$folder/bench" 1000000 0 any_distance
 
 # A long chain of setup is put in order. Each test's setup is a group of all the ones before it.
-check 'in order: true, runs: 57615' "$folder/chain" 200 stops any_distance
-check 'in order: true, runs: 84043' "$folder/chain" 200 goes_on back_to_back
+check 'in order: true, runs: 61495' "$folder/chain" 200 stops any_distance
+check 'in order: true, runs: 89166' "$folder/chain" 200 goes_on back_to_back
 
 # Only ten tests of a broken suite are tried after each other one.
 check 'not tried: 9990, runs: 109992' "$folder/broken" 10000

@@ -1,7 +1,7 @@
 // Failures that were only bad luck are called flaky within a few runs of the suite.
 import random
 import spoilers { Options, Outcome, Report, Search }
-import ./suites { finish_unchecked, numbered }
+import ./suites { checked_search, finish_unchecked, numbered }
 
 type Odds = Int where 2 <= it <= 100
 type Repeats = Int where 2 <= it <= 6
@@ -97,4 +97,20 @@ test "wherever a flaky test is and however its luck runs, a search takes at most
       if is_bad_luck or order[..at].has(polluter) { :failed } else { :passed }
     })
   })
+}
+
+// Each result is an arbitrary function of the earlier tests. If the checks that are made while a
+// group is narrowed counted as repeats, this search would find one dependency fewer.
+test "checking for a fluke doesn't change what's found where there's none" {
+  names = List.filled_by(8, number => "{number}")
+  report = checked_search(names, Options { pairing: :any_distance }, order => {
+    var seed: u64 = 52437
+    order.map(name => {
+      var rng = random.new(seed *% 31 +% u64(name[0] - '0' + 1))
+      seed = u64(rng.below(1 << 40))
+      if rng.below(6) == 0 { :failed } else { :passed }
+    })
+  })
+
+  expect report.dependencies.size == 48
 }
