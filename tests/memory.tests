@@ -1,5 +1,6 @@
 // A report's memory goes by the results that were recorded, however many tests are flaky.
-import spoilers { Outcome, Search }
+import random
+import spoilers { Options, Outcome, Search }
 import tasks
 import ./suites { finish_unchecked, numbered }
 
@@ -20,6 +21,45 @@ test "after an outage, the search and a report of each flaky test's two runs tak
       expect flaky.failing.number == 1 and flaky.passing.number == 3
       expect flaky.failing.order[at] == flaky.test and flaky.failing.outcomes[at] == :failed
       expect flaky.passing.order[at] == flaky.test and flaky.passing.outcomes[at] == :passed
+    }
+  })
+}
+
+// Ten tests have a real polluter, and in one of the first runs, a stretch of tests all fail.
+test "whichever tests crash in whichever run, the report takes at most 200 bytes for each result" (
+  seed: u64,
+) {
+  set_time_limit(120s)
+  names = numbered("idle", 189) + numbered("total", 10) + ["sale"]
+  var rng = random.new(seed), run_count = 0, result_count = 0
+  (crash, start) = (1 + rng.below(3), rng.below(names.size))
+  var search = Search.new(names, Options { pairing: :any_distance, repeats: 2 })
+  if each(true, false) {
+    var red = copy names
+    if rng.below(2) == 0 { rng.shuffle(edit red) }
+    search = Search.for_red_run(names, red, run_shop(red, start), asked: red.last_items(1))
+    result_count = red.size
+  }
+
+  while search.next_order() is some(order) {
+    run_count += 1
+    result_count += order.size
+    search.record(order, run_shop(order, if run_count == crash { start } else { order.size }))
+  }
+
+  tasks.isolated(limits: tasks.Limits { memory: 200 * result_count + 100_000 }, () => {
+    expect search.report() is not none
+  })
+}
+
+// The tests from `crash_at` on all fail.
+fn run_shop(order: [Text], crash_at: Int) -> List<Outcome> {
+  sale_at = order.find("sale") else order.size
+  List.filled_by(order.size, at => {
+    if at >= crash_at or (at > sale_at and order[at].starts_with("total")) {
+      :failed
+    } else {
+      :passed
     }
   })
 }
