@@ -98,7 +98,7 @@ The same results always lead to the same proposals. To resume a long search, sav
 ## The report
 It prints as text, and has these fields:
 - `dependencies`: each has the affected `test`, its `culprits`, their `role`, and a `passing` and a `failing` run that differ only by the culprits.
-- `flaky`: tests that passed and failed after the very same tests, with those two runs. They blame nobody.
+- `flaky`: tests that passed and failed after the very same tests, with those two runs. They blame nobody. Tests share a run, so `passing` and `failing` are each a `Frozen<Run>`: read its fields as usual, or all of it as `.value`.
 - `never_passed`: tests that failed in every order that was tried. They may pass in some other order (see below).
 - `not_tried`: the never-passed tests that `try_limit` left out, or that you didn't ask about, in your order. They print as `Not tried after each test: x, y`.
 - `not_looked_into`: the tests that passed and failed, and aren't flaky, but that you didn't ask about and that have no dependency, in your order. They print as `Not looked into: x, y`. A full search has none.
@@ -135,7 +135,7 @@ bench/main.stet searches a pretend suite. These are for 1,000 tests, of which 20
 | `:back_to_back` | 2,068 | 1,268 times | 40 of 40 |
 | `:any_distance` | 2,032 | 233 times | 32 of 40 |
 
-The search keeps every run, at about 12 bytes for each result. For 5,000 tests back to back, it took under 4 seconds of its own and about 310 MB.
+The search keeps every run, at about 12 bytes for each result. For 5,000 tests back to back, it took under 4 seconds of its own and about 310 MB. The report holds each run once for all the flaky tests that it shows, at about 40 bytes for each result.
 
 In a large suite, each dependency takes about 15 to 35 runs, and each affected test has its own. So a suite of 251 tests in which one pollutes 50, and the other 200 all clean up, has 10,050 dependencies and takes 156,924 runs (bench/crowded.stet). A group takes about three more runs for each of its tests, so a chain of 200, in which each test needs all the ones before it, takes 61,000 to 89,000 (bench/chain.stet).
 

@@ -11,8 +11,8 @@ pub fn Run.outcome_of(self, test: Str) -> Outcome? {
 }
 
 // A test that passed in one run and failed in another, though the same tests had run before it, in
-// the same order.
-pub data Flaky { test: Text, passing: Run, failing: Run }
+// the same order. One long run can show that thousands of tests are flaky, so they share it.
+pub data Flaky { test: Text, passing: Frozen<Run>, failing: Frozen<Run> }
 
 // What a dependency's culprits do to the affected test.
 pub type Role =

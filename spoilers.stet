@@ -591,7 +591,20 @@ fn Search.dependencies(self) -> List<Dependency> {
 fn Search.flaky_tests(self) -> List<Flaky> {
   claim @lists_flaky(result)
 
-  List.filled_by(@names.size, test => test).filter_map(test => @flaky(test))
+  var listed = List<Flaky>(), shared = Map<Size, Frozen<Run>>()
+  for test, name in @names {
+    invariant @are_recorded(shared) and every flaky in listed { @has_varied(flaky) }
+    invariant every other in 0..test {
+      not @history.flakes.has(other) or any flaky in listed { flaky.test == @names[other] }
+    }
+
+    flake = @history.flakes.get(test) else continue
+    passing = @shared_run(flake.passing_run, edit shared)
+    failing = @shared_run(flake.failing_run, edit shared)
+    listed.push(Flaky { test: name, passing, failing })
+  }
+
+  listed
 }
 
 fn Search.not_tried(self) -> List<Text> {
@@ -679,12 +692,15 @@ fn Search.dependency(self, finding: Finding) -> Dependency {
   dependency
 }
 
-fn Search.flaky(self, test: Int) -> Flaky? {
-  claim (result is not none) == @history.is_flaky(test)
-  claim if result is some(flaky) { flaky.test == @names[test] and @has_varied(flaky) }
+// `shared` has the runs that have been put under their names so far, by their places.
+fn Search.shared_run(self, place: Size, edit shared: Map<Size, Frozen<Run>>) -> Frozen<Run> {
+  proved require @are_recorded(shared)
+  claim @are_recorded(shared) and result.number == place + 1 and @has_recorded(result.value)
 
-  flake = try @history.flakes.get(test)
-  Flaky { test: @names[test], passing: @run(flake.passing_run), failing: @run(flake.failing_run) }
+  if shared.get(place) is some(run) { return run }
+  run = Frozen.of(@run(place))
+  shared[place] = run
+  run
 }
 
 fn Search.run(self, place: Size) -> Run {
@@ -830,6 +846,10 @@ spec fn has_failed(order: [Text], outcomes: [Outcome], name: Text) -> Bool {
 spec fn Search.has_recorded(self, run: Run) -> Bool {
   recorded = @history.runs.get(run.number - 1) else return false
   are_named(@names, recorded.order, run.order) and recorded.outcomes == run.outcomes
+}
+
+spec fn Search.are_recorded(self, runs: Map<Size, Frozen<Run>>) -> Bool {
+  every place, run in runs { run.number == place + 1 and @has_recorded(run.value) }
 }
 
 spec fn Search.is_flaky(self, name: Text) -> Bool {
@@ -1696,8 +1716,8 @@ spec fn Search.lists_flaky(self, listed: [Flaky]) -> Bool {
 
 spec fn Search.has_varied(self, flaky: Flaky) -> Bool {
   Flaky { test, passing, failing } = flaky
-  @has_recorded(passing)
-    and @has_recorded(failing)
+  @has_recorded(passing.value)
+    and @has_recorded(failing.value)
     and any at in 0..min(passing.order.size, failing.order.size) {
       (every i in 0..at + 1 { passing.order[i] == failing.order[i] })
         and passing.order[at] == test
