@@ -114,3 +114,10 @@ test "checking for a fluke doesn't change what's found where there's none" {
 
   expect report.dependencies.size == 48
 }
+
+test "a build in which all 2,000 tests failed just once takes at most 20 suites to explain" {
+  names = numbered("t", 2000)
+  outcomes = names.map(_ => Outcome.failed)
+  report = explain_within(names, outcomes, 20, order => order.map(_ => Outcome.passed))
+  expect is_only_flaky(report, names) and report.suggestion == :safe(names)
+}
