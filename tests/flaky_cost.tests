@@ -121,3 +121,34 @@ test "a build in which all 2,000 tests failed just once takes at most 20 suites 
   report = explain_within(names, outcomes, 20, order => order.map(_ => Outcome.passed))
   expect is_only_flaky(report, names) and report.suggestion == :safe(names)
 }
+
+// The crash is in the red run, or in the forward or backward run of a full search.
+test "whichever tests fail in one crashed run, they're all called flaky within 20 suites" (
+  seed: u64,
+) {
+  set_time_limit(120s)
+  names = numbered("t", 300)
+  var rng = random.new(seed), run_count = 0
+  (start, odds) = (rng.below(names.size), 1 + rng.below(3))
+  crashed = names.filter(name => name == names[start] or rng.below(odds) == 0)
+  var search = Search.new(names, Options { pairing: :any_distance })
+  crash = each(0, 1, 2)
+  if crash == 0 {
+    var red = copy names
+    for _ in 0..rng.below(4) { red.swap(rng.below(red.size), rng.below(red.size)) }
+    asked = if rng.below(2) == 0 { crashed.list() } else { [] }
+    search = Search.for_red_run(names, red, run_crashing(red, crashed), asked)
+  }
+
+  report = finish_within(search, 20 * names.size, order => {
+    run_count += 1
+    run_crashing(order, if run_count == crash { crashed } else { [] })
+  })
+
+  expect is_only_flaky(report, crashed)
+}
+
+fn run_crashing(order: [Text], crashed: [Text]) -> List<Outcome> {
+  failing = Set.of(crashed)
+  order.map(name => if failing.has(name) { :failed } else { :passed })
+}
