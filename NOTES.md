@@ -29,7 +29,7 @@ These are for both the full search and the search that explains a red run, unles
 - An order is identical to another, for a test, if the same tests ran before it in the same order, whatever came later. So a test that's changed by one which is merely loaded, and runs later, is called flaky.
 - A flaky test is still named if it reliably changes another test's result.
 - "Both before and after a run of the other" means on both sides of one and the same run, for each of the two orders. So they take at least four turns, as in A, B, A, B. Three would let one outage cover every run of B.
-- No order is repeated for a test that has shown only one result, so a flaky test that never happened to vary isn't reported.
+- No order is repeated for the sake of a test that has shown only one result, so a flaky test that never happened to vary isn't reported.
 - A cleaner or a setup spoiler is named once for each affected test, with the first cause, or spoiled setup, that it was seen to cancel.
 - Where tests only have an effect together, the groups that are named for one test in one role don't overlap. So a leak that any ten tests can cause is reported as a few groups of ten. The exception is a test that I didn't ask about, which can get overlapping groups from two that I did. A test can be named in two roles, though, as a cleaner and as a polluter of the same test.
 - A planned order puts victims before their polluters, and only relies on a cleaner where that can't be done. It never relies on a cleaner of spoiled setup.

@@ -139,7 +139,7 @@ The search keeps every run, at about 12 bytes for each result. For 5,000 tests b
 
 In a large suite, each dependency takes about 15 to 35 runs, and each affected test has its own. So a suite of 251 tests in which one pollutes 50, and the other 200 all clean up, has 10,050 dependencies and takes 156,924 runs (bench/crowded.stet). A group takes about three more runs for each of its tests, so a chain of 200, in which each test needs all the ones before it, takes 61,000 to 89,000 (bench/chain.stet).
 
-A test that fails by bad luck is soon called flaky, because the failing order is run again whenever several parts of it all seem to be needed. In either kind of search, that typically takes as long as running the suite 3 to 7 times, and seldom over 30.
+A test that fails by bad luck is soon called flaky, because the failing order is run again whenever several parts of it all seem to be needed. In either kind of search, that typically takes as long as running the suite 3 to 7 times, and seldom over 30. Once one failure of a run has turned out to be flaky, that whole run is tried again before its others are looked into. So a build in which 2,000 tests failed just once is explained in 3 runs.
 
 A broken test costs a run of two tests for each other test, until `try_limit` is reached. So 10,000 tests that all fail take about 100,000 such runs (bench/broken.stet). The search's own time for those grows with the square of the suite, from 2 seconds there to about a minute for 50,000 tests.
 

@@ -66,7 +66,7 @@ pub fn Explanation.advance(edit self, history: History, repeats: Int) -> List<In
     invariant @findings.size == test_count and @is_sound(history.runs, repeats)
 
     next = explain(test, edit @stages[test], edit @findings[test], history, test_count, repeats)
-    if next is some(order) { return order }
+    if next is some(order) { return history.order_to_retry(0) else order }
   }
 
   none

@@ -277,6 +277,19 @@ pub fn History.times_run(self, order: [Int]) -> Int {
   catalog.find(@orders, @runs, order)?.count else 0
 }
 
+// Returns the order of the run at this place, if a failure there has turned out to be a fluke, and
+// it has been run just once. The run may have crashed, and then a second one shows that of all its
+// failures, where each would otherwise take a long run of its own.
+pub fn History.order_to_retry(self, place: Size) -> List<Int>? {
+  proved require place < @runs.size
+  claim never panics
+  claim if result is some(order) { order == @runs[place].order and times_in(@runs, order) < 2 }
+
+  if not @flakes.any((_, flake) => flake.failing_run == place) { return none }
+  order = @runs[place].order
+  if @times_run(order) < 2 { order } else { none }
+}
+
 // Whether one more run of `order` would be the first to put it on both sides of a run of `other`.
 pub fn History.needs_turn(self, order: [Int], other: [Int]) -> Bool {
   claim never panics

@@ -68,6 +68,7 @@ pub fn Investigation.advance(edit self, history: History, repeats: Int) -> List<
       :looking => {
         run = try history.runs.get(@next_run)
         if not run.is_check and @unexplained(history, run) is some(trial) {
+          if history.order_to_retry(@next_run) is some(order) { return order }
           @stage = :trying(trial, 0)
         } else {
           prove @has_found_any or explain_run(@findings, history, run) by {

@@ -119,7 +119,9 @@ test "a build in which all 2,000 tests failed just once takes at most 20 suites 
   names = numbered("t", 2000)
   outcomes = names.map(_ => Outcome.failed)
   report = explain_within(names, outcomes, 20, order => order.map(_ => Outcome.passed))
-  expect is_only_flaky(report, names) and report.suggestion == :safe(names)
+  expect is_only_flaky(report, names)
+    and report.suggestion == :safe(names)
+    and report.run_count == 3
 }
 
 // The crash is in the red run, or in the forward or backward run of a full search.
