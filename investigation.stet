@@ -723,6 +723,18 @@ spec fn will_differ(trial: Trial, runs: [Run]) -> Bool {
   }
 }
 
+// What the runs have settled, they still have when there's one more.
+pub proof fn Investigation.stays_settled(self, runs: [Run], run: Run, repeats: Int) {
+  require @is_settled(runs, repeats)
+  claim @is_settled(runs + [run], repeats)
+
+  prove every found in @findings {
+    every finding in found { finding.is_settled(runs + [run], repeats) }
+  } by {
+    finding.stays_settled(runs, run, repeats)
+  }
+}
+
 // After a canceler, a test does as it does alone. After a cause or a repair, it doesn't.
 pub proof fn Investigation.kinds_decide_outcomes(self, history: History, test: Int) {
   require @is_sound(history.runs), @names_each_once()

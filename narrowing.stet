@@ -309,6 +309,11 @@ pub proof fn has_suspects(finding: Finding, history: History) {
   }
 }
 
+pub proof fn Finding.stays_settled(self, runs: [Run], run: Run, repeats: Int) {
+  require @is_settled(runs, repeats)
+  claim @is_settled(runs + [run], repeats)
+}
+
 pub proof fn cause_fits(trial: Trial, test_count: Int) {
   claim if trial.fits(test_count) { is_order(trial.tests_without(), test_count) }
 }

@@ -298,6 +298,14 @@ pub fn Search.record(edit self, order: [Text], outcomes: [Outcome]) fails Record
     }
   }
 
+  prove if @kind is :full(investigation, _) {
+    investigation.is_settled(@history.runs + [run], @options.repeats)
+  } by {
+    if @kind is :full(investigation, _) {
+      investigation.stays_settled(@history.runs, run, @options.repeats)
+    }
+  }
+
   @history.add(run)
   prove if @kind is :red_run(explanation) { explanation.has_kept_up(@history) } by {
     if @kind is :red_run(explanation) { explanation.stays_kept_up(old @history, @history) }
