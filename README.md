@@ -196,6 +196,7 @@ For both kinds of search:
 - The search ends, and each of the five calls returns without a panic, unless memory runs out. That allows a huge number of runs, so nothing is proved about a search being quick or small.
 - No failure is dropped. Each test that failed in any run has a dependency, or is listed as flaky, never passed or not looked into. `not_looked_into` has exactly the tests that you didn't ask about which passed and failed, aren't flaky and have no dependency, in your order. A full search asks about every test.
 - Each dependency has two runs that you recorded, and each of their orders was run at least `repeats` times, and both before and after a run of the other. The affected test passed in one and failed in the other, and the orders differ only by the culprits, in the way that the role says.
+- If a test had just one result throughout a stretch of runs, as in an outage, each of its dependencies was also seen outside that stretch, in both orders.
 - What a cleaner or a setup spoiler `cancels` is in the report too, for the same test. For a cleaner, it's a polluter, or a setup along with its spoiler, and for a setup spoiler, it's a setup.
 - No single culprit of a dependency can be left out: for each one, you recorded a run without it in which the effect was gone. That doesn't make the group the smallest, since leaving out several at once might keep the effect.
 - A test is reported as flaky exactly when two recorded runs gave it different results after the same tests, in the same order. It then has no dependencies.
@@ -229,7 +230,6 @@ The proofs are about the runs that you recorded. They don't say that those runs 
 
 The rest is only tested, on pretend suites of up to 50 tests that are drawn at random, on arbitrary results for up to 7, and on examples of up to 5,000:
 - In a full search with back-to-back pairing, if each affected test reads one piece of shared state, each test that sets or clears it is named, and no other. That includes the cleaners and setup spoilers, even those that no opening order shows.
-- After one outage or fix, at any point, each dependency's two runs still show what the suite does without it.
 - Nobody is named twice in one role for the same test, except in two different groups that are passed on to it.
 - In a full search, a repair of spoiled setup is found even if no opening order shows it, and a test that's a setup by itself isn't named as one.
 - In a full search, a chain of setup gets a safe order beside unrelated polluters and their victims.

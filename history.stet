@@ -493,6 +493,14 @@ pub proof fn History.is_steady_after(self, run: Run, earlier: [Int], test: Int, 
   }
 }
 
+// Nor do two runs of one order end differently, if they end with such a test.
+pub proof fn History.ends_alike(self, run: Run) {
+  require @runs.has(run), run.order.last() is some(test) and not @flakes.has(test)
+  claim every other in @runs {
+    other.order != run.order or other.outcomes.last() == run.outcomes.last()
+  }
+}
+
 proof fn closest_are_enough(flakes: Map<Int, Flake>, runs: [Run], closest: [Size], run: Run) {
   require catalog.are_closest(closest, runs, run)
   require every later in 0..runs.size {

@@ -742,6 +742,43 @@ pub proof fn each_pair_runs_in_both_orders(search: Search, first: Size, second: 
   )
 }
 
+// Say that an outage or a fix gave a test one outcome in all the runs from `start` up to `end`,
+// whatever ran before it. Then each of its dependencies was also seen in two runs outside of those.
+pub proof fn an_outage_blames_nobody(
+  search: Search,
+  dependency: Dependency,
+  start: Int,
+  end: Int,
+  outcome: Outcome,
+) {
+  spec runs = search.history.runs
+
+  require search.report() is some(found) and found.dependencies.has(dependency)
+  require every place, run in runs {
+    if start <= place < end and search.names.get(run.order.last() else -1) == dependency.test {
+      run.outcomes.last() == outcome
+    }
+  }
+
+  claim search.was_seen_outside(dependency.passing, start, end)
+    and search.was_seen_outside(dependency.failing, start, end)
+
+  prove search.has_evidence(dependency) and not search.is_flaky(dependency.test)
+  (passing, failing) = (runs[dependency.passing.number - 1], runs[dependency.failing.number - 1])
+  prove took_turns(runs, passing.order, failing.order)
+  search.history.ends_alike(passing)
+  search.history.ends_alike(failing)
+}
+
+// Whether a run outside this stretch had the same order as this one, and ended the same way.
+spec fn Search.was_seen_outside(self, run: Run, start: Int, end: Int) -> Bool {
+  any place, other in @history.runs {
+    not (start <= place < end)
+      and are_named(@names, other.order, run.order)
+      and other.outcomes.last() == run.outcomes.last()
+  }
+}
+
 // Each accepted `record` adds a run, and a search can only hold so many, so it ends. The limit only
 // counts the orders that there are. What a search really costs is in tests/cost.tests.
 pub proof fn the_search_ends(search: Search) {
