@@ -1,10 +1,7 @@
 # Notes
 
 ## Open questions about the spec
-Both are about `name_other_victims`. Its ticket gives a polluter to each test that failed after it in the red run, but rules 1 and 10 outrank that. So a test only gets a polluter that's seen to make it fail, and only if all that it gets account for its failure. Otherwise it's listed like any test that I didn't ask about.
-
-1. Should a victim that also has a polluter of its own be narrowed in full? Today it gets neither, since naming just the shared one would break rule 10, and finding the other costs as much as asking about it.
-2. Should a victim of only a part of a group get that part? Today it doesn't, since the whole group would break rule 1, and the part isn't a polluter that's named for a test that I asked about.
+None.
 
 ## Rules that must always hold
 These are for both the full search and the search that explains a red run, unless they name one.
@@ -20,7 +17,7 @@ These are for both the full search and the search that explains a red run, unles
 9. A cleaner of spoiled setup comes with two runs that I really reported, which differ only by it, and in which the affected test had different results.
 10. What's blamed accounts for my red run. Where a test has polluters or spoilers named, they ran before it there, and I've seen it pass after the same tests as there, in the same order, less those.
 11. Each test of a red run that I ask about is flaky, never passed, or has its polluters or one setup named. If that setup had run before it in the red run, it has spoilers named too. No other test gets a dependency, except by rule 12, and no cleaner is named.
-12. With `name_other_victims`, a test that I didn't ask about gets each polluter that's named for one that I did, if it failed after that in the red run (a group, in its order), as far as rules 1, 2 and 10 allow. It gets nothing else, and uses none of `try_limit`.
+12. With `name_other_victims`, a test that I didn't ask about gets each polluter that's named for one that I did, if it failed after that in the red run (a group, in its order), as far as rules 1, 2 and 10 allow. It gets nothing else, and uses none of `try_limit`. So a victim that also has a polluter of its own, or that needs only a part of a group, gets nothing and is listed as not looked into.
 13. That option is off by default, and then changes nothing that's proposed or printed. Nor does it in a full search, or if I ask about every test that failed. Where each test always gives the same result after the same tests, turning it on takes no dependency away from a test that I asked about.
 14. A run that only checks whether a test has changed can show that it's flaky, and steers the search in no other way. So where each test always gives the same result after the same tests, such runs don't change the dependencies.
 
