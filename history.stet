@@ -380,9 +380,8 @@ pub fn History.sure_run(self, test_count: Size) -> Size? {
 // Whether a run is safe, and each flaky test in it has been seen to pass after the same tests as
 // there. One that hasn't may fail there every time, and be flaky only because another run crashed.
 fn History.works_beyond_doubt(self, run: Run) -> Bool {
-  proved require @runs.has(run)
   claim never panics
-  claim result == (@is_safe(run) and not @has_doubt(run))
+  claim if @runs.has(run) { result == (@is_safe(run) and not @has_doubt(run)) }
 
   if not @avoidable_failures(run).is_empty() { return false }
   if not run.failed_tests().any(test => @is_flaky(test)) { return true }
@@ -404,7 +403,7 @@ fn History.works_beyond_doubt(self, run: Run) -> Bool {
 // failures. A tie goes to the caller's own order, and then to the latest, which is normally the
 // planned one.
 pub fn History.best_run(self, test_count: Size) -> Size {
-  proved require any run in @runs { run.order == range_list(0, test_count) }
+  require @find(usual_order(test_count)) is not none
   claim never panics
   claim result < @runs.size and @runs[result].order.size == test_count
   claim every run in @runs {

@@ -616,7 +616,7 @@ fn Search.flaky_tests(self) -> List<Flaky> {
 }
 
 fn Search.not_tried(self) -> List<Text> {
-  proved require @proposal is none
+  require @proposal is none
   claim @tried_the_rest(result) and @keeps_limit(result)
 
   names_of(@names, @tries.untried(@history, @names.size))
@@ -639,7 +639,7 @@ fn Search.not_looked_into(self, dependencies: [Dependency]) -> List<Text> {
 }
 
 fn Search.suggestion(self) -> Suggestion {
-  proved require @proposal is none
+  require @proposal is none
   claim never panics
   claim @is_best(result) and @avoids_doubt(result)
   claim if @usual_order_works() { result is :safe(order) and order == @names }
@@ -702,8 +702,9 @@ fn Search.dependency(self, finding: Finding) -> Dependency {
 
 // `shared` has the runs that have been put under their names so far, by their places.
 fn Search.shared_run(self, place: Size, edit shared: Map<Size, Frozen<Run>>) -> Frozen<Run> {
-  proved require @are_recorded(shared)
-  claim @are_recorded(shared) and result.number == place + 1 and @has_recorded(result.value)
+  claim if @are_recorded(old shared) {
+    @are_recorded(shared) and result.number == place + 1 and @has_recorded(result.value)
+  }
 
   if shared.get(place) is some(run) { return run }
   run = Frozen.of(@run(place))
