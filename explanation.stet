@@ -254,7 +254,19 @@ fn next_trial(test: Int, found: [Finding], passed_after: [Int], history: History
   prove every culprit in culprits { not setup.has(culprit) }
   proof others_keep_their_order(before, culprits, setup)
   proof filter_same(before, other => not culprits.has(other), other => not is_blamed(found, other))
-  Trial.new(leave_out(before, culprits), test, setup)
+  rest = leave_out(before, culprits)
+
+  // Without this, the proof takes a long search.
+  prove every test_count: Size {
+    if is_order(history.runs[0].order, test_count) { is_order(rest + [test], test_count) }
+  } by {
+    if is_order(history.runs[0].order, test_count) {
+      prove is_order(before + [test], test_count)
+      prove every other in rest { before.has(other) }
+    }
+  }
+
+  Trial.new(rest, test, setup)
 }
 
 // It's empty for a test that passes alone.
@@ -352,7 +364,26 @@ fn Explanation.polluters(self, history: History) -> List<List<Int>> {
 
   found = @asked.filter(test => not history.is_flaky(test)).flat_map(test => @findings[test])
   groups = found.filter(finding => finding.is_polluter()).map(finding => finding.trial.suspects)
-  Set.of(groups).keys()
+
+  // Without these, the proof takes a long search.
+  prove every finding in found {
+    any test in @asked {
+      not history.flakes.has(test) and @findings[test].has(finding)
+    }
+  }
+
+  prove every test in @asked {
+    history.flakes.has(test) or every finding in @findings[test] { found.has(finding) }
+  }
+
+  prove every finding in found {
+    not finding.is_polluter() or groups.has(finding.trial.suspects)
+  }
+
+  prove every group in groups { @names_polluter(group, history) }
+  different = Set.of(groups).keys()
+  prove every group in groups { different.has(group) }
+  different
 }
 
 // The rest of this file is only for proofs.

@@ -4,7 +4,7 @@ import ./history {
   History, Outcome, Run, did_after, did_alone, has_flakes_of, has_led, is_order, may_run, times_in,
 }
 import ./narrowing {
-  Finding, Narrowing, Trial, builds_on, has_in_order, has_suspects, middle_comes_apart,
+  Finding, Narrowing, Trial, builds_on, cause_fits, has_in_order, has_suspects, middle_comes_apart,
   sides_come_apart, suspects_fit,
 }
 
@@ -81,6 +81,8 @@ pub fn Investigation.advance(edit self, history: History, repeats: Int) -> List<
         }
       }
       :trying(trial, next) => {
+        // Without this, the proof takes a long search.
+        proof cause_fits(trial, @findings.size)
         run_with = history.find(trial.order_with()) else return trial.order_with()
         run_without = history.find(trial.order_without()) else return trial.order_without()
         outcome = history.last_outcome(run_with)

@@ -1,7 +1,7 @@
 // Arranges the whole suite so that, going by the findings, as few tests as possible fail.
 import ./forecast
 import ./history { is_order }
-import ./narrowing { Finding, are_runnable }
+import ./narrowing { Finding, are_runnable, suspects_fit }
 
 // `findings` has an entry for each test. The result stays close to the caller's own order.
 pub fn plan(findings: [List<Finding>]) -> List<Int> {
@@ -71,7 +71,7 @@ fn sort_by_rules(findings: [List<Finding>]) -> List<Int> {
 
   var left = List.filled_by(findings.size, test => test), order = List<Int>()
   prove left.map(test => waiting[test].size) == waiting.map(tests => tests.size)
-  prove waits.size == waiting.sum(tests => tests.size)
+  prove waits.size == waiting.sum(tests => tests.size) by { sizes_add_up(waiting) }
   while left.find_min_by(test => wait_counts[test]) is some(at) {
     invariant is_order(order, findings.size) and is_order(left, findings.size)
     invariant every placed in order { not left.has(placed) }
@@ -128,7 +128,11 @@ fn passing_blocks(findings: [List<Finding>], test: Int) -> List<List<Int>> {
 
   var blocks: List<List<Int>> = [[test]]
   for finding in findings[test] {
+    invariant every block in blocks { is_order(block, findings.size) }
+
     if finding.outcome == :passed and not finding.is_repair() {
+      // Without this, the proof takes a long search.
+      proof suspects_fit(finding.trial, findings.size)
       blocks.push(finding.trial.suspects + [test])
     }
   }
@@ -171,4 +175,11 @@ spec fn are_tests(lists: [List<Int>], test_count: Int) -> Bool {
   lists.size == test_count and every tests in lists {
     every test in tests { 0 <= test < test_count }
   }
+}
+
+// An importer proves this again, and without the lemma it takes a long search.
+proof fn sizes_add_up(lists: [List<Int>]) {
+  claim lists.flat_map(tests => tests).size == lists.sum(tests => tests.size)
+
+  if not lists.is_empty() { sizes_add_up(lists[..lists.size - 1]) }
 }

@@ -44,7 +44,13 @@ pub fn Tries.advance(edit self, history: History, test_count: Size, limit: Int) 
       @next_other += 1
     } else {
       if @tests.size >= limit { return none }
-      @tests.push(try @untried(history, test_count).first_where(test => not @exempt.has(test)))
+      next = try @untried(history, test_count).first_where(test => not @exempt.has(test))
+
+      // Without this, the proof takes a long search.
+      prove not @exempt.has(next) and @left_out(history.runs, test_count).has(next)
+      prove (@tests.last() else -1) < next < test_count
+      prove @tests.size <= next
+      @tests.push(next)
       @next_other = 0
     }
   }

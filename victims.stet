@@ -156,7 +156,7 @@ fn Check.advance(edit self, history: History, repeats: Int) -> List<Int>? {
 // The suspects pollute the test if it passes alone, fails after just them, and passes with any one
 // of them left out. The first `needed` of them have been left out already.
 fn judge(trial: Trial, edit needed: Size, history: History, repeats: Int) -> Verdict {
-  proved require trial.cause.is_empty() and trial.suspects == trial.earlier
+  proved require trial.cause.is_empty() and trial.suspects == trial.earlier and trial.is_whole()
   proved require are_needed(trial.suspects, needed, trial.test, history.runs)
   claim terminates
   claim never panics
