@@ -238,6 +238,6 @@ The rest is only tested, on pretend suites of up to 50 tests that are drawn at r
 - With `name_other_victims`, a test gets the same polluters as in a plain model, even in the cases that the proof leaves out.
 - That the option only adds runs at the end of a search, and adds none to a full search or if you ask about every failure. Where each test always gives the same result after the same tests, it takes no dependency away.
 - The number of runs, the same proposals from the same results, the order of `dependencies` and `flaky`, and the printed text.
-- In a project that imports this package, both examples above print what's shown. They also pass `stet prove` there, which `sh slow/readme.sh` checks when you run it by hand.
+- In a project that imports this package, both examples above print what's shown, and pass `stet prove`.
 - Examples of the misses that are described above, in tests/limits.tests, tests/changing.tests, tests/red_run_limits.tests and tests/other_victims_odd.tests.
 - Twenty searches, of up to a million runs or tests, each take less than a minute of their own, in test/scale.sh.

@@ -1,6 +1,6 @@
 #!/bin/sh
-# Follows README.md as a user would: adds this package to a new project, and runs the examples.
-# slow/readme.sh passes `prove`, to prove them too.
+# Follows README.md as a user would: adds this package to a new project, and runs and proves
+# the examples.
 set -eu
 
 package=$PWD
@@ -24,5 +24,5 @@ for example in 1 3; do
   diff "$folder/expected" "$folder/printed"
 
   # An importer proves each `proved require` again, which can fail though it passes in this package.
-  if [ "${1:-}" = prove ]; then stet prove; fi
+  stet prove
 done
