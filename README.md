@@ -120,7 +120,7 @@ One crashed run can make every test flaky, and so every order safe. An order is 
 If they're all doubtful, you get your usual order if it's safe, and otherwise the last safe one, and no more runs are made to find a better one. The report doesn't mark that order, and a flaky test may fail in it every time. So read `flaky` before you trust a safe order.
 
 ## If a test changes during a search
-A service that a test uses can go down, or you can fix the test before you resume a saved search. So nobody is blamed until each of a dependency's two orders has been run both before and after a run of the other. That's for every role, and for other victims too. A lasting change, or one outage of any length, then can't pass for a dependency. If it comes between those runs, the test is called flaky.
+A service that a test uses can go down, or you can fix the test before you resume a saved search. So nobody is blamed until each of a dependency's two orders has been run both before and after a run of the other. That's for every role, and for other victims too. A lasting change, or one outage of any length, then can't pass for a dependency. If it shows in those runs, the test is called flaky.
 
 No search can see every such change. These can still mislead it:
 - **A test that changes back and forth in step with those runs,** as with outages that cover every run of one order and none of the other, can blame an innocent test.
@@ -228,7 +228,7 @@ For explaining a red run:
 
 The proofs are about the runs that you recorded. They don't say that those runs show every problem that your suite has, and nothing checks that your runner followed the order from a clean start.
 
-The rest is only tested, on pretend suites of up to 50 tests that are drawn at random, on arbitrary results for up to 7, and on examples of up to 5,000:
+The rest is only tested, on pretend suites of up to 50 tests that are drawn at random (400 for costs), on arbitrary results for up to 7, and on examples of up to 50,000:
 - In a full search with back-to-back pairing, if each affected test reads one piece of shared state, each test that sets or clears it is named, and no other. That includes the cleaners and setup spoilers, even those that no opening order shows.
 - Nobody is named twice in one role for the same test, except in two different groups that are passed on to it.
 - In a full search, a repair of spoiled setup is found even if no opening order shows it, and a test that's a setup by itself isn't named as one.
@@ -237,6 +237,8 @@ The rest is only tested, on pretend suites of up to 50 tests that are drawn at r
 - For a red run, which reason a refusal gives, that an order is planned and tried if the usual one fails, and that the pairing changes nothing.
 - With `name_other_victims`, a test gets the same polluters as in a plain model, even in the cases that the proof leaves out.
 - That the option only adds runs at the end of a search, and adds none to a full search or if you ask about every failure. Where each test always gives the same result after the same tests, it takes no dependency away.
+- That the runs which only check for a change or a fluke don't alter what's found, where each test always gives the same result after the same tests. That's two examples.
+- What a flaky test or a crashed run costs, how much memory a report takes, and that the last safe order is suggested if they're all doubtful and yours isn't safe.
 - The number of runs, the same proposals from the same results, the order of `dependencies` and `flaky`, and the printed text.
 - In a project that imports this package, both examples above print what's shown, and pass `stet prove`.
 - Examples of the misses that are described above, in tests/limits.tests, tests/changing.tests, tests/red_run_limits.tests and tests/other_victims_odd.tests.
