@@ -26,7 +26,6 @@ pub proof fn runs_are_limited(runs: [Run], test_count: Int, start: Int, repeats:
     0 <= run_number(runs, place, test_count, repeats) < limit
   } by {
     order_number_is_limited(runs[place].order, test_count)
-    reason_is_limited(runs[..place], runs[place], test_count, repeats)
   }
 
   prove every later in start..runs.size {
@@ -119,7 +118,6 @@ proof fn run_numbers_differ(runs: [Run], earlier: Int, later: Int, test_count: I
 
   order_numbers_differ(a.order, b.order, test_count)
   reason_is_limited(runs[..earlier], a, test_count, repeats)
-  reason_is_limited(runs[..later], b, test_count, repeats)
   if a.order == b.order {
     reasons_differ(runs[..earlier], a, runs[..later], b, test_count, repeats)
   }

@@ -376,11 +376,6 @@ fn Explanation.polluters(self, history: History) -> List<List<Int>> {
     history.flakes.has(test) or every finding in @findings[test] { found.has(finding) }
   }
 
-  prove every finding in found {
-    not finding.is_polluter() or groups.has(finding.trial.suspects)
-  }
-
-  prove every group in groups { @names_polluter(group, history) }
   different = Set.of(groups).keys()
   prove every group in groups { different.has(group) }
   different

@@ -467,11 +467,6 @@ pub spec fn History.is_sure(self, run: Run, test_count: Int) -> Bool {
   run.order.size == test_count and @is_safe(run) and not @has_doubt(run)
 }
 
-pub proof fn History.check_is_a_repeat(self, place: Int) {
-  require 0 <= place < @runs.size, @runs[place].is_check
-  claim any earlier in 0..place { @runs[earlier].order == @runs[place].order }
-}
-
 // A test that isn't flaky has had only one result alone.
 pub proof fn History.is_steady_alone(self, test: Int) {
   require not @flakes.has(test)

@@ -810,12 +810,8 @@ proof fn check_is_explained(findings: [List<Finding>], history: History, place: 
   claim explain_run(findings, history, history.runs[place])
 
   check = history.runs[place]
-  history.check_is_a_repeat(place)
   if history.runs[..place].find_where(run => run.order == check.order) is some(earlier) {
     prove has_flakes_of(history.flakes, history.runs[earlier], check)
-    prove every at, test in check.order {
-      history.flakes.has(test) or history.runs[earlier].outcomes[at] == check.outcomes[at]
-    }
   }
 }
 

@@ -36,17 +36,11 @@ fn followers(findings: [List<Finding>]) -> List<List<Int>> {
     invariant are_tests(waiting, findings.size)
 
     for number, finding in found {
-      invariant are_tests(waiting, findings.size)
-
       if finding.outcome == :failed {
         waiting[test].extend(finding.trial.suspects)
       } else if number == 0 {
         chain = finding.trial.order_with()
-        for at in 1..chain.size {
-          invariant are_tests(waiting, findings.size)
-
-          waiting[chain[at - 1]].push(chain[at])
-        }
+        for at in 1..chain.size { waiting[chain[at - 1]].push(chain[at]) }
       }
     }
   }
@@ -63,11 +57,7 @@ fn sort_by_rules(findings: [List<Finding>]) -> List<Int> {
   waiting = followers(findings)
   var wait_counts = List.filled(findings.size, 0)
   waits = waiting.flatten()
-  for at, test in waits {
-    invariant every count in wait_counts { 0 <= count <= at }
-
-    wait_counts[test] += 1
-  }
+  for test in waits { wait_counts[test] += 1 }
 
   var left = List.filled_by(findings.size, test => test), order = List<Int>()
   prove left.map(test => waiting[test].size) == waiting.map(tests => tests.size)
@@ -75,7 +65,6 @@ fn sort_by_rules(findings: [List<Finding>]) -> List<Int> {
   while left.find_min_by(test => wait_counts[test]) is some(at) {
     invariant is_order(order, findings.size) and is_order(left, findings.size)
     invariant every placed in order { not left.has(placed) }
-    invariant order.size + left.size == findings.size
 
     // The counts can't overflow, since each wait is only taken off once.
     invariant every count in wait_counts {
@@ -85,7 +74,6 @@ fn sort_by_rules(findings: [List<Finding>]) -> List<Int> {
     test = left.remove(at)
     order.push(test)
     spec waits_left = left.sum(other => waiting[other].size)
-    prove waits_left >= 0
     for done, follower in waiting[test] {
       invariant every count in wait_counts {
         count >= waits_left + waiting[test].size - done - waits.size
@@ -128,8 +116,6 @@ fn passing_blocks(findings: [List<Finding>], test: Int) -> List<List<Int>> {
 
   var blocks: List<List<Int>> = [[test]]
   for finding in findings[test] {
-    invariant every block in blocks { is_order(block, findings.size) }
-
     if finding.outcome == :passed and not finding.is_repair() {
       // Without this, the proof takes a long search.
       proof suspects_fit(finding.trial, findings.size)

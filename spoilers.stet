@@ -1599,7 +1599,6 @@ proof fn a_cause_is_named(search: Search, dependencies: [Dependency], test: Int,
     if other.test == search.names[test] and other.role == :setup { search.describes(other, first) }
   }
 
-  prove any cause in dependencies { search.describes(cause, first) }
   if dependencies.first_where(cause => search.describes(cause, first)) is some(cause) {
     prove every other in dependencies {
       if other.test == search.names[test] and other.role == :setup {
