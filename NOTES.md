@@ -6,7 +6,7 @@ None.
 ## Rules that must always hold
 These are for both the full search and the search that explains a red run, unless they name one.
 
-1. Nobody is blamed without evidence. Each dependency comes with two runs that I really reported, in which the affected test had different results, and which differ only by the tests that are blamed. No one of those can be left out. Each of the two orders has been run both before and after a run of the other.
+1. Nobody is blamed without evidence. Each dependency, whatever its role, comes with two runs that I really reported, in which the affected test had different results, and which differ only by the tests that are blamed. No one of those can be left out. Each of the two orders has been run both before and after a run of the other.
 2. A test that I saw pass and fail in an identical order is called flaky, and blames nobody. No other test is called flaky.
 3. I'm never asked to run a test twice in one order, or to run a test that isn't mine.
 4. In a full search, each pair of my tests runs in both orders before anything is narrowed.
@@ -14,12 +14,9 @@ These are for both the full search and the search that explains a red run, unles
 6. An order that's called safe has all my tests, and I saw it work. Only flaky tests, and those that I never saw pass, may have failed in it, and the report lists them all. Tests that I didn't ask about count too. I'm never given a doubtful order if a safe one that isn't doubtful was run. An order is doubtful if it has a flaky test that I never saw pass after the same tests as there.
 7. Where my tests only provide setup and need it, and some order passes them all, a full search gets me such an order. A test only needs setup if it fails without it.
 8. No test is listed as never passed until I've seen it fail after each other test alone, unless the report says that it wasn't tried. One that I asked about has also failed in my usual order, and after all the other tests.
-9. A cleaner of spoiled setup comes with two runs that I really reported, which differ only by it, and in which the affected test had different results.
-10. What's blamed accounts for my red run. Where a test has polluters or spoilers named, they ran before it there, and I've seen it pass after the same tests as there, in the same order, less those.
-11. Each test of a red run that I ask about is flaky, never passed, or has its polluters or one setup named. If that setup had run before it in the red run, it has spoilers named too. No other test gets a dependency, except by rule 12, and no cleaner is named.
-12. With `name_other_victims`, a test that I didn't ask about gets each polluter that's named for one that I did, if it failed after that in the red run (a group, in its order), as far as rules 1, 2 and 10 allow. It gets nothing else, and uses none of `try_limit`. So a victim that also has a polluter of its own, or that needs only a part of a group, gets nothing and is listed as not looked into.
-13. That option is off by default, and then changes nothing that's proposed or printed. Nor does it in a full search, or if I ask about every test that failed. Where each test always gives the same result after the same tests, turning it on takes no dependency away from a test that I asked about.
-14. A run that only checks whether a test has changed can show that it's flaky, and steers the search in no other way. So where each test always gives the same result after the same tests, such runs don't change the dependencies.
+9. What's blamed accounts for my red run. Each test that I ask about is flaky, never passed, or has its polluters or one setup named. If that setup had run before it in the red run, it has spoilers named too. A test's polluters or spoilers ran before it there, and I've seen it pass after the same tests as there, in the same order, less those. No cleaner is named.
+10. A test that I didn't ask about gets no dependency, unless I turn on `name_other_victims`. Then it gets each polluter that's named for one that I did ask about, if it failed after that in the red run (a group, in its order), as far as rules 1, 2 and 9 allow. It gets nothing else, and uses none of `try_limit`. The option changes nothing in a full search, or if I ask about every test that failed. Where each test always gives the same result after the same tests, it takes no dependency away from a test that I asked about.
+11. A run that only checks whether a test has changed can show that it's flaky, and steers the search in no other way.
 
 ## Other rules that a user would notice
 - A test's result when it's first in a run counts as its result alone.
