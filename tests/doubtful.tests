@@ -3,7 +3,7 @@ import random
 import spoilers { Options, Outcome, Pairing }
 import ./explaining { checked_explanation, shop }
 import ./other_victims_generated { steady_step }
-import ./suites { checked_search, named, run_suite }
+import ./suites { checked_search, culprits, named, run_suite }
 
 type TestCount = Int where 1 <= it <= 8
 
@@ -72,4 +72,29 @@ test "if each safe order that was run is doubtful, the usual one is kept" {
 
   expect explained.report.flaky.map(flaky => flaky.test) == ["total"]
   expect explained.report.suggestion == :safe(names)
+}
+
+// README.md gives this limit too. `vat` failed in the red run by bad luck.
+test "if the only safe order that was run is doubtful, it's suggested, though it always fails" {
+  suite = [
+    named("sale", [:sets(0)]),
+    named("total", [:needs_clear(0)]),
+    named("promo", [:sets(1)]),
+    named("vat", [:needs_clear(1)]),
+  ]
+
+  var rng = random.new(1)
+  report = checked_explanation(
+    suite.map(pretend => pretend.name),
+    ["vat", "sale", "total"],
+    [:failed, :passed, :failed],
+    [],
+    Options {},
+    order => run_suite(suite, order, edit rng),
+  ).report
+
+  expect culprits(report, "total", :polluter) == ["sale"] and report.dependencies.size == 1
+  expect report.flaky.map(flaky => flaky.test) == ["vat"]
+  expect "{report}".ends_with("\nSafe order: total, sale, promo, vat")
+  expect run_suite(suite, ["total", "sale", "promo", "vat"], edit rng).last() == :failed
 }

@@ -100,3 +100,21 @@ test "a polluter that's named for two tests is passed on once" {
     Safe order: total, tax, vat, sale
     """
 }
+
+test "asking about the last failure of the red run names more than asking about the first" {
+  usual: List<Text> = ["total", "tax", "vat", "sale", "promo"]
+  red: List<Text> = ["sale", "total", "promo", "tax", "vat"]
+  expect explain_shop(usual, red, ["total"]).headlines() == """
+    Polluter: sale makes total fail
+    Not looked into: tax, vat
+    Safe order: total, tax, vat, sale, promo
+    """
+  expect explain_shop(usual, red, ["vat"]).headlines() == """
+    Polluter: sale makes total fail
+    Polluter: promo makes tax fail
+    Polluter: sale makes tax fail
+    Polluter: promo makes vat fail
+    Polluter: sale makes vat fail
+    Safe order: total, tax, vat, sale, promo
+    """
+}

@@ -1,7 +1,8 @@
 // Tests that failed in a red run, and pass alone.
+import random
 import spoilers { Options, Outcome }
 import ./explaining { checked_explanation, explain_suite, shop }
-import ./suites { culprits, named }
+import ./suites { culprits, named, run_suite }
 
 const usual: List<Text> = ["total", "a", "sale", "promo", "reset"]
 
@@ -84,4 +85,17 @@ test "only the test that's asked about gets a dependency" {
     Not looked into: tax
     Safe order: total, tax, sale, broken
     """
+}
+
+test "a real polluter is still named if the red run crashed, and the other failures are flaky" {
+  names: List<Text> = ["total", "sale", "a", "b"]
+  red: List<Text> = ["a", "sale", "total", "b"]
+  var rng = random.new(1)
+  report = checked_explanation(names, red, red.map(_ => Outcome.failed), [], Options {}, order => {
+    run_suite(shop(names), order, edit rng)
+  }).report
+
+  expect culprits(report, "total", :polluter) == ["sale"] and report.dependencies.size == 1
+  expect report.flaky.map(flaky => flaky.test) == ["sale", "a", "b"]
+  expect report.suggestion == :safe(names) and report.run_count == 17
 }

@@ -1,6 +1,6 @@
 // Starting a search from a red run, which then counts like any other.
 import spoilers { DuplicateTest, Options, Outcome, RedRunError, Search }
-import ./explaining { checked_explanation }
+import ./explaining { checked_explanation, explain_suite, shop }
 
 fn start(red: [Text], outcomes: [Outcome], asked: [Text] = []) -> Search {
   Search.for_red_run(["a", "b", "broken"], red, outcomes, asked)
@@ -41,5 +41,28 @@ test "the red run counts toward flakiness, as run 1" {
     No dependencies were found.
     Flaky: a passed in run 2 and failed in run 1, after the same tests
     Safe order: a, b
+    """
+}
+
+test "the red run counts both as a repeat and as a turn" {
+  explained = explain_suite(shop(["total", "sale"]), ["sale", "total"], [], Options { repeats: 2 })
+  expect explained.runs[1..].map(run => run.order.join(" "))
+    == ["total sale", "total", "sale total", "total"]
+  expect "{explained.report}" == """
+    Polluter: sale makes total fail
+      passed in run 3: total
+      failed in run 1: sale, total
+    Safe order: total, sale
+    """
+}
+
+test "a red run of a suite's only test needs no other run" {
+  search = Search.for_red_run(["a"], ["a"], [:failed])
+  report = search.report() else panic("the search should have finished")
+  expect search.next_order() is none and report.run_count == 1
+  expect "{report}" == """
+    No dependencies were found.
+    Never passed: a
+    Safe order: a
     """
 }

@@ -54,3 +54,12 @@ test "each refusal says what was wrong" {
     == "the tests weren't run in the order that was proposed"
   expect "{RecordError.wrong_outcome_count(2, 1)}" == "got 1 outcome for 2 tests"
 }
+
+test "names aren't quoted in the text, so only the fields tell a name from a group" {
+  report = search_suite([named("adds 1 + 2", [:sets(0)]), named("sum(1, 2)", [:needs_clear(0)])])
+  expect "{report}".starts_with("Polluter: adds 1 + 2 makes sum(1, 2) fail\n")
+  [found] = report.dependencies else panic("there should be one dependency")
+  expect found.culprits == ["adds 1 + 2"]
+  expect found.failing.outcome_of("adds 1 + 2") == :passed
+  expect found.passing.outcome_of("adds 1 + 2") is none
+}
