@@ -1,5 +1,6 @@
 import spoilers { Options, Pairing }
-import ./suites { bystanders, checked_search, culprits, named, search_suite }
+import ./support/searching { checked_search, culprits, search_suite }
+import ./support/suites { bystanders, named }
 
 test "a polluter is named, wherever it is in the suite" {
   var suite = [named("victim", [:needs_clear(0)])] + bystanders("t", 6)

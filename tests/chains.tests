@@ -1,7 +1,8 @@
 // Suites whose tests provide setup and need it.
 import random
 import spoilers { Options, Pairing, Report }
-import ./suites { Step, Test, bystanders, culprits, named, run_suite, search_suite }
+import ./support/searching { culprits, search_suite }
+import ./support/suites { Step, Test, bystanders, named, run_suite }
 
 // Whether a test that fails still provides its setup.
 type OnFailure = goes_on | stops

@@ -1,10 +1,10 @@
 // A test whose behavior changes partway through a search, as when a service that it uses goes down.
 import random
 import spoilers { Options, Outcome, Pairing, Report, Search }
-import ./explaining { checked_explanation }
 import ./other_victims_generated { steady_step }
 import ./red_run_generated { RedRun, draw_red_run }
-import ./suites { Test, checked_search, culprits, finish_unchecked, named, numbered, run_suite }
+import ./support/searching { checked_explanation, checked_search, culprits, finish_unchecked }
+import ./support/suites { Test, named, numbered, run_suite }
 
 type TestCount = Int where 2 <= it <= 10
 type Repeats = Int where 2 <= it <= 5

@@ -1,7 +1,8 @@
 // Each run costs the caller a process, so these tests keep the number of them in check.
 import random
 import spoilers { Options }
-import ./suites { bystanders, checked_search, culprits, named, run_suite, search_suite }
+import ./support/searching { checked_search, culprits, search_suite }
+import ./support/suites { bystanders, named, run_suite }
 
 test "a polluter and its cleaner among a hundred tests take few runs beyond the opening ones" {
   var suite = bystanders("t", 97)

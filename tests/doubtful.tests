@@ -1,9 +1,9 @@
 // The order that's suggested when a flaky test failed in some of those that were run.
 import random
 import spoilers { Options, Outcome, Pairing }
-import ./explaining { checked_explanation, shop }
 import ./other_victims_generated { steady_step }
-import ./suites { checked_search, culprits, named, run_suite }
+import ./support/searching { checked_explanation, checked_search, culprits }
+import ./support/suites { named, run_suite, shop }
 
 type TestCount = Int where 1 <= it <= 8
 

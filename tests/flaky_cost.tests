@@ -1,7 +1,8 @@
 // Failures that were only bad luck are called flaky within a few runs of the suite.
 import random
 import spoilers { Options, Outcome, Report, Search }
-import ./suites { checked_search, finish_unchecked, numbered }
+import ./support/searching { checked_search, finish_unchecked }
+import ./support/suites { numbered }
 
 type Odds = Int where 2 <= it <= 100
 type Repeats = Int where 2 <= it <= 6

@@ -1,7 +1,8 @@
 // checked_search tests the package's rules on each of these searches, whatever it finds.
 import random
 import spoilers { Dependency, Options, Outcome, Pairing, Role, Search }
-import ./suites { Step, Test, bystanders, checked_search, culprits, named, run_suite, search_suite }
+import ./support/searching { checked_search, culprits, search_suite }
+import ./support/suites { Step, Test, bystanders, named, run_suite }
 
 type TestCount = Int where 0 <= it <= 7
 type LargerCount = Int where 8 <= it <= 40

@@ -1,6 +1,7 @@
 // What README.md says that a search can miss. If one of these starts to be found, change it there.
 import spoilers { Options, Pairing }
-import ./suites { culprits, named, search_suite }
+import ./support/searching { culprits, search_suite }
+import ./support/suites { named }
 
 // No order that's tried has `profile` after both parts of its setup, and before `dirty`.
 test "a test that needs two others and has a spoiler can be reported as never passing" {

@@ -2,7 +2,8 @@
 import random
 import spoilers { Options, Outcome, Search }
 import tasks
-import ./suites { finish_unchecked, numbered }
+import ./support/searching { finish_unchecked }
+import ./support/suites { numbered }
 
 test "after an outage, the search and a report of each flaky test's two runs take under 200 MB" {
   set_time_limit(120s)

@@ -1,7 +1,8 @@
 // Tests that fail in all the opening orders, and are then tried after each other test.
 import random
 import spoilers { Options, Pairing, Report, TryLimit }
-import ./suites { Test, bystanders, checked_search, culprits, named, run_suite, search_suite }
+import ./support/searching { checked_search, culprits, search_suite }
+import ./support/suites { Test, bystanders, named, run_suite }
 
 // No opening order of these four runs `profile` after `login` and before `dirty`.
 fn suite_with_hidden_setup() -> List<Test> {

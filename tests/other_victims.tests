@@ -1,7 +1,7 @@
 // With `name_other_victims`, a polluter is also named for the other tests that failed after it.
 import spoilers { Options }
-import ./explaining { Explained, explain_suite, shop }
-import ./suites { search_suite }
+import ./support/searching { Explained, explain_suite, search_suite }
+import ./support/suites { shop }
 
 const option_on = Options { name_other_victims: true }
 

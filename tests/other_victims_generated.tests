@@ -2,10 +2,11 @@
 // each test always gives the same result after the same tests.
 import random
 import spoilers { Options, Outcome }
-import ./explaining { checked_explanation }
 import ./generated { random_step }
 import ./red_run_generated { RedRun, draw_red_run }
-import ./suites { Step, bystanders, culprits, has_in_order, named, run_suite }
+import ./support/rules { has_in_order }
+import ./support/searching { checked_explanation, culprits }
+import ./support/suites { Step, bystanders, named, run_suite }
 
 type TestCount = Int where 1 <= it <= 7
 type LargerCount = Int where 3 <= it <= 25

@@ -1,7 +1,7 @@
 // Tests that failed after a polluter, where there's more to it than that.
 import spoilers { Options, Outcome, Report }
-import ./explaining { checked_explanation, explain_suite, shop }
-import ./suites { culprits, named }
+import ./support/searching { checked_explanation, culprits, explain_suite }
+import ./support/suites { named, shop }
 
 const option_on = Options { name_other_victims: true }
 

@@ -1,5 +1,6 @@
 import spoilers { DuplicateTest, Options, Pairing, Search }
-import ./suites { bystanders, checked_search, named, search_suite }
+import ./support/searching { checked_search, search_suite }
+import ./support/suites { bystanders, named }
 
 expect Search.new(["a", "b", "a"]) fails DuplicateTest { name: "a" }
 

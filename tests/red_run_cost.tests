@@ -1,8 +1,8 @@
 // Explaining a red run takes few runs, however large the suite.
 import random
 import spoilers { Options, Outcome }
-import ./explaining { Explained, checked_explanation }
-import ./suites { numbered }
+import ./support/searching { Explained, checked_explanation }
+import ./support/suites { numbered }
 
 // It's quicker than a pretend suite, which looks up each test's steps.
 fn run_shop(order: [Text]) -> List<Outcome> {

@@ -1,9 +1,9 @@
 // checked_explanation tests the package's rules on each of these searches, whatever it finds.
 import random
 import spoilers { Options, Outcome, Search }
-import ./explaining { Explained, checked_explanation }
 import ./generated { random_step }
-import ./suites { bystanders, named, run_suite }
+import ./support/searching { Explained, checked_explanation }
+import ./support/suites { bystanders, named, run_suite }
 
 type TestCount = Int where 1 <= it <= 7
 type LargerCount = Int where 1 <= it <= 40

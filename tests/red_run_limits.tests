@@ -1,8 +1,8 @@
 // What README.md says that explaining a red run can miss. If one of these starts to be found,
 // change it there.
 import spoilers { Options, Outcome }
-import ./explaining { checked_explanation, explain_suite, shop }
-import ./suites { culprits, named }
+import ./support/searching { checked_explanation, culprits, explain_suite }
+import ./support/suites { named, shop }
 
 test "a polluter that wasn't in the red run can spoil the planned order" {
   names: List<Text> = ["promo", "sale", "total"]

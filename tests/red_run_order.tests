@@ -1,7 +1,7 @@
 // The order that's suggested once a red run has been explained.
 import spoilers { Options }
-import ./explaining { explain_suite, shop }
-import ./suites { culprits, named }
+import ./support/searching { culprits, explain_suite }
+import ./support/suites { named, shop }
 
 test "an order is planned around a polluter and a missing setup, with no tries" {
   names: List<Text> = ["sale", "total", "profile", "login"]

@@ -1,6 +1,7 @@
 // The tests that aren't asked about when a red run is explained.
 import spoilers { Options, Outcome }
-import ./explaining { checked_explanation, explain_suite, shop }
+import ./support/searching { checked_explanation, explain_suite }
+import ./support/suites { shop }
 
 test "those that passed and failed are listed in the usual order, just before the suggestion" {
   suite = shop(["total", "tax", "sale", "broken"])

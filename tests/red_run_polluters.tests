@@ -1,8 +1,8 @@
 // Tests that failed in a red run, and pass alone.
 import random
 import spoilers { Options, Outcome }
-import ./explaining { checked_explanation, explain_suite, shop }
-import ./suites { culprits, named, run_suite }
+import ./support/searching { checked_explanation, culprits, explain_suite }
+import ./support/suites { named, run_suite, shop }
 
 const usual: List<Text> = ["total", "a", "sale", "promo", "reset"]
 

@@ -1,7 +1,7 @@
 // Tests that failed in a red run, and fail alone.
 import spoilers { Options }
-import ./explaining { explain_suite, shop }
-import ./suites { culprits, named }
+import ./support/searching { culprits, explain_suite }
+import ./support/suites { named, shop }
 
 const usual: List<Text> = ["login", "profile", "logout", "a"]
 

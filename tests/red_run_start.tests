@@ -1,6 +1,7 @@
 // Starting a search from a red run, which then counts like any other.
 import spoilers { DuplicateTest, Options, Outcome, RedRunError, Search }
-import ./explaining { checked_explanation, explain_suite, shop }
+import ./support/searching { checked_explanation, explain_suite }
+import ./support/suites { shop }
 
 fn start(red: [Text], outcomes: [Outcome], asked: [Text] = []) -> Search {
   Search.for_red_run(["a", "b", "broken"], red, outcomes, asked)

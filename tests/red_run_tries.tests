@@ -1,7 +1,7 @@
 // Tests of a red run that fail alone, in the usual order and after all the others.
 import spoilers { Options }
-import ./explaining { explain_suite, shop }
-import ./suites { culprits }
+import ./support/searching { culprits, explain_suite }
+import ./support/suites { shop }
 
 test "a broken test is tried after each other one before it's listed" {
   suite = shop(["total", "tax", "sale", "broken"])

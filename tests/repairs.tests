@@ -1,6 +1,7 @@
 // Tests that repair what a setup spoiler did.
 import spoilers { Options, Pairing }
-import ./suites { Step, Test, checked_search, culprits, named, search_suite }
+import ./support/searching { checked_search, culprits, search_suite }
+import ./support/suites { Step, Test, named }
 
 const login = named("login", [:sets(0)])
 const relogin = named("relogin", [:sets(0)])

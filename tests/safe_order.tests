@@ -1,5 +1,6 @@
 import spoilers { Options, Pairing }
-import ./suites { Test, bystanders, named, search_suite }
+import ./support/searching { search_suite }
+import ./support/suites { Test, bystanders, named }
 
 fn safe_order(suite: [Test], pairing: Pairing = :back_to_back) -> Text? {
   :safe(order) = search_suite(suite, Options { pairing }).suggestion else return none

@@ -1,5 +1,6 @@
 import spoilers { DuplicateTest, RecordError }
-import ./suites { named, search_suite }
+import ./support/searching { search_suite }
+import ./support/suites { named }
 
 expect "{search_suite([named("a"), named("b")])}" == "No dependencies were found.\nSafe order: a, b"
 

@@ -1,69 +1,9 @@
-// Pretend test suites, and a driver that checks the package's rules on every search that it makes.
-import random
-import spoilers { Dependency, Options, Outcome, Report, Role, Run, Search }
+// Holds a finished search's report against the runs that were recorded. This is a model of the
+// package's rules, so it shares no code with the package.
+import spoilers { Dependency, Options, Outcome, Report, Role, Run }
 
-// What a pretend test does to the shared flags, which are all clear when a run starts.
-pub type Step =
-  | sets(Int)
-  | clears(Int)
-  | copies(Int, Int)       // Sets the second flag if the first is set.
-  | sets_unless(Int, Int)  // Sets the first flag if the second is clear.
-  | needs_set(Int)
-  | needs_clear(Int)
-  | needs_either_clear(Int, Int)
-  | fails_one_time_in(Int)
-  | stops_if_failed  // Skips the steps that are left.
-
-pub data Test { name: Text, steps: List<Step> }
-
-pub fn named(name: Str, steps: [Step] = []) -> Test { Test { name, steps: steps.list() } }
-
-pub fn bystanders(prefix: Str, count: Size) -> List<Test> {
-  List.filled_by(count, number => named("{prefix}{number}"))
-}
-
-pub fn numbered(prefix: Str, count: Size) -> List<Text> {
-  List.filled_by(count, number => "{prefix}_{number}")
-}
-
-pub fn run_suite(suite: [Test], order: [Text], edit rng: random.Rng) -> List<Outcome> {
-  var flags = Set<Int>(), outcomes = List<Outcome>()
-  for name in order {
-    pretend = suite.first_where(other => other.name == name) else panic("no test is named {name}")
-    var has_failed = false
-    for step in pretend.steps {
-      match step {
-        :sets(flag) => flags.add(flag)
-        :clears(flag) => _ = flags.swap_remove(flag)
-        :copies(source, flag) => if flags.has(source) { flags.add(flag) }
-        :sets_unless(flag, guard) => if not flags.has(guard) { flags.add(flag) }
-        :needs_set(flag) => if not flags.has(flag) { has_failed = true }
-        :needs_clear(flag) => if flags.has(flag) { has_failed = true }
-        :needs_either_clear(a, b) => if flags.has(a) and flags.has(b) { has_failed = true }
-        :fails_one_time_in(odds) => if rng.below(odds) == 0 { has_failed = true }
-        :stops_if_failed => if has_failed { break }
-      }
-    }
-
-    outcomes.push(if has_failed { :failed } else { :passed })
-  }
-
-  outcomes
-}
-
-pub fn search_suite(suite: [Test], options: Options = Options {}, seed: u64 = 1) -> Report {
-  var rng = random.new(seed)
-  checked_search(
-    suite.map(pretend => pretend.name),
-    options,
-    order => run_suite(suite, order, edit rng),
-  )
-}
-
-// Runs a whole search, and holds its report against a record of its own.
-pub fn checked_search(names: [Text], options: Options, run: fn([Text]) -> List<Outcome>) -> Report {
-  var runs = List<Run>()
-  report = finish(Search.new(names, options), names, options, edit runs, run)
+pub fn check_full_search(report: Report, runs: [Run], names: [Text], options: Options) {
+  check_any_search(report, runs, names, options)
   expect report.not_looked_into.is_empty()
   check_pairs_come_first(runs, names, options)
   check_named_once(report.dependencies)
@@ -71,45 +11,16 @@ pub fn checked_search(names: [Text], options: Options, run: fn([Text]) -> List<O
   check_cancelers_are_named(report, runs)
   check_repairs(report, runs)
   check_never_passed(report, runs, names, names, options)
-  report
 }
 
-// Drives either kind of search to its end, adds to `runs`, and checks the rules that both share.
-pub fn finish(
-  take search: Search,
-  names: [Text],
-  options: Options,
-  edit runs: List<Run>,
-  run: fn([Text]) -> List<Outcome>,
-) -> Report {
-  while search.next_order() is some(order) {
-    expect Set.of(order).size == order.size and Set.of(names).has_all(Set.of(order))
-    expect search.report() is none
-    outcomes = run(order)
-    search.record(order, outcomes)
-    runs.push(Run { number: runs.size + 1, order, outcomes })
-  }
-
-  report = search.report() else panic("a finished search has a report")
+// The rules that both kinds of search share.
+pub fn check_any_search(report: Report, runs: [Run], names: [Text], options: Options) {
   expect report.run_count == runs.size
   check_flaky(report, runs, names)
   check_dependencies(report, runs, options)
   check_each_culprit_is_needed(report, runs)
   check_groups(report, runs)
   check_suggestion(report, runs, names)
-  report
-}
-
-// Does the same with no checks, which would be too slow for many large searches.
-pub fn finish_unchecked(take search: Search, run: fn([Text]) -> List<Outcome>) -> Report {
-  while search.next_order() is some(order) { search.record(order, run(order)) }
-  search.report() else panic("a finished search has a report")
-}
-
-// The groups of tests that the report names for a test in one role, sorted, as in ["a", "b+c"].
-pub fn culprits(report: Report, name: Str, role: Role) -> List<Text> {
-  matching = report.dependencies.filter(found => found.test == name and found.role == role)
-  matching.map(found => found.culprits.join("+")).sorted()
 }
 
 pub fn was_seen(runs: [Run], name: Str, outcome: Outcome) -> Bool {

@@ -1,78 +1,18 @@
-// A driver that checks the package's rules on every search that explains a red run.
-import random
-import spoilers { Options, Outcome, Report, Run, Search }
-import ./suites {
-  Step, Test, check_named_once, check_never_passed, finish, has_in_order, named, run_suite, up_to,
-  was_seen,
+// The rules that are only for a search which explains a red run. That's the first of `runs`.
+import spoilers { Options, Report, Run }
+import ./rules {
+  check_any_search, check_named_once, check_never_passed, has_in_order, up_to, was_seen,
 }
 
-// The tests of a pretend shop, by their names. One that's numbered, as in `total_2`, is like the
-// one that isn't. Any others do nothing.
-pub fn shop(names: [Text]) -> List<Test> {
-  names.map(name => named(name, steps_of(name.cut('_').0)))
-}
-
-fn steps_of(name: Str) -> List<Step> {
-  match name {
-    "total" | "tax" | "vat" => [:needs_clear(0)]
-    "sale" | "promo" => [:sets(0)]
-    "reset" => [:clears(0)]
-    "profile" | "orders" => [:needs_set(1)]
-    "login" => [:sets(1)]
-    "logout" => [:clears(1)]
-    "broken" => [:needs_set(2)]
-    "view" | "list" => [:needs_either_clear(3, 4)]
-    "cache" => [:sets(3)]
-    "edit" => [:sets(4)]
-    else => []
-  }
-}
-
-// A finished search's report, and all its runs from the red one on.
-pub data Explained { report: Report, runs: List<Run> }
-
-pub fn Explained.has_run_that_began(self, order: [Text]) -> Bool {
-  @runs.any(run => run.order.starts_with(order))
-}
-
-// The printed report, without the runs that are its evidence.
-pub fn Explained.headlines(self) -> Text {
-  "{@report}".lines()
-    .filter(line => not line.contains(" in run ") or line.starts_with("Flaky"))
-    .join("\n")
-}
-
-// Explains the run of a pretend suite in the order `red`, in which some test has to fail.
-pub fn explain_suite(
-  suite: [Test],
-  red: [Text],
-  asked: [Text] = [],
-  options: Options = Options {},
-) -> Explained {
-  var rng = random.new(1)
-  outcomes = run_suite(suite, red, edit rng)
-  names = suite.map(pretend => pretend.name)
-  checked_explanation(
-    names,
-    red,
-    outcomes,
-    asked,
-    options,
-    order => run_suite(suite, order, edit rng),
-  )
-}
-
-pub fn checked_explanation(
+pub fn check_red_run_search(
+  report: Report,
+  runs: [Run],
   names: [Text],
-  red: [Text],
-  outcomes: [Outcome],
   asked: [Text],
   options: Options,
-  run: fn([Text]) -> List<Outcome>,
-) -> Explained {
-  var runs: List<Run> = [Run { number: 1, order: red.list(), outcomes: outcomes.list() }]
-  search = Search.for_red_run(names, red, outcomes, asked, options)
-  report = finish(search, names, options, edit runs, run)
+) {
+  check_any_search(report, runs, names, options)
+  red = runs[0].order
   expect red == names or runs[1].order == names
   wanted = if asked.is_empty() {
     red.filter(name => runs[0].outcome_of(name) == :failed)
@@ -84,7 +24,6 @@ pub fn checked_explanation(
   for name in wanted { check_asked_test(report, runs, names, name) }
   check_blame(report, runs)
   check_never_passed(report, runs, names, wanted, options)
-  Explained { report, runs }
 }
 
 fn check_asked_test(report: Report, runs: [Run], names: [Text], name: Text) {

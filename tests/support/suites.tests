@@ -1,0 +1,74 @@
+// Pretend test suites.
+import random
+import spoilers { Outcome }
+
+// What a pretend test does to the shared flags, which are all clear when a run starts.
+pub type Step =
+  | sets(Int)
+  | clears(Int)
+  | copies(Int, Int)       // Sets the second flag if the first is set.
+  | sets_unless(Int, Int)  // Sets the first flag if the second is clear.
+  | needs_set(Int)
+  | needs_clear(Int)
+  | needs_either_clear(Int, Int)
+  | fails_one_time_in(Int)
+  | stops_if_failed  // Skips the steps that are left.
+
+pub data Test { name: Text, steps: List<Step> }
+
+pub fn named(name: Str, steps: [Step] = []) -> Test { Test { name, steps: steps.list() } }
+
+pub fn bystanders(prefix: Str, count: Size) -> List<Test> {
+  List.filled_by(count, number => named("{prefix}{number}"))
+}
+
+pub fn numbered(prefix: Str, count: Size) -> List<Text> {
+  List.filled_by(count, number => "{prefix}_{number}")
+}
+
+pub fn run_suite(suite: [Test], order: [Text], edit rng: random.Rng) -> List<Outcome> {
+  var flags = Set<Int>(), outcomes = List<Outcome>()
+  for name in order {
+    pretend = suite.first_where(other => other.name == name) else panic("no test is named {name}")
+    var has_failed = false
+    for step in pretend.steps {
+      match step {
+        :sets(flag) => flags.add(flag)
+        :clears(flag) => _ = flags.swap_remove(flag)
+        :copies(source, flag) => if flags.has(source) { flags.add(flag) }
+        :sets_unless(flag, guard) => if not flags.has(guard) { flags.add(flag) }
+        :needs_set(flag) => if not flags.has(flag) { has_failed = true }
+        :needs_clear(flag) => if flags.has(flag) { has_failed = true }
+        :needs_either_clear(a, b) => if flags.has(a) and flags.has(b) { has_failed = true }
+        :fails_one_time_in(odds) => if rng.below(odds) == 0 { has_failed = true }
+        :stops_if_failed => if has_failed { break }
+      }
+    }
+
+    outcomes.push(if has_failed { :failed } else { :passed })
+  }
+
+  outcomes
+}
+
+// The tests of a pretend shop, by their names. One that's numbered, as in `total_2`, is like the
+// one that isn't. Any others do nothing.
+pub fn shop(names: [Text]) -> List<Test> {
+  names.map(name => named(name, steps_of(name.cut('_').0)))
+}
+
+fn steps_of(name: Str) -> List<Step> {
+  match name {
+    "total" | "tax" | "vat" => [:needs_clear(0)]
+    "sale" | "promo" => [:sets(0)]
+    "reset" => [:clears(0)]
+    "profile" | "orders" => [:needs_set(1)]
+    "login" => [:sets(1)]
+    "logout" => [:clears(1)]
+    "broken" => [:needs_set(2)]
+    "view" | "list" => [:needs_either_clear(3, 4)]
+    "cache" => [:sets(3)]
+    "edit" => [:sets(4)]
+    else => []
+  }
+}
