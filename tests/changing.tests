@@ -1,10 +1,9 @@
 // A test whose behavior changes partway through a search, as when a service that it uses goes down.
 import random
 import spoilers { Options, Outcome, Pairing, Report, Search }
-import ./other_victims_generated { steady_step }
-import ./red_run_generated { RedRun, draw_red_run }
+import ./support/drawing { RedRun, draw_red_run, draw_suite }
 import ./support/searching { checked_explanation, checked_search, culprits, finish_unchecked }
-import ./support/suites { Test, named, numbered, run_suite }
+import ./support/suites { Test, numbered, run_suite }
 
 type TestCount = Int where 2 <= it <= 10
 type Repeats = Int where 2 <= it <= 5
@@ -130,10 +129,7 @@ test "whenever an outage or a fix comes, each dependency's two runs show what th
 ) {
   set_time_limit(120s)
   var rng = random.new(seed), run_count = 0
-  suite = List.filled_by(size, number => {
-    named("t{number}", List.filled_by(rng.below(4), _ => steady_step(edit rng, 3)))
-  })
-
+  suite = draw_suite(edit rng, size, is_steady: true)
   names = suite.map(pretend => pretend.name)
   changed = names.filter(_ => rng.below(2) == 0)
   start = 1 + rng.below(60)

@@ -1,7 +1,7 @@
 // The order that's suggested when a flaky test failed in some of those that were run.
 import random
 import spoilers { Options, Outcome, Pairing }
-import ./other_victims_generated { steady_step }
+import ./support/drawing { draw_suite }
 import ./support/searching { checked_explanation, checked_search, culprits }
 import ./support/suites { named, run_suite, shop }
 
@@ -38,10 +38,7 @@ test "whichever runs crash, if one passed the whole suite, the suggested order r
   pairing: Pairing,
 ) {
   var rng = random.new(seed), has_passed_all = false
-  suite = List.filled_by(size, number => {
-    named("t{number}", List.filled_by(rng.below(3), _ => steady_step(edit rng, 3)))
-  })
-
+  suite = draw_suite(edit rng, size, most_steps: 2, is_steady: true)
   report = checked_search(suite.map(pretend => pretend.name), Options { pairing }, order => {
     var outcomes = run_suite(suite, order, edit rng)
     if rng.below(5) == 0 {

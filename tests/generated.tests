@@ -1,8 +1,9 @@
 // checked_search tests the package's rules on each of these searches, whatever it finds.
 import random
 import spoilers { Dependency, Options, Outcome, Pairing, Role, Search }
+import ./support/drawing { ArbitraryResults, draw_suite, random_step }
 import ./support/searching { checked_search, culprits, search_suite }
-import ./support/suites { Step, Test, bystanders, named, run_suite }
+import ./support/suites { Step, Test, can_vary, named, numbered, run_suite }
 
 type TestCount = Int where 0 <= it <= 7
 type LargerCount = Int where 8 <= it <= 40
@@ -10,31 +11,11 @@ type FlagCount = Int where 2 <= it <= 12
 type Repeats = Int where 2 <= it <= 4
 type SmallLimit = Int where 0 <= it <= 10
 
-pub fn random_step(edit rng: random.Rng, flag_count: Size = 3) -> Step {
-  flag = rng.below(flag_count)
-  match rng.below(13) {
-    0..=2 => :sets(flag)
-    3..=4 => :clears(flag)
-    5 => :copies(rng.below(flag_count), flag)
-    6 => :sets_unless(flag, rng.below(flag_count))
-    7..=8 => :needs_set(flag)
-    9..=11 => :needs_clear(flag)
-    else => :fails_one_time_in(2 + rng.below(30))
-  }
-}
-
 fn search_tangled_suite(seed: u64, size: Size, flag_count: Size, options: Options) {
   var rng = random.new(seed)
-  suite = List.filled_by(size, number => {
-    named("t{number}", List.filled_by(rng.below(4), _ => random_step(edit rng, flag_count)))
-  })
-
+  suite = draw_suite(edit rng, size, flag_count)
   report = search_suite(suite, options, seed)
-  for flaky in report.flaky {
-    expect suite.any(
-      other => other.name == flaky.test and other.steps.any(step => step is :fails_one_time_in(_))
-    )
-  }
+  expect report.flaky.all(flaky => can_vary(suite, flaky.test))
 }
 
 test "the rules hold for tangled suites" (seed: u64, size: TestCount, pairing: Pairing) {
@@ -180,17 +161,9 @@ test "the rules hold when each result is an arbitrary function of the earlier te
   size: TestCount,
   pairing: Pairing,
 ) {
-  var rng = random.new(seed), answers = Map<Text, Outcome>()
-  names = bystanders("t", size).map(other => other.name)
-  report = checked_search(names, Options { pairing, repeats: 2 }, order => {
-    List.filled_by(order.size, at => {
-      answers.get_or_insert(
-        order[..at + 1].join(" "),
-        if rng.below(3) == 0 { :failed } else { :passed },
-      )
-    })
-  })
-
+  var results = ArbitraryResults.new(seed, odds: 3, odds_alone: 3)
+  options = Options { pairing, repeats: 2 }
+  report = checked_search(numbered("t", size), options, order => results.run(order))
   expect report.flaky.is_empty()
 }
 

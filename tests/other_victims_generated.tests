@@ -2,11 +2,10 @@
 // each test always gives the same result after the same tests.
 import random
 import spoilers { Options, Outcome }
-import ./generated { random_step }
-import ./red_run_generated { RedRun, draw_red_run }
+import ./support/drawing { ArbitraryResults, RedRun, draw_red_run, draw_suite }
 import ./support/rules { has_in_order }
 import ./support/searching { checked_explanation, culprits }
-import ./support/suites { Step, bystanders, named, run_suite }
+import ./support/suites { numbered, run_suite }
 
 type TestCount = Int where 1 <= it <= 7
 type LargerCount = Int where 3 <= it <= 25
@@ -59,12 +58,6 @@ fn compare(names: [Text], seed: u64, try_limit: SmallLimit, run: fn([Text]) -> L
   }
 }
 
-pub fn steady_step(edit rng: random.Rng, flag_count: Size) -> Step {
-  step = random_step(edit rng, flag_count)
-  if step is not :fails_one_time_in(_) { return step }
-  :needs_either_clear(rng.below(flag_count), rng.below(flag_count))
-}
-
 test "the other victims of a tangled suite get just the polluters that the model gives them" (
   seed: u64,
   size: LargerCount,
@@ -73,10 +66,7 @@ test "the other victims of a tangled suite get just the polluters that the model
 ) {
   set_time_limit(120s)
   var rng = random.new(seed)
-  suite = List.filled_by(size, number => {
-    named("t{number}", List.filled_by(rng.below(4), _ => steady_step(edit rng, flag_count)))
-  })
-
+  suite = draw_suite(edit rng, size, flag_count, is_steady: true)
   names = suite.map(pretend => pretend.name)
   compare(names, seed, try_limit, order => run_suite(suite, order, edit rng))
 }
@@ -86,15 +76,7 @@ test "so do they when each result is an arbitrary function of the earlier tests"
   size: TestCount,
   try_limit: SmallLimit,
 ) {
-  var rng = random.new(seed), answers = Map<Text, Outcome>()
-  compare(bystanders("t", size).map(other => other.name), seed, try_limit, order => {
-    List.filled_by(order.size, at => {
-      // Most tests pass alone, since only those can have a polluter.
-      odds = if at == 0 { 5 } else { 2 }
-      answers.get_or_insert(
-        order[..at + 1].join(" "),
-        if rng.below(odds) == 0 { :failed } else { :passed },
-      )
-    })
-  })
+  // Most tests pass alone, since only those can have a polluter.
+  var results = ArbitraryResults.new(seed, odds: 2, odds_alone: 5)
+  compare(numbered("t", size), seed, try_limit, order => results.run(order))
 }

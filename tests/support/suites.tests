@@ -26,6 +26,11 @@ pub fn numbered(prefix: Str, count: Size) -> List<Text> {
   List.filled_by(count, number => "{prefix}_{number}")
 }
 
+// Whether this test can give different results after the same tests.
+pub fn can_vary(suite: [Test], name: Str) -> Bool {
+  suite.any(other => other.name == name and other.steps.any(step => step is :fails_one_time_in(_)))
+}
+
 pub fn run_suite(suite: [Test], order: [Text], edit rng: random.Rng) -> List<Outcome> {
   var flags = Set<Int>(), outcomes = List<Outcome>()
   for name in order {
