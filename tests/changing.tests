@@ -3,24 +3,36 @@ import random
 import spoilers { Options, Outcome, Pairing, Report, Search }
 import ./support/drawing { RedRun, draw_red_run, draw_suite }
 import ./support/searching { checked_explanation, checked_search, culprits, finish_unchecked }
-import ./support/suites { Test, numbered, run_suite }
+import ./support/suites { numbered, run_shop, run_steadily }
 
 type TestCount = Int where 2 <= it <= 10
 type Repeats = Int where 2 <= it <= 5
 
-// In the runs from `start` up to `end`, `total` has this outcome whatever ran before it.
-data Change { outcome: Outcome, start: Int, end: Int = Int.max_value() }
+// In the runs from `start` up to `end`, these tests have this outcome whatever ran before them.
+data Change {
+  tests: List<Text> = ["total"],
+  outcome: Outcome,
+  start: Int,
+  end: Int = Int.max_value(),
+}
 
-// In any other run, it fails if a sale has run.
-fn run_shop(order: [Text], change: Change, edit run_count: Int) -> List<Outcome> {
+// Counts a run, and returns its outcomes as the change leaves them.
+fn Change.apply(
+  self,
+  order: [Text],
+  take outcomes: List<Outcome>,
+  edit run_count: Int,
+) -> List<Outcome> {
   run_count += 1
-  var is_on_sale = false
-  order.map(name => {
-    if name.starts_with("sale") { is_on_sale = true }
-    if name != "total" { return :passed }
-    if change.start <= run_count < change.end { return change.outcome }
-    if is_on_sale { :failed } else { :passed }
-  })
+  for at, name in order {
+    if @start <= run_count < @end and @tests.has(name) { outcomes[at] = @outcome }
+  }
+
+  outcomes
+}
+
+fn Change.apply_to_shop(self, order: [Text], edit run_count: Int) -> List<Outcome> {
+  @apply(order, run_shop(order), edit run_count)
 }
 
 fn is_flaky_or_blames_just_sale(report: Report) -> Bool {
@@ -43,9 +55,9 @@ test "a victim that starts to fail for good blames no innocent test in a red run
   for start in 3..=last_start {
     change = Change { outcome: :failed, start }
     var run_count = 0
-    outcomes = run_shop(red, change, edit run_count)
+    outcomes = change.apply_to_shop(red, edit run_count)
     explained = checked_explanation(usual, red, outcomes, [], Options { repeats }, order => {
-      run_shop(order, change, edit run_count)
+      change.apply_to_shop(order, edit run_count)
     })
 
     expect is_flaky_or_blames_just_sale(explained.report)
@@ -55,7 +67,7 @@ test "a victim that starts to fail for good blames no innocent test in a red run
 test "a victim that's fixed partway through a full search gets no cleaners" {
   change = Change { outcome: :passed, start: each(5..41) }
   var run_count = 0
-  report = checked_search(usual, Options {}, order => run_shop(order, change, edit run_count))
+  report = checked_search(usual, Options {}, order => change.apply_to_shop(order, edit run_count))
   expect is_flaky_or_blames_just_sale(report)
 }
 
@@ -67,9 +79,9 @@ test "none of 194 innocent tests is named if a victim of five starts to fail for
     change = Change { outcome: :failed, start }
     var run_count = 0
     search =
-      Search.for_red_run(["total"] + sales + idle, red, run_shop(red, change, edit run_count))
+      Search.for_red_run(["total"] + sales + idle, red, change.apply_to_shop(red, edit run_count))
     expect names_only_sales(
-      finish_unchecked(search, order => run_shop(order, change, edit run_count))
+      finish_unchecked(search, order => change.apply_to_shop(order, edit run_count))
     )
   }
 }
@@ -81,43 +93,17 @@ test "nor is one named after a short outage in a full search" {
   // The opening orders are the same for each search, so they're only run once.
   var opened = Search.new(["total"] + numbered("sale", 5) + numbered("idle", 194)), opened_count = 0
   while opened_count < 200 and opened.next_order() is some(order) {
-    opened.record(
-      order,
-      run_shop(order, Change { outcome: :failed, start: 201 }, edit opened_count),
-    )
+    opened_count += 1
+    opened.record(order, run_shop(order))
   }
 
   for start in 201..=350 {
     change = Change { outcome: :failed, start, end: start + change_size }
     var run_count = opened_count
     expect names_only_sales(
-      finish_unchecked(opened, order => run_shop(order, change, edit run_count))
+      finish_unchecked(opened, order => change.apply_to_shop(order, edit run_count))
     )
   }
-}
-
-// The tests in `changed` behave as `total` does above.
-fn run_changed(
-  suite: [Test],
-  order: [Text],
-  changed: [Text],
-  change: Change,
-  edit run_count: Int,
-) -> List<Outcome> {
-  run_count += 1
-  var outcomes = run_steadily(suite, order)
-  for at, name in order {
-    if changed.has(name) and change.start <= run_count < change.end {
-      outcomes[at] = change.outcome
-    }
-  }
-
-  outcomes
-}
-
-fn run_steadily(suite: [Test], order: [Text]) -> List<Outcome> {
-  var rng = random.new(1)
-  run_suite(suite, order, edit rng)
 }
 
 test "whenever an outage or a fix comes, each dependency's two runs show what the suite really does" (
@@ -133,19 +119,19 @@ test "whenever an outage or a fix comes, each dependency's two runs show what th
   names = suite.map(pretend => pretend.name)
   changed = names.filter(_ => rng.below(2) == 0)
   start = 1 + rng.below(60)
-  change = Change { outcome, start, end: start + 1 + rng.below(each(20, 1000)) }
+  change = Change { tests: changed, outcome, start, end: start + 1 + rng.below(each(20, 1000)) }
   options = Options { pairing, repeats, name_other_victims: true }
   report = if each(true, false) {
     checked_search(
       names,
       options,
-      order => run_changed(suite, order, changed, change, edit run_count),
+      order => change.apply(order, run_steadily(suite, order), edit run_count),
     )
   } else {
     RedRun { order: red, outcomes, asked } =
       draw_red_run(names, seed, order => run_steadily(suite, order)) else return
     checked_explanation(names, red, outcomes, asked, options, order => {
-      run_changed(suite, order, changed, change, edit run_count)
+      change.apply(order, run_steadily(suite, order), edit run_count)
     }).report
   }
 
@@ -193,9 +179,9 @@ test "a short change while a polluter is narrowed can leave an innocent test in 
   red: List<Text> = ["a", "sale", "total"]
   change = Change { outcome: :passed, start: 5, end: 7 }
   var run_count = 0
-  outcomes = run_shop(red, change, edit run_count)
+  outcomes = change.apply_to_shop(red, edit run_count)
   explained = checked_explanation(usual, red, outcomes, [], Options {}, order => {
-    run_shop(order, change, edit run_count)
+    change.apply_to_shop(order, edit run_count)
   })
 
   expect culprits(explained.report, "total", :polluter) == ["a+sale"]

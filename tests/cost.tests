@@ -1,8 +1,7 @@
 // Each run costs the caller a process, so these tests keep the number of them in check.
-import random
 import spoilers { Options }
 import ./support/searching { checked_search, culprits, search_suite }
-import ./support/suites { bystanders, named, run_suite }
+import ./support/suites { bystanders, named, run_steadily }
 
 test "a polluter and its cleaner among a hundred tests take few runs beyond the opening ones" {
   var suite = bystanders("t", 97)
@@ -19,11 +18,11 @@ test "no run is spent on a plan if the caller's own order works" {
     named("tidy", [:clears(0)]),
     named("victim", [:needs_clear(0)]),
   ] + bystanders("t", 5)
-  var rng = random.new(1), whole_runs = 0
+  var whole_runs = 0
   _ = checked_search(suite.map(other => other.name), Options {}, order => {
     // A trial ends with the affected test, and a plan would put that ahead of its polluter.
     if order.size == suite.size and order.last() != "victim" { whole_runs += 1 }
-    run_suite(suite, order, edit rng)
+    run_steadily(suite, order)
   })
 
   expect whole_runs == 7  // One of the eight opening orders ends with it too.

@@ -3,18 +3,18 @@ import random
 import spoilers { Options, Outcome, Pairing }
 import ./support/drawing { draw_suite }
 import ./support/searching { checked_explanation, checked_search, culprits }
-import ./support/suites { named, run_suite, shop }
+import ./support/suites { named, run_shop, run_steadily }
 
 type TestCount = Int where 1 <= it <= 8
 
 test "one crashed run doesn't make a red order safe" {
   names: List<Text> = ["sale", "a", "b", "total"]
   crash = each(1..26)
-  var rng = random.new(1), run_count = 0
+  var run_count = 0
   report = checked_search(names, Options {}, order => {
     run_count += 1
     if run_count == crash { return order.map(_ => Outcome.failed) }
-    run_suite(shop(names), order, edit rng)
+    run_shop(order)
   })
 
   :safe(order) = report.suggestion else panic("no safe order was found")
@@ -40,7 +40,7 @@ test "whichever runs crash, if one passed the whole suite, the suggested order r
   var rng = random.new(seed), has_passed_all = false
   suite = draw_suite(edit rng, size, most_steps: 2, is_steady: true)
   report = checked_search(suite.map(pretend => pretend.name), Options { pairing }, order => {
-    var outcomes = run_suite(suite, order, edit rng)
+    var outcomes = run_steadily(suite, order)
     if rng.below(5) == 0 {
       for at in rng.below(order.size)..order.size { outcomes[at] = :failed }
     }
@@ -51,21 +51,14 @@ test "whichever runs crash, if one passed the whole suite, the suggested order r
 
   if not has_passed_all { return }
   :safe(order) = report.suggestion else panic("no safe order was found")
-  expect not run_suite(suite, order, edit rng).has(:failed)
+  expect not run_steadily(suite, order).has(:failed)
 }
 
 // README.md gives this limit. `total` crashed in the red run, and always fails in the usual order.
 test "if each safe order that was run is doubtful, the usual one is kept" {
   names: List<Text> = ["sale", "a", "total"]
-  var rng = random.new(1)
-  explained = checked_explanation(
-    names,
-    ["a", "total"],
-    [:passed, :failed],
-    [],
-    Options {},
-    order => { run_suite(shop(names), order, edit rng) },
-  )
+  explained =
+    checked_explanation(names, ["a", "total"], [:passed, :failed], [], Options {}, run_shop)
 
   expect explained.report.flaky.map(flaky => flaky.test) == ["total"]
   expect explained.report.suggestion == :safe(names)
@@ -80,18 +73,17 @@ test "if the only safe order that was run is doubtful, it's suggested, though it
     named("vat", [:needs_clear(1)]),
   ]
 
-  var rng = random.new(1)
   report = checked_explanation(
     suite.map(pretend => pretend.name),
     ["vat", "sale", "total"],
     [:failed, :passed, :failed],
     [],
     Options {},
-    order => run_suite(suite, order, edit rng),
+    order => run_steadily(suite, order),
   ).report
 
   expect culprits(report, "total", :polluter) == ["sale"] and report.dependencies.size == 1
   expect report.flaky.map(flaky => flaky.test) == ["vat"]
   expect "{report}".ends_with("\nSafe order: total, sale, promo, vat")
-  expect run_suite(suite, ["total", "sale", "promo", "vat"], edit rng).last() == :failed
+  expect run_steadily(suite, ["total", "sale", "promo", "vat"]).last() == :failed
 }

@@ -3,7 +3,7 @@ import random
 import spoilers { Options, Outcome, Search }
 import tasks
 import ./support/searching { finish_unchecked }
-import ./support/suites { numbered }
+import ./support/suites { numbered, run_shop }
 
 test "after an outage, the search and a report of each flaky test's two runs take under 200 MB" {
   set_time_limit(120s)
@@ -38,14 +38,14 @@ test "whichever tests crash in whichever run, the report takes at most 200 bytes
   if each(true, false) {
     var red = copy names
     if rng.below(2) == 0 { rng.shuffle(edit red) }
-    search = Search.for_red_run(names, red, run_shop(red, start), asked: red.last_items(1))
+    search = Search.for_red_run(names, red, run_with_crash(red, start), asked: red.last_items(1))
     result_count = red.size
   }
 
   while search.next_order() is some(order) {
     run_count += 1
     result_count += order.size
-    search.record(order, run_shop(order, if run_count == crash { start } else { order.size }))
+    search.record(order, run_with_crash(order, if run_count == crash { start } else { order.size }))
   }
 
   tasks.isolated(limits: tasks.Limits { memory: 200 * result_count + 100_000 }, () => {
@@ -54,13 +54,8 @@ test "whichever tests crash in whichever run, the report takes at most 200 bytes
 }
 
 // The tests from `crash_at` on all fail.
-fn run_shop(order: [Text], crash_at: Int) -> List<Outcome> {
-  sale_at = order.find("sale") else order.size
-  List.filled_by(order.size, at => {
-    if at >= crash_at or (at > sale_at and order[at].starts_with("total")) {
-      :failed
-    } else {
-      :passed
-    }
-  })
+fn run_with_crash(order: [Text], crash_at: Int) -> List<Outcome> {
+  var outcomes = run_shop(order)
+  for at in crash_at..order.size { outcomes[at] = :failed }
+  outcomes
 }

@@ -2,7 +2,7 @@
 import random
 import spoilers { Options, Pairing, Report, TryLimit }
 import ./support/searching { checked_search, culprits, search_suite }
-import ./support/suites { Test, bystanders, named, run_suite }
+import ./support/suites { Test, bystanders, named, run_steadily }
 
 // No opening order of these four runs `profile` after `login` and before `dirty`.
 fn suite_with_hidden_setup() -> List<Test> {
@@ -63,10 +63,10 @@ fn broken(name: Str) -> Test { named(name, [:needs_set(-1)]) }
 
 // Returns the report, and each order of two tests that was proposed, as in "a broken".
 fn search_with_pairs(suite: [Test], options: Options) -> (Report, List<Text>) {
-  var rng = random.new(1), pairs = List<Text>()
+  var pairs = List<Text>()
   report = checked_search(suite.map(other => other.name), options, order => {
     if order.size == 2 { pairs.push(order.join(" ")) }
-    run_suite(suite, order, edit rng)
+    run_steadily(suite, order)
   })
 
   (report, pairs)

@@ -1,18 +1,8 @@
 // Explaining a red run takes few runs, however large the suite.
 import random
-import spoilers { Options, Outcome }
+import spoilers { Options }
 import ./support/searching { Explained, checked_explanation }
-import ./support/suites { numbered }
-
-// It's quicker than a pretend suite, which looks up each test's steps.
-fn run_shop(order: [Text]) -> List<Outcome> {
-  var is_on_sale = false
-  order.map(name => {
-    if name == "sale" { is_on_sale = true }
-    if name.starts_with("reset") { is_on_sale = false }
-    if name.starts_with("total") and is_on_sale { :failed } else { :passed }
-  })
-}
+import ./support/suites { numbered, run_shop }
 
 fn explain(names: [Text], red: [Text], asked: [Text], options: Options = Options {}) -> Explained {
   checked_explanation(names, red, run_shop(red), asked, options, run_shop)

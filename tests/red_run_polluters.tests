@@ -1,8 +1,7 @@
 // Tests that failed in a red run, and pass alone.
-import random
 import spoilers { Options, Outcome }
 import ./support/searching { checked_explanation, culprits, explain_suite }
-import ./support/suites { named, run_suite, shop }
+import ./support/suites { named, run_shop, shop }
 
 const usual: List<Text> = ["total", "a", "sale", "promo", "reset"]
 
@@ -90,10 +89,8 @@ test "only the test that's asked about gets a dependency" {
 test "a real polluter is still named if the red run crashed, and the other failures are flaky" {
   names: List<Text> = ["total", "sale", "a", "b"]
   red: List<Text> = ["a", "sale", "total", "b"]
-  var rng = random.new(1)
-  report = checked_explanation(names, red, red.map(_ => Outcome.failed), [], Options {}, order => {
-    run_suite(shop(names), order, edit rng)
-  }).report
+  report =
+    checked_explanation(names, red, red.map(_ => Outcome.failed), [], Options {}, run_shop).report
 
   expect culprits(report, "total", :polluter) == ["sale"] and report.dependencies.size == 1
   expect report.flaky.map(flaky => flaky.test) == ["sale", "a", "b"]
