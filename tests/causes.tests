@@ -3,27 +3,27 @@ import ./support/searching { checked_search, culprits, search_suite }
 import ./support/suites { bystanders, named }
 
 test "a polluter is named, wherever it is in the suite" {
-  var suite = [named("victim", [:needs_clear(0)])] + bystanders("t", 6)
+  var suite = [named("victim", [:needs_clear(0)])] + bystanders(6)
   suite.insert(each(0..=7), named("dirty", [:sets(0)]))
   report = search_suite(suite, Options { pairing: each(Pairing.all) })
   expect culprits(report, "victim", :polluter) == ["dirty"] and report.dependencies.size == 1
 }
 
 test "a test that secretly provides setup is named" {
-  suite = [named("login", [:sets(0)])] + bystanders("t", 5) + [named("profile", [:needs_set(0)])]
+  suite = [named("login", [:sets(0)])] + bystanders(5) + [named("profile", [:needs_set(0)])]
   report = search_suite(suite, Options { pairing: each(Pairing.all) })
   expect culprits(report, "profile", :setup) == ["login"] and report.dependencies.size == 1
 }
 
 test "setup that takes two tests is one dependency" {
   suite = [named("a", [:sets(0)]), named("b", [:sets(1)])]
-    + bystanders("t", 5)
+    + bystanders(5)
     + [named("both", [:needs_set(0), :needs_set(1)])]
   expect culprits(search_suite(suite), "both", :setup) == ["a+b"]
 }
 
 test "a flaky test blames nobody" {
-  suite = bystanders("t", 11) + [named("dice", [:fails_one_time_in(each(2, 3, 5))])]
+  suite = bystanders(11) + [named("dice", [:fails_one_time_in(each(2, 3, 5))])]
   report = search_suite(suite, seed: u64(each(0..20)))
   expect report.dependencies.is_empty()
 }
@@ -113,7 +113,7 @@ test "a test that spoils setup in the caller's own order is named, though a late
     named("tidy", [:clears(1)]),
   ]
 
-  report = search_suite(suite + bystanders("t", each(0..=2)))
+  report = search_suite(suite + bystanders(each(0..=2)))
   expect culprits(report, "profile", :setup) == ["login"]
   expect culprits(report, "profile", :setup_spoiler) == ["dirty"]
 }

@@ -2,7 +2,7 @@
 import random
 import spoilers { Options, Pairing, Report }
 import ./support/searching { culprits, search_suite }
-import ./support/suites { Step, Test, bystanders, named, run_suite }
+import ./support/suites { Step, Test, bystanders, named, names_of, numbered, run_suite }
 
 // Whether a test that fails still provides its setup.
 type OnFailure = goes_on | stops
@@ -38,15 +38,14 @@ test "a chain of three is put in order" {
 test "a chain of four is put in order, wherever it is among fifty tests" (seed: u64) {
   set_time_limit(120s)
   names: List<Text> = ["user", "order", "pay", "view"]
-  var suite = chain(names, each(OnFailure.all)) + bystanders("t", 46), rng = random.new(seed)
+  var suite = chain(names, each(OnFailure.all)) + bystanders(46), rng = random.new(seed)
   rng.shuffle(edit suite)
   report = search_suite(suite, Options { pairing: each(Pairing.all) })
   expect report.never_passed.is_empty() and in_safe_order(report, names) == names
 }
 
 test "a chain doesn't use up the tries that a broken test needs" {
-  suite = chain(bystanders("t", 6).map(other => other.name), :stops).reversed()
-    + [named("broken", [:needs_set(-1)])]
+  suite = chain(numbered("t", 6), :stops).reversed() + [named("broken", [:needs_set(-1)])]
   report = search_suite(suite, Options { pairing: each(Pairing.all), try_limit: 1 })
   expect report.never_passed == ["broken"] and report.not_tried.is_empty()
 }
@@ -112,8 +111,7 @@ fn unrelated_trouble(edit rng: random.Rng) -> List<Test> {
 fn check_put_in_order(take suite: List<Test>, options: Options, edit rng: random.Rng) {
   rng.shuffle(edit suite)
   report = search_suite(suite, options)
-  expect report.never_passed
-    == suite.map(other => other.name).filter(name => name.starts_with("broken"))
+  expect report.never_passed == names_of(suite).filter(name => name.starts_with("broken"))
   :safe(order) = report.suggestion else panic("no safe order was found")
   for at, outcome in run_suite(suite, order, edit rng) {
     expect (outcome == :failed) == order[at].starts_with("broken")

@@ -3,7 +3,7 @@ import random
 import spoilers { Options, Outcome, Pairing, Report, Search }
 import ./support/drawing { RedRun, draw_red_run, draw_suite }
 import ./support/searching { checked_explanation, checked_search, culprits, finish_unchecked }
-import ./support/suites { numbered, run_shop, run_steadily }
+import ./support/suites { names_of, numbered, run_shop, run_steadily }
 
 type TestCount = Int where 2 <= it <= 10
 type Repeats = Int where 2 <= it <= 5
@@ -116,7 +116,7 @@ test "whenever an outage or a fix comes, each dependency's two runs show what th
   set_time_limit(120s)
   var rng = random.new(seed), run_count = 0
   suite = draw_suite(edit rng, size, is_steady: true)
-  names = suite.map(pretend => pretend.name)
+  names = names_of(suite)
   changed = names.filter(_ => rng.below(2) == 0)
   start = 1 + rng.below(60)
   change = Change { tests: changed, outcome, start, end: start + 1 + rng.below(each(20, 1000)) }

@@ -1,10 +1,10 @@
 // Each run costs the caller a process, so these tests keep the number of them in check.
 import spoilers { Options }
 import ./support/searching { checked_search, culprits, search_suite }
-import ./support/suites { bystanders, named, run_steadily }
+import ./support/suites { bystanders, named, names_of, numbered, run_steadily }
 
 test "a polluter and its cleaner among a hundred tests take few runs beyond the opening ones" {
-  var suite = bystanders("t", 97)
+  var suite = bystanders(97)
   suite.insert(10, named("dirty", [:sets(0)]))
   suite.insert(40, named("victim", [:needs_clear(0)]))
   suite.insert(70, named("tidy", [:clears(0)]))
@@ -17,9 +17,9 @@ test "no run is spent on a plan if the caller's own order works" {
     named("dirty", [:sets(0)]),
     named("tidy", [:clears(0)]),
     named("victim", [:needs_clear(0)]),
-  ] + bystanders("t", 5)
+  ] + bystanders(5)
   var whole_runs = 0
-  _ = checked_search(suite.map(other => other.name), Options {}, order => {
+  _ = checked_search(names_of(suite), Options {}, order => {
     // A trial ends with the affected test, and a plan would put that ahead of its polluter.
     if order.size == suite.size and order.last() != "victim" { whole_runs += 1 }
     run_steadily(suite, order)
@@ -29,7 +29,7 @@ test "no run is spent on a plan if the caller's own order works" {
 }
 
 test "a leak that any ten tests can cause is reported in groups, and not as every combination" {
-  names = bystanders("t", 35).map(other => other.name) + ["victim"]
+  names = numbered("t", 35) + ["victim"]
   report = checked_search(names, Options {}, order => {
     List.filled_by(order.size, at => if order[at] == "victim" and at >= 10 {
       :failed

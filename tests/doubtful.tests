@@ -3,7 +3,7 @@ import random
 import spoilers { Options, Outcome, Pairing }
 import ./support/drawing { draw_suite }
 import ./support/searching { checked_explanation, checked_search, culprits }
-import ./support/suites { named, run_shop, run_steadily }
+import ./support/suites { named, names_of, run_shop, run_steadily }
 
 type TestCount = Int where 1 <= it <= 8
 
@@ -39,7 +39,7 @@ test "whichever runs crash, if one passed the whole suite, the suggested order r
 ) {
   var rng = random.new(seed), has_passed_all = false
   suite = draw_suite(edit rng, size, most_steps: 2, is_steady: true)
-  report = checked_search(suite.map(pretend => pretend.name), Options { pairing }, order => {
+  report = checked_search(names_of(suite), Options { pairing }, order => {
     var outcomes = run_steadily(suite, order)
     if rng.below(5) == 0 {
       for at in rng.below(order.size)..order.size { outcomes[at] = :failed }
@@ -74,7 +74,7 @@ test "if the only safe order that was run is doubtful, it's suggested, though it
   ]
 
   report = checked_explanation(
-    suite.map(pretend => pretend.name),
+    names_of(suite),
     ["vat", "sale", "total"],
     [:failed, :passed, :failed],
     [],

@@ -3,7 +3,7 @@ import random
 import spoilers { Dependency, Options, Outcome, Pairing, Role, Search }
 import ./support/drawing { ArbitraryResults, draw_suite, random_step }
 import ./support/searching { checked_search, culprits, search_suite }
-import ./support/suites { Step, Test, can_vary, named, numbered, run_suite }
+import ./support/suites { Step, Test, can_vary, named, names_of, numbered, run_suite }
 
 type TestCount = Int where 0 <= it <= 7
 type LargerCount = Int where 8 <= it <= 40
@@ -180,7 +180,7 @@ test "a new search that's given the same results carries on from the same place"
   var rng = random.new(seed)
   suite =
     List.filled_by(5, number => named("t{number}", [random_step(edit rng), random_step(edit rng)]))
-  names = suite.map(other => other.name)
+  names = names_of(suite)
   var saved = List<(List<Text>, List<Outcome>)>()
   report = checked_search(names, Options {}, order => {
     outcomes = run_suite(suite, order, edit rng)

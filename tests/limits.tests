@@ -1,7 +1,7 @@
 // What README.md says that a search can miss. If one of these starts to be found, change it there.
 import spoilers { Options, Pairing }
 import ./support/searching { culprits, search_suite }
-import ./support/suites { named }
+import ./support/suites { named, names_of }
 
 // No order that's tried has `profile` after both parts of its setup, and before `dirty`.
 test "a test that needs two others and has a spoiler can be reported as never passing" {
@@ -45,7 +45,7 @@ test "a safe order can be missed where a setup spoiler has to run before the set
   expect search_suite(suite).suggestion
     == :best_found(["signup", "guest", "dirty", "login", "lock", "profile"], ["profile"])
   working = [0, 5, 2, 3, 1, 4].map(at => suite[at])
-  expect search_suite(working).suggestion == :safe(working.map(other => other.name))
+  expect search_suite(working).suggestion == :safe(names_of(working))
 }
 
 test "of two groups of polluters that share a test, one is named only once the other is gone" {

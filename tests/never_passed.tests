@@ -2,7 +2,7 @@
 import random
 import spoilers { Options, Pairing, Report, TryLimit }
 import ./support/searching { checked_search, culprits, search_suite }
-import ./support/suites { Test, bystanders, named, run_steadily }
+import ./support/suites { Test, bystanders, named, names_of, run_steadily }
 
 // No opening order of these four runs `profile` after `login` and before `dirty`.
 fn suite_with_hidden_setup() -> List<Test> {
@@ -50,12 +50,12 @@ test "however many spoilers it has among fifty tests, a test's setup is found" (
   spoiling = List.filled_by(spoiler_count, number => named("dirty{number}", [:sets(1)]))
   var suite = [named("login", [:sets(0)]), named("profile", [:needs_set(0), :needs_clear(1)])]
     + spoiling
-    + bystanders("t", 48 - spoiler_count)
+    + bystanders(48 - spoiler_count)
   var rng = random.new(seed)
   rng.shuffle(edit suite)
   report = search_suite(suite, Options { pairing, repeats: 2 })
   expect culprits(report, "profile", :setup) == ["login"]
-  expect culprits(report, "profile", :setup_spoiler) == spoiling.map(other => other.name)
+  expect culprits(report, "profile", :setup_spoiler) == names_of(spoiling)
   expect report.never_passed.is_empty() and report.suggestion is :safe(_)
 }
 
@@ -64,7 +64,7 @@ fn broken(name: Str) -> Test { named(name, [:needs_set(-1)]) }
 // Returns the report, and each order of two tests that was proposed, as in "a broken".
 fn search_with_pairs(suite: [Test], options: Options) -> (Report, List<Text>) {
   var pairs = List<Text>()
-  report = checked_search(suite.map(other => other.name), options, order => {
+  report = checked_search(names_of(suite), options, order => {
     if order.size == 2 { pairs.push(order.join(" ")) }
     run_steadily(suite, order)
   })
@@ -105,7 +105,7 @@ expect TryLimit.of(-1) is none
 test "a suite that's broken throughout doesn't cost a run for every pair" {
   set_time_limit(120s)
   suite = List.filled_by(200, number => broken("t{number}"))
-  names = suite.map(other => other.name)
+  names = names_of(suite)
   report = search_suite(suite, Options { pairing: each(Pairing.all) })
   expect report.never_passed == names and report.not_tried == names[10..]
   expect report.run_count <= 2500

@@ -5,7 +5,7 @@ import spoilers { Options, Outcome }
 import ./support/drawing { ArbitraryResults, RedRun, draw_red_run, draw_suite }
 import ./support/rules { has_in_order }
 import ./support/searching { checked_explanation, culprits }
-import ./support/suites { numbered, run_suite }
+import ./support/suites { names_of, numbered, run_suite }
 
 type TestCount = Int where 1 <= it <= 7
 type LargerCount = Int where 3 <= it <= 25
@@ -67,7 +67,7 @@ test "the other victims of a tangled suite get just the polluters that the model
   set_time_limit(120s)
   var rng = random.new(seed)
   suite = draw_suite(edit rng, size, flag_count, is_steady: true)
-  names = suite.map(pretend => pretend.name)
+  names = names_of(suite)
   compare(names, seed, try_limit, order => run_suite(suite, order, edit rng))
 }
 

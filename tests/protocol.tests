@@ -5,9 +5,9 @@ import ./support/suites { bystanders, named }
 expect Search.new(["a", "b", "a"]) fails DuplicateTest { name: "a" }
 
 test "a healthy suite only needs its opening orders" {
-  expect search_suite(bystanders("t", 6)).run_count == 6
-  expect search_suite(bystanders("t", 6), Options { pairing: :any_distance }).run_count == 8
-  expect search_suite(bystanders("t", 1)).run_count == 1
+  expect search_suite(bystanders(6)).run_count == 6
+  expect search_suite(bystanders(6), Options { pairing: :any_distance }).run_count == 8
+  expect search_suite(bystanders(1)).run_count == 1
   expect search_suite([]).run_count == 0
 }
 

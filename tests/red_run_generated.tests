@@ -3,7 +3,7 @@ import random
 import spoilers { Options, Outcome, Search }
 import ./support/drawing { ArbitraryResults, RedRun, draw_red_run, draw_suite }
 import ./support/searching { Explained, checked_explanation }
-import ./support/suites { can_vary, named, numbered, run_suite }
+import ./support/suites { can_vary, named, names_of, numbered, run_suite }
 
 type TestCount = Int where 1 <= it <= 7
 type LargerCount = Int where 1 <= it <= 40
@@ -38,7 +38,7 @@ test "the rules hold for the red runs of tangled suites" (
   set_time_limit(120s)
   var rng = random.new(seed)
   suite = draw_suite(edit rng, size, flag_count)
-  names = suite.map(pretend => pretend.name)
+  names = names_of(suite)
   options = Options { repeats, try_limit, name_other_victims: each(false, true) }
   explained = explain_some_red_run(names, seed, options, order => run_suite(suite, order, edit rng))
   for flaky in explained?.report.flaky else [] { expect can_vary(suite, flaky.test) }
@@ -62,7 +62,7 @@ test "the rules hold for a red run when every result is a toss of a coin" (
 ) {
   var rng = random.new(seed)
   suite = List.filled_by(size, number => named("t{number}", [:fails_one_time_in(2)]))
-  names = suite.map(pretend => pretend.name)
+  names = names_of(suite)
   _ = explain_some_red_run(
     names,
     seed,

@@ -1,6 +1,6 @@
 // Tests that repair what a setup spoiler did.
 import spoilers { Options, Pairing }
-import ./support/searching { checked_search, culprits, search_suite }
+import ./support/searching { checked_search, culprits, headlines, search_suite }
 import ./support/suites { Step, Test, named }
 
 const login = named("login", [:sets(0)])
@@ -12,7 +12,7 @@ const profile = named("profile", [:needs_set(0), :needs_clear(1)])
 
 test "a test that keeps the caller's own order working is named as a cleaner" {
   report = search_suite([login, dirty, tidy, profile])
-  expect "{report}".lines().filter(line => not line.starts_with(" ")).join("\n") == """
+  expect headlines(report) == """
     Missing setup: profile fails alone, and passes after login
     Spoiled setup: dirty undoes what login does for profile
     Cleaner: tidy hides what login + dirty does to profile

@@ -37,7 +37,7 @@ test "a chain of polluters is put in the one order that works" {
 
 test "tests that spoil each other are kept apart by cleaners" {
   suite = ["x", "y", "z"].map(name => named(name, [:needs_clear(0), :sets(0)]))
-    + bystanders("t", 4)
+    + bystanders(4)
     + [named("tidy", [:clears(0)]), named("neat", [:clears(0)])]
   expect safe_order(suite) is not none
 }

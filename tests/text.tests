@@ -1,5 +1,5 @@
 import spoilers { DuplicateTest, RecordError }
-import ./support/searching { search_suite }
+import ./support/searching { headlines, search_suite }
 import ./support/suites { named }
 
 expect "{search_suite([named("a"), named("b")])}" == "No dependencies were found.\nSafe order: a, b"
@@ -39,8 +39,7 @@ test "the text names each test of a group" {
     named("tidy", [:clears(1)]),
   ]
 
-  text = "{search_suite(suite)}"
-  expect text.lines().filter(line => not line.starts_with(" ")).join("\n") == """
+  expect headlines(search_suite(suite)) == """
     Polluter: a + b makes victim fail
     Cleaner: tidy hides what a + b does to victim
     Safe order: victim, a, b, tidy

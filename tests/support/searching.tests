@@ -3,15 +3,11 @@ import random
 import spoilers { Options, Outcome, Report, Role, Run, Search }
 import ./red_run_rules { check_red_run_search }
 import ./rules { check_full_search }
-import ./suites { Test, run_suite }
+import ./suites { Test, names_of, run_suite }
 
 pub fn search_suite(suite: [Test], options: Options = Options {}, seed: u64 = 1) -> Report {
   var rng = random.new(seed)
-  checked_search(
-    suite.map(pretend => pretend.name),
-    options,
-    order => run_suite(suite, order, edit rng),
-  )
+  checked_search(names_of(suite), options, order => run_suite(suite, order, edit rng))
 }
 
 // Runs a whole search, and holds its report against a record of its own.
@@ -24,6 +20,8 @@ pub fn checked_search(names: [Text], options: Options, run: fn([Text]) -> List<O
 
 // A finished search's report, and all its runs from the red one on.
 pub data Explained { report: Report, runs: List<Run> }
+
+pub fn Explained.headlines(self) -> Text { headlines(@report) }
 
 pub fn Explained.has_run_that_began(self, order: [Text]) -> Bool {
   @runs.any(run => run.order.starts_with(order))
@@ -38,9 +36,8 @@ pub fn explain_suite(
 ) -> Explained {
   var rng = random.new(1)
   outcomes = run_suite(suite, red, edit rng)
-  names = suite.map(pretend => pretend.name)
   checked_explanation(
-    names,
+    names_of(suite),
     red,
     outcomes,
     asked,
@@ -95,8 +92,8 @@ pub fn culprits(report: Report, name: Str, role: Role) -> List<Text> {
 }
 
 // The printed report, without the runs that are its evidence.
-pub fn Explained.headlines(self) -> Text {
-  "{@report}".lines()
+pub fn headlines(report: Report) -> Text {
+  "{report}".lines()
     .filter(line => not line.contains(" in run ") or line.starts_with("Flaky"))
     .join("\n")
 }

@@ -18,13 +18,14 @@ pub data Test { name: Text, steps: List<Step> }
 
 pub fn named(name: Str, steps: [Step] = []) -> Test { Test { name, steps: steps.list() } }
 
-pub fn bystanders(prefix: Str, count: Size) -> List<Test> {
-  List.filled_by(count, number => named("{prefix}{number}"))
-}
-
 pub fn numbered(prefix: Str, count: Size) -> List<Text> {
   List.filled_by(count, number => "{prefix}_{number}")
 }
+
+// Tests that do nothing.
+pub fn bystanders(count: Size) -> List<Test> { numbered("t", count).map(name => named(name)) }
+
+pub fn names_of(suite: [Test]) -> List<Text> { suite.map(pretend => pretend.name) }
 
 // Whether this test can give different results after the same tests.
 pub fn can_vary(suite: [Test], name: Str) -> Bool {
