@@ -241,5 +241,5 @@ The rest is only tested, on pretend suites of up to 50 tests that are drawn at r
 - What a flaky test or a crashed run costs, how much memory a report takes, and that the last safe order is suggested if they're all doubtful and yours isn't safe.
 - The number of runs, the same proposals from the same results, the order of `dependencies` and `flaky`, and the printed text.
 - In a project that imports this package, both examples above print what's shown, and pass `stet prove`.
-- Examples of the misses that are described above, in tests/limits.tests, tests/changing.tests, tests/red_run_limits.tests and tests/other_victims_odd.tests.
+- Examples of the misses that are described above, in tests/limits.tests, tests/changing.tests, tests/red_run_limits.tests and tests/other_victims_evidence.tests.
 - Twenty searches, of up to a million runs or tests, each take less than a minute of their own, in test/scale.sh.

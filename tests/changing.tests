@@ -86,7 +86,7 @@ test "none of 194 innocent tests is named if a victim of five starts to fail for
   }
 }
 
-test "nor is one named after a short outage in a full search" {
+test "none of 194 innocent tests is named after a short outage in a full search" {
   set_time_limit(120s)
   change_size = each(10, 20)
 

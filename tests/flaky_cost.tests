@@ -50,7 +50,7 @@ test "one of 2,000 tests that fails a few times by bad luck takes at most 50 sui
   expect is_only_flaky(report, [unlucky])
 }
 
-test "a full search takes no more than that" {
+test "one of 2,000 tests that fails a few times by bad luck takes a full search at most 50 suites" {
   search = Search.new(numbered("t", 2000), Options { pairing: :any_distance })
   var times = 0
   report =

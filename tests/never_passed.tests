@@ -14,7 +14,7 @@ fn suite_with_hidden_setup() -> List<Test> {
   ]
 }
 
-test "a test whose setup is spoiled in every opening order has both named" {
+test "a setup that's spoiled in every opening order is named, and so is its spoiler" {
   report = search_suite(suite_with_hidden_setup(), Options { pairing: each(Pairing.all) })
   expect culprits(report, "profile", :setup) == ["login"]
   expect culprits(report, "profile", :setup_spoiler) == ["dirty"]
@@ -23,14 +23,14 @@ test "a test whose setup is spoiled in every opening order has both named" {
   expect order.filter(name => name != "a") == ["login", "profile", "dirty"]
 }
 
-test "a search of just such a test and its setup finds the dependency" {
+test "a search of just a test and its setup finds the dependency" {
   suite =
     suite_with_hidden_setup().filter(other => other.name == "login" or other.name == "profile")
   report = search_suite(suite)
   expect culprits(report, "profile", :setup) == ["login"] and report.never_passed.is_empty()
 }
 
-test "once one order lets that test pass, its setup and what spoils it are both named" {
+test "once one order lets a test pass, its setup and what spoils it are both named" {
   var suite = suite_with_hidden_setup()
   suite.swap(1, 2)
   report = search_suite(suite, Options { pairing: each(Pairing.all) })
@@ -85,7 +85,7 @@ test "a broken test is tried after each other one" {
     """
 }
 
-test "with a limit of 0 it isn't, and the report says so" {
+test "with a try limit of 0 a broken test gets no tries, and the report says so" {
   (report, pairs) = search_with_pairs([named("a"), broken("broken"), named("b")], Options {
     pairing: each(Pairing.all),
     try_limit: 0,

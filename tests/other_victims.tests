@@ -1,7 +1,7 @@
 // With `name_other_victims`, a polluter is also named for the other tests that failed after it.
 import spoilers { Options }
 import ./support/searching { Explained, explain_suite, search_suite }
-import ./support/suites { shop }
+import ./support/suites { named, shop }
 
 const option_on = Options { name_other_victims: true }
 
@@ -75,7 +75,7 @@ test "a setup isn't passed on" {
     """
 }
 
-test "nor is a setup spoiler" {
+test "a setup spoiler isn't passed on" {
   usual: List<Text> = ["login", "profile", "orders", "logout"]
   red: List<Text> = ["login", "logout", "profile", "orders"]
   explained = explain_shop(usual, red, ["profile"])
@@ -83,7 +83,7 @@ test "nor is a setup spoiler" {
   expect explained == explain_suite(shop(usual), red, ["profile"])
 }
 
-test "it makes no difference to a full search, or if each failure is asked about" {
+test "the option makes no difference to a full search, or if each failure is asked about" {
   suite = shop(["total", "tax", "sale"])
   expect search_suite(suite, option_on) == search_suite(suite)
   red: List<Text> = ["sale", "tax", "total"]
@@ -117,4 +117,31 @@ test "asking about the last failure of the red run names more than asking about 
     Polluter: sale makes vat fail
     Safe order: total, tax, vat, sale, promo
     """
+}
+
+// `profile` only passes straight after `sale`, as it is in the plan that knows nothing of `tax`.
+test "a test that first passes in the plan still gets its setup" {
+  suite = [
+    named("sale", [:sets(0)]),
+    named("total", [:needs_clear(0), :clears(0)]),
+    named("profile", [:needs_set(0)]),
+    named("tax", [:needs_clear(0)]),
+  ]
+
+  red: List<Text> = ["sale", "tax", "total", "profile"]
+  options = Options { ..option_on, try_limit: 0 }
+  expect explain_suite(suite, red, ["total", "profile"], options).headlines() == """
+    Polluter: sale makes total fail
+    Missing setup: profile fails alone, and passes after sale
+    Spoiled setup: total undoes what sale does for profile
+    Polluter: sale makes tax fail
+    Safe order: total, tax, sale, profile
+    """
+}
+
+test "the other tests use none of the try limit" {
+  names: List<Text> = ["sale", "tax", "broken_1", "broken_2", "total"]
+  options = Options { ..option_on, try_limit: 1 }
+  report = explain_suite(shop(names), names, ["total", "broken_2"], options).report
+  expect report.never_passed == ["broken_1", "broken_2"] and report.not_tried == ["broken_1"]
 }

@@ -71,7 +71,7 @@ test "the other victims of a tangled suite get just the polluters that the model
   compare(names, seed, try_limit, order => run_suite(suite, order, edit rng))
 }
 
-test "so do they when each result is an arbitrary function of the earlier tests" (
+test "the other victims get just the model's polluters when the results are arbitrary" (
   seed: u64,
   size: TestCount,
   try_limit: SmallLimit,

@@ -23,7 +23,7 @@ test "a run that doesn't fit the proposal is refused, and changes nothing" {
   expect search.report()?.run_count == 2
 }
 
-test "a test that fails in every order is listed as that" {
+test "a test that fails in every order is listed as never passed" {
   suite = [named("a"), named("broken", [:needs_set(0)]), named("b")]
   report = search_suite(suite, Options { pairing: each(Pairing.all) })
   expect report.never_passed == ["broken"] and report.flaky.is_empty()

@@ -42,7 +42,7 @@ test "20 victims and 40 cleaners take at most 700 runs, or 60 to ask about one" 
   }
 }
 
-test "naming the other 19 victims takes at most 300 runs and 4,000 results" {
+test "asking about one of 20 victims and naming the rest takes at most 300 runs and 4,000 results" {
   set_time_limit(120s)
   (victims, cleaners, idle) = (numbered("total", 20), numbered("reset", 40), numbered("idle", 139))
   names = victims + ["sale"] + cleaners + idle

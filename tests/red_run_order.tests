@@ -26,7 +26,7 @@ test "a test that wasn't asked about can keep the planned order from being safe"
   expect explain_suite(shop(names), names).report.suggestion == :safe(["total", "tax", "sale"])
 }
 
-test "one that has never passed can't, but the report lists it" {
+test "a test that wasn't asked about and never passed is listed, and leaves the plan safe" {
   names: List<Text> = ["sale", "total", "tax"]
   expect explain_suite(shop(names), names, ["total"]).headlines() == """
     Polluter: sale makes total fail

@@ -1,4 +1,5 @@
-// Tests that failed after a polluter, where there's more to it than that.
+// Failing after a polluter isn't enough for a test to get it. It needs the same evidence as any
+// other dependency.
 import spoilers { Options, Outcome, Report }
 import ./support/searching { checked_explanation, culprits, explain_suite }
 import ./support/suites { named, shop }
@@ -17,7 +18,7 @@ test "a broken test that ran after the polluter blames nobody, and gets no tries
   expect explained.runs.size == explain_suite(shop(names), names, ["total"]).runs.size + 1
 }
 
-test "another polluter's victim doesn't get this one" {
+test "the victim of a polluter that isn't named doesn't get the one that is" {
   suite = shop(["view", "total", "sale", "cache", "edit"])
   red: List<Text> = ["sale", "cache", "edit", "view", "total"]
   report = explain_suite(suite, red, ["total"], option_on).report
@@ -47,7 +48,7 @@ test "a victim that would still have failed without the polluter isn't looked in
     """
 }
 
-test "nor is one that needs only a part of a group" {
+test "a victim that needs only a part of a group isn't looked into" {
   suite = [named("stale", [:needs_clear(3)])] + shop(["view", "cache", "edit"])
   red = each(["cache", "edit", "stale", "view"], ["cache", "stale", "edit", "view"])
   report = explain_suite(suite, red.map(name => "{name}"), ["view"], option_on).report
@@ -104,33 +105,6 @@ test "a polluter is taken back if the test that it was named for turns out to be
 
   expect report.flaky.map(flaky => flaky.test) == ["total"]
   expect report.dependencies.is_empty() and report.not_looked_into == ["tax"]
-}
-
-// `profile` only passes straight after `sale`, as it is in the plan that knows nothing of `tax`.
-test "a test that first passes in the plan still gets its setup" {
-  suite = [
-    named("sale", [:sets(0)]),
-    named("total", [:needs_clear(0), :clears(0)]),
-    named("profile", [:needs_set(0)]),
-    named("tax", [:needs_clear(0)]),
-  ]
-
-  red: List<Text> = ["sale", "tax", "total", "profile"]
-  options = Options { ..option_on, try_limit: 0 }
-  expect explain_suite(suite, red, ["total", "profile"], options).headlines() == """
-    Polluter: sale makes total fail
-    Missing setup: profile fails alone, and passes after sale
-    Spoiled setup: total undoes what sale does for profile
-    Polluter: sale makes tax fail
-    Safe order: total, tax, sale, profile
-    """
-}
-
-test "the other tests use none of the try limit" {
-  names: List<Text> = ["sale", "tax", "broken_1", "broken_2", "total"]
-  options = Options { ..option_on, try_limit: 1 }
-  report = explain_suite(shop(names), names, ["total", "broken_2"], options).report
-  expect report.never_passed == ["broken_1", "broken_2"] and report.not_tried == ["broken_1"]
 }
 
 test "a victim that's seen to pass counts against an order, even if it gets no polluter" {
