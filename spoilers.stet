@@ -6,6 +6,8 @@
 
 pub module
 
+part progress, scheduling, reporting
+
 import ./ending
 import ./explanation {
   Explanation, failed_in_red_run, had_first_tries, is_blamed, red_run_before, setup_in,
@@ -79,98 +81,6 @@ RecordError is Shown {
     }
   }
 }
-
-// What a search is for, and how far it has come.
-type Kind =
-  | full(Investigation, Reordering?)  // The reordering is none until the search first needs one.
-  | red_run(Explanation)
-
-fn Kind.findings(self) -> [List<Finding>] {
-  match self {
-    :full(investigation, _) => investigation.findings
-    :red_run(explanation) => explanation.findings
-  }
-}
-
-// The proposed order is a check if it has been run this many times already. An explanation doesn't
-// go through the runs, so there an early check can count as one of the repeats.
-fn Kind.run_limit(self, repeats: Int) -> Int {
-  match self {
-    :full(investigation, _) => investigation.run_limit(repeats)
-    :red_run(_) => repeats
-  }
-}
-
-pub type Search {
-  names: List<Text>,
-  options: Options,
-  history: History,
-  kind: Kind,
-  tries: Tries,
-  // The order that the caller is to run next. It's none once the search has finished.
-  proposal: List<Int>?,
-}
-  claim @names.all_distinct(name => name) and @kind.findings().size == @names.size
-  claim if @proposal is some(order) { is_order(order, @names.size) }
-  claim every run in @history.runs { is_order(run.order, @names.size) }
-  claim @tries.fits(@names.size, @options.try_limit)
-    and @tries.are_borne_out(@history.runs, @names.size)
-  // The search doesn't finish while a test has a try left.
-  claim @proposal is not none or @tries.are_done(@history.runs, @names.size, @options.try_limit)
-  claim if @kind is :full(investigation, reordering) {
-    investigation.is_sound(@history.runs)
-      and investigation.is_settled(@history.runs, @options.repeats)
-      and investigation.names_each_once()
-      and investigation.has_kept_up(@history)
-      and if reordering is some(current) {
-        current.fits(@names.size) and current.is_borne_out(@history)
-      }
-  }
-  // A full one doesn't finish while a run has a result left to explain, or a reordering could help.
-  claim if @kind is :full(investigation, reordering) and @proposal is none {
-    investigation.is_done(@history) and is_reordered(reordering, @history, @names.size)
-  }
-  // One for a red run doesn't finish while a test that's asked about has more to be found.
-  claim if @kind is :red_run(explanation) {
-    not @history.runs.is_empty()
-      and explanation.is_sound(@history.runs, @options.repeats)
-      and (@proposal is not none or explanation.is_done(@history))
-  }
-  // It passes on no polluter unless it's told to, and ends with just those that are still named.
-  claim if @kind is :red_run(explanation) {
-    (@options.name_other_victims or explanation.victims.polluters.is_empty())
-      and (@proposal is not none or explanation.passes_on_what_is_named(@history))
-  }
-  // If it's told to, it doesn't finish until it has checked each of those for each other victim.
-  claim if @kind is :red_run(explanation) {
-    explanation.has_kept_up(@history)
-      and if @options.name_other_victims and @proposal is none {
-        explanation.passes_on_all_that_is_named(@history) and explanation.has_checked_victims()
-      }
-  }
-  // Its usual order is run second, unless the red run was that.
-  claim if @kind is :red_run(_) and not has_usual_run(@history.runs, @names.size) {
-    @history.runs.size == 1 and @proposal is some(order) and order == range_list(0, @names.size)
-  }
-  claim every test in 0..@names.size { @tries.exempt.has(test) != @kind.asks_about(test) }
-  // Nothing is proposed ahead of the opening orders.
-  claim if @history.runs.size < opening_count(@kind, @options, @names.size) {
-    @proposal is some(order)
-      and pairs.is_opening_order(order, @options.pairing, @names.size, @history.runs.size)
-  }
-  claim if @kind is :full(_, _) {
-    pairs.are_opening(@history.runs, @options.pairing, @names.size)
-  }
-  // After those, an order that has been run `repeats` times is only proposed to give it a turn.
-  claim if @proposal is some(order)
-      and @history.runs.size >= opening_count(@kind, @options, @names.size) {
-        may_run(@history.runs, order, @kind.run_limit(@options.repeats))
-      }
-  claim ending.repeat_little(
-    @history.runs,
-    opening_count(@kind, @options, @names.size),
-    @options.repeats,
-  )
 
 // Starts a full search. Give the tests in the order that they usually run in.
 pub fn Search.new(tests: [Text], options: Options = Options {}) -> Search fails DuplicateTest {
@@ -318,178 +228,6 @@ pub fn Search.record(edit self, order: [Text], outcomes: [Outcome]) fails Record
   }
 }
 
-// The opening orders come first, then those that explain a difference, then those that may let a
-// test pass for the first time, and then the planned order. If any of them shows a new difference,
-// that's explained too, and there's another plan.
-fn propose(
-  options: Options,
-  past: History,
-  edit investigation: Investigation,
-  edit reordering: Reordering?,
-  edit tries: Tries,
-) -> List<Int>? {
-  proved require investigation.is_sound(past.runs)
-  proved require every run in past.runs { is_order(run.order, investigation.findings.size) }
-  proved require investigation.has_kept_up(past)
-  proved require investigation.is_settled(past.runs, options.repeats)
-  proved require investigation.names_each_once()
-  proved require pairs.are_opening(past.runs, options.pairing, investigation.findings.size)
-  proved require if reordering is some(current) {
-    current.fits(investigation.findings.size) and current.is_borne_out(past)
-  }
-
-  proved require tries.fits(investigation.findings.size, options.try_limit)
-    and tries.are_borne_out(past.runs, investigation.findings.size)
-  claim never panics
-  claim if reordering is some(current) {
-    current.fits(investigation.findings.size) and current.is_borne_out(past)
-  }
-
-  claim result is not none or is_reordered(reordering, past, investigation.findings.size)
-  claim tries.fits(investigation.findings.size, options.try_limit)
-    and tries.are_borne_out(past.runs, investigation.findings.size)
-  claim result is not none
-    or tries.are_done(past.runs, investigation.findings.size, options.try_limit)
-  claim identical(tries.exempt, old tries.exempt)
-  claim investigation.names_each_once()
-  claim investigation.is_sound(past.runs) and investigation.is_settled(past.runs, options.repeats)
-  claim investigation.has_kept_up(past) and (result is not none or investigation.is_done(past))
-  claim investigation.findings.size == old investigation.findings.size
-  claim if result is some(order) { is_order(order, investigation.findings.size) }
-  claim if past.runs.size < pairs.order_count(options.pairing, investigation.findings.size) {
-    result is some(order)
-      and pairs.is_opening_order(
-        order, options.pairing, investigation.findings.size, past.runs.size,
-      )
-  }
-
-  claim if result is some(order)
-      and past.runs.size >= pairs.order_count(options.pairing, investigation.findings.size) {
-    may_run(past.runs, order, investigation.run_limit(options.repeats))
-  }
-
-  test_count = investigation.findings.size
-  if past.runs.size < pairs.order_count(options.pairing, test_count) {
-    return pairs.order(options.pairing, test_count, past.runs.size)
-  }
-
-  proof pairs.each_test_has_led(past.runs, options.pairing, test_count)
-
-  // A reordering isn't interrupted, since the investigation goes over every run again each time
-  // that it has found something.
-  if edit reordering is some(current) and current.advance(past) is some(order) { return order }
-  if investigation.advance(past, options.repeats) is some(order) { return order }
-  own = try past.runs.first()
-  if reordering is none and not past.never_passed(test_count).is_empty() {
-    if reorder(own.order, past, edit reordering) is some(order) { return order }
-  }
-
-  // These come second, so that a test which only needs a reordering doesn't count toward the limit.
-  if tries.advance(past, test_count, options.try_limit) is some(order) { return order }
-
-  // There's no need for a plan if the caller's own order is safe.
-  if past.avoidable_failures(own).is_empty() { return none }
-  planned = planner.plan(steady_findings(investigation.findings, past))
-
-  // The plan itself comes after its reordering, because a tie goes to the later run.
-  if reorder(planned, past, edit reordering) is some(order) { return order }
-  if past.find(planned) is none { planned } else { none }
-}
-
-// Starts a new reordering from this order, and returns the first order that it needs.
-fn reorder(start: [Int], past: History, edit reordering: Reordering?) -> List<Int>? {
-  proved require is_order(start, start.size)
-    and every test in 0..start.size { has_led(past.runs, test) }
-  claim terminates
-  claim never panics
-  claim reordering is some(current)
-    and current.fits(start.size)
-    and current.is_borne_out(past)
-    and (result is not none or current.is_done())
-  claim if result is some(order) {
-    is_order(order, start.size) and times_in(past.runs, order) == 0
-  }
-
-  var started = Reordering.new(start, past)
-  order = started.advance(past)
-  reordering = started
-  order
-}
-
-// The usual order comes second, unless the red run was that. Then come the orders that explain it,
-// then those that may let a test pass for the first time, and then the planned order. If a test
-// first passes in that, it's explained too, and there's another plan. Last come the orders that
-// check a polluter's other victims, and a plan that has those.
-fn propose_for_red_run(
-  options: Options,
-  past: History,
-  edit explanation: Explanation,
-  edit tries: Tries,
-) -> List<Int>? {
-  proved require explanation.is_sound(past.runs, options.repeats) and explanation.has_kept_up(past)
-  proved require every run in past.runs { is_order(run.order, explanation.findings.size) }
-  proved require options.name_other_victims or explanation.victims.polluters.is_empty()
-  proved require past.runs.size == 1 or has_usual_run(past.runs, explanation.findings.size)
-  proved require tries.fits(explanation.findings.size, options.try_limit)
-    and tries.are_borne_out(past.runs, explanation.findings.size)
-  claim terminates
-  claim never panics
-  claim explanation.findings.size == old explanation.findings.size
-    and explanation.asked == old explanation.asked
-  claim explanation.is_sound(past.runs, options.repeats) and explanation.has_kept_up(past)
-  claim options.name_other_victims or explanation.victims.polluters.is_empty()
-  claim tries.fits(explanation.findings.size, options.try_limit)
-    and tries.are_borne_out(past.runs, explanation.findings.size)
-  claim identical(tries.exempt, old tries.exempt)
-  claim if result is none {
-    explanation.is_done(past)
-      and explanation.passes_on_what_is_named(past)
-      and tries.are_done(past.runs, explanation.findings.size, options.try_limit)
-  }
-
-  claim if result is none and options.name_other_victims {
-    explanation.passes_on_all_that_is_named(past) and explanation.has_checked_victims()
-  }
-
-  claim if result is some(order) {
-    is_order(order, explanation.findings.size) and may_run(past.runs, order, options.repeats)
-  }
-
-  claim has_usual_run(past.runs, explanation.findings.size)
-    or (result is some(order) and order == range_list(0, explanation.findings.size))
-
-  test_count = explanation.findings.size
-  if past.runs.size == 1 and past.find(usual_order(test_count)) is none {
-    return usual_order(test_count)
-  }
-
-  if explanation.advance(past, options.repeats) is some(order) { return order }
-  if explanation.check_victims(past, options.repeats) is some(order) { return order }
-  if tries.advance(past, test_count, options.try_limit) is some(order) { return order }
-  if untried_plan(explanation, past) is some(order) { return order }
-
-  // This waits until all else is done, even the plan. A test's setup comes from the first run in
-  // which it passes, so other runs or another plan before then could lose that.
-  if not options.name_other_victims or not explanation.pass_on_polluters(past) { return none }
-  explanation.check_victims(past, options.repeats) else untried_plan(explanation, past)
-}
-
-// Returns none if the usual order works, or the planned one has been run.
-fn untried_plan(explanation: Explanation, past: History) -> List<Int>? {
-  proved require has_usual_run(past.runs, explanation.findings.size)
-  proved require are_runnable(explanation.findings)
-  claim terminates
-  claim never panics
-  claim if result is some(order) {
-    is_order(order, explanation.findings.size) and times_in(past.runs, order) == 0
-  }
-
-  own = past.find(usual_order(explanation.findings.size)) else panic("the usual order has been run")
-  if past.avoidable_failures(past.runs[own]).is_empty() { return none }
-  planned = planner.plan(steady_findings(explanation.findings, past))
-  if past.find(planned) is none { planned } else { none }
-}
-
 // Returns none until the search has finished, since a later run could still show that a test is
 // flaky.
 pub fn Search.report(self) -> Report? {
@@ -553,176 +291,6 @@ pub fn Search.report(self) -> Report? {
 
   proof no_failure_is_dropped(self, finished)
   finished
-}
-
-fn Search.dependencies(self) -> List<Dependency> {
-  claim @are_borne_out(result)
-  claim if @has_explained_all() { @explain_each_result(result) and @drop_nothing(result) }
-  claim if @has_explained_all() {
-    @explain_each_lost_effect(result) and @explain_each_repair(result)
-  }
-
-  claim if @has_explained_red_run() { @explain_red_run(result) }
-  claim cancel_what_is_named(result) and @mirrors_findings(result)
-
-  findings = all_steady_findings(@kind.findings(), @history)
-  prove every finding in findings {
-    finding.is_shown_by(@history.runs)
-      and finding.trial.fits(@names.size)
-      and not @history.is_flaky(finding.trial.test)
-      and finding.is_settled(@history.runs, @options.repeats)
-  }
-
-  dependencies = findings.map(finding => @dependency(finding))
-  proof dependencies_mirror_findings(self, findings, dependencies)
-  prove if @has_explained_all() { @explain_each_result(dependencies) } by {
-    findings_explain_each_result(self, dependencies)
-  }
-
-  prove if @has_explained_all() { @explain_each_lost_effect(dependencies) } by {
-    findings_explain_each_lost_effect(self, dependencies)
-  }
-
-  prove if @has_explained_all() { @explain_each_repair(dependencies) } by {
-    findings_explain_each_repair(self, dependencies)
-  }
-
-  prove if @has_explained_red_run() { @explain_red_run(dependencies) } by {
-    findings_explain_red_run(self, dependencies)
-  }
-
-  proof findings_cancel_what_is_named(self, dependencies)
-  proof nothing_is_dropped(self, dependencies)
-  dependencies
-}
-
-fn Search.flaky_tests(self) -> List<Flaky> {
-  claim @lists_flaky(result)
-
-  var listed = List<Flaky>(), shared = Map<Size, Frozen<Run>>()
-  for test, name in @names {
-    invariant @are_recorded(shared) and every flaky in listed { @has_varied(flaky) }
-    invariant every other in 0..test {
-      not @history.flakes.has(other) or any flaky in listed { flaky.test == @names[other] }
-    }
-
-    flake = @history.flakes.get(test) else continue
-    passing = @shared_run(flake.passing_run, edit shared)
-    failing = @shared_run(flake.failing_run, edit shared)
-    listed.push(Flaky { test: name, passing, failing })
-  }
-
-  listed
-}
-
-fn Search.not_tried(self) -> List<Text> {
-  require @proposal is none
-  claim @tried_the_rest(result) and @keeps_limit(result)
-
-  names_of(@names, @tries.untried(@history, @names.size))
-}
-
-fn Search.not_looked_into(self, dependencies: [Dependency]) -> List<Text> {
-  claim @lists_not_looked_into(result, dependencies)
-
-  :red_run(explanation) = @kind else return []
-  affected = @history.affected_tests()
-  explained = Set.of(dependencies.map(dependency => dependency.test))
-  others = explanation.other_tests()
-  proof filter_same(
-    others,
-    test => affected.has(test) and not explained.has(@names[test]),
-    test => @history.is_affected(test) and not @name_any(dependencies, test),
-  )
-
-  names_of(@names, others.filter(test => affected.has(test) and not explained.has(@names[test])))
-}
-
-fn Search.suggestion(self) -> Suggestion {
-  require @proposal is none
-  claim never panics
-  claim @is_best(result) and @avoids_doubt(result)
-  claim if @usual_order_works() { result is :safe(order) and order == @names }
-
-  if @names.is_empty() { return :safe([]) }
-  proof usual_order_has_run(self)
-  best = @history.sure_run(@names.size) else @history.best_run(@names.size)
-  order = names_of(@names, @history.runs[best].order)
-  failures = @history.avoidable_failures(@history.runs[best])
-  if failures.is_empty() { :safe(order) } else { :best_found(order, names_of(@names, failures)) }
-}
-
-fn Search.dependency(self, finding: Finding) -> Dependency {
-  spec is_sound = finding.is_shown_by(@history.runs)
-    and finding.trial.fits(@names.size)
-    and not @history.is_flaky(finding.trial.test)
-  claim if is_sound { @has_evidence(result) and @describes(result, finding) }
-
-  claim if is_sound and finding.is_settled(@history.runs, @options.repeats) {
-    @needs_each_culprit(result)
-      and @was_repeated(result.passing)
-      and @was_repeated(result.failing)
-      and @were_run_in_turn(result.passing, result.failing)
-  }
-
-  prove if is_sound { not finding.trial.suspects.is_empty() } by {
-    narrowing.has_suspects(finding, @history)
-  }
-
-  (passing, failing) = match finding.outcome {
-    :passed => (finding.run_with, finding.run_without)
-    :failed => (finding.run_without, finding.run_with)
-  }
-
-  dependency = Dependency {
-    test: @names[finding.trial.test],
-    role: report.role_of(finding.is_cause(), finding.outcome),
-    culprits: names_of(@names, finding.trial.suspects),
-    cancels: names_of(@names, finding.trial.cause),
-    passing: @run(passing),
-    failing: @run(failing),
-  }
-
-  spec present = if finding.outcome == :passed { dependency.passing } else { dependency.failing }
-  spec absent = if finding.outcome == :passed { dependency.failing } else { dependency.passing }
-  prove if is_sound { differ_by(present.order, absent.order, dependency.culprits) } by {
-    orders_differ_by_culprits(
-      @names, finding.trial, present.order, absent.order, dependency.culprits,
-    )
-  }
-
-  prove if is_sound and finding.is_settled(@history.runs, @options.repeats) {
-    @needs_each_culprit(dependency)
-  } by {
-    needed_suspects_are_needed_culprits(self, finding, dependency)
-  }
-
-  dependency
-}
-
-// `shared` has the runs that have been put under their names so far, by their places.
-fn Search.shared_run(self, place: Size, edit shared: Map<Size, Frozen<Run>>) -> Frozen<Run> {
-  claim if @are_recorded(old shared) {
-    @are_recorded(shared) and result.number == place + 1 and @has_recorded(result.value)
-  }
-
-  if shared.get(place) is some(run) { return run }
-  run = Frozen.of(@run(place))
-  shared[place] = run
-  run
-}
-
-fn Search.run(self, place: Size) -> Run {
-  claim result.number == place + 1 and @has_recorded(result)
-
-  run = @history.runs[place]
-  Run { number: place + 1, order: names_of(@names, run.order), outcomes: run.outcomes }
-}
-
-fn names_of(names: [Text], tests: [Int]) -> List<Text> {
-  claim are_named(names, tests, result)
-
-  tests.map(test => names[test])
 }
 
 // The rest of this file is only for proofs.
@@ -848,19 +416,6 @@ pub proof fn setup_is_put_in_order(search: Search, working: [Int]) {
   }
 }
 
-spec fn opening_count(kind: Kind, options: Options, test_count: Size) -> Int {
-  if kind is :full(_, _) { pairs.order_count(options.pairing, test_count) } else { 0 }
-}
-
-// Whether this is a full search that has finished.
-spec fn Search.has_explained_all(self) -> Bool { @kind is :full(_, _) and @proposal is none }
-
-spec fn Search.has_explained_red_run(self) -> Bool { @kind is :red_run(_) and @proposal is none }
-
-spec fn has_usual_run(runs: [history.Run], test_count: Int) -> Bool {
-  any run in runs { run.order == range_list(0, test_count) }
-}
-
 spec fn Search.usual_order_works(self) -> Bool {
   any run in @history.runs {
     run.order == range_list(0, @names.size)
@@ -871,13 +426,6 @@ spec fn Search.usual_order_works(self) -> Bool {
 
 spec fn Search.has_sure_run(self) -> Bool {
   any run in @history.runs { @history.is_sure(run, @names.size) }
-}
-
-// Whether the last reordering has ended, or else the caller's own order leaves nothing to gain.
-spec fn is_reordered(reordering: Reordering?, past: History, test_count: Int) -> Bool {
-  if reordering is some(last) { return last.is_done() }
-  own = past.runs.first() else return test_count == 0
-  past.is_safe(own) and every test in 0..test_count { was_seen(past.runs, test, :passed) }
 }
 
 spec fn are_named(names: [Text], tests: [Int], given: [Text]) -> Bool {
@@ -1835,11 +1383,6 @@ spec fn Search.keeps_limit(self, not_tried: [Text]) -> Bool {
     and every test in left_out {
       not @kind.asks_about(test) or @tries.tests.size == @options.try_limit
     }
-}
-
-// A full search asks about every test.
-spec fn Kind.asks_about(self, test: Int) -> Bool {
-  if self is :red_run(explanation) { explanation.asked.has(test) } else { true }
 }
 
 spec fn Search.is_best(self, suggestion: Suggestion) -> Bool {
