@@ -7,6 +7,7 @@
 pub module
 
 part progress, scheduling, reporting
+part proofs/any_search, proofs/full_search, proofs/red_run_search
 
 import ./ending
 import ./explanation {
@@ -442,10 +443,6 @@ spec fn Search.has_recorded(self, run: Run) -> Bool {
   are_named(@names, recorded.order, run.order) and recorded.outcomes == run.outcomes
 }
 
-spec fn Search.are_recorded(self, runs: Map<Size, Frozen<Run>>) -> Bool {
-  every place, run in runs { run.number == place + 1 and @has_recorded(run.value) }
-}
-
 spec fn Search.is_flaky(self, name: Text) -> Bool {
   any test in 0..@names.size { @names[test] == name and @history.flakes.has(test) }
 }
@@ -726,555 +723,6 @@ spec fn Search.blames_one_of(self, dependency: Dependency, test: Int, earlier: [
   }
 }
 
-spec fn Search.describes(self, dependency: Dependency, finding: Finding) -> Bool {
-  @names.get(finding.trial.test) == dependency.test
-    and are_named(@names, finding.trial.suspects, dependency.culprits)
-    and (dependency.role is :polluter | :setup) == finding.is_cause()
-    and (dependency.role is :setup | :cleaner) == (finding.outcome == :passed)
-    and are_named(@names, finding.trial.cause, dependency.cancels)
-    and are_named(@names, finding.trial.earlier, earlier_tests(dependency))
-}
-
-proof fn usual_order_has_run(search: Search) {
-  require search.proposal is none, not search.names.is_empty()
-  claim has_usual_run(search.history.runs, search.names.size)
-
-  if search.kind is :full(_, _) {
-    pairs.first_order_is_usual(
-      search.history.runs[0].order,
-      search.options.pairing,
-      search.names.size,
-    )
-  }
-}
-
-proof fn needed_suspects_are_needed_culprits(
-  search: Search,
-  finding: Finding,
-  dependency: Dependency,
-) {
-  spec trial = finding.trial
-  spec present = if dependency.role is :polluter | :setup_spoiler {
-    dependency.failing
-  } else {
-    dependency.passing
-  }
-
-  require trial.fits(search.names.size), search.describes(dependency, finding)
-  require are_named(search.names, trial.cause, dependency.cancels)
-  require are_named(search.names, trial.tests_with(), present.order),
-    present.outcomes.last() == finding.outcome
-  require every at in 0..trial.suspects.size { finding.needs_suspect(search.history.runs, at) }
-
-  claim search.needs_each_culprit(dependency)
-
-  prove every at, culprit in dependency.culprits {
-    are_named(
-      search.names,
-      all_but(trial.earlier, [trial.suspects[at]]) + [trial.test],
-      present.order.filter(name => name != culprit),
-    )
-  } by {
-    suspect = trial.suspects[at]
-    names_split_alike(search.names, trial.tests_with(), present.order, [suspect], [culprit])
-    filter_same(present.order, name => name != culprit, name => not [culprit].has(name))
-    prove all_but(trial.tests_with(), [suspect]) == all_but(trial.earlier, [suspect]) + [trial.test]
-  }
-}
-
-proof fn orders_differ_by_culprits(
-  names: [Text],
-  trial: Trial,
-  present: [Text],
-  absent: [Text],
-  culprits: [Text],
-) {
-  require names.all_distinct(name => name), trial.fits(names.size)
-  require are_named(names, trial.tests_with(), present),
-    are_named(names, trial.tests_without(), absent)
-  require are_named(names, trial.suspects, culprits)
-  claim differ_by(present, absent, culprits)
-
-  names_split_alike(names, trial.tests_with(), present, trial.suspects, culprits)
-  filter_same(trial.earlier, test => trial.suspects.has(test), test => not trial.cause.has(test))
-  filter_same(trial.earlier, test => not trial.suspects.has(test), test => trial.cause.has(test))
-  prove not trial.suspects.has(trial.test)
-}
-
-proof fn findings_explain_each_result(search: Search, dependencies: [Dependency]) {
-  require search.has_explained_all(), search.mirrors_findings(dependencies)
-  claim search.explain_each_result(dependencies)
-
-  prove every run in search.history.runs {
-    every at, test in run.order {
-      search.history.flakes.has(test)
-        or did_alone(search.history.runs, test, run.outcomes[at])
-        or any dependency in dependencies {
-          dependency.role is :polluter | :setup
-            and search.blames_one_of(dependency, test, run.order[..at])
-        }
-    }
-  } by {
-    cause_is_named(search, dependencies, test, run.order[..at])
-  }
-}
-
-proof fn cause_is_named(search: Search, dependencies: [Dependency], test: Int, earlier: [Int]) {
-  require search.mirrors_findings(dependencies), 0 <= test < search.names.size
-  claim search.history.flakes.has(test)
-    or not investigation.has_cause(search.kind.findings()[test], earlier)
-    or any dependency in dependencies {
-      dependency.role is :polluter | :setup and search.blames_one_of(dependency, test, earlier)
-    }
-}
-
-spec fn Search.has_finding(self, dependency: Dependency) -> Bool {
-  any test, found in @kind.findings() {
-    not @history.flakes.has(test) and any finding in found { @describes(dependency, finding) }
-  }
-}
-
-proof fn findings_explain_each_lost_effect(search: Search, dependencies: [Dependency]) {
-  require search.has_explained_all()
-  require search.mirrors_findings(dependencies)
-  claim search.explain_each_lost_effect(dependencies)
-
-  prove every run in search.history.runs {
-    every at, test in run.order {
-      every cause in dependencies {
-        if did_alone(search.history.runs, test, run.outcomes[at])
-            and search.has_run_whole(cause, test, run.order[..at]) {
-          any dependency in dependencies {
-            dependency.role == canceling_role(run.outcomes[at])
-              and search.blames_one_of(dependency, test, run.order[..at])
-          }
-        }
-      }
-    }
-  } by {
-    if search.has_run_whole(cause, test, run.order[..at]) {
-      cause_was_found(search, cause, test, run.order[..at])
-      search.history.is_steady_alone(test)
-      if search.kind is :full(full, _) { full.kinds_decide_outcomes(search.history, test) }
-      prove investigation.explain_lost_effect(search.kind.findings(), search.history, run, at)
-    }
-  }
-}
-
-// Whether the dependencies describe just the findings of the tests that aren't flaky.
-spec fn Search.mirrors_findings(self, dependencies: [Dependency]) -> Bool {
-  (every dependency in dependencies { @has_finding(dependency) })
-    and every test, found in @kind.findings() {
-      every finding in found {
-        @history.is_flaky(test)
-          or any dependency in dependencies { @describes(dependency, finding) }
-      }
-    }
-}
-
-proof fn dependencies_mirror_findings(
-  search: Search,
-  listed: [Finding],
-  dependencies: [Dependency],
-) {
-  require are_all_steady(listed, search.kind.findings(), search.history)
-  require dependencies.size == listed.size
-  require every at, finding in listed { search.describes(dependencies[at], finding) }
-  claim search.mirrors_findings(dependencies)
-}
-
-proof fn findings_explain_each_repair(search: Search, dependencies: [Dependency]) {
-  require search.has_explained_all(), search.mirrors_findings(dependencies)
-  claim search.explain_each_repair(dependencies)
-
-  prove every run in search.history.runs {
-    every at, test in run.order {
-      every spoiler in dependencies {
-        if run.outcomes[at] == :passed and search.has_spoiled(spoiler, test, run.order[..at]) {
-          any helper in dependencies { search.gets_past(helper, spoiler, run.order[..at]) }
-        }
-      }
-    }
-  } by {
-    if run.outcomes[at] == :passed and search.has_spoiled(spoiler, test, run.order[..at]) {
-      helper_was_found(search, dependencies, spoiler, test, run.order[..at])
-    }
-  }
-}
-
-proof fn helper_was_found(
-  search: Search,
-  dependencies: [Dependency],
-  spoiler: Dependency,
-  test: Int,
-  earlier: [Int],
-) {
-  require search.kind is :full(_, _)
-  require search.mirrors_findings(dependencies), search.has_finding(spoiler)
-  require search.has_spoiled(spoiler, test, earlier), is_order(earlier, search.names.size)
-  require search.history.flakes.has(test)
-    or did_alone(search.history.runs, test, :passed)
-    or not investigation.lacks_repair(search.kind.findings()[test], earlier)
-  claim any helper in dependencies { search.gets_past(helper, spoiler, earlier) }
-
-  found = search.kind.findings()[test]
-  prove any finding in found { search.describes(spoiler, finding) }
-  if search.kind is :full(full, _) { full.kinds_decide_outcomes(search.history, test) }
-  search.history.is_steady_alone(test)
-  if found.first_where(finding => search.describes(spoiler, finding)) is some(spoiled) {
-    prove spoiled.is_spoiler() and not did_alone(search.history.runs, test, :passed)
-    names = earlier.map(other => search.names.get(other) else "")
-    names_split_alike(search.names, earlier, names, spoiled.trial.earlier, earlier_tests(spoiler))
-    prove has_in_order(earlier, spoiled.trial.earlier)
-    prove every finding in found { finding.is_canceler() or finding.outcome == :passed }
-    prove every finding in found {
-      every helper in dependencies {
-        every culprit in finding.trial.suspects {
-          if search.describes(helper, finding)
-              and finding.outcome == :passed
-              and earlier.has(culprit)
-              and not spoiled.trial.earlier.has(culprit) {
-            search.gets_past(helper, spoiler, earlier)
-          }
-        }
-      }
-    }
-  }
-}
-
-proof fn findings_cancel_what_is_named(search: Search, dependencies: [Dependency]) {
-  require search.mirrors_findings(dependencies)
-  claim cancel_what_is_named(dependencies)
-
-  prove every test, found in search.kind.findings() {
-    every finding in found {
-      every dependency in dependencies {
-        if not search.history.flakes.has(test)
-            and not finding.is_cause()
-            and search.describes(dependency, finding) {
-          any other in dependencies { cancels(dependency, other) }
-        }
-      }
-    }
-  } by {
-    if not search.history.flakes.has(test)
-        and not finding.is_cause()
-        and search.describes(dependency, finding) {
-      base_was_found(search, test, finding)
-    }
-  }
-}
-
-proof fn findings_explain_red_run(search: Search, dependencies: [Dependency]) {
-  require search.has_explained_red_run(), search.mirrors_findings(dependencies)
-  claim search.explain_red_run(dependencies)
-
-  prove every test, found in search.kind.findings() {
-    every finding in found {
-      finding.trial.test == test and (finding.is_cause() or finding.outcome == :failed)
-    }
-  }
-
-  prove every test, found in search.kind.findings() {
-    every finding in found {
-      every dependency in dependencies {
-        if search.describes(dependency, finding) and not search.kind.asks_about(test) {
-          search.was_passed_on(dependency, dependencies)
-        }
-      }
-    }
-  } by {
-    if search.describes(dependency, finding) and not search.kind.asks_about(test) {
-      polluter_was_passed_on(search, dependencies, dependency, test, finding)
-    }
-  }
-
-  prove every test in 0..search.names.size {
-    search.history.flakes.has(test)
-      or (search.account_for_failure(dependencies, test)
-        and if search.kind.asks_about(test) {
-          search.name_a_cause(dependencies, test) and search.name_spoilers(dependencies, test)
-        })
-  } by {
-    if search.kind is :red_run(red) and not search.history.flakes.has(test) {
-      prove search.mirrors(dependencies, test, red.findings[test])
-      if search.kind.asks_about(test) {
-        red.has_explained(search.history, search.options.repeats, test)
-        a_cause_is_named(search, dependencies, test, red.findings[test])
-        spoilers_are_named(search, dependencies, test, red.findings[test])
-      } else {
-        red.has_accounted_for(search.history.runs, search.options.repeats, test)
-      }
-
-      failure_is_accounted_for(search, dependencies, test, red.findings[test])
-    }
-  }
-}
-
-proof fn polluter_was_passed_on(
-  search: Search,
-  dependencies: [Dependency],
-  dependency: Dependency,
-  test: Int,
-  finding: Finding,
-) {
-  spec before = red_run_before(test, search.history.runs)
-
-  require search.has_explained_red_run(), search.mirrors_findings(dependencies)
-  require 0 <= test < search.names.size, not search.kind.asks_about(test)
-  require search.kind.findings()[test].has(finding), search.describes(dependency, finding)
-
-  claim search.was_passed_on(dependency, dependencies)
-
-  names = before.map(other => search.names.get(other) else "")
-  names_split_alike(search.names, before, names, finding.trial.suspects, dependency.culprits)
-  prove search.has_run_whole(dependency, test, before)
-  if search.kind is :red_run(red) {
-    polluter_is_named(search, red, dependencies, finding.trial.suspects, dependency.culprits)
-  }
-}
-
-proof fn polluter_is_named(
-  search: Search,
-  red: Explanation,
-  dependencies: [Dependency],
-  group: [Int],
-  culprits: [Text],
-) {
-  require search.kind is :red_run(same) and identical(same, red),
-    search.mirrors_findings(dependencies)
-  require red.names_polluter(group, search.history), are_named(search.names, group, culprits)
-  claim any own in dependencies {
-    own.role == :polluter and own.culprits == culprits and search.is_asked_about(own.test)
-  }
-
-  // Without this, the proof takes a long search.
-  prove every test in red.asked {
-    every finding in red.findings[test] {
-      every own in dependencies {
-        if search.describes(own, finding) and finding.trial.suspects == group {
-          own.culprits == culprits and search.is_asked_about(own.test)
-        }
-      }
-    }
-  }
-}
-
-proof fn findings_name_other_victims(search: Search, dependencies: [Dependency]) {
-  require search.has_explained_red_run(), search.mirrors_findings(dependencies)
-  require search.options.name_other_victims
-  claim search.name_other_victims(dependencies)
-
-  prove every asked, found in search.kind.findings() {
-    every finding in found {
-      every own in dependencies {
-        every test in 0..search.names.size {
-          if not search.history.flakes.has(asked)
-              and search.describes(own, finding)
-              and search.failed_after(own, test) {
-            search.names_unless_in_doubt(dependencies, own.culprits, test)
-          }
-        }
-      }
-    }
-  } by {
-    if not search.history.flakes.has(asked)
-        and search.describes(own, finding)
-        and search.failed_after(own, test) {
-      prove search.kind is :red_run(red) and red.victims.polluters.has(finding.trial.suspects)
-      other_victim_is_named(search, dependencies, own, finding.trial.suspects, test)
-    }
-  }
-}
-
-proof fn other_victim_is_named(
-  search: Search,
-  dependencies: [Dependency],
-  own: Dependency,
-  group: [Int],
-  test: Int,
-) {
-  spec before = red_run_before(test, search.history.runs)
-
-  require search.has_explained_red_run(), search.mirrors_findings(dependencies)
-  require search.options.name_other_victims, 0 <= test < search.names.size
-  require search.kind is :red_run(red) and any same in red.victims.polluters { same == group }
-  require are_named(search.names, group, own.culprits), search.failed_after(own, test)
-
-  claim search.names_unless_in_doubt(dependencies, own.culprits, test)
-
-  names = before.map(other => search.names.get(other) else "")
-  names_split_alike(search.names, before, names, group, own.culprits)
-  prove has_in_order(before, group)
-
-  // Without this, the proof takes a long search.
-  prove search.kind is :red_run(red)
-    and red.victims.has_checked(test, red.findings[test], search.history.runs)
-  prove own.culprits.map(name => search.names.find(name) else 0) == group
-  prove is_in_doubt(group, test, search.history.runs)
-    or any finding in search.kind.findings()[test] {
-      finding.is_polluter() and finding.trial.test == test and finding.trial.suspects == group
-    }
-}
-
-// Whether a test's dependencies describe just these findings.
-spec fn Search.mirrors(self, dependencies: [Dependency], test: Int, found: [Finding]) -> Bool {
-  name = @names.get(test) else return false
-  (every finding in found {
-    finding.trial.test == test
-      and any dependency in dependencies { @describes(dependency, finding) }
-  })
-    and every dependency in dependencies {
-      dependency.test != name or any finding in found { @describes(dependency, finding) }
-    }
-}
-
-proof fn a_cause_is_named(search: Search, dependencies: [Dependency], test: Int, found: [Finding]) {
-  spec runs = search.history.runs
-
-  require search.mirrors(dependencies, test, found),
-    explanation.are_in_shape(found, red_run_before(test, runs))
-  require had_first_tries(test, runs, search.names.size), has_usual_run(runs, search.names.size)
-  require was_seen(runs, test, :passed) == not found.is_empty()
-  require if found.first() is some(first) {
-    first.is_cause() and (first.outcome == :failed) == did_alone(runs, test, :passed)
-  }
-
-  claim search.name_a_cause(dependencies, test)
-
-  first = found.first() else return
-  prove every other in dependencies {
-    if other.test == search.names[test] and other.role == :setup { search.describes(other, first) }
-  }
-
-  if dependencies.first_where(cause => search.describes(cause, first)) is some(cause) {
-    prove every other in dependencies {
-      if other.test == search.names[test] and other.role == :setup {
-        other.culprits == cause.culprits
-      }
-    }
-  }
-}
-
-proof fn spoilers_are_named(
-  search: Search,
-  dependencies: [Dependency],
-  test: Int,
-  found: [Finding],
-) {
-  spec before = red_run_before(test, search.history.runs)
-
-  require search.mirrors(dependencies, test, found), explanation.are_in_shape(found, before)
-  require every finding in found { not finding.trial.suspects.is_empty() }
-  require if not found.is_empty() and has_in_order(before, setup_in(found)) {
-    any finding in found { finding.outcome == :failed }
-  }
-
-  claim search.name_spoilers(dependencies, test)
-
-  prove every setup in dependencies {
-    if setup.role == :setup and search.has_run_whole(setup, test, before) {
-      any spoiler in dependencies {
-        spoiler.test == setup.test and spoiler.role == :setup_spoiler
-      }
-    }
-  } by {
-    if setup.role == :setup and search.has_run_whole(setup, test, before) {
-      prove not found.is_empty() and search.describes(setup, found[0])
-      names = before.map(other => search.names.get(other) else "")
-      names_split_alike(search.names, before, names, found[0].trial.suspects, setup.culprits)
-    }
-  }
-}
-
-proof fn failure_is_accounted_for(
-  search: Search,
-  dependencies: [Dependency],
-  test: Int,
-  found: [Finding],
-) {
-  spec before = red_run_before(test, search.history.runs)
-
-  require search.mirrors(dependencies, test, found), explanation.are_in_shape(found, before)
-  require found.is_empty() or explanation.is_accounted_for(test, found, search.history.runs)
-
-  claim search.account_for_failure(dependencies, test)
-
-  prove every other in 0..search.names.size {
-    search.blame(dependencies, test, other) == is_blamed(found, other)
-  }
-
-  filter_same(
-    before,
-    other => not search.blame(dependencies, test, other),
-    other => not is_blamed(found, other),
-  )
-}
-
-proof fn base_was_found(search: Search, test: Int, finding: Finding) {
-  require 0 <= test < search.names.size, search.kind.findings()[test].has(finding)
-  require not search.history.flakes.has(test), not finding.is_cause()
-  claim any base in search.kind.findings()[test] { narrowing.builds_on(finding, base) }
-
-  match search.kind {
-    :full(full, _) => full.base_was_found(search.history, test, finding)
-    :red_run(red) => red.base_was_found(search.history.runs, search.options.repeats, test, finding)
-  }
-}
-
-proof fn cause_was_found(search: Search, cause: Dependency, test: Int, earlier: [Int]) {
-  require search.has_finding(cause), search.has_run_whole(cause, test, earlier)
-  require is_order(earlier, search.names.size)
-  claim not search.history.flakes.has(test)
-  claim any finding in search.kind.findings()[test] {
-    finding.is_cause() and has_in_order(earlier, finding.trial.suspects)
-  }
-
-  prove every finding in search.kind.findings()[test] {
-    if search.describes(cause, finding) { has_in_order(earlier, finding.trial.suspects) }
-  } by {
-    if search.describes(cause, finding) {
-      names = earlier.map(other => search.names.get(other) else "")
-      names_split_alike(search.names, earlier, names, finding.trial.suspects, cause.culprits)
-    }
-  }
-}
-
-// Since no two tests have the same name, a group can be picked out of an order by name.
-proof fn names_split_alike(
-  names: [Text],
-  tests: [Int],
-  given: [Text],
-  group: [Int],
-  named: [Text],
-) {
-  require names.all_distinct(name => name),
-    are_named(names, tests, given),
-    are_named(names, group, named)
-  claim are_named(
-    names,
-    tests.filter(test => group.has(test)),
-    given.filter(name => named.has(name)),
-  )
-  claim are_named(names, all_but(tests, group), given.filter(name => not named.has(name)))
-
-  if tests.is_empty() { return }
-  last = tests.size - 1
-  names_split_alike(names, tests[..last], given[..last], group, named)
-}
-
-proof fn nothing_is_dropped(search: Search, dependencies: [Dependency]) {
-  claim if search.explain_each_result(dependencies) { search.drop_nothing(dependencies) }
-
-  prove every test in 0..search.names.size {
-    search.history.flakes.has(test)
-      or not (did_alone(search.history.runs, test, :passed)
-        and did_alone(search.history.runs, test, :failed))
-  } by {
-    if not search.history.flakes.has(test) { search.history.is_steady_alone(test) }
-  }
-}
-
 // Whether the test passed in one recorded run and failed in another, and those differ only by the
 // culprits.
 spec fn Search.has_evidence(self, dependency: Dependency) -> Bool {
@@ -1345,19 +793,6 @@ spec fn Search.drops_no_failure(self, found: Report) -> Bool {
         or (any flaky in found.flaky { flaky.test == name })
         or found.never_passed.has(name)
         or found.not_looked_into.has(name)
-    }
-  }
-}
-
-proof fn no_failure_is_dropped(search: Search, found: Report) {
-  require search.lists_flaky(found.flaky), search.lists_never_passed(found.never_passed)
-  require search.lists_not_looked_into(found.not_looked_into, found.dependencies)
-  require search.drop_nothing(found.dependencies) or search.explain_red_run(found.dependencies)
-  claim search.drops_no_failure(found)
-
-  prove every test, name in search.names {
-    if search.history.is_affected(test) and not search.kind.asks_about(test) {
-      found.not_looked_into.has(name) or search.name_any(found.dependencies, test)
     }
   }
 }
