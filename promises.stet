@@ -20,9 +20,8 @@ spec fn Search.are_borne_out(self, dependencies: [Dependency]) -> Bool {
 // culprits.
 spec fn Search.has_evidence(self, dependency: Dependency) -> Bool {
   Dependency { test, role, culprits, cancels, passing, failing } = dependency
-  is_harmful = role is :polluter | :setup_spoiler
-  present = if is_harmful { failing.order } else { passing.order }
-  absent = if is_harmful { passing.order } else { failing.order }
+  present = run_with_culprits(dependency).order
+  absent = run_without_culprits(dependency).order
   @has_recorded(passing)
     and @has_recorded(failing)
     and passing.outcomes.last() == :passed
@@ -41,9 +40,8 @@ spec fn differ_by(present: [Text], absent: [Text], culprits: [Text]) -> Bool {
 
 // Whether, for each culprit, a recorded run that left out just that one lost their effect.
 spec fn Search.needs_each_culprit(self, dependency: Dependency) -> Bool {
-  Dependency { role, culprits, passing, failing, .. } = dependency
-  present = if role is :polluter | :setup_spoiler { failing } else { passing }
-  every culprit in culprits {
+  present = run_with_culprits(dependency)
+  every culprit in dependency.culprits {
     any run in @history.runs {
       are_named(@names, run.order, present.order.filter(name => name != culprit))
         and run.outcomes.last() != present.outcomes.last()
@@ -229,15 +227,6 @@ spec fn Search.has_sure_run(self) -> Bool {
 }
 
 // A full search names a possible reason for each result.
-
-// Whether each test that both passed and failed is flaky, or has a dependency.
-spec fn Search.drop_nothing(self, dependencies: [Dependency]) -> Bool {
-  every test, name in @names {
-    if was_seen(@history.runs, test, :passed) and was_seen(@history.runs, test, :failed) {
-      @history.flakes.has(test) or any dependency in dependencies { dependency.test == name }
-    }
-  }
-}
 
 // Whether each recorded result is a flaky test's, or is what that test does alone, or came after a
 // test that's named as its polluter or its setup.
@@ -574,10 +563,26 @@ spec fn Search.has_recorded(self, run: Run) -> Bool {
   are_named(@names, recorded.order, run.order) and recorded.outcomes == run.outcomes
 }
 
+// Harmful culprits are in the run where the test failed, and helpful ones where it passed.
+spec fn run_with_culprits(dependency: Dependency) -> Run {
+  if dependency.role is :polluter | :setup_spoiler {
+    dependency.failing
+  } else {
+    dependency.passing
+  }
+}
+
+spec fn run_without_culprits(dependency: Dependency) -> Run {
+  if dependency.role is :polluter | :setup_spoiler {
+    dependency.passing
+  } else {
+    dependency.failing
+  }
+}
+
 // What ran ahead of the affected test, in the run that has the culprits.
 spec fn earlier_tests(dependency: Dependency) -> [Text] {
-  Dependency { role, passing, failing, .. } = dependency
-  order = if role is :polluter | :setup_spoiler { failing.order } else { passing.order }
+  order = run_with_culprits(dependency).order
   order[..max(order.size - 1, 0)]
 }
 

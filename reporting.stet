@@ -3,7 +3,7 @@ part of spoilers
 
 fn Search.dependencies(self) -> List<Dependency> {
   claim @are_borne_out(result)
-  claim if @has_explained_all() { @explain_each_result(result) and @drop_nothing(result) }
+  claim if @has_explained_all() { @explain_each_result(result) }
   claim if @has_explained_all() {
     @explain_each_lost_effect(result) and @explain_each_repair(result)
   }
@@ -38,7 +38,6 @@ fn Search.dependencies(self) -> List<Dependency> {
   }
 
   proof findings_cancel_what_is_named(self, dependencies)
-  proof nothing_is_dropped(self, dependencies)
   dependencies
 }
 
@@ -73,8 +72,8 @@ fn Search.dependency(self, finding: Finding) -> Dependency {
     failing: @run(failing),
   }
 
-  spec present = if finding.outcome == :passed { dependency.passing } else { dependency.failing }
-  spec absent = if finding.outcome == :passed { dependency.failing } else { dependency.passing }
+  spec present = run_with_culprits(dependency)
+  spec absent = run_without_culprits(dependency)
   prove if is_sound { differ_by(present.order, absent.order, dependency.culprits) } by {
     orders_differ_by_culprits(
       @names, finding.trial, present.order, absent.order, dependency.culprits,

@@ -269,8 +269,7 @@ pub fn Search.report(self) -> Report? {
 
   // A full search names a possible reason for each result.
   claim if result is some(found) and @kind is :full(_, _) {
-    @drop_nothing(found.dependencies)
-      and @explain_each_result(found.dependencies)
+    @explain_each_result(found.dependencies)
       and @explain_each_lost_effect(found.dependencies)
       and @explain_each_repair(found.dependencies)
   }

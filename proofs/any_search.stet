@@ -87,11 +87,7 @@ proof fn needed_suspects_are_needed_culprits(
   dependency: Dependency,
 ) {
   spec trial = finding.trial
-  spec present = if dependency.role is :polluter | :setup_spoiler {
-    dependency.failing
-  } else {
-    dependency.passing
-  }
+  spec present = run_with_culprits(dependency)
 
   require trial.fits(search.names.size), search.describes(dependency, finding)
   require are_named(search.names, trial.cause, dependency.cancels)
@@ -156,8 +152,17 @@ spec fn Search.are_recorded(self, runs: Map<Size, Frozen<Run>>) -> Bool {
 proof fn no_failure_is_dropped(search: Search, found: Report) {
   require search.lists_flaky(found.flaky), search.lists_never_passed(found.never_passed)
   require search.lists_not_looked_into(found.not_looked_into, found.dependencies)
-  require search.drop_nothing(found.dependencies) or search.explain_red_run(found.dependencies)
+  require search.explain_each_result(found.dependencies)
+    or search.explain_red_run(found.dependencies)
   claim search.drops_no_failure(found)
+
+  prove every test in 0..search.names.size {
+    search.history.flakes.has(test)
+      or not (did_alone(search.history.runs, test, :passed)
+        and did_alone(search.history.runs, test, :failed))
+  } by {
+    if not search.history.flakes.has(test) { search.history.is_steady_alone(test) }
+  }
 
   prove every test, name in search.names {
     if search.history.is_affected(test) and not search.kind.asks_about(test) {

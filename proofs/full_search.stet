@@ -28,18 +28,6 @@ proof fn cause_is_named(search: Search, dependencies: [Dependency], test: Int, e
     }
 }
 
-proof fn nothing_is_dropped(search: Search, dependencies: [Dependency]) {
-  claim if search.explain_each_result(dependencies) { search.drop_nothing(dependencies) }
-
-  prove every test in 0..search.names.size {
-    search.history.flakes.has(test)
-      or not (did_alone(search.history.runs, test, :passed)
-        and did_alone(search.history.runs, test, :failed))
-  } by {
-    if not search.history.flakes.has(test) { search.history.is_steady_alone(test) }
-  }
-}
-
 proof fn findings_explain_each_lost_effect(search: Search, dependencies: [Dependency]) {
   require search.has_explained_all()
   require search.mirrors_findings(dependencies)
