@@ -119,3 +119,31 @@ spec fn is_reordered(reordering: Reordering?, past: History, test_count: Int) ->
   own = past.runs.first() else return test_count == 0
   past.is_safe(own) and every test in 0..test_count { was_seen(past.runs, test, :passed) }
 }
+
+// What the runs bear out, they still do when there's one more.
+proof fn Kind.stays_sound(self, runs: [history.Run], run: history.Run, repeats: Int) {
+  require match self {
+    :full(investigation, _) => investigation.is_settled(runs, repeats)
+    :red_run(explanation) => explanation.is_sound(runs, repeats) and not runs.is_empty()
+  }
+
+  claim if self is :full(investigation, _) { investigation.is_settled(runs + [run], repeats) }
+  claim if self is :red_run(explanation) { explanation.is_sound(runs + [run], repeats) }
+
+  match self {
+    :full(investigation, _) => investigation.stays_settled(runs, run, repeats)
+    :red_run(explanation) => explanation.stays_sound(runs, run, repeats)
+  }
+}
+
+proof fn Kind.stays_kept_up(self, earlier: History, later: History) {
+  require if self is :red_run(explanation) {
+    explanation.has_kept_up(earlier) and not earlier.runs.is_empty()
+  }
+
+  require later.runs.last() is some(run) and later.runs == earlier.runs + [run]
+  require every test, _ in earlier.flakes { later.flakes.has(test) }
+  claim if self is :red_run(explanation) { explanation.has_kept_up(later) }
+
+  if self is :red_run(explanation) { explanation.stays_kept_up(earlier, later) }
+}

@@ -462,23 +462,21 @@ pub proof fn an_outage_blames_nobody(
   end: Int,
   outcome: Outcome,
 ) {
-  spec runs = search.history.runs
-
   require search.report() is some(found) and found.dependencies.has(dependency)
-  require every place, run in runs {
-    if start <= place < end and search.names.get(run.order.last() else -1) == dependency.test {
-      run.outcomes.last() == outcome
-    }
-  }
-
+  require search.had_one_outcome(dependency.test, start, end, outcome)
   claim search.was_seen_outside(dependency.passing, start, end)
     and search.was_seen_outside(dependency.failing, start, end)
 
-  prove search.has_evidence(dependency) and not search.is_flaky(dependency.test)
-  (passing, failing) = (runs[dependency.passing.number - 1], runs[dependency.failing.number - 1])
-  prove took_turns(runs, passing.order, failing.order)
-  search.history.ends_alike(passing)
-  search.history.ends_alike(failing)
+  evidence_outlasts_outage(search, dependency, start, end, outcome)
+}
+
+// Whether each run in this stretch that ended with the test gave it this outcome.
+spec fn Search.had_one_outcome(self, test: Text, start: Int, end: Int, outcome: Outcome) -> Bool {
+  every place, run in @history.runs {
+    if start <= place < end and @names.get(run.order.last() else -1) == test {
+      run.outcomes.last() == outcome
+    }
+  }
 }
 
 // Whether a run outside this stretch had the same order as this one, and ended the same way.
@@ -516,35 +514,7 @@ pub proof fn setup_is_put_in_order(search: Search, working: [Int]) {
     }
   }
 
-  if search.kind is :full(_, some(done)) {
-    done.places_all(search.history, working, search.names.size)
-  } else {
-    safe_run_passes_all(search.history, runs[0], working)
-  }
-
-  prove every test in working {
-    was_seen(runs, test, :passed) and not search.history.flakes.has(test)
-  }
-
-  prove every run in runs {
-    if run.order.size == search.names.size and search.history.is_safe(run) {
-      passes_all(run, working)
-    }
-  }
-
-  prove if (every test in 0..search.names.size {
-    working.has(test) or not was_seen(runs, test, :passed)
-  }) {
-    every run in runs {
-      if passes_all(run, working) { search.history.is_safe(run) }
-    }
-  } by {
-    prove every run in runs {
-      if passes_all(run, working) { search.history.is_safe(run) }
-    } by {
-      only_broken_tests_are_left(search.history, run, working, search.names.size)
-    }
-  }
+  working_order_passes(search, working)
 }
 
 // The promises above, and the calls' other claims, share these terms.

@@ -9,7 +9,8 @@ fn Search.dependencies(self) -> List<Dependency> {
   }
 
   claim if @has_explained_red_run() { @explain_red_run(result) }
-  claim cancel_what_is_named(result) and @mirrors_findings(result)
+  claim if @has_explained_red_run() and @options.name_other_victims { @name_other_victims(result) }
+  claim cancel_what_is_named(result)
 
   findings = all_steady_findings(@kind.findings(), @history)
   prove every finding in findings {
@@ -35,6 +36,12 @@ fn Search.dependencies(self) -> List<Dependency> {
 
   prove if @has_explained_red_run() { @explain_red_run(dependencies) } by {
     findings_explain_red_run(self, dependencies)
+  }
+
+  prove if @has_explained_red_run() and @options.name_other_victims {
+    @name_other_victims(dependencies)
+  } by {
+    findings_name_other_victims(self, dependencies)
   }
 
   proof findings_cancel_what_is_named(self, dependencies)

@@ -204,27 +204,9 @@ pub fn Search.record(edit self, order: [Text], outcomes: [Outcome]) fails Record
   if outcomes.size != order.size { fail :wrong_outcome_count(order.size, outcomes.size) }
   is_check = @history.times_run(proposal) >= @kind.run_limit(@options.repeats)
   run = history.Run { order: proposal, outcomes: outcomes.list(), is_check }
-  prove if @kind is :red_run(explanation) {
-    explanation.is_sound(@history.runs + [run], @options.repeats)
-  } by {
-    if @kind is :red_run(explanation) {
-      explanation.stays_sound(@history.runs, run, @options.repeats)
-    }
-  }
-
-  prove if @kind is :full(investigation, _) {
-    investigation.is_settled(@history.runs + [run], @options.repeats)
-  } by {
-    if @kind is :full(investigation, _) {
-      investigation.stays_settled(@history.runs, run, @options.repeats)
-    }
-  }
-
+  proof @kind.stays_sound(@history.runs, run, @options.repeats)
   @history.add(run)
-  prove if @kind is :red_run(explanation) { explanation.has_kept_up(@history) } by {
-    if @kind is :red_run(explanation) { explanation.stays_kept_up(old @history, @history) }
-  }
-
+  proof @kind.stays_kept_up(old @history, @history)
   @proposal = match edit @kind {
     :full(investigation, reordering) =>
       propose(@options, @history, edit investigation, edit reordering, edit @tries)
@@ -284,12 +266,6 @@ pub fn Search.report(self) -> Report? {
 
   if @proposal is not none { return none }
   dependencies = @dependencies()
-  prove if @kind is :red_run(_) and @options.name_other_victims {
-    @name_other_victims(dependencies)
-  } by {
-    findings_name_other_victims(self, dependencies)
-  }
-
   not_looked_into = @not_looked_into(dependencies)
   finished = Report {
     dependencies,

@@ -183,3 +183,26 @@ proof fn usual_order_has_run(search: Search) {
     )
   }
 }
+
+// The two orders took turns, so a stretch with just one result can't hold all the runs of either.
+proof fn evidence_outlasts_outage(
+  search: Search,
+  dependency: Dependency,
+  start: Int,
+  end: Int,
+  outcome: Outcome,
+) {
+  spec runs = search.history.runs
+
+  require search.are_borne_out([dependency]),
+    search.had_one_outcome(dependency.test, start, end, outcome)
+
+  claim search.was_seen_outside(dependency.passing, start, end)
+    and search.was_seen_outside(dependency.failing, start, end)
+
+  prove search.has_evidence(dependency) and not search.is_flaky(dependency.test)
+  (passing, failing) = (runs[dependency.passing.number - 1], runs[dependency.failing.number - 1])
+  prove took_turns(runs, passing.order, failing.order)
+  search.history.ends_alike(passing)
+  search.history.ends_alike(failing)
+}

@@ -131,3 +131,63 @@ proof fn helper_was_found(
     }
   }
 }
+
+// Some run of the whole suite passed all of a working order, and so did each safe one.
+proof fn working_order_passes(search: Search, working: [Int]) {
+  spec runs = search.history.runs
+
+  require search.has_explained_all(), not working.is_empty(), is_order(working, search.names.size)
+  require only_need_setup(working, search.history)
+
+  claim any run in runs {
+    run.order.size == search.names.size and passes_all(run, working)
+  }
+
+  claim every test in working {
+    was_seen(runs, test, :passed) and not search.history.flakes.has(test)
+  }
+
+  claim every run in runs {
+    if run.order.size == search.names.size and search.history.is_safe(run) {
+      passes_all(run, working)
+    }
+  }
+
+  claim if (every test in 0..search.names.size {
+    working.has(test) or not was_seen(runs, test, :passed)
+  }) {
+    every run in runs {
+      if passes_all(run, working) { search.history.is_safe(run) }
+    }
+  }
+
+  if search.kind is :full(_, some(done)) {
+    done.places_all(search.history, working, search.names.size)
+  } else {
+    safe_run_passes_all(search.history, runs[0], working)
+  }
+
+  prove every test in working {
+    was_seen(runs, test, :passed) and not search.history.flakes.has(test)
+  }
+
+  prove every run in runs {
+    if run.order.size == search.names.size and search.history.is_safe(run) {
+      passes_all(run, working)
+    }
+  }
+
+  prove if (every test in 0..search.names.size {
+    working.has(test) or not was_seen(runs, test, :passed)
+  }) {
+    every run in runs {
+      if passes_all(run, working) { search.history.is_safe(run) }
+    }
+  } by {
+    prove every run in runs {
+      if passes_all(run, working) { search.history.is_safe(run) }
+    } by {
+      only_broken_tests_are_left(search.history, run, working, search.names.size)
+    }
+  }
+}
