@@ -1,6 +1,7 @@
 // Proves that a search can't go on for ever: there are only so many orders, and it asks for each
 // only so many times.
-import ./history { Run, is_order, lacks_turn, may_check, ran_around, times_in }
+import ./history { Run, is_order, lacks_turn, ran_around, times_in }
+import ./proposal { may_run }
 
 // Whether each run from `start` on was called for by those before it.
 pub spec fn repeat_little(runs: [Run], start: Int, repeats: Int) -> Bool {
@@ -8,7 +9,7 @@ pub spec fn repeat_little(runs: [Run], start: Int, repeats: Int) -> Bool {
 }
 
 spec fn is_called_for(runs: [Run], run: Run, repeats: Int) -> Bool {
-  if run.is_check { may_check(runs, run.order) } else { times_in(runs, run.order) < repeats }
+  may_run(runs, run.order, run.is_check, repeats)
 }
 
 // Each run after the first few gets a number of its own, from its order and the reason for it.

@@ -1,12 +1,13 @@
 // Explains why some tests failed in a red run, which is the first run of the history. Unlike an
 // investigation, it leaves every other result unexplained.
 import ./history {
-  History, Run, did_after, did_alone, has_led, is_order, may_run, times_in, usual_order, was_seen,
+  History, Run, did_after, did_alone, has_led, is_order, times_in, usual_order, was_seen,
 }
 import ./narrowing {
   Finding, Narrowing, Trial, all_but, builds_on, cause_fits, has_in_order, has_suspects, leave_out,
   others_keep_their_order,
 }
+import ./proposal { Proposal }
 import ./victims { Victims }
 
 pub type Explanation {
@@ -46,7 +47,7 @@ pub fn Explanation.other_tests(self) -> List<Int> {
 
 // Goes as far as the history allows, and returns the order that it needs next. Returns none when
 // each test that's asked about is explained, is flaky, or has never passed.
-pub fn Explanation.advance(edit self, history: History, repeats: Int) -> List<Int>? {
+pub fn Explanation.advance(edit self, history: History, repeats: Int) -> Proposal? {
   proved require @is_sound(history.runs, repeats)
   proved require every run in history.runs { is_order(run.order, @findings.size) }
   claim terminates
@@ -55,8 +56,8 @@ pub fn Explanation.advance(edit self, history: History, repeats: Int) -> List<In
   claim @asked == old @asked and @findings.size == old @findings.size
   claim identical(@victims, old @victims)
   claim if (old self).has_kept_up(history) { @has_kept_up(history) }
-  claim if result is some(order) {
-    is_order(order, @findings.size) and may_run(history.runs, order, max(repeats, 2))
+  claim if result is some(next) {
+    is_order(next.order, @findings.size) and next.is_called_for(history.runs, max(repeats, 2))
   }
 
   claim result is not none or @is_done(history)
@@ -66,7 +67,9 @@ pub fn Explanation.advance(edit self, history: History, repeats: Int) -> List<In
     invariant @findings.size == test_count and @is_sound(history.runs, repeats)
 
     next = explain(test, edit @stages[test], edit @findings[test], history, test_count, repeats)
-    if next is some(order) { return history.order_to_retry(0) else order }
+      else continue
+    if history.order_to_retry(0) is some(order) { return Proposal { order } }
+    return next
   }
 
   none
@@ -80,15 +83,15 @@ fn explain(
   history: History,
   test_count: Size,
   repeats: Int,
-) -> List<Int>? {
+) -> Proposal? {
   proved require failed_in_red_run(test, history.runs)
   proved require every run in history.runs { is_order(run.order, test_count) }
   proved require is_on_track(test, stage, found, history.runs, test_count, repeats)
   claim terminates
   claim never panics
   claim is_on_track(test, stage, found, history.runs, test_count, repeats)
-  claim if result is some(order) {
-    is_order(order, test_count) and may_run(history.runs, order, max(repeats, 2))
+  claim if result is some(next) {
+    is_order(next.order, test_count) and next.is_called_for(history.runs, max(repeats, 2))
   }
 
   claim result is not none or has_ended(test, stage, history)
@@ -104,10 +107,10 @@ fn explain(
 
     match edit stage {
       :starting => {
-        if history.find([test]) is none { return [test] }
+        if history.find([test]) is none { return Proposal { order: [test] } }
         if not history.has_passed(test) {
           order = after_all_others(test, test_count)
-          if history.find(order) is none { return order }
+          if history.find(order) is none { return Proposal { order } }
         }
 
         stage = :looking
@@ -115,10 +118,15 @@ fn explain(
       :looking => {
         // A test that has never passed stays at this stage, since any later run may show its setup.
         passed_after = try history.before_first_pass(test)
-        if look(test, edit stage, found, passed_after, history) is some(order) { return order }
+        if look(test, edit stage, found, passed_after, history) is some(order) {
+          return Proposal { order }
+        }
       }
       :narrowing(narrowing) => {
-        if narrowing.advance(history, repeats) is some(order) { return order }
+        if narrowing.advance(history, repeats) is some(next) {
+          return counted_if_needed(next, history, repeats)
+        }
+
         proof has_suspects(narrowing.finding, history)
         prove found.is_empty()
             or unblamed(before, found + [narrowing.finding]).size
@@ -136,6 +144,18 @@ fn explain(
   }
 
   none
+}
+
+// Turns a check into one of its order's repeats, if that has any left, which saves a run later. A
+// full search can't do this. It investigates each run that counts, in turn, so an early repeat
+// would change what it finds. An explanation only looks into the red run.
+fn counted_if_needed(take proposal: Proposal, history: History, repeats: Int) -> Proposal {
+  claim result.order == old proposal.order
+  claim result.is_check
+    == (old proposal.is_check and times_in(history.runs, result.order) >= repeats)
+
+  if proposal.is_check and history.times_run(proposal.order) < repeats { proposal.is_check = false }
+  proposal
 }
 
 // Returns the order that the test's next trial needs, or else moves on to the stage after that.
@@ -324,7 +344,7 @@ pub fn Explanation.pass_on_polluters(edit self, history: History) -> Bool {
 }
 
 // Returns the order that's needed next to check the polluters that are being passed on, if any is.
-pub fn Explanation.check_victims(edit self, history: History, repeats: Int) -> List<Int>? {
+pub fn Explanation.check_victims(edit self, history: History, repeats: Int) -> Proposal? {
   proved require @is_sound(history.runs, repeats)
   proved require every run in history.runs { is_order(run.order, @findings.size) }
   claim terminates
@@ -336,8 +356,8 @@ pub fn Explanation.check_victims(edit self, history: History, repeats: Int) -> L
   claim if (old self).passes_on_all_that_is_named(history) { @passes_on_all_that_is_named(history) }
   claim if (old self).has_kept_up(history) { @has_kept_up(history) }
   claim result is not none or @has_checked_victims()
-  claim if result is some(order) {
-    is_order(order, @findings.size) and may_run(history.runs, order, max(repeats, 1))
+  claim if result is some(next) {
+    is_order(next.order, @findings.size) and next.is_called_for(history.runs, max(repeats, 1))
   }
 
   @victims.advance(edit @findings, history, repeats)

@@ -91,15 +91,6 @@ pub spec fn lacks_turn(runs: [Run], order: [Int], other: [Int]) -> Bool {
   }
 }
 
-// Whether a search may ask for an order. Past `repeats` runs, that's only to give it a turn.
-pub spec fn may_run(runs: [Run], order: [Int], repeats: Int) -> Bool {
-  times_in(runs, order) < repeats or may_check(runs, order)
-}
-
-pub spec fn may_check(runs: [Run], order: [Int]) -> Bool {
-  any run in runs { lacks_turn(runs, order, run.order) }
-}
-
 pub spec fn has_led(runs: [Run], test: Int) -> Bool {
   any run in runs { not run.order.is_empty() and run.order[0] == test }
 }

@@ -1,12 +1,13 @@
 // Looks through the history for results that nothing explains yet, and finds their causes, for one
 // test at a time.
 import ./history {
-  History, Outcome, Run, did_after, did_alone, has_flakes_of, has_led, is_order, may_run, times_in,
+  History, Outcome, Run, did_after, did_alone, has_flakes_of, has_led, is_order, times_in,
 }
 import ./narrowing {
   Finding, Narrowing, Trial, builds_on, cause_fits, has_in_order, has_suspects, middle_comes_apart,
   sides_come_apart, suspects_fit,
 }
+import ./proposal { Proposal }
 
 pub type Investigation {
   // For each test, what has been found to change its result.
@@ -34,7 +35,7 @@ pub fn Investigation.new(test_count: Size) -> Investigation {
 
 // Goes as far as the history allows, and returns the order that it needs next. Returns none when
 // every result so far is explained.
-pub fn Investigation.advance(edit self, history: History, repeats: Int) -> List<Int>? {
+pub fn Investigation.advance(edit self, history: History, repeats: Int) -> Proposal? {
   proved require @is_sound(history.runs)
   proved require every run in history.runs { is_order(run.order, @findings.size) }
   proved require @has_kept_up(history) and @is_settled(history.runs, repeats)
@@ -44,10 +45,10 @@ pub fn Investigation.advance(edit self, history: History, repeats: Int) -> List<
   claim never panics
   claim @names_each_once()
   claim @findings.size == old @findings.size and @is_sound(history.runs)
-  claim if result is some(order) { is_order(order, @findings.size) }
+  claim if result is some(next) { is_order(next.order, @findings.size) }
   claim @has_kept_up(history) and (result is not none or @is_done(history))
   claim @is_settled(history.runs, repeats)
-  claim if result is some(order) { may_run(history.runs, order, @run_limit(max(repeats, 2))) }
+  claim if result is some(next) { next.is_called_for(history.runs, max(repeats, 2)) }
 
   loop {
     invariant @findings.size == old @findings.size and @is_sound(history.runs)
@@ -68,7 +69,7 @@ pub fn Investigation.advance(edit self, history: History, repeats: Int) -> List<
       :looking => {
         run = try history.runs.get(@next_run)
         if not run.is_check and @unexplained(history, run) is some(trial) {
-          if history.order_to_retry(@next_run) is some(order) { return order }
+          if history.order_to_retry(@next_run) is some(order) { return Proposal { order } }
           @stage = :trying(trial, 0)
         } else {
           prove @has_found_any or explain_run(@findings, history, run) by {
@@ -83,8 +84,10 @@ pub fn Investigation.advance(edit self, history: History, repeats: Int) -> List<
       :trying(trial, next) => {
         // Without this, the proof takes a long search.
         proof cause_fits(trial, @findings.size)
-        run_with = history.find(trial.order_with()) else return trial.order_with()
-        run_without = history.find(trial.order_without()) else return trial.order_without()
+        run_with = history.find(trial.order_with())
+          else return Proposal { order: trial.order_with() }
+        run_without = history.find(trial.order_without())
+          else return Proposal { order: trial.order_without() }
         outcome = history.last_outcome(run_with)
         if outcome == history.last_outcome(run_without) {
           @stage = @follow_up_stage(trial.test, next)
@@ -92,16 +95,22 @@ pub fn Investigation.advance(edit self, history: History, repeats: Int) -> List<
         }
 
         // Narrowing a fluke would try each suspect in vain, so the difference has to show twice.
-        if history.times_run(trial.order_with()) < 2 { return trial.order_with() }
+        if history.times_run(trial.order_with()) < 2 {
+          return Proposal { order: trial.order_with() }
+        }
+
         @stage = :narrowing(Narrowing.new(Finding { trial, outcome, run_with, run_without }))
       }
       :narrowing(narrowing) => {
-        if narrowing.advance(history, repeats) is some(order) { return order }
+        if narrowing.advance(history, repeats) is some(next) { return next }
         finding = narrowing.finding
 
         // A test that's a setup by itself is named as that, and not as a repair.
         if finding.is_repair() and possible_setup(finding.trial, history) is some(trial) {
-          if history.find(trial.order_with()) is none { return trial.order_with() }
+          if history.find(trial.order_with()) is none {
+            return Proposal { order: trial.order_with() }
+          }
+
           @stage = :trying(trial, 0)
           continue
         }
@@ -115,11 +124,6 @@ pub fn Investigation.advance(edit self, history: History, repeats: Int) -> List<
       }
     }
   }
-}
-
-// The order that's needed next is a check if it has been run this many times already.
-pub fn Investigation.run_limit(self, repeats: Int) -> Int {
-  if @stage is :narrowing(narrowing) and narrowing.is_in_a_pass() { 1 } else { repeats }
 }
 
 // Returns a trial of one of a repair's suspects by itself, or of them all, unless each of those has

@@ -1,5 +1,6 @@
 // Narrows a difference between two runs to the earlier tests that are responsible for it.
-import ./history { History, Outcome, Run, is_order, may_run, times_in, took_turns }
+import ./history { History, Outcome, Run, is_order, times_in, took_turns }
+import ./proposal { Proposal }
 
 // An experiment on a test: does it matter whether the suspects run? Either way, the cause does, if
 // there is one. `earlier` has the tests of both, in the order that they run in.
@@ -67,13 +68,13 @@ pub fn Finding.is_spoiler(self) -> Bool { @is_canceler() and @outcome == :failed
 // Returns whichever of the finding's two orders has to be run again before anyone is blamed. Each
 // is run `repeats` times, and both before and after a run of the other. Otherwise a test that
 // changed between them, as when a service went down, would seem to depend on the suspects.
-pub fn Finding.order_to_confirm(self, history: History, repeats: Int) -> List<Int>? {
+pub fn Finding.confirm(self, history: History, repeats: Int) -> Proposal? {
   proved require @is_shown_by(history.runs)
   claim never panics
   claim result is not none or @is_confirmed(history.runs, repeats)
-  claim if result is some(order) {
-    may_run(history.runs, order, repeats)
-      and (order == @trial.tests_with() or order == @trial.tests_without())
+  claim if result is some(next) {
+    next.is_called_for(history.runs, repeats)
+      and (next.order == @trial.tests_with() or next.order == @trial.tests_without())
   }
 
   (present, absent) = (@trial.order_with(), @trial.order_without())
@@ -81,10 +82,10 @@ pub fn Finding.order_to_confirm(self, history: History, repeats: Int) -> List<In
 
   // Where several findings share this order, its turn goes among the other's repeats, to save a
   // run.
-  if is_absent_repeated and history.needs_turn(absent, present) { return absent }
-  if history.times_run(present) < repeats { return present }
-  if not is_absent_repeated { return absent }
-  if history.needs_turn(present, absent) { return present }
+  if is_absent_repeated and history.needs_turn(absent, present) { return Proposal.check(absent) }
+  if history.times_run(present) < repeats { return Proposal { order: present } }
+  if not is_absent_repeated { return Proposal { order: absent } }
+  if history.needs_turn(present, absent) { return Proposal.check(present) }
   none
 }
 
@@ -123,7 +124,7 @@ pub fn Narrowing.new(take finding: Finding) -> Narrowing {
 
 // Goes as far as the history allows, and returns the order that it needs next. Returns none when no
 // suspect can be dropped, and the finding has been confirmed.
-pub fn Narrowing.advance(edit self, history: History, repeats: Int) -> List<Int>? {
+pub fn Narrowing.advance(edit self, history: History, repeats: Int) -> Proposal? {
   proved require @finding.is_shown_by(history.runs) and @is_on_track(history.runs)
   proved require not history.is_flaky(@finding.trial.test)
   claim terminates
@@ -132,12 +133,17 @@ pub fn Narrowing.advance(edit self, history: History, repeats: Int) -> List<Int>
   claim @finding.outcome == old @finding.outcome
   claim every test_count: Size {
     if (old @finding).trial.fits(test_count) {
-      @finding.trial.fits(test_count) and if result is some(order) { is_order(order, test_count) }
+      @finding.trial.fits(test_count)
+        and if result is some(next) { is_order(next.order, test_count) }
     }
   }
 
-  claim if result is some(order) {
-    may_run(history.runs, order, if @is_in_a_pass() { 1 } else { max(repeats, 1) })
+  // While there are suspects left to try, an order is only run again as a check.
+  claim if result is some(next) {
+    next.is_called_for(
+      history.runs,
+      if @at < @finding.trial.suspects.size { 1 } else { max(repeats, 1) },
+    )
   }
 
   claim @is_on_track(history.runs)
@@ -160,18 +166,18 @@ pub fn Narrowing.advance(edit self, history: History, repeats: Int) -> List<Int>
     smaller = Trial.new(leave_out(earlier, suspects[@at..end]), test, cause, is_spoiled)
     proof dropping_suspects_fits(@finding.trial, smaller, @at, end)
     order = smaller.order_with()
-    run_with = history.find(order) else return order
+    run_with = history.find(order) else return Proposal { order }
     if history.last_outcome(run_with) == @finding.outcome {
       @finding = Finding { ..@finding, trial: smaller, run_with }
       @has_dropped_any = true
     } else if @is_time_to_check() and history.needs_turn(@finding.trial.order_with(), order) {
-      return @finding.trial.order_with()
+      return Proposal.check(@finding.trial.order_with())
     } else {
       @at = end
     }
   }
 
-  @finding.order_to_confirm(history, repeats)
+  @finding.confirm(history, repeats)
 }
 
 // If the difference was a fluke, every chunk seems to be needed, and each suspect would be tried in
@@ -183,9 +189,6 @@ fn Narrowing.is_time_to_check(self) -> Bool {
   kept = @at / @chunk_size + 1
   kept >= 4 and kept.is_power_of_two()
 }
-
-// Whether there are suspects left to try, so that any order which is run again is a check.
-pub fn Narrowing.is_in_a_pass(self) -> Bool { @at < @finding.trial.suspects.size }
 
 // Returns false if there's no need for another pass. Dropping a suspect can make an earlier one
 // needless, so the last pass has to be one that tries each suspect by itself and drops none.

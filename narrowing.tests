@@ -9,7 +9,10 @@ fn narrow(suspect_count: Size, is_spoiled: fn([Int]) -> Bool) -> (List<Int>, Int
   history.add(run_of(trial.order_without(), is_spoiled))
   history.add(run_of(trial.order_with(), is_spoiled))
   var narrowing = Narrowing.new(Finding { trial, outcome: :failed, run_with: 1, run_without: 0 })
-  while narrowing.advance(history, 1) is some(order) { history.add(run_of(order, is_spoiled)) }
+  while narrowing.advance(history, 1) is some(next) {
+    history.add(Run { ..run_of(next.order, is_spoiled), is_check: next.is_check })
+  }
+
   (narrowing.finding.trial.suspects, history.runs.size - 2)
 }
 

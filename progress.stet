@@ -7,11 +7,11 @@ pub type Search {
   history: History,
   kind: Kind,
   tries: Tries,
-  // The order that the caller is to run next. It's none once the search has finished.
-  proposal: List<Int>?,
+  // What the caller is to run next. It's none once the search has finished.
+  proposal: Proposal?,
 }
   claim @names.all_distinct(name => name) and @kind.findings().size == @names.size
-  claim if @proposal is some(order) { is_order(order, @names.size) }
+  claim if @proposal is some(next) { is_order(next.order, @names.size) }
   claim every run in @history.runs { is_order(run.order, @names.size) }
   claim @tries.fits(@names.size, @options.try_limit)
     and @tries.are_borne_out(@history.runs, @names.size)
@@ -50,21 +50,22 @@ pub type Search {
   }
   // Its usual order is run second, unless the red run was that.
   claim if @kind is :red_run(_) and not has_usual_run(@history.runs, @names.size) {
-    @history.runs.size == 1 and @proposal is some(order) and order == range_list(0, @names.size)
+    @history.runs.size == 1 and @proposal is some(next) and next.order == range_list(0, @names.size)
   }
   claim every test in 0..@names.size { @tries.exempt.has(test) != @kind.asks_about(test) }
   // Nothing is proposed ahead of the opening orders.
   claim if @history.runs.size < opening_count(@kind, @options, @names.size) {
-    @proposal is some(order)
-      and pairs.is_opening_order(order, @options.pairing, @names.size, @history.runs.size)
+    @proposal is some(next)
+      and not next.is_check
+      and pairs.is_opening_order(next.order, @options.pairing, @names.size, @history.runs.size)
   }
   claim if @kind is :full(_, _) {
     pairs.are_opening(@history.runs, @options.pairing, @names.size)
   }
-  // After those, an order that has been run `repeats` times is only proposed to give it a turn.
-  claim if @proposal is some(order)
+  // After those, an order that has been run `repeats` times is only proposed as a check.
+  claim if @proposal is some(next)
       and @history.runs.size >= opening_count(@kind, @options, @names.size) {
-        may_run(@history.runs, order, @kind.run_limit(@options.repeats))
+        next.is_called_for(@history.runs, @options.repeats)
       }
   claim ending.repeat_little(
     @history.runs,
@@ -81,15 +82,6 @@ fn Kind.findings(self) -> [List<Finding>] {
   match self {
     :full(investigation, _) => investigation.findings
     :red_run(explanation) => explanation.findings
-  }
-}
-
-// The proposed order is a check if it has been run this many times already. An explanation doesn't
-// go through the runs, so there an early check can count as one of the repeats.
-fn Kind.run_limit(self, repeats: Int) -> Int {
-  match self {
-    :full(investigation, _) => investigation.run_limit(repeats)
-    :red_run(_) => repeats
   }
 }
 

@@ -10,7 +10,7 @@ fn propose(
   edit investigation: Investigation,
   edit reordering: Reordering?,
   edit tries: Tries,
-) -> List<Int>? {
+) -> Proposal? {
   proved require investigation.is_sound(past.runs)
   proved require every run in past.runs { is_order(run.order, investigation.findings.size) }
   proved require investigation.has_kept_up(past)
@@ -38,45 +38,49 @@ fn propose(
   claim investigation.is_sound(past.runs) and investigation.is_settled(past.runs, options.repeats)
   claim investigation.has_kept_up(past) and (result is not none or investigation.is_done(past))
   claim investigation.findings.size == old investigation.findings.size
-  claim if result is some(order) { is_order(order, investigation.findings.size) }
+  claim if result is some(next) { is_order(next.order, investigation.findings.size) }
   claim if past.runs.size < pairs.order_count(options.pairing, investigation.findings.size) {
-    result is some(order)
+    result is some(next)
+      and not next.is_check
       and pairs.is_opening_order(
-        order, options.pairing, investigation.findings.size, past.runs.size,
+        next.order, options.pairing, investigation.findings.size, past.runs.size,
       )
   }
 
-  claim if result is some(order)
+  claim if result is some(next)
       and past.runs.size >= pairs.order_count(options.pairing, investigation.findings.size) {
-    may_run(past.runs, order, investigation.run_limit(options.repeats))
+    next.is_called_for(past.runs, options.repeats)
   }
 
   test_count = investigation.findings.size
   if past.runs.size < pairs.order_count(options.pairing, test_count) {
-    return pairs.order(options.pairing, test_count, past.runs.size)
+    return Proposal { order: pairs.order(options.pairing, test_count, past.runs.size) }
   }
 
   proof pairs.each_test_has_led(past.runs, options.pairing, test_count)
 
   // A reordering isn't interrupted, since the investigation goes over every run again each time
   // that it has found something.
-  if edit reordering is some(current) and current.advance(past) is some(order) { return order }
-  if investigation.advance(past, options.repeats) is some(order) { return order }
+  if edit reordering is some(current) and current.advance(past) is some(order) {
+    return Proposal { order }
+  }
+
+  if investigation.advance(past, options.repeats) is some(next) { return next }
   own = try past.runs.first()
   if reordering is none and not past.never_passed(test_count).is_empty() {
-    if reorder(own.order, past, edit reordering) is some(order) { return order }
+    if reorder(own.order, past, edit reordering) is some(order) { return Proposal { order } }
   }
 
   // These come second, so that a test which only needs a reordering doesn't count toward the limit.
-  if tries.advance(past, test_count, options.try_limit) is some(order) { return order }
+  if tries.advance(past, test_count, options.try_limit) is some(order) { return Proposal { order } }
 
   // There's no need for a plan if the caller's own order is safe.
   if past.avoidable_failures(own).is_empty() { return none }
   planned = planner.plan(steady_findings(investigation.findings, past))
 
   // The plan itself comes after its reordering, because a tie goes to the later run.
-  if reorder(planned, past, edit reordering) is some(order) { return order }
-  if past.find(planned) is none { planned } else { none }
+  if reorder(planned, past, edit reordering) is some(order) { return Proposal { order } }
+  if past.find(planned) is none { Proposal { order: planned } } else { none }
 }
 
 // Starts a new reordering from this order, and returns the first order that it needs.
@@ -108,7 +112,7 @@ fn propose_for_red_run(
   past: History,
   edit explanation: Explanation,
   edit tries: Tries,
-) -> List<Int>? {
+) -> Proposal? {
   proved require explanation.is_sound(past.runs, options.repeats) and explanation.has_kept_up(past)
   proved require every run in past.runs { is_order(run.order, explanation.findings.size) }
   proved require options.name_other_victims or explanation.victims.polluters.is_empty()
@@ -134,22 +138,23 @@ fn propose_for_red_run(
     explanation.passes_on_all_that_is_named(past) and explanation.has_checked_victims()
   }
 
-  claim if result is some(order) {
-    is_order(order, explanation.findings.size) and may_run(past.runs, order, options.repeats)
+  claim if result is some(next) {
+    is_order(next.order, explanation.findings.size)
+      and next.is_called_for(past.runs, options.repeats)
   }
 
   claim has_usual_run(past.runs, explanation.findings.size)
-    or (result is some(order) and order == range_list(0, explanation.findings.size))
+    or (result is some(next) and next.order == range_list(0, explanation.findings.size))
 
   test_count = explanation.findings.size
   if past.runs.size == 1 and past.find(usual_order(test_count)) is none {
-    return usual_order(test_count)
+    return Proposal { order: usual_order(test_count) }
   }
 
-  if explanation.advance(past, options.repeats) is some(order) { return order }
-  if explanation.check_victims(past, options.repeats) is some(order) { return order }
-  if tries.advance(past, test_count, options.try_limit) is some(order) { return order }
-  if untried_plan(explanation, past) is some(order) { return order }
+  if explanation.advance(past, options.repeats) is some(next) { return next }
+  if explanation.check_victims(past, options.repeats) is some(next) { return next }
+  if tries.advance(past, test_count, options.try_limit) is some(order) { return Proposal { order } }
+  if untried_plan(explanation, past) is some(next) { return next }
 
   // This waits until all else is done, even the plan. A test's setup comes from the first run in
   // which it passes, so other runs or another plan before then could lose that.
@@ -158,17 +163,19 @@ fn propose_for_red_run(
 }
 
 // Returns none if the usual order works, or the planned one has been run.
-fn untried_plan(explanation: Explanation, past: History) -> List<Int>? {
+fn untried_plan(explanation: Explanation, past: History) -> Proposal? {
   proved require has_usual_run(past.runs, explanation.findings.size)
   proved require are_runnable(explanation.findings)
   claim terminates
   claim never panics
-  claim if result is some(order) {
-    is_order(order, explanation.findings.size) and times_in(past.runs, order) == 0
+  claim if result is some(next) {
+    is_order(next.order, explanation.findings.size)
+      and not next.is_check
+      and times_in(past.runs, next.order) == 0
   }
 
   own = past.find(usual_order(explanation.findings.size)) else panic("the usual order has been run")
   if past.avoidable_failures(past.runs[own]).is_empty() { return none }
   planned = planner.plan(steady_findings(explanation.findings, past))
-  if past.find(planned) is none { planned } else { none }
+  if past.find(planned) is none { Proposal { order: planned } } else { none }
 }

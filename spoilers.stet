@@ -17,8 +17,7 @@ import ./explanation {
   Explanation, failed_in_red_run, had_first_tries, is_blamed, red_run_before, setup_in,
 }
 import ./history {
-  History, did_after, did_alone, has_led, is_order, may_run, times_in, took_turns, usual_order,
-  was_seen,
+  History, did_after, did_alone, has_led, is_order, times_in, took_turns, usual_order, was_seen,
 }
 import ./investigation { Investigation }
 import ./narrowing {
@@ -27,6 +26,7 @@ import ./narrowing {
 }
 import ./pairs
 import ./planner
+import ./proposal { Proposal }
 import ./red_run
 import ./reordering {
   Reordering, only_broken_tests_are_left, only_need_setup, passes_all, safe_run_passes_all,
@@ -170,12 +170,15 @@ pub fn Search.next_order(self) -> List<Text>? {
   claim terminates
   claim never panics
   claim (result is none) == (@proposal is none)
-  claim if result is some(order) and @proposal is some(tests) { are_named(@names, tests, order) }
+  claim if result is some(order) and @proposal is some(next) {
+    are_named(@names, next.order, order)
+  }
+
   claim if result is some(order) {
     order.all_distinct(name => name) and every name in order { @names.has(name) }
   }
 
-  names_of(@names, try @proposal)
+  names_of(@names, (try @proposal).order)
 }
 
 // Records a run of the proposed order, with one outcome for each test. A refusal changes nothing.
@@ -198,12 +201,11 @@ pub fn Search.record(edit self, order: [Text], outcomes: [Outcome]) fails Record
       and run.outcomes == outcomes
   }
 
-  proposal = @proposal else fail :already_finished
-  prove every test in proposal { 0 <= test < @names.size }
-  if order != names_of(@names, proposal) { fail :not_the_proposed_order }
+  next = @proposal else fail :already_finished
+  prove every test in next.order { 0 <= test < @names.size }
+  if order != names_of(@names, next.order) { fail :not_the_proposed_order }
   if outcomes.size != order.size { fail :wrong_outcome_count(order.size, outcomes.size) }
-  is_check = @history.times_run(proposal) >= @kind.run_limit(@options.repeats)
-  run = history.Run { order: proposal, outcomes: outcomes.list(), is_check }
+  run = history.Run { order: next.order, outcomes: outcomes.list(), is_check: next.is_check }
   proof @kind.stays_sound(@history.runs, run, @options.repeats)
   @history.add(run)
   proof @kind.stays_kept_up(old @history, @history)

@@ -3,8 +3,9 @@
 import ./explanation {
   are_in_order, blamed, failed_in_red_run, is_blamed, red_run_before, unblamed,
 }
-import ./history { History, Run, did_after, did_alone, is_order, may_run }
+import ./history { History, Run, did_after, did_alone, is_order }
 import ./narrowing { Finding, Trial, all_but, has_in_order, has_suspects, leave_out }
+import ./proposal { Proposal }
 
 pub type Victims {
   // Each is a test, or a group of them.
@@ -26,7 +27,7 @@ type Check {
   found: List<Finding> = [],
 }
 
-type Verdict = needs_run(List<Int>) | pollutes(Finding) | ruled_out
+type Verdict = needs_run(Proposal) | pollutes(Finding) | ruled_out
 
 pub fn Victims.new(polluters: [List<Int>] = [], failed: [Int] = []) -> Victims {
   claim result.polluters == polluters and result.waiting == failed and result.current is none
@@ -41,15 +42,15 @@ pub fn Victims.advance(
   edit findings: List<List<Finding>>,
   history: History,
   repeats: Int,
-) -> List<Int>? {
+) -> Proposal? {
   proved require @is_sound(history.runs, findings.size, repeats)
   proved require every run in history.runs { is_order(run.order, findings.size) }
   claim terminates
   claim never panics
   claim findings.size == old findings.size and @polluters == old @polluters
   claim @is_sound(history.runs, findings.size, repeats)
-  claim if result is some(order) {
-    is_order(order, findings.size) and may_run(history.runs, order, max(repeats, 1))
+  claim if result is some(next) {
+    is_order(next.order, findings.size) and next.is_called_for(history.runs, max(repeats, 1))
   }
 
   claim every test: Int {
@@ -90,7 +91,7 @@ pub fn Victims.advance(
     decreases @waiting.size
 
     if edit @current is some(check) and not history.is_flaky(check.test) {
-      if check.advance(history, repeats) is some(order) { return order }
+      if check.advance(history, repeats) is some(next) { return next }
       proof check.has_fitting_findings(history.runs, findings.size, repeats)
       findings[check.test] = check.found
     }
@@ -103,14 +104,14 @@ pub fn Victims.advance(
 }
 
 // Does the same for one test. It keeps what's found only if that accounts for its failure.
-fn Check.advance(edit self, history: History, repeats: Int) -> List<Int>? {
+fn Check.advance(edit self, history: History, repeats: Int) -> Proposal? {
   proved require @is_sound(history.runs, repeats) and not history.is_flaky(@test)
   claim terminates
   claim never panics
   claim @test == old @test and @polluters == old @polluters and @is_sound(history.runs, repeats)
-  claim if result is some(order) {
-    may_run(history.runs, order, max(repeats, 1)) and every test_count: Size {
-      if is_order(history.runs[0].order, test_count) { is_order(order, test_count) }
+  claim if result is some(next) {
+    next.is_called_for(history.runs, max(repeats, 1)) and every test_count: Size {
+      if is_order(history.runs[0].order, test_count) { is_order(next.order, test_count) }
     }
   }
 
@@ -127,7 +128,7 @@ fn Check.advance(edit self, history: History, repeats: Int) -> List<Int>? {
     proof filter_all(trial.earlier, other => not trial.cause.has(other))
     proof group_fits(trial.earlier, @test, history.runs)
     match judge(trial, edit @needed, history, repeats) {
-      :needs_run(order) => return order
+      :needs_run(next) => return next
       :pollutes(finding) => {
         proof has_suspects(finding, history)
         @found.push(finding)
@@ -144,7 +145,7 @@ fn Check.advance(edit self, history: History, repeats: Int) -> List<Int>? {
   culprits = blamed(@found)
   proof filter_same(before, other => not culprits.has(other), other => not is_blamed(@found, other))
   rest = leave_out(before, culprits)
-  outcome = history.outcome_after(rest, @test) else return rest + [@test]
+  outcome = history.outcome_after(rest, @test) else return Proposal { order: rest + [@test] }
   if outcome == :failed {
     proof each_is_in_doubt(@found, rest, @test, history.runs)
     @found.clear()
@@ -161,9 +162,9 @@ fn judge(trial: Trial, edit needed: Size, history: History, repeats: Int) -> Ver
   claim terminates
   claim never panics
   claim are_needed(trial.suspects, needed, trial.test, history.runs)
-  claim if result is :needs_run(order) {
-    may_run(history.runs, order, max(repeats, 1)) and every test_count: Size {
-      if trial.fits(test_count) { is_order(order, test_count) }
+  claim if result is :needs_run(next) {
+    next.is_called_for(history.runs, max(repeats, 1)) and every test_count: Size {
+      if trial.fits(test_count) { is_order(next.order, test_count) }
     }
   }
 
@@ -175,22 +176,24 @@ fn judge(trial: Trial, edit needed: Size, history: History, repeats: Int) -> Ver
       and finding.is_settled(history.runs, repeats)
   }
 
-  run_without = history.find(trial.order_without()) else return :needs_run(trial.order_without())
+  run_without = history.find(trial.order_without())
+    else return :needs_run(Proposal { order: trial.order_without() })
   if history.last_outcome(run_without) == :failed { return :ruled_out }
-  run_with = history.find(trial.order_with()) else return :needs_run(trial.order_with())
+  run_with =
+    history.find(trial.order_with()) else return :needs_run(Proposal { order: trial.order_with() })
   if history.last_outcome(run_with) == :passed { return :ruled_out }
   while needed < trial.suspects.size {
     invariant are_needed(trial.suspects, needed, trial.test, history.runs)
     decreases trial.suspects.size - needed
 
     order = leave_out(trial.earlier, [trial.suspects[needed]]) + [trial.test]
-    place = history.find(order) else return :needs_run(order)
+    place = history.find(order) else return :needs_run(Proposal { order })
     if history.last_outcome(place) == :failed { return :ruled_out }
     needed += 1
   }
 
   finding = Finding { trial, outcome: :failed, run_with, run_without }
-  if finding.order_to_confirm(history, repeats) is some(order) { return :needs_run(order) }
+  if finding.confirm(history, repeats) is some(next) { return :needs_run(next) }
   :pollutes(finding)
 }
 

@@ -1,6 +1,6 @@
 // Explaining a red run takes few runs, however large the suite.
 import random
-import spoilers { Options }
+import spoilers { Options, Outcome }
 import ./support/searching { Explained, checked_explanation }
 import ./support/suites { numbered, run_shop }
 
@@ -67,4 +67,15 @@ test "the other victims share one long run" {
     explain(names, red, ["total_0"], Options { name_other_victims: true }).runs[without.size..]
   expect added.filter(run => run.order.size > 2).map(run => run.order) == [idle[..25] + victims]
   expect added.size == 4 * 11 + 1
+}
+
+// Narrowing runs the failing order again once four parts of it have all seemed to be needed.
+test "a run that checks for a fluke counts as one of its order's repeats" {
+  names = numbered("t", 8) + ["victim"]
+  outcomes = names.map(name => if name == "victim" { Outcome.failed } else { :passed })
+  explained = checked_explanation(names, names, outcomes, [], Options {}, order => {
+    if order == names { outcomes } else { order.map(_ => Outcome.passed) }
+  })
+
+  expect explained.runs.count(run => run.order == names) == 5
 }
