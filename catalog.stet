@@ -1,6 +1,6 @@
 // The different orders that have been run, sorted as words are in a dictionary. A search can take
 // hundreds of thousands of runs, so it can't look through them all for each one.
-import ./history { Run, same_up_to, times_in }
+import ./history { Run, same_up_to, counted_in }
 
 // An order, by the place in the history of its first run, and how many times it has been run, apart
 // from checks.
@@ -56,7 +56,7 @@ pub fn find_beginning(entries: [Entry], runs: [Run], tests: [Int]) -> Entry? {
 // Counts a run that's about to be added to `runs`.
 pub fn add(edit entries: List<Entry>, runs: [Run], run: Run) {
   proved require is_catalog(entries, runs)
-  proved require not run.is_check or times_in(runs, run.order) > 0
+  proved require not run.is_check or counted_in(runs, run.order) > 0
   claim never panics
   claim is_catalog(entries, runs + [run])
 
@@ -114,7 +114,7 @@ pub spec fn is_catalog(entries: [Entry], runs: [Run]) -> Bool {
   (every entry in entries {
     entry.first_run < runs.size
       and not runs[entry.first_run].is_check
-      and entry.count == times_in(runs, order_of(entry, runs))
+      and entry.count == counted_in(runs, order_of(entry, runs))
       and every place in 0..entry.first_run { runs[place].order != order_of(entry, runs) }
   })
     and (every run in runs {

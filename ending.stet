@@ -1,6 +1,6 @@
 // Proves that a search can't go on for ever: there are only so many orders, and it asks for each
 // only so many times.
-import ./history { Run, is_order, lacks_turn, ran_around, times_in }
+import ./history { Run, is_order, lacks_turn, ran_around, counted_in }
 import ./proposal { may_run }
 
 // Whether each run from `start` on was called for by those before it.
@@ -55,7 +55,7 @@ spec fn run_number(runs: [Run], place: Int, test_count: Int, repeats: Int) -> In
 // Stands for how often the order had been run, or for the other order that a check takes a turn
 // with.
 spec fn reason_number(runs: [Run], run: Run, test_count: Int, repeats: Int) -> Int {
-  if not run.is_check { return times_in(runs, run.order) }
+  if not run.is_check { return counted_in(runs, run.order) }
   place = runs.find_where(other => lacks_turn(runs, run.order, other.order)) else return 0
   repeats + order_number(runs[place].order, test_count)
 }

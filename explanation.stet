@@ -1,7 +1,7 @@
 // Explains why some tests failed in a red run, which is the first run of the history. Unlike an
 // investigation, it leaves every other result unexplained.
 import ./history {
-  History, Run, did_after, did_alone, has_led, is_order, times_in, usual_order, was_seen,
+  History, Run, did_after, did_alone, has_led, is_order, counted_in, usual_order, was_seen,
 }
 import ./narrowing {
   Finding, Narrowing, Trial, all_but, builds_on, cause_fits, has_in_order, has_suspects, leave_out,
@@ -152,9 +152,12 @@ fn explain(
 fn counted_if_needed(take proposal: Proposal, history: History, repeats: Int) -> Proposal {
   claim result.order == old proposal.order
   claim result.is_check
-    == (old proposal.is_check and times_in(history.runs, result.order) >= repeats)
+    == (old proposal.is_check and counted_in(history.runs, result.order) >= repeats)
 
-  if proposal.is_check and history.times_run(proposal.order) < repeats { proposal.is_check = false }
+  if proposal.is_check and history.counted_runs(proposal.order) < repeats {
+    proposal.is_check = false
+  }
+
   proposal
 }
 
@@ -172,7 +175,7 @@ fn look(
     and not history.is_flaky(test)
   claim never panics
   claim if result is some(order) {
-    times_in(history.runs, order) < 2 and identical(stage, old stage)
+    counted_in(history.runs, order) < 2 and identical(stage, old stage)
   }
 
   claim result is not none or match stage {
@@ -219,7 +222,7 @@ fn look(
   }
 
   // Narrowing a fluke would try each suspect in vain, so the difference has to show twice.
-  if history.times_run(trial.order_with()) < 2 { return trial.order_with() }
+  if history.counted_runs(trial.order_with()) < 2 { return trial.order_with() }
   prove if outcome == :passed { found.is_empty() } else { trial.earlier == unblamed(before, found) }
   prove every suspect in trial.suspects { trial.earlier.has(suspect) }
   stage = :narrowing(Narrowing.new(Finding { trial, outcome, run_with, run_without }))
@@ -343,8 +346,8 @@ pub fn Explanation.pass_on_polluters(edit self, history: History) -> Bool {
   true
 }
 
-// Returns the order that's needed next to check the polluters that are being passed on, if any is.
-pub fn Explanation.check_victims(edit self, history: History, repeats: Int) -> Proposal? {
+// Returns the order that's needed next to judge the polluters that are being passed on, if any is.
+pub fn Explanation.judge_victims(edit self, history: History, repeats: Int) -> Proposal? {
   proved require @is_sound(history.runs, repeats)
   proved require every run in history.runs { is_order(run.order, @findings.size) }
   claim terminates
@@ -355,7 +358,7 @@ pub fn Explanation.check_victims(edit self, history: History, repeats: Int) -> P
   claim if (old self).passes_on_what_is_named(history) { @passes_on_what_is_named(history) }
   claim if (old self).passes_on_all_that_is_named(history) { @passes_on_all_that_is_named(history) }
   claim if (old self).has_kept_up(history) { @has_kept_up(history) }
-  claim result is not none or @has_checked_victims()
+  claim result is not none or @has_judged_victims()
   claim if result is some(next) {
     is_order(next.order, @findings.size) and next.is_called_for(history.runs, max(repeats, 1))
   }
@@ -448,7 +451,7 @@ pub spec fn Explanation.has_kept_up(self, history: History) -> Bool {
   }
 }
 
-pub spec fn Explanation.has_checked_victims(self) -> Bool {
+pub spec fn Explanation.has_judged_victims(self) -> Bool {
   every test in 0..@findings.size { not @victims.has_left(test) }
 }
 
@@ -706,8 +709,8 @@ pub proof fn Explanation.stays_kept_up(self, earlier: History, later: History) {
   claim @has_kept_up(later)
 
   prove every test, found in @findings {
-    if @victims.has_checked(test, found, earlier.runs) {
-      @victims.has_checked(test, found, later.runs)
+    if @victims.has_judged(test, found, earlier.runs) {
+      @victims.has_judged(test, found, later.runs)
     }
   }
 }

@@ -17,7 +17,7 @@ pub fn usual_order(test_count: Size) -> List<Int> {
 
 // The tests that ran, by number, and how each one did. A *check* runs an order again only to see
 // whether a test has changed. It can show that one is flaky, and steers the search in no other way:
-// it doesn't count toward the times that its order has been run, and isn't investigated.
+// it doesn't count toward its order's repeats, and isn't investigated.
 pub data Run { order: List<Int>, outcomes: List<Outcome>, is_check: Bool = false }
   where outcomes.size == order.size
 
@@ -67,7 +67,8 @@ pub type History {
   claim every test, outcome in @alone { did_alone(@runs, test, outcome) }
   claim every run in @runs { run.order.is_empty() or @alone.has(run.order[0]) }
 
-pub spec fn times_in(runs: [Run], order: [Int]) -> Int {
+// How many runs of this order count toward its repeats. A check doesn't.
+pub spec fn counted_in(runs: [Run], order: [Int]) -> Int {
   runs.count(run => run.order == order and not run.is_check)
 }
 
@@ -150,7 +151,7 @@ pub fn History.new() -> History {
 }
 
 pub fn History.add(edit self, take run: Run) {
-  proved require not run.is_check or times_in(@runs, run.order) > 0
+  proved require not run.is_check or counted_in(@runs, run.order) > 0
   claim @runs == old @runs + [old run]
   claim every test, _ in old @flakes { @flakes.has(test) }
 
@@ -254,7 +255,7 @@ pub fn History.find(self, order: [Int]) -> Size? {
     every earlier in 0..place { @runs[earlier].order != order }
   }
 
-  claim (result is none) == (times_in(@runs, order) == 0)
+  claim (result is none) == (counted_in(@runs, order) == 0)
   claim if result is none {
     every run in @runs { run.order != order }
   }
@@ -262,23 +263,24 @@ pub fn History.find(self, order: [Int]) -> Size? {
   catalog.find(@orders, @runs, order)?.first_run
 }
 
-pub fn History.times_run(self, order: [Int]) -> Int {
-  claim result == times_in(@runs, order)
+// How many times this order has been run, apart from checks.
+pub fn History.counted_runs(self, order: [Int]) -> Int {
+  claim result == counted_in(@runs, order)
 
   catalog.find(@orders, @runs, order)?.count else 0
 }
 
 // Returns the order of the run at this place, if a failure there has turned out to be a fluke, and
-// it has been run just once. The run may have crashed, and then a second one shows that of all its
-// failures, where each would otherwise take a long run of its own.
+// it has just one counted run. The run may have crashed, and then a second one shows that of all
+// its failures, where each would otherwise take a long run of its own.
 pub fn History.order_to_retry(self, place: Size) -> List<Int>? {
   proved require place < @runs.size
   claim never panics
-  claim if result is some(order) { order == @runs[place].order and times_in(@runs, order) < 2 }
+  claim if result is some(order) { order == @runs[place].order and counted_in(@runs, order) < 2 }
 
   if not @flakes.any((_, flake) => flake.failing_run == place) { return none }
   order = @runs[place].order
-  if @times_run(order) < 2 { order } else { none }
+  if @counted_runs(order) < 2 { order } else { none }
 }
 
 // Whether one more run of `order` would be the first to put it on both sides of a run of `other`.

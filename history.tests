@@ -27,18 +27,18 @@ test "runs are looked up by their whole order" {
   long = Run { order: [0, 1], outcomes: [:passed, :failed] }
   short = Run { order: [0], outcomes: [:passed] }
   history = history_of([long, short, short])
-  expect history.find([0]) == 1 and history.times_run([0]) == 2
-  expect history.find([1]) is none and history.times_run([1]) == 0
+  expect history.find([0]) == 1 and history.counted_runs([0]) == 2
+  expect history.find([1]) is none and history.counted_runs([1]) == 0
   expect history.has_passed(0) and not history.has_passed(1)
 }
 
-test "a check can show a flake, but doesn't count as a time that its order was run" {
+test "a check can show a flake, but doesn't count toward its order's repeats" {
   history = history_of([
     Run { order: [0], outcomes: [:passed] },
     Run { order: [0], outcomes: [:failed], is_check: true },
   ])
 
-  expect history.is_flaky(0) and history.times_run([0]) == 1
+  expect history.is_flaky(0) and history.counted_runs([0]) == 1
 }
 
 test "a result is looked up by the tests before it, however the run went on" {

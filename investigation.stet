@@ -1,7 +1,7 @@
 // Looks through the history for results that nothing explains yet, and finds their causes, for one
 // test at a time.
 import ./history {
-  History, Outcome, Run, did_after, did_alone, has_flakes_of, has_led, is_order, times_in,
+  History, Outcome, Run, did_after, did_alone, has_flakes_of, has_led, is_order, counted_in,
 }
 import ./narrowing {
   Finding, Narrowing, Trial, builds_on, cause_fits, has_in_order, has_suspects, middle_comes_apart,
@@ -95,7 +95,7 @@ pub fn Investigation.advance(edit self, history: History, repeats: Int) -> Propo
         }
 
         // Narrowing a fluke would try each suspect in vain, so the difference has to show twice.
-        if history.times_run(trial.order_with()) < 2 {
+        if history.counted_runs(trial.order_with()) < 2 {
           return Proposal { order: trial.order_with() }
         }
 
@@ -135,7 +135,7 @@ fn possible_setup(repair: Trial, history: History) -> Trial? {
     trial.kind() == :cause
       and trial.test == repair.test
       and (every suspect in trial.suspects { repair.suspects.has(suspect) })
-      and (times_in(history.runs, trial.tests_with()) == 0 or will_differ(trial, history.runs))
+      and (counted_in(history.runs, trial.tests_with()) == 0 or will_differ(trial, history.runs))
   }
 
   claim every test_count: Size {
@@ -165,7 +165,7 @@ fn possible_cause(suspects: [Int], test: Int, history: History) -> Trial? {
       and trial.earlier == suspects
       and trial.suspects == suspects
       and trial.is_whole()
-      and (times_in(history.runs, trial.tests_with()) == 0 or will_differ(trial, history.runs))
+      and (counted_in(history.runs, trial.tests_with()) == 0 or will_differ(trial, history.runs))
   }
 
   trial = Trial.new(suspects, test)

@@ -1,5 +1,5 @@
 // Narrows a difference between two runs to the earlier tests that are responsible for it.
-import ./history { History, Outcome, Run, is_order, times_in, took_turns }
+import ./history { History, Outcome, Run, is_order, counted_in, took_turns }
 import ./proposal { Proposal }
 
 // An experiment on a test: does it matter whether the suspects run? Either way, the cause does, if
@@ -78,12 +78,12 @@ pub fn Finding.confirm(self, history: History, repeats: Int) -> Proposal? {
   }
 
   (present, absent) = (@trial.order_with(), @trial.order_without())
-  is_absent_repeated = history.times_run(absent) >= repeats
+  is_absent_repeated = history.counted_runs(absent) >= repeats
 
   // Where several findings share this order, its turn goes among the other's repeats, to save a
   // run.
   if is_absent_repeated and history.needs_turn(absent, present) { return Proposal.check(absent) }
-  if history.times_run(present) < repeats { return Proposal { order: present } }
+  if history.counted_runs(present) < repeats { return Proposal { order: present } }
   if not is_absent_repeated { return Proposal { order: absent } }
   if history.needs_turn(present, absent) { return Proposal.check(present) }
   none
@@ -273,8 +273,8 @@ pub spec fn Finding.is_settled(self, runs: [Run], repeats: Int) -> Bool {
 
 // Whether both orders have been run often enough, and in turn.
 pub spec fn Finding.is_confirmed(self, runs: [Run], repeats: Int) -> Bool {
-  times_in(runs, @trial.tests_with()) >= repeats
-    and times_in(runs, @trial.tests_without()) >= repeats
+  counted_in(runs, @trial.tests_with()) >= repeats
+    and counted_in(runs, @trial.tests_without()) >= repeats
     and took_turns(runs, @trial.tests_with(), @trial.tests_without())
 }
 

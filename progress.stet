@@ -41,11 +41,11 @@ pub type Search {
     (@options.name_other_victims or explanation.victims.polluters.is_empty())
       and (@proposal is not none or explanation.passes_on_what_is_named(@history))
   }
-  // If it's told to, it doesn't finish until it has checked each of those for each other victim.
+  // If it's told to, it doesn't finish until it has judged each of those for each other victim.
   claim if @kind is :red_run(explanation) {
     explanation.has_kept_up(@history)
       and if @options.name_other_victims and @proposal is none {
-        explanation.passes_on_all_that_is_named(@history) and explanation.has_checked_victims()
+        explanation.passes_on_all_that_is_named(@history) and explanation.has_judged_victims()
       }
   }
   // Its usual order is run second, unless the red run was that.

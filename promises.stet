@@ -52,7 +52,7 @@ spec fn Search.needs_each_culprit(self, dependency: Dependency) -> Bool {
 // Whether this run's order was run `repeats` times, not counting checks.
 spec fn Search.was_repeated(self, run: Run) -> Bool {
   recorded = @history.runs.get(run.number - 1) else return false
-  times_in(@history.runs, recorded.order) >= @options.repeats
+  counted_in(@history.runs, recorded.order) >= @options.repeats
 }
 
 // Whether each of their orders was run both before and after a run of the other.

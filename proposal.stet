@@ -1,5 +1,5 @@
 // What a search asks its caller to run next.
-import ./history { Run, lacks_turn, times_in }
+import ./history { Run, lacks_turn, counted_in }
 
 // The code that needs a run says whether it's a check, and the run is recorded as that.
 pub data Proposal { order: List<Int>, is_check: Bool = false }
@@ -19,6 +19,6 @@ pub spec fn Proposal.is_called_for(self, runs: [Run], repeats: Int) -> Bool {
 
 // An order gets up to `repeats` runs that count, and a check only to take a turn with another.
 pub spec fn may_run(runs: [Run], order: [Int], is_check: Bool, repeats: Int) -> Bool {
-  if not is_check { return times_in(runs, order) < repeats }
+  if not is_check { return counted_in(runs, order) < repeats }
   any run in runs { lacks_turn(runs, order, run.order) }
 }

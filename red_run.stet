@@ -1,4 +1,4 @@
-// Checks a failed run that the caller already has, and puts it in terms of the tests' numbers.
+// Validates a failed run that the caller already has, and puts it in terms of the tests' numbers.
 import ./history { Outcome, Run, failed_in, is_order, usual_order }
 
 pub type RedRunError =

@@ -3,7 +3,7 @@
 // miss the setup of a test that hasn't passed yet, and can show a group in an order that doesn't
 // work.
 import ./history {
-  History, Run, did_alone, failed_in, has_led, is_order, same_up_to, times_in, was_seen,
+  History, Run, did_alone, failed_in, has_led, is_order, same_up_to, counted_in, was_seen,
 }
 
 // The order that's being tried is these three lists, one after another.
@@ -33,7 +33,7 @@ pub fn Reordering.advance(edit self, history: History) -> List<Int>? {
   claim terminates
   claim never panics
   claim is_permutation(@tests(), (old self).tests())
-  claim if result is some(order) { order == @tests() and times_in(history.runs, order) == 0 }
+  claim if result is some(order) { order == @tests() and counted_in(history.runs, order) == 0 }
   claim @is_borne_out(history) and (result is not none or @is_done())
 
   while not @hopeful.is_empty() {

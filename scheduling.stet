@@ -94,7 +94,7 @@ fn reorder(start: [Int], past: History, edit reordering: Reordering?) -> List<In
     and current.is_borne_out(past)
     and (result is not none or current.is_done())
   claim if result is some(order) {
-    is_order(order, start.size) and times_in(past.runs, order) == 0
+    is_order(order, start.size) and counted_in(past.runs, order) == 0
   }
 
   var started = Reordering.new(start, past)
@@ -106,7 +106,7 @@ fn reorder(start: [Int], past: History, edit reordering: Reordering?) -> List<In
 // The usual order comes second, unless the red run was that. Then come the orders that explain it,
 // then those that may let a test pass for the first time, and then the planned order. If a test
 // first passes in that, it's explained too, and there's another plan. Last come the orders that
-// check a polluter's other victims, and a plan that has those.
+// judge a polluter's other victims, and a plan that has those.
 fn propose_for_red_run(
   options: Options,
   past: History,
@@ -135,7 +135,7 @@ fn propose_for_red_run(
   }
 
   claim if result is none and options.name_other_victims {
-    explanation.passes_on_all_that_is_named(past) and explanation.has_checked_victims()
+    explanation.passes_on_all_that_is_named(past) and explanation.has_judged_victims()
   }
 
   claim if result is some(next) {
@@ -152,14 +152,14 @@ fn propose_for_red_run(
   }
 
   if explanation.advance(past, options.repeats) is some(next) { return next }
-  if explanation.check_victims(past, options.repeats) is some(next) { return next }
+  if explanation.judge_victims(past, options.repeats) is some(next) { return next }
   if tries.advance(past, test_count, options.try_limit) is some(order) { return Proposal { order } }
   if untried_plan(explanation, past) is some(next) { return next }
 
   // This waits until all else is done, even the plan. A test's setup comes from the first run in
   // which it passes, so other runs or another plan before then could lose that.
   if not options.name_other_victims or not explanation.pass_on_polluters(past) { return none }
-  explanation.check_victims(past, options.repeats) else untried_plan(explanation, past)
+  explanation.judge_victims(past, options.repeats) else untried_plan(explanation, past)
 }
 
 // Returns none if the usual order works, or the planned one has been run.
@@ -171,7 +171,7 @@ fn untried_plan(explanation: Explanation, past: History) -> Proposal? {
   claim if result is some(next) {
     is_order(next.order, explanation.findings.size)
       and not next.is_check
-      and times_in(past.runs, next.order) == 0
+      and counted_in(past.runs, next.order) == 0
   }
 
   own = past.find(usual_order(explanation.findings.size)) else panic("the usual order has been run")

@@ -17,7 +17,7 @@ import ./explanation {
   Explanation, failed_in_red_run, had_first_tries, is_blamed, red_run_before, setup_in,
 }
 import ./history {
-  History, did_after, did_alone, has_led, is_order, times_in, took_turns, usual_order, was_seen,
+  History, did_after, did_alone, has_led, is_order, counted_in, took_turns, usual_order, was_seen,
 }
 import ./investigation { Investigation }
 import ./narrowing {

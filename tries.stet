@@ -1,6 +1,6 @@
 // Tries a test that has never passed after each other test, in an order of just those two. That
 // shows a setup which something spoils in every longer order.
-import ./history { History, Run, is_order, times_in, was_seen }
+import ./history { History, Run, is_order, counted_in, was_seen }
 
 pub type Tries {
   // The tests that get no tries, and use none of the limit.
@@ -27,7 +27,7 @@ pub fn Tries.advance(edit self, history: History, test_count: Size, limit: Int) 
   claim @fits(test_count, limit) and @are_borne_out(history.runs, test_count)
   claim result is not none or @are_done(history.runs, test_count, limit)
   claim if result is some(order) {
-    is_order(order, test_count) and times_in(history.runs, order) == 0
+    is_order(order, test_count) and counted_in(history.runs, order) == 0
   }
 
   // Each test that's tried counts toward the limit.

@@ -1,5 +1,5 @@
 // Passes polluters on to the other tests that failed after them in a red run. Failing after one
-// doesn't show that it was the cause, so each is checked, but nothing is narrowed.
+// doesn't show that it was the cause, so a few runs judge each, but nothing is narrowed.
 import ./explanation {
   are_in_order, blamed, failed_in_red_run, is_blamed, red_run_before, unblamed,
 }
@@ -10,14 +10,14 @@ import ./proposal { Proposal }
 pub type Victims {
   // Each is a test, or a group of them.
   pub readonly polluters: List<List<Int>>,
-  // The tests that are yet to be checked, in the red run's order. The last goes first, because the
+  // The tests that are yet to be judged, in the red run's order. The last goes first, because the
   // one long run that it needs then serves the earlier victims of the same polluters too.
   waiting: List<Int>,
-  current: Check?,
+  current: Candidate?,
 }
 
-// How far one test has come.
-type Check {
+// A test that may be a victim, and how far its judging has come.
+type Candidate {
   test: Int,
   // The polluters that ran before it in the red run, and the place of the one that's being tried.
   polluters: List<List<Int>>,
@@ -36,7 +36,7 @@ pub fn Victims.new(polluters: [List<Int>] = [], failed: [Int] = []) -> Victims {
 }
 
 // Goes as far as the history allows, and returns the order that it needs next. Returns none when
-// each test has been checked, and has its polluters in `findings`.
+// each test has been judged, and has its polluters in `findings`.
 pub fn Victims.advance(
   edit self,
   edit findings: List<List<Finding>>,
@@ -90,21 +90,25 @@ pub fn Victims.advance(
 
     decreases @waiting.size
 
-    if edit @current is some(check) and not history.is_flaky(check.test) {
-      if check.advance(history, repeats) is some(next) { return next }
-      proof check.has_fitting_findings(history.runs, findings.size, repeats)
-      findings[check.test] = check.found
+    if edit @current is some(candidate) and not history.is_flaky(candidate.test) {
+      if candidate.advance(history, repeats) is some(next) { return next }
+      proof candidate.has_fitting_findings(history.runs, findings.size, repeats)
+      findings[candidate.test] = candidate.found
     }
 
     @current = none
     test = try @waiting.pop()
     before = history.runs[0].tests_before(test)
-    @current = Check { test, polluters: @polluters.filter(group => are_in_order(before, group)) }
+    @current = Candidate {
+      test,
+      polluters: @polluters.filter(group => are_in_order(before, group)),
+    }
   }
 }
 
-// Does the same for one test. It keeps what's found only if that accounts for its failure.
-fn Check.advance(edit self, history: History, repeats: Int) -> Proposal? {
+// Goes as far with one test as the history allows. It keeps what's found only if that accounts for
+// the test's failure.
+fn Candidate.advance(edit self, history: History, repeats: Int) -> Proposal? {
   proved require @is_sound(history.runs, repeats) and not history.is_flaky(@test)
   claim terminates
   claim never panics
@@ -202,26 +206,28 @@ fn judge(trial: Trial, edit needed: Size, history: History, repeats: Int) -> Ver
 // Whether the tests that are left all failed in the red run, and the runs bear out the current one.
 pub spec fn Victims.is_sound(self, runs: [Run], test_count: Int, repeats: Int) -> Bool {
   (every test in @waiting { 0 <= test < test_count and failed_in_red_run(test, runs) })
-    and if @current is some(check) {
-      0 <= check.test < test_count
-        and check.is_sound(runs, repeats)
-        and (every group in check.polluters { @polluters.has(group) })
+    and if @current is some(candidate) {
+      0 <= candidate.test < test_count
+        and candidate.is_sound(runs, repeats)
+        and (every group in candidate.polluters { @polluters.has(group) })
         and every group in @polluters {
-          if has_in_order(red_run_before(check.test, runs), group) { check.polluters.has(group) }
+          if has_in_order(red_run_before(candidate.test, runs), group) {
+            candidate.polluters.has(group)
+          }
         }
     }
 }
 
 pub spec fn Victims.has_left(self, test: Int) -> Bool {
-  @waiting.has(test) or (@current is some(check) and check.test == test)
+  @waiting.has(test) or (@current is some(candidate) and candidate.test == test)
 }
 
-// Whether a test is flaky, is still to be checked, or has each polluter that it should.
+// Whether a test is flaky, is still to be judged, or has each polluter that it should.
 pub spec fn Victims.has_come_to(self, test: Int, found: [Finding], history: History) -> Bool {
-  history.flakes.has(test) or @has_left(test) or @has_checked(test, found, history.runs)
+  history.flakes.has(test) or @has_left(test) or @has_judged(test, found, history.runs)
 }
 
-pub spec fn Victims.has_checked(self, test: Int, found: [Finding], runs: [Run]) -> Bool {
+pub spec fn Victims.has_judged(self, test: Int, found: [Finding], runs: [Run]) -> Bool {
   every group in @polluters {
     if has_in_order(red_run_before(test, runs), group) { is_decided(group, test, found, runs) }
   }
@@ -262,7 +268,7 @@ pub spec fn Victims.has_passed_on(
   }
 }
 
-spec fn Check.is_sound(self, runs: [Run], repeats: Int) -> Bool {
+spec fn Candidate.is_sound(self, runs: [Run], repeats: Int) -> Bool {
   failed_in_red_run(@test, runs)
     and (every group in @polluters { has_in_order(red_run_before(@test, runs), group) })
     and (every at, group in @polluters { at >= @at or is_decided(group, @test, @found, runs) })
@@ -318,7 +324,7 @@ proof fn each_is_in_doubt(found: [Finding], rest: [Int], test: Int, runs: [Run])
   claim every finding in found { is_in_doubt(finding.trial.suspects, test, runs) }
 }
 
-proof fn Check.has_fitting_findings(self, runs: [Run], test_count: Size, repeats: Int) {
+proof fn Candidate.has_fitting_findings(self, runs: [Run], test_count: Size, repeats: Int) {
   require @is_sound(runs, repeats), is_order(runs[0].order, test_count)
   claim every finding in @found { finding.trial.fits(test_count) } by {
     group_fits(finding.trial.suspects, @test, runs)

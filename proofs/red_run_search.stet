@@ -239,7 +239,7 @@ proof fn other_victim_is_named(
 
   // Without this, the proof takes a long search.
   prove search.kind is :red_run(red)
-    and red.victims.has_checked(test, red.findings[test], search.history.runs)
+    and red.victims.has_judged(test, red.findings[test], search.history.runs)
   prove own.culprits.map(name => search.names.find(name) else 0) == group
   prove is_in_doubt(group, test, search.history.runs)
     or any finding in search.kind.findings()[test] {

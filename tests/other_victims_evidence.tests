@@ -90,7 +90,7 @@ fn with_fluke(varied: Str, fluke: [Text], nth: Int) -> Report {
   explained.report
 }
 
-test "a victim that varies while it's checked is flaky, and blames nobody" {
+test "a victim that varies while it's judged is flaky, and blames nobody" {
   report = with_fluke("tax", ["sale", "tax"], 3)
   expect report.flaky.map(flaky => flaky.test) == ["tax"]
   expect report.dependencies.map(found => found.test) == ["total"]
