@@ -352,73 +352,6 @@ pub fn History.lacking_setup(self, run: Run) -> Set<Int> {
   lacking
 }
 
-// Returns the place of a safe run of the whole suite that isn't doubtful: one in the caller's own
-// order, or else the latest.
-pub fn History.sure_run(self, test_count: Size) -> Size? {
-  claim never panics
-  claim (result is none) == every run in @runs { not @is_sure(run, test_count) }
-  claim if result is some(place) {
-    place < @runs.size
-      and @is_sure(@runs[place], test_count)
-      and (@runs[place].order == range_list(0, test_count) or every later, run in @runs {
-        not @is_sure(run, test_count) or (later <= place and run.order != range_list(0, test_count))
-      })
-  }
-
-  usual = usual_order(test_count)
-  @runs.find_where(run => run.order == usual and @works_beyond_doubt(run))
-    else @runs.find_last_where(run => run.order.size == test_count and @works_beyond_doubt(run))
-}
-
-// Whether a run is safe, and each flaky test in it has been seen to pass after the same tests as
-// there. One that hasn't may fail there every time, and be flaky only because another run crashed.
-fn History.works_beyond_doubt(self, run: Run) -> Bool {
-  claim never panics
-  claim if @runs.has(run) { result == (@is_safe(run) and not @has_doubt(run)) }
-
-  if not @avoidable_failures(run).is_empty() { return false }
-  if not run.failed_tests().any(test => @is_flaky(test)) { return true }
-  var is_doubted = run.order.map(test => @is_flaky(test))
-  for done, other in @runs {
-    invariant is_doubted.size == run.order.size and every at, test in run.order {
-      is_doubted[at] == (@flakes.has(test) and not has_passed_as_in(@runs[..done], run, at))
-    }
-
-    for at in 0..other.order.common_prefix(run.order).size {
-      if other.outcomes[at] == :passed { is_doubted[at] = false }
-    }
-  }
-
-  not is_doubted.has(true)
-}
-
-// Chooses among the runs of the whole suite, and returns the place of one with the fewest avoidable
-// failures. A tie goes to the caller's own order, and then to the latest, which is normally the
-// planned one.
-pub fn History.best_run(self, test_count: Size) -> Size {
-  require @find(usual_order(test_count)) is not none
-  claim never panics
-  claim result < @runs.size and @runs[result].order.size == test_count
-  claim every run in @runs {
-    if run.order.size == test_count {
-      @spoiled_tests(@runs[result]).size <= @spoiled_tests(run).size
-    }
-  }
-
-  claim every own in @runs {
-    if own.order == range_list(0, test_count) and @is_safe(own) { @runs[result].order == own.order }
-  }
-
-  usual = usual_order(test_count)
-  places = List.filled_by(@runs.size, place => place)
-  whole = places.filter(place => @runs[place].order.size == test_count)
-  ranks = whole.map(
-    place => (@avoidable_failures(@runs[place]).size, @runs[place].order != usual, -place)
-  )
-
-  whole[ranks.find_min_by(rank => rank) else panic("the usual order has been run")]
-}
-
 pub spec fn History.is_affected(self, test: Int) -> Bool {
   was_seen(@runs, test, :passed) and was_seen(@runs, test, :failed) and not @flakes.has(test)
 }
@@ -444,20 +377,6 @@ pub spec fn History.is_safe(self, run: Run) -> Bool {
       every i, same in other.order { same != test or other.outcomes[i] == :failed }
     }
   }
-}
-
-// Whether a run has a flaky test that was never seen to pass after the same tests as there.
-pub spec fn History.has_doubt(self, run: Run) -> Bool {
-  any at, test in run.order { @flakes.has(test) and not has_passed_as_in(@runs, run, at) }
-}
-
-spec fn has_passed_as_in(runs: [Run], run: Run, at: Int) -> Bool {
-  any other in runs { same_up_to(other, run, at) and other.outcomes[at] == :passed }
-}
-
-// Whether this is a safe run of the whole suite, and isn't doubtful.
-pub spec fn History.is_sure(self, run: Run, test_count: Int) -> Bool {
-  run.order.size == test_count and @is_safe(run) and not @has_doubt(run)
 }
 
 // A test that isn't flaky has had only one result alone.

@@ -54,14 +54,6 @@ test "a result is looked up by the tests before it, however the run went on" {
   expect history.outcome_after([1, 0], 2) is none
 }
 
-test "of equally good runs, the one in the usual order is best, wherever it comes" {
-  usual = Run { order: [0, 1], outcomes: [:passed, :passed] }
-  backward = Run { order: [1, 0], outcomes: [:passed, :passed] }
-  partial = Run { order: [1], outcomes: [:passed] }
-  expect history_of([usual, backward]).best_run(2) == 0
-  expect history_of([partial, backward, usual, backward]).best_run(2) == 2
-}
-
 test "a test's first pass is remembered, with what ran before it" {
   history = history_of([
     Run { order: [0, 1, 2], outcomes: [:passed, :failed, :failed] },

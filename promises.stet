@@ -205,10 +205,10 @@ spec fn Search.avoids_doubt(self, suggestion: Suggestion) -> Bool {
     or not @has_sure_run()
     or (suggestion is :safe(order) and any place, run in @history.runs {
       are_named(@names, run.order, order)
-        and @history.is_sure(run, @names.size)
+        and is_sure(@history, run, @names.size)
         and (run.order == range_list(0, @names.size)
           or every later in place + 1..@history.runs.size {
-            not @history.is_sure(@history.runs[later], @names.size)
+            not is_sure(@history, @history.runs[later], @names.size)
           })
     })
 }
@@ -218,12 +218,12 @@ spec fn Search.usual_order_works(self) -> Bool {
   any run in @history.runs {
     run.order == range_list(0, @names.size)
       and @history.is_safe(run)
-      and (not @history.has_doubt(run) or not @has_sure_run())
+      and (not is_doubtful(@history, run) or not @has_sure_run())
   }
 }
 
 spec fn Search.has_sure_run(self) -> Bool {
-  any run in @history.runs { @history.is_sure(run, @names.size) }
+  any run in @history.runs { is_sure(@history, run, @names.size) }
 }
 
 // A full search names a possible reason for each result.

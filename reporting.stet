@@ -165,7 +165,7 @@ fn Search.suggestion(self) -> Suggestion {
 
   if @names.is_empty() { return :safe([]) }
   proof usual_order_has_run(self)
-  best = @history.sure_run(@names.size) else @history.best_run(@names.size)
+  best = best_run(@history, @names.size)
   order = names_of(@names, @history.runs[best].order)
   failures = @history.avoidable_failures(@history.runs[best])
   if failures.is_empty() { :safe(order) } else { :best_found(order, names_of(@names, failures)) }

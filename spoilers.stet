@@ -32,6 +32,7 @@ import ./reordering {
   Reordering, only_broken_tests_are_left, only_need_setup, passes_all, safe_run_passes_all,
 }
 import ./report
+import ./suggestion { best_run, is_doubtful, is_sure }
 import ./tries { Tries }
 import ./victims { is_in_doubt }
 
