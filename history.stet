@@ -8,7 +8,7 @@ pub spec fn is_order(order: [Int], test_count: Int) -> Bool {
   order.all_distinct(test => test) and every test in order { 0 <= test < test_count }
 }
 
-// Tests are numbered in the order that the caller gave them.
+// The usual order is the one that the caller gave the tests in, and they're numbered by it.
 pub fn usual_order(test_count: Size) -> List<Int> {
   claim result == range_list(0, test_count)
 
@@ -35,7 +35,8 @@ pub fn Run.tests_before(self, test: Int) -> [Int] {
 pub fn Run.failed_tests(self) -> List<Int> {
   claim every test: Int { result.has(test) == failed_in(self, test) }
 
-  usual_order(@order.size).filter(at => @outcomes[at] == :failed).map(at => @order[at])
+  positions = List.filled_by(@order.size, at => at)
+  positions.filter(at => @outcomes[at] == :failed).map(at => @order[at])
 }
 
 pub spec fn Run.ahead_of(self, test: Int) -> [Int] { @order[..(@order.find(test) else 0)] }
@@ -234,7 +235,7 @@ pub fn History.affected_tests(self) -> Set<Int> {
   claim every test: Int { result.has(test) == @is_affected(test) }
 
   prove every run in @runs {
-    every test in @spoiled_tests(run) { @is_affected(test) }
+    every test in @avoidable_failures_in(run) { @is_affected(test) }
   }
 
   Set.of(@runs.flat_map(run => @avoidable_failures(run)))
@@ -317,11 +318,12 @@ pub fn History.last_outcome(self, place: Size) -> Outcome {
 
 // The tests that failed in a run, though they aren't flaky and have passed in another.
 pub fn History.avoidable_failures(self, run: Run) -> List<Int> {
-  claim result == @spoiled_tests(run)
+  claim result == @avoidable_failures_in(run)
 
   var failures = List<Int>()
   for at, test in run.order {
-    invariant failures == range_list(0, at).filter(i => @is_spoiled(run, i)).map(i => run.order[i])
+    invariant failures
+      == range_list(0, at).filter(i => @failed_avoidably(run, i)).map(i => run.order[i])
 
     if run.outcomes[at] == :failed and @has_passed(test) and not @is_flaky(test) {
       failures.push(test)
@@ -357,17 +359,17 @@ pub spec fn History.is_affected(self, test: Int) -> Bool {
 }
 
 // Whether the test at `at` failed, though it isn't flaky and some run shows it passing.
-spec fn History.is_spoiled(self, run: Run, at: Int) -> Bool {
+spec fn History.failed_avoidably(self, run: Run, at: Int) -> Bool {
   0 <= at < run.order.size
     and run.outcomes[at] == :failed
     and not @flakes.has(run.order[at])
     and was_seen(@runs, run.order[at], :passed)
 }
 
-pub spec fn History.spoiled_tests(self, run: Run) -> [Int] {
+pub spec fn History.avoidable_failures_in(self, run: Run) -> [Int] {
   claim result.is_empty() == @is_safe(run)
 
-  range_list(0, run.order.size).filter(i => @is_spoiled(run, i)).map(i => run.order[i])
+  range_list(0, run.order.size).filter(i => @failed_avoidably(run, i)).map(i => run.order[i])
 }
 
 // Whether each test that failed in a run is flaky, or failed in every run that it was in.

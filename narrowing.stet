@@ -14,7 +14,7 @@ pub data Trial {
 }
 
 // What a trial's suspects do, if they matter.
-pub type Kind =
+pub type TrialKind =
   | cause     // They change the test's result by themselves.
   | canceler  // They take away the effect of a cause.
   | repair    // They bring back the effect of a setup that was spoiled.
@@ -40,7 +40,7 @@ pub fn Trial.order_without(self) -> List<Int> {
   @cause + [@test]
 }
 
-pub fn Trial.kind(self) -> Kind {
+pub fn Trial.kind(self) -> TrialKind {
   if @cause.is_empty() { :cause } else if @is_spoiled { :repair } else { :canceler }
 }
 

@@ -3,21 +3,21 @@ import ./history { Run }
 const victim = 5000
 
 // Narrows the tests 0..suspect_count, and returns the culprits and the number of new runs.
-fn narrow(suspect_count: Size, is_spoiled: fn([Int]) -> Bool) -> (List<Int>, Int) {
+fn narrow(suspect_count: Size, fails_after: fn([Int]) -> Bool) -> (List<Int>, Int) {
   trial = Trial.new(List.filled_by(suspect_count, test => test), victim)
   var history = History.new()
-  history.add(run_of(trial.order_without(), is_spoiled))
-  history.add(run_of(trial.order_with(), is_spoiled))
+  history.add(run_of(trial.order_without(), fails_after))
+  history.add(run_of(trial.order_with(), fails_after))
   var narrowing = Narrowing.new(Finding { trial, outcome: :failed, run_with: 1, run_without: 0 })
   while narrowing.advance(history, 1) is some(next) {
-    history.add(Run { ..run_of(next.order, is_spoiled), is_check: next.is_check })
+    history.add(Run { ..run_of(next.order, fails_after), is_check: next.is_check })
   }
 
   (narrowing.finding.trial.suspects, history.runs.size - 2)
 }
 
-fn run_of(order: [Int], is_spoiled: fn([Int]) -> Bool) -> Run {
-  has_failed = is_spoiled(order[..order.size - 1])
+fn run_of(order: [Int], fails_after: fn([Int]) -> Bool) -> Run {
+  has_failed = fails_after(order[..order.size - 1])
   outcomes = order.map(test => if test == victim and has_failed { Outcome.failed } else { :passed })
   Run { order: order.list(), outcomes }
 }

@@ -1,5 +1,5 @@
 // The opening orders of a search, which run each pair of tests both ways round. Tests are numbered
-// from 0, in the order that the caller gave them.
+// from 0, in their usual order.
 
 import ./history { Run, has_led, is_order }
 
@@ -19,7 +19,7 @@ pub fn order_count(pairing: Pairing, test_count: Size) -> Int {
   }
 }
 
-// Returns one of the opening orders. The first is the caller's own, and each test leads at least
+// Returns one of the opening orders. The first is the usual order, and each test leads at least
 // one of them, which shows how it does alone.
 pub fn order(pairing: Pairing, test_count: Size, number: Size) -> List<Int> {
   require number < order_count(pairing, test_count)
@@ -64,7 +64,7 @@ fn position_in_row(size: Int, row: Int, test: Int) -> Int {
   test_in_seat(size, if seat >= 0 { seat } else { seat + size })
 }
 
-// The tests are seated along the first row's zigzag, which makes that row the caller's own order.
+// The tests are seated along the first row's zigzag, which makes that row the usual order.
 fn seat_of(size: Int, test: Int) -> Int {
   if test == 0 { 0 } else if test % 2 == 1 { (test + 1) / 2 } else { size - test / 2 }
 }
@@ -145,7 +145,7 @@ pub proof fn each_pair_has_run(
   if pairing == :back_to_back {
     each_test_directly_follows_each_other(runs, test_count, first, second)
   } else if first > second {
-    // The second run is the caller's order backward.
+    // The second run is the usual order backward.
     prove runs[1].order[test_count - 1 - first] == first
       and runs[1].order[test_count - 1 - second] == second
   }

@@ -18,7 +18,7 @@ test "back to back, each test directly follows each other one" {
   expect neighbors.size == test_count * (test_count - 1)
 }
 
-test "the caller's own order comes first, and each test leads an order" {
+test "the usual order comes first, and each test leads an order" {
   test_count = each(1..=30)
   orders = all_orders(each(Pairing.all), test_count)
   expect orders[0] == List.filled_by(test_count, at => at)

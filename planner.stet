@@ -3,7 +3,7 @@ import ./forecast
 import ./history { is_order }
 import ./narrowing { Finding, are_runnable, suspects_fit }
 
-// `findings` has an entry for each test. The result stays close to the caller's own order.
+// `findings` has an entry for each test. The result stays close to the usual order.
 pub fn plan(findings: [List<Finding>]) -> List<Int> {
   proved require are_runnable(findings)
   claim never panics

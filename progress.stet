@@ -5,7 +5,7 @@ pub type Search {
   names: List<Text>,
   options: Options,
   history: History,
-  kind: Kind,
+  kind: SearchKind,
   tries: Tries,
   // What the caller is to run next. It's none once the search has finished.
   proposal: Proposal?,
@@ -74,11 +74,11 @@ pub type Search {
   )
 
 // What a search is for, and how far it has come.
-type Kind =
+type SearchKind =
   | full(Investigation, Reordering?)  // The reordering is none until the search first needs one.
   | red_run(Explanation)
 
-fn Kind.findings(self) -> [List<Finding>] {
+fn SearchKind.findings(self) -> [List<Finding>] {
   match self {
     :full(investigation, _) => investigation.findings
     :red_run(explanation) => explanation.findings
@@ -88,7 +88,7 @@ fn Kind.findings(self) -> [List<Finding>] {
 // The rest of this file is only for proofs.
 
 // A full search asks about every test.
-spec fn Kind.asks_about(self, test: Int) -> Bool {
+spec fn SearchKind.asks_about(self, test: Int) -> Bool {
   if self is :red_run(explanation) { explanation.asked.has(test) } else { true }
 }
 
@@ -97,7 +97,7 @@ spec fn Search.has_explained_all(self) -> Bool { @kind is :full(_, _) and @propo
 
 spec fn Search.has_explained_red_run(self) -> Bool { @kind is :red_run(_) and @proposal is none }
 
-spec fn opening_count(kind: Kind, options: Options, test_count: Size) -> Int {
+spec fn opening_count(kind: SearchKind, options: Options, test_count: Size) -> Int {
   if kind is :full(_, _) { pairs.order_count(options.pairing, test_count) } else { 0 }
 }
 
@@ -105,15 +105,15 @@ spec fn has_usual_run(runs: [history.Run], test_count: Int) -> Bool {
   any run in runs { run.order == range_list(0, test_count) }
 }
 
-// Whether the last reordering has ended, or else the caller's own order leaves nothing to gain.
+// Whether the last reordering has ended, or else the usual order leaves nothing to gain.
 spec fn is_reordered(reordering: Reordering?, past: History, test_count: Int) -> Bool {
   if reordering is some(last) { return last.is_done() }
-  own = past.runs.first() else return test_count == 0
-  past.is_safe(own) and every test in 0..test_count { was_seen(past.runs, test, :passed) }
+  usual = past.runs.first() else return test_count == 0
+  past.is_safe(usual) and every test in 0..test_count { was_seen(past.runs, test, :passed) }
 }
 
 // What the runs bear out, they still do when there's one more.
-proof fn Kind.stays_sound(self, runs: [history.Run], run: history.Run, repeats: Int) {
+proof fn SearchKind.stays_sound(self, runs: [history.Run], run: history.Run, repeats: Int) {
   require match self {
     :full(investigation, _) => investigation.is_settled(runs, repeats)
     :red_run(explanation) => explanation.is_sound(runs, repeats) and not runs.is_empty()
@@ -128,7 +128,7 @@ proof fn Kind.stays_sound(self, runs: [history.Run], run: history.Run, repeats: 
   }
 }
 
-proof fn Kind.stays_kept_up(self, earlier: History, later: History) {
+proof fn SearchKind.stays_kept_up(self, earlier: History, later: History) {
   require if self is :red_run(explanation) {
     explanation.has_kept_up(earlier) and not earlier.runs.is_empty()
   }

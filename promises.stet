@@ -122,7 +122,7 @@ spec fn Search.drops_no_failure(self, found: Report) -> Bool {
   }
 }
 
-// Whether these are just the tests that passed in no run, in the caller's order.
+// Whether these are just the tests that passed in no run, in the usual order.
 spec fn Search.lists_never_passed(self, listed: [Text]) -> Bool {
   tests = range_list(0, @names.size).filter(test => not was_seen(@history.runs, test, :passed))
   are_named(@names, tests, listed)
@@ -152,7 +152,7 @@ spec fn Search.keeps_limit(self, not_tried: [Text]) -> Bool {
 }
 
 // Whether these are just the tests that weren't asked about and have no dependency, but passed and
-// failed and aren't flaky, in the caller's order.
+// failed and aren't flaky, in the usual order.
 spec fn Search.lists_not_looked_into(self, listed: [Text], dependencies: [Dependency]) -> Bool {
   others = range_list(0, @names.size).filter(test => not @kind.asks_about(test))
   left = others.filter(test => @history.is_affected(test) and not @name_any(dependencies, test))
@@ -182,18 +182,18 @@ spec fn Search.was_seen_to_work(self, order: [Text]) -> Bool {
     })
 }
 
-// Whether a recorded run of the whole suite in this order spoiled just these tests, and no run of
-// the whole suite spoiled fewer, or was safe.
+// Whether a recorded run of the whole suite in this order had just these avoidable failures, and no
+// run of the whole suite had fewer, or was safe.
 spec fn Search.fails_fewest(self, order: [Text], failing: [Text]) -> Bool {
   order.size == @names.size
     and order.all_distinct(name => name)
     and (any run in @history.runs {
       are_named(@names, run.order, order)
-        and are_named(@names, @history.spoiled_tests(run), failing)
+        and are_named(@names, @history.avoidable_failures_in(run), failing)
     })
     and every run in @history.runs {
       if run.order.size == @names.size {
-        @history.spoiled_tests(run).size >= failing.size and not @history.is_safe(run)
+        @history.avoidable_failures_in(run).size >= failing.size and not @history.is_safe(run)
       }
     }
 }
@@ -393,7 +393,9 @@ spec fn Search.was_passed_on(self, dependency: Dependency, dependencies: [Depend
 spec fn Search.name_other_victims(self, dependencies: [Dependency]) -> Bool {
   every own in dependencies {
     every test in 0..@names.size {
-      if @failed_after(own, test) { @names_unless_in_doubt(dependencies, own.culprits, test) }
+      if @failed_after(own, test) {
+        @name_or_have_counterexample(dependencies, own.culprits, test)
+      }
     }
   }
 }
@@ -410,13 +412,14 @@ spec fn Search.failed_after(self, own: Dependency, test: Int) -> Bool {
     and names.filter(name => own.culprits.has(name)) == own.culprits
 }
 
-spec fn Search.names_unless_in_doubt(
+// Whether these culprits are named as a polluter of the test, or some run tells against that.
+spec fn Search.name_or_have_counterexample(
   self,
   dependencies: [Dependency],
   culprits: [Text],
   test: Int,
 ) -> Bool {
-  is_in_doubt(culprits.map(name => @names.find(name) else 0), test, @history.runs)
+  has_counterexample(culprits.map(name => @names.find(name) else 0), test, @history.runs)
     or any dependency in dependencies {
       @names.get(test) == dependency.test
         and dependency.role == :polluter

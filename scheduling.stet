@@ -66,16 +66,16 @@ fn propose(
   }
 
   if investigation.advance(past, options.repeats) is some(next) { return next }
-  own = try past.runs.first()
+  usual = try past.runs.first()
   if reordering is none and not past.never_passed(test_count).is_empty() {
-    if reorder(own.order, past, edit reordering) is some(order) { return Proposal { order } }
+    if reorder(usual.order, past, edit reordering) is some(order) { return Proposal { order } }
   }
 
   // These come second, so that a test which only needs a reordering doesn't count toward the limit.
   if tries.advance(past, test_count, options.try_limit) is some(order) { return Proposal { order } }
 
-  // There's no need for a plan if the caller's own order is safe.
-  if past.avoidable_failures(own).is_empty() { return none }
+  // There's no need for a plan if the usual order is safe.
+  if past.avoidable_failures(usual).is_empty() { return none }
   planned = planner.plan(steady_findings(investigation.findings, past))
 
   // The plan itself comes after its reordering, because a tie goes to the later run.
@@ -174,8 +174,9 @@ fn untried_plan(explanation: Explanation, past: History) -> Proposal? {
       and counted_in(past.runs, next.order) == 0
   }
 
-  own = past.find(usual_order(explanation.findings.size)) else panic("the usual order has been run")
-  if past.avoidable_failures(past.runs[own]).is_empty() { return none }
+  usual =
+    past.find(usual_order(explanation.findings.size)) else panic("the usual order has been run")
+  if past.avoidable_failures(past.runs[usual]).is_empty() { return none }
   planned = planner.plan(steady_findings(explanation.findings, past))
   if past.find(planned) is none { Proposal { order: planned } } else { none }
 }

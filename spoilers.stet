@@ -34,7 +34,7 @@ import ./reordering {
 import ./report
 import ./suggestion { best_run, is_doubtful, is_sure }
 import ./tries { Tries }
-import ./victims { is_in_doubt }
+import ./victims { has_counterexample }
 
 pub type Outcome = history.Outcome
 pub type Pairing = pairs.Pairing
@@ -103,7 +103,7 @@ pub fn Search.new(tests: [Text], options: Options = Options {}) -> Search fails 
   var investigation = Investigation.new(tests.size), reordering: Reordering? = none
   var tries = Tries.new()
   proposal = propose(options, runs, edit investigation, edit reordering, edit tries)
-  kind = Kind.full(investigation, reordering)
+  kind = SearchKind.full(investigation, reordering)
   Search { names: tests.list(), options, history: runs, kind, tries, proposal }
 }
 
@@ -149,7 +149,7 @@ pub fn Search.for_red_run(
   var runs = History.new(), tries = Tries.new(exempt: explanation.other_tests())
   runs.add(red)
   proposal = propose_for_red_run(options, runs, edit explanation, edit tries)
-  kind = Kind.red_run(explanation)
+  kind = SearchKind.red_run(explanation)
   Search { names: tests.list(), options, history: runs, kind, tries, proposal }
 }
 

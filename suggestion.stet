@@ -12,7 +12,7 @@ pub fn best_run(history: History, test_count: Size) -> Size {
   claim result < runs.size and runs[result].order.size == test_count
   claim every run in runs {
     if run.order.size == test_count {
-      history.spoiled_tests(runs[result]).size <= history.spoiled_tests(run).size
+      history.avoidable_failures_in(runs[result]).size <= history.avoidable_failures_in(run).size
     }
   }
 

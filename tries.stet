@@ -5,7 +5,7 @@ import ./history { History, Run, is_order, counted_in, was_seen }
 pub type Tries {
   // The tests that get no tries, and use none of the limit.
   pub readonly exempt: Set<Int>,
-  // The tests that have been given tries, in the caller's order. Only the last can have any left.
+  // The tests that have been given tries, in the usual order. Only the last can have any left.
   pub readonly tests: List<Int> = [],
   // The test that the last one is to be tried after next.
   next_other: Size = 0,

@@ -151,7 +151,7 @@ fn Candidate.advance(edit self, history: History, repeats: Int) -> Proposal? {
   rest = leave_out(before, culprits)
   outcome = history.outcome_after(rest, @test) else return Proposal { order: rest + [@test] }
   if outcome == :failed {
-    proof each_is_in_doubt(@found, rest, @test, history.runs)
+    proof each_has_counterexample(@found, rest, @test, history.runs)
     @found.clear()
   }
 
@@ -172,7 +172,7 @@ fn judge(trial: Trial, edit needed: Size, history: History, repeats: Int) -> Ver
     }
   }
 
-  claim if result is :ruled_out { is_in_doubt(trial.suspects, trial.test, history.runs) }
+  claim if result is :ruled_out { has_counterexample(trial.suspects, trial.test, history.runs) }
   claim if result is :pollutes(finding) {
     finding.trial == trial
       and finding.outcome == :failed
@@ -234,11 +234,11 @@ pub spec fn Victims.has_judged(self, test: Int, found: [Finding], runs: [Run]) -
 }
 
 spec fn is_decided(group: [Int], test: Int, found: [Finding], runs: [Run]) -> Bool {
-  is_in_doubt(group, test, runs) or any finding in found { finding.trial.suspects == group }
+  has_counterexample(group, test, runs) or any finding in found { finding.trial.suspects == group }
 }
 
 // Whether the test has passed after just this group, or has failed without all of it.
-pub spec fn is_in_doubt(group: [Int], test: Int, runs: [Run]) -> Bool {
+pub spec fn has_counterexample(group: [Int], test: Int, runs: [Run]) -> Bool {
   did_after(runs, group, test, :passed)
     or did_alone(runs, test, :failed)
     or any culprit in group { has_failed_without(culprit, test, runs) }
@@ -315,13 +315,13 @@ proof fn group_fits(group: [Int], test: Int, runs: [Run]) {
 }
 
 // A test that fails without all that's blamed has failed without each of them.
-proof fn each_is_in_doubt(found: [Finding], rest: [Int], test: Int, runs: [Run]) {
+proof fn each_has_counterexample(found: [Finding], rest: [Int], test: Int, runs: [Run]) {
   require did_after(runs, rest, test, :failed), every other in rest { not is_blamed(found, other) }
   require every finding in found {
     finding.outcome == :failed and not finding.trial.suspects.is_empty()
   }
 
-  claim every finding in found { is_in_doubt(finding.trial.suspects, test, runs) }
+  claim every finding in found { has_counterexample(finding.trial.suspects, test, runs) }
 }
 
 proof fn Candidate.has_fitting_findings(self, runs: [Run], test_count: Size, repeats: Int) {

@@ -202,7 +202,7 @@ proof fn findings_name_other_victims(search: Search, dependencies: [Dependency])
           if not search.history.flakes.has(asked)
               and search.describes(own, finding)
               and search.failed_after(own, test) {
-            search.names_unless_in_doubt(dependencies, own.culprits, test)
+            search.name_or_have_counterexample(dependencies, own.culprits, test)
           }
         }
       }
@@ -231,7 +231,7 @@ proof fn other_victim_is_named(
   require search.kind is :red_run(red) and any same in red.victims.polluters { same == group }
   require are_named(search.names, group, own.culprits), search.failed_after(own, test)
 
-  claim search.names_unless_in_doubt(dependencies, own.culprits, test)
+  claim search.name_or_have_counterexample(dependencies, own.culprits, test)
 
   names = before.map(other => search.names.get(other) else "")
   names_split_alike(search.names, before, names, group, own.culprits)
@@ -241,7 +241,7 @@ proof fn other_victim_is_named(
   prove search.kind is :red_run(red)
     and red.victims.has_judged(test, red.findings[test], search.history.runs)
   prove own.culprits.map(name => search.names.find(name) else 0) == group
-  prove is_in_doubt(group, test, search.history.runs)
+  prove has_counterexample(group, test, search.history.runs)
     or any finding in search.kind.findings()[test] {
       finding.is_polluter() and finding.trial.test == test and finding.trial.suspects == group
     }

@@ -37,7 +37,7 @@ test "a flaky test can still be a polluter" {
 
 test "a test that turns out to be flaky takes back the blame that it gave" {
   // The first victim's cause is settled before the second is looked into. That starts with a run of
-  // the caller's order, in which the first now passes.
+  // the usual order, in which the first now passes.
   var has_seen_given_order = false
   report = checked_search(["dirty", "first", "second"], Options {}, order => {
     is_repeat = order == ["dirty", "first", "second"] and replace(edit has_seen_given_order, true)
@@ -105,7 +105,7 @@ test "a polluter that only acts after another test is named along with it" {
   expect culprits(search_suite(suite), "victim", :polluter) == ["a+b"]
 }
 
-test "a test that spoils setup in the caller's own order is named, though a later one tidies up" {
+test "a test that spoils setup in the usual order is named, though a later one tidies up" {
   suite = [
     named("login", [:sets(0)]),
     named("dirty", [:sets(1)]),
@@ -118,7 +118,7 @@ test "a test that spoils setup in the caller's own order is named, though a late
   expect culprits(report, "profile", :setup_spoiler) == ["dirty"]
 }
 
-test "a cleaner in the caller's own order is named, though a later test brings the harm back" {
+test "a cleaner in the usual order is named, though a later test brings the harm back" {
   suite = [
     named("dirty", [:sets(0), :sets(1)]),
     named("tidy", [:clears(1)]),
@@ -144,7 +144,7 @@ test "a cleaner that only works between two polluters is named" {
 
 type Places = List<u8> where it.size <= 20
 
-// Two tests cause it, and it takes two others to cancel that. The caller's own order shows the
+// Two tests cause it, and it takes two others to cancel that. The usual order shows the
 // cause, since no other order is sure to.
 test "a cleaner or a setup spoiler that takes two tests is named with no bystander" (
   places: Places,

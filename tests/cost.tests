@@ -12,7 +12,7 @@ test "a polluter and its cleaner among a hundred tests take few runs beyond the 
   expect report.dependencies.size == 2 and report.run_count <= 100 + 50
 }
 
-test "no run is spent on a plan if the caller's own order works" {
+test "no run is spent on a plan if the usual order works" {
   suite = [
     named("dirty", [:sets(0)]),
     named("tidy", [:clears(0)]),

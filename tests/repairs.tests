@@ -10,7 +10,7 @@ const dirty = named("dirty", [:sets(1)])
 const tidy = named("tidy", [:clears(1)])
 const profile = named("profile", [:needs_set(0), :needs_clear(1)])
 
-test "a test that keeps the caller's own order working is named as a cleaner" {
+test "a test that keeps the usual order working is named as a cleaner" {
   report = search_suite([login, dirty, tidy, profile])
   expect headlines(report) == """
     Missing setup: profile fails alone, and passes after login
