@@ -1,13 +1,18 @@
-// Explains why some tests failed in a red run, which is the first run of the history. Unlike an
-// investigation, it leaves every other result unexplained.
+// Explains why some tests failed in a red run. Unlike an investigation, it leaves every other
+// result unexplained.
+import ./blame {
+  accounts_for_failure, blame_grows, is_blamed, leave_out_blamed, setup_in, setup_of, unblamed,
+  unblamed_keep_their_order,
+}
 import ./history {
   History, Run, did_after, did_alone, has_led, is_order, counted_in, usual_order, was_seen,
 }
 import ./narrowing {
-  Finding, Narrowing, Trial, all_but, builds_on, cause_fits, has_in_order, has_suspects, leave_out,
-  others_keep_their_order,
+  Finding, Narrowing, Trial, all_but, are_in_order, builds_on, cause_fits, has_in_order,
+  has_suspects, leave_out,
 }
 import ./proposal { Proposal }
+import ./red_run { failed_in_red_run, red_run_before, red_run_order }
 import ./victims { Victims }
 
 pub type Explanation {
@@ -68,7 +73,7 @@ pub fn Explanation.advance(edit self, history: History, repeats: Int) -> Proposa
 
     next = explain(test, edit @stages[test], edit @findings[test], history, test_count, repeats)
       else continue
-    if history.order_to_retry(0) is some(order) { return Proposal { order } }
+    if red_run.order_to_retry(history) is some(order) { return Proposal { order } }
     return next
   }
 
@@ -184,11 +189,12 @@ fn look(
       and narrowing.finding.is_shown_by(history.runs)
       and narrowing.is_on_track(history.runs)
       and can_add(narrowing.finding, found, before)
-    :explained => is_accounted_for(test, found, history.runs)
+    :explained => not found.is_empty() and accounts_for_failure(test, found, history.runs)
   }
 
   claim every test_count: Size {
-    if is_order(history.runs[0].order, test_count) and is_order(passed_after + [test], test_count) {
+    if is_order(red_run_order(history.runs), test_count)
+        and is_order(passed_after + [test], test_count) {
       match result {
         some(order) => is_order(order, test_count)
         none => if stage is :narrowing(narrowing) { narrowing.finding.trial.fits(test_count) }
@@ -244,7 +250,8 @@ fn next_trial(test: Int, found: [Finding], passed_after: [Int], history: History
   proved require can_be_tried(test, found, passed_after, history.runs)
   claim never panics
   claim every test_count: Size {
-    if is_order(history.runs[0].order, test_count) and is_order(passed_after + [test], test_count) {
+    if is_order(red_run_order(history.runs), test_count)
+        and is_order(passed_after + [test], test_count) {
       if result is some(trial) { trial.fits(test_count) }
     }
   }
@@ -269,21 +276,18 @@ fn next_trial(test: Int, found: [Finding], passed_after: [Int], history: History
     return Trial.new(passed_after, test)
   }
 
-  before = history.runs[0].tests_before(test)
+  before = red_run.tests_before(test, history)
   setup = setup_of(found)
   if not are_in_order(before, setup) { return none }
-  culprits = blamed(found)
   proof passes_with_setup(test, found, history.runs)
-  prove every culprit in culprits { not setup.has(culprit) }
-  proof others_keep_their_order(before, culprits, setup)
-  proof filter_same(before, other => not culprits.has(other), other => not is_blamed(found, other))
-  rest = leave_out(before, culprits)
+  proof unblamed_keep_their_order(before, found, setup)
+  rest = leave_out_blamed(before, found)
 
   // Without this, the proof takes a long search.
   prove every test_count: Size {
-    if is_order(history.runs[0].order, test_count) { is_order(rest + [test], test_count) }
+    if is_order(red_run_order(history.runs), test_count) { is_order(rest + [test], test_count) }
   } by {
-    if is_order(history.runs[0].order, test_count) {
+    if is_order(red_run_order(history.runs), test_count) {
       prove is_order(before + [test], test_count)
       prove every other in rest { before.has(other) }
     }
@@ -292,31 +296,11 @@ fn next_trial(test: Int, found: [Finding], passed_after: [Int], history: History
   Trial.new(rest, test, setup)
 }
 
-// It's empty for a test that passes alone.
-fn setup_of(found: [Finding]) -> [Int] {
-  claim result == setup_in(found)
-
-  if found.first() is some(first) and first.outcome == :passed { first.trial.suspects } else { [] }
-}
-
-// A test's polluters, or the spoilers of its setup.
-pub fn blamed(found: [Finding]) -> List<Int> {
-  claim every test: Int { result.has(test) == is_blamed(found, test) }
-
-  found.filter(finding => finding.outcome == :failed).flat_map(finding => finding.trial.suspects)
-}
-
-pub fn are_in_order(tests: [Int], group: [Int]) -> Bool {
-  claim result == has_in_order(tests, group)
-
-  lookup = Set.of(group)
-  tests.filter(test => lookup.has(test)) == group
-}
-
 // Starts to pass on the polluters that are named now, unless it already has, and returns whether it
 // started. Any earlier ones are taken back, since their tests may have turned out to be flaky.
 pub fn Explanation.pass_on_polluters(edit self, history: History) -> Bool {
-  proved require not history.runs.is_empty() and is_order(history.runs[0].order, @findings.size)
+  proved require not history.runs.is_empty()
+    and is_order(red_run_order(history.runs), @findings.size)
   proved require every test in @asked { 0 <= test < @findings.size }
   claim terminates
   claim never panics
@@ -368,14 +352,15 @@ pub fn Explanation.judge_victims(edit self, history: History, repeats: Int) -> P
 
 // The tests that failed in the red run and aren't asked about, in its order.
 fn Explanation.other_failures(self, history: History) -> List<Int> {
-  proved require not history.runs.is_empty() and is_order(history.runs[0].order, @findings.size)
+  proved require not history.runs.is_empty()
+    and is_order(red_run_order(history.runs), @findings.size)
   claim never panics
   claim every test in result { 0 <= test < @findings.size }
   claim every test: Int {
     result.has(test) == (failed_in_red_run(test, history.runs) and not @asked.has(test))
   }
 
-  leave_out(history.runs[0].failed_tests(), @asked)
+  leave_out(red_run.failed_tests(history), @asked)
 }
 
 // The different polluters that are named for the tests that are asked about.
@@ -476,14 +461,6 @@ spec fn has_ended(test: Int, stage: Stage, history: History) -> Bool {
     or (stage is :looking and not was_seen(history.runs, test, :passed))
 }
 
-pub spec fn failed_in_red_run(test: Int, runs: [Run]) -> Bool {
-  runs.first() is some(red) and red.order.find(test) is some(at) and red.outcomes[at] == :failed
-}
-
-pub spec fn red_run_before(test: Int, runs: [Run]) -> [Int] {
-  if runs.first() is some(red) { red.ahead_of(test) } else { [] }
-}
-
 // Whether the runs bear out one test's findings, and its stage.
 spec fn is_on_track(
   test: Int,
@@ -506,7 +483,7 @@ spec fn is_on_track(
       :narrowing(narrowing) => is_shown(narrowing.finding, test, runs, test_count)
         and narrowing.is_on_track(runs)
         and can_add(narrowing.finding, found, before)
-      :explained => is_accounted_for(test, found, runs)
+      :explained => not found.is_empty() and accounts_for_failure(test, found, runs)
     }
 }
 
@@ -530,15 +507,6 @@ pub spec fn had_first_tries(test: Int, runs: [Run], test_count: Int) -> Bool {
     })
 }
 
-// Whether a test's setup hadn't run in the red run, or else it has passed without what's blamed.
-pub spec fn is_accounted_for(test: Int, found: [Finding], runs: [Run]) -> Bool {
-  before = red_run_before(test, runs)
-  not found.is_empty()
-    and if has_in_order(before, setup_in(found)) {
-      did_after(runs, unblamed(before, found), test, :passed)
-    }
-}
-
 // Whether these are polluters, or one setup and then its spoilers.
 pub spec fn are_in_shape(found: [Finding], before: [Int]) -> Bool {
   every at, finding in found { has_shape(finding, at, setup_in(found), before) }
@@ -558,20 +526,6 @@ spec fn can_add(finding: Finding, found: [Finding], before: [Int]) -> Bool {
     and every culprit in finding.trial.suspects { not is_blamed(found, culprit) }
 }
 
-pub spec fn setup_in(found: [Finding]) -> [Int] {
-  if not found.is_empty() and found[0].outcome == :passed { found[0].trial.suspects } else { [] }
-}
-
-pub spec fn is_blamed(found: [Finding], test: Int) -> Bool {
-  any finding in found {
-    finding.outcome == :failed and finding.trial.suspects.has(test)
-  }
-}
-
-pub spec fn unblamed(before: [Int], found: [Finding]) -> [Int] {
-  before.filter(test => not is_blamed(found, test))
-}
-
 // A number that falls with each step of `explain` that doesn't make a finding.
 spec fn steps_left(stage: Stage) -> Int {
   match stage {
@@ -579,19 +533,6 @@ spec fn steps_left(stage: Stage) -> Int {
     :looking => 1
     :narrowing(_) | :explained => 0
   }
-}
-
-// Each polluter or spoiler that's found leaves fewer tests to blame.
-proof fn blame_grows(before: [Int], found: [Finding], finding: Finding) {
-  claim unblamed(before, found + [finding]).size <= unblamed(before, found).size
-  claim if finding.outcome == :failed
-      and (any culprit in finding.trial.suspects {
-        before.has(culprit) and not is_blamed(found, culprit)
-      }) {
-    unblamed(before, found + [finding]).size < unblamed(before, found).size
-  }
-
-  if not before.is_empty() { blame_grows(before[..before.size - 1], found, finding) }
 }
 
 proof fn adding_keeps_shape(before: [Int], found: [Finding], finding: Finding) {
@@ -637,7 +578,7 @@ pub proof fn Explanation.has_explained(self, history: History, repeats: Int, tes
   }
 
   claim are_in_shape(@findings[test], red_run_before(test, runs))
-  claim @findings[test].is_empty() or is_accounted_for(test, @findings[test], runs)
+  claim accounts_for_failure(test, @findings[test], runs)
   claim if not @findings[test].is_empty()
       and has_in_order(red_run_before(test, runs), setup_in(@findings[test])) {
     any finding in @findings[test] { finding.outcome == :failed }
@@ -648,7 +589,7 @@ pub proof fn Explanation.has_explained(self, history: History, repeats: Int, tes
   first = found.first() else return
   passes_with_setup(test, found, runs)
   prove was_seen(runs, test, :passed)
-  prove is_accounted_for(test, found, runs)
+  prove accounts_for_failure(test, found, runs)
   prove has_shape(first, 0, setup_in(found), red_run_before(test, runs))
   prove runs[first.run_without].order == [test]
   history.is_steady_alone(test)
@@ -662,7 +603,7 @@ pub proof fn Explanation.has_explained(self, history: History, repeats: Int, tes
 pub proof fn Explanation.has_accounted_for(self, runs: [Run], repeats: Int, test: Int) {
   require @is_sound(runs, repeats), 0 <= test < @findings.size, not @asked.has(test)
   claim are_in_shape(@findings[test], red_run_before(test, runs))
-  claim @findings[test].is_empty() or is_accounted_for(test, @findings[test], runs)
+  claim accounts_for_failure(test, @findings[test], runs)
 }
 
 // With nobody blamed, a test would have passed and failed after the same tests, and be flaky.

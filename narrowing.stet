@@ -51,6 +51,13 @@ pub fn leave_out(tests: [Int], unwanted: [Int]) -> List<Int> {
   tests.filter(test => not lookup.has(test))
 }
 
+pub fn are_in_order(tests: [Int], group: [Int]) -> Bool {
+  claim result == has_in_order(tests, group)
+
+  lookup = Set.of(group)
+  tests.filter(test => lookup.has(test)) == group
+}
+
 // A trial whose suspects did matter, with the places in the history of the two runs that show it.
 // `outcome` is how the test did with the suspects.
 pub data Finding { trial: Trial, outcome: Outcome, run_with: Size, run_without: Size }
@@ -377,7 +384,7 @@ proof fn dropping_suspects_fits(trial: Trial, smaller: Trial, start: Int, end: I
   others_keep_their_order(trial.earlier, trial.suspects[start..end], trial.cause)
 }
 
-pub proof fn others_keep_their_order(tests: [Int], unwanted: [Int], group: [Int]) {
+proof fn others_keep_their_order(tests: [Int], unwanted: [Int], group: [Int]) {
   require every test in unwanted { not group.has(test) }
   claim all_but(tests, unwanted).filter(test => group.has(test))
     == tests.filter(test => group.has(test))

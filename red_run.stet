@@ -1,5 +1,9 @@
-// Validates a failed run that the caller already has, and puts it in terms of the tests' numbers.
-import ./history { Outcome, Run, failed_in, is_order, usual_order }
+// The failed run that a search explains. It's validated, put in terms of the tests' numbers, and
+// then read back from the search's history.
+import ./history { History, Outcome, Run, counted_in, failed_in, is_order, usual_order }
+
+// The red run is the first of the history.
+const place = 0
 
 pub type RedRunError =
   | unknown_test(Text)
@@ -83,6 +87,34 @@ pub fn asked_tests(names: [Text], red: Run, asked: [Text]) -> List<Int> fails Re
   usual_order(names.size).filter(test => wanted.has(names[test]))
 }
 
+pub fn tests_before(test: Int, history: History) -> [Int] {
+  proved require failed_in_red_run(test, history.runs)
+  claim never panics
+  claim result == red_run_before(test, history.runs)
+  claim (result + [test]).is_prefix_of(red_run_order(history.runs))
+
+  history.runs[place].tests_before(test)
+}
+
+pub fn failed_tests(history: History) -> List<Int> {
+  proved require not history.runs.is_empty()
+  claim never panics
+  claim every test: Int { result.has(test) == failed_in(history.runs[place], test) }
+
+  history.runs[place].failed_tests()
+}
+
+// Returns the red run's order if that may have crashed, and hasn't been run again.
+pub fn order_to_retry(history: History) -> List<Int>? {
+  proved require not history.runs.is_empty()
+  claim never panics
+  claim if result is some(order) {
+    order == red_run_order(history.runs) and counted_in(history.runs, order) < 2
+  }
+
+  history.order_to_retry(place)
+}
+
 // The rest of this file is only for proofs.
 
 pub spec fn is_red_run(names: [Text], order: [Text], outcomes: [Outcome]) -> Bool {
@@ -94,4 +126,16 @@ pub spec fn is_red_run(names: [Text], order: [Text], outcomes: [Outcome]) -> Boo
 
 pub spec fn has_failed(names: [Text], red: Run, name: Text) -> Bool {
   any at, test in red.order { red.outcomes[at] == :failed and names.get(test) == name }
+}
+
+pub spec fn red_run_order(runs: [Run]) -> [Int] {
+  if runs.get(place) is some(red) { red.order } else { [] }
+}
+
+pub spec fn red_run_before(test: Int, runs: [Run]) -> [Int] {
+  if runs.get(place) is some(red) { red.ahead_of(test) } else { [] }
+}
+
+pub spec fn failed_in_red_run(test: Int, runs: [Run]) -> Bool {
+  runs.get(place) is some(red) and red.order.find(test) is some(at) and red.outcomes[at] == :failed
 }

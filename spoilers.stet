@@ -12,10 +12,9 @@ pub module
 part promises, progress, scheduling, reporting
 part proofs/any_search, proofs/full_search, proofs/red_run_search
 
+import ./blame { accounts_for_failure, is_blamed, setup_in }
 import ./ending
-import ./explanation {
-  Explanation, failed_in_red_run, had_first_tries, is_blamed, red_run_before, setup_in,
-}
+import ./explanation { Explanation, had_first_tries }
 import ./history {
   History, did_after, did_alone, has_led, is_order, counted_in, took_turns, usual_order, was_seen,
 }
@@ -27,7 +26,7 @@ import ./narrowing {
 import ./pairs
 import ./planner
 import ./proposal { Proposal }
-import ./red_run
+import ./red_run { failed_in_red_run, red_run_before }
 import ./reordering {
   Reordering, only_broken_tests_are_left, only_need_setup, passes_all, safe_run_passes_all,
 }

@@ -1,11 +1,10 @@
 // Passes polluters on to the other tests that failed after them in a red run. Failing after one
 // doesn't show that it was the cause, so a few runs judge each, but nothing is narrowed.
-import ./explanation {
-  are_in_order, blamed, failed_in_red_run, is_blamed, red_run_before, unblamed,
-}
+import ./blame { accounts_for_failure, is_blamed, leave_out_blamed }
 import ./history { History, Run, did_after, did_alone, is_order }
-import ./narrowing { Finding, Trial, all_but, has_in_order, has_suspects, leave_out }
+import ./narrowing { Finding, Trial, all_but, are_in_order, has_in_order, has_suspects, leave_out }
 import ./proposal { Proposal }
+import ./red_run { failed_in_red_run, red_run_before, red_run_order }
 
 pub type Victims {
   // Each is a test, or a group of them.
@@ -98,7 +97,7 @@ pub fn Victims.advance(
 
     @current = none
     test = try @waiting.pop()
-    before = history.runs[0].tests_before(test)
+    before = red_run.tests_before(test, history)
     @current = Candidate {
       test,
       polluters: @polluters.filter(group => are_in_order(before, group)),
@@ -115,7 +114,7 @@ fn Candidate.advance(edit self, history: History, repeats: Int) -> Proposal? {
   claim @test == old @test and @polluters == old @polluters and @is_sound(history.runs, repeats)
   claim if result is some(next) {
     next.is_called_for(history.runs, max(repeats, 1)) and every test_count: Size {
-      if is_order(history.runs[0].order, test_count) { is_order(next.order, test_count) }
+      if is_order(red_run_order(history.runs), test_count) { is_order(next.order, test_count) }
     }
   }
 
@@ -145,10 +144,7 @@ fn Candidate.advance(edit self, history: History, repeats: Int) -> Proposal? {
   }
 
   if @found.is_empty() { return none }
-  before = history.runs[0].tests_before(@test)
-  culprits = blamed(@found)
-  proof filter_same(before, other => not culprits.has(other), other => not is_blamed(@found, other))
-  rest = leave_out(before, culprits)
+  rest = leave_out_blamed(red_run.tests_before(@test, history), @found)
   outcome = history.outcome_after(rest, @test) else return Proposal { order: rest + [@test] }
   if outcome == :failed {
     proof each_has_counterexample(@found, rest, @test, history.runs)
@@ -293,10 +289,6 @@ spec fn is_polluter_of(test: Int, finding: Finding, runs: [Run], repeats: Int) -
     and has_in_order(red_run_before(test, runs), suspects)
 }
 
-spec fn accounts_for_failure(test: Int, found: [Finding], runs: [Run]) -> Bool {
-  found.is_empty() or did_after(runs, unblamed(red_run_before(test, runs), found), test, :passed)
-}
-
 // Whether the test has passed without each of the first `count` tests of a group.
 spec fn are_needed(group: [Int], count: Int, test: Int, runs: [Run]) -> Bool {
   every at, culprit in group {
@@ -310,7 +302,7 @@ spec fn are_needed(group: [Int], count: Int, test: Int, runs: [Run]) -> Bool {
 proof fn group_fits(group: [Int], test: Int, runs: [Run]) {
   require failed_in_red_run(test, runs), has_in_order(red_run_before(test, runs), group)
   claim every test_count: Size {
-    if is_order(runs[0].order, test_count) { is_order(group + [test], test_count) }
+    if is_order(red_run_order(runs), test_count) { is_order(group + [test], test_count) }
   }
 }
 
@@ -325,7 +317,7 @@ proof fn each_has_counterexample(found: [Finding], rest: [Int], test: Int, runs:
 }
 
 proof fn Candidate.has_fitting_findings(self, runs: [Run], test_count: Size, repeats: Int) {
-  require @is_sound(runs, repeats), is_order(runs[0].order, test_count)
+  require @is_sound(runs, repeats), is_order(red_run_order(runs), test_count)
   claim every finding in @found { finding.trial.fits(test_count) } by {
     group_fits(finding.trial.suspects, @test, runs)
   }

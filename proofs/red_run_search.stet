@@ -126,7 +126,7 @@ proof fn failure_is_accounted_for(
   spec before = red_run_before(test, search.history.runs)
 
   require search.mirrors(dependencies, test, found), explanation.are_in_shape(found, before)
-  require found.is_empty() or explanation.is_accounted_for(test, found, search.history.runs)
+  require accounts_for_failure(test, found, search.history.runs)
 
   claim search.account_for_failure(dependencies, test)
 
