@@ -213,25 +213,43 @@ fn look(
     cause_fits(trial, test_count)
   }
 
-  run_with = history.find(trial.order_with()) else return trial.order_with()
-  run_without = history.find(trial.order_without()) else return trial.order_without()
-  outcome = history.last_outcome(run_with)
-  proof history.is_steady_after(history.runs[run_with], trial.earlier, test, :passed)
-  proof history.is_steady_after(history.runs[run_without], trial.cause, test, :passed)
-  proof history.is_steady_after(history.runs[run_without], [], test, :failed)
-  if outcome == history.last_outcome(run_without) {
-    prove outcome == :passed and trial.earlier == unblamed(before, found)
-    prove did_after(history.runs, trial.earlier, test, :passed)
-    proof someone_is_blamed(test, found, history)
-    stage = :explained
-    return none
+  prove every run in history.runs {
+    (if run.order == trial.tests_with() and did_after(history.runs, trial.earlier, test, :passed) {
+      run.outcomes.last() == :passed
+    })
+      and (if run.order == trial.tests_without()
+          and did_after(history.runs, trial.cause, test, :passed) {
+            run.outcomes.last() == :passed
+          })
+      and if run.order == [test] and did_after(history.runs, [], test, :failed) {
+        run.outcomes.last() == :failed
+      }
+  } by {
+    history.is_steady_after(run, trial.earlier, test, :passed)
+    history.is_steady_after(run, trial.cause, test, :passed)
+    history.is_steady_after(run, [], test, :failed)
   }
 
-  // Narrowing a fluke would try each suspect in vain, so the difference has to show twice.
-  if history.counted_runs(trial.order_with()) < 2 { return trial.order_with() }
-  prove if outcome == :passed { found.is_empty() } else { trial.earlier == unblamed(before, found) }
-  prove every suspect in trial.suspects { trial.earlier.has(suspect) }
-  stage = :narrowing(Narrowing.new(Finding { trial, outcome, run_with, run_without }))
+  match trial.compare(history) {
+    :needs_run(order) => return order
+    :no_difference => {
+      prove trial.earlier == unblamed(before, found)
+      prove did_after(history.runs, trial.earlier, test, :passed)
+      proof someone_is_blamed(test, found, history)
+      stage = :explained
+    }
+    :difference(finding) => {
+      prove if finding.outcome == :passed {
+        found.is_empty()
+      } else {
+        trial.earlier == unblamed(before, found)
+      }
+
+      prove every suspect in trial.suspects { trial.earlier.has(suspect) }
+      stage = :narrowing(Narrowing.new(finding))
+    }
+  }
+
   none
 }
 

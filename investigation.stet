@@ -84,22 +84,11 @@ pub fn Investigation.advance(edit self, history: History, repeats: Int) -> Propo
       :trying(trial, next) => {
         // Without this, the proof takes a long search.
         proof cause_fits(trial, @findings.size)
-        run_with = history.find(trial.order_with())
-          else return Proposal { order: trial.order_with() }
-        run_without = history.find(trial.order_without())
-          else return Proposal { order: trial.order_without() }
-        outcome = history.last_outcome(run_with)
-        if outcome == history.last_outcome(run_without) {
-          @stage = @follow_up_stage(trial.test, next)
-          continue
+        @stage = match trial.compare(history) {
+          :needs_run(order) => return Proposal { order }
+          :no_difference => @follow_up_stage(trial.test, next)
+          :difference(finding) => :narrowing(Narrowing.new(finding))
         }
-
-        // Narrowing a fluke would try each suspect in vain, so the difference has to show twice.
-        if history.counted_runs(trial.order_with()) < 2 {
-          return Proposal { order: trial.order_with() }
-        }
-
-        @stage = :narrowing(Narrowing.new(Finding { trial, outcome, run_with, run_without }))
       }
       :narrowing(narrowing) => {
         if narrowing.advance(history, repeats) is some(next) { return next }

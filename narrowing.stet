@@ -72,6 +72,30 @@ pub fn Finding.is_polluter(self) -> Bool { @is_cause() and @outcome == :failed }
 
 pub fn Finding.is_spoiler(self) -> Bool { @is_canceler() and @outcome == :failed }
 
+// What the runs so far say about a trial.
+pub type Comparison = needs_run(List<Int>) | no_difference | difference(Finding)
+
+// Compares the test's results with and without the suspects, once both orders have been run.
+pub fn Trial.compare(self, history: History) -> Comparison {
+  claim never panics
+  claim match result {
+    :needs_run(order) =>
+      counted_in(history.runs, order) < 2 and (order == @tests_with() or order == @tests_without())
+    :no_difference => @ends_alike(history.runs)
+    :difference(finding) => finding.trial == self
+      and if @is_whole() { finding.is_shown_by(history.runs) }
+  }
+
+  run_with = history.find(@order_with()) else return :needs_run(@order_with())
+  run_without = history.find(@order_without()) else return :needs_run(@order_without())
+  outcome = history.last_outcome(run_with)
+  if outcome == history.last_outcome(run_without) { return :no_difference }
+
+  // Narrowing a fluke would try each suspect in vain, so the difference has to show twice.
+  if history.counted_runs(@order_with()) < 2 { return :needs_run(@order_with()) }
+  :difference(Finding { trial: self, outcome, run_with, run_without })
+}
+
 // Returns whichever of the finding's two orders has to be run again before anyone is blamed. Each
 // is run `repeats` times, and both before and after a run of the other. Otherwise a test that
 // changed between them, as when a service went down, would seem to depend on the suspects.
@@ -230,6 +254,15 @@ pub spec fn Trial.fits(self, test_count: Int) -> Bool {
 // Whether the earlier tests are just the cause and the suspects, each in its own order.
 pub spec fn Trial.is_whole(self) -> Bool {
   @suspects == all_but(@earlier, @cause) and has_in_order(@earlier, @cause)
+}
+
+// Whether a run with the suspects and a run without them gave the test the same result.
+pub spec fn Trial.ends_alike(self, runs: [Run]) -> Bool {
+  any present in runs {
+    present.order == @tests_with() and any absent in runs {
+      absent.order == @tests_without() and present.outcomes.last() == absent.outcomes.last()
+    }
+  }
 }
 
 // Whether each test's findings are its own, name someone, and can be run in this suite.
