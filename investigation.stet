@@ -1,11 +1,11 @@
 // Looks through the history for results that nothing explains yet, and finds their causes, for one
 // test at a time.
+import ./follow_up { FollowUp, are_runnable_for, can_add, follow_ups, is_grounded }
 import ./history {
   History, Outcome, Run, did_after, did_alone, has_flakes_of, has_led, is_order, counted_in,
 }
 import ./narrowing {
-  Finding, Narrowing, Trial, builds_on, cause_fits, has_in_order, has_suspects, middle_comes_apart,
-  sides_come_apart, suspects_fit,
+  Finding, Narrowing, Trial, builds_on, cause_fits, has_in_order, has_suspects, suspects_fit,
 }
 import ./proposal { Proposal }
 
@@ -22,7 +22,7 @@ pub type Investigation {
 
 type Stage =
   | looking
-  | trying(Trial, Size)  // With the number of the follow-up to go on to if this shows nothing.
+  | trying(Trial, List<FollowUp>)  // With the follow-ups to go on to if this shows nothing.
   | narrowing(Narrowing)
 
 pub fn Investigation.new(test_count: Size) -> Investigation {
@@ -70,7 +70,7 @@ pub fn Investigation.advance(edit self, history: History, repeats: Int) -> Propo
         run = try history.runs.get(@next_run)
         if not run.is_check and @unexplained(history, run) is some(trial) {
           if history.order_to_retry(@next_run) is some(order) { return Proposal { order } }
-          @stage = :trying(trial, 0)
+          @stage = :trying(trial, [])
         } else {
           prove @has_found_any or explain_run(@findings, history, run) by {
             if run.is_check and not @has_found_any {
@@ -81,12 +81,12 @@ pub fn Investigation.advance(edit self, history: History, repeats: Int) -> Propo
           @next_run += 1
         }
       }
-      :trying(trial, next) => {
+      :trying(trial, left) => {
         // Without this, the proof takes a long search.
         proof cause_fits(trial, @findings.size)
         @stage = match trial.compare(history) {
           :needs_run(order) => return Proposal { order }
-          :no_difference => @follow_up_stage(trial.test, next)
+          :no_difference => @follow_up_stage(trial.test, left)
           :difference(finding) => :narrowing(Narrowing.new(finding))
         }
       }
@@ -100,7 +100,7 @@ pub fn Investigation.advance(edit self, history: History, repeats: Int) -> Propo
             return Proposal { order: trial.order_with() }
           }
 
-          @stage = :trying(trial, 0)
+          @stage = :trying(trial, [])
           continue
         }
 
@@ -109,14 +109,16 @@ pub fn Investigation.advance(edit self, history: History, repeats: Int) -> Propo
         proof findings_are_limited(@findings[finding.trial.test] + [finding], @findings.size)
         @findings[finding.trial.test].push(finding)
         @has_found_any = true
-        @stage = @follow_up_stage(finding.trial.test, 0)
+
+        // The follow-ups start over, since the test that's now left out may have hidden another.
+        @stage = @follow_up_stage(finding.trial.test, follow_ups(@findings[finding.trial.test]))
       }
     }
   }
 }
 
 // Returns a trial of one of a repair's suspects by itself, or of them all, unless each of those has
-// been seen to make no difference.
+// been seen to make no difference. Once it has been run, it's sure to show one.
 fn possible_setup(repair: Trial, history: History) -> Trial? {
   proved require has_led(history.runs, repair.test) and not history.is_flaky(repair.test)
   claim never panics
@@ -165,109 +167,23 @@ fn possible_cause(suspects: [Int], test: Int, history: History) -> Trial? {
   trial
 }
 
-fn Investigation.follow_up_stage(self, test: Int, number: Size) -> Stage {
+// Goes on to the first of these follow-ups, or else back to looking through the runs.
+fn Investigation.follow_up_stage(self, test: Int, left: [FollowUp]) -> Stage {
   proved require 0 <= test < @findings.size
     and are_runnable_for(@findings[test], test, @findings.size)
+    and every follow_up in left { follow_up.applies_to(@findings[test]) }
 
+  claim never panics
   claim result is :looking or (result is :trying(trial, _) and trial.fits(@findings.size))
-  claim if result is :trying(trial, next) {
+  claim if result is :trying(trial, rest) {
     trial.test == test
       and can_add(trial, @findings[test])
-      and next == number + 1
-      and number < 7 * @findings[test].size + 2
+      and rest.size < left.size
+      and every follow_up in rest { follow_up.applies_to(@findings[test]) }
   }
 
-  trial = @follow_up(test, number) else return :looking
-  :trying(trial, number + 1)
-}
-
-// Once a test has a cause, all the tests that haven't been named for it are tried together: by
-// themselves, for another cause, then on each side of each cause, for one that cancels it, and then
-// around each setup spoiler, for a repair. These trials start over after each finding, since the
-// test that's now left out may have hidden another.
-fn Investigation.follow_up(self, test: Int, number: Size) -> Trial? {
-  proved require 0 <= test < @findings.size
-    and are_runnable_for(@findings[test], test, @findings.size)
-
-  claim if result is some(trial) { trial.fits(@findings.size) }
-  claim if result is some(trial) {
-    trial.test == test and can_add(trial, @findings[test]) and number < 7 * @findings[test].size + 2
-  }
-
-  suspects = unnamed(@findings[test], test, @findings.size)
-  if number == 0 { return Trial.new(suspects, test) }
-  if number == 1 { return Trial.new(suspects.reversed(), test) }
-  causes = @findings[test].filter(finding => finding.is_cause())
-  if number >= 2 + 2 * causes.size {
-    return @follow_up_for_repair(test, suspects, number - 2 - 2 * causes.size)
-  }
-
-  cause = causes[number / 2 - 1].trial.suspects
-  proof sides_come_apart(cause, suspects)
-  proof suspects_fit(causes[number / 2 - 1].trial, @findings.size)
-  earlier = if number % 2 == 0 { cause + suspects } else { suspects + cause }
-  prove is_order(earlier + [test], @findings.size)
-  Trial.new(earlier, test, cause)
-}
-
-// Where the suspects go among a setup and its spoiler. They're also tried backward, in case one of
-// them undoes another's repair.
-type Placing = after_spoiler | after_spoiler_backward | before_spoiler | first | last
-
-fn Investigation.follow_up_for_repair(self, test: Int, suspects: [Int], number: Size) -> Trial? {
-  proved require 0 <= test < @findings.size
-    and are_runnable_for(@findings[test], test, @findings.size)
-  proved require is_order(suspects + [test], @findings.size)
-  proved require every spoiler in @findings[test] {
-    if spoiler.is_spoiler() {
-      every other in spoiler.trial.earlier { not suspects.has(other) }
-    }
-  }
-
-  claim never panics
-  claim if result is some(trial) {
-    trial.fits(@findings.size)
-      and trial.test == test
-      and is_grounded(trial, @findings[test])
-      and number < 5 * @findings[test].size
-      and every suspect in trial.suspects { suspects.has(suspect) }
-  }
-
-  spoilers = @findings[test].filter(finding => finding.is_spoiler())
-  spoiler = (try spoilers.get(number / Placing.all.size)).trial
-  placing = Placing.all[number % Placing.all.size]
-  at = position_for(placing, spoiler)
-  placed = if placing == :after_spoiler_backward { suspects.reversed() } else { suspects.list() }
-  proof middle_comes_apart(spoiler.earlier, at, placed, test, @findings.size)
-  earlier = spoiler.earlier[..at] + placed + spoiler.earlier[at..]
-  Trial.new(earlier, test, spoiler.earlier, is_spoiled: true)
-}
-
-fn position_for(placing: Placing, spoiler: Trial) -> Size {
-  proved require spoiler.is_whole() and not spoiler.suspects.is_empty()
-  claim never panics
-  claim result <= spoiler.earlier.size
-
-  Trial { earlier, suspects, .. } = spoiler
-  start = earlier.find(suspects[0]) else panic("each culprit is an earlier test")
-  end = earlier.find(suspects[suspects.size - 1]) else panic("each culprit is an earlier test")
-  match placing {
-    :after_spoiler | :after_spoiler_backward => end + 1
-    :before_spoiler => start
-    :first => 0
-    :last => earlier.size
-  }
-}
-
-// The other tests of the suite that aren't culprits in any of a test's findings.
-fn unnamed(findings: [Finding], test: Int, test_count: Size) -> List<Int> {
-  claim is_order(result, test_count) and not result.has(test)
-  claim every finding in findings {
-    every culprit in finding.trial.suspects { not result.has(culprit) }
-  }
-
-  named = Set.of(findings.flat_map(finding => finding.trial.suspects))
-  List.filled_by(test_count, other => other).filter(other => other != test and not named.has(other))
+  next = left.first() else return :looking
+  :trying(next.trial(test, @findings[test], @findings.size), left[1..].list())
 }
 
 fn Investigation.current_test(self) -> Int? {
@@ -642,48 +558,17 @@ pub spec fn Investigation.names_each_once(self) -> Bool {
   (every found in @findings { are_well_formed(found) and found.size <= 3 * @findings.size })
     and match @stage {
       :looking => true
-      :trying(trial, _) => @findings.get(trial.test) is some(found) and can_add(trial, found)
+      :trying(trial, left) => @findings.get(trial.test) is some(found)
+        and can_add(trial, found)
+        and every follow_up in left { follow_up.applies_to(found) }
       :narrowing(narrowing) => @findings.get(narrowing.finding.trial.test) is some(found)
         and can_add(narrowing.finding.trial, found)
     }
 }
 
-spec fn are_runnable_for(found: [Finding], test: Int, test_count: Int) -> Bool {
-  every finding in found {
-    finding.trial.test == test
-      and finding.trial.fits(test_count)
-      and not finding.trial.suspects.is_empty()
-      and is_grounded(finding.trial, found)
-  }
-}
-
 spec fn are_well_formed(found: [Finding]) -> Bool {
   every at, finding in found {
     not finding.trial.suspects.is_empty() and can_add(finding.trial, found[..at])
-  }
-}
-
-spec fn can_add(trial: Trial, found: [Finding]) -> Bool {
-  is_new(trial, found) and is_grounded(trial, found)
-}
-
-// Whether what the suspects would cancel or repair has been found.
-pub spec fn is_grounded(trial: Trial, found: [Finding]) -> Bool {
-  match trial.kind() {
-    :cause => true
-    :canceler => any cause in found { cause.is_cause() and cause.trial.suspects == trial.cause }
-    :repair => any spoiler in found {
-      spoiler.is_spoiler() and spoiler.trial.earlier == trial.cause
-    }
-  }
-}
-
-// Whether no suspect has been named in the same way. A repair's aren't part of a cause either.
-spec fn is_new(trial: Trial, found: [Finding]) -> Bool {
-  every finding in found {
-    if finding.trial.kind() == trial.kind() or (finding.is_cause() and trial.kind() == :repair) {
-      every suspect in trial.suspects { not finding.trial.suspects.has(suspect) }
-    }
   }
 }
 
@@ -703,7 +588,7 @@ spec fn Investigation.steps_before_finding(self, history: History) -> Int {
       1
     }
     :looking => 4
-    :trying(_, next) => 5 + max(21 * @findings.size + 2 - next, 0)
+    :trying(_, left) => 5 + left.size
   }
 }
 
