@@ -246,7 +246,7 @@ pub fn History.outcome_alone(self, test: Int) -> Outcome {
   claim never panics
   claim did_alone(@runs, test, result)
 
-  @alone.get(test) else panic("each test leads one of the opening orders")
+  @alone.get(test) else panic("the test has been first in a run")
 }
 
 // Returns the place of the first run in just this order.

@@ -5,7 +5,8 @@ import ./history {
   History, Outcome, Run, did_after, did_alone, has_flakes_of, has_led, is_order, counted_in,
 }
 import ./narrowing {
-  Finding, Narrowing, Trial, builds_on, cause_fits, has_in_order, has_suspects, suspects_fit,
+  Finding, Narrowing, Trial, TrialKind, builds_on, cause_fits, has_in_order, has_suspects,
+  suspects_fit,
 }
 import ./proposal { Proposal }
 
@@ -555,7 +556,9 @@ pub spec fn Investigation.is_sound(self, runs: [Run]) -> Bool {
 // Whether no test is named twice in the same way for the same test, each finding builds on an
 // earlier one or is a cause, and the trial that's under way can't change that.
 pub spec fn Investigation.names_each_once(self) -> Bool {
-  (every found in @findings { are_well_formed(found) and found.size <= 3 * @findings.size })
+  (every found in @findings {
+    are_well_formed(found) and found.size <= most_findings(@findings.size)
+  })
     and match @stage {
       :looking => true
       :trying(trial, left) => @findings.get(trial.test) is some(found)
@@ -572,23 +575,29 @@ spec fn are_well_formed(found: [Finding]) -> Bool {
   }
 }
 
+// The most that one test can have, since no culprit is named twice by the same kind of trial.
+spec fn most_findings(test_count: Int) -> Int { TrialKind.all.size * test_count }
+
 // How many more findings there could be.
 spec fn room_for(findings: [List<Finding>]) -> Int {
-  findings.sum(found => max(3 * findings.size - found.size, 0))
+  findings.sum(found => max(most_findings(findings.size) - found.size, 0))
 }
+
+// The steps that `advance` can take on its way to a finding, from the last to the first. A repair's
+// suspects may go on to be tried as a setup, so its steps come before those of any other trial.
+type Rank = narrowing | trying | narrowing_repair | trying_repair | looking | following_up
 
 // A number that falls with each step of `advance` that neither makes a finding nor passes a run.
 spec fn Investigation.steps_before_finding(self, history: History) -> Int {
-  if @current_test() is some(test) and history.is_flaky(test) { return 4 }
+  if @current_test() is some(test) and history.is_flaky(test) { return Int(Rank.looking) }
   match @stage {
-    :narrowing(narrowing) => if narrowing.finding.is_repair() { 2 } else { 0 }
-    :trying(trial, _) if will_differ(trial, history.runs) => if trial.kind() == :repair {
-      3
-    } else {
-      1
-    }
-    :looking => 4
-    :trying(_, left) => 5 + left.size
+    :narrowing(narrowing) if narrowing.finding.is_repair() => Int(Rank.narrowing_repair)
+    :narrowing(_) => Int(Rank.narrowing)
+    :trying(trial, left) if not will_differ(trial, history.runs) =>
+      Int(Rank.following_up) + left.size
+    :trying(trial, _) if trial.kind() == :repair => Int(Rank.trying_repair)
+    :trying(_, _) => Int(Rank.trying)
+    :looking => Int(Rank.looking)
   }
 }
 
@@ -706,12 +715,13 @@ proof fn findings_are_limited(found: [Finding], test_count: Int) {
   require test_count >= 0,
     are_well_formed(found),
     every finding in found { finding.trial.fits(test_count) }
-  claim found.size <= 3 * test_count
+  claim found.size <= most_findings(test_count)
 
   pigeonhole_in_range(
     found,
-    finding => 3 * (finding.trial.suspects.first() else 0) + Int(finding.trial.kind()),
+    finding => TrialKind.all.size * (finding.trial.suspects.first() else 0)
+      + Int(finding.trial.kind()),
     0,
-    3 * test_count,
+    most_findings(test_count),
   )
 }

@@ -1,4 +1,9 @@
 // Builds the parts of a finished search's report, with the tests under their own names.
+//
+// Nothing that only the report calls should have a `proved require`. A project that imports this
+// package proves each of those again, with all that it rests on, and here that would be every lemma
+// about the report. So a condition that's cheap to test is a plain `require`, and any other is a
+// condition in the function's claims.
 part of spoilers
 
 fn Search.dependencies(self) -> List<Dependency> {
@@ -49,6 +54,7 @@ fn Search.dependencies(self) -> List<Dependency> {
 }
 
 fn Search.dependency(self, finding: Finding) -> Dependency {
+  // The caller always meets this. It's not a `proved require`, to keep an importer's proof short.
   spec is_sound = finding.is_shown_by(@history.runs)
     and finding.trial.fits(@names.size)
     and not @history.is_flaky(finding.trial.test)
@@ -135,7 +141,7 @@ fn Search.run(self, place: Size) -> Run {
 }
 
 fn Search.not_tried(self) -> List<Text> {
-  require @proposal is none
+  require @proposal is none  // A `proved require` would slow each importer's proof.
   claim @tried_the_rest(result) and @keeps_limit(result)
 
   names_of(@names, @tries.untried(@history, @names.size))
@@ -158,7 +164,7 @@ fn Search.not_looked_into(self, dependencies: [Dependency]) -> List<Text> {
 }
 
 fn Search.suggestion(self) -> Suggestion {
-  require @proposal is none
+  require @proposal is none  // A `proved require` would slow each importer's proof.
   claim never panics
   claim @is_best(result) and @avoids_doubt(result)
   claim if @usual_order_works() { result is :safe(order) and order == @names }

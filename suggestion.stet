@@ -7,6 +7,7 @@ pub fn best_run(history: History, test_count: Size) -> Size {
   spec runs = history.runs
   spec usual = range_list(0, test_count)
 
+  // A `proved require` would slow each importer's proof, as reporting.stet explains.
   require history.find(usual_order(test_count)) is not none
   claim never panics
   claim result < runs.size and runs[result].order.size == test_count
@@ -64,6 +65,8 @@ fn by_preference(runs: [Run], test_count: Size) -> List<Size> {
 // there. One that hasn't may fail there every time, and be flaky only because another run crashed.
 fn works_beyond_doubt(history: History, run: Run) -> Bool {
   claim never panics
+
+  // The caller always meets this condition, which is here for the same reason as `best_run`'s.
   claim if history.runs.has(run) {
     result == (history.is_safe(run) and not is_doubtful(history, run))
   }
