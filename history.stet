@@ -381,6 +381,11 @@ pub spec fn History.is_safe(self, run: Run) -> Bool {
   }
 }
 
+// An order's first run is never a check.
+pub proof fn History.counts_first_run(self, order: [Int]) {
+  claim if (any run in @runs { run.order == order }) { counted_in(@runs, order) > 0 }
+}
+
 // A test that isn't flaky has had only one result alone.
 pub proof fn History.is_steady_alone(self, test: Int) {
   require not @flakes.has(test)

@@ -201,11 +201,12 @@ pub fn Search.record(edit self, order: [Text], outcomes: [Outcome]) fails Record
       and run.outcomes == outcomes
   }
 
-  next = @proposal else fail :already_finished
-  prove every test in next.order { 0 <= test < @names.size }
-  if order != names_of(@names, next.order) { fail :not_the_proposed_order }
+  Proposal { order: tests, is_check } = @proposal else fail :already_finished
+  prove every test in tests { 0 <= test < @names.size }
+  if order != names_of(@names, tests) { fail :not_the_proposed_order }
   if outcomes.size != order.size { fail :wrong_outcome_count(order.size, outcomes.size) }
-  run = history.Run { order: next.order, outcomes: outcomes.list(), is_check: next.is_check }
+  run = history.Run { order: tests, outcomes: outcomes.list(), is_check }
+  proof @history.counts_first_run(tests)
   proof @kind.stays_sound(@history.runs, run, @options.repeats)
   @history.add(run)
   proof @kind.stays_kept_up(old @history, @history)
