@@ -1,5 +1,5 @@
 #!/bin/sh
-# Runs the built benchmark at the sizes that README.md gives, and checks its figures.
+# Runs the built benchmark of a full search, and checks its figures. README.md gives the first two.
 set -eu
 
 folder=$(mktemp -d)
