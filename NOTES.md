@@ -19,20 +19,29 @@ These are for both the full search and the search that explains a red run, unles
 11. A run that only checks whether a test has changed can show that it's flaky, and steers the search in no other way.
 
 ## Other rules that a user would notice
+For both kinds of search:
 - A test's result when it's first in a run counts as its result alone.
-- An order is identical to another, for a test, if the same tests ran before it in the same order, whatever came later. So a test that's changed by one which is merely loaded, and runs later, is called flaky.
+- What runs after a test has no say in whether it's flaky. So a test that's changed by one which is merely loaded, and runs later, is called flaky.
 - A flaky test is still named if it reliably changes another test's result.
-- "Both before and after a run of the other" means on both sides of one and the same run, for each of the two orders. So they take at least four turns, as in A, B, A, B. Three would let one outage cover every run of B.
 - No order is repeated for the sake of a test that has shown only one result, so a flaky test that never happened to vary isn't reported.
-- A cleaner or a setup spoiler is named once for each affected test, with the first cause, or spoiled setup, that it was seen to cancel.
-- Where tests only have an effect together, the groups that are named for one test in one role don't overlap. So a leak that any ten tests can cause is reported as a few groups of ten. The exception is a test that I didn't ask about, which can get overlapping groups from two that I did. A test can be named in two roles, though, as a cleaner and as a polluter of the same test.
-- A planned order puts victims before their polluters, and only relies on a cleaner where that can't be done. It never relies on a cleaner of spoiled setup.
-- If a test has never passed, or a plan leaves one without its setup, a full search runs the whole suite again with such tests at the end, for as long as that can help. So one broken test can cost a run or two of the suite.
-- A test counts toward `try_limit` once its tries begin, even if one of them lets it pass. In a full search they begin after the suite has been reordered, so a plain chain of setup uses none of the limit.
-- Of equally good orders, the caller's own is suggested, and otherwise the one that was run last. Doubt only ranks safe orders, and has no say in which is the best found.
-- An empty suite needs no runs, and its safe order is empty.
+- Once one failure of a run has turned out to be flaky, that whole run is tried again, once, before its others are looked into.
+- "Both before and after a run of the other" means on both sides of one and the same run, for each of the two orders. So they take at least four turns, as in A, B, A, B. Three would let one outage cover every run of B.
+- `dependencies` and `flaky` go by the usual order of their tests.
+- A test counts toward `try_limit` once its tries begin, even if one of them lets it pass.
+- A planned order puts each test after its setup, and before its polluters and setup spoilers. Where those rules go round in a circle, it only tries moving one test at a time, with its setup or a cleaner. It never relies on a cleaner of spoiled setup.
+- If no order is safe, a tie for the best goes to the usual order, and otherwise to the one that was run last. Doubt has no say in that, and no run is made just to remove a doubt.
+
+For a full search:
+- A result isn't looked into if a test that's already named for that result ran before it, even as one of a group. So a leak that any ten tests can cause is reported as a few groups of ten.
+- A cleaner can run after the polluter, get in first, or come between the tests of a group. A test that's a setup by itself is named as that, and never as a cleaner of spoiled setup.
+- A cleaner or a setup spoiler is named with the first cause, or spoiled setup, that it was seen to cancel. A test can be named in two roles, as a cleaner and as a polluter of the same test.
+- If a test has never passed, or a plan leaves one without its setup, the whole suite is run again with such tests at the end, for as long as that can help. So one broken test can cost a run or two of the suite. The tries come after that, so a plain chain of setup uses none of `try_limit`.
+
+For explaining a red run:
+- The red run counts like any other, as a repeat and as a turn.
 - A red run with several faults is refused for the first of these: duplicate test names, its earliest test that's unknown or repeated, the count of outcomes, having no failure, and the first test that I ask about which didn't fail.
 - Asking about a test twice, or in another order, changes nothing. Asking about a name that isn't in my suite is refused as a test that didn't fail.
-- When a red run is explained, a test's setup is taken from the first run in which it passed. "After all the other tests" has them in my usual order.
+- A test's setup can be anywhere in my suite, and is taken from the first run in which it passed. "After all the other tests" has them in my usual order.
 - A polluter that's named for several tests that I asked about is passed on once. A test's passed-on polluters are in the order in which the report first names them for those tests.
 - If a test that I asked about turns out to be flaky, even late in the search, its polluters aren't passed on, unless they're named for another that I asked about.
+- A test that's seen to pass while a polluter is tried on it counts against an order, even if it gets no polluter. So an order that was safe without `name_other_victims` may only be the best found with it.
