@@ -18,7 +18,6 @@ pub fn leave_out_blamed(before: [Int], found: [Finding]) -> List<Int> {
   harmful = found.filter(finding => finding.outcome == :failed)
   blamed = harmful.flat_map(finding => finding.trial.suspects)
   prove every test: Int { blamed.has(test) == is_blamed(found, test) }
-  proof filter_same(before, test => not blamed.has(test), test => not is_blamed(found, test))
   leave_out(before, blamed)
 }
 

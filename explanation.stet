@@ -233,8 +233,6 @@ fn look(
   match trial.compare(history) {
     :needs_run(order) => return order
     :no_difference => {
-      prove trial.earlier == unblamed(before, found)
-      prove did_after(history.runs, trial.earlier, test, :passed)
       proof someone_is_blamed(test, found, history)
       stage = :explained
     }

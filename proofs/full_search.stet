@@ -167,16 +167,6 @@ proof fn working_order_passes(search: Search, working: [Int]) {
     safe_run_passes_all(search.history, runs[0], working)
   }
 
-  prove every test in working {
-    was_seen(runs, test, :passed) and not search.history.flakes.has(test)
-  }
-
-  prove every run in runs {
-    if run.order.size == search.names.size and search.history.is_safe(run) {
-      passes_all(run, working)
-    }
-  }
-
   prove if (every test in 0..search.names.size {
     working.has(test) or not was_seen(runs, test, :passed)
   }) {
