@@ -213,23 +213,10 @@ fn look(
     cause_fits(trial, test_count)
   }
 
-  prove every run in history.runs {
-    (if run.order == trial.tests_with() and did_after(history.runs, trial.earlier, test, :passed) {
-      run.outcomes.last() == :passed
-    })
-      and (if run.order == trial.tests_without()
-          and did_after(history.runs, trial.cause, test, :passed) {
-            run.outcomes.last() == :passed
-          })
-      and if run.order == [test] and did_after(history.runs, [], test, :failed) {
-        run.outcomes.last() == :failed
-      }
-  } by {
-    history.is_steady_after(run, trial.earlier, test, :passed)
-    history.is_steady_after(run, trial.cause, test, :passed)
-    history.is_steady_after(run, [], test, :failed)
-  }
-
+  // The test isn't flaky, so each of the trial's runs ends as any run that began like it did.
+  proof history.is_steady_after(trial.earlier, test, :passed)
+  proof history.is_steady_after(trial.cause, test, :passed)
+  proof history.is_steady_after([], test, :failed)
   match trial.compare(history) {
     :needs_run(order) => return order
     :no_difference => {

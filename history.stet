@@ -399,10 +399,12 @@ pub proof fn History.is_steady_at(self, a: Run, b: Run, at: Int) {
 }
 
 // So a run of just some tests and this one ends as any run that began with them did.
-pub proof fn History.is_steady_after(self, run: Run, earlier: [Int], test: Int, outcome: Outcome) {
-  require @runs.has(run), not @flakes.has(test)
-  claim if run.order == earlier + [test] and did_after(@runs, earlier, test, outcome) {
-    run.outcomes.last() == outcome
+pub proof fn History.is_steady_after(self, earlier: [Int], test: Int, outcome: Outcome) {
+  require not @flakes.has(test)
+  claim every run in @runs {
+    if run.order == earlier + [test] and did_after(@runs, earlier, test, outcome) {
+      run.outcomes.last() == outcome
+    }
   }
 }
 

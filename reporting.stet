@@ -173,6 +173,10 @@ fn Search.suggestion(self) -> Suggestion {
   proof usual_order_has_run(self)
   best = best_run(@history, @names.size)
   order = names_of(@names, @history.runs[best].order)
+
+  // Without these, the proof takes a long search.
+  prove is_order(@history.runs[best].order, @names.size)
+  prove order.size == @names.size and order.all_distinct(name => name)
   failures = @history.avoidable_failures(@history.runs[best])
   if failures.is_empty() { :safe(order) } else { :best_found(order, names_of(@names, failures)) }
 }
