@@ -1,6 +1,6 @@
 // The different orders that have been run, sorted as words are in a dictionary. A search can take
 // hundreds of thousands of runs, so it can't look through them all for each one.
-import ./history { Run, same_up_to, counted_in }
+import ./history { Run, counted_in, same_up_to }
 
 // An order, by the place in the history of its first run, and how many times it has been run, apart
 // from checks.

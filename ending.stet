@@ -1,6 +1,6 @@
 // Proves that a search can't go on for ever: there are only so many orders, and it asks for each
 // only so many times.
-import ./history { Run, is_order, lacks_turn, ran_around, counted_in }
+import ./history { Run, counted_in, is_order, lacks_turn, ran_around }
 import ./proposal { may_run }
 
 // Whether each run from `start` on was called for by those before it.

@@ -5,7 +5,7 @@ import ./blame {
   unblamed_keep_their_order,
 }
 import ./history {
-  History, Run, did_after, did_alone, has_led, is_order, counted_in, usual_order, was_seen,
+  History, Run, counted_in, did_after, did_alone, has_led, is_order, usual_order, was_seen,
 }
 import ./narrowing {
   Finding, Narrowing, Trial, all_but, are_in_order, builds_on, cause_fits, has_in_order,

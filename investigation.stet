@@ -2,7 +2,7 @@
 // test at a time.
 import ./follow_up { FollowUp, are_runnable_for, can_add, follow_ups, is_grounded }
 import ./history {
-  History, Outcome, Run, did_after, did_alone, has_flakes_of, has_led, is_order, counted_in,
+  History, Outcome, Run, counted_in, did_after, did_alone, has_flakes_of, has_led, is_order,
 }
 import ./narrowing {
   Finding, Narrowing, Trial, TrialKind, builds_on, cause_fits, has_in_order, has_suspects,
@@ -23,7 +23,9 @@ pub type Investigation {
 
 type Stage =
   | looking
-  | trying(Trial, List<FollowUp>)  // With the follow-ups to go on to if this shows nothing.
+  // With the follow-ups to go on to if this shows nothing. A trial that comes from a recorded
+  // difference has none, since that either shows again or makes the test flaky.
+  | trying(Trial, List<FollowUp>)
   | narrowing(Narrowing)
 
 pub fn Investigation.new(test_count: Size) -> Investigation {
@@ -119,7 +121,7 @@ pub fn Investigation.advance(edit self, history: History, repeats: Int) -> Propo
 }
 
 // Returns a trial of one of a repair's suspects by itself, or of them all, unless each of those has
-// been seen to make no difference. Once it has been run, it's sure to show one.
+// been seen to make no difference.
 fn possible_setup(repair: Trial, history: History) -> Trial? {
   proved require has_led(history.runs, repair.test) and not history.is_flaky(repair.test)
   claim never panics
@@ -585,7 +587,7 @@ spec fn room_for(findings: [List<Finding>]) -> Int {
 
 // The steps that `advance` can take on its way to a finding, from the last to the first. A repair's
 // suspects may go on to be tried as a setup, so its steps come before those of any other trial.
-type Rank = narrowing | trying | narrowing_repair | trying_repair | looking | following_up
+spec type Rank = narrowing | trying | narrowing_repair | trying_repair | looking | following_up
 
 // A number that falls with each step of `advance` that neither makes a finding nor passes a run.
 spec fn Investigation.steps_before_finding(self, history: History) -> Int {

@@ -1,5 +1,5 @@
 // Narrows a difference between two runs to the earlier tests that are responsible for it.
-import ./history { History, Outcome, Run, is_order, counted_in, took_turns }
+import ./history { History, Outcome, Run, counted_in, is_order, took_turns }
 import ./proposal { Proposal }
 
 // An experiment on a test: does it matter whether the suspects run? Either way, the cause does, if

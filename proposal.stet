@@ -1,5 +1,5 @@
 // What a search asks its caller to run next.
-import ./history { Run, lacks_turn, counted_in }
+import ./history { Run, counted_in, lacks_turn }
 
 // The code that needs a run says whether it's a check, and the run is recorded as that.
 pub data Proposal { order: List<Int>, is_check: Bool = false }

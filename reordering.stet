@@ -3,7 +3,7 @@
 // miss the setup of a test that hasn't passed yet, and can show a group in an order that doesn't
 // work.
 import ./history {
-  History, Run, did_alone, failed_in, has_led, is_order, same_up_to, counted_in, was_seen,
+  History, Run, counted_in, did_alone, failed_in, has_led, is_order, same_up_to, was_seen,
 }
 
 // The order that's being tried is these three lists, one after another.

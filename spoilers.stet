@@ -16,7 +16,7 @@ import ./blame { accounts_for_failure, is_blamed, setup_in }
 import ./ending
 import ./explanation { Explanation, had_first_tries }
 import ./history {
-  History, did_after, did_alone, has_led, is_order, counted_in, took_turns, usual_order, was_seen,
+  History, counted_in, did_after, did_alone, has_led, is_order, took_turns, usual_order, was_seen,
 }
 import ./investigation { Investigation }
 import ./narrowing {

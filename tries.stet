@@ -1,6 +1,6 @@
 // Tries a test that has never passed after each other test, in an order of just those two. That
 // shows a setup which something spoils in every longer order.
-import ./history { History, Run, is_order, counted_in, was_seen }
+import ./history { History, Run, counted_in, is_order, was_seen }
 
 pub type Tries {
   // The tests that get no tries, and use none of the limit.

@@ -80,9 +80,9 @@ test "a run that checks for a fluke counts as one of its order's repeats" {
   expect explained.runs.count(run => run.order == names) == 5
 }
 
-// README.md gives this limit. Each of the other failures is tried after each of `total`'s
-// polluters.
-test "naming the other victims can take more runs than asking about all, if they have another cause" {
+// README.md gives this limit. The other failures have another cause, but each is tried after each
+// of `total`'s polluters.
+test "naming the other victims can take more runs than asking about every failure" {
   (sales, views) = (numbered("sale", 60), numbered("view", 30))
   red = sales + ["cache", "edit"] + views + ["total"]
   one = explain(red.reversed(), red, ["total"], Options { name_other_victims: true }).report
