@@ -330,6 +330,14 @@ pub fn Explanation.pass_on_polluters(edit self, history: History) -> Bool {
   }
 
   @victims = Victims.new(polluters, @other_failures(history))
+
+  // Without these, the proof takes a long search.
+  prove every test, found in @findings {
+    if @asked.has(test) { found == (old @findings)[test] } else { found.is_empty() }
+  }
+
+  prove every test in @asked { not @victims.has_left(test) }
+  prove every repeats: Int { @victims.is_sound(history.runs, @findings.size, repeats) }
   true
 }
 
